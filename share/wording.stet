@@ -1,0 +1,13 @@
+// The kinds of text that people type. A form shows the message that follows each `where`.
+import unicode
+
+pub type UserName = Text
+  where has_words(it) and it.char_count() <= 100, "Enter a name of up to 100 characters."
+
+pub type RoomName = Text
+  where has_words(it) and it.char_count() <= 60, "Name the room, in up to 60 characters."
+
+pub type Floor = Text where it.char_count() <= 40, "Keep the floor to 40 characters."
+
+// Unlike `is_blank`, this isn't fooled by a space that's outside ASCII.
+pub fn has_words(text: Str) -> Bool { not unicode.trim(text).is_empty() }

@@ -1,0 +1,35 @@
+// The rooms of the site, which a manager keeps.
+import calls
+import unicode
+import server/backend { Tx, User }
+import ../share/wording { Floor, RoomName }
+import ./access { Caller }
+import ./state { Room, State }
+
+pub data RoomDetails { name: RoomName, floor: Floor }
+pub data ListedRoom { key id: Text, details: RoomDetails }
+
+pub fn details_of(room: Room) -> RoomDetails { RoomDetails { name: room.name, floor: room.floor } }
+
+export query list(user: User, db: State) -> List<ListedRoom> {
+  access.rooms(db, access.viewer(user))
+    .map(((id, room)) => ListedRoom { id, details: details_of(room) })
+}
+
+export mutation add(edit db: State, edit tx: Tx, details: RoomDetails) -> Text {
+  caller = access.manager(tx, "add a room")
+  id = tx.new_id()
+  check_name_is_free(db, caller, id, details.name)
+  db.rooms.insert(id, Room { name: details.name, floor: details.floor })
+  id
+}
+
+// A repair shows only its room's name, so two floors can't each have a "Bathroom".
+fn check_name_is_free(db: State, caller: Caller, id: Str, name: Str) {
+  key = unicode.name_key(name)
+  for (other_id, other) in access.rooms(db, caller) {
+    if other_id != id and unicode.name_key(other.name) == key {
+      fail calls.invalid("There's already a room called {other.name}.", field: "name")
+    }
+  }
+}
