@@ -4,6 +4,8 @@ import unicode
 pub type UserName = Text
   where has_words(it) and it.char_count() <= 100, "Enter a name of up to 100 characters."
 
+pub type Trade = Text where it.char_count() <= 40, "Keep the trade to 40 characters."
+
 pub type RoomName = Text
   where has_words(it) and it.char_count() <= 60, "Name the room, in up to 60 characters."
 

@@ -9,12 +9,12 @@ import ./state { Room, State }
 pub check Caller { pub readonly id: Text, pub readonly is_manager: Bool }
 
 pub fn viewer(user: User) -> Caller {
-  Caller { id: user.id, is_manager: user.role >= Role.staff.rank() }
+  Caller { id: user.id, is_manager: user.role >= Role.manager.rank() }
 }
 
 // A mutation goes by its Tx, since that's who the rules are about.
 pub fn actor(tx: Tx) -> Caller {
-  Caller { id: tx.user_id, is_manager: tx.role >= Role.staff.rank() }
+  Caller { id: tx.user_id, is_manager: tx.role >= Role.manager.rank() }
 }
 
 // `deed` finishes the sentence that anyone else is refused with.

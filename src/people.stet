@@ -1,85 +1,99 @@
-// What staff and admins do to other people's accounts. Each can change those of a lower rank, and
-// admins can also demote or disable each other. Nobody can change their own, so an admin is always
-// left.
+// What managers do to other people's accounts. Nobody can demote or disable themselves, so a
+// manager is always left. An export that takes `Staff` is only for managers.
 //
 // Nothing here sets a password or an address, since whoever can do that can sign in as anyone, and
-// read what's private to them. People choose their own passwords, by a link that's mailed to them.
+// mark their repairs done. People choose their own passwords, by a link that's mailed to them.
+import calls { Edit }
 import server/backend { After, Staff, Tx }
 import server/members
 import server/password_reset
-import ../share/wording { UserName }
-import ./account
+import ../share/wording { Trade, UserName }
 import ./account_mail
-import ./roles
 import ./roles { Role }
-import ./state { database, State }
+import ./state { database, Profile, State }
 
-// If the role went to whoever joined first, a stranger could take over a new server. If no admin
+// If the role went to whoever came first, a stranger could take over a new server. If no manager
 // can sign in, a new ADMIN_EMAIL adds another, who can then disable the old ones.
-pub fn add_first_admin() {
+pub fn add_first_manager() {
   members.add_admin_from_env_with(
     "ADMIN_EMAIL",
     "ADMIN_PASSWORD",
     database,
-    Role.admin.rank(),
-    (draft, admin) => { draft.state.names.insert(admin.id, "Admin") },
+    Role.manager.rank(),
+    (draft, added) => {
+      draft.state.profiles.insert(added.id, Profile { name: "Site manager", trade: "" })
+    },
   )
+}
+
+// What everyone on the site knows about a person.
+pub data NameTag { name: UserName, trade: Trade }
+
+pub fn name_tag(db: State, id: Str) -> NameTag {
+  profile = db.profiles.get(id) else panic("every account is added with a profile")
+  NameTag { name: profile.name, trade: profile.trade }
 }
 
 pub data Person {
   key id: Text,
-  name: Text,
+  tag: NameTag,
   email: Text,
   role: Role,
   is_invited: Bool,
   is_disabled: Bool,
-  may_change: Bool,
+  is_me: Bool,
 }
 
 export query list(staff: Staff) -> List<Person> {
-  database.members().list().items.map(member => Person {
+  accounts = database.members().list().items
+  db = database.state()
+  accounts.map(member => Person {
     id: member.id,
-    name: account.name_of(database.state(), member.id),
+    tag: name_tag(db, member.id),
     email: member.name,
     role: roles.with_rank(member.role),
     is_invited: member.invited,
     is_disabled: member.disabled,
-    may_change: member.role < staff.role
-      or (member.role == staff.role and staff.role >= Role.admin.rank() and member.id != staff.id),
+    is_me: member.id == staff.id,
   })
 }
 
-// Adds a member, and mails them a link. Until they've used it, inviting them again sends a new one.
+// Adds an account, and mails a link to it. Until that's used, inviting them again sends a new one.
 // Checking the mail settings needs a port, which a transaction can't use. So this returns `After`,
 // and Invitation's `save` is the transaction.
-export mutation invite(_: Staff, name: UserName, email: Text, role: Role) -> After<Invitation, ()> {
+export mutation invite(_: Staff, tag: NameTag, email: Text, role: Role) -> After<Invitation, ()> {
   account_mail.check_can_send()
-  After(Invitation { name, email, role })
+  After(Invitation { tag, email, role })
 }
 
-data Invitation { name: UserName, email: Text, role: Role }
+data Invitation { tag: NameTag, email: Text, role: Role }
 
 Invitation is backend.Change {
   fn save(self, staff: Staff, edit db: State, edit tx: Tx) {
-    if @role is not :member { roles.check_at_least(staff.role, :admin) }
     member = password_reset.invite(edit tx, @email, members.as_staff(staff), database)
     members.set_role(edit tx, member.id, @role.rank(), members.as_staff(staff), database)
-    db.names.put(member.id, @name)
+    db.profiles.put(member.id, Profile { name: @tag.name, trade: @tag.trade })
   }
 }
 
-// Removes someone who hasn't accepted, which ends their link and frees their address.
-export mutation withdraw(staff: Staff, edit db: State, edit tx: Tx, id: Text) {
+export mutation rename(_: Staff, edit db: State, id: Text, change: Edit<NameTag>) -> NameTag {
+  if not db.profiles.has(id) { fail calls.not_found("That person isn't on this site.") }
+  tag = change.over(name_tag(db, id))
+  db.profiles.put(id, Profile { name: tag.name, trade: tag.trade })
+  tag
+}
+
+// Removes someone who hasn't accepted, which ends their link and frees their address. Their profile
+// stays, since a repair's history may name them.
+export mutation withdraw(staff: Staff, edit _db: State, edit tx: Tx, id: Text) {
   members.withdraw_invitation(edit tx, id, members.as_staff(staff), database)
-  db.names.remove(id)
 }
 
 export mutation set_role(staff: Staff, edit _db: State, edit tx: Tx, id: Text, role: Role) {
-  roles.check_at_least(staff.role, :admin)
   members.set_role(edit tx, id, role.rank(), members.as_staff(staff), database)
 }
 
-// For someone who has left. They're signed out and can't sign in, and their rows stay.
+// For someone who has left. They're signed out and can't sign in, and their repairs stay.
 export mutation set_disabled(
   staff: Staff,
   edit _db: State,

@@ -1,11 +1,12 @@
 import test_tabs { css }
 import server/scenarios
-import ./account { joined, signed_in }
+import ./account { signed_in }
 import ./main { play }
+import ./people { invited }
 
 test "a manager adds rooms, but not two with one name" with scenarios, test_tabs {
   play(() => {
-    tab = signed_in("admin").open_tab("/")
+    tab = signed_in("mia").open_tab("/")
     tab.click("Add rooms")
     for name in ["Kitchen", "Hall", " kitchen"] {
       tab.type("Room name", name)
@@ -21,7 +22,7 @@ test "a manager adds rooms, but not two with one name" with scenarios, test_tabs
 test "a contractor can't add a room" with scenarios {
   play(() => {
     adding = Server.rooms.add(RoomDetails { name: "Attic", floor: "" })
-    expect joined("eli").send(adding) fails e
+    expect invited("Eli").0.send(adding) fails e
       and e.message == "Only the site manager can add a room."
   })
 }

@@ -4,10 +4,10 @@ import server/saved_state { Tx }
 import ./roles { Role }
 import ./state { State }
 
-fn is_by_manager(tx: Tx) -> Bool { tx.role >= Role.staff.rank() }
+fn is_by_manager(tx: Tx) -> Bool { tx.role >= Role.manager.rank() }
 
 pub fn for_the_site(before: State, after: State, edit tx: Tx) {
-  same_people = after.names.all_changes(before.names, (id, _, _) => id == tx.user_id)
+  same_people = after.profiles.all_changes(before.profiles, (_, _, _) => false)
   kept_people =
     tx.keeps_rule("only a manager changes who is on the site", is_by_manager(tx) or same_people)
   proved require kept_people

@@ -3,15 +3,15 @@
 import server/members
 import server/saved_state
 import server/store
-import ../share/wording { Floor, RoomName, UserName }
+import ../share/wording { Floor, RoomName, Trade, UserName }
 import ./roles { Role }
 import ./rules
 
+pub data Profile { name: UserName, trade: Trade }
 pub data Room { name: RoomName, floor: Floor }
 
 pub type State {
-  // By user id. Show these to others, and not email addresses.
-  pub names: store.Table<Text, UserName> = store.Table(),
+  pub profiles: store.Table<Text, Profile> = store.Table(),  // by account id
   pub rooms: store.Table<Text, Room> = store.Table(),  // by id, which is in the order of adding
 }
 
@@ -24,22 +24,21 @@ pub const store_options: saved_state.Options = saved_state.Options {
   members: members.Options {
     token_transport: :cookie,
     names: :confirmed_emails,
-    // So that an admin who leaves can be removed by another. Any admin can then demote or disable
-    // the rest, so say that in your README.
-    top_role: Role.admin.rank(),
+    // So that a manager who leaves can be removed by another.
+    top_role: Role.manager.rank(),
   },
 }
 
 pub State is saved_state.Stored {
   keeps_members = true
   keeps_jobs = true
-  staff_role = Role.staff.rank()  // The lowest rank for an export that takes `Staff`.
+  staff_role = Role.manager.rank()  // The lowest rank for an export that takes `Staff`.
 
   // This runs after every change, whichever mutation made it. If a rule is broken, nothing is
   // saved.
   fn rules(before: State, after: State, edit tx: saved_state.Tx) {
     // A new table won't compile until it's listed here, as a reminder to give it a rule.
-    State { names: _, rooms: _ } = after
+    State { profiles: _, rooms: _ } = after
 
     rules.for_the_site(before, after, edit tx)
   }

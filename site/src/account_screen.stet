@@ -4,17 +4,12 @@ import ./forms { Field }
 import ./layout { Shell }
 
 view AccountScreen() at "/account" in Shell {
-  live is_staff = await Server.account.is_staff()
   var is_changed = false
 
   <title>"Your account"</title>
-  <nav class="row">
-    <a href="/">"Back"</a>
-    if @is_staff { <a href="/people">"People"</a> }
-  </nav>
   <h1>"Your account"</h1>
   <form
-    class="card"
+    class="card password-form"
     on.submit={
       @is_changed = false
       await Server.account.change_password(form)

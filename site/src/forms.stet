@@ -12,3 +12,10 @@ pub view FormDialog(title: Str, on.close, children: view()) {
     children()
   </dialog.AlertDialog>
 }
+
+pub view FormButtons(label: Str, on.cancel) {
+  <footer>
+    <button type="button" on.click={on.cancel()}>"Cancel"</button>
+    <button class="primary">{label}</button>
+  </footer>
+}

@@ -28,8 +28,7 @@ pub view Doorstep(children: view()) in Layout {
 
 // Goes around the screens that need one.
 pub view Shell(children: view()) in Layout {
-  live name = await Server.account.my_name()
-  live section = router.segments().first() else ""
+  live me = await Server.account.me()
 
   // Shows what everyone else on the site does, as they do it.
   task live { await Server.follow_changes() }
@@ -37,18 +36,29 @@ pub view Shell(children: view()) in Layout {
   <div class="shell">
     <header>
       <a class="brand" href="/"><Icon name={icons.clipboard_check}/>"Punch list"</a>
-      <nav>
-        <a href="/" aria-current={if @section == "" { "page" }}>
-          <Icon name={icons.door_open}/>"Rooms"
-        </a>
-      </nav>
+      <Navigation is_manager={@me.is_manager}/>
       <div class="row">
         <a class="me" href="/account" aria-label="Your account">
-          <Avatar name={@name}/><span class="wide-only">{@name}</span>
+          <Avatar name={@me.name}/><span class="wide-only">{@me.name}</span>
         </a>
         <button class="ghost small" on.click={Server.sign_out("/")}>"Sign out"</button>
       </div>
     </header>
     <main class="flow">children()</main>
   </div>
+}
+
+view Navigation(is_manager: Bool) {
+  live section = router.segments().first() else ""
+
+  <nav>
+    <a href="/" aria-current={if @section == "" { "page" }}>
+      <Icon name={icons.door_open}/>"Rooms"
+    </a>
+    if is_manager {
+      <a href="/people" aria-current={if @section == "people" { "page" }}>
+        <Icon name={icons.users}/>"People"
+      </a>
+    }
+  </nav>
 }

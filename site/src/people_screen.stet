@@ -1,78 +1,84 @@
-// The staff's list of accounts. For anyone else the query is refused, and they get the error page.
-import ../../src/account
+// The managers' list of accounts. For anyone else the query is refused, and they get the error
+// page.
+import avatar { Avatar }
+import icons { Icon }
+import widgets/dialog
+import widgets/menus { Menu, MenuItem }
 import ../../src/people { Person }
-import ../../src/roles { Role }
-import ./forms { Field }
 import ./layout { Shell }
+import ./people_forms { InviteDialog, NameTagDialog }
 
 view PeopleScreen() at "/people" in Shell {
   live everyone = await Server.people.list()
-  live is_admin = await Server.account.is_admin()
+  var is_inviting = false
 
   <title>"People"</title>
-  <nav><a href="/account">"Back"</a></nav>
-  <h1>"People"</h1>
+  <header>
+    <hgroup>
+      <h1>"People"</h1>
+      <p>"You can give repairs to a contractor as soon as you've invited them."</p>
+    </hgroup>
+    <button class="primary" on.click={@is_inviting = true}>
+      <Icon name={icons.user_plus}/>"Invite someone"
+    </button>
+  </header>
   <ul class="list">
-    for person in @everyone { <PersonRow person={person} is_admin={@is_admin}/> }
+    for person in @everyone { <PersonRow person={person}/> }
   </ul>
-  <h2>"Invite someone"</h2>
-  <form
-    class="card"
-    on.submit={
-      await Server.people.invite(form)
-      form.reset()
-    }
-  >
-    <Field label="Their name" name="name" required autocomplete="off"/>
-    <Field label="Their email" name="email" type="email" required autocomplete="off"/>
-    <label>
-      "Their role"
-      <select name="role">
-        for role in Role.all.filter(it => @is_admin or it is :member) key role {
-          <option value={role}>{role.name}</option>
-        }
-      </select>
-    </label>
-    if @is_admin {
-      <p class="muted">"An admin can demote or disable any other admin, including you."</p>
-    }
-    <button class="primary">"Invite"</button>
-  </form>
+  if @is_inviting { <InviteDialog on.close={@is_inviting = false}/> }
 }
 
-view PersonRow(person: Person, is_admin: Bool) {
-  <li tabindex="-1">
+view PersonRow(person: Person) {
+  var is_renaming = false
+
+  <li class="person" tabindex="-1">
+    <Avatar name={person.tag.name}/>
     <div>
-      "{person.name} ({person.email})"
+      <strong>{person.tag.name}</strong>
       <small>
-        {person.role.name}
-        if person.is_invited { ", invited" }
+        if not person.tag.trade.is_empty() { "{person.tag.trade} · " }
+        {person.email}
       </small>
     </div>
-    if person.may_change {
-      for role in Role.all.filter(it => is_admin and it != person.role) key role {
-        <button
-          aria-label="Make {person.email} {role.name}"
-          on.click={await Server.people.set_role(person.id, role)}
-        >
-          "Make {role.name}"
-        </button>
-      }
-      verb = if person.is_disabled { "Enable" } else { "Disable" }
-      <button
-        aria-label="{verb} {person.email}"
-        on.click={await Server.people.set_disabled(person.id, not person.is_disabled)}
-      >
-        {verb}
-      </button>
-      if person.is_invited {
-        <button
-          aria-label="Delete {person.email}"
-          on.click={await Server.people.withdraw(person.id)}
-        >
-          "Delete"
-        </button>
-      }
+    if person.role is :manager { <span class="badge primary">"Manager"</span> }
+    if person.is_invited { <span class="badge">"Invited"</span> }
+    if person.is_disabled { <span class="badge danger">"Disabled"</span> }
+    <Menu class="ghost icon" aria-label="Options for {person.tag.name}">
+      view label() { <Icon name={icons.ellipsis}/> }
+      <MenuItem on.click={@is_renaming = true}>"Edit name and trade"</MenuItem>
+      if not person.is_me { <AccountItems person={person}/> }
+    </Menu>
+    if @is_renaming {
+      <NameTagDialog person={person} on.close={@is_renaming = false}/>
     }
   </li>
+}
+
+view AccountItems(person: Person) {
+  if person.role is :manager {
+    <MenuItem on.click={await Server.people.set_role(person.id, :contractor)}>
+      "Make a contractor"
+    </MenuItem>
+  } else {
+    <MenuItem on.click={promote(person)}>"Make a manager"</MenuItem>
+  }
+  <MenuItem on.click={await Server.people.set_disabled(person.id, not person.is_disabled)}>
+    if person.is_disabled { "Enable" } else { "Disable" }
+  </MenuItem>
+  if person.is_invited {
+    <MenuItem on.click={await Server.people.withdraw(person.id)}>"Withdraw invitation"</MenuItem>
+  }
+}
+
+action promote(person: Person) {
+  skip if running
+
+  warning = "A manager can accept repairs, read every note, and demote or disable you."
+  if await dialog.confirm(
+    "Make {person.tag.name} a manager?",
+    warning,
+    accept: "Make them a manager",
+  ) {
+    await Server.people.set_role(person.id, :manager)
+  }
 }
