@@ -11,5 +11,13 @@ pub type RoomName = Text
 
 pub type Floor = Text where it.char_count() <= 40, "Keep the floor to 40 characters."
 
+pub type Title = Text
+  where has_words(it) and it.char_count() <= 120, "Say what's wrong, in up to 120 characters."
+
+pub type Description = Text where it.char_count() <= 2_000, "Keep this to 2,000 characters."
+
+pub type Note = Text
+  where has_words(it) and it.char_count() <= 2_000, "Write a few words, up to 2,000 characters."
+
 // Unlike `is_blank`, this isn't fooled by a space that's outside ASCII.
 pub fn has_words(text: Str) -> Bool { not unicode.trim(text).is_empty() }

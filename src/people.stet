@@ -8,6 +8,7 @@ import server/backend { After, Staff, Tx }
 import server/members
 import server/password_reset
 import ../share/wording { Trade, UserName }
+import ./access
 import ./account_mail
 import ./roles { Role }
 import ./state { database, Profile, State }
@@ -21,6 +22,7 @@ pub fn add_first_manager() {
     database,
     Role.manager.rank(),
     (draft, added) => {
+      if not access.actor(draft.tx).is_manager { panic("this change is made as the new manager") }
       draft.state.profiles.insert(added.id, Profile { name: "Site manager", trade: "" })
     },
   )

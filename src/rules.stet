@@ -1,18 +1,116 @@
-// The rules that every change has to follow. Each is checked as a change is saved, and its
-// `proved require` has `stet prove` show that no mutation can break it.
+// What each of the rules in `State.rules` and `State.invariants` means. Each compares the State
+// before a change with the one after it, and reads only the rows that differ.
 import server/saved_state { Tx }
 import ./roles { Role }
-import ./state { State }
+import ./state { Repair, State }
 
 fn is_by_manager(tx: Tx) -> Bool { tx.role >= Role.manager.rank() }
+fn is_by_contractor_of(repair: Repair, tx: Tx) -> Bool { repair.work.contractor_id == tx.user_id }
 
-pub fn for_the_site(before: State, after: State, edit tx: Tx) {
+// ## The site and its list
+
+pub fn manager_sets_up(before: State, after: State, tx: Tx) -> Bool {
   same_people = after.profiles.all_changes(before.profiles, (_, _, _) => false)
-  kept_people =
-    tx.keeps_rule("only a manager changes who is on the site", is_by_manager(tx) or same_people)
-  proved require kept_people
-
   same_rooms = after.rooms.all_changes(before.rooms, (_, _, _) => false)
-  kept_rooms = tx.keeps_rule("only a manager changes the rooms", is_by_manager(tx) or same_rooms)
-  proved require kept_rooms
+  is_by_manager(tx) or (same_people and same_rooms)
+}
+
+pub fn contractor_adds_only_follow_ups(before: State, after: State, tx: Tx) -> Bool {
+  is_by_manager(tx) or all_added(before, after, added => {
+    added.cause is some(cause)
+      and before.repairs.get(cause.repair) is some(culprit)
+      and is_by_contractor_of(culprit, tx)
+  })
+}
+
+pub fn repairs_start_open(before: State, after: State) -> Bool {
+  all_added(before, after, added => added.status is :open)
+}
+
+pub fn manager_edits_open_work(before: State, after: State, tx: Tx) -> Bool {
+  all_edited(before, after, (was, now) => {
+    now.work == was.work or (is_by_manager(tx) and was.status is :open)
+  })
+}
+
+// ## Signing off
+
+pub fn own_contractor_marks_done(before: State, after: State, tx: Tx) -> Bool {
+  all_moved(before, after, (was, now) => {
+    now.status is not :done or (was.status is :open and is_by_contractor_of(was, tx))
+  })
+}
+
+pub fn manager_accepts(before: State, after: State, tx: Tx) -> Bool {
+  all_moved(before, after, (was, now) => {
+    now.status is not :accepted
+      or (is_by_manager(tx) and was.status is :done and not is_by_contractor_of(was, tx))
+  })
+}
+
+// All that a contractor can do is to say that it's done, and to take that back.
+pub fn manager_overrules(before: State, after: State, tx: Tx) -> Bool {
+  is_by_manager(tx) or all_moved(before, after, (was, now) => {
+    is_by_contractor_of(was, tx) and (was.status, now.status) is (:open, :done) | (:done, :open)
+  })
+}
+
+pub fn overruling_has_reason(before: State, after: State, tx: Tx) -> Bool {
+  after.repairs.all_changes(before.repairs, (number, old_row, new_row) => {
+    (some(was), some(now)) = (old_row, new_row) else return true
+    is_overruled = now.status != was.status and now.status is :open | :withdrawn
+    is_taken_back = (was.status, now.status) is (:done, :open) and is_by_contractor_of(was, tx)
+    not is_overruled or is_taken_back or after.notes.has((number, now.revision))
+  })
+}
+
+// ## History
+
+pub fn changes_are_recorded(before: State, after: State) -> Bool {
+  after.repairs.all_changes(before.repairs, (number, _, changed) => {
+    now = changed else return false
+    after.history.has((number, now.revision)) and not before.history.has((number, now.revision))
+  })
+}
+
+pub fn history_only_grows(before: State, after: State, tx: Tx) -> Bool {
+  after.history.all_changes(before.history, (_, was, now) => was is none and now?.by == tx.user_id)
+    and after.notes.all_old_rows(before.notes, _ => false)
+}
+
+// ## References
+
+pub fn repairs_have_rooms(before: State, after: State) -> Bool {
+  State { rooms, repairs, .. } = after
+  repairs.all_new_values(before.repairs, it => it.work.room_id, id => rooms.has(id))
+    and rooms.all_changes(before.rooms, (id, _, _) => {
+      rooms.has(id) or repairs.count_by(it => it.room, id) == 0
+    })
+}
+
+pub fn repairs_have_contractors(before: State, after: State) -> Bool {
+  State { profiles, repairs, .. } = after
+  repairs.all_new_values(before.repairs, it => it.work.contractor_id, id => profiles.has(id))
+    and profiles.all_changes(before.profiles, (id, _, _) => profiles.has(id))
+}
+
+// ## The repairs that a change has touched
+
+fn all_added(before: State, after: State, rule: fn(Repair) -> Bool) -> Bool {
+  after.repairs.all_changes(before.repairs, (_, old_row, new_row) => {
+    (none, some(added)) = (old_row, new_row) else return true
+    rule(added)
+  })
+}
+
+fn all_edited(before: State, after: State, rule: fn(Repair, Repair) -> Bool) -> Bool {
+  after.repairs.all_changes(before.repairs, (_, old_row, new_row) => {
+    (some(was), some(now)) = (old_row, new_row) else return true
+    rule(was, now)
+  })
+}
+
+// These are the ones whose status has changed.
+fn all_moved(before: State, after: State, rule: fn(Repair, Repair) -> Bool) -> Bool {
+  all_edited(before, after, (was, now) => was.status == now.status or rule(was, now))
 }

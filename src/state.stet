@@ -1,18 +1,73 @@
-// What the server saves, and the rules that it follows. Rows are held in memory, and each change is
-// synced to a log on disk before the reply is sent.
+// What the server saves. Rows are held in memory, and each change is synced to a log on disk before
+// the reply is sent. rules.stet says how they may change, and access.stet who may see them.
+import time
 import server/members
+import server/private_rows { Private }
 import server/saved_state
 import server/store
-import ../share/wording { Floor, RoomName, Trade, UserName }
+import ../share/status { Status }
+import ../share/wording { Description, Floor, Note, RoomName, Title, Trade, UserName }
 import ./roles { Role }
 import ./rules
 
 pub data Profile { name: UserName, trade: Trade }
 pub data Room { name: RoomName, floor: Floor }
 
+// What has to be done, where, by whom and by when.
+pub data Work {
+  title: Title,
+  description: Description,
+  room_id: Text,
+  contractor_id: Text,
+  due: time.Date?,
+}
+
+// The number of the repair that did the damage, and of the defect that began the chain. They're the
+// same unless a follow-up has caused another.
+pub data Cause { repair: Int, origin: Int }
+
+// A repair is a follow-up if it has a cause, and otherwise an original defect. Its `revision` is
+// the number of events in its history.
+pub data Repair { work: Work, cause: Cause?, status: Status = :open, revision: Int = 0 }
+
+pub data RepairIndexes {
+  room: store.Index<Text>,
+  contractor: store.Index<Text>,
+  origin: store.Index<Int>,
+}
+
+pub RepairIndexes is store.Indexes<Int, Repair> {
+  fn add_keys(edit self, _number: Int, repair: Repair) {
+    @room.add(repair.work.room_id)
+    @contractor.add(repair.work.contractor_id)
+    if repair.cause is some(cause) { @origin.add(cause.origin) }
+  }
+}
+
+pub type Deed =
+  | listed
+  | edited
+  | reassigned(to: Text)
+  | noted
+  | marked_done
+  | taken_back
+  | accepted
+  | sent_back
+  | withdrawn
+  | reopened
+
+pub data Event { at: Moment, by: Text, deed: Deed }
+
 pub type State {
   pub profiles: store.Table<Text, Profile> = store.Table(),  // by account id
   pub rooms: store.Table<Text, Room> = store.Table(),  // by id, which is in the order of adding
+  // by number
+  pub repairs: store.Table<Int, Repair, store.InMemory, RepairIndexes> = store.Table(),
+
+  // These are by a repair's number and the revision that the event made. A note's owner is the
+  // contractor who had the repair then.
+  pub history: store.Table<(Int, Int), Event> = store.Table(),
+  pub notes: store.Table<(Int, Int), Private<Note>> = store.Table(),
 }
 
 pub State is store.Tables
@@ -35,11 +90,78 @@ pub State is saved_state.Stored {
   staff_role = Role.manager.rank()  // The lowest rank for an export that takes `Staff`.
 
   // This runs after every change, whichever mutation made it. If a rule is broken, nothing is
-  // saved.
+  // saved. Each `proved require` also has `stet prove` show that no mutation can break its rule.
   fn rules(before: State, after: State, edit tx: saved_state.Tx) {
     // A new table won't compile until it's listed here, as a reminder to give it a rule.
-    State { profiles: _, rooms: _ } = after
+    State { profiles: _, rooms: _, repairs: _, history: _, notes: _ } = after
 
-    rules.for_the_site(before, after, edit tx)
+    set_up = tx.keeps_rule(
+      "only a manager changes the rooms and the people",
+      rules.manager_sets_up(before, after, tx),
+    )
+    proved require set_up
+
+    listing = tx.keeps_rule(
+      "a contractor adds only follow-ups to their own repairs",
+      rules.contractor_adds_only_follow_ups(before, after, tx),
+    )
+    proved require listing
+
+    starting = tx.keeps_rule("a repair starts out open", rules.repairs_start_open(before, after))
+    proved require starting
+
+    editing = tx.keeps_rule(
+      "only a manager changes the work, and only while it's open",
+      rules.manager_edits_open_work(before, after, tx),
+    )
+    proved require editing
+
+    marking_done = tx.keeps_rule(
+      "only its own contractor marks a repair done",
+      rules.own_contractor_marks_done(before, after, tx),
+    )
+    proved require marking_done
+
+    accepting = tx.keeps_rule(
+      "only a manager accepts, and only what someone else has done",
+      rules.manager_accepts(before, after, tx),
+    )
+    proved require accepting
+
+    overruling = tx.keeps_rule(
+      "only a manager sends back, reopens or withdraws",
+      rules.manager_overrules(before, after, tx),
+    )
+    proved require overruling
+
+    reasons = tx.keeps_rule(
+      "sending back, reopening or withdrawing takes a reason",
+      rules.overruling_has_reason(before, after, tx),
+    )
+    proved require reasons
+
+    recording = tx.keeps_rule(
+      "a repair is never deleted, or changed off the record",
+      rules.changes_are_recorded(before, after),
+    )
+    proved require recording
+
+    history = tx.keeps_rule(
+      "history is only added to, in one's own name",
+      rules.history_only_grows(before, after, tx),
+    )
+    proved require history
+  }
+
+  // These also run on all of the rows when a new release starts.
+  fn invariants(before: State, after: State, edit checks: saved_state.Checks) {
+    rooms = checks.keeps_rule("every repair has a room", rules.repairs_have_rooms(before, after))
+    proved require rooms
+
+    contractors = checks.keeps_rule(
+      "every repair has someone responsible",
+      rules.repairs_have_contractors(before, after),
+    )
+    proved require contractors
   }
 }

@@ -14,6 +14,7 @@ pub view NewRoomDialog(on.close) {
   }
 
   <FormDialog title="New room" on.close={on.close()}>
+    // allow(unchecked-edit): The floor is only a suggestion for a new room.
     <form
       on.submit={
         await add(form)
