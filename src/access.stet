@@ -3,7 +3,7 @@
 import calls
 import server/backend { Tx, User }
 import ./roles { Role }
-import ./state { Room, State }
+import ./state { Repair, Room, State }
 
 // Someone who is signed in. Only this module can make one, so no code can ask as someone else.
 pub check Caller { pub readonly id: Text, pub readonly is_manager: Bool }
@@ -27,3 +27,14 @@ pub fn manager(tx: Tx, deed: Str) -> Caller {
 // ## Rooms
 
 pub fn rooms(db: State, _: Caller) -> List<(Text, Room)> { db.rooms.all().to_list() }
+
+pub fn room(db: State, _: Caller, id: Str) -> Room {
+  db.rooms.get(id) else fail calls.not_found("There's no such room. It may have been removed.")
+}
+
+// ## Seeing repairs
+// Everyone sees all of them, since each trade has to know what the others are holding up.
+
+pub fn repairs_in(db: State, _: Caller, room_id: Str) -> List<(Int, Repair)> {
+  db.repairs.all_with_key(it => it.room, room_id).to_list()
+}

@@ -13,6 +13,9 @@ test "each route keeps users apart" with scenarios {
   access_test.run(play, set_up_users, [
     :shared("/_calls/reset/*"),
     :shared("/_calls/rooms/list"),
+    :shared("/_calls/rooms/one"),
+    :shared("/_calls/repairs/*"),
+    :shared("/_calls/listing/choices"),
   ])
 }
 
@@ -42,7 +45,7 @@ fn set_up_users(name: Str) -> Customer {
   Customer {
     people: [user],
     staff: [copy mia],
-    staff_only: ["/_calls/people/*", "/_calls/rooms/add"],
+    staff_only: ["/_calls/people/*", "/_calls/rooms/add", "/_calls/listing/add_defect"],
     refused: [(signed_out, "/_calls/account/me")],
     leavers: [(leaver, mia.new_call(Server.people.set_disabled(leaver_id, true)))],
   }

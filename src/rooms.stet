@@ -16,6 +16,10 @@ export query list(user: User, db: State) -> List<ListedRoom> {
     .map(((id, room)) => ListedRoom { id, details: details_of(room) })
 }
 
+export query one(user: User, db: State, id: Text) -> ListedRoom {
+  ListedRoom { id, details: details_of(access.room(db, access.viewer(user), id)) }
+}
+
 export mutation add(edit db: State, edit tx: Tx, details: RoomDetails) -> Text {
   caller = access.manager(tx, "add a room")
   id = tx.new_id()

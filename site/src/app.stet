@@ -2,10 +2,11 @@
 // import that file here.
 import calls { CallError }
 import site
-import ./layout { Doorstep }
 import ./account_screen
+import ./layout { Doorstep }
 import ./people_screen
 import ./reset_screens
+import ./room_screen
 import ./rooms_screen
 import ./sign_in { SignInForm }
 

@@ -6,6 +6,7 @@ import widgets/dialog
 import widgets/toasts
 import ../../src/account
 import ./sign_in { SignInAgain }
+import ./today
 
 // Goes around every screen, including the sign-in form.
 pub view Layout(children: view()) {
@@ -32,6 +33,7 @@ pub view Shell(children: view()) in Layout {
 
   // Shows what everyone else on the site does, as they do it.
   task live { await Server.follow_changes() }
+  task calendar { await today.keep_up() }
 
   <div class="shell">
     <header>

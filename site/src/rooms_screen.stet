@@ -13,7 +13,9 @@ view RoomsScreen() at "/" in Shell {
     <button on.click={@is_adding = true}>"Add rooms"</button>
   </header>
   <ul class="list">
-    for room in @all_rooms { <li class="room"><h3>{room.details.name}</h3></li> }
+    for room in @all_rooms {
+      <li class="room"><h3><a href="/rooms/{room.id}">{room.details.name}</a></h3></li>
+    }
   </ul>
   if @is_adding { <NewRoomDialog on.close={@is_adding = false}/> }
 }

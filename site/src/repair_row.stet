@@ -1,0 +1,46 @@
+// One repair in a list, and the small parts that describe a repair anywhere.
+import locale
+import time
+import ../../src/people { NameTag }
+import ../../src/repairs { RepairSummary }
+import ./today
+
+// Draws nothing if there are no repairs.
+pub view RepairSection(heading: Str, repairs: List<RepairSummary>) {
+  if not repairs.is_empty() {
+    <section aria-label={heading}>
+      <h2>"{heading} " <span class="count">{repairs.size}</span></h2>
+      <ul class="repairs">
+        for repair in repairs { <RepairRow repair={repair}/> }
+      </ul>
+    </section>
+  }
+}
+
+pub view RepairRow(repair: RepairSummary) {
+  <li class="repair" tabindex="-1">
+    <div class="about">
+      <h3><RepairLink number={repair.number} title={repair.title}/></h3>
+      <p class="facts">
+        <span>{with_trade(repair.contractor)}</span>
+        if repair.status is :open and repair.due is some(day) { <Due day={day}/> }
+      </p>
+    </div>
+  </li>
+}
+
+pub view RepairLink(number: Int, title: Str) {
+  <a href="/repairs/{number}"><span class="repair-number">"#{number}"</span>" {title}"</a>
+}
+
+pub view Due(day: time.Date) {
+  if today.has_passed(day) {
+    <span class="overdue">"Overdue since {locale.date(day, :month_and_day)}"</span>
+  } else {
+    <span>"Due {locale.date(day, :month_and_day)}"</span>
+  }
+}
+
+pub fn with_trade(tag: NameTag) -> Text {
+  if tag.trade.is_blank() { copy tag.name } else { "{tag.name}, {tag.trade}" }
+}

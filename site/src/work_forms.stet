@@ -1,0 +1,81 @@
+// The forms that say what work is needed.
+import editing { Draft }
+import widgets/toasts
+import ../../src/listing { Choices, WorkOrder }
+import ./forms { Field, FormDialog }
+import ./repair_row { with_trade }
+
+pub view NewDefectDialog(room_id: Str = "", on.close) {
+  live choices = Server.listing.choices()
+
+  <FormDialog title="New defect" on.close={on.close()}>
+    if @choices is some(choices) {
+      <NewDefectForm choices={choices} first_room_id={room_id} on.close={on.close()}/>
+    }
+  </FormDialog>
+}
+
+// This stays open, and keeps the room, since a manager lists defects as they walk round one.
+view NewDefectForm(choices: Choices, first_room_id: Text, on.close) {
+  var room_id = copy first_room_id
+  var draft = Draft<WorkOrder>.blank().preset((edit new) => new.room_id.set(@room_id))
+
+  fn add(order: WorkOrder) {
+    number = await Server.listing.add_defect(order)
+    @room_id = order.room_id
+    toasts.show("Listed #{number} {order.title}", kind: :success)
+  }
+
+  <form
+    edits={edit @draft}
+    key={first_room_id}
+    on.submit={
+      await add(form)
+      form.reset()
+      Window.focus("work-title")
+    }
+  >
+    <WorkFields order={edit @draft} choices={choices}/>
+    <footer>
+      <button type="button" on.click={on.close()}>"Close"</button>
+      <button class="primary">"Add to the list"</button>
+    </footer>
+  </form>
+}
+
+view WorkFields(edit order: Draft<WorkOrder>, choices: Choices) {
+  <Field label="What's wrong?" id="work-title" value={edit @order.title} required autofocus/>
+  <WhereAndWho order={edit @order} choices={choices}/>
+  <div>
+    <label>"Details (optional)" <textarea value={edit @order.description}></textarea></label>
+  </div>
+  <Field label="Due (optional)" type="date" value={edit @order.due}/>
+}
+
+pub view WhereAndWho(edit order: Draft<WorkOrder>, choices: Choices) {
+  <div class="field-pair">
+    <div>
+      <label>
+        "Room"
+        <select value={edit @order.room_id} required>
+          <option value="">"Choose a room"</option>
+          for room in choices.rooms { <option value={room.id}>{room.name}</option> }
+        </select>
+      </label>
+    </div>
+    <div>
+      <label>
+        "Contractor"
+        <select value={edit @order.contractor_id} required>
+          <option value="">"Choose who fixes it"</option>
+          for contractor in choices.contractors {
+            <option value={contractor.id}>{with_trade(contractor.tag)}</option>
+          }
+        </select>
+        if choices.contractors.is_empty() {
+          <small>"Invite your contractors under People first."</small>
+        }
+      </label>
+    </div>
+  </div>
+}

@@ -1,0 +1,32 @@
+// The site that most scenes start from, and shorthand for what its people do.
+import server/scenarios { TestClient }
+import ./account { signed_in }
+import ./listing { WorkOrder }
+import ./people { invited }
+import ./rooms { RoomDetails }
+
+// Mia manages the site, Eli is its electrician, and Pat its plasterer. The rest are ids.
+pub data Crew {
+  mia: TestClient,
+  eli: TestClient,
+  pat: TestClient,
+  eli_id: Text,
+  pat_id: Text,
+  kitchen: Text,
+  hall: Text,
+}
+
+pub fn Crew.new() -> Crew {
+  mia = signed_in("mia")
+  ((eli, eli_id), (pat, pat_id)) = (invited("Eli", "Electrician"), invited("Pat", "Plasterer"))
+  kitchen = mia.send(Server.rooms.add(RoomDetails { name: "Kitchen", floor: "" }))
+  hall = mia.send(Server.rooms.add(RoomDetails { name: "Hall", floor: "" }))
+  Crew { mia, eli, pat, eli_id, pat_id, kitchen, hall }
+}
+
+pub fn Crew.list(self, title: Str, room_id: Str, contractor_id: Str) -> Int {
+  @mia.send(Server.listing.add_defect(WorkOrder { title, room_id, contractor_id }))
+}
+
+// Lists a defect for Eli, in the kitchen.
+pub fn Crew.list_socket(self) -> Int { @list("Dead socket", @kitchen, @eli_id) }

@@ -1,0 +1,85 @@
+// Putting work on the list.
+import calls
+import time
+import server/backend { Tx, User }
+import server/members { Member }
+import ../share/wording { Description, Title }
+import ./access
+import ./history
+import ./people { NameTag }
+import ./roles
+import ./state { Cause, database, Repair, State, Work }
+
+// Work as a form has it, before its room, its contractor and its date have been checked.
+pub data WorkOrder {
+  title: Title,
+  description: Description = "",
+  room_id: Text,
+  contractor_id: Text,
+  due: time.Date? = none,
+}
+
+// Returns the new repair's number.
+export mutation add_defect(edit db: State, edit tx: Tx, order: WorkOrder) -> Int {
+  _ = access.manager(tx, "list a defect")
+  add_repair(edit db, tx, order, cause: none)
+}
+
+pub fn add_repair(edit db: State, tx: Tx, order: WorkOrder, cause: Cause?) -> Int {
+  check_room(db, order.room_id)
+  check_contractor(db, tx, order.contractor_id)
+  check_due(order.due, tx.now)
+  number = db.repairs.size() + 1
+  if db.repairs.has(number) {
+    panic("repairs are numbered from 1, and none is ever deleted")
+  }
+
+  history.record(edit db, tx, number, Repair { work: order.as_work(), cause }, :listed)
+  number
+}
+
+fn WorkOrder.as_work(self) -> Work {
+  WorkOrder { title, description, room_id, contractor_id, due } = self
+  Work { title, description, room_id, contractor_id, due }
+}
+
+fn check_room(db: State, id: Str) {
+  if not db.rooms.has(id) {
+    fail calls.invalid("That room isn't on the site. Choose another.")
+  }
+}
+
+fn check_contractor(db: State, tx: Tx, id: Str) {
+  if db.profiles.has(id) and tx.members.get(id) is some(member) and takes_work(member) { return }
+  fail calls.invalid("That contractor isn't working on this site. Choose another.")
+}
+
+fn takes_work(member: Member) -> Bool {
+  roles.with_rank(member.role) is :contractor and not member.disabled
+}
+
+// The server doesn't know the site's time zone, so a day has only passed once it has everywhere.
+fn check_due(due: time.Date?, now: Moment) {
+  if due is some(day) and day < time.date(now - 12h) {
+    fail calls.invalid("That date has already passed.", field: "due")
+  }
+}
+
+// ## What a form can choose from
+
+pub data RoomChoice { key id: Text, name: Text }
+pub data ContractorChoice { key id: Text, tag: NameTag }
+pub data Choices { rooms: List<RoomChoice>, contractors: List<ContractorChoice> }
+
+export query choices(user: User) -> Choices {
+  contractors = database.members().list().items.filter(takes_work)
+  db = database.state()
+  Choices {
+    rooms: access.rooms(db, access.viewer(user))
+      .map(((id, room)) => RoomChoice { id, name: room.name }),
+    contractors: contractors.map(it => ContractorChoice {
+      id: it.id,
+      tag: people.name_tag(db, it.id),
+    }),
+  }
+}

@@ -1,0 +1,62 @@
+import test_tabs { css }
+import server/scenarios
+import ./crew { Crew }
+import ./main { play }
+import ./repairs
+
+with scenarios
+
+test "a manager lists defects one after another, and each shows in its own room" with test_tabs {
+  play(() => {
+    crew = Crew()
+    tab = crew.mia.open_tab("/rooms/{crew.kitchen}")
+    tab.click("List defects")
+    tab.type("What's wrong?", "Dead socket")
+    tab.type("Contractor", crew.eli_id)
+    tab.type("Due (optional)", "2027-03-05")
+    tab.click("Add to the list")
+    tab.type("What's wrong?", "Cracked ceiling")
+    tab.type("Room", crew.hall)
+    tab.type("Contractor", crew.pat_id)
+    tab.click("Add to the list")
+    expect tab.value("What's wrong?") == "" and tab.value("Room") == crew.hall
+    tab.click("Close")
+
+    expect tab.texts(css(".repair h3")) == ["#1 Dead socket"]
+    expect tab.texts(css(".repair .facts > *")) == ["Eli, Electrician", "Due Mar 5"]
+    tab.visit("/rooms/{crew.hall}")
+    expect tab.texts(css(".repair h3")) == ["#2 Cracked ceiling"]
+  })
+}
+
+test "a contractor can't list a defect, and isn't offered it" with test_tabs {
+  play(() => {
+    crew = Crew()
+    expect not crew.eli.open_tab("/rooms/{crew.hall}").is_visible("List defects")
+    order = WorkOrder { title: "Crack", room_id: crew.hall, contractor_id: crew.pat_id }
+    expect crew.eli.send(Server.listing.add_defect(order)) fails e
+      and e.message == "Only the site manager can list a defect."
+  })
+}
+
+test "a defect needs a room, and a contractor who still works here" {
+  play(() => {
+    crew = Crew()
+    crew.mia.send(Server.people.set_disabled(crew.pat_id, true))
+    expect crew.list("Crack", "moon", crew.eli_id) fails e and e.message.contains("That room isn't")
+    for id in [copy crew.pat_id, people.id_of(crew.mia, "mia"), "nobody"] {
+      expect crew.list("Crack", crew.hall, id) fails e
+        and e.message.contains("That contractor isn't")
+    }
+
+    expect crew.eli.send(Server.listing.choices()).contractors.map(it => it.id) == [crew.eli_id]
+    expect crew.mia.send(Server.repairs.in_room(crew.hall)).is_empty()
+  })
+}
+
+test "a due date is refused once it has passed in every time zone" {
+  day = time.Date.of(2027, 3, 1)
+  check_due(day, time.parse("2027-03-02T11:59:00Z") else never)
+  expect check_due(day, time.parse("2027-03-02T12:00:00Z") else never) fails e
+    and e.message == "That date has already passed."
+}
