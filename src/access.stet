@@ -2,6 +2,7 @@
 // test the caller themselves.
 import calls
 import server/backend { Tx, User }
+import ../share/status { Status }
 import ./roles { Role }
 import ./state { Repair, Room, State }
 
@@ -37,4 +38,66 @@ pub fn room(db: State, _: Caller, id: Str) -> Room {
 
 pub fn repairs_in(db: State, _: Caller, room_id: Str) -> List<(Int, Repair)> {
   db.repairs.all_with_key(it => it.room, room_id).to_list()
+}
+
+pub fn repair(db: State, _: Caller, number: Int) -> Repair {
+  db.repairs.get(number) else fail calls.not_found("There's no repair with that number.")
+}
+
+// ## Changing repairs
+
+pub type Action = mark_done | take_back | accept | send_back | withdraw | reopen
+
+// Returns the repair if the caller may do `action` to it. Otherwise the page shows why they may
+// not.
+pub fn repair_for(db: State, tx: Tx, number: Int, action: Action) -> Repair {
+  caller = actor(tx)
+  found = repair(db, caller, number)
+  if refusal(caller, found, action) is some(reason) { fail calls.forbidden(reason) }
+  found
+}
+
+// The page offers these, so it never has to test who is looking.
+pub fn allowed_actions(caller: Caller, saved: Repair) -> List<Action> {
+  Action.all.filter(action => refusal(caller, saved, action) is none)
+}
+
+fn refusal(caller: Caller, saved: Repair, action: Action) -> Str? {
+  // `State.rules` would hold if everything were refused, so these say exactly what's let through.
+  spec is_own = saved.work.contractor_id == caller.id
+  claim if action is :mark_done { (result is none) == (is_own and saved.status is :open) }
+  claim if action is :accept {
+    (result is none) == (caller.is_manager and not is_own and saved.status is :done)
+  }
+
+  claim if action is :send_back {
+    (result is none) == (caller.is_manager and saved.status is :done)
+  }
+
+  // Whatever actions are added, no contractor can touch another's repair.
+  claim if result is none { caller.is_manager or is_own }
+
+  for_person =
+    wrong_person(action, caller.is_manager, is_theirs: saved.work.contractor_id == caller.id)
+  if for_person is none { wrong_moment(action, saved.status) } else { for_person }
+}
+
+// In both tables, the first row that matches wins.
+table wrong_person(action: Action, is_manager: Bool, is_theirs: Bool) -> Str? {
+  :mark_done or :take_back | _     | true  => none
+  :mark_done or :take_back | _     | false => "Only its own contractor can say if a repair is done."
+  :accept                  | true  | true  => "You can't accept your own repair."
+  _                        | true  | _     => none
+  :accept                  | false | _     => "Only the site manager can accept a repair."
+  _                        | false | _     => "Only the site manager can do that."
+}
+
+table wrong_moment(action: Action, status: Status) -> Str? {
+  :mark_done or :withdraw             | :open                   => none
+  :take_back or :accept or :send_back | :done                   => none
+  :reopen                             | :accepted or :withdrawn => none
+  _                                   | :open                   => "That repair is open at the moment."
+  _                                   | :done                   => "That repair is already marked done."
+  _                                   | :accepted               => "That repair has been accepted."
+  _                                   | :withdrawn              => "That repair has been withdrawn."
 }

@@ -1,9 +1,13 @@
 import server/access_test { Customer }
-import server/scenarios { anonymous }
+import server/scenarios { TestClient, anonymous }
 import server/two_worlds
 import ./account { signed_in }
+import ./crew { seen_by }
+import ./listing { WorkOrder }
 import ./main { play }
 import ./people { NameTag, invited }
+import ./rooms { RoomDetails }
+import ./sign_off { Report }
 
 // This fails if a user can see or change what's another's, or use what's only for staff. It finds
 // each export by itself, so keep it when you replace the example. If the app is meant to share
@@ -25,7 +29,8 @@ test "each route keeps users apart" with scenarios {
 test "only managers can tell what someone's email address is" with scenarios {
   set_time_limit(5m)
   two_worlds.run(play, worlds => {
-    (mia, (eli, _)) = (signed_in("mia"), invited("Eli"))
+    (mia, (eli, eli_id)) = (signed_in("mia"), invited("Eli"))
+    work_through_a_repair(mia, eli, eli_id, "Eli")
     ann = NameTag { name: "Ann", trade: "Tiler" }
     _ = worlds.secretly_either(
       owner: mia,
@@ -39,14 +44,41 @@ test "only managers can tell what someone's email address is" with scenarios {
 // This is called for each of two users, on one server. If the test can't make an export work, it
 // prints a line to add here, and a release waits for that.
 fn set_up_users(name: Str) -> Customer {
-  ((user, _), (signed_out, _), mia) = (invited(name), invited("old-{name}"), signed_in("mia"))
+  ((user, user_id), (signed_out, _), mia) = (invited(name), invited("old-{name}"), signed_in("mia"))
   expect signed_out.post("/_calls/sign_out", "").status() == 204
   (leaver, leaver_id) = invited("left-{name}", role: :manager)
+  work_through_a_repair(mia, user, user_id, name)
   Customer {
     people: [user],
     staff: [copy mia],
-    staff_only: ["/_calls/people/*", "/_calls/rooms/add", "/_calls/listing/add_defect"],
+    staff_only: only_for_managers,
     refused: [(signed_out, "/_calls/account/me")],
     leavers: [(leaver, mia.new_call(Server.people.set_disabled(leaver_id, true)))],
   }
+}
+
+const only_for_managers: List<Text> = [
+  "/_calls/people/*",
+  "/_calls/rooms/add",
+  "/_calls/listing/add_defect",
+  "/_calls/sign_off/accept",
+  "/_calls/sign_off/send_back",
+  "/_calls/sign_off/withdraw",
+  "/_calls/sign_off/reopen",
+]
+
+// Shows the tests a call of each kind that works, since they can't guess a repair's version.
+fn work_through_a_repair(mia: TestClient, contractor: TestClient, contractor_id: Str, name: Str) {
+  room_id = mia.send(Server.rooms.add(RoomDetails { name: "Room of {name}", floor: "" }))
+  order = WorkOrder { title: "Crack", room_id, contractor_id }
+  number = mia.send(Server.listing.add_defect(order))
+  mia.send(Server.sign_off.withdraw(seen_by(mia, number), "Listed twice."))
+  mia.send(Server.sign_off.reopen(seen_by(mia, number), "No, it wasn't."))
+  contractor.send(Server.sign_off.mark_done(seen_by(contractor, number), Report {}))
+  contractor.send(Server.sign_off.take_back(seen_by(contractor, number)))
+  contractor.send(Server.sign_off.mark_done(seen_by(contractor, number), Report {}))
+  mia.send(Server.sign_off.send_back(seen_by(mia, number), "Still there, {name}."))
+  contractor.send(Server.sign_off.mark_done(seen_by(contractor, number), Report {}))
+  mia.send(Server.sign_off.accept(seen_by(mia, number)))
+  _ = mia.send(Server.listing.add_defect(order))
 }

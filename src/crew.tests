@@ -1,8 +1,10 @@
 // The site that most scenes start from, and shorthand for what its people do.
+import calls { Seen }
 import server/scenarios { TestClient }
 import ./account { signed_in }
 import ./listing { WorkOrder }
 import ./people { invited }
+import ./repairs { RepairSummary, Version }
 import ./rooms { RoomDetails }
 
 // Mia manages the site, Eli is its electrician, and Pat its plasterer. The rest are ids.
@@ -30,3 +32,14 @@ pub fn Crew.list(self, title: Str, room_id: Str, contractor_id: Str) -> Int {
 
 // Lists a defect for Eli, in the kitchen.
 pub fn Crew.list_socket(self) -> Int { @list("Dead socket", @kitchen, @eli_id) }
+
+pub fn Crew.summary(self, number: Int) -> RepairSummary {
+  @mia.send(Server.repairs.summary(number))
+}
+
+pub fn Crew.seen(self, number: Int) -> Seen<Version> { seen_by(@mia, number) }
+
+// A repair as a screen that's up to date has it.
+pub fn seen_by(person: TestClient, number: Int) -> Seen<Version> {
+  Seen.of(person.send(Server.repairs.summary(number)).version)
+}
