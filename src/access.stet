@@ -2,9 +2,10 @@
 // test the caller themselves.
 import calls
 import server/backend { Tx, User }
+import server/private_rows
 import ../share/status { Status }
 import ./roles { Role }
-import ./state { Repair, Room, State }
+import ./state { Event, Repair, Room, State }
 
 // Someone who is signed in. Only this module can make one, so no code can ask as someone else.
 pub check Caller { pub readonly id: Text, pub readonly is_manager: Bool }
@@ -42,6 +43,21 @@ pub fn repairs_in(db: State, _: Caller, room_id: Str) -> List<(Int, Repair)> {
 
 pub fn repair(db: State, _: Caller, number: Int) -> Repair {
   db.repairs.get(number) else fail calls.not_found("There's no repair with that number.")
+}
+
+// Returns a repair's history, oldest first. Each event's key is also that of its note.
+pub fn events(db: State, _: Caller, number: Int) -> List<((Int, Int), Event)> {
+  db.history.all().under(number).to_list()
+}
+
+// What a manager thinks of someone's work is no business of the other trades.
+pub fn note(db: State, caller: Caller, key: (Int, Int)) -> Text? {
+  claim (result is not none)
+    == (db.notes.row(key) is some(row) and (caller.is_manager or row.owner == caller.id))
+
+  stored = try db.notes.get(key)
+  reader = private_rows.read_as(if caller.is_manager { stored.owner } else { caller.id })
+  Text(try stored.read(reader))
 }
 
 // ## Changing repairs

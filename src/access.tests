@@ -2,12 +2,13 @@ import server/access_test { Customer }
 import server/scenarios { TestClient, anonymous }
 import server/two_worlds
 import ./account { signed_in }
-import ./crew { seen_by }
+import ./crew { Crew, seen_by }
 import ./listing { WorkOrder }
 import ./main { play }
 import ./people { NameTag, invited }
 import ./rooms { RoomDetails }
 import ./sign_off { Report }
+import ./repairs
 
 // This fails if a user can see or change what's another's, or use what's only for staff. It finds
 // each export by itself, so keep it when you replace the example. If the app is meant to share
@@ -38,6 +39,24 @@ test "only managers can tell what someone's email address is" with scenarios {
       () => mia.post_call(Server.people.invite(ann, "ann@example.com", :contractor)),
       () => mia.post_call(Server.people.invite(ann, "amy@example.com", :contractor)),
     )
+  })
+}
+
+test "no other contractor can tell why a repair was sent back" with scenarios {
+  set_time_limit(5m)
+  two_worlds.run(play, worlds => {
+    crew = Crew()
+    work_through_a_repair(crew.mia, crew.pat, crew.pat_id, "Pat")
+    socket = crew.list_socket()
+    crew.finish(crew.eli, socket)
+    seen = crew.seen(socket)
+    _ = worlds.secretly_either(
+      owner: crew.mia,
+      outsiders: [crew.pat, anonymous()],
+      () => crew.mia.post_call(Server.sign_off.send_back(seen, "Sloppy.")),
+      () => crew.mia.post_call(Server.sign_off.send_back(seen, "Nearly there.")),
+    )
+    _ = crew.pat.send(Server.repairs.summary(socket))
   })
 }
 

@@ -6,6 +6,7 @@ import ./listing { WorkOrder }
 import ./people { invited }
 import ./repairs { RepairSummary, Version }
 import ./rooms { RoomDetails }
+import ./sign_off { Report }
 
 // Mia manages the site, Eli is its electrician, and Pat its plasterer. The rest are ids.
 pub data Crew {
@@ -32,6 +33,16 @@ pub fn Crew.list(self, title: Str, room_id: Str, contractor_id: Str) -> Int {
 
 // Lists a defect for Eli, in the kitchen.
 pub fn Crew.list_socket(self) -> Int { @list("Dead socket", @kitchen, @eli_id) }
+
+pub fn Crew.finish(self, contractor: TestClient, number: Int) {
+  contractor.send(Server.sign_off.mark_done(@seen(number), Report {}))
+}
+
+pub fn Crew.accept(self, number: Int) { @mia.send(Server.sign_off.accept(@seen(number))) }
+
+pub fn Crew.withdraw(self, number: Int) {
+  @mia.send(Server.sign_off.withdraw(@seen(number), "Listed twice."))
+}
 
 pub fn Crew.summary(self, number: Int) -> RepairSummary {
   @mia.send(Server.repairs.summary(number))

@@ -4,6 +4,7 @@ import time
 import server/backend { Tx, User }
 import ../share/status { Status }
 import ./access { Action, Caller }
+import ./history { Setback }
 import ./people { NameTag }
 import ./state { Repair, State }
 
@@ -28,6 +29,7 @@ pub data RepairSummary {
   room: Text,
   contractor: NameTag,
   due: time.Date?,
+  setback: Setback?,
   allowed: List<Action>,
 }
 
@@ -42,6 +44,7 @@ pub fn summarize(db: State, caller: Caller, number: Int, repair: Repair) -> Repa
     room: access.room(db, caller, work.room_id).name,
     contractor: people.name_tag(db, work.contractor_id),
     due: work.due,
+    setback: if repair.status is :open { history.setback(db, caller, number) } else { none },
     allowed: access.allowed_actions(caller, repair),
   }
 }

@@ -1,5 +1,6 @@
 import tasks
-import server/scenarios { TestClient, anonymous }
+import test_tabs { css }
+import server/scenarios { TestClient, anonymous, becomes_true }
 import ../share/status { Status }
 import ./access { Action }
 import ./crew { Crew }
@@ -113,5 +114,65 @@ test "a contractor who's made a manager can't accept their own repair" {
     crew.mia.send(Server.people.set_role(crew.eli_id, :manager))
     expect attempt(crew, crew.eli, :accept, socket) fails e
       and e.message == "You can't accept your own repair."
+  })
+}
+
+test "a reason stays with a repair until it's accepted or withdrawn" {
+  play(() => {
+    crew = Crew()
+    socket = socket_with_status(crew, :accepted)
+    attempt(crew, crew.mia, :reopen, socket)
+    attempt(crew, crew.eli, :mark_done, socket)
+    expect crew.summary(socket).setback is none
+    attempt(crew, crew.eli, :take_back, socket)
+    expect crew.summary(socket).setback?.reason == "It's back."
+    attempt(crew, crew.mia, :withdraw, socket)
+    attempt(crew, crew.mia, :reopen, socket)
+    expect crew.summary(socket).setback is none
+  })
+}
+
+// ## Through the page
+
+test "a repair is done, sent back with a reason, done again and accepted" with test_tabs {
+  play(() => {
+    crew = Crew()
+    _ = crew.list_socket()
+    kitchen = "/rooms/{crew.kitchen}"
+    (mia, eli, pat) =
+      (crew.mia.open_tab(kitchen), crew.eli.open_tab(kitchen), crew.pat.open_tab(kitchen))
+    expect mia.count(css(".repair button")) == 0 and pat.count(css(".repair button")) == 0
+    eli.click("Mark done #1")
+    eli.click("It's done")
+    expect eli.texts(css(".repair button")) == ["Not done yet"]
+
+    expect becomes_true(15s, () => mia.is_visible("Send back #1"))
+    mia.click("Send back #1")
+    mia.type("What does Eli still have to do?", " ")
+    mia.click("Send it back")
+    expect mia.is_visible("Write a few words, up to 2,000 characters.")
+    mia.type("What does Eli still have to do?", "The cover is loose.")
+    mia.click("Send it back")
+    expect becomes_true(15s, () => eli.texts(css(".setback")) == ["Sent back: The cover is loose."])
+    expect becomes_true(15s, () => pat.texts(css(".setback")) == ["Sent back"])
+
+    eli.click("Mark done #1")
+    eli.click("It's done")
+    expect becomes_true(15s, () => mia.is_visible("Accept #1"))
+    mia.click("Accept #1")
+    expect mia.texts(css("section h2")) == ["Accepted 1"]
+  })
+}
+
+test "a manager whose Accept is overtaken is told what happened" with test_tabs {
+  play(() => {
+    crew = Crew()
+    socket = socket_with_status(crew, :done)
+    tab = crew.mia.open_tab("/rooms/{crew.kitchen}")
+    tab.set_network(:late_request(2s))
+    tab.click("Accept #1")
+    attempt(crew, crew.eli, :take_back, socket)
+    expect becomes_true(15s, () => tab.has_text(css("body"), "That repair is open at the moment."))
+    expect crew.summary(socket).status is :open
   })
 }

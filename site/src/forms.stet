@@ -1,5 +1,6 @@
 // The pieces that forms share.
 import widgets/dialog
+import ../../share/wording { Note }
 
 // An input and its label. If what's typed is refused, Stet puts the reason after the label, inside
 // the div.
@@ -18,4 +19,18 @@ pub view FormButtons(label: Str, on.cancel) {
     <button type="button" on.click={on.cancel()}>"Cancel"</button>
     <button class="primary">{label}</button>
   </footer>
+}
+
+pub view ReasonDialog(title: Str, question: Str, button: Str, on.reason: Note, on.close) {
+  fn send(reason: Note) {
+    await on.reason(reason)
+    await on.close()
+  }
+
+  <FormDialog title={title} on.close={on.close()}>
+    <form on.submit={await send(form)}>
+      <div><label>{question} <textarea name="reason" required autofocus></textarea></label></div>
+      <FormButtons label={button} on.cancel={on.close()}/>
+    </form>
+  </FormDialog>
 }

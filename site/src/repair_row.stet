@@ -1,8 +1,10 @@
 // One repair in a list, and the small parts that describe a repair anywhere.
 import locale
 import time
+import ../../src/history { Setback }
 import ../../src/people { NameTag }
 import ../../src/repairs { RepairSummary }
+import ./repair_buttons { RepairButtons }
 import ./today
 
 // Draws nothing if there are no repairs.
@@ -25,8 +27,17 @@ pub view RepairRow(repair: RepairSummary) {
         <span>{with_trade(repair.contractor)}</span>
         if repair.status is :open and repair.due is some(day) { <Due day={day}/> }
       </p>
+      if repair.setback is some(setback) { <SetbackNotice setback={setback}/> }
     </div>
+    <div class="row buttons"><RepairButtons repair={repair}/></div>
   </li>
+}
+
+pub view SetbackNotice(setback: Setback) {
+  <p class="setback">
+    <strong>"Sent back"</strong>
+    if setback.reason is some(reason) { ": {reason}" }
+  </p>
 }
 
 pub view RepairLink(number: Int, title: Str) {

@@ -1,0 +1,63 @@
+// The buttons that move a repair along. The server says which of them this person may press.
+import calls
+import icons { Icon }
+import widgets/toasts
+import ../../src/repairs { RepairSummary }
+import ../../src/sign_off
+import ./done_dialog { DoneDialog }
+import ./forms { ReasonDialog }
+
+pub view RepairButtons(repair: RepairSummary) {
+  live decision = calls.deciding_on(repair.version)
+  live name = "#{repair.number}"
+  var is_finishing = false
+  var is_sending_back = false
+
+  fn accept() {
+    message = "Accepted {@name} {repair.title}"
+    await Server.sign_off.accept(@decision.seen)
+    toasts.show(message, kind: :success)
+  }
+
+  if repair.allowed.has(:mark_done) {
+    <button aria-label="Mark done {@name}" on.click={@is_finishing = true}>
+      <Icon name={icons.check}/>"Mark done"
+    </button>
+  }
+  if repair.allowed.has(:take_back) {
+    <button
+      class="ghost"
+      aria-label="Not done yet {@name}"
+      on.click={await Server.sign_off.take_back(@decision.seen)}
+    >
+      "Not done yet"
+    </button>
+  }
+  if repair.allowed.has(:send_back) {
+    <button aria-label="Send back {@name}" on.click={@is_sending_back = true}>
+      <Icon name={icons.undo_2}/>"Send back"
+    </button>
+  }
+  if repair.allowed.has(:accept) {
+    <button class="accept" aria-label="Accept {@name}" on.click={await accept()}>
+      <Icon name={icons.check}/>"Accept"
+    </button>
+  }
+
+  if @is_finishing {
+    <DoneDialog
+      repair={repair}
+      on.report={await Server.sign_off.mark_done(@decision.seen, value)}
+      on.close={@is_finishing = false}
+    />
+  }
+  if @is_sending_back {
+    <ReasonDialog
+      title="{@name} {repair.title}"
+      question="What does {repair.contractor.name} still have to do?"
+      button="Send it back"
+      on.reason={await Server.sign_off.send_back(@decision.seen, value)}
+      on.close={@is_sending_back = false}
+    />
+  }
+}
