@@ -38,6 +38,16 @@ pub fn room(db: State, _: Caller, id: Str) -> Room {
 // Everyone sees all of them, since each trade has to know what the others are holding up.
 
 pub fn repairs_in(db: State, _: Caller, room_id: Str) -> List<(Int, Repair)> {
+  claim every row in result {
+    db.repairs.row(row.0) == row.1 and row.1.work.room_id == room_id
+  }
+
+  claim every number: Int {
+    if db.repairs.row(number)?.work.room_id == room_id {
+      any row in result { row.0 == number }
+    }
+  }
+
   db.repairs.all_with_key(it => it.room, room_id).to_list()
 }
 

@@ -17,8 +17,7 @@ test "each route keeps users apart" with scenarios {
   set_time_limit(5m)
   access_test.run(play, set_up_users, [
     :shared("/_calls/reset/*"),
-    :shared("/_calls/rooms/list"),
-    :shared("/_calls/rooms/one"),
+    :shared("/_calls/readiness/*"),
     :shared("/_calls/repairs/*"),
     :shared("/_calls/listing/choices"),
   ])

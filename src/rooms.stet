@@ -1,24 +1,14 @@
 // The rooms of the site, which a manager keeps.
 import calls
 import unicode
-import server/backend { Tx, User }
+import server/backend { Tx }
 import ../share/wording { Floor, RoomName }
 import ./access { Caller }
 import ./state { Room, State }
 
 pub data RoomDetails { name: RoomName, floor: Floor }
-pub data ListedRoom { key id: Text, details: RoomDetails }
 
 pub fn details_of(room: Room) -> RoomDetails { RoomDetails { name: room.name, floor: room.floor } }
-
-export query list(user: User, db: State) -> List<ListedRoom> {
-  access.rooms(db, access.viewer(user))
-    .map(((id, room)) => ListedRoom { id, details: details_of(room) })
-}
-
-export query one(user: User, db: State, id: Text) -> ListedRoom {
-  ListedRoom { id, details: details_of(access.room(db, access.viewer(user), id)) }
-}
 
 export mutation add(edit db: State, edit tx: Tx, details: RoomDetails) -> Text {
   caller = access.manager(tx, "add a room")

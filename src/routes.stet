@@ -5,6 +5,7 @@ import ./account
 import ./account_mail
 import ./listing
 import ./people
+import ./readiness
 import ./repairs
 import ./reset
 import ./rooms
@@ -23,6 +24,7 @@ pub fn add(edit router: backend.Router) {
   account.add_routes(edit router)
   listing.add_routes(edit router)
   people.add_routes(edit router)
+  readiness.add_routes(edit router)
   repairs.add_routes(edit router)
   reset.add_routes(edit router)
   rooms.add_routes(edit router)

@@ -20,7 +20,7 @@ pub view RepairSection(heading: Str, repairs: List<RepairSummary>) {
 }
 
 pub view RepairRow(repair: RepairSummary) {
-  <li class="repair" tabindex="-1">
+  <li class="repair {repair.status.name}" tabindex="-1">
     <div class="about">
       <h3><RepairLink number={repair.number} title={repair.title}/></h3>
       <p class="facts">

@@ -1,0 +1,102 @@
+// Which rooms are worth inspecting, and what's holding up the rest.
+import server/backend { User }
+import ../share/status { Status }
+import ./access { Caller }
+import ./people
+import ./rooms { RoomDetails }
+import ./state { Repair, Room, State }
+
+// The rule, as the spec words it.
+spec fn is_ready(db: State, room_id: Str) -> Bool {
+  has_repair(db, room_id, :done) and not has_repair(db, room_id, :open)
+}
+
+// This looks at every saved repair, and a follow-up is one of those.
+spec fn has_repair(db: State, room_id: Str, status: Status) -> Bool {
+  any number: Int {
+    db.repairs.row(number) is some(repair)
+      and repair.work.room_id == room_id
+      and repair.status == status
+  }
+}
+
+pub type Standing = ready | in_progress | signed_off | no_defects
+
+// How many repairs have each status. Those that were withdrawn don't count.
+pub data Tally { open: Int, done: Int, accepted: Int }
+
+pub data RoomSummary {
+  key id: Text,
+  details: RoomDetails,
+  standing: Standing,
+  tally: Tally,
+  open_follow_ups: Int,
+  waiting_on: List<Text>,  // the names of the contractors who have open work here
+  to_check: List<Text>,    // the titles of the repairs that await acceptance
+}
+
+export query all_rooms(user: User, db: State) -> List<RoomSummary> {
+  claim succeeds and every room in result { (room.standing is :ready) == is_ready(db, room.id) }
+
+  // Finished work is never overlooked because its room was left out.
+  claim succeeds and every id: Text {
+    if db.rooms.row(id) is not none {
+      any room in result { room.id == id }
+    }
+  }
+
+  caller = access.viewer(user)
+  access.rooms(db, caller).map(((id, room)) => summarize(db, caller, id, room))
+}
+
+export query one_room(user: User, db: State, id: Text) -> RoomSummary {
+  claim if succeeds { (result.standing is :ready) == is_ready(db, id) }
+
+  caller = access.viewer(user)
+  summarize(db, caller, id, access.room(db, caller, id))
+}
+
+fn summarize(db: State, caller: Caller, id: Str, room: Room) -> RoomSummary {
+  claim result.id == id and (result.standing is :ready) == is_ready(db, id)
+
+  // A room is never handed over as finished while it has work to do or to check.
+  claim if result.standing is :signed_off | :no_defects {
+    not has_repair(db, id, :open) and not has_repair(db, id, :done)
+  }
+
+  open = with_status(db, caller, id, :open)
+  done = with_status(db, caller, id, :done)
+  accepted = with_status(db, caller, id, :accepted)
+  tally = Tally { open: open.size, done: done.size, accepted: accepted.size }
+  RoomSummary {
+    id,
+    details: rooms.details_of(room),
+    standing: standing(tally.open > 0, tally.done > 0, tally.accepted > 0),
+    tally,
+    open_follow_ups: open.count(it => it.cause is not none),
+    waiting_on: contractor_names(db, open),
+    to_check: done.map(it => Text(it.work.title)),
+  }
+}
+
+fn with_status(db: State, caller: Caller, room_id: Str, status: Status) -> List<Repair> {
+  claim (result.size > 0) == has_repair(db, room_id, status)
+
+  access.repairs_in(db, caller, room_id).filter(row => row.1.status == status).map(row => row.1)
+}
+
+table standing(has_open: Bool, has_done: Bool, has_accepted: Bool) -> Standing {
+  true  | _     | _     => :in_progress
+  false | true  | _     => :ready
+  false | false | true  => :signed_off
+  false | false | false => :no_defects
+}
+
+fn contractor_names(db: State, repairs: [Repair]) -> List<Text> {
+  var names = List<Text>()
+  for id in Set.of(repairs.map(it => it.work.contractor_id)) {
+    names.push(people.name_tag(db, id).name)
+  }
+
+  names
+}

@@ -1,0 +1,82 @@
+import test_tabs { css }
+import server/scenarios { becomes_true }
+import ./crew { Crew }
+import ./main { play }
+
+with scenarios, test_tabs
+
+test "a room is ready from when its last open repair is done until the last is accepted" {
+  play(() => {
+    crew = Crew()
+    (socket, crack) = (crew.list_socket(), crew.list("Crack", crew.kitchen, crew.pat_id))
+    _ = crew.list("Dent", crew.hall, crew.pat_id)
+    crew.finish(crew.eli, socket)
+    tab = crew.mia.open_tab("/")
+    expect tab.count(css(".ready-room")) == 0
+
+    crew.finish(crew.pat, crack)
+    expect becomes_true(15s, () => tab.texts(css(".ready-room h3")) == ["Kitchen"])
+    expect tab.texts(css(".ready-room li")) == ["Dead socket", "Crack"]
+    tab.click("Inspect Kitchen")
+    expect tab.texts(css(".verdict p")) == ["Ready for inspection", "2 repairs to check"]
+    tab.click("Accept #1")
+    expect tab.texts(css(".verdict p")) == ["Ready for inspection", "1 repair to check"]
+    tab.click("Accept #2")
+    expect tab.texts(css(".verdict p")) == ["Signed off", "2 repairs accepted"]
+  })
+}
+
+test "a withdrawn repair neither holds a room up nor makes it ready" {
+  play(() => {
+    crew = Crew()
+    crew.finish(crew.eli, crew.list_socket())
+    crew.withdraw(crew.list("Crack", crew.kitchen, crew.pat_id))
+    crew.withdraw(crew.list("Dent", crew.hall, crew.pat_id))
+    tab = crew.mia.open_tab("/")
+    expect tab.texts(css(".room .badge")) == ["Ready for inspection", "No defects"]
+  })
+}
+
+test "the totals count repairs, and each room names whom it's waiting on, once" {
+  play(() => {
+    crew = Crew()
+    for _ in 0..3 { _ = crew.list_socket() }
+    _ = crew.list("Crack", crew.kitchen, crew.pat_id)
+    for _ in 0..2 { crew.finish(crew.eli, crew.list_socket()) }
+    dent = crew.list("Dent", crew.hall, crew.pat_id)
+    crew.finish(crew.pat, dent)
+    crew.accept(dent)
+    crew.withdraw(crew.list_socket())
+
+    tab = crew.mia.open_tab("/")
+    expect tab.texts(css(".stats dt"))
+      == ["Open", "Awaiting acceptance", "Accepted", "Rooms signed off"]
+    expect tab.texts(css(".stats dd")) == ["4", "2", "1 of 7", "1 of 2"]
+    expect tab.texts(css(".room p")) == ["Waiting on Eli and Pat", "1 repair accepted"]
+    expect ["open", "done", "accepted"].map(it => tab.count(css(".pips .{it}"))) == [4, 2, 1]
+  })
+}
+
+test "rooms are grouped by floor, however its name was typed" {
+  play(() => {
+    crew = Crew()
+    for (name, floor) in [("Study", "Upstairs"), ("Porch", ""), ("Bedroom", "upstairs ")] {
+      _ = crew.mia.send(Server.rooms.add(RoomDetails { name, floor }))
+    }
+
+    expect crew.mia.open_tab("/").texts(css(".floor h2, .floor h3"))
+      == ["Other rooms", "Kitchen", "Hall", "Porch", "Upstairs", "Study", "Bedroom"]
+  })
+}
+
+test "a manager who has inspected one room is shown the way to the next" {
+  play(() => {
+    crew = Crew()
+    crew.finish(crew.eli, crew.list_socket())
+    crew.finish(crew.pat, crew.list("Dent", crew.hall, crew.pat_id))
+    tab = crew.mia.open_tab("/rooms/{crew.hall}")
+    tab.click("Accept #2")
+    tab.click("Next to inspect: Kitchen")
+    expect tab.texts(css("h1")) == ["Kitchen"] and not tab.has_text(css("main"), "Next to inspect")
+  })
+}
