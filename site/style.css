@@ -71,6 +71,10 @@ main { overflow-wrap: anywhere }
 .repair-number { color: var(--muted-foreground); font-weight: 400; font-variant-numeric: tabular-nums }
 
 .facts { display: flex; flex-wrap: wrap; gap: 0 1rem; color: var(--muted-foreground); font-size: .875rem }
+.lineage { color: var(--muted-foreground); font-size: .875rem }
+.lineage svg { display: inline; width: 1em; height: 1em; margin-inline-end: .35em; vertical-align: -.12em }
+.lineage a, .lineage .repair-number { color: var(--primary-text); text-decoration: none }
+.lineage a:hover { text-decoration: underline }
 .overdue { color: var(--destructive); font-weight: 600 }
 .setback { padding: .35rem .6rem; border-radius: 6px; background: color-mix(in srgb, var(--destructive) 9%, transparent); white-space: pre-line }
 .setback strong { color: var(--destructive) }
@@ -79,6 +83,8 @@ main { overflow-wrap: anywhere }
 
 .form-dialog { width: 34rem }
 .field-pair { display: grid; grid-template-columns: repeat(auto-fit, minmax(12rem, 1fr)); gap: .75rem }
+.damage { position: relative; display: grid; gap: .75rem; padding: .9rem; border: 1px solid var(--border); border-radius: var(--radius); background: var(--muted) }
+.damage > button { position: absolute; top: .3rem; inset-inline-end: .3rem }
 .password-form { max-width: 26rem }
 
 .sign-in { width: 100%; max-width: 24rem; margin: 8vh auto 0 }

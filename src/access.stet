@@ -51,6 +51,11 @@ pub fn repairs_in(db: State, _: Caller, room_id: Str) -> List<(Int, Repair)> {
   db.repairs.all_with_key(it => it.room, room_id).to_list()
 }
 
+// Returns those that this repair caused itself, and not what they caused in turn.
+pub fn follow_ups_to(db: State, _: Caller, number: Int) -> List<(Int, Repair)> {
+  db.repairs.all_with_key(it => it.cause, number).to_list()
+}
+
 pub fn repair(db: State, _: Caller, number: Int) -> Repair {
   db.repairs.get(number) else fail calls.not_found("There's no repair with that number.")
 }
@@ -72,7 +77,7 @@ pub fn note(db: State, caller: Caller, key: (Int, Int)) -> Text? {
 
 // ## Changing repairs
 
-pub type Action = mark_done | take_back | accept | send_back | withdraw | reopen
+pub type Action = mark_done | take_back | accept | send_back | withdraw | reopen | record_follow_up
 
 // Returns the repair if the caller may do `action` to it. Otherwise the page shows why they may
 // not.
@@ -110,6 +115,8 @@ fn refusal(caller: Caller, saved: Repair, action: Action) -> Str? {
 
 // In both tables, the first row that matches wins.
 table wrong_person(action: Action, is_manager: Bool, is_theirs: Bool) -> Str? {
+  :record_follow_up        | _     | true  => none
+  :record_follow_up        | false | false => "That repair is another contractor's."
   :mark_done or :take_back | _     | true  => none
   :mark_done or :take_back | _     | false => "Only its own contractor can say if a repair is done."
   :accept                  | true  | true  => "You can't accept your own repair."
@@ -119,11 +126,12 @@ table wrong_person(action: Action, is_manager: Bool, is_theirs: Bool) -> Str? {
 }
 
 table wrong_moment(action: Action, status: Status) -> Str? {
-  :mark_done or :withdraw             | :open                   => none
-  :take_back or :accept or :send_back | :done                   => none
-  :reopen                             | :accepted or :withdrawn => none
-  _                                   | :open                   => "That repair is open at the moment."
-  _                                   | :done                   => "That repair is already marked done."
-  _                                   | :accepted               => "That repair has been accepted."
-  _                                   | :withdrawn              => "That repair has been withdrawn."
+  :record_follow_up                   | :open or :done or :accepted => none
+  :mark_done or :withdraw             | :open                       => none
+  :take_back or :accept or :send_back | :done                       => none
+  :reopen                             | :accepted or :withdrawn     => none
+  _                                   | :open                       => "That repair is open at the moment."
+  _                                   | :done                       => "That repair is already marked done."
+  _                                   | :accepted                   => "That repair has been accepted."
+  _                                   | :withdrawn                  => "That repair has been withdrawn."
 }

@@ -20,6 +20,9 @@ test "each route keeps users apart" with scenarios {
     :shared("/_calls/readiness/*"),
     :shared("/_calls/repairs/*"),
     :shared("/_calls/listing/choices"),
+    // A follow-up can be in any room, and is usually for another trade.
+    :shared_input("POST /_calls/follow_ups/record", "room_id"),
+    :shared_input("POST /_calls/follow_ups/record", "contractor_id"),
   ])
 }
 

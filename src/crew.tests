@@ -2,6 +2,7 @@
 import calls { Seen }
 import server/scenarios { TestClient }
 import ./account { signed_in }
+import ./follow_ups
 import ./listing { WorkOrder }
 import ./people { invited }
 import ./repairs { RepairSummary, Version }
@@ -33,6 +34,17 @@ pub fn Crew.list(self, title: Str, room_id: Str, contractor_id: Str) -> Int {
 
 // Lists a defect for Eli, in the kitchen.
 pub fn Crew.list_socket(self) -> Int { @list("Dead socket", @kitchen, @eli_id) }
+
+pub fn Crew.follow_up(
+  self,
+  by: TestClient,
+  caused_by: Int,
+  title: Str,
+  room_id: Str,
+  contractor_id: Str,
+) -> Int {
+  by.send(Server.follow_ups.record(caused_by, WorkOrder { title, room_id, contractor_id }))
+}
 
 pub fn Crew.finish(self, contractor: TestClient, number: Int) {
   contractor.send(Server.sign_off.mark_done(@seen(number), Report {}))

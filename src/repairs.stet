@@ -6,7 +6,7 @@ import ../share/status { Status }
 import ./access { Action, Caller }
 import ./history { Setback }
 import ./people { NameTag }
-import ./state { Repair, State }
+import ./state { Cause, Repair, State }
 
 // The page passes this back to say which state of a repair someone was deciding about.
 pub data Version { number: Int, revision: Int }
@@ -20,6 +20,11 @@ pub fn as_seen(db: State, tx: Tx, seen: Seen<Version>, action: Action) -> (Int, 
   (number, repair)
 }
 
+// Enough of another repair to link to it.
+pub data Mention { key number: Int, title: Text }
+
+pub data Ancestry { cause: Mention, origin: Mention }
+
 pub data RepairSummary {
   key number: Int,
   version: Version,
@@ -30,6 +35,8 @@ pub data RepairSummary {
   contractor: NameTag,
   due: time.Date?,
   setback: Setback?,
+  ancestry: Ancestry?,  // none for an original defect
+  caused: List<Mention>,
   allowed: List<Action>,
 }
 
@@ -45,8 +52,26 @@ pub fn summarize(db: State, caller: Caller, number: Int, repair: Repair) -> Repa
     contractor: people.name_tag(db, work.contractor_id),
     due: work.due,
     setback: if repair.status is :open { history.setback(db, caller, number) } else { none },
+    ancestry: repair.cause.map(cause => ancestry(db, caller, cause)),
+    caused: caused_by(db, caller, number),
     allowed: access.allowed_actions(caller, repair),
   }
+}
+
+fn ancestry(db: State, caller: Caller, cause: Cause) -> Ancestry {
+  Ancestry {
+    cause: Mention(cause.repair, access.repair(db, caller, cause.repair)),
+    origin: Mention(cause.origin, access.repair(db, caller, cause.origin)),
+  }
+}
+
+fn caused_by(db: State, caller: Caller, number: Int) -> List<Mention> {
+  standing = access.follow_ups_to(db, caller, number).filter(row => row.1.status is not :withdrawn)
+  standing.map(row => Mention(row.0, row.1))
+}
+
+fn Mention.new(number: Int, repair: Repair) -> Mention {
+  Mention { number, title: repair.work.title }
 }
 
 pub fn summarize_all(db: State, caller: Caller, rows: [(Int, Repair)]) -> List<RepairSummary> {

@@ -3,6 +3,7 @@ import server/backend
 import server/http
 import ./account
 import ./account_mail
+import ./follow_ups
 import ./listing
 import ./people
 import ./readiness
@@ -22,6 +23,7 @@ pub fn config() -> http.Config {
 // A file's add_routes serves its queries and mutations.
 pub fn add(edit router: backend.Router) {
   account.add_routes(edit router)
+  follow_ups.add_routes(edit router)
   listing.add_routes(edit router)
   people.add_routes(edit router)
   readiness.add_routes(edit router)

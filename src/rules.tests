@@ -148,3 +148,25 @@ test "every repair has a room, and someone responsible" {
   expect not is_allowed("mia", db => db.rooms.remove("hall"))
   expect not is_allowed("mia", db => db.profiles.remove("eli"))
 }
+
+test "every follow-up traces back to its original defect" {
+  (repair, origin) = (each(0..5), each(0..5))
+  is_saved = is_allowed("mia", db => {
+    force(edit db, "mia", 2, Repair {
+      work: work_for("pat"),
+      cause: Cause { repair: 1, origin: 1 },
+    })
+
+    force(edit db, "mia", 3, Repair { work: work_for("eli"), cause: Cause { repair, origin } })
+    force(edit db, "mia", 4, Repair { work: work_for("eli"), cause: none })
+  })
+
+  expect is_saved == (repair is 1 | 2 and origin == 1)
+}
+
+test "what caused a repair never changes" {
+  expect not is_allowed("mia", db => {
+    force(edit db, "mia", 2, Repair { work: work_for("pat"), cause: none })
+    force(edit db, "mia", 1, Repair { ..first(db), cause: Cause { repair: 2, origin: 2 } })
+  })
+}

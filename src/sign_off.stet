@@ -3,17 +3,37 @@
 import calls { Seen }
 import server/backend { Tx }
 import ../share/wording { Description, Note }
+import ./follow_ups
 import ./history
+import ./listing { WorkOrder }
 import ./repairs { Version }
 import ./state { Repair, State }
 
-// What a contractor says as they finish.
-pub data Report { note: Description = "" }
+// The id only tells the rows of a form apart.
+pub data Damage { key id: Int, order: WorkOrder }
 
+// What a contractor says as they finish.
+pub data Report { note: Description = "", follow_ups: List<Damage> = [] }
+
+// The follow-ups are saved in the same change, or their room would look ready until they were.
 export mutation mark_done(edit db: State, edit tx: Tx, seen: Seen<Version>, report: Report) {
   (number, repair) = repairs.as_seen(db, tx, seen, :mark_done)
   done = Repair { ..repair, status: :done }
   history.record(edit db, tx, number, done, :marked_done, Note.of(report.note))
+
+  spec marked = db
+  for damage in report.follow_ups {
+    invariant identical(db.notes, marked.notes) and only_adds_follow_ups(marked, db, number)
+
+    _ = follow_ups.add(edit db, tx, number, damage.order)
+  }
+}
+
+spec fn only_adds_follow_ups(before: State, after: State, caused_by: Int) -> Bool {
+  every number: Int {
+    (was, now) = (before.repairs.row(number), after.repairs.row(number))
+    now == was or (was is none and now?.cause?.repair == caused_by)
+  }
 }
 
 export mutation take_back(edit db: State, edit tx: Tx, seen: Seen<Version>) {

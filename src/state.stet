@@ -7,6 +7,7 @@ import server/saved_state
 import server/store
 import ../share/status { Status }
 import ../share/wording { Description, Floor, Note, RoomName, Title, Trade, UserName }
+import ./lineage
 import ./roles { Role }
 import ./rules
 
@@ -33,6 +34,7 @@ pub data Repair { work: Work, cause: Cause?, status: Status = :open, revision: I
 pub data RepairIndexes {
   room: store.Index<Text>,
   contractor: store.Index<Text>,
+  cause: store.Index<Int>,
   origin: store.Index<Int>,
 }
 
@@ -40,7 +42,10 @@ pub RepairIndexes is store.Indexes<Int, Repair> {
   fn add_keys(edit self, _number: Int, repair: Repair) {
     @room.add(repair.work.room_id)
     @contractor.add(repair.work.contractor_id)
-    if repair.cause is some(cause) { @origin.add(cause.origin) }
+    if repair.cause is some(cause) {
+      @cause.add(cause.repair)
+      @origin.add(cause.origin)
+    }
   }
 }
 
@@ -163,5 +168,11 @@ pub State is saved_state.Stored {
       rules.repairs_have_contractors(before, after),
     )
     proved require contractors
+
+    is_traced = lineage.is_kept(before, after)
+    checks.guard_rule("every follow-up traces back to its original defect", is_traced)
+    proved require if lineage.is_traceable(before) and checks.have_passed() {
+      lineage.is_traceable(after)
+    }
   }
 }

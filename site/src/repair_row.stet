@@ -1,9 +1,10 @@
 // One repair in a list, and the small parts that describe a repair anywhere.
+import icons { Icon }
 import locale
 import time
 import ../../src/history { Setback }
 import ../../src/people { NameTag }
-import ../../src/repairs { RepairSummary }
+import ../../src/repairs { Ancestry, RepairSummary }
 import ./repair_buttons { RepairButtons }
 import ./today
 
@@ -27,10 +28,29 @@ pub view RepairRow(repair: RepairSummary) {
         <span>{with_trade(repair.contractor)}</span>
         if repair.status is :open and repair.due is some(day) { <Due day={day}/> }
       </p>
+      <Lineage repair={repair}/>
       if repair.setback is some(setback) { <SetbackNotice setback={setback}/> }
     </div>
     <div class="row buttons"><RepairButtons repair={repair}/></div>
   </li>
+}
+
+pub view Lineage(repair: RepairSummary) {
+  if repair.ancestry is some(Ancestry { cause, origin }) {
+    <p class="lineage">
+      <Icon name={icons.corner_down_right}/>
+      "Follow-up to " <RepairLink number={cause.number} title={cause.title}/>
+      if origin.number != cause.number {
+        ", which goes back to " <RepairLink number={origin.number} title={origin.title}/>
+      }
+    </p>
+  }
+  for follow_up in repair.caused {
+    <p class="lineage">
+      <Icon name={icons.git_branch}/>
+      "Caused " <RepairLink number={follow_up.number} title={follow_up.title}/>
+    </p>
+  }
 }
 
 pub view SetbackNotice(setback: Setback) {
