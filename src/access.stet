@@ -77,7 +77,16 @@ pub fn note(db: State, caller: Caller, key: (Int, Int)) -> Text? {
 
 // ## Changing repairs
 
-pub type Action = mark_done | take_back | accept | send_back | withdraw | reopen | record_follow_up
+// To `add_to` a repair is to give it a note.
+pub type Action =
+  | mark_done
+  | take_back
+  | accept
+  | send_back
+  | withdraw
+  | reopen
+  | record_follow_up
+  | add_to
 
 // Returns the repair if the caller may do `action` to it. Otherwise the page shows why they may
 // not.
@@ -115,17 +124,18 @@ fn refusal(caller: Caller, saved: Repair, action: Action) -> Str? {
 
 // In both tables, the first row that matches wins.
 table wrong_person(action: Action, is_manager: Bool, is_theirs: Bool) -> Str? {
-  :record_follow_up        | _     | true  => none
-  :record_follow_up        | false | false => "That repair is another contractor's."
-  :mark_done or :take_back | _     | true  => none
-  :mark_done or :take_back | _     | false => "Only its own contractor can say if a repair is done."
-  :accept                  | true  | true  => "You can't accept your own repair."
-  _                        | true  | _     => none
-  :accept                  | false | _     => "Only the site manager can accept a repair."
-  _                        | false | _     => "Only the site manager can do that."
+  :record_follow_up or :add_to | _     | true  => none
+  :record_follow_up or :add_to | false | false => "That repair is another contractor's."
+  :mark_done or :take_back     | _     | true  => none
+  :mark_done or :take_back     | _     | false => "Only its own contractor can say if a repair is done."
+  :accept                      | true  | true  => "You can't accept your own repair."
+  _                            | true  | _     => none
+  :accept                      | false | _     => "Only the site manager can accept a repair."
+  _                            | false | _     => "Only the site manager can do that."
 }
 
 table wrong_moment(action: Action, status: Status) -> Str? {
+  :add_to                             | _                           => none
   :record_follow_up                   | :open or :done or :accepted => none
   :mark_done or :withdraw             | :open                       => none
   :take_back or :accept or :send_back | :done                       => none

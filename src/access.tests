@@ -9,6 +9,7 @@ import ./people { NameTag, invited }
 import ./rooms { RoomDetails }
 import ./sign_off { Report }
 import ./repairs
+import ./history
 
 // This fails if a user can see or change what's another's, or use what's only for staff. It finds
 // each export by itself, so keep it when you replace the example. If the app is meant to share
@@ -23,6 +24,8 @@ test "each route keeps users apart" with scenarios {
     // A follow-up can be in any room, and is usually for another trade.
     :shared_input("POST /_calls/follow_ups/record", "room_id"),
     :shared_input("POST /_calls/follow_ups/record", "contractor_id"),
+    :shared("/_calls/history/of_repair"),
+    :shared("/_calls/listing/order_of"),
   ])
 }
 
@@ -93,6 +96,7 @@ fn work_through_a_repair(mia: TestClient, contractor: TestClient, contractor_id:
   room_id = mia.send(Server.rooms.add(RoomDetails { name: "Room of {name}", floor: "" }))
   order = WorkOrder { title: "Crack", room_id, contractor_id }
   number = mia.send(Server.listing.add_defect(order))
+  contractor.send(Server.history.add_note(seen_by(contractor, number), "Which wall?"))
   mia.send(Server.sign_off.withdraw(seen_by(mia, number), "Listed twice."))
   mia.send(Server.sign_off.reopen(seen_by(mia, number), "No, it wasn't."))
   contractor.send(Server.sign_off.mark_done(seen_by(contractor, number), Report {}))

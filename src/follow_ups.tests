@@ -115,3 +115,17 @@ test "a follow-up of a follow-up names its cause and the original defect" with t
       == ["Follow-up to #4 Nicked cable, which goes back to #2 Dead socket"]
   })
 }
+
+test "a manager who finds damage at an inspection records it, and the room is no longer ready"
+    with test_tabs {
+  play(() => {
+    crew = Crew()
+    crew.finish(crew.eli, crew.list_socket())
+    tab = crew.mia.open_tab("/repairs/1")
+    tab.click("Record a follow-up")
+    tab.type("What's wrong?", "Hole")
+    tab.type("Contractor", crew.pat_id)
+    tab.click("Add to the list")
+    expect crew.summary(2).ancestry?.cause.number == 1 and ready_rooms(crew).is_empty()
+  })
+}

@@ -1,8 +1,11 @@
 // A repair's history. Every change to a repair is saved by `record`, so none is left out of it.
-import server/backend { Tx }
+import calls { Seen }
+import server/backend { Tx, User }
 import server/private_rows { Private }
 import ../share/wording { Note }
 import ./access { Caller }
+import ./people
+import ./repairs { Version }
 import ./state { Deed, Event, Repair, State }
 
 pub fn record(edit db: State, tx: Tx, number: Int, repair: Repair, deed: Deed, note: Note? = none) {
@@ -11,6 +14,42 @@ pub fn record(edit db: State, tx: Tx, number: Int, repair: Repair, deed: Deed, n
   db.history.insert((number, revision), Event { at: tx.now, by: tx.user_id, deed })
   if note is some(text) {
     db.notes.insert((number, revision), Private(repair.work.contractor_id, text))
+  }
+}
+
+// This takes a Seen, so that a note isn't shown to someone who has just been given the repair.
+export mutation add_note(edit db: State, edit tx: Tx, seen: Seen<Version>, note: Note) {
+  (number, repair) = repairs.as_seen(db, tx, seen, :add_to)
+  record(edit db, tx, number, repair, :noted, note)
+}
+
+pub data Entry { key revision: Int, at: Moment, who: Text, what: Text, note: Text? }
+
+export query of_repair(user: User, db: State, number: Int) -> List<Entry> {
+  caller = access.viewer(user)
+  var entries = List<Entry>()
+  for (key, event) in access.events(db, caller, number) {
+    note = access.note(db, caller, key)
+    if event.deed is :noted and note is none { continue }
+    who = people.name_tag(db, event.by).name
+    entries.push(Entry { revision: key.1, at: event.at, who, what: describe(db, event.deed), note })
+  }
+
+  entries
+}
+
+fn describe(db: State, deed: Deed) -> Text {
+  match deed {
+    :listed => "listed it"
+    :edited => "edited it"
+    :reassigned(to) => "gave it to {people.name_tag(db, to).name}"
+    :noted => "left a note"
+    :marked_done => "marked it done"
+    :taken_back => "said it isn't done yet"
+    :accepted => "accepted it"
+    :sent_back => "sent it back"
+    :withdrawn => "withdrew it"
+    :reopened => "reopened it"
   }
 }
 

@@ -38,6 +38,15 @@ pub fn add_repair(edit db: State, tx: Tx, order: WorkOrder, cause: Cause?) -> In
   number
 }
 
+export query order_of(user: User, db: State, number: Int) -> WorkOrder {
+  WorkOrder(access.repair(db, access.viewer(user), number).work)
+}
+
+fn WorkOrder.new(work: Work) -> WorkOrder {
+  Work { title, description, room_id, contractor_id, due } = work
+  WorkOrder { title, description, room_id, contractor_id, due }
+}
+
 fn WorkOrder.as_work(self) -> Work {
   WorkOrder { title, description, room_id, contractor_id, due } = self
   Work { title, description, room_id, contractor_id, due }

@@ -4,6 +4,7 @@ import server/http
 import ./account
 import ./account_mail
 import ./follow_ups
+import ./history
 import ./listing
 import ./people
 import ./readiness
@@ -24,6 +25,7 @@ pub fn config() -> http.Config {
 pub fn add(edit router: backend.Router) {
   account.add_routes(edit router)
   follow_ups.add_routes(edit router)
+  history.add_routes(edit router)
   listing.add_routes(edit router)
   people.add_routes(edit router)
   readiness.add_routes(edit router)

@@ -19,6 +19,7 @@ fn attempt(crew: Crew, person: TestClient, action: Action, number: Int) {
     :send_back => person.send(Server.sign_off.send_back(seen, "Loose."))
     :withdraw => person.send(Server.sign_off.withdraw(seen, "Listed twice."))
     :reopen => person.send(Server.sign_off.reopen(seen, "It's back."))
+    :add_to => person.send(Server.history.add_note(seen, "Which wall?"))
     :record_follow_up => _ = crew.follow_up(person, number, "Hole", crew.hall, crew.pat_id)
   }
 }
@@ -35,13 +36,14 @@ fn socket_with_status(crew: Crew, status: Status) -> Int {
 // What each person should be able to do to a repair of Eli's.
 fn expected_actions(name: Str, status: Status) -> List<Action> {
   match (name, status) {
-    ("mia", :open) => [:withdraw, :record_follow_up]
-    ("mia", :done) => [:accept, :send_back, :record_follow_up]
-    ("mia", :accepted) => [:reopen, :record_follow_up]
-    ("mia", :withdrawn) => [:reopen]
-    ("eli", :open) => [:mark_done, :record_follow_up]
-    ("eli", :done) => [:take_back, :record_follow_up]
-    ("eli", :accepted) => [:record_follow_up]
+    ("mia", :open) => [:withdraw, :record_follow_up, :add_to]
+    ("mia", :done) => [:accept, :send_back, :record_follow_up, :add_to]
+    ("mia", :accepted) => [:reopen, :record_follow_up, :add_to]
+    ("mia", :withdrawn) => [:reopen, :add_to]
+    ("eli", :open) => [:mark_done, :record_follow_up, :add_to]
+    ("eli", :done) => [:take_back, :record_follow_up, :add_to]
+    ("eli", :accepted) => [:record_follow_up, :add_to]
+    ("eli", :withdrawn) => [:add_to]
     else => []
   }
 }

@@ -5,6 +5,7 @@ import site
 import ./account_screen
 import ./layout { Doorstep }
 import ./people_screen
+import ./repair_screen
 import ./reset_screens
 import ./room_screen
 import ./rooms_screen

@@ -2,6 +2,7 @@
 import icons { Icon }
 import locale
 import time
+import ../../share/status { Status }
 import ../../src/history { Setback }
 import ../../src/people { NameTag }
 import ../../src/repairs { Ancestry, RepairSummary }
@@ -62,6 +63,10 @@ pub view SetbackNotice(setback: Setback) {
 
 pub view RepairLink(number: Int, title: Str) {
   <a href="/repairs/{number}"><span class="repair-number">"#{number}"</span>" {title}"</a>
+}
+
+pub view StatusBadge(status: Status) {
+  <span class="badge toned {status.name}">{status.label}</span>
 }
 
 pub view Due(day: time.Date) {

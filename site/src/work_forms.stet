@@ -1,8 +1,10 @@
 // The forms that say what work is needed.
 import editing { Draft }
 import widgets/toasts
+import ../../src/follow_ups
 import ../../src/listing { Choices, WorkOrder }
-import ./forms { Field, FormDialog }
+import ../../src/repairs { RepairSummary }
+import ./forms { Field, FormButtons, FormDialog }
 import ./repair_row { with_trade }
 
 pub view NewDefectDialog(room_id: Str = "", on.close) {
@@ -41,6 +43,25 @@ view NewDefectForm(choices: Choices, first_room_id: Text, on.close) {
       <button class="primary">"Add to the list"</button>
     </footer>
   </form>
+}
+
+pub view FollowUpDialog(cause: RepairSummary, on.close) {
+  live choices = Server.listing.choices()
+  var draft = Draft<WorkOrder>.blank().preset((edit new) => new.room_id.set(cause.room_id))
+
+  <FormDialog title="Follow-up to #{cause.number} {cause.title}" on.close={on.close()}>
+    <form
+      edits={edit @draft}
+      key={cause.number}
+      on.submit={
+        _ = await Server.follow_ups.record(cause.number, form)
+        await on.close()
+      }
+    >
+      if @choices is some(choices) { <WorkFields order={edit @draft} choices={choices}/> }
+      <FormButtons label="Add to the list" on.cancel={on.close()}/>
+    </form>
+  </FormDialog>
 }
 
 view WorkFields(edit order: Draft<WorkOrder>, choices: Choices) {

@@ -1,0 +1,108 @@
+// Everything about one repair.
+import calls
+import icons { Icon }
+import widgets/menus { Menu, MenuItem }
+import ../../src/access { Action }
+import ../../src/history
+import ../../src/listing
+import ../../src/repairs { RepairSummary }
+import ../../src/sign_off
+import ./forms { ReasonDialog }
+import ./layout { Shell }
+import ./repair_buttons { RepairButtons }
+import ./repair_row { Due, Lineage, SetbackNotice, StatusBadge, with_trade }
+import ./timeline { NoteForm, Timeline }
+import ./work_forms { FollowUpDialog }
+
+view RepairScreen(number: Int) at "/repairs/{number}" in Shell {
+  live repair = await Server.repairs.summary(number)
+  live order = await Server.listing.order_of(number)
+  live entries = await Server.history.of_repair(number)
+
+  <title>"#{number} {@repair.title}"</title>
+  <header>
+    <hgroup>
+      <h1><span class="repair-number">"#{number}"</span>" {@repair.title}"</h1>
+      <Facts repair={@repair}/>
+    </hgroup>
+    <div class="row">
+      <RepairButtons repair={@repair}/>
+      <MoreActions repair={@repair}/>
+    </div>
+  </header>
+  if @repair.setback is some(setback) { <SetbackNotice setback={setback}/> }
+  if not @order.description.is_blank() { <p class="typed">{@order.description}</p> }
+  <div class="columns">
+    <div class="stack wide">
+      <FollowUps repair={@repair}/>
+    </div>
+    <section>
+      <h2>"History"</h2>
+      <Timeline entries={@entries}/>
+      if @repair.allowed.has(:add_to) { <NoteForm repair={@repair}/> }
+    </section>
+  </div>
+}
+
+view Facts(repair: RepairSummary) {
+  <p class="facts">
+    <StatusBadge status={repair.status}/>
+    <a href="/rooms/{repair.room_id}">{repair.room}</a>
+    <span>{with_trade(repair.contractor)}</span>
+    if repair.status is :open and repair.due is some(day) { <Due day={day}/> }
+  </p>
+}
+
+view FollowUps(repair: RepairSummary) {
+  var is_recording = false
+
+  <section>
+    <header>
+      <h2>"Follow-ups"</h2>
+      if repair.allowed.has(:record_follow_up) {
+        <button class="small" on.click={@is_recording = true}>
+          <Icon name={icons.plus}/>"Record a follow-up"
+        </button>
+      }
+    </header>
+    <Lineage repair={repair}/>
+    if @is_recording {
+      <FollowUpDialog cause={repair} on.close={@is_recording = false}/>
+    }
+  </section>
+}
+
+// These are a manager's corrections, which are too rare to need buttons of their own.
+view MoreActions(repair: RepairSummary) {
+  live decision = calls.deciding_on(repair.version)
+  live title = "#{repair.number} {repair.title}"
+  var chosen: Action? = none
+
+  if repair.allowed.any(it => it is :withdraw | :reopen) {
+    <Menu class="icon" aria-label="More">
+      view label() { <Icon name={icons.ellipsis}/> }
+      if repair.allowed.has(:withdraw) {
+        <MenuItem on.click={@chosen = :withdraw}>"Withdraw"</MenuItem>
+      }
+      if repair.allowed.has(:reopen) { <MenuItem on.click={@chosen = :reopen}>"Reopen"</MenuItem> }
+    </Menu>
+  }
+  if @chosen is some(:withdraw) {
+    <ReasonDialog
+      title={@title}
+      question="Why is it no longer needed?"
+      button="Withdraw it"
+      on.reason={await Server.sign_off.withdraw(@decision.seen, value)}
+      on.close={@chosen = none}
+    />
+  }
+  if @chosen is some(:reopen) {
+    <ReasonDialog
+      title={@title}
+      question="Why is it being reopened?"
+      button="Reopen it"
+      on.reason={await Server.sign_off.reopen(@decision.seen, value)}
+      on.close={@chosen = none}
+    />
+  }
+}
