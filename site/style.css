@@ -22,10 +22,12 @@
 
 /* ## The frame */
 
-.brand svg, .sign-in > svg { color: var(--primary-text) }
 .me { display: flex; align-items: center; gap: .5rem; color: inherit; text-decoration: none }
 .count, .stats small { color: var(--muted-foreground); font-weight: 400 }
-main { overflow-wrap: anywhere }
+.stats small { display: inline; font-size: 1rem; letter-spacing: 0 }
+.typed { white-space: pre-line }
+main { overflow-wrap: break-word }
+:is(.tile, .verdict, .repair, .timeline) p { max-width: none; margin: 0 }
 
 /* ## Rooms */
 
@@ -56,6 +58,7 @@ main { overflow-wrap: anywhere }
 .verdict { display: flex; flex-wrap: wrap; align-items: center; gap: .75rem; padding: .9rem 1rem; border-radius: var(--radius) }
 .verdict > svg { width: 1.75rem; height: 1.75rem }
 .verdict > div { flex: 1 1 12rem }
+.verdict a { background: var(--card) }
 .verdict p:first-child { font-size: 1.1rem; font-weight: 600 }
 .verdict p + p { color: var(--foreground) }
 
@@ -63,7 +66,7 @@ main { overflow-wrap: anywhere }
 
 .repairs { display: grid; gap: .5rem; padding: 0; list-style: none }
 .repair { display: flex; flex-wrap: wrap; align-items: center; gap: .6rem 1rem; margin: 0; padding: .75rem 1rem; border: 1px solid var(--border); border-inline-start: 4px solid var(--tone); border-radius: var(--radius); background: var(--card) }
-.repair .about { flex: 1 1 20rem; display: grid; gap: .25rem; justify-items: start }
+.repair .about { flex: 1 1 20rem; display: grid; gap: .25rem; justify-items: start; overflow-wrap: anywhere }
 .repair h3 { font-size: 1rem }
 .repair h3 a { color: inherit; text-decoration: none }
 .repair h3 a:hover { text-decoration: underline }
@@ -79,6 +82,16 @@ main { overflow-wrap: anywhere }
 .setback { padding: .35rem .6rem; border-radius: 6px; background: color-mix(in srgb, var(--destructive) 9%, transparent); white-space: pre-line }
 .setback strong { color: var(--destructive) }
 
+.accept { color: white; background: #1c7343 }
+.accept:hover { background: #165e36 }
+
+.timeline { padding: 0; list-style: none }
+.timeline li { position: relative; display: flex; flex-wrap: wrap; align-items: baseline; gap: .25rem .5rem; margin: 0 0 0 .25rem; padding: 0 0 .9rem 1.1rem }
+.timeline li:not(:last-child)::before { content: ""; position: absolute; inset: .7rem auto -.7rem 0; border-left: 1px solid var(--border) }
+.timeline li::after { content: ""; position: absolute; top: .45rem; left: -4px; width: 9px; height: 9px; border-radius: 50%; background: var(--input) }
+.timeline time { color: var(--muted-foreground); font-size: .8rem }
+.timeline .note { width: 100%; padding: .4rem .65rem; border-radius: 6px; background: var(--muted) }
+
 /* ## Forms */
 
 .form-dialog { width: 34rem }
@@ -88,7 +101,7 @@ main { overflow-wrap: anywhere }
 .password-form { max-width: 26rem }
 
 .sign-in { width: 100%; max-width: 24rem; margin: 8vh auto 0 }
-.sign-in > svg { width: 2.25rem; height: 2.25rem }
+.sign-in > svg { width: 2.25rem; height: 2.25rem; color: var(--primary-text) }
 .signed-out { visibility: hidden }
 .sign-in-again { width: 26rem; border: 0; background: none; box-shadow: none }
 .sign-in-again[open] { display: grid; gap: 1rem }
