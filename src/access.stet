@@ -51,6 +51,10 @@ pub fn repairs_in(db: State, _: Caller, room_id: Str) -> List<(Int, Repair)> {
   db.repairs.all_with_key(it => it.room, room_id).to_list()
 }
 
+pub fn repairs_of(db: State, _: Caller, contractor_id: Str) -> List<(Int, Repair)> {
+  db.repairs.all_with_key(it => it.contractor, contractor_id).to_list()
+}
+
 // Returns those that this repair caused itself, and not what they caused in turn.
 pub fn follow_ups_to(db: State, _: Caller, number: Int) -> List<(Int, Repair)> {
   db.repairs.all_with_key(it => it.cause, number).to_list()
@@ -87,6 +91,7 @@ pub type Action =
   | reopen
   | record_follow_up
   | add_to
+  | change
 
 // Returns the repair if the caller may do `action` to it. Otherwise the page shows why they may
 // not.
@@ -137,7 +142,7 @@ table wrong_person(action: Action, is_manager: Bool, is_theirs: Bool) -> Str? {
 table wrong_moment(action: Action, status: Status) -> Str? {
   :add_to                             | _                           => none
   :record_follow_up                   | :open or :done or :accepted => none
-  :mark_done or :withdraw             | :open                       => none
+  :mark_done or :withdraw or :change  | :open                       => none
   :take_back or :accept or :send_back | :done                       => none
   :reopen                             | :accepted or :withdrawn     => none
   _                                   | :open                       => "That repair is open at the moment."

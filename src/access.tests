@@ -2,7 +2,7 @@ import server/access_test { Customer }
 import server/scenarios { TestClient, anonymous }
 import server/two_worlds
 import ./account { signed_in }
-import ./crew { Crew, seen_by }
+import ./crew { Crew, change_by, seen_by }
 import ./listing { WorkOrder }
 import ./main { play }
 import ./people { NameTag, invited }
@@ -83,7 +83,8 @@ fn set_up_users(name: Str) -> Customer {
 
 const only_for_managers: List<Text> = [
   "/_calls/people/*",
-  "/_calls/rooms/add",
+  "/_calls/rooms/*",
+  "/_calls/listing/change",
   "/_calls/listing/add_defect",
   "/_calls/sign_off/accept",
   "/_calls/sign_off/send_back",
@@ -93,9 +94,16 @@ const only_for_managers: List<Text> = [
 
 // Shows the tests a call of each kind that works, since they can't guess a repair's version.
 fn work_through_a_repair(mia: TestClient, contractor: TestClient, contractor_id: Str, name: Str) {
-  room_id = mia.send(Server.rooms.add(RoomDetails { name: "Room of {name}", floor: "" }))
+  room = RoomDetails { name: "Room of {name}", floor: "" }
+  room_id = mia.send(Server.rooms.add(room))
+  _ = mia.send(Server.rooms.rename(room_id, calls.Edit.of(room, RoomDetails {
+    ..room,
+    floor: "Top",
+  })))
+
   order = WorkOrder { title: "Crack", room_id, contractor_id }
   number = mia.send(Server.listing.add_defect(order))
+  change_by(mia, number, it => { it.title = "Long crack" })
   contractor.send(Server.history.add_note(seen_by(contractor, number), "Which wall?"))
   mia.send(Server.sign_off.withdraw(seen_by(mia, number), "Listed twice."))
   mia.send(Server.sign_off.reopen(seen_by(mia, number), "No, it wasn't."))

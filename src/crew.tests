@@ -1,5 +1,5 @@
 // The site that most scenes start from, and shorthand for what its people do.
-import calls { Seen }
+import calls { Edit, Seen }
 import server/scenarios { TestClient }
 import ./account { signed_in }
 import ./follow_ups
@@ -65,4 +65,11 @@ pub fn Crew.seen(self, number: Int) -> Seen<Version> { seen_by(@mia, number) }
 // A repair as a screen that's up to date has it.
 pub fn seen_by(person: TestClient, number: Int) -> Seen<Version> {
   Seen.of(person.send(Server.repairs.summary(number)).version)
+}
+
+pub fn change_by(person: TestClient, number: Int, make_edit: fn(edit WorkOrder)) {
+  saved = person.send(Server.listing.order_of(number))
+  var order = copy saved
+  make_edit(edit order)
+  _ = person.send(Server.listing.change(number, Edit.of(saved, order)))
 }

@@ -1,5 +1,5 @@
-// Putting work on the list.
-import calls
+// Putting work on the list, and correcting it.
+import calls { Edit }
 import time
 import server/backend { Tx, User }
 import server/members { Member }
@@ -8,7 +8,7 @@ import ./access
 import ./history
 import ./people { NameTag }
 import ./roles
-import ./state { Cause, database, Repair, State, Work }
+import ./state { Cause, database, Deed, Repair, State, Work }
 
 // Work as a form has it, before its room, its contractor and its date have been checked.
 pub data WorkOrder {
@@ -40,6 +40,27 @@ pub fn add_repair(edit db: State, tx: Tx, order: WorkOrder, cause: Cause?) -> In
 
 export query order_of(user: User, db: State, number: Int) -> WorkOrder {
   WorkOrder(access.repair(db, access.viewer(user), number).work)
+}
+
+// Only what's changed is checked, so a typo can be mended in a repair that's overdue.
+export mutation change(
+  edit db: State,
+  edit tx: Tx,
+  number: Int,
+  changes: Edit<WorkOrder>,
+) -> WorkOrder {
+  repair = access.repair_for(db, tx, number, :change)
+  saved = WorkOrder(repair.work)
+  order = changes.over(saved)
+  if order == saved { return order }
+
+  is_reassigned = order.contractor_id != saved.contractor_id
+  check_room(db, order.room_id)
+  if is_reassigned { check_contractor(db, tx, order.contractor_id) }
+  if order.due != saved.due { check_due(order.due, tx.now) }
+  deed: Deed = if is_reassigned { :reassigned(order.contractor_id) } else { :edited }
+  history.record(edit db, tx, number, Repair { ..repair, work: order.as_work() }, deed)
+  order
 }
 
 fn WorkOrder.new(work: Work) -> WorkOrder {

@@ -1,8 +1,9 @@
 import test_tabs { css }
-import server/scenarios
-import ./crew { Crew }
+import server/scenarios { wait }
+import ./crew { Crew, change_by }
 import ./main { play }
 import ./repairs
+import ./sign_off
 
 with scenarios
 
@@ -59,4 +60,57 @@ test "a due date is refused once it has passed in every time zone" {
   check_due(day, time.parse("2027-03-02T11:59:00Z") else never)
   expect check_due(day, time.parse("2027-03-02T12:00:00Z") else never) fails e
     and e.message == "That date has already passed."
+}
+
+test "a repair falls overdue the day after its date, and can still be corrected" with test_tabs {
+  play(() => {
+    crew = Crew()
+    socket = crew.list_socket()
+    change_by(crew.mia, socket, order => { order.due = time.Date.of(2027, 3, 1) })
+    tab = crew.eli.open_tab("/rooms/{crew.kitchen}")
+    expect tab.is_visible("Due Mar 1")
+    tab.hide()
+    wait(28h)
+    tab.show()
+    expect tab.is_visible("Overdue since Mar 1")
+    change_by(crew.mia, socket, order => { order.title = "Loose socket" })
+    expect change_by(crew.mia, socket, order => { order.due = time.Date.of(2027, 2, 28) }) fails e
+      and e.message == "That date has already passed."
+  })
+}
+
+test "a reassigned repair is the new contractor's to finish, but earlier notes aren't theirs"
+    with test_tabs {
+  play(() => {
+    crew = Crew()
+    socket = crew.list_socket()
+    crew.finish(crew.eli, socket)
+    crew.mia.send(Server.sign_off.send_back(crew.seen(socket), "Sloppy."))
+    tab = crew.mia.open_tab("/repairs/1")
+    tab.click("More")
+    tab.click("Edit or reassign")
+    tab.type("Contractor", crew.pat_id)
+    tab.type("Room", crew.hall)
+    tab.click("Save")
+    expect tab.texts(css("hgroup .facts > *")) == ["Open", "Hall", "Pat, Plasterer"]
+    expect tab.is_visible("Site manager gave it to Pat")
+
+    expect not crew.pat.open_tab("/repairs/1").has_text(css("body"), "Sloppy")
+    expect crew.finish(crew.eli, socket) fails e
+      and e.message == "Only its own contractor can say if a repair is done."
+    crew.finish(crew.pat, socket)
+  })
+}
+
+test "work that has grown since a contractor opened it isn't marked done unread" with test_tabs {
+  play(() => {
+    crew = Crew()
+    socket = crew.list_socket()
+    tab = crew.eli.open_tab("/repairs/1")
+    tab.click("Mark done #1")
+    change_by(crew.mia, socket, order => { order.title = "Rewire the kitchen" })
+    wait(each(0s, 20s))
+    tab.click("It's done")
+    expect tab.has_text(css("body"), "changed since") and crew.summary(socket).status is :open
+  })
 }

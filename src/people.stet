@@ -4,7 +4,7 @@
 // Nothing here sets a password or an address, since whoever can do that can sign in as anyone, and
 // mark their repairs done. People choose their own passwords, by a link that's mailed to them.
 import calls { Edit }
-import server/backend { After, Staff, Tx }
+import server/backend { After, Staff, Tx, User }
 import server/members
 import server/password_reset
 import ../share/wording { Trade, UserName }
@@ -44,6 +44,7 @@ pub data Person {
   is_invited: Bool,
   is_disabled: Bool,
   is_me: Bool,
+  open_repairs: Int,
 }
 
 export query list(staff: Staff) -> List<Person> {
@@ -57,7 +58,12 @@ export query list(staff: Staff) -> List<Person> {
     is_invited: member.invited,
     is_disabled: member.disabled,
     is_me: member.id == staff.id,
+    open_repairs: count_open_repairs(db, access.viewer(User.of_staff(staff)), member.id),
   })
+}
+
+fn count_open_repairs(db: State, caller: access.Caller, id: Str) -> Int {
+  access.repairs_of(db, caller, id).count(row => row.1.status is :open)
 }
 
 // Adds an account, and mails a link to it. Until that's used, inviting them again sends a new one.
@@ -87,7 +93,11 @@ export mutation rename(_: Staff, edit db: State, id: Text, change: Edit<NameTag>
 
 // Removes someone who hasn't accepted, which ends their link and frees their address. Their profile
 // stays, since a repair's history may name them.
-export mutation withdraw(staff: Staff, edit _db: State, edit tx: Tx, id: Text) {
+export mutation withdraw(staff: Staff, edit db: State, edit tx: Tx, id: Text) {
+  if count_open_repairs(db, access.actor(tx), id) > 0 {
+    fail calls.invalid("Give their open repairs to someone else first.")
+  }
+
   members.withdraw_invitation(edit tx, id, members.as_staff(staff), database)
 }
 

@@ -1,6 +1,7 @@
 import test_tabs { css }
 import server/scenarios { TestClient, anonymous, checkpoint }
 import ./account { mailed_code, signed_in }
+import ./crew { Crew }
 import ./main { play }
 import ./reset
 
@@ -70,5 +71,26 @@ test "a manager can disable another, even the first, but not themselves" with sc
     ann.send(Server.people.set_disabled(id_of(ann, "mia"), true))
     expect first.send(Server.people.list()) fails e and e.kind is :signed_out
     expect ann.send(Server.people.set_disabled(ann_id, true)) fails e and e.kind is :forbidden
+  })
+}
+
+test "an invitation can't be withdrawn while it would leave a repair to nobody"
+    with scenarios, test_tabs {
+  play(() => {
+    crew = Crew()
+    crew.mia.send(
+      Server.people.invite(NameTag { name: "Jo", trade: "" }, "jo@example.com", :contractor)
+    )
+    door = crew.list("Door sticks", crew.hall, id_of(crew.mia, "jo"))
+    crew.finish(crew.eli, crew.list_socket())
+    tab = crew.mia.open_tab("/people")
+    expect tab.texts(css(".person .open")) == ["1 open"]
+    tab.click("Options for Jo")
+    tab.click("Withdraw invitation")
+    expect tab.has_text(css("body"), "Give their open repairs to someone else first.")
+
+    crew.withdraw(door)
+    crew.mia.send(Server.people.withdraw(id_of(crew.mia, "jo")))
+    expect crew.summary(door).contractor.name == "Jo"
   })
 }

@@ -1,5 +1,5 @@
 // The rooms of the site, which a manager keeps.
-import calls
+import calls { Edit }
 import unicode
 import server/backend { Tx }
 import ../share/wording { Floor, RoomName }
@@ -16,6 +16,28 @@ export mutation add(edit db: State, edit tx: Tx, details: RoomDetails) -> Text {
   check_name_is_free(db, caller, id, details.name)
   db.rooms.insert(id, Room { name: details.name, floor: details.floor })
   id
+}
+
+export mutation rename(
+  edit db: State,
+  edit tx: Tx,
+  id: Text,
+  changes: Edit<RoomDetails>,
+) -> RoomDetails {
+  caller = access.manager(tx, "rename a room")
+  details = changes.over(details_of(access.room(db, caller, id)))
+  check_name_is_free(db, caller, id, details.name)
+  db.rooms.put(id, Room { name: details.name, floor: details.floor })
+  details
+}
+
+export mutation remove(edit db: State, edit tx: Tx, id: Text) {
+  _ = access.manager(tx, "remove a room")
+  if db.repairs.count_by(it => it.room, id) > 0 {
+    fail calls.invalid("That room has repairs on record, so it can't be removed.")
+  }
+
+  db.rooms.remove(id)
 }
 
 // A repair shows only its room's name, so two floors can't each have a "Bathroom".

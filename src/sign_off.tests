@@ -3,7 +3,7 @@ import test_tabs { css }
 import server/scenarios { TestClient, anonymous, becomes_true }
 import ../share/status { Status }
 import ./access { Action }
-import ./crew { Crew }
+import ./crew { Crew, change_by }
 import ./main { play }
 import ./people
 
@@ -19,6 +19,7 @@ fn attempt(crew: Crew, person: TestClient, action: Action, number: Int) {
     :send_back => person.send(Server.sign_off.send_back(seen, "Loose."))
     :withdraw => person.send(Server.sign_off.withdraw(seen, "Listed twice."))
     :reopen => person.send(Server.sign_off.reopen(seen, "It's back."))
+    :change => change_by(person, number, order => { order.title = "Loose socket" })
     :add_to => person.send(Server.history.add_note(seen, "Which wall?"))
     :record_follow_up => _ = crew.follow_up(person, number, "Hole", crew.hall, crew.pat_id)
   }
@@ -36,7 +37,7 @@ fn socket_with_status(crew: Crew, status: Status) -> Int {
 // What each person should be able to do to a repair of Eli's.
 fn expected_actions(name: Str, status: Status) -> List<Action> {
   match (name, status) {
-    ("mia", :open) => [:withdraw, :record_follow_up, :add_to]
+    ("mia", :open) => [:withdraw, :record_follow_up, :add_to, :change]
     ("mia", :done) => [:accept, :send_back, :record_follow_up, :add_to]
     ("mia", :accepted) => [:reopen, :record_follow_up, :add_to]
     ("mia", :withdrawn) => [:reopen, :add_to]

@@ -4,6 +4,7 @@ import avatar { Avatar }
 import icons { Icon }
 import widgets/dialog
 import widgets/menus { Menu, MenuItem }
+import widgets/toasts
 import ../../src/people { Person }
 import ./layout { Shell }
 import ./people_forms { InviteDialog, NameTagDialog }
@@ -40,6 +41,9 @@ view PersonRow(person: Person) {
         {person.email}
       </small>
     </div>
+    if person.open_repairs > 0 {
+      <span class="badge toned open">"{person.open_repairs} open"</span>
+    }
     if person.role is :manager { <span class="badge primary">"Manager"</span> }
     if person.is_invited { <span class="badge">"Invited"</span> }
     if person.is_disabled { <span class="badge danger">"Disabled"</span> }
@@ -66,6 +70,14 @@ view AccountItems(person: Person) {
     if person.is_disabled { "Enable" } else { "Disable" }
   </MenuItem>
   if person.is_invited {
+    <MenuItem
+      on.click={
+        await Server.people.invite(person.tag, person.email, person.role)
+        toasts.show("A new invitation is on its way.", kind: :success)
+      }
+    >
+      "Invite again"
+    </MenuItem>
     <MenuItem on.click={await Server.people.withdraw(person.id)}>"Withdraw invitation"</MenuItem>
   }
 }

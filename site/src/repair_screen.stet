@@ -4,7 +4,7 @@ import icons { Icon }
 import widgets/menus { Menu, MenuItem }
 import ../../src/access { Action }
 import ../../src/history
-import ../../src/listing
+import ../../src/listing { WorkOrder }
 import ../../src/repairs { RepairSummary }
 import ../../src/sign_off
 import ./forms { ReasonDialog }
@@ -12,7 +12,7 @@ import ./layout { Shell }
 import ./repair_buttons { RepairButtons }
 import ./repair_row { Due, Lineage, SetbackNotice, StatusBadge, with_trade }
 import ./timeline { NoteForm, Timeline }
-import ./work_forms { FollowUpDialog }
+import ./work_forms { EditRepairDialog, FollowUpDialog }
 
 view RepairScreen(number: Int) at "/repairs/{number}" in Shell {
   live repair = await Server.repairs.summary(number)
@@ -27,7 +27,7 @@ view RepairScreen(number: Int) at "/repairs/{number}" in Shell {
     </hgroup>
     <div class="row">
       <RepairButtons repair={@repair}/>
-      <MoreActions repair={@repair}/>
+      <MoreActions repair={@repair} order={@order}/>
     </div>
   </header>
   if @repair.setback is some(setback) { <SetbackNotice setback={setback}/> }
@@ -73,19 +73,25 @@ view FollowUps(repair: RepairSummary) {
 }
 
 // These are a manager's corrections, which are too rare to need buttons of their own.
-view MoreActions(repair: RepairSummary) {
+view MoreActions(repair: RepairSummary, order: WorkOrder) {
   live decision = calls.deciding_on(repair.version)
   live title = "#{repair.number} {repair.title}"
   var chosen: Action? = none
 
-  if repair.allowed.any(it => it is :withdraw | :reopen) {
+  if repair.allowed.any(it => it is :change | :withdraw | :reopen) {
     <Menu class="icon" aria-label="More">
       view label() { <Icon name={icons.ellipsis}/> }
+      if repair.allowed.has(:change) {
+        <MenuItem on.click={@chosen = :change}>"Edit or reassign"</MenuItem>
+      }
       if repair.allowed.has(:withdraw) {
         <MenuItem on.click={@chosen = :withdraw}>"Withdraw"</MenuItem>
       }
       if repair.allowed.has(:reopen) { <MenuItem on.click={@chosen = :reopen}>"Reopen"</MenuItem> }
     </Menu>
+  }
+  if @chosen is some(:change) {
+    <EditRepairDialog number={repair.number} order={order} on.close={@chosen = none}/>
   }
   if @chosen is some(:withdraw) {
     <ReasonDialog

@@ -6,6 +6,7 @@ import ../../src/readiness { RoomSummary }
 import ../../src/repairs
 import ./layout { Shell }
 import ./repair_row { RepairSection }
+import ./room_forms { RoomMenu }
 import ./room_standing
 import ./work_forms { NewDefectDialog }
 
@@ -25,7 +26,10 @@ view RoomScreen(id: Text) at "/rooms/{id}" in Shell {
       if not @room.details.floor.is_blank() { <p>{@room.details.floor}</p> }
     </hgroup>
     if @me.is_manager {
-      <button on.click={@is_listing = true}><Icon name={icons.plus}/>"List defects"</button>
+      <div class="row">
+        <button on.click={@is_listing = true}><Icon name={icons.plus}/>"List defects"</button>
+        <RoomMenu id={id} details={@room.details} is_empty={@all_repairs.is_empty()}/>
+      </div>
     }
   </header>
   <Verdict room={@room} next={if @me.is_manager { next_to_inspect(@all_rooms, id) } else { none }}/>

@@ -64,6 +64,25 @@ pub view FollowUpDialog(cause: RepairSummary, on.close) {
   </FormDialog>
 }
 
+pub view EditRepairDialog(number: Int, order: WorkOrder, on.close) {
+  live choices = Server.listing.choices()
+  var draft = Draft.of(order)
+
+  <FormDialog title="Edit #{number}" on.close={on.close()}>
+    <form
+      edits={edit @draft}
+      key={number}
+      on.submit={
+        await Server.listing.change(number, form)
+        await on.close()
+      }
+    >
+      if @choices is some(choices) { <WorkFields order={edit @draft} choices={choices}/> }
+      <FormButtons label="Save" on.cancel={on.close()}/>
+    </form>
+  </FormDialog>
+}
+
 view WorkFields(edit order: Draft<WorkOrder>, choices: Choices) {
   <Field label="What's wrong?" id="work-title" value={edit @order.title} required autofocus/>
   <WhereAndWho order={edit @order} choices={choices}/>
