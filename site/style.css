@@ -92,6 +92,16 @@ main { overflow-wrap: break-word }
 .timeline time { color: var(--muted-foreground); font-size: .8rem }
 .timeline .note { width: 100%; padding: .4rem .65rem; border-radius: 6px; background: var(--muted) }
 
+/* ## Chains of follow-ups */
+
+.chain { padding: .35rem; border: 1px solid var(--border); border-radius: var(--radius); background: var(--card) }
+.chain [role=treeitem] { height: auto; white-space: normal }
+/* Branches don't fold, so an elbow takes the place of a row's arrow. */
+.chain [role=treeitem] > :first-child { visibility: hidden }
+.chain-link { position: relative; display: flex; flex: 1; flex-wrap: wrap; align-items: center; gap: .2rem .75rem; padding-block: .45rem; white-space: normal }
+.chain-link .about { display: grid; flex: 1 1 14rem }
+.chain-link.follow-up::before { content: ""; position: absolute; top: .1rem; left: -1rem; width: .6rem; height: 1rem; border: solid var(--input); border-width: 0 0 2px 2px; border-radius: 0 0 0 6px }
+
 /* ## Forms */
 
 .form-dialog { width: 34rem }

@@ -37,6 +37,8 @@ pub fn room(db: State, _: Caller, id: Str) -> Room {
 // ## Seeing repairs
 // Everyone sees all of them, since each trade has to know what the others are holding up.
 
+pub fn all_repairs(db: State, _: Caller) -> List<(Int, Repair)> { db.repairs.all().to_list() }
+
 pub fn repairs_in(db: State, _: Caller, room_id: Str) -> List<(Int, Repair)> {
   claim every row in result {
     db.repairs.row(row.0) == row.1 and row.1.work.room_id == room_id
@@ -58,6 +60,11 @@ pub fn repairs_of(db: State, _: Caller, contractor_id: Str) -> List<(Int, Repair
 // Returns those that this repair caused itself, and not what they caused in turn.
 pub fn follow_ups_to(db: State, _: Caller, number: Int) -> List<(Int, Repair)> {
   db.repairs.all_with_key(it => it.cause, number).to_list()
+}
+
+// Returns every follow-up that traces back to this original defect.
+pub fn descendants_of(db: State, _: Caller, origin: Int) -> List<(Int, Repair)> {
+  db.repairs.all_with_key(it => it.origin, origin).to_list()
 }
 
 pub fn repair(db: State, _: Caller, number: Int) -> Repair {

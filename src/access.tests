@@ -20,6 +20,7 @@ test "each route keeps users apart" with scenarios {
     :shared("/_calls/reset/*"),
     :shared("/_calls/readiness/*"),
     :shared("/_calls/repairs/*"),
+    :shared("/_calls/chains/*"),
     :shared("/_calls/listing/choices"),
     // A follow-up can be in any room, and is usually for another trade.
     :shared_input("POST /_calls/follow_ups/record", "room_id"),

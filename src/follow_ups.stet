@@ -12,6 +12,11 @@ export mutation record(edit db: State, edit tx: Tx, caused_by: Int, order: WorkO
 
 pub fn add(edit db: State, tx: Tx, caused_by: Int, order: WorkOrder) -> Int {
   culprit = access.repair_for(db, tx, caused_by, :record_follow_up)
-  cause = Cause { repair: caused_by, origin: culprit.cause?.origin else caused_by }
+  cause = Cause {
+    repair: caused_by,
+    contractor_id: culprit.work.contractor_id,
+    origin: culprit.cause?.origin else caused_by,
+  }
+
   listing.add_repair(edit db, tx, order, cause)
 }

@@ -14,7 +14,7 @@ pub proof fn new_site_is_traceable() { claim is_traceable(State {}) }
 // A cause comes before its follow-up, so no chain can run in a circle.
 fn is_in_line(db: State, number: Int, cause: Cause?) -> Bool {
   if not (1 <= number <= db.repairs.size()) { return false }
-  Cause { repair, origin } = cause else return true
+  Cause { repair, origin, .. } = cause else return true
   (some(culprit), some(defect)) = (db.repairs.get(repair), db.repairs.get(origin)) else return false
   repair < number and origin == (culprit.cause?.origin else repair) and defect.cause is none
 }

@@ -3,6 +3,7 @@ import server/backend
 import server/http
 import ./account
 import ./account_mail
+import ./chains
 import ./follow_ups
 import ./history
 import ./listing
@@ -24,6 +25,7 @@ pub fn config() -> http.Config {
 // A file's add_routes serves its queries and mutations.
 pub fn add(edit router: backend.Router) {
   account.add_routes(edit router)
+  chains.add_routes(edit router)
   follow_ups.add_routes(edit router)
   history.add_routes(edit router)
   listing.add_routes(edit router)

@@ -17,6 +17,8 @@ fn work_for(contractor_id: Str, room_id: Str = "hall") -> Work {
   Work { title: "Dead socket", description: "", room_id, contractor_id, due: none }
 }
 
+fn caused_by(repair: Int, origin: Int) -> Cause { Cause { repair, contractor_id: "eli", origin } }
+
 // Saves a repair with an event and a note, and without any of the mutations' checks.
 fn force(edit db: State, by: Str, number: Int, repair: Repair) {
   revision = repair.revision + 1
@@ -66,7 +68,7 @@ test "only a manager changes the rooms" {
 
 test "a contractor adds only follow-ups to their own repairs" {
   defect = Repair { work: work_for("pat"), cause: none }
-  follow_up = Repair { ..defect, cause: Cause { repair: 1, origin: 1 } }
+  follow_up = Repair { ..defect, cause: caused_by(1, origin: 1) }
   expect may_add("mia", defect) and not may_add("eli", defect)
   expect may_add("mia", follow_up) and may_add("eli", follow_up) and not may_add("pat", follow_up)
 }
@@ -152,12 +154,9 @@ test "every repair has a room, and someone responsible" {
 test "every follow-up traces back to its original defect" {
   (repair, origin) = (each(0..5), each(0..5))
   is_saved = is_allowed("mia", db => {
-    force(edit db, "mia", 2, Repair {
-      work: work_for("pat"),
-      cause: Cause { repair: 1, origin: 1 },
-    })
+    force(edit db, "mia", 2, Repair { work: work_for("pat"), cause: caused_by(1, origin: 1) })
 
-    force(edit db, "mia", 3, Repair { work: work_for("eli"), cause: Cause { repair, origin } })
+    force(edit db, "mia", 3, Repair { work: work_for("eli"), cause: caused_by(repair, origin) })
     force(edit db, "mia", 4, Repair { work: work_for("eli"), cause: none })
   })
 
@@ -167,6 +166,6 @@ test "every follow-up traces back to its original defect" {
 test "what caused a repair never changes" {
   expect not is_allowed("mia", db => {
     force(edit db, "mia", 2, Repair { work: work_for("pat"), cause: none })
-    force(edit db, "mia", 1, Repair { ..first(db), cause: Cause { repair: 2, origin: 2 } })
+    force(edit db, "mia", 1, Repair { ..first(db), cause: caused_by(2, origin: 2) })
   })
 }

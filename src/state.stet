@@ -23,9 +23,11 @@ pub data Work {
   due: time.Date?,
 }
 
-// The number of the repair that did the damage, and of the defect that began the chain. They're the
-// same unless a follow-up has caused another.
-pub data Cause { repair: Int, origin: Int }
+pub data Cause {
+  repair: Int,          // the number of the repair that did the damage
+  contractor_id: Text,  // whose that was at the time
+  origin: Int,          // the number of the defect that began the chain, which may be the same
+}
 
 // A repair is a follow-up if it has a cause, and otherwise an original defect. Its `revision` is
 // the number of events in its history.

@@ -3,6 +3,7 @@
 import calls { CallError }
 import site
 import ./account_screen
+import ./follow_ups_screen
 import ./layout { Doorstep }
 import ./people_screen
 import ./repair_screen

@@ -54,13 +54,22 @@ view Navigation(is_manager: Bool) {
   live section = router.segments().first() else ""
 
   <nav>
-    <a href="/" aria-current={if @section == "" { "page" }}>
+    <NavLink href="/" is_current={@section is "" | "rooms"}>
       <Icon name={icons.door_open}/>"Rooms"
-    </a>
+    </NavLink>
+    <NavLink href="/follow-ups" is_current={@section == "follow-ups"}>
+      <Icon name={icons.git_branch}/>"Follow-ups"
+    </NavLink>
     if is_manager {
-      <a href="/people" aria-current={if @section == "people" { "page" }}>
+      <NavLink href="/people" is_current={@section == "people"}>
         <Icon name={icons.users}/>"People"
-      </a>
+      </NavLink>
     }
   </nav>
+}
+
+view NavLink(is_current: Bool, children: view(), ...a) {
+  <a aria-current={if is_current { "page" }} ...>
+    children()
+  </a>
 }

@@ -36,7 +36,7 @@ pub view RepairRow(repair: RepairSummary) {
   </li>
 }
 
-pub view Lineage(repair: RepairSummary) {
+view Lineage(repair: RepairSummary) {
   if repair.ancestry is some(Ancestry { cause, origin }) {
     <p class="lineage">
       <Icon name={icons.corner_down_right}/>

@@ -3,20 +3,23 @@ import calls
 import icons { Icon }
 import widgets/menus { Menu, MenuItem }
 import ../../src/access { Action }
+import ../../src/chains { Chain }
 import ../../src/history
 import ../../src/listing { WorkOrder }
 import ../../src/repairs { RepairSummary }
 import ../../src/sign_off
+import ./chain_tree { ChainTree }
 import ./forms { ReasonDialog }
 import ./layout { Shell }
 import ./repair_buttons { RepairButtons }
-import ./repair_row { Due, Lineage, SetbackNotice, StatusBadge, with_trade }
+import ./repair_row { Due, SetbackNotice, StatusBadge, with_trade }
 import ./timeline { NoteForm, Timeline }
 import ./work_forms { EditRepairDialog, FollowUpDialog }
 
 view RepairScreen(number: Int) at "/repairs/{number}" in Shell {
   live repair = await Server.repairs.summary(number)
   live order = await Server.listing.order_of(number)
+  live chain = await Server.chains.containing(number)
   live entries = await Server.history.of_repair(number)
 
   <title>"#{number} {@repair.title}"</title>
@@ -34,7 +37,7 @@ view RepairScreen(number: Int) at "/repairs/{number}" in Shell {
   if not @order.description.is_blank() { <p class="typed">{@order.description}</p> }
   <div class="columns">
     <div class="stack wide">
-      <FollowUps repair={@repair}/>
+      <FollowUps repair={@repair} chain={@chain}/>
     </div>
     <section>
       <h2>"History"</h2>
@@ -53,7 +56,7 @@ view Facts(repair: RepairSummary) {
   </p>
 }
 
-view FollowUps(repair: RepairSummary) {
+view FollowUps(repair: RepairSummary, chain: Chain) {
   var is_recording = false
 
   <section>
@@ -65,7 +68,11 @@ view FollowUps(repair: RepairSummary) {
         </button>
       }
     </header>
-    <Lineage repair={repair}/>
+    if chain.follow_ups.is_empty() {
+      <p class="muted">"This is an original defect, and it has caused no other work."</p>
+    } else {
+      <ChainTree chain={chain} current={repair.number}/>
+    }
     if @is_recording {
       <FollowUpDialog cause={repair} on.close={@is_recording = false}/>
     }

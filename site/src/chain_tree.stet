@@ -1,0 +1,46 @@
+// An original defect, with each follow-up drawn under the repair that caused it.
+import router
+import extra/tree_view
+import extra/viewers/trees
+import ../../src/chains { Chain }
+import ../../src/repairs { RepairSummary }
+import ./repair_row { StatusBadge, with_trade }
+
+pub view ChainTree(chain: Chain, current: Int? = none) {
+  live repairs = [chain.defect] + chain.follow_ups
+  live by_id = Map.of(@repairs, repair => (id_of(repair.number), repair))
+  live outline = trees.from_records(
+    @repairs,
+    repair => trees.Item { id: id_of(repair.number), label: repair.title },
+    repair => repair.ancestry.map(it => id_of(it.cause.number)),
+  )
+
+  // Every branch is kept open, since a folded one could hide work that's still to do.
+  live tree = tree_view.tree(
+    @outline,
+    selected: current.map(id_of),
+    open: @by_id.keys(),
+    selects_branches: true,
+    on.select: router.push("/repairs/{value}"),
+  )
+
+  <tree_view.Rows tree={@tree} class="chain" label="Follow-ups from #{chain.defect.number}">
+    view row(it) {
+      <tree_view.TreeRow tree={@tree} row={it}>
+        if @by_id.get(it.id) is some(repair) { <ChainLink repair={repair}/> }
+      </tree_view.TreeRow>
+    }
+  </tree_view.Rows>
+}
+
+fn id_of(number: Int) -> Text { "{number}" }
+
+view ChainLink(repair: RepairSummary) {
+  <span class="chain-link" class.follow-up={repair.ancestry is not none}>
+    <span class="about">
+      <strong><span class="repair-number">"#{repair.number}"</span>" {repair.title}"</strong>
+      <small class="muted">"{repair.room} · {with_trade(repair.contractor)}"</small>
+    </span>
+    <StatusBadge status={repair.status}/>
+  </span>
+}

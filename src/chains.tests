@@ -1,0 +1,56 @@
+import test_tabs { BrowserTab, css }
+import server/scenarios
+import ./crew { Crew, change_by }
+import ./main { play }
+
+with scenarios, test_tabs
+
+// Two chains grow side by side, so the order of the numbers isn't the order of either tree.
+fn two_chains() -> Crew {
+  crew = Crew()
+  (socket, dent) = (crew.list_socket(), crew.list("Dent", crew.hall, crew.pat_id))
+  hole = crew.follow_up(crew.eli, socket, "Hole", crew.kitchen, crew.pat_id)
+  crew.withdraw(crew.follow_up(crew.pat, dent, "Splashed switch", crew.hall, crew.eli_id))
+  _ = crew.follow_up(crew.eli, socket, "Exit hole", crew.hall, crew.pat_id)
+  _ = crew.follow_up(crew.mia, hole, "Buried box", crew.kitchen, crew.eli_id)
+  _ = crew.list("Harmless", crew.hall, crew.pat_id)
+  crew.finish(crew.pat, hole)
+  crew.withdraw(dent)
+  crew
+}
+
+fn at_depth(tab: BrowserTab, level: Int) -> List<Text> {
+  tab.texts(css("[aria-level='{level}'] strong"))
+}
+
+test "each follow-up is drawn under its cause, in its original defect's tree" {
+  play(() => {
+    tab = two_chains().mia.open_tab("/follow-ups")
+    expect tab.texts(css("[aria-label='Still going'] strong"))
+      == ["#1 Dead socket", "#3 Hole", "#6 Buried box", "#5 Exit hole"]
+    expect tab.texts(css("[aria-label='Settled'] strong")) == ["#2 Dent", "#4 Splashed switch"]
+    expect at_depth(tab, 2) == ["#3 Hole", "#5 Exit hole", "#4 Splashed switch"]
+
+    tab.click(css("strong", text: "#6 Buried box"))
+    expect tab.address() == "/repairs/6"
+    expect at_depth(tab, 1) == ["#1 Dead socket"] and at_depth(tab, 3) == ["#6 Buried box"]
+    expect tab.texts(css(".chain .badge")) == ["Open", "Awaiting acceptance", "Open", "Open"]
+  })
+}
+
+test "damage is counted against whoever had the repair then, even if it's reassigned" {
+  play(() => {
+    crew = two_chains()
+    change_by(crew.mia, 1, order => { order.contractor_id = crew.pat_id })
+    expect crew.mia.open_tab("/follow-ups").texts(css("tbody td"))
+      == ["Eli", "Pat", "2", "1", "Pat", "Eli", "1", "1"]
+  })
+}
+
+test "with no follow-ups, the screen says so" {
+  play(() => {
+    crew = Crew()
+    _ = crew.list_socket()
+    expect crew.eli.open_tab("/follow-ups").is_visible("No repair has caused another yet")
+  })
+}
