@@ -4,12 +4,12 @@ import calls { CallError }
 import site
 import ./account_screen
 import ./follow_ups_screen
+import ./home_screen
 import ./layout { Doorstep }
 import ./people_screen
 import ./repair_screen
 import ./reset_screens
 import ./room_screen
-import ./rooms_screen
 import ./sign_in { SignInForm }
 
 // The page's settings, which an ordinary app leaves as they are.

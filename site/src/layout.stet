@@ -54,9 +54,10 @@ view Navigation(is_manager: Bool) {
   live section = router.segments().first() else ""
 
   <nav>
-    <NavLink href="/" is_current={@section is "" | "rooms"}>
-      <Icon name={icons.door_open}/>"Rooms"
-    </NavLink>
+    if not is_manager {
+      <NavLink href="/" is_current={@section == ""}><Icon name={icons.hammer}/>"My work"</NavLink>
+    }
+    <NavLink href="/rooms" is_current={@section == "rooms" or (is_manager and @section == "")}><Icon name={icons.door_open}/>"Rooms"</NavLink>
     <NavLink href="/follow-ups" is_current={@section == "follow-ups"}>
       <Icon name={icons.git_branch}/>"Follow-ups"
     </NavLink>

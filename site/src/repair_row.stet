@@ -15,18 +15,18 @@ pub view RepairSection(heading: Str, repairs: List<RepairSummary>) {
     <section aria-label={heading}>
       <h2>"{heading} " <span class="count">{repairs.size}</span></h2>
       <ul class="repairs">
-        for repair in repairs { <RepairRow repair={repair}/> }
+        for repair in repairs { <RepairRow repair={repair} caption={with_trade(repair.contractor)}/> }
       </ul>
     </section>
   }
 }
 
-pub view RepairRow(repair: RepairSummary) {
+pub view RepairRow(repair: RepairSummary, caption: Str = "") {
   <li class="repair {repair.status.name}" tabindex="-1">
     <div class="about">
       <h3><RepairLink number={repair.number} title={repair.title}/></h3>
       <p class="facts">
-        <span>{with_trade(repair.contractor)}</span>
+        if not caption.is_empty() { <span>{caption}</span> }
         if repair.status is :open and repair.due is some(day) { <Due day={day}/> }
       </p>
       <Lineage repair={repair}/>

@@ -1,19 +1,10 @@
 // Every room on the site, beginning with those that are worth a visit.
 import icons { Icon }
 import unicode
-import ../../src/account
 import ../../src/readiness { RoomSummary }
-import ./layout { Shell }
 import ./room_cards { ReadyCard, RoomCard }
 import ./room_forms { NewRoomDialog }
 import ./work_forms { NewDefectDialog }
-
-view RoomsScreen() at "/" in Shell {
-  live me = await Server.account.me()
-  live rooms = await Server.readiness.all_rooms()
-
-  <Board rooms={@rooms} is_manager={@me.is_manager}/>
-}
 
 pub view Board(rooms: List<RoomSummary>, is_manager: Bool) {
   <title>"Rooms"</title>
