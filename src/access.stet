@@ -34,6 +34,10 @@ pub fn room(db: State, _: Caller, id: Str) -> Room {
   db.rooms.get(id) else fail calls.not_found("There's no such room. It may have been removed.")
 }
 
+pub fn room_of(db: State, _: Caller, saved: Repair) -> Room {
+  db.rooms.get(saved.work.room_id) else panic("every repair has a room")
+}
+
 // ## Seeing repairs
 // Everyone sees all of them, since each trade has to know what the others are holding up.
 

@@ -22,11 +22,15 @@ test "each route keeps users apart" with scenarios {
     :shared("/_calls/repairs/*"),
     :shared("/_calls/chains/*"),
     :shared("/_calls/listing/choices"),
+    :shared("/_calls/register/lines"),
+    :shared("/punch-list.csv"),
     // A follow-up can be in any room, and is usually for another trade.
     :shared_input("POST /_calls/follow_ups/record", "room_id"),
     :shared_input("POST /_calls/follow_ups/record", "contractor_id"),
     :shared("/_calls/history/of_repair"),
     :shared("/_calls/listing/order_of"),
+    :shared_input("POST /_calls/sign_off/mark_done", "room_id"),
+    :shared_input("POST /_calls/sign_off/mark_done", "contractor_id"),
   ])
 }
 

@@ -48,7 +48,7 @@ pub fn summarize(db: State, caller: Caller, number: Int, repair: Repair) -> Repa
     title: work.title,
     status: repair.status,
     room_id: work.room_id,
-    room: access.room(db, caller, work.room_id).name,
+    room: access.room_of(db, caller, repair).name,
     contractor: people.name_tag(db, work.contractor_id),
     due: work.due,
     setback: if repair.status is :open { history.setback(db, caller, number) } else { none },

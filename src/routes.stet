@@ -1,6 +1,7 @@
 // The server's routes.
 import server/backend
 import server/http
+import server/verbs { Verbs }
 import ./account
 import ./account_mail
 import ./chains
@@ -9,6 +10,7 @@ import ./history
 import ./listing
 import ./people
 import ./readiness
+import ./register
 import ./repairs
 import ./reset
 import ./rooms
@@ -32,11 +34,13 @@ pub fn add(edit router: backend.Router) {
   listing.add_routes(edit router)
   people.add_routes(edit router)
   readiness.add_routes(edit router)
+  register.add_routes(edit router)
   repairs.add_routes(edit router)
   reset.add_routes(edit router)
   rooms.add_routes(edit router)
   sign_off.add_routes(edit router)
   workload.add_routes(edit router)
+  router.read("GET /punch-list.csv", register.download)
   backend.add_sign_out(edit router, database)
   router.background(() => account_mail.send_links(database))
 }

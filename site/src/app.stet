@@ -7,6 +7,7 @@ import ./follow_ups_screen
 import ./home_screen
 import ./layout { Doorstep }
 import ./people_screen
+import ./register_screen
 import ./repair_screen
 import ./reset_screens
 import ./room_screen

@@ -57,7 +57,12 @@ view Navigation(is_manager: Bool) {
     if not is_manager {
       <NavLink href="/" is_current={@section == ""}><Icon name={icons.hammer}/>"My work"</NavLink>
     }
-    <NavLink href="/rooms" is_current={@section == "rooms" or (is_manager and @section == "")}><Icon name={icons.door_open}/>"Rooms"</NavLink>
+    <NavLink href="/rooms" is_current={@section == "rooms" or (is_manager and @section == "")}>
+      <Icon name={icons.door_open}/>"Rooms"
+    </NavLink>
+    <NavLink href="/repairs" is_current={@section == "repairs"}>
+      <Icon name={icons.list_checks}/>"All repairs"
+    </NavLink>
     <NavLink href="/follow-ups" is_current={@section == "follow-ups"}>
       <Icon name={icons.git_branch}/>"Follow-ups"
     </NavLink>

@@ -39,6 +39,8 @@ view RoomVisit(visit: Visit) {
       <h2><a href="/rooms/{visit.room_id}">{visit.room}</a></h2>
       if visit.is_last_trade { <span class="badge toned open">"Waiting only on you"</span> }
     </header>
-    <ul class="repairs">for repair in visit.repairs { <RepairRow repair={repair}/> }</ul>
+    <ul class="repairs">
+      for repair in visit.repairs { <RepairRow repair={repair}/> }
+    </ul>
   </section>
 }

@@ -15,7 +15,9 @@ pub view RepairSection(heading: Str, repairs: List<RepairSummary>) {
     <section aria-label={heading}>
       <h2>"{heading} " <span class="count">{repairs.size}</span></h2>
       <ul class="repairs">
-        for repair in repairs { <RepairRow repair={repair} caption={with_trade(repair.contractor)}/> }
+        for repair in repairs {
+          <RepairRow repair={repair} caption={with_trade(repair.contractor)}/>
+        }
       </ul>
     </section>
   }

@@ -1,0 +1,65 @@
+// The whole punch list as flat lines, for a table or a spreadsheet. It has no notes in it.
+import csv
+import fields
+import time
+import server/backend { Request, User }
+import server/http
+import server/sheets
+import ../share/status { Status }
+import ./access { Caller }
+import ./people
+import ./state { database, State }
+
+// `cause` and `origin` are none for an original defect.
+pub data Line {
+  number: Int,
+  title: Text,
+  room: Text,
+  contractor: Text,
+  status: Status,
+  due: time.Date?,
+  cause: Int?,
+  origin: Int?,
+}
+
+pub Line is fields.Fields
+
+fn lines_for(db: State, caller: Caller) -> List<Line> {
+  access.all_repairs(db, caller).map(((number, repair)) => Line {
+    number,
+    title: repair.work.title,
+    room: access.room_of(db, caller, repair).name,
+    contractor: people.name_tag(db, repair.work.contractor_id).name,
+    status: repair.status,
+    due: repair.work.due,
+    cause: repair.cause?.repair,
+    origin: repair.cause?.origin,
+  })
+}
+
+export query lines(user: User, db: State) -> List<Line> { lines_for(db, access.viewer(user)) }
+
+pub fn download(user: User, request: Request) -> http.Response {
+  var sheet = csv.Writer.for_people(',', [:general, :words, :words, :words])
+  sheet.write_row([
+    "No.", "Repair", "Room", "Contractor", "Status", "Due", "Caused by", "Original defect",
+  ])
+  for line in database.read(request, db => lines_for(db, access.viewer(user))) {
+    sheet.write_row(cells(line))
+  }
+
+  sheets.download("punch-list.csv", sheet)
+}
+
+fn cells(line: Line) -> List<Text> {
+  [
+    "{line.number}",
+    line.title,
+    line.room,
+    line.contractor,
+    line.status.label,
+    line.due.map(day => "{day}") else "",
+    line.cause.map(number => "{number}") else "",
+    line.origin.map(number => "{number}") else "",
+  ]
+}

@@ -1,0 +1,45 @@
+import test_tabs { css }
+import server/scenarios { anonymous, becomes_true }
+import ./crew { Crew, change_by }
+import ./main { play }
+
+with scenarios
+
+fn three_in_a_chain() -> Crew {
+  crew = Crew()
+  socket = crew.list_socket()
+  hole = crew.follow_up(crew.eli, socket, "Hole, deep", crew.hall, crew.pat_id)
+  _ = crew.follow_up(crew.pat, hole, "=1+1", crew.hall, crew.eli_id)
+  for number in [socket, hole] {
+    change_by(crew.mia, number, order => { order.due = time.Date.of(2027, 2, 28) })
+  }
+
+  crew.finish(crew.eli, socket)
+  crew
+}
+
+test "the table has every repair, and can be searched" with test_tabs {
+  play(() => {
+    tab = three_in_a_chain().pat.open_tab("/repairs")
+    expect tab.texts(css("tbody td")).chunks(6).map(row => row.join("|")) == [
+      "#1 Dead socket|Kitchen|Eli|Awaiting acceptance|Feb 28|",
+      "#2 Hole, deep|Hall|Pat|Open|Feb 28, overdue|#1",
+      "#3 =1+1|Hall|Eli|Open||#1",
+    ]
+
+    tab.type(css("input[type=search]"), "deep")
+    expect becomes_true(5s, () => tab.texts(css(".row-link")) == ["#2 Hole, deep"])
+  })
+}
+
+test "the spreadsheet has every repair, runs no formula, and isn't sent to a stranger" {
+  play(() => {
+    expect three_in_a_chain().eli.get("/punch-list.csv").body.lines()[1..] == [
+      "1,Dead socket,Kitchen,Eli,Awaiting acceptance,2027-02-28,,",
+      `2,"Hole, deep",Hall,Pat,Open,2027-02-28,1,1`,
+      `"3","'=1+1","Hall","Eli","Open","","2","1"`,
+    ]
+
+    expect anonymous().get("/punch-list.csv").status() == 401
+  })
+}
