@@ -92,6 +92,15 @@ main { overflow-wrap: break-word }
 .timeline time { color: var(--muted-foreground); font-size: .8rem }
 .timeline .note { width: 100%; padding: .4rem .65rem; border-radius: 6px; background: var(--muted) }
 
+/* ## Photos */
+
+.photos { display: grid; grid-template-columns: repeat(auto-fill, minmax(9rem, 1fr)); gap: .6rem }
+.photos button { display: grid; grid-template-columns: 100%; gap: .2rem; text-align: start }
+.photos img { width: 100%; aspect-ratio: 4 / 3; border-radius: var(--radius); object-fit: cover }
+.viewer { width: 56rem }
+.viewer img { width: 100%; max-height: 70dvh; object-fit: contain }
+.viewer > .row { margin-top: .75rem }
+
 /* ## Chains of follow-ups */
 
 .chain { padding: .35rem; border: 1px solid var(--border); border-radius: var(--radius); background: var(--card) }

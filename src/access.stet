@@ -5,7 +5,7 @@ import server/backend { Tx, User }
 import server/private_rows
 import ../share/status { Status }
 import ./roles { Role }
-import ./state { Event, Repair, Room, State }
+import ./state { Event, Photo, Repair, Room, State }
 
 // Someone who is signed in. Only this module can make one, so no code can ask as someone else.
 pub check Caller { pub readonly id: Text, pub readonly is_manager: Bool }
@@ -92,7 +92,7 @@ pub fn note(db: State, caller: Caller, key: (Int, Int)) -> Text? {
 
 // ## Changing repairs
 
-// To `add_to` a repair is to give it a note.
+// To `add_to` a repair is to give it a note or a photo.
 pub type Action =
   | mark_done
   | take_back
@@ -160,4 +160,18 @@ table wrong_moment(action: Action, status: Status) -> Str? {
   _                                   | :done                       => "That repair is already marked done."
   _                                   | :accepted                   => "That repair has been accepted."
   _                                   | :withdrawn                  => "That repair has been withdrawn."
+}
+
+// ## Photos
+
+pub fn photos_of(db: State, _: Caller, number: Int) -> List<(Text, Photo)> {
+  db.photos.all_with_key(it => it.repair, number).to_list()
+}
+
+pub fn photo(db: State, _: Caller, id: Str) -> Photo {
+  db.photos.get(id) else fail calls.not_found("That photo has been removed.")
+}
+
+pub fn may_remove(caller: Caller, saved: Photo) -> Bool {
+  caller.is_manager or saved.by == caller.id
 }

@@ -7,9 +7,11 @@ import ./listing { WorkOrder }
 import ./main { play }
 import ./people { NameTag, invited }
 import ./rooms { RoomDetails }
-import ./sign_off { Report }
+import ./sign_off { Damage, Report }
 import ./repairs
 import ./history
+import ./photos
+import ./follow_ups
 
 // This fails if a user can see or change what's another's, or use what's only for staff. It finds
 // each export by itself, so keep it when you replace the example. If the app is meant to share
@@ -24,6 +26,8 @@ test "each route keeps users apart" with scenarios {
     :shared("/_calls/listing/choices"),
     :shared("/_calls/register/lines"),
     :shared("/punch-list.csv"),
+    :shared("/_calls/photos/of_repair"),
+    :shared("/photos/*"),
     // A follow-up can be in any room, and is usually for another trade.
     :shared_input("POST /_calls/follow_ups/record", "room_id"),
     :shared_input("POST /_calls/follow_ups/record", "contractor_id"),
@@ -109,6 +113,8 @@ fn work_through_a_repair(mia: TestClient, contractor: TestClient, contractor_id:
   order = WorkOrder { title: "Crack", room_id, contractor_id }
   number = mia.send(Server.listing.add_defect(order))
   change_by(mia, number, it => { it.title = "Long crack" })
+  contractor.send(Server.photos.add(number, photos.picture()))
+  _ = contractor.send(Server.follow_ups.record(number, order))
   contractor.send(Server.history.add_note(seen_by(contractor, number), "Which wall?"))
   mia.send(Server.sign_off.withdraw(seen_by(mia, number), "Listed twice."))
   mia.send(Server.sign_off.reopen(seen_by(mia, number), "No, it wasn't."))
@@ -116,7 +122,8 @@ fn work_through_a_repair(mia: TestClient, contractor: TestClient, contractor_id:
   contractor.send(Server.sign_off.take_back(seen_by(contractor, number)))
   contractor.send(Server.sign_off.mark_done(seen_by(contractor, number), Report {}))
   mia.send(Server.sign_off.send_back(seen_by(mia, number), "Still there, {name}."))
-  contractor.send(Server.sign_off.mark_done(seen_by(contractor, number), Report {}))
+  report = Report { note: "Filled by {name}.", follow_ups: [Damage { id: 1, order }] }
+  contractor.send(Server.sign_off.mark_done(seen_by(contractor, number), report))
   mia.send(Server.sign_off.accept(seen_by(mia, number)))
   _ = mia.send(Server.listing.add_defect(order))
 }

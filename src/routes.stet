@@ -9,6 +9,7 @@ import ./follow_ups
 import ./history
 import ./listing
 import ./people
+import ./photos
 import ./readiness
 import ./register
 import ./repairs
@@ -33,6 +34,7 @@ pub fn add(edit router: backend.Router) {
   history.add_routes(edit router)
   listing.add_routes(edit router)
   people.add_routes(edit router)
+  photos.add_routes(edit router)
   readiness.add_routes(edit router)
   register.add_routes(edit router)
   repairs.add_routes(edit router)
@@ -41,6 +43,7 @@ pub fn add(edit router: backend.Router) {
   sign_off.add_routes(edit router)
   workload.add_routes(edit router)
   router.read("GET /punch-list.csv", register.download)
+  router.stream("GET /photos/:id", photos.send)
   backend.add_sign_out(edit router, database)
   router.background(() => account_mail.send_links(database))
 }

@@ -64,7 +64,7 @@ pub fn overruling_has_reason(before: State, after: State, tx: Tx) -> Bool {
   })
 }
 
-// ## History
+// ## History and photos
 
 pub fn changes_are_recorded(before: State, after: State) -> Bool {
   after.repairs.all_changes(before.repairs, (number, _, changed) => {
@@ -76,6 +76,16 @@ pub fn changes_are_recorded(before: State, after: State) -> Bool {
 pub fn history_only_grows(before: State, after: State, tx: Tx) -> Bool {
   after.history.all_changes(before.history, (_, was, now) => was is none and now?.by == tx.user_id)
     and after.notes.all_old_rows(before.notes, _ => false)
+}
+
+pub fn photos_are_ones_own(before: State, after: State, tx: Tx) -> Bool {
+  after.photos.all_changes(before.photos, (_, old_row, new_row) => match (old_row, new_row) {
+    (none, some(added)) => added.by == tx.user_id
+      and after.repairs.get(added.repair) is some(repair)
+      and (is_by_manager(tx) or is_by_contractor_of(repair, tx))
+    (some(removed), none) => is_by_manager(tx) or removed.by == tx.user_id
+    else => false
+  })
 }
 
 // ## References

@@ -1,8 +1,10 @@
 // These tests break each rule on purpose. The mutations never do, so nothing else would notice if
 // one were weakened.
+import server/attachments
+import server/backend_uploads { SavedFile }
 import server/private_rows { Private }
 import ../share/status { Status }
-import ./state { Cause, Event, Profile, Room, Work }
+import ./state { Cause, Event, Photo, Profile, Room, Work }
 
 // Mia is the manager. Repair 1 is in the hall, and has the given status and contractor.
 fn site(status: Status, contractor_id: Str) -> State {
@@ -10,6 +12,7 @@ fn site(status: Status, contractor_id: Str) -> State {
   for id in ["mia", "eli", "pat"] { db.profiles.put(id, Profile { name: id, trade: "" }) }
   for id in ["hall", "porch"] { db.rooms.put(id, Room { name: id, floor: "" }) }
   force(edit db, "mia", 1, Repair { work: work_for(contractor_id), cause: none, status })
+  db.photos.put("before", photo_by("mia"))
   db
 }
 
@@ -168,4 +171,18 @@ test "what caused a repair never changes" {
     force(edit db, "mia", 2, Repair { work: work_for("pat"), cause: none })
     force(edit db, "mia", 1, Repair { ..first(db), cause: caused_by(2, origin: 2) })
   })
+}
+
+fn photo_by(by: Str) -> Photo {
+  file = SavedFile { file: attachments.fake_file(), name: "wall.png", media_type: "image/png" }
+  Photo { repair: 1, file, by, at: Moment.epoch() }
+}
+
+test "a contractor adds and removes only their own photos" {
+  expect is_allowed("eli", db => db.photos.put("after", photo_by("eli")))
+  expect not is_allowed("eli", db => db.photos.put("after", photo_by("mia")))
+  expect not is_allowed("pat", db => db.photos.put("after", photo_by("pat")))
+  expect is_allowed("mia", db => db.photos.remove("before"))
+  expect not is_allowed("eli", db => db.photos.remove("before"))
+  expect not is_allowed("eli", db => db.photos.put("before", photo_by("eli")))
 }

@@ -1,6 +1,7 @@
 // What the server saves. Rows are held in memory, and each change is synced to a log on disk before
 // the reply is sent. rules.stet says how they may change, and access.stet who may see them.
 import time
+import server/backend_uploads { SavedFile }
 import server/members
 import server/private_rows { Private }
 import server/saved_state
@@ -65,11 +66,19 @@ pub type Deed =
 
 pub data Event { at: Moment, by: Text, deed: Deed }
 
+pub data Photo { repair: Int, file: SavedFile, by: Text, at: Moment }
+pub data PhotoIndexes { repair: store.Index<Int> }
+
+pub PhotoIndexes is store.Indexes<Text, Photo> {
+  fn add_keys(edit self, _id: Text, photo: Photo) { @repair.add(photo.repair) }
+}
+
 pub type State {
   pub profiles: store.Table<Text, Profile> = store.Table(),  // by account id
   pub rooms: store.Table<Text, Room> = store.Table(),  // by id, which is in the order of adding
   // by number
   pub repairs: store.Table<Int, Repair, store.InMemory, RepairIndexes> = store.Table(),
+  pub photos: store.Table<Text, Photo, store.InMemory, PhotoIndexes> = store.Table(),  // by id
 
   // These are by a repair's number and the revision that the event made. A note's owner is the
   // contractor who had the repair then.
@@ -94,13 +103,14 @@ pub const store_options: saved_state.Options = saved_state.Options {
 pub State is saved_state.Stored {
   keeps_members = true
   keeps_jobs = true
+  keeps_files = true
   staff_role = Role.manager.rank()  // The lowest rank for an export that takes `Staff`.
 
   // This runs after every change, whichever mutation made it. If a rule is broken, nothing is
   // saved. Each `proved require` also has `stet prove` show that no mutation can break its rule.
   fn rules(before: State, after: State, edit tx: saved_state.Tx) {
     // A new table won't compile until it's listed here, as a reminder to give it a rule.
-    State { profiles: _, rooms: _, repairs: _, history: _, notes: _ } = after
+    State { profiles: _, rooms: _, repairs: _, photos: _, history: _, notes: _ } = after
 
     set_up = tx.keeps_rule(
       "only a manager changes the rooms and the people",
@@ -158,6 +168,12 @@ pub State is saved_state.Stored {
       rules.history_only_grows(before, after, tx),
     )
     proved require history
+
+    photos = tx.keeps_rule(
+      "a contractor adds and removes only their own photos",
+      rules.photos_are_ones_own(before, after, tx),
+    )
+    proved require photos
   }
 
   // These also run on all of the rows when a new release starts.

@@ -6,11 +6,13 @@ import ../../src/access { Action }
 import ../../src/chains { Chain }
 import ../../src/history
 import ../../src/listing { WorkOrder }
+import ../../src/photos
 import ../../src/repairs { RepairSummary }
 import ../../src/sign_off
 import ./chain_tree { ChainTree }
 import ./forms { ReasonDialog }
 import ./layout { Shell }
+import ./photo_strip { PhotoStrip }
 import ./repair_buttons { RepairButtons }
 import ./repair_row { Due, SetbackNotice, StatusBadge, with_trade }
 import ./timeline { NoteForm, Timeline }
@@ -20,6 +22,7 @@ view RepairScreen(number: Int) at "/repairs/{number}" in Shell {
   live repair = await Server.repairs.summary(number)
   live order = await Server.listing.order_of(number)
   live chain = await Server.chains.containing(number)
+  live pictures = await Server.photos.of_repair(number)
   live entries = await Server.history.of_repair(number)
 
   <title>"#{number} {@repair.title}"</title>
@@ -37,6 +40,7 @@ view RepairScreen(number: Int) at "/repairs/{number}" in Shell {
   if not @order.description.is_blank() { <p class="typed">{@order.description}</p> }
   <div class="columns">
     <div class="stack wide">
+      <PhotoStrip number={number} listed={@pictures} may_add={@repair.allowed.has(:add_to)}/>
       <FollowUps repair={@repair} chain={@chain}/>
     </div>
     <section>

@@ -1,0 +1,60 @@
+import codec
+import test_tabs { css }
+import server/scenarios { anonymous, becomes_true, kill, start }
+import ./crew { Crew }
+import ./main { play }
+
+with scenarios
+
+const one_pixel =
+  "iVBORw0KGgoAAAANSUhEUgAAAAEAAAABCAYAAAAfFcSJAAAADUlEQVR42mNk+M9QDwADhgGAWjR9awAAAABJRU5ErkJggg=="
+
+pub fn picture() -> calls.Upload<max_photo_bytes> {
+  bytes = codec.from_base64(one_pixel) else panic("that's base64")
+  calls.Upload { client_file_name: "wall.png", client_content_type: "image/png", bytes }
+}
+
+test "a contractor adds a photo to their repair, opens it and removes it" with test_tabs {
+  play(() => {
+    crew = Crew()
+    crew.mia.send(Server.photos.add(crew.list_socket(), picture()))
+    tab = crew.eli.open_tab("/repairs/{crew.list_socket()}")
+    tab.add_file("wall.png", "image/png", picture().bytes)
+    tab.type(css("input[type=file]"), "wall.png")
+    expect becomes_true(10s, () => tab.texts(css(".photos small")) == ["Eli"])
+    tab.click("Open photo 1")
+    tab.click("Remove")
+    tab.click("Remove it")
+    expect tab.is_visible("There are no photos yet.")
+  })
+}
+
+test "another trade can see a photo but not add or remove one, and a stranger can't see it" {
+  play(() => {
+    crew = Crew()
+    socket = crew.list_socket()
+    crew.eli.send(Server.photos.add(socket, picture()))
+    kill()
+    start([])
+    photo = copy crew.pat.send(Server.photos.of_repair(socket))[0]
+    expect crew.pat.get("/photos/{photo.id}").status() == 200 and not photo.may_remove
+    expect anonymous().get("/photos/{photo.id}").status() == 401
+    expect crew.pat.send(Server.photos.add(socket, picture())) fails e and e.kind is :forbidden
+    expect crew.pat.send(Server.photos.remove(photo.id)) fails e and e.kind is :forbidden
+    crew.mia.send(Server.photos.remove(photo.id))
+    expect crew.pat.get("/photos/{photo.id}").status() == 404
+  })
+}
+
+test "a file that isn't a picture is refused, and so is a thirteenth" {
+  play(() => {
+    crew = Crew()
+    socket = crew.list_socket()
+    fake = calls.Upload { ..picture(), bytes: concat(["<script>"]) }
+    expect crew.eli.send(Server.photos.add(socket, fake)) fails e
+      and e.message.contains("Choose a JPEG")
+    for _ in 0..12 { crew.eli.send(Server.photos.add(socket, picture())) }
+    expect crew.mia.send(Server.photos.add(socket, picture())) fails e
+      and e.message.contains("12 photos")
+  })
+}
