@@ -90,7 +90,8 @@ main { overflow-wrap: break-word }
 .timeline li:not(:last-child)::before { content: ""; position: absolute; inset: .7rem auto -.7rem 0; border-left: 1px solid var(--border) }
 .timeline li::after { content: ""; position: absolute; top: .45rem; left: -4px; width: 9px; height: 9px; border-radius: 50%; background: var(--input) }
 .timeline time { color: var(--muted-foreground); font-size: .8rem }
-.timeline .note { width: 100%; padding: .4rem .65rem; border-radius: 6px; background: var(--muted) }
+.timeline .note { width: 100% }
+.note { padding: .4rem .65rem; border-radius: 6px; background: var(--muted) }
 
 /* ## Photos */
 

@@ -80,6 +80,8 @@ pub fn events(db: State, _: Caller, number: Int) -> List<((Int, Int), Event)> {
   db.history.all().under(number).to_list()
 }
 
+pub fn event(db: State, _: Caller, key: (Int, Int)) -> Event? { db.history.get(key) }
+
 // What a manager thinks of someone's work is no business of the other trades.
 pub fn note(db: State, caller: Caller, key: (Int, Int)) -> Text? {
   claim (result is not none)

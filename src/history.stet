@@ -38,6 +38,13 @@ export query of_repair(user: User, db: State, number: Int) -> List<Entry> {
   entries
 }
 
+// Returns a note that nothing has followed yet, which a list shows so that it isn't missed.
+pub fn last_word(db: State, caller: Caller, number: Int, revision: Int) -> Text? {
+  event = try access.event(db, caller, (number, revision))
+  if event.deed is not :noted | :marked_done { return none }
+  "{people.name_tag(db, event.by).name}: {try access.note(db, caller, (number, revision))}"
+}
+
 fn describe(db: State, deed: Deed) -> Text {
   match deed {
     :listed => "listed it"

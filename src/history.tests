@@ -1,8 +1,9 @@
 import test_tabs { css }
 import server/scenarios { kill, start }
-import ./crew { Crew }
+import ./crew { Crew, change_by }
 import ./main { play }
 import ./sign_off { Report }
+import ./photos
 
 with scenarios, test_tabs
 
@@ -59,5 +60,22 @@ test "an address with no repair or room behind it says so" {
     expect tab.is_visible("There's no repair with that number.")
     tab.visit("/rooms/moon")
     expect tab.is_visible("There's no such room. It may have been removed.")
+  })
+}
+
+test "a room's list shows a repair's details, its photos and a note that's still unanswered" {
+  play(() => {
+    crew = Crew()
+    socket = crew.list_socket()
+    change_by(crew.mia, socket, order => { order.description = "By the hob." })
+    crew.eli.send(Server.photos.add(socket, photos.picture()))
+    crew.eli.send(Server.sign_off.mark_done(crew.seen(socket), Report { note: "Rewired." }))
+    expect crew.pat.open_tab("/rooms/{crew.kitchen}").texts(css(".typed")) == ["By the hob."]
+
+    tab = crew.mia.open_tab("/rooms/{crew.kitchen}")
+    expect tab.texts(css(".typed")) == ["By the hob.", "Eli: Rewired."]
+      and tab.is_visible("1 photo")
+    tab.click("Accept #1")
+    expect tab.count(css(".note")) == 0
   })
 }

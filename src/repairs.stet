@@ -29,11 +29,14 @@ pub data RepairSummary {
   key number: Int,
   version: Version,
   title: Text,
+  description: Text,
   status: Status,
   room_id: Text,
   room: Text,
   contractor: NameTag,
   due: time.Date?,
+  photo_count: Int,
+  last_word: Text?,
   setback: Setback?,
   ancestry: Ancestry?,  // none for an original defect
   caused: List<Mention>,
@@ -46,11 +49,14 @@ pub fn summarize(db: State, caller: Caller, number: Int, repair: Repair) -> Repa
     number,
     version: Version { number, revision: repair.revision },
     title: work.title,
+    description: work.description,
     status: repair.status,
     room_id: work.room_id,
     room: access.room_of(db, caller, repair).name,
     contractor: people.name_tag(db, work.contractor_id),
     due: work.due,
+    photo_count: access.photos_of(db, caller, number).size,
+    last_word: history.last_word(db, caller, number, repair.revision),
     setback: if repair.status is :open { history.setback(db, caller, number) } else { none },
     ancestry: repair.cause.map(cause => ancestry(db, caller, cause)),
     caused: caused_by(db, caller, number),

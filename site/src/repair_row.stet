@@ -30,9 +30,12 @@ pub view RepairRow(repair: RepairSummary, caption: Str = "") {
       <p class="facts">
         if not caption.is_empty() { <span>{caption}</span> }
         if repair.status is :open and repair.due is some(day) { <Due day={day}/> }
+        if repair.photo_count > 0 { <a href="/repairs/{repair.number}">{repair.photo_count.with_noun("photo", "photos")}</a> }
       </p>
+      if not repair.description.is_blank() { <p class="typed">{repair.description}</p> }
       <Lineage repair={repair}/>
       if repair.setback is some(setback) { <SetbackNotice setback={setback}/> }
+      if repair.last_word is some(note) { <p class="note typed">{note}</p> }
     </div>
     <div class="row buttons"><RepairButtons repair={repair}/></div>
   </li>
