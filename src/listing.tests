@@ -114,3 +114,19 @@ test "work that has grown since a contractor opened it isn't marked done unread"
     expect tab.has_text(css("body"), "changed since") and crew.summary(socket).status is :open
   })
 }
+
+test "the repair of a contractor who has left can still be edited, or given to another"
+    with test_tabs {
+  play(() => {
+    crew = Crew()
+    socket = crew.list_socket()
+    crew.mia.send(Server.people.set_disabled(crew.eli_id, true))
+    tab = crew.mia.open_tab("/repairs/1")
+    tab.click("More")
+    tab.click("Edit or reassign")
+    tab.type("What's wrong?", "Loose socket")
+    tab.click("Save")
+    expect crew.summary(socket).title == "Loose socket"
+    change_by(crew.mia, socket, order => { order.contractor_id = crew.pat_id })
+  })
+}

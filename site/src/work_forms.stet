@@ -108,6 +108,9 @@ pub view WhereAndWho(edit order: Draft<WorkOrder>, choices: Choices) {
         "Contractor"
         <select value={edit @order.contractor_id} required>
           <option value="">"Choose who fixes it"</option>
+          if @order.contractor_id.value() is some(id) and has_left(id, choices) {
+            <option value={id}>"No longer a contractor here"</option>
+          }
           for contractor in choices.contractors {
             <option value={contractor.id}>{with_trade(contractor.tag)}</option>
           }
@@ -118,4 +121,8 @@ pub view WhereAndWho(edit order: Draft<WorkOrder>, choices: Choices) {
       </label>
     </div>
   </div>
+}
+
+fn has_left(contractor_id: Str, choices: Choices) -> Bool {
+  not contractor_id.is_empty() and not choices.contractors.any(it => it.id == contractor_id)
 }
