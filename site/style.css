@@ -55,6 +55,9 @@ main { overflow-wrap: break-word }
 .pips { display: flex; flex-wrap: wrap; gap: 3px; margin-top: auto; padding-top: .25rem; print-color-adjust: exact }
 .pips span { width: 1.75rem; height: .45rem; border-radius: 2px; background: var(--tone) }
 
+.visit h2 a { color: inherit; text-decoration: none }
+.visit h2 a:hover { text-decoration: underline }
+
 .verdict { display: flex; flex-wrap: wrap; align-items: center; gap: .75rem; padding: .9rem 1rem; border-radius: var(--radius) }
 .verdict > svg { width: 1.75rem; height: 1.75rem }
 .verdict > div { flex: 1 1 12rem }
@@ -67,13 +70,13 @@ main { overflow-wrap: break-word }
 .repairs { display: grid; gap: .5rem; padding: 0; list-style: none }
 .repair { display: flex; flex-wrap: wrap; align-items: center; gap: .6rem 1rem; margin: 0; padding: .75rem 1rem; border: 1px solid var(--border); border-inline-start: 4px solid var(--tone); border-radius: var(--radius); background: var(--card) }
 .repair .about { flex: 1 1 20rem; display: grid; gap: .25rem; justify-items: start; overflow-wrap: anywhere }
-.repair h3 { font-size: 1rem }
+.repair .about h3 { margin: 0; font-size: 1rem }
 .repair h3 a { color: inherit; text-decoration: none }
 .repair h3 a:hover { text-decoration: underline }
-.repair .buttons:not(:has(*)) { display: none }
+.repair :is(.buttons, .facts):not(:has(*)) { display: none }
 .repair-number { color: var(--muted-foreground); font-weight: 400; font-variant-numeric: tabular-nums }
 
-.facts { display: flex; flex-wrap: wrap; gap: 0 1rem; color: var(--muted-foreground); font-size: .875rem }
+.facts { display: flex; flex-wrap: wrap; align-items: center; gap: .2rem 1rem; color: var(--muted-foreground); font-size: .875rem }
 .lineage { color: var(--muted-foreground); font-size: .875rem }
 .lineage svg { display: inline; width: 1em; height: 1em; margin-inline-end: .35em; vertical-align: -.12em }
 .lineage a, .lineage .repair-number { color: var(--primary-text); text-decoration: none }
@@ -84,6 +87,20 @@ main { overflow-wrap: break-word }
 
 .accept { color: white; background: #1c7343 }
 .accept:hover { background: #165e36 }
+
+.repair-panels { display: grid; grid-template-columns: minmax(0, 1fr); gap: 2rem 3rem }
+.repair-panels section { padding-top: .9rem; border-top: 1px solid var(--border) }
+@media (width >= 56rem) {
+  .repair-panels { grid-template-columns: minmax(0, 3fr) minmax(0, 2fr); align-items: start }
+}
+
+/* These are pressed on site, with one thumb. */
+@media (width < 40rem) {
+  .repair .buttons, .verdict a { width: 100% }
+  .repair .buttons > button { flex: 1; min-height: 2.75rem }
+  .chain-link { flex-direction: column; align-items: start }
+  .chain .chain-link .about { flex: none }
+}
 
 .timeline { padding: 0; list-style: none }
 .timeline li { position: relative; display: flex; flex-wrap: wrap; align-items: baseline; gap: .25rem .5rem; margin: 0 0 0 .25rem; padding: 0 0 .9rem 1.1rem }

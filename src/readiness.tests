@@ -80,3 +80,15 @@ test "a manager who has inspected one room is shown the way to the next" {
     expect tab.texts(css("h1")) == ["Kitchen"] and not tab.has_text(css("main"), "Next to inspect")
   })
 }
+
+test "a ready room's card names its first four repairs, and counts the rest" {
+  play(() => {
+    crew = Crew()
+    for title in ["A", "B", "C", "D", "E", "F"] {
+      crew.finish(crew.eli, crew.list(title, crew.hall, crew.eli_id))
+    }
+
+    expect crew.mia.open_tab("/").texts(css(".ready-room li, .ready-room a"))
+      == ["A", "B", "C", "D", "and 2 more", "6 repairs to check"]
+  })
+}

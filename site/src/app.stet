@@ -24,6 +24,6 @@ view ErrorPage(error: CallError) at else in Doorstep {
     <SignInForm/>
   } else {
     <h1>{error.message}</h1>
-    <a href="/">"Go to the list"</a>
+    <a href="/">"Back to the punch list"</a>
   }
 }

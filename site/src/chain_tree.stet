@@ -39,7 +39,10 @@ view ChainLink(repair: RepairSummary) {
   <span class="chain-link" class.follow-up={repair.ancestry is not none}>
     <span class="about">
       <strong><span class="repair-number">"#{repair.number}"</span>" {repair.title}"</strong>
-      <small class="muted">"{repair.room} · {with_trade(repair.contractor)}"</small>
+      <small class="muted">
+        "{repair.room} · {with_trade(repair.contractor)} · "
+        if repair.ancestry is some(ancestry) { "caused by #{ancestry.cause.number}" } else { "original defect" }
+      </small>
     </span>
     <StatusBadge status={repair.status}/>
   </span>

@@ -29,7 +29,7 @@ pub view DoneDialog(repair: RepairSummary, on.report: Report, on.close) {
       <hgroup>
         <h3>"Did it leave work for another trade?"</h3>
         <p>
-          "Record a hole, a scuff or a broken tile here, and the room won't be inspected until that's put right."
+          "Record a hole, a scuff or a broken tile here, and its room won't be inspected until that's put right."
         </p>
       </hgroup>
       if @choices is some(choices) {

@@ -26,11 +26,10 @@ pub view RepairButtons(repair: RepairSummary) {
   }
   if repair.allowed.has(:take_back) {
     <button
-      class="ghost"
       aria-label="Not done yet {@name}"
       on.click={await Server.sign_off.take_back(@decision.seen)}
     >
-      "Not done yet"
+      <Icon name={icons.undo_2}/>"Not done yet"
     </button>
   }
   if repair.allowed.has(:send_back) {

@@ -30,7 +30,9 @@ pub view RepairRow(repair: RepairSummary, caption: Str = "") {
       <p class="facts">
         if not caption.is_empty() { <span>{caption}</span> }
         if repair.status is :open and repair.due is some(day) { <Due day={day}/> }
-        if repair.photo_count > 0 { <a href="/repairs/{repair.number}">{repair.photo_count.with_noun("photo", "photos")}</a> }
+        if repair.photo_count > 0 {
+          <a href="/repairs/{repair.number}">{repair.photo_count.with_noun("photo", "photos")}</a>
+        }
       </p>
       if not repair.description.is_blank() { <p class="typed">{repair.description}</p> }
       <Lineage repair={repair}/>

@@ -38,8 +38,8 @@ view RepairScreen(number: Int) at "/repairs/{number}" in Shell {
   </header>
   if @repair.setback is some(setback) { <SetbackNotice setback={setback}/> }
   if not @order.description.is_blank() { <p class="typed">{@order.description}</p> }
-  <div class="columns">
-    <div class="stack wide">
+  <div class="repair-panels">
+    <div class="stack">
       <PhotoStrip number={number} listed={@pictures} may_add={@repair.allowed.has(:add_to)}/>
       <FollowUps repair={@repair} chain={@chain}/>
     </div>

@@ -3,6 +3,8 @@ import icons { Icon }
 import ../../src/readiness { RoomSummary, Tally }
 import ./room_standing
 
+const most_titles = 4
+
 pub view ReadyCard(room: RoomSummary) {
   <li class="tile ready-room ready">
     <hgroup>
@@ -10,7 +12,8 @@ pub view ReadyCard(room: RoomSummary) {
       <p>{room.details.floor}</p>
     </hgroup>
     <ul>
-      for i, title in room.to_check key i { <li>{title}</li> }
+      for i, title in room.to_check if i < most_titles key i { <li>{title}</li> }
+      if room.to_check.size > most_titles { <li>"and {room.to_check.size - most_titles} more"</li> }
     </ul>
     <a class="tile-link" href="/rooms/{room.id}" aria-label="Inspect {room.details.name}">
       {room_standing.explanation(room)}<Icon name={icons.arrow_right}/>
