@@ -1,0 +1,141 @@
+#!/usr/bin/env python3
+"""Fills the built server with a hotel's worth of repairs, kills it, and compares what it then says
+with a plain model. The steps are random, but the same on every run."""
+import contextlib
+import http.client
+import json
+import os
+import random
+import re
+import socket
+import subprocess
+import tempfile
+import time
+
+ROOMS, REPAIRS, CONTRACTORS = 400, 2000, 3
+PASSWORD = "a-long-password"
+
+
+def wait_for(probe):
+    deadline = time.monotonic() + 60
+    while not (found := probe()):
+        assert time.monotonic() < deadline, "the server took too long"
+        time.sleep(0.05)
+    return found
+
+
+def is_listening(port):
+    with socket.socket() as probe:
+        return probe.connect_ex(("127.0.0.1", port)) == 0
+
+
+@contextlib.contextmanager
+def server(folder):
+    port = int(os.environ["PORT"])
+    settings = dict(
+        DATA=f"{folder}/data", SMTP="log", ADMIN_EMAIL="mia@example.com", ADMIN_PASSWORD=PASSWORD)
+    with open(f"{folder}/log", "a") as log:
+        process = subprocess.Popen(
+            [os.environ["PROGRAM"]], env=os.environ | settings, stdout=log, stderr=log)
+    try:
+        wait_for(lambda: is_listening(port))
+        yield port
+    finally:
+        process.kill()
+        process.wait()
+
+
+class Client:
+    def __init__(self, port):
+        self.port = port
+        self.headers = {"content-type": "application/json", "origin": f"http://127.0.0.1:{port}"}
+
+    def call(self, name, **arguments):
+        with contextlib.closing(http.client.HTTPConnection("127.0.0.1", self.port, 60)) as connection:
+            connection.request("POST", f"/_calls/{name}", json.dumps(arguments), self.headers)
+            reply = connection.getresponse()
+            body = reply.read()
+        assert reply.status == 200, (name, reply.status, body)
+        if cookies := reply.headers.get_all("set-cookie"):
+            self.headers["cookie"] = "; ".join(cookie.split(";")[0] for cookie in cookies)
+        return json.loads(body)
+
+    def sign_in(self, email):
+        self.call("account/sign_in", email=email, password=PASSWORD)
+        return self
+
+
+def mailed_codes(folder):
+    with open(f"{folder}/log") as log:
+        return re.findall(r"/reset#([\w.-]+)", log.read())
+
+
+def hire(mia, folder):
+    """Returns a client for each contractor, by id."""
+    clients = {}
+    for i in range(CONTRACTORS):
+        email = f"trade{i}@example.com"
+        mia.call("people/invite", tag=dict(name=f"Trade {i}", trade=""), email=email, role="contractor")
+        code = wait_for(lambda: mailed_codes(folder)[i:])[0]
+        Client(mia.port).call("reset/set_password", code=code, password=PASSWORD)
+        clients[email] = Client(mia.port).sign_in(email)
+    return {it["id"]: clients[it["email"]] for it in mia.call("people/list") if it["email"] in clients}
+
+
+def work(mia, crew, rooms):
+    """Lists repairs, and takes each some of the way. Returns the model of them, by number."""
+    dice, model = random.Random(1), {}
+    for number in range(1, REPAIRS + 1):
+        order = dict(title="Crack", room_id=dice.choice(rooms), contractor_id=dice.choice(list(crew)))
+        recent = [it for it in range(max(1, number - 5), number) if model[it]["status"] != "withdrawn"]
+        cause = dice.choice(recent) if recent and dice.random() < 0.7 else None
+        if cause:
+            crew[model[cause]["contractor_id"]].call("follow_ups/record", caused_by=cause, order=order)
+        else:
+            mia.call("listing/add_defect", order=order)
+
+        status = dice.choices(["open", "done", "accepted", "withdrawn"], [2, 3, 4, 1])[0]
+        listed = dict(number=number, revision=1)
+        if status == "withdrawn":
+            mia.call("sign_off/withdraw", seen=listed, reason="Listed twice.")
+        if status in ("done", "accepted"):
+            crew[order["contractor_id"]].call("sign_off/mark_done", seen=listed, report={})
+        if status == "accepted":
+            mia.call("sign_off/accept", seen=dict(number=number, revision=2))
+        model[number] = dict(order, cause=cause, status=status)
+    return model
+
+
+def check_readiness(mia, model):
+    def rooms_with(status):
+        return {it["room_id"] for it in model.values() if it["status"] == status}
+
+    ready = {it["id"] for it in mia.call("readiness/all_rooms") if it["standing"] == "ready"}
+    assert ready and ready == rooms_with("done") - rooms_with("open")
+
+
+def check_chains(mia, model):
+    def origin(number):
+        while model[number]["cause"]:
+            number = model[number]["cause"]
+        return number
+
+    traced = [(follow_up["number"], chain["defect"]["number"])
+              for chain in mia.call("chains/all") for follow_up in chain["follow_ups"]]
+    assert sorted(traced) == [(number, origin(number)) for number in model if model[number]["cause"]]
+
+
+def main():
+    with tempfile.TemporaryDirectory() as folder:
+        with server(folder) as port:
+            mia = Client(port).sign_in("mia@example.com")
+            rooms = [mia.call("rooms/add", details=dict(name=f"Room {i}", floor="")) for i in range(ROOMS)]
+            model = work(mia, hire(mia, folder), rooms)
+        with server(folder) as port:
+            mia = Client(port).sign_in("mia@example.com")
+            check_readiness(mia, model)
+            check_chains(mia, model)
+
+
+if __name__ == "__main__":
+    main()
