@@ -129,3 +129,21 @@ test "a manager who finds damage at an inspection records it, and the room is no
     expect crew.summary(2).ancestry?.cause.number == 1 and ready_rooms(crew).is_empty()
   })
 }
+
+test "finishing a repair a second time doesn't record its follow-up again" with test_tabs {
+  play(() => {
+    crew = Crew()
+    _ = crew.list_socket()
+    tab = crew.eli.open_tab("/")
+    tab.click("Mark done #1")
+    tab.click("Add a follow-up")
+    tab.type("What needs fixing now?", "Hole")
+    tab.type("Contractor", crew.pat_id)
+    tab.click("It's done")
+    tab.click("Not done yet #1")
+    tab.click("Mark done #1")
+    tab.click("It's done")
+    expect crew.mia.send(Server.repairs.in_room(crew.kitchen)).map(it => it.status)
+      == [:done, :open]
+  })
+}

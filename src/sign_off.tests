@@ -181,3 +181,16 @@ test "a manager whose Accept is overtaken is told what happened" with test_tabs 
     expect crew.summary(socket).status is :open
   })
 }
+
+test "a reason that's begun for one repair doesn't turn up in another's form" with test_tabs {
+  play(() => {
+    crew = Crew()
+    for _ in 0..2 { _ = socket_with_status(crew, :done) }
+    tab = crew.mia.open_tab("/rooms/{crew.kitchen}")
+    tab.click("Send back #1")
+    tab.type("What does Eli still have to do?", "The cover is loose.")
+    if each(true, false) { tab.click("Cancel") } else { tab.reload() }
+    tab.click("Send back #2")
+    expect tab.value("What does Eli still have to do?") == ""
+  })
+}
