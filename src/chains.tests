@@ -55,3 +55,26 @@ test "with no follow-ups, the screen says so" {
     expect crew.eli.open_tab("/follow-ups").is_visible("No repair has caused another yet")
   })
 }
+
+test "a chain is settled only once its last repair is accepted" {
+  play(() => {
+    crew = Crew()
+    socket = crew.list_socket()
+    hole = crew.follow_up(crew.eli, socket, "Hole", crew.kitchen, crew.pat_id)
+    crew.finish(crew.eli, socket)
+    crew.finish(crew.pat, hole)
+    crew.accept(hole)
+    expect crew.mia.open_tab("/follow-ups").texts(css("[aria-label] > h2")) == ["Still going 1"]
+    crew.accept(socket)
+    expect crew.mia.open_tab("/follow-ups").texts(css("[aria-label] > h2")) == ["Settled 1"]
+  })
+}
+
+test "a repair's row names what it caused itself, apart from what was withdrawn" {
+  play(() => {
+    crew = two_chains()
+    crew.accept(3)
+    expect crew.summary(1).caused.map(it => it.number) == [3, 5]
+    expect crew.summary(2).caused.is_empty()
+  })
+}

@@ -58,3 +58,14 @@ test "a file that isn't a picture is refused, and so is a thirteenth" {
       and e.message.contains("12 photos")
   })
 }
+
+test "a photo may be as large as the limit" {
+  set_time_limit(120s)
+  play(() => {
+    crew = Crew()
+    var large = picture()
+    large.bytes.grow_by(15_000_000 - large.bytes.size, 0)
+    crew.eli.send(Server.photos.add(crew.list_socket(), large))
+    expect crew.summary(1).photo_count == 1
+  })
+}

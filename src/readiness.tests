@@ -34,6 +34,9 @@ test "a withdrawn repair neither holds a room up nor makes it ready" {
     crew.withdraw(crew.list("Dent", crew.hall, crew.pat_id))
     tab = crew.mia.open_tab("/")
     expect tab.texts(css(".room .badge")) == ["Ready for inspection", "No defects"]
+    _ = crew.list_socket()
+    tab.reload()
+    expect tab.texts(css(".stats dd")) == ["1", "1", "0 of 2", "0 of 1"]
   })
 }
 
