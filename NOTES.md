@@ -25,3 +25,20 @@ What's always true of the list:
 - A room is ready for inspection exactly when it has a repair awaiting acceptance and no open repairs or follow-ups.
 - Every follow-up traces back to one original defect, and what caused it never changes.
 - No repair is ever deleted. Every change to one is in its history, under the name of whoever made it, and history is never rewritten.
+
+## Other rules that people will notice
+- A contractor can take back "done" until the manager has decided. The follow-ups that they recorded stay.
+- A follow-up can be recorded at any time, even after its cause is accepted, unless that cause was withdrawn. It can be for any room and any contractor, including the one who caused it.
+- If a follow-up that's sent with "done" is refused, nothing is saved, and the repair stays open.
+- Only an open repair can be edited, reassigned or withdrawn. An accepted or withdrawn one can be reopened.
+- A withdrawn repair counts toward no total and holds up no room. Its follow-ups stand, and still trace back to it.
+- A decision or a note is refused if the repair has changed since the person saw it. A new note counts as a change, but a new photo or follow-up doesn't.
+- Other trades can tell that a repair was sent back or has changed, but not why.
+- A room is "signed off" when it has an accepted repair and none that's open or awaiting acceptance. Rooms with no defects are left out of that count.
+- No two rooms share a name, even on different floors. Rooms stay in the order they were added, and one that has any repair on record can't be removed.
+- A new due date is refused once it has passed in every time zone. An open repair is overdue from the day after, by the reader's own calendar.
+- A contractor's rooms are sorted by earliest due date, and then with those that wait only on them first.
+- Damage is counted against whoever had the causing repair when the follow-up was recorded.
+- A manager or a repair's contractor can add notes and photos to it, up to 12 photos of 15 MB each. Whoever added a photo can remove it, and so can a manager. Photos aren't part of the history.
+- Work can be given to an invited contractor before they've signed in, but not to a manager or to someone who's disabled. Someone who is disabled or promoted keeps their repairs until those are reassigned.
+- An invitation can't be withdrawn while that person has open repairs.
