@@ -41,7 +41,11 @@ view ChainLink(repair: RepairSummary) {
       <strong><span class="repair-number">"#{repair.number}"</span>" {repair.title}"</strong>
       <small class="muted">
         "{repair.room} · {with_trade(repair.contractor)} · "
-        if repair.ancestry is some(ancestry) { "caused by #{ancestry.cause.number}" } else { "original defect" }
+        if repair.ancestry is some(ancestry) {
+          "caused by #{ancestry.cause.number}"
+        } else {
+          "original defect"
+        }
       </small>
     </span>
     <StatusBadge status={repair.status}/>
