@@ -22,6 +22,17 @@ spec fn has_repair(db: State, room_id: Str, status: Status) -> Bool {
 
 pub type Standing = ready | in_progress | signed_off | no_defects
 
+// What each standing tells its reader. No room fits two, so this leaves only one right answer.
+spec fn is_true_of(db: State, room_id: Str, said: Standing) -> Bool {
+  is_finished = not has_repair(db, room_id, :open) and not has_repair(db, room_id, :done)
+  match said {
+    :ready => is_ready(db, room_id)
+    :in_progress => has_repair(db, room_id, :open)
+    :signed_off => is_finished and has_repair(db, room_id, :accepted)
+    :no_defects => is_finished and not has_repair(db, room_id, :accepted)
+  }
+}
+
 // How many repairs have each status. Those that were withdrawn don't count.
 pub data Tally { open: Int, done: Int, accepted: Int }
 
@@ -37,6 +48,7 @@ pub data RoomSummary {
 
 export query all_rooms(user: User, db: State) -> List<RoomSummary> {
   claim succeeds and every room in result { (room.standing is :ready) == is_ready(db, room.id) }
+  claim succeeds and every room in result { is_true_of(db, room.id, room.standing) }
 
   // Finished work is never overlooked because its room was left out.
   claim succeeds and every id: Text {
@@ -50,7 +62,9 @@ export query all_rooms(user: User, db: State) -> List<RoomSummary> {
 }
 
 export query one_room(user: User, db: State, id: Text) -> RoomSummary {
+  claim succeeds == (db.rooms.row(id) is not none)
   claim if succeeds { (result.standing is :ready) == is_ready(db, id) }
+  claim if succeeds { result.id == id and is_true_of(db, id, result.standing) }
 
   caller = access.viewer(user)
   summarize(db, caller, id, access.room(db, caller, id))
@@ -58,6 +72,7 @@ export query one_room(user: User, db: State, id: Text) -> RoomSummary {
 
 fn summarize(db: State, caller: Caller, id: Str, room: Room) -> RoomSummary {
   claim result.id == id and (result.standing is :ready) == is_ready(db, id)
+  claim is_true_of(db, id, result.standing)
 
   // A room is never handed over as finished while it has work to do or to check.
   claim if result.standing is :signed_off | :no_defects {
