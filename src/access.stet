@@ -63,6 +63,16 @@ pub fn repairs_of(db: State, _: Caller, contractor_id: Str) -> List<(Int, Repair
 
 // Returns those that this repair caused itself, and not what they caused in turn.
 pub fn follow_ups_to(db: State, _: Caller, number: Int) -> List<(Int, Repair)> {
+  claim every row in result {
+    db.repairs.row(row.0) == row.1 and row.1.cause?.repair == number
+  }
+
+  claim every other: Int {
+    if db.repairs.row(other)?.cause?.repair == number {
+      any row in result { row.0 == other }
+    }
+  }
+
   db.repairs.all_with_key(it => it.cause, number).to_list()
 }
 

@@ -33,7 +33,7 @@ pub fn is_kept(before: State, after: State) -> Bool {
 }
 
 // Follows the causes back, one at a time, as far as they go.
-spec fn end_of_trail(db: State, number: Int) -> Int {
+pub spec fn end_of_trail(db: State, number: Int) -> Int {
   decreases max(number, 0)
 
   if db.repairs.row(number)?.cause is some(cause) and 0 < cause.repair < number {
@@ -52,5 +52,34 @@ pub proof fn trail_ends_at_origin(db: State, number: Int, cause: Cause) {
 
   if db.repairs.row(cause.repair)?.cause is some(earlier) {
     trail_ends_at_origin(db, cause.repair, earlier)
+  }
+}
+
+// What a reply has to say of a repair's descent: nothing for an original defect, and otherwise the
+// repair that caused it and the defect where its trail ends.
+pub spec fn is_descent_of(db: State, number: Int, cause: Int?, origin: Int?) -> Bool {
+  db.repairs.row(number) is some(repair)
+    and cause == repair.cause?.repair
+    and origin == (if repair.cause is none { none } else { some(end_of_trail(db, number)) })
+}
+
+// So a query can send the origin that's saved, and needn't follow the trail.
+pub proof fn saved_origins_are_right(db: State) {
+  claim if is_traceable(db) {
+    every number: Int {
+      if db.repairs.row(number) is some(repair) {
+        end_of_trail(db, number) == (repair.cause?.origin else number)
+      }
+    }
+  }
+
+  if is_traceable(db) {
+    prove every number: Int {
+      if db.repairs.row(number) is some(repair) {
+        end_of_trail(db, number) == (repair.cause?.origin else number)
+      }
+    } by {
+      if db.repairs.row(number)?.cause is some(cause) { trail_ends_at_origin(db, number, cause) }
+    }
   }
 }

@@ -7,6 +7,7 @@ import server/http
 import server/sheets
 import ../share/status { Status }
 import ./access { Caller }
+import ./lineage
 import ./people
 import ./state { database, State }
 
@@ -24,7 +25,24 @@ pub data Line {
 
 pub Line is fields.Fields
 
+// There's one line for each repair, which has its status and says truly what it came from.
+spec fn is_whole_list(db: State, listed: [Line]) -> Bool {
+  listed.size == db.repairs.size()
+    and (every number: Int {
+      if db.repairs.row(number) is not none {
+        any line in listed { line.number == number }
+      }
+    })
+    and (every line in listed {
+      db.repairs.row(line.number)?.status == line.status
+        and lineage.is_descent_of(db, line.number, line.cause, line.origin)
+    })
+}
+
 fn lines_for(db: State, caller: Caller) -> List<Line> {
+  claim if lineage.is_traceable(db) { is_whole_list(db, result) }
+
+  proof lineage.saved_origins_are_right(db)
   access.all_repairs(db, caller).map(((number, repair)) => Line {
     number,
     title: repair.work.title,
@@ -37,7 +55,11 @@ fn lines_for(db: State, caller: Caller) -> List<Line> {
   })
 }
 
-export query lines(user: User, db: State) -> List<Line> { lines_for(db, access.viewer(user)) }
+export query lines(user: User, db: State) -> List<Line> {
+  claim succeeds and if lineage.is_traceable(db) { is_whole_list(db, result) }
+
+  lines_for(db, access.viewer(user))
+}
 
 pub fn download(user: User, request: Request) -> http.Response {
   var sheet = csv.Writer.for_people(',', [:general, :words, :words, :words])

@@ -5,6 +5,7 @@ import server/backend { Tx, User }
 import ../share/status { Status }
 import ./access { Action, Caller }
 import ./history { Setback }
+import ./lineage
 import ./people { NameTag }
 import ./state { Cause, Repair, State }
 
@@ -43,7 +44,38 @@ pub data RepairSummary {
   allowed: List<Action>,
 }
 
+// A summary has its repair's real status, cause and original defect.
+pub spec fn is_truthful(db: State, shown: RepairSummary) -> Bool {
+  (number, named) = (shown.number, shown.ancestry)
+  db.repairs.row(number)?.status == shown.status
+    and lineage.is_descent_of(db, number, named?.cause.number, named?.origin.number)
+    and are_follow_ups_of(db, number, shown.caused)
+    and if named is some(Ancestry { cause, origin }) {
+      has_title(db, cause) and has_title(db, origin)
+    }
+}
+
+// These are just the ones that the repair caused itself, apart from any that were withdrawn.
+spec fn are_follow_ups_of(db: State, number: Int, mentions: [Mention]) -> Bool {
+  every other: Int {
+    (any mention in mentions { mention.number == other })
+      == (db.repairs.row(other) is some(repair)
+        and repair.cause?.repair == number
+        and repair.status is not :withdrawn)
+  }
+}
+
+spec fn has_title(db: State, mention: Mention) -> Bool {
+  db.repairs.row(mention.number)?.work.title == mention.title
+}
+
 pub fn summarize(db: State, caller: Caller, number: Int, repair: Repair) -> RepairSummary {
+  proved require db.repairs.row(number) == repair
+  claim if lineage.is_traceable(db) {
+    succeeds and result.number == number and is_truthful(db, result)
+  }
+
+  proof lineage.saved_origins_are_right(db)
   work = repair.work
   RepairSummary {
     number,
@@ -72,6 +104,8 @@ fn ancestry(db: State, caller: Caller, cause: Cause) -> Ancestry {
 }
 
 fn caused_by(db: State, caller: Caller, number: Int) -> List<Mention> {
+  claim are_follow_ups_of(db, number, result)
+
   standing = access.follow_ups_to(db, caller, number).filter(row => row.1.status is not :withdrawn)
   standing.map(row => Mention(row.0, row.1))
 }
@@ -81,15 +115,38 @@ fn Mention.new(number: Int, repair: Repair) -> Mention {
 }
 
 pub fn summarize_all(db: State, caller: Caller, rows: [(Int, Repair)]) -> List<RepairSummary> {
+  proved require every row in rows { db.repairs.row(row.0) == row.1 }
+  claim if lineage.is_traceable(db) {
+    succeeds
+      and result.size == rows.size
+      and every i in 0..rows.size { result[i].number == rows[i].0 and is_truthful(db, result[i]) }
+  }
+
   rows.map(((number, repair)) => summarize(db, caller, number, repair))
 }
 
 export query in_room(user: User, db: State, room_id: Text) -> List<RepairSummary> {
+  claim if lineage.is_traceable(db) {
+    succeeds and every shown in result { is_truthful(db, shown) }
+  }
+
+  // An inspection misses no repair in the room, and has none from another.
+  claim if lineage.is_traceable(db) {
+    succeeds and every number: Int {
+      (db.repairs.row(number)?.work.room_id == room_id)
+        == (any shown in result { shown.number == number })
+    }
+  }
+
   caller = access.viewer(user)
   summarize_all(db, caller, access.repairs_in(db, caller, room_id))
 }
 
 export query summary(user: User, db: State, number: Int) -> RepairSummary {
+  claim if lineage.is_traceable(db) and db.repairs.row(number) is not none {
+    succeeds and result.number == number and is_truthful(db, result)
+  }
+
   caller = access.viewer(user)
   summarize(db, caller, number, access.repair(db, caller, number))
 }

@@ -2,6 +2,7 @@
 import time
 import server/backend { User }
 import ./access { Caller }
+import ./lineage
 import ./repairs { RepairSummary }
 import ./state { State }
 
@@ -11,6 +12,14 @@ pub data Visit { key room_id: Text, room: Text, repairs: List<RepairSummary>, is
 pub data Workload { visits: List<Visit>, awaiting: List<RepairSummary>, accepted: Int }
 
 export query mine(user: User, db: State) -> Workload {
+  claim if lineage.is_traceable(db) {
+    succeeds
+      and (every shown in result.awaiting { repairs.is_truthful(db, shown) })
+      and every visit in result.visits {
+        every shown in visit.repairs { repairs.is_truthful(db, shown) }
+      }
+  }
+
   caller = access.viewer(user)
   own = repairs.summarize_all(db, caller, access.repairs_of(db, caller, caller.id))
   Workload {
@@ -21,6 +30,10 @@ export query mine(user: User, db: State) -> Workload {
 }
 
 fn visits_for(db: State, caller: Caller, open: [RepairSummary]) -> List<Visit> {
+  claim every visit in result {
+    every shown in visit.repairs { open.has(shown) }
+  }
+
   var visits = List<Visit>()
   for (room_id, room) in access.rooms(db, caller) {
     here = open.filter(it => it.room_id == room_id)
