@@ -41,7 +41,11 @@ pub fn room_of(db: State, _: Caller, saved: Repair) -> Room {
 // ## Seeing repairs
 // Everyone sees all of them, since each trade has to know what the others are holding up.
 
-pub fn all_repairs(db: State, _: Caller) -> List<(Int, Repair)> { db.repairs.all().to_list() }
+pub fn all_repairs(db: State, _: Caller) -> List<(Int, Repair)> {
+  claim every row in result { db.repairs.row(row.0) == row.1 }
+
+  db.repairs.all().to_list()
+}
 
 pub fn repairs_in(db: State, _: Caller, room_id: Str) -> List<(Int, Repair)> {
   claim every row in result {
@@ -78,6 +82,17 @@ pub fn follow_ups_to(db: State, _: Caller, number: Int) -> List<(Int, Repair)> {
 
 // Returns every follow-up that traces back to this original defect.
 pub fn descendants_of(db: State, _: Caller, origin: Int) -> List<(Int, Repair)> {
+  claim every row in result {
+    db.repairs.row(row.0) == row.1 and row.1.cause?.origin == origin
+  }
+
+  claim every i in 1..result.size { result[i - 1].0 < result[i].0 }
+  claim every number: Int {
+    if db.repairs.row(number)?.cause?.origin == origin {
+      any row in result { row.0 == number }
+    }
+  }
+
   db.repairs.all_with_key(it => it.origin, origin).to_list()
 }
 
