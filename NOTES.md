@@ -3,6 +3,7 @@
 ## Open questions
 - **Which room does a follow-up hold up?** A cable that's pulled in the kitchen can leave a hole in the hall. We count a follow-up only in the room where its work is, so the kitchen can be ready while the hall waits.
 - **May the manager accept a repair in a room that isn't ready, or while its follow-ups are open?** We let them. Readiness says where a visit is worthwhile, and each follow-up is accepted by itself.
+- **What becomes of a withdrawn repair whose contractor's invitation is then withdrawn too?** We refuse to reopen it, since nobody could do it, and the manager lists it again. Reopening could instead ask for a new contractor.
 - **Is there only one manager?** We let a manager appoint others, so that a site isn't stuck when one is away. They all have the same powers.
 - **Is there more than one renovation?** We keep one on each server.
 
@@ -21,7 +22,7 @@ Who may do what:
 - A follow-up is recorded only by the contractor whose repair caused it, or by a manager.
 
 What's always true of the list:
-- Every repair has a room and a responsible contractor, and starts out open.
+- Every repair has a room and a responsible contractor, and starts out open. An open repair's contractor has an account.
 - A room is ready for inspection exactly when it has a repair awaiting acceptance and no open repairs or follow-ups.
 - Every follow-up traces back to one original defect, and what caused it never changes.
 - No repair is ever deleted. Every change to one is in its history, under the name of whoever made it, and history is never rewritten.
@@ -30,7 +31,7 @@ What's always true of the list:
 - A contractor can take back "done" until the manager has decided. The follow-ups that they recorded stay.
 - A follow-up can be recorded at any time, even after its cause is accepted, unless that cause was withdrawn. It can be for any room and any contractor, including the one who caused it.
 - If a follow-up that's sent with "done" is refused, nothing is saved, and the repair stays open.
-- Only an open repair can be edited, reassigned or withdrawn. An accepted or withdrawn one can be reopened.
+- Only an open repair can be edited, reassigned or withdrawn. An accepted or withdrawn one can be reopened, unless its contractor's invitation has been withdrawn.
 - A withdrawn repair counts toward no total and holds up no room. Its follow-ups stand, and still trace back to it.
 - A decision or a note is refused if the repair has changed since the person saw it. A new note counts as a change, but a new photo or follow-up doesn't.
 - Other trades can tell that a repair was sent back or has changed, but not why.

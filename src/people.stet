@@ -94,6 +94,15 @@ export mutation rename(_: Staff, edit db: State, id: Text, change: Edit<NameTag>
 // Removes someone who hasn't accepted, which ends their link and frees their address. Their profile
 // stays, since a repair's history may name them.
 export mutation withdraw(staff: Staff, edit db: State, edit tx: Tx, id: Text) {
+  // No room is left waiting on someone who has no account.
+  claim if succeeds {
+    every number: Int {
+      if db.repairs.row(number) is some(repair) and repair.work.contractor_id == id {
+        repair.status is not :open
+      }
+    }
+  }
+
   if count_open_repairs(db, access.actor(tx), id) > 0 {
     fail calls.invalid("Give their open repairs to someone else first.")
   }

@@ -1,9 +1,12 @@
+import tasks
 import test_tabs { css }
 import server/scenarios { TestClient, anonymous, checkpoint }
 import ./account { mailed_code, signed_in }
-import ./crew { Crew }
+import ./crew { Crew, change_by }
 import ./main { play }
+import ./readiness
 import ./reset
+import ./sign_off
 
 // Returns someone whom Mia has invited, and their account's id.
 pub fn invited(name: Str, trade: Str = "", role: Role = :contractor) -> (TestClient, Text) {
@@ -92,5 +95,61 @@ test "an invitation can't be withdrawn while it would leave a repair to nobody"
     crew.withdraw(door)
     crew.mia.send(Server.people.withdraw(id_of(crew.mia, "jo")))
     expect crew.summary(door).contractor.name == "Jo"
+  })
+}
+
+// Returns the number of a repair that was withdrawn, and the id of Jo, who was invited to do it.
+fn withdrawn_from_jo(crew: Crew) -> (Int, Text) {
+  crew.mia.send(
+    Server.people.invite(NameTag { name: "Jo", trade: "" }, "jo@example.com", :contractor)
+  )
+  jo_id = id_of(crew.mia, "jo")
+  door = crew.list("Door sticks", crew.hall, jo_id)
+  crew.withdraw(door)
+  (door, jo_id)
+}
+
+test "a repair isn't reopened for someone whose invitation was withdrawn"
+    with scenarios, test_tabs {
+  play(() => {
+    crew = Crew()
+    (door, jo_id) = withdrawn_from_jo(crew)
+    crew.mia.send(Server.people.withdraw(jo_id))
+    tab = crew.mia.open_tab("/repairs/{door}")
+    tab.click("More")
+    tab.click("Reopen")
+    tab.type("Why is it being reopened?", "It still sticks.")
+    tab.click("Reopen it")
+    expect crew.mia.send(Server.readiness.one_room(crew.hall)).waiting_on.is_empty()
+    expect tab.is_visible("Jo's invitation was withdrawn. List this repair again for someone else.")
+  })
+}
+
+test "a disabled contractor's repair can be reopened, so that it can be reassigned" with scenarios {
+  play(() => {
+    crew = Crew()
+    (door, jo_id) = withdrawn_from_jo(crew)
+    crew.mia.send(Server.people.set_disabled(jo_id, true))
+    crew.mia.send(Server.sign_off.reopen(crew.seen(door), "It still sticks."))
+    change_by(crew.mia, door, order => { order.contractor_id = crew.pat_id })
+    expect crew.mia.send(Server.readiness.one_room(crew.hall)).waiting_on == ["Pat"]
+  })
+}
+
+test "of reopening a repair and withdrawing its invitation at once, exactly one counts"
+    with scenarios {
+  play(() => {
+    crew = Crew()
+    (door, jo_id) = withdrawn_from_jo(crew)
+    rivals = [
+      Server.sign_off.reopen(crew.seen(door), "It still sticks."),
+      Server.people.withdraw(jo_id),
+    ]
+    simulate(only: [], () => {
+      statuses = tasks.map_index(rivals.size, i => crew.mia.post_call(rivals[i]).status())
+      expect statuses.sorted() == [200, 400]
+      is_listed = crew.mia.send(Server.people.list()).any(it => it.id == jo_id)
+      expect is_listed == (statuses[0] == 200) and is_listed == (crew.summary(door).status is :open)
+    })
   })
 }

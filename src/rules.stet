@@ -33,6 +33,18 @@ pub fn manager_edits_open_work(before: State, after: State, tx: Tx) -> Bool {
   })
 }
 
+// A profile outlasts a withdrawn invitation, so having one doesn't mean that someone can do the
+// work.
+pub fn work_goes_to_accounts(before: State, after: State, tx: Tx) -> Bool {
+  after.repairs.all_changes(before.repairs, (_, old_row, new_row) => {
+    now = new_row else return true
+    was_theirs = old_row is some(was)
+      and was.work.contractor_id == now.work.contractor_id
+      and (was.status is :open | :done or was.status == now.status)
+    was_theirs or tx.members.get(now.work.contractor_id) is not none
+  })
+}
+
 // ## Signing off
 
 pub fn own_contractor_marks_done(before: State, after: State, tx: Tx) -> Bool {

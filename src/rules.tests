@@ -1,66 +1,86 @@
 // These tests break each rule on purpose. The mutations never do, so nothing else would notice if
 // one were weakened.
+import clock { FakeRandom }
 import server/attachments
 import server/backend_uploads { SavedFile }
+import server/members { Members }
 import server/private_rows { Private }
 import ../share/status { Status }
-import ./state { Cause, Event, Photo, Profile, Room, Work }
+import ./state { Cause, database, Event, Photo, Profile, Room, Work }
 
-// Mia is the manager. Repair 1 is in the hall, and has the given status and contractor.
-fn site(status: Status, contractor_id: Str) -> State {
+// Mia is the manager. Jo has no account, as after an invitation is withdrawn. The ids are the same
+// each time.
+fn accounts() -> Members {
+  with Random = FakeRandom() {
+    var tx = saved_state.fake_tx("", Moment.epoch())
+    for name in ["mia", "eli", "pat"] {
+      _ = members.add_account(edit tx, name, members.no_password(), database)
+    }
+
+    take tx.members
+  }
+}
+
+fn id_of(name: Str) -> Text { accounts().by_name(name)?.id else Text(name) }
+
+// Repair 1 is in the hall, and has the given status and contractor.
+fn site(status: Status, whose: Str) -> State {
   var db = State {}
-  for id in ["mia", "eli", "pat"] { db.profiles.put(id, Profile { name: id, trade: "" }) }
+  for name in ["mia", "eli", "pat", "jo"] {
+    db.profiles.put(id_of(name), Profile { name, trade: "" })
+  }
+
   for id in ["hall", "porch"] { db.rooms.put(id, Room { name: id, floor: "" }) }
-  force(edit db, "mia", 1, Repair { work: work_for(contractor_id), cause: none, status })
+  force(edit db, "mia", 1, Repair { work: work_for(whose), cause: none, status })
   db.photos.put("before", photo_by("mia"))
   db
 }
 
-fn work_for(contractor_id: Str, room_id: Str = "hall") -> Work {
-  Work { title: "Dead socket", description: "", room_id, contractor_id, due: none }
+fn work_for(name: Str, room_id: Str = "hall") -> Work {
+  Work { title: "Dead socket", description: "", room_id, contractor_id: id_of(name), due: none }
 }
 
-fn caused_by(repair: Int, origin: Int) -> Cause { Cause { repair, contractor_id: "eli", origin } }
+fn caused_by(repair: Int, origin: Int) -> Cause {
+  Cause { repair, contractor_id: id_of("eli"), origin }
+}
 
 // Saves a repair with an event and a note, and without any of the mutations' checks.
 fn force(edit db: State, by: Str, number: Int, repair: Repair) {
   revision = repair.revision + 1
   db.repairs.put(number, Repair { ..repair, revision })
-  db.history.put((number, revision), Event { at: Moment.epoch(), by, deed: :edited })
+  db.history.put((number, revision), Event { at: Moment.epoch(), by: id_of(by), deed: :edited })
   db.notes.put((number, revision), Private(repair.work.contractor_id, "Because."))
 }
 
 fn first(db: State) -> Repair { db.repairs.get(1) else panic("the site has it") }
 
 fn is_allowed(
-  user_id: Str,
+  who: Str,
   status: Status = :open,
   whose: Str = "eli",
   make_edit: fn(edit State),
 ) -> Bool {
   before = site(status, whose)
-  role = if user_id == "mia" { Role.manager } else { Role.contractor }
-  var after = copy before, tx = saved_state.fake_tx(user_id, Moment.epoch(), role.rank())
+  role = if who == "mia" { Role.manager } else { Role.contractor }
+  var after = copy before, tx = saved_state.fake_tx(id_of(who), Moment.epoch(), role.rank())
+  tx.members = accounts()
   make_edit(edit after)
   saved_state.run_rules(before, after, edit tx)
   tx.broken_rule is none
 }
 
-fn may_add(user_id: Str, repair: Repair) -> Bool {
-  is_allowed(user_id, db => force(edit db, user_id, 2, repair))
+fn may_add(who: Str, repair: Repair) -> Bool {
+  is_allowed(who, db => force(edit db, who, 2, repair))
 }
 
-fn may_move(user_id: Str, from: Status, to: Status, whose: Str = "eli") -> Bool {
-  is_allowed(user_id, from, whose, db => force(edit db, user_id, 1, Repair {
-    ..first(db),
-    status: to,
-  }))
+fn may_move(who: Str, from: Status, to: Status, whose: Str = "eli") -> Bool {
+  is_allowed(who, from, whose, db => force(edit db, who, 1, Repair { ..first(db), status: to }))
 }
 
 test "only a manager changes who is on the site" {
   pat = Profile { name: "Pat", trade: "Plasterer" }
-  expect is_allowed("mia", db => db.profiles.put("pat", pat))
-  expect not is_allowed(each("eli", "pat"), db => db.profiles.put("pat", pat))
+  expect is_allowed("mia", db => db.profiles.put(id_of("pat"), pat))
+  expect not is_allowed(each("eli", "pat"), db => db.profiles.put(id_of("pat"), pat))
 }
 
 test "only a manager changes the rooms" {
@@ -92,6 +112,23 @@ test "only a manager changes the work, and only while it's open" {
   }))
 
   expect is_reassigned == (who == "mia" and status is :open)
+}
+
+test "work is only given to someone who has an account" {
+  expect not may_add("mia", Repair { work: work_for("jo"), cause: none })
+  expect not is_allowed("mia", db => force(edit db, "mia", 1, Repair {
+    ..first(db),
+    work: work_for("jo"),
+  }))
+
+  expect not may_move("mia", :withdrawn, :open, whose: "jo")
+
+  // If an earlier release left one waiting on Jo, it can be put right.
+  expect may_move("mia", :open, :withdrawn, whose: "jo")
+  expect is_allowed("mia", :open, "jo", db => force(edit db, "mia", 1, Repair {
+    ..first(db),
+    work: work_for("pat"),
+  }))
 }
 
 test "of every change of status by everyone, just these are allowed for Eli's repair" {
@@ -143,7 +180,7 @@ test "a repair is never deleted, or changed off the record" {
 test "history is only added to, in one's own name" {
   expect not is_allowed("mia", db => force(edit db, "eli", 1, first(db)))
   expect not is_allowed("mia", db => db.history.remove((1, 1)))
-  expect not is_allowed("mia", db => db.notes.put((1, 1), Private("eli", "Something else.")))
+  expect not is_allowed("mia", db => db.notes.put((1, 1), Private(id_of("eli"), "Something else.")))
 }
 
 test "every repair has a room, and someone responsible" {
@@ -151,7 +188,7 @@ test "every repair has a room, and someone responsible" {
   expect not may_add("mia", Repair { work: work_for("nobody"), cause: none })
   expect is_allowed("mia", db => db.rooms.remove("porch"))
   expect not is_allowed("mia", db => db.rooms.remove("hall"))
-  expect not is_allowed("mia", db => db.profiles.remove("eli"))
+  expect not is_allowed("mia", db => db.profiles.remove(id_of("eli")))
 }
 
 test "every follow-up traces back to its original defect" {
@@ -175,7 +212,7 @@ test "what caused a repair never changes" {
 
 fn photo_by(by: Str) -> Photo {
   file = SavedFile { file: attachments.fake_file(), name: "wall.png", media_type: "image/png" }
-  Photo { repair: 1, file, by, at: Moment.epoch() }
+  Photo { repair: 1, file, by: id_of(by), at: Moment.epoch() }
 }
 
 test "a contractor adds and removes only their own photos" {

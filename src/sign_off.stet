@@ -6,6 +6,7 @@ import ../share/wording { Description, Note }
 import ./follow_ups
 import ./history
 import ./listing { WorkOrder }
+import ./people
 import ./repairs { Version }
 import ./state { Repair, State }
 
@@ -58,5 +59,10 @@ export mutation withdraw(edit db: State, edit tx: Tx, seen: Seen<Version>, reaso
 
 export mutation reopen(edit db: State, edit tx: Tx, seen: Seen<Version>, reason: Note) {
   (number, repair) = repairs.as_seen(db, tx, seen, :reopen)
+  if tx.members.get(repair.work.contractor_id) is none {
+    name = people.name_tag(db, repair.work.contractor_id).name
+    fail calls.invalid("{name}'s invitation was withdrawn. List this repair again for someone else.")
+  }
+
   history.record(edit db, tx, number, Repair { ..repair, status: :open }, :reopened, reason)
 }

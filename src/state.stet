@@ -133,6 +133,12 @@ pub State is saved_state.Stored {
     )
     proved require editing
 
+    assigning = tx.keeps_rule(
+      "work is only given to someone who has an account",
+      rules.work_goes_to_accounts(before, after, tx),
+    )
+    proved require assigning
+
     marking_done = tx.keeps_rule(
       "only its own contractor marks a repair done",
       rules.own_contractor_marks_done(before, after, tx),
