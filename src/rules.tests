@@ -1,19 +1,20 @@
 // These tests break each rule on purpose. The mutations never do, so nothing else would notice if
-// one were weakened.
+// one were weakened. Each names the rule that it expects, so that another can't stand in for it.
 import clock { FakeRandom }
 import server/attachments
 import server/backend_uploads { SavedFile }
 import server/members { Members }
 import server/private_rows { Private }
 import ../share/status { Status }
+import ../share/wording { Note }
 import ./state { Cause, database, Event, Photo, Profile, Room, Work }
 
-// Mia is the manager. Jo has no account, as after an invitation is withdrawn. The ids are the same
-// each time.
+// Mia is the manager. Jo has no account, as after an invitation is withdrawn, and "nameless" has
+// no profile. The ids are the same each time.
 fn accounts() -> Members {
   with Random = FakeRandom() {
     var tx = saved_state.fake_tx("", Moment.epoch())
-    for name in ["mia", "eli", "pat"] {
+    for name in ["mia", "eli", "pat", "nameless"] {
       _ = members.add_account(edit tx, name, members.no_password(), database)
     }
 
@@ -54,81 +55,83 @@ fn force(edit db: State, by: Str, number: Int, repair: Repair) {
 
 fn first(db: State) -> Repair { db.repairs.get(1) else panic("the site has it") }
 
-fn is_allowed(
+// Returns the name of the first rule that the edit breaks.
+fn broken_rule(
   who: Str,
   status: Status = :open,
   whose: Str = "eli",
   make_edit: fn(edit State),
-) -> Bool {
+) -> Text? {
   before = site(status, whose)
   role = if who == "mia" { Role.manager } else { Role.contractor }
   var after = copy before, tx = saved_state.fake_tx(id_of(who), Moment.epoch(), role.rank())
   tx.members = accounts()
   make_edit(edit after)
   saved_state.run_rules(before, after, edit tx)
-  tx.broken_rule is none
+  tx.broken_rule.map(rule => "{rule.text()}")
 }
 
-fn may_add(who: Str, repair: Repair) -> Bool {
-  is_allowed(who, db => force(edit db, who, 2, repair))
+fn broken_by_adding(who: Str, repair: Repair) -> Text? {
+  broken_rule(who, db => force(edit db, who, 2, repair))
 }
 
-fn may_move(who: Str, from: Status, to: Status, whose: Str = "eli") -> Bool {
-  is_allowed(who, from, whose, db => force(edit db, who, 1, Repair { ..first(db), status: to }))
+fn broken_by_moving(who: Str, from: Status, to: Status, whose: Str = "eli") -> Text? {
+  broken_rule(who, from, whose, db => force(edit db, who, 1, Repair { ..first(db), status: to }))
+}
+
+fn broken_by_giving(who: Str, to: Str, status: Status = :open, whose: Str = "eli") -> Text? {
+  work = work_for(to)
+  broken_rule(who, status, whose, db => force(edit db, who, 1, Repair { ..first(db), work }))
 }
 
 test "only a manager changes who is on the site" {
   pat = Profile { name: "Pat", trade: "Plasterer" }
-  expect is_allowed("mia", db => db.profiles.put(id_of("pat"), pat))
-  expect not is_allowed(each("eli", "pat"), db => db.profiles.put(id_of("pat"), pat))
+  expect broken_rule("mia", db => db.profiles.put(id_of("pat"), pat)) is none
+  expect broken_rule(each("eli", "pat"), db => db.profiles.put(id_of("pat"), pat))
+    == "only a manager changes the rooms and the people"
 }
 
 test "only a manager changes the rooms" {
   attic = Room { name: "Attic", floor: "" }
-  expect is_allowed("mia", db => db.rooms.put("attic", attic))
-  expect not is_allowed("eli", db => db.rooms.put("attic", attic))
+  expect broken_rule("mia", db => db.rooms.put("attic", attic)) is none
+  expect broken_rule("eli", db => db.rooms.put("attic", attic))
+    == "only a manager changes the rooms and the people"
 }
 
 test "a contractor adds only follow-ups to their own repairs" {
+  rule = "a contractor adds only follow-ups to their own repairs"
   defect = Repair { work: work_for("pat"), cause: none }
   follow_up = Repair { ..defect, cause: caused_by(1, origin: 1) }
-  expect may_add("mia", defect) and not may_add("eli", defect)
-  expect may_add("mia", follow_up) and may_add("eli", follow_up) and not may_add("pat", follow_up)
+  expect broken_by_adding("mia", defect) is none and broken_by_adding("eli", defect) == rule
+  expect broken_by_adding(each("mia", "eli"), follow_up) is none
+  expect broken_by_adding("pat", follow_up) == rule
 }
 
 test "a repair starts out open" {
-  expect not may_add("mia", Repair {
-    work: work_for("pat"),
-    cause: none,
-    status: each(:done, :accepted, :withdrawn),
-  })
+  defect = Repair { work: work_for("pat"), cause: none, status: each(:done, :accepted, :withdrawn) }
+  expect broken_by_adding("mia", defect) == "a repair starts out open"
 }
 
 test "only a manager changes the work, and only while it's open" {
   (who, status) = (each("mia", "eli", "pat"), each(Status.open, Status.done, Status.accepted))
-  is_reassigned = is_allowed(who, status, db => force(edit db, who, 1, Repair {
-    ..first(db),
-    work: work_for("pat"),
-  }))
-
-  expect is_reassigned == (who == "mia" and status is :open)
+  broken = broken_by_giving(who, "pat", status)
+  if who == "mia" and status is :open {
+    expect broken is none
+  } else {
+    expect broken == "only a manager changes the work, and only while it's open"
+  }
 }
 
 test "work is only given to someone who has an account" {
-  expect not may_add("mia", Repair { work: work_for("jo"), cause: none })
-  expect not is_allowed("mia", db => force(edit db, "mia", 1, Repair {
-    ..first(db),
-    work: work_for("jo"),
-  }))
-
-  expect not may_move("mia", :withdrawn, :open, whose: "jo")
+  rule = "work is only given to someone who has an account"
+  expect broken_by_adding("mia", Repair { work: work_for(each("jo", "nobody")), cause: none })
+    == rule
+  expect broken_by_giving("mia", "jo") == rule
+  expect broken_by_moving("mia", :withdrawn, :open, whose: "jo") == rule
 
   // If an earlier release left one waiting on Jo, it can be put right.
-  expect may_move("mia", :open, :withdrawn, whose: "jo")
-  expect is_allowed("mia", :open, "jo", db => force(edit db, "mia", 1, Repair {
-    ..first(db),
-    work: work_for("pat"),
-  }))
+  expect broken_by_moving("mia", :open, :withdrawn, whose: "jo") is none
+  expect broken_by_giving("mia", "pat", whose: "jo") is none
 }
 
 test "of every change of status by everyone, just these are allowed for Eli's repair" {
@@ -136,7 +139,7 @@ test "of every change of status by everyone, just these are allowed for Eli's re
   for who in ["mia", "eli", "pat", ""] {
     for from in Status.all {
       for to in Status.all {
-        if from != to and may_move(who, from, to) {
+        if from != to and broken_by_moving(who, from, to) is none {
           allowed.push("{who}: {from.name} to {to.name}")
         }
       }
@@ -156,58 +159,89 @@ test "of every change of status by everyone, just these are allowed for Eli's re
   ]
 }
 
+test "nobody marks a repair done for its contractor" {
+  expect broken_by_moving(each("mia", "pat"), :open, :done)
+    == "only its own contractor marks a repair done"
+}
+
 test "a manager can't accept a repair that's their own" {
-  expect not may_move("mia", :done, :accepted, whose: "mia")
+  expect broken_by_moving("mia", :done, :accepted, whose: "mia")
+    == "only a manager accepts, and only what someone else has done"
+}
+
+const overrulings: List<(Status, Status)> = [
+  (:done, :open), (:accepted, :open), (:withdrawn, :open), (:open, :withdrawn),
+]
+
+test "only a manager sends back, reopens or withdraws" {
+  for (from, to) in overrulings {
+    expect broken_by_moving("pat", from, to) == "only a manager sends back, reopens or withdraws"
+  }
 }
 
 test "sending back, reopening or withdrawing takes a reason" {
-  (from, to) = each(
-    (Status.done, Status.open),
-    (Status.accepted, Status.open),
-    (Status.open, Status.withdrawn),
-  )
-  expect not is_allowed("mia", from, db => {
-    force(edit db, "mia", 1, Repair { ..first(db), status: to })
-    db.notes.remove((1, 2))
-  })
+  for (from, to) in overrulings {
+    broken = broken_rule("mia", from, db => {
+      force(edit db, "mia", 1, Repair { ..first(db), status: to })
+      db.notes.remove((1, 2))
+    })
+
+    expect broken == "sending back, reopening or withdrawing takes a reason"
+  }
 }
 
 test "a repair is never deleted, or changed off the record" {
-  expect not is_allowed("mia", db => db.repairs.remove(1))
-  expect not is_allowed("eli", db => db.repairs.put(1, Repair { ..first(db), status: :done }))
+  rule = "a repair is never deleted, or changed off the record"
+  expect broken_rule("mia", db => db.repairs.remove(1)) == rule
+  expect broken_rule("eli", db => db.repairs.put(1, Repair { ..first(db), status: :done })) == rule
 }
 
 test "history is only added to, in one's own name" {
-  expect not is_allowed("mia", db => force(edit db, "eli", 1, first(db)))
-  expect not is_allowed("mia", db => db.history.remove((1, 1)))
-  expect not is_allowed("mia", db => db.notes.put((1, 1), Private(id_of("eli"), "Something else.")))
+  rule = "history is only added to, in one's own name"
+  rewritten = Private<Note>(id_of("eli"), "Something else.")
+  expect broken_rule("mia", db => force(edit db, "eli", 1, first(db))) == rule
+  expect broken_rule("mia", db => db.history.remove((1, 1))) == rule
+  expect broken_rule("mia", db => db.notes.put((1, 1), rewritten)) == rule
+  expect broken_rule("mia", db => db.notes.remove((1, 1))) == rule
 }
 
-test "every repair has a room, and someone responsible" {
-  expect not may_add("mia", Repair { work: work_for("pat", "moon"), cause: none })
-  expect not may_add("mia", Repair { work: work_for("nobody"), cause: none })
-  expect is_allowed("mia", db => db.rooms.remove("porch"))
-  expect not is_allowed("mia", db => db.rooms.remove("hall"))
-  expect not is_allowed("mia", db => db.profiles.remove(id_of("eli")))
+test "every repair has a room" {
+  rule = "every repair has a room"
+  expect broken_by_adding("mia", Repair { work: work_for("pat", "moon"), cause: none }) == rule
+  expect broken_rule("mia", db => db.rooms.remove("porch")) is none
+  expect broken_rule("mia", db => db.rooms.remove("hall")) == rule
 }
+
+test "every repair has someone responsible" {
+  rule = "every repair has someone responsible"
+  expect broken_by_adding("mia", Repair { work: work_for("nameless"), cause: none }) == rule
+  expect broken_rule("mia", db => db.profiles.remove(id_of("eli"))) == rule
+}
+
+const tracing_rule = "every follow-up traces back to its original defect"
 
 test "every follow-up traces back to its original defect" {
   (repair, origin) = (each(0..5), each(0..5))
-  is_saved = is_allowed("mia", db => {
-    force(edit db, "mia", 2, Repair { work: work_for("pat"), cause: caused_by(1, origin: 1) })
-
+  broken = broken_rule("mia", db => {
+    force(edit db, "mia", 2, Repair { work: work_for("eli"), cause: caused_by(1, origin: 1) })
     force(edit db, "mia", 3, Repair { work: work_for("eli"), cause: caused_by(repair, origin) })
     force(edit db, "mia", 4, Repair { work: work_for("eli"), cause: none })
   })
 
-  expect is_saved == (repair is 1 | 2 and origin == 1)
+  if repair is 1 | 2 and origin == 1 {
+    expect broken is none
+  } else {
+    expect broken == tracing_rule
+  }
 }
 
 test "what caused a repair never changes" {
-  expect not is_allowed("mia", db => {
+  broken = broken_rule("mia", db => {
     force(edit db, "mia", 2, Repair { work: work_for("pat"), cause: none })
     force(edit db, "mia", 1, Repair { ..first(db), cause: caused_by(2, origin: 2) })
   })
+
+  expect broken == tracing_rule
 }
 
 fn photo_by(by: Str) -> Photo {
@@ -216,10 +250,11 @@ fn photo_by(by: Str) -> Photo {
 }
 
 test "a contractor adds and removes only their own photos" {
-  expect is_allowed("eli", db => db.photos.put("after", photo_by("eli")))
-  expect not is_allowed("eli", db => db.photos.put("after", photo_by("mia")))
-  expect not is_allowed("pat", db => db.photos.put("after", photo_by("pat")))
-  expect is_allowed("mia", db => db.photos.remove("before"))
-  expect not is_allowed("eli", db => db.photos.remove("before"))
-  expect not is_allowed("eli", db => db.photos.put("before", photo_by("eli")))
+  rule = "a contractor adds and removes only their own photos"
+  expect broken_rule("eli", db => db.photos.put("after", photo_by("eli"))) is none
+  expect broken_rule("eli", db => db.photos.put("after", photo_by("mia"))) == rule
+  expect broken_rule("pat", db => db.photos.put("after", photo_by("pat"))) == rule
+  expect broken_rule("mia", db => db.photos.remove("before")) is none
+  expect broken_rule("eli", db => db.photos.remove("before")) == rule
+  expect broken_rule("eli", db => db.photos.put("before", photo_by("eli"))) == rule
 }
