@@ -26,6 +26,7 @@ What's always true of the list:
 - A room is ready for inspection exactly when it has a repair awaiting acceptance and no open repairs or follow-ups.
 - Every follow-up traces back to one original defect, and what caused it never changes.
 - No repair is ever deleted. Every change to one is in its history, under the name of whoever made it, and history is never rewritten.
+- Each event in a history says what really happened to its repair, and when.
 
 ## Other rules that people will notice
 - A contractor can take back "done" until the manager has decided. The follow-ups that they recorded stay.

@@ -2,7 +2,7 @@
 // before a change with the one after it, and reads only the rows that differ.
 import server/saved_state { Tx }
 import ./roles { Role }
-import ./state { Repair, State }
+import ./state { Deed, Repair, State }
 
 fn is_by_manager(tx: Tx) -> Bool { tx.role >= Role.manager.rank() }
 fn is_by_contractor_of(repair: Repair, tx: Tx) -> Bool { repair.work.contractor_id == tx.user_id }
@@ -88,6 +88,38 @@ pub fn changes_are_recorded(before: State, after: State) -> Bool {
 pub fn history_only_grows(before: State, after: State, tx: Tx) -> Bool {
   after.history.all_changes(before.history, (_, was, now) => was is none and now?.by == tx.user_id)
     and after.notes.all_old_rows(before.notes, _ => false)
+}
+
+// Each new event is the next one of a repair that has just changed, and says how and when it did.
+pub fn events_are_true(before: State, after: State, tx: Tx) -> Bool {
+  after.history.all_changes(before.history, (key, _, added) => {
+    (number, revision) = key
+    (some(event), some(now)) = (added, after.repairs.get(number)) else return false
+    if event.at != tx.now or revision != now.revision { return false }
+    was = before.repairs.get(number) else return revision == 1 and event.deed is :listed
+    was.revision.checked_add(1) == revision
+      and describes(event.deed, was, now, tx, has_note: after.notes.has(key))
+  })
+}
+
+fn describes(deed: Deed, was: Repair, now: Repair, tx: Tx, has_note: Bool) -> Bool {
+  if now.work != was.work {
+    is_reassigned = now.work.contractor_id != was.work.contractor_id
+    expected: Deed = if is_reassigned { :reassigned(now.work.contractor_id) } else { :edited }
+    return deed == expected and now.status == was.status
+  }
+
+  move = (was.status, now.status)
+  match deed {
+    :listed | :edited | :reassigned(_) => false
+    :noted => now.status == was.status and has_note
+    :marked_done => move is (:open, :done)
+    :taken_back => move is (:done, :open) and is_by_contractor_of(was, tx)
+    :accepted => move is (:done, :accepted)
+    :sent_back => move is (:done, :open) and is_by_manager(tx) and has_note
+    :withdrawn => move is (:open, :withdrawn)
+    :reopened => move is (:accepted | :withdrawn, :open)
+  }
 }
 
 pub fn photos_are_ones_own(before: State, after: State, tx: Tx) -> Bool {

@@ -7,7 +7,7 @@ import server/members { Members }
 import server/private_rows { Private }
 import ../share/status { Status }
 import ../share/wording { Note }
-import ./state { Cause, database, Event, Photo, Profile, Room, Work }
+import ./state { Cause, database, Deed, Event, Photo, Profile, Room, Work }
 
 // Mia is the manager. Jo has no account, as after an invitation is withdrawn, and "nameless" has
 // no profile. The ids are the same each time.
@@ -46,11 +46,26 @@ fn caused_by(repair: Int, origin: Int) -> Cause {
 }
 
 // Saves a repair with an event and a note, and without any of the mutations' checks.
-fn force(edit db: State, by: Str, number: Int, repair: Repair) {
+fn force(edit db: State, by: Str, number: Int, repair: Repair, called: Deed? = none) {
   revision = repair.revision + 1
+  deed = called else fitting_deed(by, db.repairs.get(number), repair)
   db.repairs.put(number, Repair { ..repair, revision })
-  db.history.put((number, revision), Event { at: Moment.epoch(), by: id_of(by), deed: :edited })
+  db.history.put((number, revision), Event { at: Moment.epoch(), by: id_of(by), deed })
   db.notes.put((number, revision), Private(repair.work.contractor_id, "Because."))
+}
+
+fn fitting_deed(by: Str, old_row: Repair?, now: Repair) -> Deed {
+  was = old_row else return :listed
+  if now.work.contractor_id != was.work.contractor_id { return :reassigned(now.work.contractor_id) }
+  if now.work != was.work { return :edited }
+  if now.status == was.status { return :noted }
+  match (was.status, now.status) {
+    (_, :done) => :marked_done
+    (_, :accepted) => :accepted
+    (_, :withdrawn) => :withdrawn
+    (:done, :open) => if by == "mia" { :sent_back } else { :taken_back }
+    (_, :open) => :reopened
+  }
 }
 
 fn first(db: State) -> Repair { db.repairs.get(1) else panic("the site has it") }
@@ -150,9 +165,7 @@ test "of every change of status by everyone, just these are allowed for Eli's re
     "mia: open to withdrawn",
     "mia: done to open",
     "mia: done to accepted",
-    "mia: done to withdrawn",
     "mia: accepted to open",
-    "mia: accepted to withdrawn",
     "mia: withdrawn to open",
     "eli: open to done",
     "eli: done to open",
@@ -203,6 +216,64 @@ test "history is only added to, in one's own name" {
   expect broken_rule("mia", db => db.history.remove((1, 1))) == rule
   expect broken_rule("mia", db => db.notes.put((1, 1), rewritten)) == rule
   expect broken_rule("mia", db => db.notes.remove((1, 1))) == rule
+}
+
+const events_rule = "an event says what really happened to its repair"
+
+test "of all that an event could call a change, only the truth is allowed" {
+  (same, moved, given) = (work_for("eli"), work_for("eli", "porch"), work_for("pat"))
+  changes: List<(Text, Status, Status, Work, Deed)> = [
+    ("mia", :open, :open, moved, :edited),
+    ("mia", :open, :open, given, :reassigned(id_of("pat"))),
+    ("eli", :open, :open, same, :noted),
+    ("eli", :open, :done, same, :marked_done),
+    ("eli", :done, :open, same, :taken_back),
+    ("mia", :done, :accepted, same, :accepted),
+    ("mia", :done, :open, same, :sent_back),
+    ("mia", :open, :withdrawn, same, :withdrawn),
+    ("mia", :accepted, :open, same, :reopened),
+    ("mia", :withdrawn, :open, same, :reopened),
+  ]
+
+  deeds = changes.map(it => it.4) + [Deed.listed, Deed.reassigned(id_of("eli"))]
+  for (who, from, status, work, truth) in changes {
+    for called in deeds {
+      broken = broken_rule(who, from, db => {
+        force(edit db, who, 1, Repair { ..first(db), status, work }, called)
+      })
+
+      if called == truth { expect broken is none } else { expect broken == events_rule }
+    }
+  }
+}
+
+test "an event needs a change behind it" {
+  event = Event { at: Moment.epoch(), by: id_of("mia"), deed: each(:listed, :noted, :accepted) }
+  key = each((1, 0), (1, 2), (2, 1))
+  expect broken_rule("mia", :done, db => db.history.put(key, event)) == events_rule
+}
+
+test "an event can't be misdated, skip a place, hide a second change or lack its note" {
+  slip = each(0..6)
+  broken = broken_rule("mia", db => {
+    defect = Repair { work: work_for("pat"), cause: none }
+    match slip {
+      0 => force(edit db, "mia", 2, defect, called: :edited)
+      1 => force(edit db, "mia", 2, Repair { ..defect, revision: 1 })
+      2 => force(edit db, "mia", 1, Repair { ..first(db), revision: 2 })
+      3 => force(edit db, "mia", 1, Repair { ..first(db), work: defect.work, status: :withdrawn })
+      4 => {
+        force(edit db, "mia", 1, first(db))
+        db.notes.remove((1, 2))
+      }
+      else => {
+        force(edit db, "mia", 1, first(db))
+        _ = db.history.update((1, 2), event => { event.at = event.at + 1h })
+      }
+    }
+  })
+
+  expect broken == events_rule
 }
 
 test "every repair has a room" {

@@ -8,7 +8,7 @@ import ./history
 import ./listing { WorkOrder }
 import ./people
 import ./repairs { Version }
-import ./state { Repair, State }
+import ./state { Event, Repair, State }
 
 // The id only tells the rows of a form apart.
 pub data Damage { key id: Int, order: WorkOrder }
@@ -25,6 +25,7 @@ export mutation mark_done(edit db: State, edit tx: Tx, seen: Seen<Version>, repo
   spec marked = db
   for damage in report.follow_ups {
     invariant identical(db.notes, marked.notes) and only_adds_follow_ups(marked, db, number)
+    invariant only_lists_new_repairs(marked, db, tx)
 
     _ = follow_ups.add(edit db, tx, number, damage.order)
   }
@@ -34,6 +35,16 @@ spec fn only_adds_follow_ups(before: State, after: State, caused_by: Int) -> Boo
   every number: Int {
     (was, now) = (before.repairs.row(number), after.repairs.row(number))
     now == was or (was is none and now?.cause?.repair == caused_by)
+  }
+}
+
+spec fn only_lists_new_repairs(before: State, after: State, tx: Tx) -> Bool {
+  every key: (Int, Int) {
+    after.history.row(key) == before.history.row(key)
+      or (after.history.row(key) == Event { at: tx.now, by: tx.user_id, deed: :listed }
+        and key.1 == 1
+        and before.repairs.row(key.0) is none
+        and after.repairs.row(key.0)?.revision == 1)
   }
 }
 
@@ -61,7 +72,9 @@ export mutation reopen(edit db: State, edit tx: Tx, seen: Seen<Version>, reason:
   (number, repair) = repairs.as_seen(db, tx, seen, :reopen)
   if tx.members.get(repair.work.contractor_id) is none {
     name = people.name_tag(db, repair.work.contractor_id).name
-    fail calls.invalid("{name}'s invitation was withdrawn. List this repair again for someone else.")
+    fail calls.invalid(
+      "{name}'s invitation was withdrawn. List this repair again for someone else."
+    )
   }
 
   history.record(edit db, tx, number, Repair { ..repair, status: :open }, :reopened, reason)

@@ -175,6 +175,12 @@ pub State is saved_state.Stored {
     )
     proved require history
 
+    events = tx.keeps_rule(
+      "an event says what really happened to its repair",
+      rules.events_are_true(before, after, tx),
+    )
+    proved require events
+
     photos = tx.keeps_rule(
       "a contractor adds and removes only their own photos",
       rules.photos_are_ones_own(before, after, tx),
