@@ -20,6 +20,7 @@ Who may do what:
 - Only a manager accepts a repair, and only once it's marked done. Nobody accepts their own.
 - A repair is never sent back, reopened or withdrawn without a reason, and only a manager does those.
 - A follow-up is recorded only by the contractor whose repair caused it, or by a manager.
+- A note is added only by a manager or by its repair's contractor.
 
 What's always true of the list:
 - Every repair has a room and a responsible contractor, and starts out open. An open repair's contractor has an account.
@@ -41,6 +42,6 @@ What's always true of the list:
 - A new due date is refused once it has passed in every time zone. An open repair is overdue from the day after, by the reader's own calendar.
 - A contractor's rooms are sorted by earliest due date, and then with those that wait only on them first.
 - Damage is counted against whoever had the causing repair when the follow-up was recorded.
-- A manager or a repair's contractor can add notes and photos to it, up to 12 photos of 15 MB each. Whoever added a photo can remove it, and so can a manager. Photos aren't part of the history.
+- A manager or a repair's contractor can add photos to it, up to 12 of 15 MB each. Whoever added a photo can remove it, and so can a manager. Photos aren't part of the history.
 - Work can be given to an invited contractor before they've signed in, but not to a manager or to someone who's disabled. Someone who is disabled or promoted keeps their repairs until those are reassigned.
 - An invitation can't be withdrawn while that person has open repairs.

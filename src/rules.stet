@@ -23,6 +23,15 @@ pub fn contractor_adds_only_follow_ups(before: State, after: State, tx: Tx) -> B
   })
 }
 
+// That the cause exists is left to lineage.stet.
+pub fn blame_follows_cause(before: State, after: State) -> Bool {
+  all_added(before, after, added => {
+    cause = added.cause else return true
+    culprit = after.repairs.get(cause.repair) else return true
+    cause.contractor_id == culprit.work.contractor_id and culprit.status is not :withdrawn
+  })
+}
+
 pub fn repairs_start_open(before: State, after: State) -> Bool {
   all_added(before, after, added => added.status is :open)
 }
@@ -76,7 +85,7 @@ pub fn overruling_has_reason(before: State, after: State, tx: Tx) -> Bool {
   })
 }
 
-// ## History and photos
+// ## History, notes and photos
 
 pub fn changes_are_recorded(before: State, after: State) -> Bool {
   after.repairs.all_changes(before.repairs, (number, _, changed) => {
@@ -120,6 +129,19 @@ fn describes(deed: Deed, was: Repair, now: Repair, tx: Tx, has_note: Bool) -> Bo
     :withdrawn => move is (:open, :withdrawn)
     :reopened => move is (:accepted | :withdrawn, :open)
   }
+}
+
+// A note's owner is who may read it, so a repair can't change hands in the change that adds one.
+pub fn notes_stay_with_their_repair(before: State, after: State, tx: Tx) -> Bool {
+  after.notes.all_changes(before.notes, (key, _, added) => {
+    note = added else return false
+    (some(was), some(now)) = (before.repairs.get(key.0), after.repairs.get(key.0)) else return false
+    (is_by_manager(tx) or is_by_contractor_of(was, tx))
+      and note.owner == was.work.contractor_id
+      and note.owner == now.work.contractor_id
+      and after.history.has(key)
+      and not before.history.has(key)
+  })
 }
 
 pub fn photos_are_ones_own(before: State, after: State, tx: Tx) -> Bool {

@@ -33,6 +33,7 @@ fn site(status: Status, whose: Str) -> State {
 
   for id in ["hall", "porch"] { db.rooms.put(id, Room { name: id, floor: "" }) }
   force(edit db, "mia", 1, Repair { work: work_for(whose), cause: none, status })
+  db.notes.put((1, 1), Private(id_of(whose), "By the hob."))
   db.photos.put("before", photo_by("mia"))
   db
 }
@@ -45,13 +46,16 @@ fn caused_by(repair: Int, origin: Int) -> Cause {
   Cause { repair, contractor_id: id_of("eli"), origin }
 }
 
-// Saves a repair with an event and a note, and without any of the mutations' checks.
+// Saves a repair with its event and any note, and without any of the mutations' checks.
 fn force(edit db: State, by: Str, number: Int, repair: Repair, called: Deed? = none) {
   revision = repair.revision + 1
-  deed = called else fitting_deed(by, db.repairs.get(number), repair)
+  old_row = db.repairs.get(number)
+  deed = called else fitting_deed(by, old_row, repair)
   db.repairs.put(number, Repair { ..repair, revision })
   db.history.put((number, revision), Event { at: Moment.epoch(), by: id_of(by), deed })
-  db.notes.put((number, revision), Private(repair.work.contractor_id, "Because."))
+  if old_row is some(was) and (was.status != repair.status or was.work == repair.work) {
+    db.notes.put((number, revision), Private(repair.work.contractor_id, "Because."))
+  }
 }
 
 fn fitting_deed(by: Str, old_row: Repair?, now: Repair) -> Deed {
@@ -120,6 +124,20 @@ test "a contractor adds only follow-ups to their own repairs" {
   expect broken_by_adding("mia", defect) is none and broken_by_adding("eli", defect) == rule
   expect broken_by_adding(each("mia", "eli"), follow_up) is none
   expect broken_by_adding("pat", follow_up) == rule
+}
+
+test "damage is counted against whoever has its cause, which isn't withdrawn" {
+  (who, blamed) = (each("mia", "eli"), each("mia", "eli", "pat"))
+  cause = Cause { repair: 1, contractor_id: id_of(blamed), origin: 1 }
+  follow_up = Repair { work: work_for("pat"), cause }
+  for status in Status.all {
+    broken = broken_rule(who, status, db => force(edit db, who, 2, follow_up))
+    if blamed == "eli" and status is not :withdrawn {
+      expect broken is none
+    } else {
+      expect broken == "damage is counted against whoever has its cause, which isn't withdrawn"
+    }
+  }
 }
 
 test "a repair starts out open" {
@@ -274,6 +292,33 @@ test "an event can't be misdated, skip a place, hide a second change or lack its
   })
 
   expect broken == events_rule
+}
+
+const notes_rule = "a note is between the managers and its repair's contractor"
+
+test "only a manager or its contractor adds a note to a repair, and it's saved for that contractor" {
+  (who, owner) = (each("mia", "eli", "pat", ""), each("mia", "eli", "pat"))
+  broken = broken_rule(who, db => {
+    force(edit db, who, 1, first(db))
+    db.notes.put((1, 2), Private(id_of(owner), "Which wall?"))
+  })
+
+  if who is "mia" | "eli" and owner == "eli" {
+    expect broken is none
+  } else {
+    expect broken == notes_rule
+  }
+}
+
+test "a note isn't saved without its event, or as a repair changes hands" {
+  note = Private<Note>(id_of(each("eli", "pat")), "Sloppy.")
+  expect broken_rule("mia", db => db.notes.put((1, 2), note)) == notes_rule
+  while_giving = broken_rule("mia", db => {
+    force(edit db, "mia", 1, Repair { ..first(db), work: work_for("pat") })
+    db.notes.put((1, 2), note)
+  })
+
+  expect while_giving == notes_rule
 }
 
 test "every repair has a room" {

@@ -124,6 +124,12 @@ pub State is saved_state.Stored {
     )
     proved require listing
 
+    blame = tx.keeps_rule(
+      "damage is counted against whoever has its cause, which isn't withdrawn",
+      rules.blame_follows_cause(before, after),
+    )
+    proved require blame
+
     starting = tx.keeps_rule("a repair starts out open", rules.repairs_start_open(before, after))
     proved require starting
 
@@ -180,6 +186,12 @@ pub State is saved_state.Stored {
       rules.events_are_true(before, after, tx),
     )
     proved require events
+
+    notes = tx.keeps_rule(
+      "a note is between the managers and its repair's contractor",
+      rules.notes_stay_with_their_repair(before, after, tx),
+    )
+    proved require notes
 
     photos = tx.keeps_rule(
       "a contractor adds and removes only their own photos",
