@@ -19,5 +19,22 @@ pub type Description = Text where it.char_count() <= 2_000, "Keep this to 2,000 
 pub type Note = Text
   where has_words(it) and it.char_count() <= 2_000, "Write a few words, up to 2,000 characters."
 
-// Unlike `is_blank`, this isn't fooled by a space that's outside ASCII.
-pub fn has_words(text: Str) -> Bool { not unicode.trim(text).is_empty() }
+// Unlike `is_blank`, this isn't fooled by a zero-width space, or by anything else that shows
+// nothing.
+pub fn has_words(text: Str) -> Bool {
+  for character in text.chars {
+    if can_be_read(character) { return true }
+  }
+
+  false
+}
+
+const blank_braille = '\u{2800}'  // Unicode calls this a symbol.
+
+fn can_be_read(character: Char) -> Bool {
+  unicode.is_printable(character)
+    and not character.is_space()
+    and not unicode.is_default_ignorable(character)
+    and unicode.mark_category(character) is none
+    and character != blank_braille
+}

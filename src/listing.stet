@@ -8,6 +8,7 @@ import ./access
 import ./history
 import ./people { NameTag }
 import ./roles
+import ./saved_text
 import ./state { Cause, database, Deed, Repair, State, Work }
 
 // Work as a form has it, before its room, its contractor and its date have been checked.
@@ -65,7 +66,8 @@ export mutation change(
 
 fn WorkOrder.new(work: Work) -> WorkOrder {
   Work { title, description, room_id, contractor_id, due } = work
-  WorkOrder { title, description, room_id, contractor_id, due }
+  shown: Title = Title.of(title) else saved_text.stand_in
+  WorkOrder { title: shown, description, room_id, contractor_id, due }
 }
 
 fn WorkOrder.as_work(self) -> Work {

@@ -130,3 +130,15 @@ test "the repair of a contractor who has left can still be edited, or given to a
     change_by(crew.mia, socket, order => { order.contractor_id = crew.pat_id })
   })
 }
+
+test "a title that the first release saved with nothing to read can be corrected" {
+  work = Work {
+    title: "\u{200b}",
+    description: "",
+    room_id: "hall",
+    contractor_id: "jo",
+    due: none,
+  }
+
+  expect WorkOrder(work).title == "(blank)"
+}

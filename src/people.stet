@@ -11,6 +11,7 @@ import ../share/wording { Trade, UserName }
 import ./access
 import ./account_mail
 import ./roles { Role }
+import ./saved_text
 import ./state { database, Profile, State }
 
 // If the role went to whoever came first, a stranger could take over a new server. If no manager
@@ -33,7 +34,7 @@ pub data NameTag { name: UserName, trade: Trade }
 
 pub fn name_tag(db: State, id: Str) -> NameTag {
   profile = db.profiles.get(id) else panic("every account is added with a profile")
-  NameTag { name: profile.name, trade: profile.trade }
+  NameTag { name: UserName.of(profile.name) else saved_text.stand_in, trade: profile.trade }
 }
 
 pub data Person {

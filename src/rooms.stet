@@ -4,11 +4,14 @@ import unicode
 import server/backend { Tx }
 import ../share/wording { Floor, RoomName }
 import ./access { Caller }
+import ./saved_text
 import ./state { Room, State }
 
 pub data RoomDetails { name: RoomName, floor: Floor }
 
-pub fn details_of(room: Room) -> RoomDetails { RoomDetails { name: room.name, floor: room.floor } }
+pub fn details_of(room: Room) -> RoomDetails {
+  RoomDetails { name: RoomName.of(room.name) else saved_text.stand_in, floor: room.floor }
+}
 
 export mutation add(edit db: State, edit tx: Tx, details: RoomDetails) -> Text {
   caller = access.manager(tx, "add a room")

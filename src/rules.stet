@@ -1,6 +1,7 @@
 // What each of the rules in `State.rules` and `State.invariants` means. Each compares the State
 // before a change with the one after it, and reads only the rows that differ.
 import server/saved_state { Tx }
+import ../share/wording { has_words }
 import ./roles { Role }
 import ./state { Deed, Repair, State }
 
@@ -13,6 +14,13 @@ pub fn manager_sets_up(before: State, after: State, tx: Tx) -> Bool {
   same_people = after.profiles.all_changes(before.profiles, (_, _, _) => false)
   same_rooms = after.rooms.all_changes(before.rooms, (_, _, _) => false)
   is_by_manager(tx) or (same_people and same_rooms)
+}
+
+// A rule can't look inside a note, so `history.record` asks the same of those by their type.
+pub fn names_have_words(before: State, after: State) -> Bool {
+  after.profiles.all_new_values(before.profiles, it => it.name, name => has_words(name))
+    and after.rooms.all_new_values(before.rooms, it => it.name, name => has_words(name))
+    and after.repairs.all_new_values(before.repairs, it => it.work.title, title => has_words(title))
 }
 
 pub fn contractor_adds_only_follow_ups(before: State, after: State, tx: Tx) -> Bool {

@@ -6,7 +6,7 @@ import server/backend_uploads { SavedFile }
 import server/members { Members }
 import server/private_rows { Private }
 import ../share/status { Status }
-import ../share/wording { Note }
+import ./saved_text { Note }
 import ./state { Cause, database, Deed, Event, Photo, Profile, Room, Work }
 
 // Mia is the manager. Jo has no account, as after an invitation is withdrawn, and "nameless" has
@@ -115,6 +115,14 @@ test "only a manager changes the rooms" {
   expect broken_rule("mia", db => db.rooms.put("attic", attic)) is none
   expect broken_rule("eli", db => db.rooms.put("attic", attic))
     == "only a manager changes the rooms and the people"
+}
+
+test "a new name or title has something to read" {
+  (rule, name) = ("a new name or title has something to read", "\u{200b}")
+  work = Work { ..work_for("pat"), title: name }
+  expect broken_by_adding("mia", Repair { work, cause: none }) == rule
+  expect broken_rule("mia", db => db.rooms.put("hall", Room { name, floor: "" })) == rule
+  expect broken_rule("mia", db => db.profiles.put("jo", Profile { name, trade: "" })) == rule
 }
 
 test "a contractor adds only follow-ups to their own repairs" {

@@ -153,7 +153,7 @@ test "a repair is done, sent back with a reason, done again and accepted" with t
 
     expect becomes_true(15s, () => mia.is_visible("Send back #1"))
     mia.click("Send back #1")
-    mia.type("What does Eli still have to do?", " ")
+    mia.type("What does Eli still have to do?", each(" ", "\u{200b}"))
     mia.click("Send it back")
     expect mia.is_visible("Write a few words, up to 2,000 characters.")
     mia.type("What does Eli still have to do?", "The cover is loose.")

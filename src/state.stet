@@ -7,10 +7,11 @@ import server/private_rows { Private }
 import server/saved_state
 import server/store
 import ../share/status { Status }
-import ../share/wording { Description, Floor, Note, RoomName, Title, Trade, UserName }
+import ../share/wording { Description, Floor, Trade }
 import ./lineage
 import ./roles { Role }
 import ./rules
+import ./saved_text { Note, RoomName, Title, UserName }
 
 pub data Profile { name: UserName, trade: Trade }
 pub data Room { name: RoomName, floor: Floor }
@@ -117,6 +118,12 @@ pub State is saved_state.Stored {
       rules.manager_sets_up(before, after, tx),
     )
     proved require set_up
+
+    wording = tx.keeps_rule(
+      "a new name or title has something to read",
+      rules.names_have_words(before, after),
+    )
+    proved require wording
 
     listing = tx.keeps_rule(
       "a contractor adds only follow-ups to their own repairs",
