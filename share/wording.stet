@@ -38,3 +38,17 @@ fn can_be_read(character: Char) -> Bool {
     and unicode.mark_category(character) is none
     and character != blank_braille
 }
+
+// Names have the same key if they differ only in case, in spacing or in invisible characters.
+pub fn name_key(name: Str) -> Text {
+  var seen = ""
+  for character in name.chars {
+    if character.is_space() or character == blank_braille {
+      seen.push(' ')
+    } else if unicode.is_printable(character) and not unicode.is_default_ignorable(character) {
+      seen.push_char(character)
+    }
+  }
+
+  unicode.name_key(unicode.words(seen).join(" "))
+}

@@ -18,3 +18,11 @@ test "one character that can be read is enough, in any script" {
   word = each("a", "7", "?", "é", "厨", "ب", "कि", "👍", "👩\u{200d}🔧")
   for padding in unreadable { expect has_words("{padding}{word}{padding}") }
 }
+
+test "names that look alike share a key, and others don't" {
+  alike = each("sun room", " Sun  room", "Sun\u{a0}room", "Sun ro\u{ad}om", "Sun room \u{200b}")
+  expect name_key(alike) == name_key("Sun room")
+  for other in ["Sunroom", "Sun room 2", "Su\u{308}n room"] {
+    expect name_key(other) != name_key(alike)
+  }
+}

@@ -63,7 +63,8 @@ test "the totals count repairs, and each room names whom it's waiting on, once" 
 test "rooms are grouped by floor, however its name was typed" {
   play(() => {
     crew = Crew()
-    for (name, floor) in [("Study", "Upstairs"), ("Porch", ""), ("Bedroom", "upstairs ")] {
+    unnamed = each("", "\u{200b}")
+    for (name, floor) in [("Study", "Upstairs"), ("Porch", unnamed), ("Bedroom", "upstairs ")] {
       _ = crew.mia.send(Server.rooms.add(RoomDetails { name, floor }))
     }
 

@@ -1,8 +1,7 @@
 // The rooms of the site, which a manager keeps.
 import calls { Edit }
-import unicode
 import server/backend { Tx }
-import ../share/wording { Floor, RoomName }
+import ../share/wording { Floor, name_key, RoomName }
 import ./access { Caller }
 import ./saved_text
 import ./state { Room, State }
@@ -45,9 +44,9 @@ export mutation remove(edit db: State, edit tx: Tx, id: Text) {
 
 // A repair shows only its room's name, so two floors can't each have a "Bathroom".
 fn check_name_is_free(db: State, caller: Caller, id: Str, name: Str) {
-  key = unicode.name_key(name)
+  key = name_key(name)
   for (other_id, other) in access.rooms(db, caller) {
-    if other_id != id and unicode.name_key(other.name) == key {
+    if other_id != id and name_key(other.name) == key {
       fail calls.invalid("There's already a room called {other.name}.", field: "name")
     }
   }

@@ -8,7 +8,7 @@ test "a manager adds rooms, but not two with one name" with scenarios, test_tabs
   play(() => {
     tab = signed_in("mia").open_tab("/")
     tab.click("Add rooms")
-    for name in ["Kitchen", "Hall", " kitchen"] {
+    for name in ["Kitchen", "Hall", each(" kitchen", "Kit\u{200b}chen")] {
       tab.type("Room name", name)
       tab.click("Add room")
     }
@@ -37,6 +37,16 @@ test "a manager renames a room, and removes one only if it has no repairs"
     tab.click("More")
     tab.click("Remove room")
     expect tab.texts(css(".room h3")) == ["Galley"]
+  })
+}
+
+test "a room can't be renamed to look like another" with scenarios {
+  play(() => {
+    crew = Crew()
+    hall = RoomDetails { name: "Hall", floor: "" }
+    twin = RoomDetails { name: "kitchen\u{200b}", floor: "Upstairs" }
+    expect crew.mia.send(Server.rooms.rename(crew.hall, Edit.of(hall, twin))) fails e
+      and e.message == "There's already a room called Kitchen."
   })
 }
 

@@ -1,6 +1,6 @@
 // Every room on the site, beginning with those that are worth a visit.
 import icons { Icon }
-import unicode
+import ../../share/wording { has_words, name_key }
 import ../../src/readiness { RoomSummary }
 import ./room_cards { ReadyCard, RoomCard }
 import ./room_forms { NewRoomDialog }
@@ -95,7 +95,7 @@ fn by_floor(rooms: [RoomSummary]) -> List<Floor> {
   var floors = Map<Text, Floor>()
   for room in rooms {
     name = room.details.floor
-    floors.get_or_insert(unicode.name_key(name), Floor { name }).rooms.push(room)
+    floors.get_or_insert(name_key(name), Floor { name }).rooms.push(room)
   }
 
   floors.values()
@@ -107,7 +107,7 @@ view Floors(floors: List<Floor>) {
   for floor in floors key floor.name {
     <section class="floor">
       <h2>
-        if floor.name.is_blank() { {@unnamed} } else { {floor.name} }
+        if has_words(floor.name) { {floor.name} } else { {@unnamed} }
       </h2>
       <ul class="tiles">
         for room in floor.rooms { <RoomCard room={room}/> }
