@@ -102,7 +102,12 @@ const only_for_managers: List<Text> = [
 ]
 
 // Shows the tests a call of each kind that works, since they can't guess a repair's version.
-fn work_through_a_repair(mia: TestClient, contractor: TestClient, contractor_id: Str, name: Str) {
+pub fn work_through_a_repair(
+  mia: TestClient,
+  contractor: TestClient,
+  contractor_id: Str,
+  name: Str,
+) {
   room = RoomDetails { name: "Room of {name}", floor: "" }
   room_id = mia.send(Server.rooms.add(room))
   _ = mia.send(Server.rooms.rename(room_id, calls.Edit.of(room, RoomDetails {

@@ -27,15 +27,16 @@ pub data Entry { key revision: Int, at: Moment, who: Text, what: Text, note: Tex
 
 export query of_repair(user: User, db: State, number: Int) -> List<Entry> {
   caller = access.viewer(user)
-  var entries = List<Entry>()
-  for (key, event) in access.events(db, caller, number) {
-    note = access.note(db, caller, key)
-    if event.deed is :noted and note is none { continue }
-    who = people.name_tag(db, event.by).name
-    entries.push(Entry { revision: key.1, at: event.at, who, what: describe(db, event.deed), note })
-  }
+  entries = access.events(db, caller, number).map(((key, event)) => entry(db, caller, key, event))
+  entries.filter_map(it => it)
+}
 
-  entries
+// Returns none for a mere note that the caller may not read.
+fn entry(db: State, caller: Caller, key: (Int, Int), event: Event) -> Entry? {
+  note = access.note(db, caller, key)
+  if event.deed is :noted and note is none { return none }
+  who = people.name_tag(db, event.by).name
+  Entry { revision: key.1, at: event.at, who, what: describe(db, event.deed), note }
 }
 
 // Returns a note that nothing has followed yet, which a list shows so that it isn't missed.

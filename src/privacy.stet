@@ -1,0 +1,57 @@
+// Proves that a repair's history and its summary are the same for a contractor, whatever is in a
+// note that was saved for another. A reason, and what's said with "done", are notes too. Nothing
+// calls this code, and privacy.tests tries every other route.
+import server/backend { User }
+import server/private_rows { Private }
+import ./history
+import ./repairs
+import ./roles { Role }
+import ./saved_text { Note }
+import ./state { State }
+
+// Other words for the note that has this key.
+pub data Rewording { key: (Int, Int), text: Note }
+
+// This doesn't ask access.stet who may read the note, or a mistake there would change the claims
+// too.
+fn reword_if_hidden(edit db: State, user: User, rewording: Rewording) {
+  note = db.notes.get(rewording.key) else return
+  if user.role < Role.manager.rank() and user.id != note.owner {
+    db.notes.put(rewording.key, Private(note.owner, rewording.text))
+  }
+}
+
+// A refusal could give a note away too.
+type Outcome<T, E> = replied(T) | refused(E)
+
+fn outcome<T, E>(ask: fn() -> T fails E) -> Outcome<T, E> {
+  :replied(ask() catch refusal { return :refused(refusal) })
+}
+
+pub fn history_hides_notes(
+  edit db: State,
+  user: User,
+  other: Rewording,
+  number: Int,
+) -> ProofOnly<Bool> fails nothing {
+  claim result
+
+  before = outcome(() => history.of_repair(user, db, number))
+  reword_if_hidden(edit db, user, other)
+  after = outcome(() => history.of_repair(user, db, number))
+  proof_only(identical(before, after))
+}
+
+pub fn summary_hides_notes(
+  edit db: State,
+  user: User,
+  other: Rewording,
+  number: Int,
+) -> ProofOnly<Bool> fails nothing {
+  claim result
+
+  before = outcome(() => repairs.summary(user, db, number))
+  reword_if_hidden(edit db, user, other)
+  after = outcome(() => repairs.summary(user, db, number))
+  proof_only(identical(before, after))
+}
