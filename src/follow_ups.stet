@@ -7,6 +7,14 @@ import ./state { Cause, State }
 // This is for damage that's found before or after its repair is marked done. Returns the
 // follow-up's number.
 export mutation record(edit db: State, edit tx: Tx, caused_by: Int, order: WorkOrder) -> Int {
+  claim if succeeds {
+    (old db).repairs.row(result) is none
+      and db.repairs.row(result) is some(added)
+      and added.cause?.repair == caused_by
+      and added.work.room_id == order.room_id
+      and added.work.contractor_id == order.contractor_id
+  }
+
   add(edit db, tx, caused_by, order)
 }
 

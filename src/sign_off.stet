@@ -2,12 +2,14 @@
 // caller saw, so a screen that's out of date can't decide about work that has changed since.
 import calls { Seen }
 import server/backend { Tx }
+import ../share/status { Status }
 import ../share/wording { Description, Note }
 import ./follow_ups
 import ./history
 import ./listing { WorkOrder }
 import ./people
 import ./repairs { Version }
+import ./roles { Role }
 import ./state { Event, Repair, State }
 
 // The id only tells the rows of a form apart.
@@ -16,16 +18,43 @@ pub data Damage { key id: Int, order: WorkOrder }
 // What a contractor says as they finish.
 pub data Report { note: Description = "", follow_ups: List<Damage> = [] }
 
+// `State.rules` would hold if every call were refused, or did nothing. So the main ones claim that
+// they work for the right person, on a screen that's up to date.
+spec fn is_current(db: State, seen: Seen<Version>, status: Status) -> Bool {
+  db.repairs.row(seen.value.number)?.revision == seen.value.revision
+    and has_status(db, seen, status)
+}
+
+spec fn has_status(db: State, seen: Seen<Version>, status: Status) -> Bool {
+  db.repairs.row(seen.value.number)?.status == status
+}
+
+spec fn is_own(db: State, tx: Tx, seen: Seen<Version>) -> Bool {
+  db.repairs.row(seen.value.number)?.work.contractor_id == tx.user_id
+}
+
+spec fn is_manager(tx: Tx) -> Bool { tx.role >= Role.manager.rank() }
+
 // The follow-ups are saved in the same change, or their room would look ready until they were.
 export mutation mark_done(edit db: State, edit tx: Tx, seen: Seen<Version>, report: Report) {
+  claim if report.follow_ups.is_empty() {
+    succeeds == (is_own(old db, old tx, seen) and is_current(old db, seen, :open))
+  }
+
+  claim if succeeds { has_status(db, seen, :done) }
+  claim if succeeds {
+    db.repairs.size() == (old db).repairs.size() + report.follow_ups.size
+  }
+
   (number, repair) = repairs.as_seen(db, tx, seen, :mark_done)
   done = Repair { ..repair, status: :done }
   history.record(edit db, tx, number, done, :marked_done, Note.of(report.note))
 
   spec marked = db
-  for damage in report.follow_ups {
+  for added, damage in report.follow_ups {
     invariant identical(db.notes, marked.notes) and only_adds_follow_ups(marked, db, number)
     invariant only_lists_new_repairs(marked, db, tx)
+    invariant db.repairs.size() == marked.repairs.size() + added
 
     _ = follow_ups.add(edit db, tx, number, damage.order)
   }
@@ -54,11 +83,18 @@ export mutation take_back(edit db: State, edit tx: Tx, seen: Seen<Version>) {
 }
 
 export mutation accept(edit db: State, edit tx: Tx, seen: Seen<Version>) {
+  claim succeeds
+    == (is_manager(old tx) and not is_own(old db, old tx, seen) and is_current(old db, seen, :done))
+  claim if succeeds { has_status(db, seen, :accepted) }
+
   (number, repair) = repairs.as_seen(db, tx, seen, :accept)
   history.record(edit db, tx, number, Repair { ..repair, status: :accepted }, :accepted)
 }
 
 export mutation send_back(edit db: State, edit tx: Tx, seen: Seen<Version>, reason: Note) {
+  claim succeeds == (is_manager(old tx) and is_current(old db, seen, :done))
+  claim if succeeds { has_status(db, seen, :open) }
+
   (number, repair) = repairs.as_seen(db, tx, seen, :send_back)
   history.record(edit db, tx, number, Repair { ..repair, status: :open }, :sent_back, reason)
 }
