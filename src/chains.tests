@@ -35,6 +35,7 @@ test "each follow-up is drawn under its cause, in its original defect's tree" {
     expect tab.address() == "/repairs/6"
     expect at_depth(tab, 1) == ["#1 Dead socket"] and at_depth(tab, 3) == ["#6 Buried box"]
     expect tab.texts(css("[aria-level='3'] small")) == ["Kitchen · Eli, Electrician · caused by #3"]
+    expect tab.texts(css("[aria-selected='true'] strong")) == ["#6 Buried box"]
     expect tab.texts(css(".chain .badge")) == ["Open", "Awaiting acceptance", "Open", "Open"]
   })
 }
@@ -43,8 +44,9 @@ test "damage is counted against whoever had the repair then, even if it's reassi
   play(() => {
     crew = two_chains()
     change_by(crew.mia, 1, order => { order.contractor_id = crew.pat_id })
-    expect crew.mia.open_tab("/follow-ups").texts(css("tbody td"))
-      == ["Eli", "Pat", "2", "1", "Pat", "Eli", "1", "1"]
+    tab = crew.mia.open_tab("/follow-ups")
+    expect tab.texts(css("thead th")) == ["Caused by", "Left for", "Follow-ups", "Still open"]
+    expect tab.texts(css("tbody td")) == ["Eli", "Pat", "2", "1", "Pat", "Eli", "1", "1"]
   })
 }
 
@@ -67,6 +69,17 @@ test "a chain is settled only once its last repair is accepted" {
     expect crew.mia.open_tab("/follow-ups").texts(css("[aria-label] > h2")) == ["Still going 1"]
     crew.accept(socket)
     expect crew.mia.open_tab("/follow-ups").texts(css("[aria-label] > h2")) == ["Settled 1"]
+  })
+}
+
+test "a chain is still going while its defect is accepted and a follow-up is open" {
+  play(() => {
+    crew = Crew()
+    socket = crew.list_socket()
+    _ = crew.follow_up(crew.eli, socket, "Hole", crew.kitchen, crew.pat_id)
+    crew.finish(crew.eli, socket)
+    crew.accept(socket)
+    expect crew.mia.open_tab("/follow-ups").texts(css("[aria-label] > h2")) == ["Still going 1"]
   })
 }
 

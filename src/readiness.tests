@@ -96,3 +96,68 @@ test "a ready room's card names its first four repairs, and counts the rest" {
       == ["A", "B", "C", "D", "and 2 more", "6 repairs to check"]
   })
 }
+
+test "a ready room is counted once, and its card has its floor and all of just four repairs" {
+  play(() => {
+    crew = Crew()
+    study = crew.mia.send(Server.rooms.add(RoomDetails { name: "Study", floor: "Upstairs" }))
+    for title in ["A", "B", "C", "D", "E"] {
+      crew.finish(crew.eli, crew.list(title, study, crew.eli_id))
+    }
+
+    crew.accept(2)
+
+    tab = crew.mia.open_tab("/")
+    expect tab.texts(css("h2")).first() == "Ready for inspection 1"
+    expect tab.texts(css(".ready-room hgroup > *, .ready-room li"))
+      == ["Study", "Upstairs", "A", "C", "D", "E"]
+    expect tab.attribute(css(".pips"), "aria-label") == "1 accepted, 4 awaiting acceptance, 0 open"
+  })
+}
+
+test "the next room to inspect is further on, and never one that has open work" {
+  play(() => {
+    crew = Crew()
+    porch = crew.mia.send(Server.rooms.add(RoomDetails { name: "Porch", floor: "" }))
+    study = crew.mia.send(Server.rooms.add(RoomDetails { name: "Study", floor: "" }))
+    for room in [crew.kitchen, porch, study] {
+      crew.finish(crew.pat, crew.list("Dent", room, crew.pat_id))
+    }
+
+    _ = crew.list("Bell", porch, crew.eli_id)
+    expect crew.mia.open_tab("/rooms/{crew.hall}").texts(css(".verdict a"))
+      == ["Next to inspect: Study"]
+  })
+}
+
+test "a room's screen has its repairs of every status, and counts only open follow-ups" {
+  play(() => {
+    crew = Crew()
+    socket = crew.list_socket()
+    for title in ["A", "B", "C", "D"] {
+      _ = crew.follow_up(crew.eli, socket, title, crew.kitchen, crew.pat_id)
+    }
+
+    for number in [2, 3] { crew.finish(crew.pat, number) }
+    crew.accept(3)
+    crew.withdraw(4)
+
+    tab = crew.mia.open_tab("/rooms/{crew.kitchen}")
+    expect tab.texts(css(".verdict p"))
+      == ["Not ready", "Waiting on Eli and Pat, with 1 follow-up open"]
+    expect tab.texts(css("section h2, .repair h3")) == [
+      "Awaiting acceptance 1",
+      "#2 A",
+      "Open 2",
+      "#1 Dead socket",
+      "#5 D",
+      "Accepted 1",
+      "#3 B",
+      "Withdrawn 1",
+      "#4 C",
+    ]
+
+    tab.click(css("h3 a", text: "#3 B"))
+    expect tab.address() == "/repairs/3"
+  })
+}

@@ -21,6 +21,8 @@ fn three_in_a_chain() -> Crew {
 test "the table has every repair, and can be searched" with test_tabs {
   play(() => {
     tab = three_in_a_chain().pat.open_tab("/repairs")
+    expect tab.texts(css("thead th"))
+      == ["Repair", "Room", "Contractor", "Status", "Due", "Goes back to"]
     expect tab.texts(css("tbody td")).chunks(6).map(row => row.join("|")) == [
       "#1 Dead socket|Kitchen|Eli|Awaiting acceptance|Feb 28|",
       "#2 Hole, deep|Hall|Pat|Open|Feb 28, overdue|#1",
@@ -29,12 +31,14 @@ test "the table has every repair, and can be searched" with test_tabs {
 
     tab.type(css("input[type=search]"), "deep")
     expect becomes_true(5s, () => tab.texts(css(".row-link")) == ["#2 Hole, deep"])
+    expect tab.attribute(css(".row-link"), "href") == "/repairs/2"
   })
 }
 
 test "the spreadsheet has every repair, runs no formula, and isn't sent to a stranger" {
   play(() => {
-    expect three_in_a_chain().eli.get("/punch-list.csv").body.lines()[1..] == [
+    expect three_in_a_chain().eli.get("/punch-list.csv").body.lines() == [
+      "No.,Repair,Room,Contractor,Status,Due,Caused by,Original defect",
       "1,Dead socket,Kitchen,Eli,Awaiting acceptance,2027-02-28,,",
       `2,"Hole, deep",Hall,Pat,Open,2027-02-28,1,1`,
       `"3","'=1+1","Hall","Eli","Open","","2","1"`,

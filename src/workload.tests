@@ -31,6 +31,8 @@ test "a contractor sees only their own work, beginning with a room that waits on
       "#7 Lamp",
       "#8 Switch",
     ]
+
+    expect tab.texts(css(".repair.done .facts")) == ["Hall", "Hall"]
   })
 }
 
