@@ -79,3 +79,33 @@ test "a room's list shows a repair's details, its photos and a note that's still
     expect tab.count(css(".note")) == 0
   })
 }
+
+test "a repair's screen has its details, why it came back, and each kind of event in words" {
+  play(() => {
+    crew = Crew()
+    socket = crew.list("Dead socket", crew.kitchen, crew.pat_id)
+    change_by(crew.mia, socket, order => { order.contractor_id = crew.eli_id })
+    change_by(crew.mia, socket, order => { order.description = "By the hob." })
+    crew.withdraw(socket)
+    crew.mia.send(Server.sign_off.reopen(crew.seen(socket), "It's needed."))
+    crew.finish(crew.eli, socket)
+    crew.eli.send(Server.sign_off.take_back(crew.seen(socket)))
+    crew.finish(crew.eli, socket)
+    crew.mia.send(Server.sign_off.send_back(crew.seen(socket), "Loose."))
+
+    tab = crew.mia.open_tab("/repairs/1")
+    expect tab.texts(css(".setback, main > .typed")) == ["Sent back: Loose.", "By the hob."]
+    expect tab.is_visible("Only managers and Eli can read this.")
+    expect tab.texts(css(".timeline p:not(.note)")) == [
+      "Site manager listed it",
+      "Site manager gave it to Eli",
+      "Site manager edited it",
+      "Site manager withdrew it",
+      "Site manager reopened it",
+      "Eli marked it done",
+      "Eli said it isn't done yet",
+      "Eli marked it done",
+      "Site manager sent it back",
+    ]
+  })
+}

@@ -79,6 +79,19 @@ test "a repair falls overdue the day after its date, and can still be corrected"
   })
 }
 
+test "a late repair is no longer called overdue once it's done" with test_tabs {
+  play(() => {
+    crew = Crew()
+    socket = crew.list_socket()
+    change_by(crew.mia, socket, order => { order.due = time.Date.of(2027, 2, 28) })
+    tab = crew.eli.open_tab(each("/", "/repairs/1"))
+    expect tab.texts(css(".overdue")) == ["Overdue since Feb 28"]
+    tab.click("Mark done #1")
+    tab.click("It's done")
+    expect tab.is_visible("Not done yet #1") and tab.count(css(".overdue")) == 0
+  })
+}
+
 test "a reassigned repair is the new contractor's to finish, but earlier notes aren't theirs"
     with test_tabs {
   play(() => {

@@ -55,6 +55,18 @@ test "the first manager can put in their real name" with scenarios, test_tabs {
   })
 }
 
+test "People shows who is a manager, who is disabled and who hasn't accepted"
+    with scenarios, test_tabs {
+  play(() => {
+    crew = Crew()
+    jo = NameTag { name: "Jo", trade: "" }
+    crew.mia.send(Server.people.invite(jo, "jo@example.com", :manager))
+    crew.mia.send(Server.people.set_disabled(crew.eli_id, true))
+    expect crew.mia.open_tab("/people").texts(css(".person strong, .person .badge"))
+      == ["Site manager", "Manager", "Eli", "Disabled", "Pat", "Jo", "Manager", "Invited"]
+  })
+}
+
 test "a contractor can't invite, promote, rename or disable anyone" with scenarios {
   play(() => {
     ((eli, eli_id), (_, pat_id)) = (invited("Eli"), invited("Pat"))

@@ -29,6 +29,22 @@ test "a contractor adds a photo to their repair, opens it and removes it" with t
   })
 }
 
+test "Remove is offered only on a contractor's own photo, and removes just that" with test_tabs {
+  play(() => {
+    crew = Crew()
+    socket = crew.list_socket()
+    for person in [crew.mia, crew.eli] { person.send(Server.photos.add(socket, picture())) }
+    tab = crew.eli.open_tab("/repairs/1")
+    tab.click("Open photo 1")
+    expect not tab.is_visible("Remove")
+    tab.click("Close")
+    tab.click("Open photo 2")
+    tab.click("Remove")
+    tab.click("Remove it")
+    expect tab.texts(css(".photos small")) == ["Site manager"]
+  })
+}
+
 test "another trade can see a photo but not add or remove one, and a stranger can't see it" {
   play(() => {
     crew = Crew()
