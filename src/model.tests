@@ -1,0 +1,206 @@
+// Takes generated steps on the server and on a plain model, which is written from NOTES.md. After
+// each, it compares the totals and the lists that no claim covers.
+import server/scenarios { TestClient }
+import ../share/status { Status }
+import ./chains
+import ./crew { Crew, change_by }
+import ./history
+import ./main { play }
+import ./people
+import ./readiness { Tally }
+import ./register
+import ./sign_off
+import ./workload
+
+table Person | called: Str {
+  mia        | "Site manager"
+  eli        | "Eli"
+  pat        | "Pat"
+}
+
+type Contractor = Person where it is not :mia
+
+table Place | called: Str {
+  kitchen   | "Kitchen"
+  hall      | "Hall"
+}
+
+type Deed =
+  | finish
+  | take_back
+  | accept
+  | send_back
+  | withdraw
+  | reopen
+  | add_note
+  | give(Contractor, Place)
+  | follow_up(Contractor, Place)
+
+// `pick` counts round the repairs that there are. Everyone tries the deed, in turn.
+data Step { pick: u8, deed: Deed }
+type Steps = List<Step> where it.size <= 24
+
+data Item {
+  number: Int,
+  whose: Person,
+  place: Place,
+  status: Status = :open,
+  blamed: Person? = none,
+  notes_for: List<Person> = [],
+}
+
+// ## The model
+
+fn may(who: Person, deed: Deed, item: Item) -> Bool {
+  (is_manager, is_own) = (who is :mia, who == item.whose)
+  match deed {
+    :finish => is_own and item.status is :open
+    :take_back => is_own and item.status is :done
+    :accept | :send_back => is_manager and item.status is :done
+    :withdraw | :give(_, _) => is_manager and item.status is :open
+    :reopen => is_manager and item.status is :accepted | :withdrawn
+    :add_note => is_manager or is_own
+    :follow_up(_, _) => (is_manager or is_own) and item.status is not :withdrawn
+  }
+}
+
+fn apply(edit model: List<Item>, at: Int, deed: Deed) {
+  holder = model[at].whose
+  if deed is :send_back | :withdraw | :reopen | :add_note { model[at].notes_for.push(holder) }
+  match deed {
+    :finish => model[at].status = :done
+    :accept => model[at].status = :accepted
+    :withdraw => model[at].status = :withdrawn
+    :take_back | :send_back | :reopen => model[at].status = :open
+    :add_note => {}
+    :give(whose, place) => model[at] = Item { ..model[at], whose, place }
+    :follow_up(whose, place) =>
+      model.push(Item { number: model.size + 1, whose, place, blamed: holder })
+  }
+}
+
+// ## The server
+
+fn client(crew: Crew, who: Person) -> TestClient { [crew.mia, crew.eli, crew.pat][Int(who)] }
+
+fn account_id(crew: Crew, who: Person) -> Text {
+  if who is :eli { crew.eli_id } else { crew.pat_id }
+}
+
+fn room_id(crew: Crew, place: Place) -> Text {
+  if place is :hall { crew.hall } else { crew.kitchen }
+}
+
+fn attempt(crew: Crew, who: Person, deed: Deed, number: Int) {
+  (person, seen) = (client(crew, who), crew.seen(number))
+  match deed {
+    :finish => crew.finish(person, number)
+    :take_back => person.send(Server.sign_off.take_back(seen))
+    :accept => person.send(Server.sign_off.accept(seen))
+    :send_back => person.send(Server.sign_off.send_back(seen, "Loose."))
+    :withdraw => person.send(Server.sign_off.withdraw(seen, "Listed twice."))
+    :reopen => person.send(Server.sign_off.reopen(seen, "It's back."))
+    :add_note => person.send(Server.history.add_note(seen, "Which wall?"))
+    :give(whose, place) => change_by(person, number, order => {
+      (order.contractor_id, order.room_id) = (account_id(crew, whose), room_id(crew, place))
+    })
+    :follow_up(whose, place) => {
+      _ = crew.follow_up(person, number, "Hole", room_id(crew, place), account_id(crew, whose))
+    }
+  }
+}
+
+// ## Comparing them
+
+fn check_rooms(crew: Crew, model: [Item]) {
+  rooms = crew.pat.send(Server.readiness.all_rooms())
+  for place in Place.all {
+    (room, here) = (rooms[Int(place)], model.filter(it => it.place == place))
+    open = here.filter(it => it.status is :open)
+    done = here.count(it => it.status is :done)
+    expect room.tally
+      == Tally { open: open.size, done, accepted: here.count(it => it.status is :accepted) }
+    expect room.to_check.size == done
+    expect room.open_follow_ups == open.count(it => it.blamed is not none)
+    waited_on = Person.all.filter(who => open.any(it => it.whose == who))
+    expect room.waiting_on.sorted() == waited_on.map(who => Text(who.called))
+  }
+}
+
+fn check_table(crew: Crew, model: [Item]) {
+  lines = crew.pat.send(Server.register.lines())
+  expect lines.map(it => "{it.room} {it.contractor} {it.status.name}")
+    == model.map(it => "{it.place.called} {it.whose.called} {it.status.name}")
+}
+
+fn check_contractor(crew: Crew, model: [Item], who: Person) {
+  own = model.filter(it => it.whose == who)
+  open = own.filter(it => it.status is :open).map(it => it.number)
+  work = client(crew, who).send(Server.workload.mine())
+  expect work.visits.flat_map(visit => visit.repairs.map(it => it.number)).sorted() == open
+  expect work.awaiting.map(it => it.number)
+    == own.filter(it => it.status is :done).map(it => it.number)
+  expect work.accepted == own.count(it => it.status is :accepted)
+  for visit in work.visits {
+    open_here = model.filter(it => it.place.called == visit.room and it.status is :open)
+    expect visit.is_last_trade == open_here.all(it => it.whose == who)
+  }
+
+  expect crew.mia.send(Server.people.list())[Int(who)].open_repairs == open.size
+}
+
+fn check_knock_ons(crew: Crew, model: [Item]) {
+  var expected = List<Text>()
+  for from in Person.all {
+    for to in Person.all {
+      left =
+        model.filter(it => it.blamed == from and it.whose == to and it.status is not :withdrawn)
+      open = left.count(it => it.status is :open)
+      if not left.is_empty() {
+        expected.push("{from.called} {to.called} {left.size} {open}")
+      }
+    }
+  }
+
+  sent = crew.pat.send(Server.chains.knock_ons())
+  expect sent.map(it => "{it.caused_by} {it.left_for} {it.total} {it.open}").sorted() == expected
+}
+
+fn check_notes(crew: Crew, item: Item) {
+  for who in Person.all {
+    entries = client(crew, who).send(Server.history.of_repair(item.number))
+    expect entries.count(it => it.note is not none)
+      == item.notes_for.count(owner => who is :mia or owner == who)
+  }
+}
+
+test "the server agrees with a plain list of repairs" (steps: Steps) with scenarios {
+  set_time_limit(5m)
+  play(() => {
+    crew = Crew()
+    _ = crew.list_socket()
+    crew.finish(crew.pat, crew.list("Crack", crew.kitchen, crew.pat_id))
+    var model: List<Item> = [
+      Item { number: 1, whose: :eli, place: :kitchen },
+      Item { number: 2, whose: :pat, place: :kitchen, status: :done },
+    ]
+
+    for step in steps {
+      at = Int(step.pick) % model.size
+      for who in Person.all.reversed() {
+        if may(who, step.deed, model[at]) {
+          attempt(crew, who, step.deed, at + 1)
+          apply(edit model, at, step.deed)
+        } else {
+          expect attempt(crew, who, step.deed, at + 1) fails e and e.kind is :forbidden
+        }
+      }
+
+      check_rooms(crew, model)
+      check_table(crew, model)
+      for who in [Person.eli, :pat] { check_contractor(crew, model, who) }
+      check_knock_ons(crew, model)
+      check_notes(crew, model[at])
+    }
+  })
+}
