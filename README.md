@@ -8,29 +8,47 @@ The last repairs of a renovation, shared between a site manager and their contra
 
 Open http://127.0.0.1:8080 and sign in with those, which make you the manager. Add the rooms, and invite your contractors under People. Each chooses a password by a mailed link, which `stet run` prints instead of sending. The server also starts with no settings, but nobody can sign in until it has a manager. Any manager can demote or disable another.
 
-To check it, run `stet prove` and `stet test --scripts`. The tests need Node 22.15 or later, Chromium and Python 3.9 or later.
+To check it, run `stet prove --thorough` and `stet test --scripts`. The tests need Node 22.15 or later, Chromium and Python 3.9 or later.
 
 ## What's proved
 
-[NOTES.md](NOTES.md) has the rules. These are proved of every mutation, and checked again as each change is saved:
+[NOTES.md](NOTES.md) has the rules. The proofs take Stet's store and its sign-in on trust, and say nothing of a call that panics.
+
+**Of what's saved.** These are proved of every mutation, and checked again as each change is saved:
 - Only its own contractor marks a repair done. Only a manager accepts one, and only if it's done and isn't their own.
 - Only a manager sends back, reopens or withdraws a repair, and a reason is saved when they do. Its contractor needs none to take back their own "done".
 - Only a manager lists a defect, edits or reassigns a repair, or changes the rooms. A contractor can add a repair only as a follow-up to one of their own.
-- Every repair has a room and someone responsible, and starts out open.
-- Following a follow-up's causes always ends at the original defect that's saved with it.
-- No repair is deleted. Each change to one adds an event in the caller's name, and no event or note is rewritten.
+- Every repair has a room and someone responsible, and starts out open. None is listed for, given to or reopened for someone who has no account.
+- Following a follow-up's causes always ends at the original defect that's saved with it. Its damage is put down to whoever had its cause then, and that cause wasn't withdrawn.
+- No repair is deleted. Each change to one adds one event, in the caller's name, which says what happened and when. There's no event without such a change or a note, and no event or note is rewritten.
+- Only a manager or its contractor adds a note to a repair, and the note is saved for that contractor. A reason is a note, and so is what's said with "done".
+- A new title, or a room's or a person's new name, has a character that can be read. Which characters count is only tested.
 - A contractor adds photos only to their own repairs, and removes only their own photos.
 
-These are proved of the functions that decide them:
-- The server's list of rooms has every room, and calls one ready exactly when it has a repair awaiting acceptance and nothing open. It never calls one signed off while it has either.
-- The check of who may act always lets a contractor finish their own open repair, and lets a manager accept or send back one that someone else has done. That the call then saves it is only tested.
-- One function can read a saved note, and it gives it only to a manager or to the contractor it was saved for. That it's saved for the right contractor, and that no reply passes it on to another, is only tested.
+Rows that an earlier release saved are checked only for a room, a person's name and a true trail, as the server starts.
 
-The proofs take Stet's store and its sign-in on trust.
+**Of what a call does:**
+- On a screen that's up to date, a contractor can always mark their own open repair done, a manager can always accept one that someone else has done, and a manager can always send a done one back. The new status is then saved. On an older screen each is refused.
+- When "done" comes with follow-ups and is taken, a repair is added for each. That valid ones are taken, with the room and contractor that were asked for, is only tested.
+- A follow-up that's recorded by itself is saved with the cause, room and contractor that were asked for.
+- The call that withdraws an invitation never does so while that person has an open repair. It's the only one that removes an account, and no rule would stop a new one.
+
+**Of what people are sent.** These stop at the server's reply, and don't cover the page or the spreadsheet's cells:
+- The list of rooms has every room. A room is called ready exactly when it has a repair awaiting acceptance and nothing open, and not ready exactly when it has an open one. With neither, it's signed off if it has an accepted repair, and otherwise has no defects.
+- A room's list has just the repairs in that room, and the table has one line for every repair.
+- A repair is sent with its true status, its cause and the defect where its trail ends, whether by itself, in a room, in a tree, in "My work" or in the table. Outside the table, it also names just the follow-ups that it caused and that aren't withdrawn.
+- A tree has an original defect and each follow-up that traces to it, once, and no other. Every follow-up is in one of the Follow-ups screen's trees, and a repair's own tree has that repair.
+- One function can read a saved note, and it gives it only to a manager or to the contractor it was saved for. For anyone else, a repair's history and its own summary are the same whatever the note says, and so is a refusal of them. That other replies are too is only tested.
 
 ## What's only tested
 
-Everything else, including all that the page draws, the totals, gathering follow-ups into trees, the wording of the history, due dates, the spreadsheet, accounts, and keeping strangers out. The tests open the page as several people at once, with stale screens, races, lost replies and crashes. test/large_site.py runs the built server with 400 rooms and 2,000 repairs, and compares it with a plain model.
+Everything else, including all that the page draws, the totals, the names and titles in a reply, which repairs are in "My work", the wording of the history, due dates, that rooms' names differ, the spreadsheet, accounts, and keeping strangers out. That a note has something to read is checked by its type as each call arrives.
+
+- The tests open the page as several people at once, with stale screens, races, lost replies and crashes.
+- src/rules.tests breaks each rule about saved data on purpose, and names the rule that has to refuse it.
+- src/privacy.tests writes every kind of note in two worlds, also on repairs that change hands, and compares all that another contractor is sent. src/access.tests does that for email addresses.
+- src/model.tests compares the totals, the lists and the refusals with a plain model, on generated steps.
+- test/large_site.py runs the built server with 400 rooms and 2,000 repairs, and compares it with another.
 
 ## What it doesn't do
 
@@ -38,7 +56,7 @@ It doesn't mail people about their repairs, and it doesn't work offline. Photos 
 
 ## Reading the code
 
-Start in src/ with state.stet (the data), rules.stet and lineage.stet (how it may change), access.stet (who may see and do what) and readiness.stet. The page is in site/src/, and what both sides need is in share/.
+Start in src/ with state.stet (the data), rules.stet and lineage.stet (how it may change), access.stet (who may see and do what) and readiness.stet. The claims about a reply are on its query, apart from those in privacy.stet. The page is in site/src/, and what both sides need is in share/.
 
 The page uses Stet's look, data_table, tree_view, zoomable, uploads, icons, dialog, menus and toasts. It leaves out:
 - combobox, since a phone's own picker is easier to use on site for choosing a room or a contractor.
