@@ -1,6 +1,6 @@
 import tasks
 import test_tabs { css }
-import server/scenarios { TestClient, anonymous, checkpoint }
+import server/scenarios { TestClient, anonymous, checkpoint, wait }
 import ./account { mailed_code, signed_in }
 import ./crew { Crew, change_by }
 import ./main { play }
@@ -163,5 +163,46 @@ test "of reopening a repair and withdrawing its invitation at once, exactly one 
       is_listed = crew.mia.send(Server.people.list()).any(it => it.id == jo_id)
       expect is_listed == (statuses[0] == 200) and is_listed == (crew.summary(door).status is :open)
     })
+  })
+}
+
+// Returns the id of Jo, who hasn't accepted yet.
+pub fn invite_jo(manager: TestClient, role: Role) -> Text {
+  manager.send(Server.people.invite(NameTag { name: "Jo", trade: "" }, "jo@example.com", role))
+  id_of(manager, "jo")
+}
+
+// The call takes five seconds to reach the server.
+fn invite_jo_again_slowly(manager: TestClient) {
+  tab = manager.open_tab("/people")
+  tab.click("Options for Jo")
+  tab.set_network(:late_request(5s))
+  tab.click("Invite again")
+}
+
+test "a late Invite again doesn't bring back a manager whose invitation was withdrawn"
+    with scenarios, test_tabs {
+  play(() => {
+    mia = signed_in("mia")
+    jo_id = invite_jo(mia, :manager)
+    invite_jo_again_slowly(mia)
+    mia.send(Server.people.withdraw(jo_id))
+    wait(20s)
+    expect mia.send(Server.people.list()).map(it => it.email) == ["mia@example.com"]
+  })
+}
+
+test "inviting someone at an address that's already invited doesn't replace its owner"
+    with scenarios, test_tabs {
+  play(() => {
+    crew = Crew()
+    door = crew.list("Door sticks", crew.hall, invite_jo(crew.mia, :contractor))
+    tab = crew.mia.open_tab("/people")
+    tab.click("Invite someone")
+    tab.type("Name", "Al")
+    tab.type("Email", "JO@example.com")
+    tab.click("Send invitation")
+    expect crew.summary(door).contractor.name == "Jo"
+    expect tab.is_visible("Jo has already been invited at that address.")
   })
 }
