@@ -206,3 +206,43 @@ test "inviting someone at an address that's already invited doesn't replace its 
     expect tab.is_visible("Jo has already been invited at that address.")
   })
 }
+
+// All that can happen to an account while a call about it is on its way.
+type Meanwhile = nothing | given(Role) | renamed | disabled | withdrawn | accepted
+
+test "no invitation changes an account that's there, whatever has happened to it"
+    with scenarios, test_tabs {
+  role = each(Role.contractor, :manager)
+  meanwhile = each(
+    Meanwhile.nothing,
+    :given(:contractor),
+    :given(:manager),
+    :renamed,
+    :disabled,
+    :withdrawn,
+    :accepted,
+  )
+  play(() => {
+    (mia, since) = (signed_in("mia"), checkpoint())
+    (jo_id, code) = (invite_jo(mia, role), mailed_code("jo", since))
+    (jo, joan) = (NameTag { name: "Jo", trade: "" }, NameTag { name: "Joan", trade: "Tiler" })
+    invite_jo_again_slowly(mia)
+    match meanwhile {
+      :nothing => {}
+      :given(other) => mia.send(Server.people.set_role(jo_id, other))
+      :renamed => _ = mia.send(Server.people.rename(jo_id, Edit.of(jo, joan)))
+      :disabled => mia.send(Server.people.set_disabled(jo_id, true))
+      :withdrawn => mia.send(Server.people.withdraw(jo_id))
+      :accepted => anonymous().send(Server.reset.set_password(code, "a-password"))
+    }
+
+    decided = mia.send(Server.people.list())
+    wait(20s)
+    for person in decided {
+      expect mia.send(Server.people.invite(joan, person.email, :manager)) fails e
+        and e.kind is :invalid
+    }
+
+    expect mia.send(Server.people.list()) == decided
+  })
+}
