@@ -45,4 +45,5 @@ What's always true of the list:
 - Damage is counted against whoever had the causing repair when the follow-up was recorded.
 - A manager or a repair's contractor can add photos to it, up to 12 of 15 MB each. Whoever added a photo can remove it, and so can a manager. Photos aren't part of the history.
 - Work can be given to an invited contractor before they've signed in, but not to a manager or to someone who's disabled. Someone who is disabled or promoted keeps their repairs until those are reassigned.
+- A new invitation is refused if its address has an account or is already invited. "Invite again" mails a new link and ends the old one, and changes nothing else.
 - An invitation can't be withdrawn while that person has open repairs.

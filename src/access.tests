@@ -108,6 +108,10 @@ pub fn work_through_a_repair(
   contractor_id: Str,
   name: Str,
 ) {
+  mate = NameTag { name: "mate-{name}", trade: "" }
+  mia.send(Server.people.invite(mate, account.address_of(mate.name), :contractor))
+  mia.send(Server.people.invite_again(people.id_of(mia, mate.name)))
+
   room = RoomDetails { name: "Room of {name}", floor: "" }
   room_id = mia.send(Server.rooms.add(room))
   _ = mia.send(Server.rooms.rename(room_id, calls.Edit.of(room, RoomDetails {

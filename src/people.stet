@@ -67,9 +67,8 @@ fn count_open_repairs(db: State, caller: access.Caller, id: Str) -> Int {
   access.repairs_of(db, caller, id).count(row => row.1.status is :open)
 }
 
-// Adds an account, and mails a link to it. Until that's used, inviting them again sends a new one.
-// Checking the mail settings needs a port, which a transaction can't use. So this returns `After`,
-// and Invitation's `save` is the transaction.
+// Adds an account, and mails a link to it. Checking the mail settings needs a port, which a
+// transaction can't use. So this returns `After`, and Invitation's `save` is the transaction.
 export mutation invite(_: Staff, tag: NameTag, email: Text, role: Role) -> After<Invitation, ()> {
   account_mail.check_can_send()
   After(Invitation { tag, email, role })
@@ -80,8 +79,28 @@ data Invitation { tag: NameTag, email: Text, role: Role }
 Invitation is backend.Change {
   fn save(self, staff: Staff, edit db: State, edit tx: Tx) {
     member = password_reset.invite(edit tx, @email, members.as_staff(staff), database)
+    if db.profiles.has(member.id) {
+      name = name_tag(db, member.id).name
+      fail calls.invalid("{name} has already been invited at that address.", field: "email")
+    }
+
     members.set_role(edit tx, member.id, @role.rank(), members.as_staff(staff), database)
-    db.profiles.put(member.id, Profile { name: @tag.name, trade: @tag.trade })
+    db.profiles.insert(member.id, Profile { name: @tag.name, trade: @tag.trade })
+  }
+}
+
+// Mails a new link to someone who hasn't accepted, and ends their old one.
+export mutation invite_again(_: Staff, id: Text) -> After<NewLink, ()> {
+  account_mail.check_can_send()
+  After(NewLink { id })
+}
+
+data NewLink { id: Text }
+
+NewLink is backend.Change {
+  fn save(self, staff: Staff, edit _db: State, edit tx: Tx) {
+    member = tx.members.get(@id) else fail calls.not_found("That invitation has been withdrawn.")
+    _ = password_reset.invite(edit tx, member.name, members.as_staff(staff), database)
   }
 }
 

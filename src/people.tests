@@ -73,6 +73,8 @@ test "a contractor can't invite, promote, rename or disable anyone" with scenari
     tag = NameTag { name: "Pat", trade: "" }
     expect eli.send(Server.people.invite(tag, "cy@example.com", :contractor)) fails e
       and e.kind is :forbidden
+    jo_id = invite_jo(signed_in("mia"), :contractor)
+    expect eli.send(Server.people.invite_again(jo_id)) fails e and e.kind is :forbidden
     expect eli.send(Server.people.set_role(eli_id, :manager)) fails e and e.kind is :forbidden
     expect eli.send(Server.people.rename(pat_id, Edit.of(tag, tag))) fails e
       and e.kind is :forbidden
@@ -93,10 +95,7 @@ test "an invitation can't be withdrawn while it would leave a repair to nobody"
     with scenarios, test_tabs {
   play(() => {
     crew = Crew()
-    crew.mia.send(
-      Server.people.invite(NameTag { name: "Jo", trade: "" }, "jo@example.com", :contractor)
-    )
-    door = crew.list("Door sticks", crew.hall, id_of(crew.mia, "jo"))
+    door = crew.list("Door sticks", crew.hall, invite_jo(crew.mia, :contractor))
     crew.finish(crew.eli, crew.list_socket())
     tab = crew.mia.open_tab("/people")
     expect tab.texts(css(".person .open")) == ["1 open"]
@@ -112,10 +111,7 @@ test "an invitation can't be withdrawn while it would leave a repair to nobody"
 
 // Returns the number of a repair that was withdrawn, and the id of Jo, who was invited to do it.
 fn withdrawn_from_jo(crew: Crew) -> (Int, Text) {
-  crew.mia.send(
-    Server.people.invite(NameTag { name: "Jo", trade: "" }, "jo@example.com", :contractor)
-  )
-  jo_id = id_of(crew.mia, "jo")
+  jo_id = invite_jo(crew.mia, :contractor)
   door = crew.list("Door sticks", crew.hall, jo_id)
   crew.withdraw(door)
   (door, jo_id)
@@ -167,7 +163,7 @@ test "of reopening a repair and withdrawing its invitation at once, exactly one 
 }
 
 // Returns the id of Jo, who hasn't accepted yet.
-pub fn invite_jo(manager: TestClient, role: Role) -> Text {
+fn invite_jo(manager: TestClient, role: Role) -> Text {
   manager.send(Server.people.invite(NameTag { name: "Jo", trade: "" }, "jo@example.com", role))
   id_of(manager, "jo")
 }
@@ -178,6 +174,19 @@ fn invite_jo_again_slowly(manager: TestClient) {
   tab.click("Options for Jo")
   tab.set_network(:late_request(5s))
   tab.click("Invite again")
+}
+
+test "Invite again mails a link that works, and ends the old one" with scenarios, test_tabs {
+  play(() => {
+    (mia, since) = (signed_in("mia"), checkpoint())
+    _ = invite_jo(mia, :contractor)
+    (old_code, later) = (mailed_code("jo", since), checkpoint())
+    invite_jo_again_slowly(mia)
+    new_code = mailed_code("jo", later)
+    expect anonymous().send(Server.reset.set_password(old_code, "a-password")) fails e
+      and e.code == "bad-link"
+    anonymous().send(Server.reset.set_password(new_code, "a-password"))
+  })
 }
 
 test "a late Invite again doesn't bring back a manager whose invitation was withdrawn"

@@ -72,7 +72,7 @@ view AccountItems(person: Person) {
   if person.is_invited {
     <MenuItem
       on.click={
-        await Server.people.invite(person.tag, person.email, person.role)
+        await Server.people.invite_again(person.id)
         toasts.show("A new invitation is on its way.", kind: :success)
       }
     >
