@@ -147,3 +147,14 @@ test "finishing a repair a second time doesn't record its follow-up again" with 
       == [:done, :open]
   })
 }
+
+test "a contractor can't bury another's work under thousands of follow-ups" {
+  set_time_limit(120s)
+  play(() => {
+    crew = Crew()
+    report = report_of_holes(crew, List.filled(5_000, crew.hall))
+    expect crew.eli.send(Server.sign_off.mark_done(crew.seen(crew.list_socket()), report)) fails e
+      and e.kind is :invalid
+    expect crew.mia.send(Server.readiness.one_room(crew.hall)).standing is :no_defects
+  })
+}
