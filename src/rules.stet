@@ -3,7 +3,7 @@
 import server/saved_state { Tx }
 import ../share/wording { has_words }
 import ./roles { Role }
-import ./state { Deed, Repair, State }
+import ./state { Deed, max_unsettled_follow_ups, Repair, State }
 
 fn is_by_manager(tx: Tx) -> Bool { tx.role >= Role.manager.rank() }
 fn is_by_contractor_of(repair: Repair, tx: Tx) -> Bool { repair.work.contractor_id == tx.user_id }
@@ -29,6 +29,13 @@ pub fn contractor_adds_only_follow_ups(before: State, after: State, tx: Tx) -> B
       and before.repairs.get(cause.repair) is some(culprit)
       and is_by_contractor_of(culprit, tx)
   })
+}
+
+// Only a manager accepts or withdraws a follow-up, so no contractor can make room for more.
+pub fn contractor_stays_within_limit(before: State, after: State, tx: Tx) -> Bool {
+  is_by_manager(tx)
+    or after.repairs.size() <= before.repairs.size()
+    or after.repairs.count_by(it => it.unsettled, tx.user_id) <= max_unsettled_follow_ups
 }
 
 // That the cause exists is left to lineage.stet.

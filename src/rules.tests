@@ -134,6 +134,23 @@ test "a contractor adds only follow-ups to their own repairs" {
   expect broken_by_adding("pat", follow_up) == rule
 }
 
+test "a contractor can't flood the list" {
+  follow_up = Repair { work: work_for("pat"), cause: caused_by(1, origin: 1) }
+  for (who, count, is_allowed) in [
+    ("eli", 2_000, true), ("eli", 2_001, false), ("mia", 2_001, true),
+  ] {
+    broken = broken_rule(who, db => {
+      for i in 0..count { force(edit db, who, 2 + i, follow_up) }
+    })
+
+    if is_allowed {
+      expect broken is none
+    } else {
+      expect broken == "a contractor can't flood the list"
+    }
+  }
+}
+
 test "damage is counted against whoever has its cause, which isn't withdrawn" {
   (who, blamed) = (each("mia", "eli"), each("mia", "eli", "pat"))
   cause = Cause { repair: 1, contractor_id: id_of(blamed), origin: 1 }

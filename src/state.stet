@@ -40,7 +40,12 @@ pub data RepairIndexes {
   contractor: store.Index<Text>,
   cause: store.Index<Int>,
   origin: store.Index<Int>,
+  unsettled: store.Index<Text>,  // follow-ups that are open or done, by who caused them
 }
+
+// No repair is deleted, so without a limit one contractor could make the lists too long to load,
+// for good. This allows five in each room of a 400-room hotel.
+pub const max_unsettled_follow_ups = 2_000
 
 pub RepairIndexes is store.Indexes<Int, Repair> {
   fn add_keys(edit self, _number: Int, repair: Repair) {
@@ -49,6 +54,7 @@ pub RepairIndexes is store.Indexes<Int, Repair> {
     if repair.cause is some(cause) {
       @cause.add(cause.repair)
       @origin.add(cause.origin)
+      if repair.status is :open | :done { @unsettled.add(cause.contractor_id) }
     }
   }
 }
@@ -130,6 +136,12 @@ pub State is saved_state.Stored {
       rules.contractor_adds_only_follow_ups(before, after, tx),
     )
     proved require listing
+
+    flooding = tx.keeps_rule(
+      "a contractor can't flood the list",
+      rules.contractor_stays_within_limit(before, after, tx),
+    )
+    proved require flooding
 
     blame = tx.keeps_rule(
       "damage is counted against whoever has its cause, which isn't withdrawn",
