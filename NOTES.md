@@ -32,6 +32,7 @@ What's always true of the list:
 ## Other rules that people will notice
 - A contractor can take back "done" until the manager has decided. The follow-ups that they recorded stay.
 - A follow-up can be recorded at any time, even after its cause is accepted, unless that cause was withdrawn. It can be for any room and any contractor, including the one who caused it.
+- A contractor can't record a follow-up while 2,000 that they caused are open or awaiting acceptance. A manager still can.
 - If a follow-up that's sent with "done" is refused, nothing is saved, and the repair stays open.
 - Only an open repair can be edited, reassigned or withdrawn. An accepted or withdrawn one can be reopened, unless its contractor's invitation has been withdrawn.
 - A withdrawn repair counts toward no total and holds up no room. Its follow-ups stand, and still trace back to it.

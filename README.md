@@ -17,7 +17,7 @@ To check it, run `stet prove --thorough` and `stet test --scripts`. The tests ne
 **Of what's saved.** These are proved of every mutation, and checked again as each change is saved:
 - Only its own contractor marks a repair done. Only a manager accepts one, and only if it's done and isn't their own.
 - Only a manager sends back, reopens or withdraws a repair, and a reason is saved when they do. Its contractor needs none to take back their own "done".
-- Only a manager lists a defect, edits or reassigns a repair, or changes the rooms. A contractor can add a repair only as a follow-up to one of their own.
+- Only a manager lists a defect, edits or reassigns a repair, or changes the rooms. A contractor can add a repair only as a follow-up to one of their own, and not if more than 2,000 that they caused would then be open or awaiting acceptance.
 - Every repair has a room and someone responsible, and starts out open. None is listed for, given to or reopened for someone who has no account.
 - Following a follow-up's causes always ends at the original defect that's saved with it. Its damage is put down to whoever had its cause then, and that cause wasn't withdrawn.
 - No repair is deleted. Each change to one adds one event, in the caller's name, which says what happened and when. There's no event without such a change or a note, and no event or note is rewritten.
@@ -48,7 +48,7 @@ Everything else, including all that the page draws, the totals, the names and ti
 - src/rules.tests breaks each rule about saved data on purpose, and names the rule that has to refuse it.
 - src/privacy.tests writes every kind of note in two worlds, also on repairs that change hands, and compares all that another contractor is sent. src/access.tests does that for email addresses.
 - src/model.tests compares the totals, the lists and the refusals with a plain model, on generated steps.
-- test/large_site.py runs the built server with 400 rooms and 2,000 repairs, and compares it with another.
+- test/large_site.py runs the built server with 400 rooms and 2,000 repairs, and compares it with another. It also loads the lists with all the follow-ups that one contractor may add.
 
 ## What it doesn't do
 

@@ -5,7 +5,7 @@ import server/backend { Tx, User }
 import server/private_rows
 import ../share/status { Status }
 import ./roles { Role }
-import ./state { Event, Photo, Repair, Room, State }
+import ./state { Event, max_unsettled_follow_ups, Photo, Repair, Room, State }
 
 // Someone who is signed in. Only this module can make one, so no code can ask as someone else.
 pub check Caller { pub readonly id: Text, pub readonly is_manager: Bool }
@@ -187,6 +187,11 @@ table wrong_moment(action: Action, status: Status) -> Str? {
   _                                   | :done                       => "That repair is already marked done."
   _                                   | :accepted                   => "That repair has been accepted."
   _                                   | :withdrawn                  => "That repair has been withdrawn."
+}
+
+pub fn has_too_many_follow_ups(db: State, caller: Caller) -> Bool {
+  not caller.is_manager
+    and db.repairs.count_by(it => it.unsettled, caller.id) > max_unsettled_follow_ups
 }
 
 // ## Photos

@@ -1,4 +1,5 @@
 // The damage that one repair leaves for another trade.
+import calls
 import server/backend { Tx }
 import ./access
 import ./listing { WorkOrder }
@@ -26,5 +27,10 @@ pub fn add(edit db: State, tx: Tx, caused_by: Int, order: WorkOrder) -> Int {
     origin: culprit.cause?.origin else caused_by,
   }
 
-  listing.add_repair(edit db, tx, order, cause)
+  number = listing.add_repair(edit db, tx, order, cause)
+  if access.has_too_many_follow_ups(db, access.actor(tx)) {
+    fail calls.invalid("You've left too many follow-ups waiting. Ask the manager to record more.")
+  }
+
+  number
 }

@@ -13,6 +13,7 @@ import tempfile
 import time
 
 ROOMS, REPAIRS, CONTRACTORS = 400, 2000, 3
+MOST_FOLLOW_UPS = 2000
 PASSWORD = "a-long-password"
 
 
@@ -50,12 +51,12 @@ class Client:
         self.port = port
         self.headers = {"content-type": "application/json", "origin": f"http://127.0.0.1:{port}"}
 
-    def call(self, name, **arguments):
+    def call(self, name, status=200, **arguments):
         with contextlib.closing(http.client.HTTPConnection("127.0.0.1", self.port, 60)) as connection:
             connection.request("POST", f"/_calls/{name}", json.dumps(arguments), self.headers)
             reply = connection.getresponse()
             body = reply.read()
-        assert reply.status == 200, (name, reply.status, body)
+        assert reply.status == status, (name, reply.status, body)
         if cookies := reply.headers.get_all("set-cookie"):
             self.headers["cookie"] = "; ".join(cookie.split(";")[0] for cookie in cookies)
         return json.loads(body)
@@ -125,6 +126,18 @@ def check_chains(mia, model):
     assert sorted(traced) == [(number, origin(number)) for number in model if model[number]["cause"]]
 
 
+def check_flood(mia, contractor_id, contractor, room_id):
+    """One contractor adds all the follow-ups that they may, at their longest. Every list loads."""
+    order = dict(title="🧱" * 120, description="🧱" * 2000, room_id=room_id, contractor_id=contractor_id)
+    defect = mia.call("listing/add_defect", order=order)
+    for _ in range(MOST_FOLLOW_UPS):
+        contractor.call("follow_ups/record", caused_by=defect, order=order)
+    contractor.call("follow_ups/record", status=400, caused_by=defect, order=order)
+    assert len(mia.call("chains/all")[0]["follow_ups"]) == MOST_FOLLOW_UPS
+    assert len(mia.call("repairs/in_room", room_id=room_id)) == 1 + MOST_FOLLOW_UPS
+    assert len(contractor.call("workload/mine")["visits"][0]["repairs"]) == 1 + MOST_FOLLOW_UPS
+
+
 def main():
     with tempfile.TemporaryDirectory() as folder:
         with server(folder) as port:
@@ -135,6 +148,10 @@ def main():
             mia = Client(port).sign_in("mia@example.com")
             check_readiness(mia, model)
             check_chains(mia, model)
+    with tempfile.TemporaryDirectory() as folder, server(folder) as port:
+        mia = Client(port).sign_in("mia@example.com")
+        room_id = mia.call("rooms/add", details=dict(name="Hall", floor=""))
+        check_flood(mia, *hire(mia, folder).popitem(), room_id)
 
 
 if __name__ == "__main__":
