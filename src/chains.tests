@@ -1,5 +1,5 @@
 import test_tabs { BrowserTab, css }
-import server/scenarios
+import server/scenarios { wait }
 import ./crew { Crew, change_by }
 import ./main { play }
 
@@ -89,5 +89,44 @@ test "a repair's row names what it caused itself, apart from what was withdrawn"
     crew.accept(3)
     expect crew.summary(1).caused.map(it => it.number) == [3, 5]
     expect crew.summary(2).caused.is_empty()
+  })
+}
+
+test "the Left key doesn't fold a tree's open follow-ups out of sight" {
+  play(() => {
+    tab = two_chains().mia.open_tab("/follow-ups")
+    tab.press_in("Follow-ups from #1", "left")
+    expect tab.count(css("[aria-label='Still going'] strong")) == 4
+  })
+}
+
+test "on a phone, a follow-up's screen opens at its title, however far down its tree it is" {
+  play(() => {
+    crew = Crew()
+    socket = crew.list_socket()
+    for _ in 0..8 {
+      _ = crew.follow_up(crew.eli, socket, "Hole", crew.kitchen, crew.pat_id)
+    }
+
+    tab = crew.pat.open_tab("/")
+    tab.resize(390, 700)
+    tab.click("#9 Hole")
+    wait(1s)
+    expect tab.bounding_box(css("h1")).y > 0.0
+  })
+}
+
+test "on a phone, the end of a long chain has room to be read" {
+  play(() => {
+    crew = Crew()
+    var last = crew.list_socket()
+    for _ in 0..16 {
+      last = crew.follow_up(crew.mia, last, "Hole", crew.kitchen, crew.pat_id)
+    }
+
+    tab = crew.mia.open_tab("/follow-ups")
+    tab.resize(390, 4000)
+    widths = tab.bounding_boxes(css(".chain-link")).map(it => it.width)
+    expect widths.size == 17 and widths.all(width => width >= 180.0)
   })
 }
