@@ -130,3 +130,27 @@ test "on a phone, the end of a long chain has room to be read" {
     expect widths.size == 17 and widths.all(width => width >= 180.0)
   })
 }
+
+test "each repair opens at its title, and no key or width hides any of its tree" {
+  set_time_limit(120s)
+  play(() => {
+    crew = two_chains()
+    tab = crew.mia.open_tab("/")
+    for (width, height) in [(320, 500), (844, 390), (1280, 800)] {
+      tab.resize(width, height)
+      for number in [1, 3, 5, 6] {
+        tab.visit("/repairs/{number}")
+        wait(1s)
+        expect tab.bounding_box(css("h1")).y > 0.0
+      }
+
+      for key in [
+        "end", "up", "left", "left", "home", "left", "shift+left", "right", "down", "left",
+      ] {
+        tab.press_in("Follow-ups from #1", key)
+        rows = tab.bounding_boxes(css(".chain-link"))
+        expect rows.size == 4 and rows.all(row => row.width >= 180.0)
+      }
+    }
+  })
+}
