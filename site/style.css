@@ -98,7 +98,7 @@ main { overflow-wrap: break-word }
 @media (width < 40rem) {
   .repair .buttons, .verdict a { width: 100% }
   .repair .buttons > button { flex: 1; min-height: 2.75rem }
-  .chain-link { flex-direction: column; align-items: start }
+  .chain .chain-link { flex-direction: column; align-items: start }
   .chain .chain-link .about { flex: none }
 }
 
@@ -123,8 +123,11 @@ main { overflow-wrap: break-word }
 
 .chain { padding: .35rem; border: 1px solid var(--border); border-radius: var(--radius); background: var(--card) }
 .chain [role=treeitem] { height: auto; white-space: normal }
+.chain [aria-current] { background: color-mix(in srgb, var(--primary-text) 11%, transparent) }
+/* A long chain stops stepping in before its words run out of room. Each row names its cause. */
+.chain [role=treeitem] { padding-inline-start: min(.75rem + var(--depth) * 1rem, 100% - 13rem) }
 /* Branches don't fold, so an elbow takes the place of a row's arrow. */
-.chain [role=treeitem] > :first-child { visibility: hidden }
+.chain [role=treeitem] > :first-child { display: none }
 .chain-link { position: relative; display: flex; flex: 1; flex-wrap: wrap; align-items: center; gap: .2rem .75rem; padding-block: .45rem; white-space: normal }
 .chain-link .about { display: grid; flex: 1 1 14rem }
 .chain-link.follow-up::before { content: ""; position: absolute; top: .1rem; left: -1rem; width: .6rem; height: 1rem; border: solid var(--input); border-width: 0 0 2px 2px; border-radius: 0 0 0 6px }

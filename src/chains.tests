@@ -35,7 +35,7 @@ test "each follow-up is drawn under its cause, in its original defect's tree" {
     expect tab.address() == "/repairs/6"
     expect at_depth(tab, 1) == ["#1 Dead socket"] and at_depth(tab, 3) == ["#6 Buried box"]
     expect tab.texts(css("[aria-level='3'] small")) == ["Kitchen · Eli, Electrician · caused by #3"]
-    expect tab.texts(css("[aria-selected='true'] strong")) == ["#6 Buried box"]
+    expect tab.texts(css(".chain [aria-current] strong")) == ["#6 Buried box"]
     expect tab.texts(css(".chain .badge")) == ["Open", "Awaiting acceptance", "Open", "Open"]
   })
 }

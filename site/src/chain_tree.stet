@@ -15,18 +15,25 @@ pub view ChainTree(chain: Chain, current: Int? = none) {
     repair => repair.ancestry.map(it => id_of(it.cause.number)),
   )
 
-  // Every branch is kept open, since a folded one could hide work that's still to do.
+  // The current row isn't passed as `selected`, since the tree would scroll the page down to it.
   live tree = tree_view.tree(
     @outline,
-    selected: current.map(id_of),
     open: @by_id.keys(),
     selects_branches: true,
     on.select: router.push("/repairs/{value}"),
+    on.open: unfold(),
   )
+
+  // A key can fold a branch, which could hide work that's still to do.
+  fn unfold() {
+    for position in copy @tree.shown.rows {
+      if @tree.row(position).is_open == false { @tree.toggle(position) }
+    }
+  }
 
   <tree_view.Rows tree={@tree} class="chain" label="Follow-ups from #{chain.defect.number}">
     view row(it) {
-      <tree_view.TreeRow tree={@tree} row={it}>
+      <tree_view.TreeRow tree={@tree} row={it} aria-current={if it.id == current.map(id_of) { "page" }}>
         if @by_id.get(it.id) is some(repair) { <ChainLink repair={repair}/> }
       </tree_view.TreeRow>
     }
