@@ -1,5 +1,5 @@
-import test_tabs { css }
-import server/scenarios { anonymous, becomes_true }
+import test_tabs { BrowserTab, css }
+import server/scenarios { anonymous, becomes_true, wait }
 import ./crew { Crew, change_by }
 import ./main { play }
 
@@ -45,5 +45,17 @@ test "the spreadsheet has every repair, runs no formula, and isn't sent to a str
     ]
 
     expect anonymous().get("/punch-list.csv").status() == 401
+  })
+}
+
+fn found_by(tab: BrowserTab, search: Str) -> List<Text> {
+  tab.type(css("input[type=search]"), search)
+  wait(2s)
+  tab.texts(css(".row-link"))
+}
+
+test "a repair is found by its number, as every screen writes it" with test_tabs {
+  play(() => {
+    expect found_by(three_in_a_chain().pat.open_tab("/repairs"), "#2") == ["#2 Hole, deep"]
   })
 }
