@@ -59,3 +59,17 @@ test "a repair is found by its number, as every screen writes it" with test_tabs
     expect found_by(three_in_a_chain().pat.open_tab("/repairs"), "#2") == ["#2 Hole, deep"]
   })
 }
+
+test "each repair is found by whatever its row shows" with test_tabs {
+  play(() => {
+    tab = three_in_a_chain().pat.open_tab("/repairs")
+    var missed = List<Text>()
+    for row in tab.texts(css("tbody td")).chunks(6) {
+      for cell in row {
+        if not found_by(tab, cell).has(row[0]) { missed.push(cell) }
+      }
+    }
+
+    expect missed == []
+  })
+}
