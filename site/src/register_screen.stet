@@ -1,6 +1,8 @@
 // The whole punch list in one table, to search, filter, print or download.
+import fields
 import icons { Icon }
 import locale
+import time
 import extra/data_table { DataTable, FilterOption, Query }
 import ../../share/status { Status }
 import ../../src/register { Line }
@@ -8,15 +10,51 @@ import ./layout { Shell }
 import ./repair_row { StatusBadge }
 import ./today
 
+// The search reads only a row's fields, so these include each cell's words as they're drawn.
+data Row {
+  number: Int,
+  number_text: Text,
+  title: Text,
+  room: Text,
+  contractor: Text,
+  status: Status,
+  due: time.Date?,
+  due_text: Text,
+  is_overdue: Bool,
+  origin: Int?,
+  origin_text: Text,
+}
+
+Row is fields.Fields
+
+fn Row.new(line: Line) -> Row {
+  Line { number, title, room, contractor, status, due, origin, .. } = line
+  is_overdue = status is :open and due is some(day) and today.has_passed(day)
+  date = due.map(it => locale.date(it, :month_and_day)) else ""
+  Row {
+    number,
+    number_text: "#{number}",
+    title,
+    room,
+    contractor,
+    status,
+    due,
+    due_text: if is_overdue { "{date}, overdue" } else { date },
+    is_overdue,
+    origin,
+    origin_text: origin.map(it => "#{it}") else "",
+  }
+}
+
 fn columns() -> List<data_table.Column> {
   statuses = Status.all.map(status => FilterOption { value: status.name, label: status.label })
   [
-    data_table.column("title", "Repair", cell_class: "wrap", also_shows: ["number"]),
+    data_table.column("title", "Repair", cell_class: "wrap", also_shows: ["number_text"]),
     data_table.column("room", "Room", filter: true),
     data_table.column("contractor", "Contractor", filter: true),
     data_table.column("status", "Status", options: statuses),
-    data_table.column("due", "Due"),
-    data_table.column("origin", "Goes back to"),
+    data_table.column("due", "Due", also_shows: ["due_text"]),
+    data_table.column("origin", "Goes back to", also_shows: ["origin_text"]),
   ]
 }
 
@@ -29,6 +67,7 @@ view RegisterScreen(
   edit page_size: Int = 50,
 ) at "/repairs" in Shell {
   live lines = await Server.register.lines()
+  live rows = @lines.map(line => Row(line))
   live query = Query {
     search: @search,
     filter: @filter,
@@ -38,8 +77,8 @@ view RegisterScreen(
   }
 
   live table = data_table.table(
-    @lines,
-    line => "{line.number}",
+    @rows,
+    row => "{row.number}",
     columns(),
     @query,
     on.query: (@search, @filter, @sort, @page, @page_size) = value.parts(),
@@ -53,26 +92,16 @@ view RegisterScreen(
     </a>
   </header>
   <DataTable table={@table} label="Repairs" empty="No defects have been listed yet.">
-    view cell(line, field) {
+    view cell(row, field) {
       match field {
-        "title" => <a class="row-link" href="/repairs/{line.number}">
-          <span class="repair-number">"#{line.number}"</span>" {line.title}"
+        "title" => <a class="row-link" href="/repairs/{row.number}">
+          <span class="repair-number">{row.number_text}</span>" {row.title}"
         </a>
-        "status" => <StatusBadge status={line.status}/>
-        "due" => <DueCell line={line}/>
-        "origin" => if line.origin is some(origin) { "#{origin}" }
-        else => "{@table.cell_text(line, field)}"
+        "status" => <StatusBadge status={row.status}/>
+        "due" => if row.due is not none { <span class.overdue={row.is_overdue}>{row.due_text}</span> }
+        "origin" => if row.origin is not none { {row.origin_text} }
+        else => "{@table.cell_text(row, field)}"
       }
     }
   </DataTable>
-}
-
-view DueCell(line: Line) {
-  day = line.due else return
-
-  if line.status is :open and today.has_passed(day) {
-    <span class="overdue">"{locale.date(day, :month_and_day)}, overdue"</span>
-  } else {
-    {locale.date(day, :month_and_day)}
-  }
 }
