@@ -155,3 +155,11 @@ test "a title that the first release saved with nothing to read can be corrected
 
   expect WorkOrder(work).title == "(blank)"
 }
+
+test "a due date with a mistyped year doesn't pass for this year's" with test_tabs {
+  play(() => {
+    crew = Crew()
+    change_by(crew.mia, crew.list_socket(), order => { order.due = time.Date.of(2072, 3, 5) })
+    expect crew.eli.open_tab("/").is_visible("Due Mar 5, 2072")
+  })
+}
