@@ -163,3 +163,17 @@ test "a due date with a mistyped year doesn't pass for this year's" with test_ta
     expect crew.eli.open_tab("/").is_visible("Due Mar 5, 2072")
   })
 }
+
+test "every screen gives a due date's year just when it isn't the reader's" with test_tabs {
+  (year, expected) = each((2027, "Mar 5"), (2028, "Mar 5, 2028"), (9999, "Mar 5, 9999"))
+  play(() => {
+    crew = Crew()
+    change_by(crew.mia, crew.list_socket(), order => { order.due = time.Date.of(year, 3, 5) })
+    tab = crew.eli.open_tab("/repairs")
+    expect tab.is_visible(expected)
+    for address in ["/", "/rooms/{crew.kitchen}", "/repairs/1"] {
+      tab.visit(address)
+      expect tab.is_visible("Due {expected}")
+    }
+  })
+}
