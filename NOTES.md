@@ -41,7 +41,7 @@ What's always true of the list:
 - A room is "signed off" when it has an accepted repair and none that's open or awaiting acceptance. Rooms with no defects are left out of that count.
 - A name, a title, a note or a reason needs a letter, a digit, a punctuation mark or a symbol. Spaces and invisible characters don't count. One that was saved without any is kept, and its form shows "(blank)".
 - No two rooms share a name, even on different floors, whatever its case, spacing or invisible characters. Rooms stay in the order they were added, and one that has any repair on record can't be removed.
-- A new due date is refused once it has passed in every time zone. An open repair is overdue from the day after, by the reader's own calendar.
+- A new due date is refused once it has passed in every time zone. An open repair is overdue from the day after, by the reader's own calendar. A due date shows its year unless that's the current one.
 - A contractor's rooms are sorted by earliest due date, and then with those that wait only on them first.
 - Damage is counted against whoever had the causing repair when the follow-up was recorded.
 - A manager or a repair's contractor can add photos to it, up to 12 of 15 MB each. Whoever added a photo can remove it, and so can a manager. Photos aren't part of the history.

@@ -1,7 +1,6 @@
 // The whole punch list in one table, to search, filter, print or download.
 import fields
 import icons { Icon }
-import locale
 import time
 import extra/data_table { DataTable, FilterOption, Query }
 import ../../share/status { Status }
@@ -30,7 +29,7 @@ Row is fields.Fields
 fn Row.new(line: Line) -> Row {
   Line { number, title, room, contractor, status, due, origin, .. } = line
   is_overdue = status is :open and due is some(day) and today.has_passed(day)
-  date = due.map(it => locale.date(it, :month_and_day)) else ""
+  date = due.map(it => today.in_words(it)) else ""
   Row {
     number,
     number_text: "#{number}",

@@ -1,6 +1,5 @@
 // One repair in a list, and the small parts that describe a repair anywhere.
 import icons { Icon }
-import locale
 import time
 import ../../share/status { Status }
 import ../../src/history { Setback }
@@ -78,9 +77,9 @@ pub view StatusBadge(status: Status) {
 
 pub view Due(day: time.Date) {
   if today.has_passed(day) {
-    <span class="overdue">"Overdue since {locale.date(day, :month_and_day)}"</span>
+    <span class="overdue">"Overdue since {today.in_words(day)}"</span>
   } else {
-    <span>"Due {locale.date(day, :month_and_day)}"</span>
+    <span>"Due {today.in_words(day)}"</span>
   }
 }
 
