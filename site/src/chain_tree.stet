@@ -33,7 +33,11 @@ pub view ChainTree(chain: Chain, current: Int? = none) {
 
   <tree_view.Rows tree={@tree} class="chain" label="Follow-ups from #{chain.defect.number}">
     view row(it) {
-      <tree_view.TreeRow tree={@tree} row={it} aria-current={if it.id == current.map(id_of) { "page" }}>
+      <tree_view.TreeRow
+        tree={@tree}
+        row={it}
+        aria-current={if it.id == current.map(id_of) { "page" }}
+      >
         if @by_id.get(it.id) is some(repair) { <ChainLink repair={repair}/> }
       </tree_view.TreeRow>
     }

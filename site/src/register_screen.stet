@@ -97,7 +97,9 @@ view RegisterScreen(
           <span class="repair-number">{row.number_text}</span>" {row.title}"
         </a>
         "status" => <StatusBadge status={row.status}/>
-        "due" => if row.due is not none { <span class.overdue={row.is_overdue}>{row.due_text}</span> }
+        "due" => if row.due is not none {
+          <span class.overdue={row.is_overdue}>{row.due_text}</span>
+        }
         "origin" => if row.origin is not none { {row.origin_text} }
         else => "{@table.cell_text(row, field)}"
       }
