@@ -29,8 +29,8 @@ Rows that an earlier release saved are checked only for a room, a person's name 
 
 **Of what a call does:**
 - On a screen that's up to date, a contractor can always mark their own open repair done, a manager can always accept one that someone else has done, and a manager can always send a done one back. The new status is then saved. On an older screen each is refused.
-- When "done" comes with follow-ups and is taken, a repair is added for each. That valid ones are taken, with the cause, room and contractor that were asked for, is only tested.
-- A follow-up that's recorded by itself is saved with the cause, room and contractor that were asked for.
+- When "done" comes with follow-ups and is taken, an open repair is added for each, and no other.
+- A follow-up is saved with the cause, room and contractor that were asked for, whether it comes with "done" or by itself. That a valid one is taken is only tested.
 - The call that withdraws an invitation never does so while that person has an open repair. It's the only one that removes an account, and no rule would stop a new one.
 
 **Of what people are sent.** These stop at the server's reply, and don't cover the page or the spreadsheet's cells:
