@@ -35,14 +35,14 @@ Rows that an earlier release saved are checked only for a room, a person's name 
 
 **Of what people are sent.** These stop at the server's reply, and don't cover the page or the spreadsheet's cells:
 - The list of rooms has every room. A room is called ready exactly when it has a repair awaiting acceptance and nothing open, and not ready exactly when it has an open one. With neither, it's signed off if it has an accepted repair, and otherwise has no defects.
-- A room's list has just the repairs in that room, and the table has one line for every repair.
+- A room's list has just the repairs in that room, and the table has one line for every repair. "My work" has just the caller's open repairs to do, and just their done ones awaiting acceptance.
 - A repair is sent with its true status, its cause and the defect where its trail ends, whether by itself, in a room, in a tree, in "My work" or in the table. Outside the table, it also names just the follow-ups that it caused and that aren't withdrawn.
 - A tree has an original defect and each follow-up that traces to it, once, and no other. Every follow-up is in one of the Follow-ups screen's trees, and a repair's own tree has that repair.
 - One function can read a saved note, and it gives it only to a manager or to the contractor it was saved for. For anyone else, a repair's history and its own summary are the same whatever the note says, and so is a refusal of them. That other replies are too is only tested.
 
 ## What's only tested
 
-Everything else, including all that the page draws, the totals, the names and titles in a reply, which repairs are in "My work", the wording of the history, due dates, that rooms' names differ, the spreadsheet, accounts, and keeping strangers out. That a note has something to read is checked by its type as each call arrives.
+Everything else, including all that the page draws, the totals, the names and titles in a reply, how "My work" is grouped and sorted, the wording of the history, due dates, that rooms' names differ, the spreadsheet, accounts, and keeping strangers out. That a note has something to read is checked by its type as each call arrives.
 
 - The tests open the page as several people at once, with stale screens, races, lost replies and crashes.
 - src/rules.tests breaks each rule about saved data on purpose, and names the rule that has to refuse it.

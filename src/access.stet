@@ -62,6 +62,16 @@ pub fn repairs_in(db: State, _: Caller, room_id: Str) -> List<(Int, Repair)> {
 }
 
 pub fn repairs_of(db: State, _: Caller, contractor_id: Str) -> List<(Int, Repair)> {
+  claim every row in result {
+    db.repairs.row(row.0) == row.1 and row.1.work.contractor_id == contractor_id
+  }
+
+  claim every number: Int {
+    if db.repairs.row(number)?.work.contractor_id == contractor_id {
+      any row in result { row.0 == number }
+    }
+  }
+
   db.repairs.all_with_key(it => it.contractor, contractor_id).to_list()
 }
 

@@ -44,10 +44,12 @@ pub data RepairSummary {
   allowed: List<Action>,
 }
 
-// A summary has its repair's real status, cause and original defect.
+// A summary has its repair's real status, room, cause and original defect.
 pub spec fn is_truthful(db: State, shown: RepairSummary) -> Bool {
   (number, named) = (shown.number, shown.ancestry)
   db.repairs.row(number)?.status == shown.status
+    and db.repairs.row(number)?.work.room_id == shown.room_id
+    and db.rooms.row(shown.room_id) is not none
     and lineage.is_descent_of(db, number, named?.cause.number, named?.origin.number)
     and are_follow_ups_of(db, number, shown.caused)
     and if named is some(Ancestry { cause, origin }) {
