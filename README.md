@@ -31,7 +31,7 @@ Rows that an earlier release saved are checked only for a room, a person's name 
 - On a screen that's up to date, a contractor can always mark their own open repair done, a manager can always accept one that someone else has done, and a manager can always send a done one back. The new status is then saved. On an older screen each is refused.
 - When "done" comes with follow-ups and is taken, an open repair is added for each, and no other.
 - A follow-up is saved with the cause, room and contractor that were asked for, whether it comes with "done" or by itself. That a valid one is taken is only tested.
-- The call that withdraws an invitation never does so while that person has an open repair. It's the only one that removes an account, and no rule would stop a new one.
+- The call that withdraws an invitation never does so while that person has an open repair. The compiler lets no other code call the library's functions for removing an account.
 
 **Of what people are sent.** These stop at the server's reply, and don't cover the page or the spreadsheet's cells:
 - The list of rooms has every room. A room is called ready exactly when it has a repair awaiting acceptance and nothing open, and not ready exactly when it has an open one. With neither, it's signed off if it has an accepted repair, and otherwise has no defects.

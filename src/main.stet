@@ -10,6 +10,7 @@ import server/compression
 import server/config
 import server/earlier_pages
 import server/http
+import server/members
 import server/private_rows
 import server/saved_state
 import ./access
@@ -20,6 +21,11 @@ import ./state { database }
 
 // Only access.note can look inside a saved note.
 claim never uses private_rows.read_as except [access.note]
+
+// Only people.withdraw removes an account, and it claims that no open repair is left to nobody.
+claim never uses members.withdraw_invitation except [people.withdraw]
+claim never uses members.remove_account except [people.withdraw]
+claim never uses members.delete_account
 
 fn main() {
   system.private_file_modes()  // so that this machine's other users can't read what it saves
