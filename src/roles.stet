@@ -11,3 +11,6 @@ pub table Role.rank(self) -> Int {
 pub fn with_rank(rank: Int) -> Role {
   if rank >= Role.manager.rank() { :manager } else { :contractor }
 }
+
+// The rules and the code both know a manager by rank, so they'd agree even if everyone had it.
+claim Role.contractor.rank() < Role.manager.rank()
