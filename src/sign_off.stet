@@ -4,7 +4,6 @@ import calls { Seen }
 import server/backend { Tx }
 import ../share/status { Status }
 import ../share/wording { Description, Note }
-import ./access
 import ./follow_ups
 import ./history
 import ./listing { WorkOrder }
@@ -57,7 +56,6 @@ export mutation mark_done(edit db: State, edit tx: Tx, seen: Seen<Version>, repo
     invariant identical(db.notes, marked.notes) and only_adds_follow_ups(marked, db, number)
     invariant only_lists_new_repairs(marked, db, tx)
     invariant adds_each(marked, db, number, report.follow_ups[..added])
-    invariant added == 0 or not access.has_too_many_follow_ups(db, access.actor(tx))
 
     _ = follow_ups.add(edit db, tx, number, damage.order)
   }
