@@ -1,16 +1,9 @@
 # Notes
 
 ## Open questions
-- **Which room does a follow-up hold up?** A cable that's pulled in the kitchen can leave a hole in the hall. We count a follow-up only in the room where its work is, so the kitchen can be ready while the hall waits.
-- **May the manager accept a repair in a room that isn't ready, or while its follow-ups are open?** We let them. Readiness says where a visit is worthwhile, and each follow-up is accepted by itself.
-- **What becomes of a withdrawn repair whose contractor's invitation is then withdrawn too?** We refuse to reopen it, since nobody could do it, and the manager lists it again. Reopening could instead ask for a new contractor.
 - **Should a contractor who takes over a repair read why it was sent back?** We keep that between the managers and the earlier contractor. So the new one sees only "Sent back", even if the reason was a live wire, until a manager writes it again.
 - **Who caused damage that's found after a repair has changed hands?** We put it down to the new contractor, who may not have started, and the earlier one can no longer record it. The manager could instead be asked whose it was.
 - **Are photos evidence?** We let a contractor remove their own at any time, even after the repair is accepted or reassigned, and the history doesn't show it. They could instead be fixed at acceptance.
-- **May other trades see where a photo was taken?** We send each as it came, with any location in it. That's usually the site, but may be someone's home. It could be removed on upload.
-- **How much may one contractor add?** We stop at 2,000 waiting follow-ups, which a manager would have to withdraw one by one. Notes and photos have no total, so one account could fill the server.
-- **Is there only one manager?** We let a manager appoint others, so that a site isn't stuck when one is away. They all have the same powers.
-- **Is there more than one renovation?** We keep one on each server.
 
 ## Rules that always hold
 Who may see what:
@@ -35,12 +28,15 @@ What's always true of the list:
 - Each event in a history says what really happened to its repair, and when.
 
 ## Other rules that people will notice
+- A server holds one renovation. It may have several managers, who all have the same powers.
+- A follow-up holds up only the room where its work is.
+- A repair may be accepted in a room that isn't ready, or with its follow-ups open.
 - A contractor can take back "done" until the manager has decided. The follow-ups that they recorded stay.
 - A follow-up can be recorded at any time, even after its cause is accepted, unless that cause was withdrawn. It can be for any room and any contractor, including the one who caused it.
 - A contractor can't record a follow-up while 2,000 that they caused are open or awaiting acceptance. A manager still can.
 - If a follow-up that's sent with "done" is refused, nothing is saved, and the repair stays open.
 - Escape or Cancel discards what's typed in a dialog. If the "done" dialog is closed by a reload or by someone else's change, its text is quoted in a notice, and its follow-ups have to be entered again.
-- Only an open repair can be edited, reassigned or withdrawn. An accepted or withdrawn one can be reopened, unless its contractor's invitation has been withdrawn.
+- Only an open repair can be edited, reassigned or withdrawn. An accepted or withdrawn one can be reopened, unless its contractor's invitation has been withdrawn. The manager then lists it again.
 - A withdrawn repair counts toward no total and holds up no room. Its follow-ups stand, and still trace back to it.
 - A decision or a note is refused if the repair has changed since the person saw it. A new note counts as a change, but a new photo or follow-up doesn't.
 - Other trades can tell that a repair was sent back or has changed, but not why.

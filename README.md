@@ -52,7 +52,7 @@ Everything else, including all that the page draws, the totals, the names and ti
 
 ## What it doesn't do
 
-It doesn't mail people about their repairs, and it doesn't work offline. Photos are kept as they were sent, at full size and with any location that the camera put in them.
+It doesn't mail people about their repairs, and it doesn't work offline. Photos are kept as they were sent, at full size and with any location that the camera put in them. Notes and photos have no total, for a person or for the site, so one account could fill the server.
 
 ## Reading the code
 
