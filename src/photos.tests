@@ -29,6 +29,16 @@ test "a contractor adds a photo to their repair, opens it and removes it" with t
   })
 }
 
+test "whoever may add a photo is told who will see it" with test_tabs {
+  play(() => {
+    crew = Crew()
+    address = "/repairs/{crew.list_socket()}"
+    warning = "Everyone on the site can see a photo that you add, with any location in it."
+    for person in [crew.mia, crew.eli] { expect person.open_tab(address).is_visible(warning) }
+    expect not crew.pat.open_tab(address).is_visible(warning)
+  })
+}
+
 test "Remove is offered only on a contractor's own photo, and removes just that" with test_tabs {
   play(() => {
     crew = Crew()

@@ -14,12 +14,13 @@ action attach(file: File, number: Int) {
 }
 
 pub view PhotoStrip(number: Int, listed: List<ListedPhoto>, may_add: Bool) {
+  live is_adding_offered = may_add and listed.size < max_photos_per_repair
   var open_id: Text? = none
 
   <section>
     <header>
       <h2>"Photos"</h2>
-      if may_add and listed.size < max_photos_per_repair {
+      if @is_adding_offered {
         <uploads.FileButton
           class="small"
           accept="image/*"
@@ -29,6 +30,9 @@ pub view PhotoStrip(number: Int, listed: List<ListedPhoto>, may_add: Bool) {
         </uploads.FileButton>
       }
     </header>
+    if @is_adding_offered {
+      <p class="facts">"Everyone on the site can see a photo that you add, with any location in it."</p>
+    }
     if listed.is_empty() {
       <p class="muted">"There are no photos yet."</p>
     } else {
