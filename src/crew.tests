@@ -56,6 +56,10 @@ pub fn Crew.withdraw(self, number: Int) {
   @mia.send(Server.sign_off.withdraw(@seen(number), "Listed twice."))
 }
 
+pub fn Crew.give(self, number: Int, contractor_id: Str) {
+  change_by(@mia, number, order => { order.contractor_id = contractor_id })
+}
+
 pub fn Crew.summary(self, number: Int) -> RepairSummary {
   @mia.send(Server.repairs.summary(number))
 }

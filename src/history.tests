@@ -1,9 +1,11 @@
 import test_tabs { css }
-import server/scenarios { kill, start }
+import server/scenarios { TestClient, kill, start }
 import ./crew { Crew, change_by }
 import ./main { play }
 import ./sign_off { Report }
 import ./photos
+import ./chains
+import ./workload
 
 with scenarios, test_tabs
 
@@ -107,5 +109,87 @@ test "a repair's screen has its details, why it came back, and each kind of even
       "Eli marked it done",
       "Site manager sent it back",
     ]
+  })
+}
+
+// ## When a repair changes hands
+
+fn notes_read_by(person: TestClient) -> List<Text> {
+  tab = person.open_tab("/repairs/1")
+  notes = tab.texts(css(".timeline .note"))
+  tab.close()
+  notes
+}
+
+// Looks in the replies themselves, since a page needn't draw all that it's sent.
+fn is_sent(crew: Crew, person: TestClient, text: Str) -> Bool {
+  replies = [
+    person.post_call(Server.workload.mine()),
+    person.post_call(Server.repairs.in_room(crew.kitchen)),
+    person.post_call(Server.repairs.summary(1)),
+    person.post_call(Server.chains.containing(1)),
+    person.post_call(Server.history.of_repair(1)),
+  ]
+
+  replies.any(reply => reply.contains(text))
+}
+
+fn send_back_and_give(crew: Crew, contractor_id: Str) {
+  socket = crew.list_socket()
+  crew.eli.send(Server.sign_off.mark_done(crew.seen(socket), Report { note: "All tested" }))
+  crew.mia.send(Server.sign_off.send_back(crew.seen(socket), "Live wire"))
+  crew.mia.send(Server.history.add_note(crew.seen(socket), "We won't pay for this visit"))
+  crew.give(socket, contractor_id)
+}
+
+test "a contractor who takes over a repair reads why it was sent back, and no other note" {
+  play(() => {
+    crew = Crew()
+    (bo, bo_id) = people.invited("Bo")
+    send_back_and_give(crew, bo_id)
+    for address in ["/", "/rooms/{crew.kitchen}", "/repairs/1"] {
+      expect bo.open_tab(address).texts(css(".setback")) == ["Sent back: Live wire"]
+    }
+
+    expect notes_read_by(bo) == ["Live wire"]
+    expect notes_read_by(crew.eli) == ["All tested", "Live wire", "We won't pay for this visit"]
+    for text in ["All tested", "Live wire", "pay for this visit"] {
+      expect is_sent(crew, bo, text) == (text == "Live wire")
+      expect is_sent(crew, crew.eli, text) and not is_sent(crew, crew.pat, text)
+    }
+  })
+}
+
+test "when a repair moves on again, each contractor keeps just the reasons from their own time" {
+  play(() => {
+    crew = Crew()
+    ((bo, bo_id), (cy, cy_id)) = (people.invited("Bo"), people.invited("Cy"))
+    send_back_and_give(crew, bo_id)
+    crew.finish(bo, 1)
+    crew.accept(1)
+    crew.mia.send(Server.sign_off.reopen(crew.seen(1), "Cover is cracked"))
+    crew.give(1, cy_id)
+    if each(false, true) {
+      kill()
+      start([])
+    }
+
+    expect notes_read_by(cy) == ["Live wire", "Cover is cracked"]
+    expect notes_read_by(bo) == ["Cover is cracked"]
+    expect notes_read_by(crew.eli) == ["All tested", "Live wire", "We won't pay for this visit"]
+    for person in [bo, crew.pat] { expect not is_sent(crew, person, "Live wire") }
+    for person in [crew.eli, crew.pat] { expect not is_sent(crew, person, "Cover is cracked") }
+  })
+}
+
+test "a contractor who takes over a repair reads why it was reopened, but not why it was withdrawn" {
+  play(() => {
+    crew = Crew()
+    socket = crew.list_socket()
+    crew.mia.send(Server.sign_off.withdraw(crew.seen(socket), "Disputed"))
+    crew.mia.send(Server.sign_off.reopen(crew.seen(socket), "Client wants it"))
+    crew.give(socket, crew.pat_id)
+    expect notes_read_by(crew.pat) == ["Client wants it"]
+    expect not is_sent(crew, crew.pat, "Disputed")
   })
 }
