@@ -31,7 +31,9 @@ pub view PhotoStrip(number: Int, listed: List<ListedPhoto>, may_add: Bool) {
       }
     </header>
     if @is_adding_offered {
-      <p class="facts">"Everyone on the site can see a photo that you add, with any location in it."</p>
+      <p class="facts">
+        "Everyone on the site can see a photo that you add, with any location in it."
+      </p>
     }
     if listed.is_empty() {
       <p class="muted">"There are no photos yet."</p>
