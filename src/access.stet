@@ -117,10 +117,14 @@ pub fn events(db: State, _: Caller, number: Int) -> List<((Int, Int), Event)> {
 
 pub fn event(db: State, _: Caller, key: (Int, Int)) -> Event? { db.history.get(key) }
 
-// What a manager thinks of someone's work is no business of the other trades.
+// What a manager thinks of someone's work is no business of the other trades. But whoever has a
+// repair needs to know what was found wrong with it.
 pub fn note(db: State, caller: Caller, key: (Int, Int)) -> Text? {
+  spec has_repair = db.repairs.row(key.0)?.work.contractor_id == caller.id
+  spec is_reason = db.history.row(key)?.deed is some(:sent_back | :reopened)
   claim (result is not none)
-    == (db.notes.row(key) is some(row) and (caller.is_manager or row.owner == caller.id))
+    == (db.notes.row(key) is some(row)
+      and (caller.is_manager or row.owner == caller.id or (is_reason and has_repair)))
 
   stored = try db.notes.get(key)
   reader = private_rows.read_as(if caller.is_manager { stored.owner } else { caller.id })

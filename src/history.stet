@@ -26,6 +26,17 @@ export mutation add_note(edit db: State, edit tx: Tx, seen: Seen<Version>, note:
 pub data Entry { key revision: Int, at: Moment, who: Text, what: Text, note: Text? }
 
 export query of_repair(user: User, db: State, number: Int) -> List<Entry> {
+  // Nobody is left to do a repair without being told why it came back.
+  claim succeeds
+    and if db.repairs.row(number)?.work.contractor_id == user.id {
+      every revision: Int {
+        is_reason = db.history.row((number, revision))?.deed is some(:sent_back | :reopened)
+        if is_reason and db.notes.row((number, revision)) is not none {
+          any shown in result { shown.revision == revision and shown.note is not none }
+        }
+      }
+    }
+
   caller = access.viewer(user)
   entries = access.events(db, caller, number).map(((key, event)) => entry(db, caller, key, event))
   entries.filter_map(it => it)

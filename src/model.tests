@@ -47,6 +47,7 @@ data Item {
   status: Status = :open,
   blamed: Person? = none,
   notes_for: List<Person> = [],
+  reasons_for: List<Person> = [],
 }
 
 // ## The model
@@ -66,7 +67,8 @@ fn may(who: Person, deed: Deed, item: Item) -> Bool {
 
 fn apply(edit model: List<Item>, at: Int, deed: Deed) {
   holder = model[at].whose
-  if deed is :send_back | :withdraw | :reopen | :add_note { model[at].notes_for.push(holder) }
+  if deed is :withdraw | :add_note { model[at].notes_for.push(holder) }
+  if deed is :send_back | :reopen { model[at].reasons_for.push(holder) }
   match deed {
     :finish => model[at].status = :done
     :accept => model[at].status = :accepted
@@ -171,11 +173,11 @@ fn check_notes(crew: Crew, item: Item) {
     entries = client(crew, who).send(Server.history.of_repair(item.number))
     expect entries.count(it => it.note is not none)
       == item.notes_for.count(owner => who is :mia or owner == who)
+        + item.reasons_for.count(owner => who is :mia or owner == who or item.whose == who)
   }
 }
 
-test "the server agrees with a plain list of repairs" (steps: Steps) with scenarios {
-  set_time_limit(5m)
+fn compare_after_each(steps: [Step]) {
   play(() => {
     crew = Crew()
     _ = crew.list_socket()
@@ -203,4 +205,26 @@ test "the server agrees with a plain list of repairs" (steps: Steps) with scenar
       check_notes(crew, model[at])
     }
   })
+}
+
+test "the server agrees with a plain list of repairs" (steps: Steps) with scenarios {
+  set_time_limit(5m)
+  compare_after_each(steps)
+}
+
+// Generated steps seldom take one repair this far.
+test "it also agrees when a repair changes hands and comes back, whatever came before"
+    with scenarios {
+  set_time_limit(5m)
+  stories: List<List<Deed>> = [
+    [:add_note],
+    [:finish, :take_back],
+    [:finish, :send_back],
+    [:finish, :accept, :reopen],
+    [:withdraw, :reopen],
+  ]
+
+  story = stories[each(0..5)]
+  deeds = [Person.pat, :eli].flat_map(next => story + [Deed.give(next, :kitchen)])
+  compare_after_each(deeds.map(deed => Step { pick: 0, deed }))
 }

@@ -1,6 +1,7 @@
 // Proves that a repair's history and its summary are the same for a contractor, whatever is in a
-// note that was saved for another. A reason, and what's said with "done", are notes too. Nothing
-// calls this code, and privacy.tests tries every other route.
+// note that was saved for another, unless it says why a repair that's now theirs was sent back or
+// reopened. A reason, and what's said with "done", are notes too. Nothing calls this code, and
+// privacy.tests tries every other route.
 import server/backend { User }
 import server/private_rows { Private }
 import ./history
@@ -16,7 +17,9 @@ pub data Rewording { key: (Int, Int), text: Note }
 // too.
 fn reword_if_hidden(edit db: State, user: User, rewording: Rewording) {
   note = db.notes.get(rewording.key) else return
-  if user.role < Role.manager.rank() and user.id != note.owner {
+  is_inherited = db.history.get(rewording.key)?.deed is some(:sent_back | :reopened)
+    and db.repairs.get(rewording.key.0)?.work.contractor_id == user.id
+  if user.role < Role.manager.rank() and user.id != note.owner and not is_inherited {
     db.notes.put(rewording.key, Private(note.owner, rewording.text))
   }
 }

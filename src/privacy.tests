@@ -21,6 +21,10 @@ type Writing =
   | reopened
   | accepted_and_reopened
 
+fn is_handed_on(writing: Writing) -> Bool {
+  writing is :sent_back | :reopened | :accepted_and_reopened
+}
+
 // Lists a repair for each Writing, and takes it as far as that needs. Each has its own, since a
 // list shows only what was said last.
 fn prepare(crew: Crew, first_given_to: Str) -> List<(Writing, Int)> {
@@ -93,17 +97,19 @@ test "another contractor can't tell what any note or reason says, even if the re
   })
 }
 
-test "a contractor who is given a repair can't tell what was said about it before" {
+test "a contractor who is given a repair can't tell what was said before, apart from why it came back" {
   set_time_limit(10m)
   two_worlds.run(play, worlds => {
     crew = Crew()
     work_through_a_repair(crew.mia, crew.pat, crew.pat_id, "Pat")
     prepared = prepare(crew, crew.eli_id)
+    _ = write_all(crew, prepared.filter(it => is_handed_on(it.0)), "Live wire.")
+    private = prepared.filter(it => not is_handed_on(it.0))
     _ = worlds.secretly_either(
       owner: crew.eli,
       outsiders: [crew.pat],
-      () => write_all(crew, prepared, "Sloppy."),
-      () => write_all(crew, prepared, "Nearly there."),
+      () => write_all(crew, private, "Sloppy."),
+      () => write_all(crew, private, "Nearly there."),
     )
 
     for (writing, number) in prepared {
