@@ -1,7 +1,6 @@
 # Notes
 
 ## Open questions
-- **Should a contractor who takes over a repair read why it was sent back?** We keep that between the managers and the earlier contractor. So the new one sees only "Sent back", even if the reason was a live wire, until a manager writes it again.
 - **Who caused damage that's found after a repair has changed hands?** We put it down to the new contractor, who may not have started, and the earlier one can no longer record it. The manager could instead be asked whose it was.
 - **Are photos evidence?** We let a contractor remove their own at any time, even after the repair is accepted or reassigned, and the history doesn't show it. They could instead be fixed at acceptance.
 
@@ -9,7 +8,8 @@
 Who may see what:
 - Only people whom a manager has invited can sign in, and nobody else sees anything.
 - Everyone on the site sees every room, repair, photo and follow-up, and who did what to each.
-- A note, or a reason for sending work back, is read only by managers and by the contractor who had the repair when it was written.
+- A reason for sending back or reopening is read by just the managers, the contractor who had the repair when it was written, and the one who has it now.
+- Any other note is read by just the managers and the contractor who had the repair when it was written. That includes what's said with "done", and a reason for withdrawing.
 - Only managers see email addresses.
 
 Who may do what:

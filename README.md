@@ -38,7 +38,7 @@ Rows that an earlier release saved are checked only for a room, a person's name 
 - A room's list has just the repairs in that room, and the table has one line for every repair. "My work" has just the caller's open repairs to do, and just their done ones awaiting acceptance.
 - A repair is sent with its true status, its cause and the defect where its trail ends, whether by itself, in a room, in a tree, in "My work" or in the table. Outside the table, it also names just the follow-ups that it caused and that aren't withdrawn.
 - A tree has an original defect and each follow-up that traces to it, once, and no other. Every follow-up is in one of the Follow-ups screen's trees, and a repair's own tree has that repair.
-- One function can read a saved note, and it gives it only to a manager or to the contractor it was saved for. For anyone else, a repair's history and its own summary are the same whatever the note says, and so is a refusal of them. That other replies are too is only tested.
+- One function can read a saved note, and it gives it to just the managers and the contractor it was saved for, and if it's a reason for sending back or reopening, to whoever has the repair now. That contractor's copy of its history has every such reason. For anyone else, a repair's history and its own summary are the same whatever the note says, and so is a refusal of them. That other replies are too is only tested.
 
 ## What's only tested
 

@@ -127,8 +127,14 @@ pub fn note(db: State, caller: Caller, key: (Int, Int)) -> Text? {
       and (caller.is_manager or row.owner == caller.id or (is_reason and has_repair)))
 
   stored = try db.notes.get(key)
-  reader = private_rows.read_as(if caller.is_manager { stored.owner } else { caller.id })
+  reads_for_owner = caller.is_manager or is_handed_on_to(db, caller, key)
+  reader = private_rows.read_as(if reads_for_owner { stored.owner } else { caller.id })
   Text(try stored.read(reader))
+}
+
+fn is_handed_on_to(db: State, caller: Caller, key: (Int, Int)) -> Bool {
+  db.history.get(key)?.deed is some(:sent_back | :reopened)
+    and db.repairs.get(key.0)?.work.contractor_id == caller.id
 }
 
 // ## Changing repairs

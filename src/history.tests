@@ -193,3 +193,19 @@ test "a contractor who takes over a repair reads why it was reopened, but not wh
     expect not is_sent(crew, crew.pat, "Disputed")
   })
 }
+
+test "the forms for sending back and reopening say who can read the reason" {
+  play(() => {
+    crew = Crew()
+    for _ in 0..2 { crew.finish(crew.eli, crew.list_socket()) }
+    crew.accept(2)
+    readers = "Only managers, Eli and whoever takes this repair over can read this."
+    sending_back = crew.mia.open_tab("/repairs/1")
+    sending_back.click("Send back #1")
+    expect sending_back.is_visible(readers)
+    reopening = crew.mia.open_tab("/repairs/2")
+    reopening.click("More")
+    reopening.click("Reopen")
+    expect reopening.is_visible(readers)
+  })
+}

@@ -21,7 +21,19 @@ pub view FormButtons(label: Str, on.cancel) {
   </footer>
 }
 
-pub view ReasonDialog(title: Str, question: Str, button: Str, on.reason: Note, on.close) {
+// The hint for a reason for sending back or reopening, which goes with its repair.
+pub fn who_reads_reason(contractor: Str) -> Text {
+  "Only managers, {contractor} and whoever takes this repair over can read this."
+}
+
+pub view ReasonDialog(
+  title: Str,
+  question: Str,
+  hint: Str = "",
+  button: Str,
+  on.reason: Note,
+  on.close,
+) {
   fn send(reason: Note) {
     await on.reason(reason)
     await on.close()
@@ -29,7 +41,13 @@ pub view ReasonDialog(title: Str, question: Str, button: Str, on.reason: Note, o
 
   <FormDialog title={title} on.close={on.close()}>
     <form on.submit={await send(form)}>
-      <div><label>{question} <textarea name="reason" required autofocus></textarea></label></div>
+      <div>
+        <label>
+          {question}
+          <textarea name="reason" aria-describedby="reason-hint" required autofocus></textarea>
+        </label>
+        <small id="reason-hint" class="muted">{hint}</small>
+      </div>
       <FormButtons label={button} on.cancel={on.close()}/>
     </form>
   </FormDialog>

@@ -5,7 +5,7 @@ import widgets/toasts
 import ../../src/repairs { RepairSummary }
 import ../../src/sign_off
 import ./done_dialog { DoneDialog }
-import ./forms { ReasonDialog }
+import ./forms { ReasonDialog, who_reads_reason }
 
 pub view RepairButtons(repair: RepairSummary) {
   live decision = calls.deciding_on(repair.version)
@@ -54,6 +54,7 @@ pub view RepairButtons(repair: RepairSummary) {
     <ReasonDialog
       title="{@name} {repair.title}"
       question="What does {repair.contractor.name} still have to do?"
+      hint={who_reads_reason(repair.contractor.name)}
       button="Send it back"
       on.reason={await Server.sign_off.send_back(@decision.seen, value)}
       on.close={@is_sending_back = false}

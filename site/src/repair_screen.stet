@@ -10,7 +10,7 @@ import ../../src/photos
 import ../../src/repairs { RepairSummary }
 import ../../src/sign_off
 import ./chain_tree { ChainTree }
-import ./forms { ReasonDialog }
+import ./forms { ReasonDialog, who_reads_reason }
 import ./layout { Shell }
 import ./photo_strip { PhotoStrip }
 import ./repair_buttons { RepairButtons }
@@ -117,6 +117,7 @@ view MoreActions(repair: RepairSummary, order: WorkOrder) {
     <ReasonDialog
       title={@title}
       question="Why is it being reopened?"
+      hint={who_reads_reason(repair.contractor.name)}
       button="Reopen it"
       on.reason={await Server.sign_off.reopen(@decision.seen, value)}
       on.close={@chosen = none}
