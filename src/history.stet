@@ -61,7 +61,7 @@ fn describe(db: State, deed: Deed) -> Text {
   match deed {
     :listed => "listed it"
     :edited => "edited it"
-    :reassigned(to) => "gave it to {people.name_tag(db, to).name}"
+    :handed_over(_, to) | :reassigned(to) => "gave it to {people.name_tag(db, to).name}"
     :noted => "left a note"
     :marked_done => "marked it done"
     :taken_back => "said it isn't done yet"

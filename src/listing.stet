@@ -55,11 +55,12 @@ export mutation change(
   order = changes.over(saved)
   if order == saved { return order }
 
-  is_reassigned = order.contractor_id != saved.contractor_id
+  (from, to) = (saved.contractor_id, order.contractor_id)
+  is_reassigned = to != from
   check_room(db, order.room_id)
   if is_reassigned { check_contractor(db, tx, order.contractor_id) }
   if order.due != saved.due { check_due(order.due, tx.now) }
-  deed: Deed = if is_reassigned { :reassigned(order.contractor_id) } else { :edited }
+  deed: Deed = if is_reassigned { :handed_over(from, to) } else { :edited }
   history.record(edit db, tx, number, Repair { ..repair, work: order.as_work() }, deed)
   order
 }

@@ -128,14 +128,14 @@ pub fn events_are_true(before: State, after: State, tx: Tx) -> Bool {
 
 fn describes(deed: Deed, was: Repair, now: Repair, tx: Tx, has_note: Bool) -> Bool {
   if now.work != was.work {
-    is_reassigned = now.work.contractor_id != was.work.contractor_id
-    expected: Deed = if is_reassigned { :reassigned(now.work.contractor_id) } else { :edited }
+    (from, to) = (was.work.contractor_id, now.work.contractor_id)
+    expected: Deed = if to != from { :handed_over(from, to) } else { :edited }
     return deed == expected and now.status == was.status
   }
 
   move = (was.status, now.status)
   match deed {
-    :listed | :edited | :reassigned(_) => false
+    :listed | :edited | :handed_over(_, _) | :reassigned(_) => false
     :noted => now.status == was.status and has_note
     :marked_done => move is (:open, :done)
     :taken_back => move is (:done, :open) and is_by_contractor_of(was, tx)

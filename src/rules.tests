@@ -60,7 +60,8 @@ fn force(edit db: State, by: Str, number: Int, repair: Repair, called: Deed? = n
 
 fn fitting_deed(by: Str, old_row: Repair?, now: Repair) -> Deed {
   was = old_row else return :listed
-  if now.work.contractor_id != was.work.contractor_id { return :reassigned(now.work.contractor_id) }
+  (from, to) = (was.work.contractor_id, now.work.contractor_id)
+  if to != from { return :handed_over(from, to) }
   if now.work != was.work { return :edited }
   if now.status == was.status { return :noted }
   match (was.status, now.status) {
@@ -267,7 +268,7 @@ test "of all that an event could call a change, only the truth is allowed" {
   (same, moved, given) = (work_for("eli"), work_for("eli", "porch"), work_for("pat"))
   changes: List<(Text, Status, Status, Work, Deed)> = [
     ("mia", :open, :open, moved, :edited),
-    ("mia", :open, :open, given, :reassigned(id_of("pat"))),
+    ("mia", :open, :open, given, :handed_over(id_of("eli"), id_of("pat"))),
     ("eli", :open, :open, same, :noted),
     ("eli", :open, :done, same, :marked_done),
     ("eli", :done, :open, same, :taken_back),
@@ -278,7 +279,13 @@ test "of all that an event could call a change, only the truth is allowed" {
     ("mia", :withdrawn, :open, same, :reopened),
   ]
 
-  deeds = changes.map(it => it.4) + [Deed.listed, Deed.reassigned(id_of("eli"))]
+  deeds = changes.map(it => it.4) + [
+    Deed.listed,
+    Deed.handed_over(id_of("eli"), id_of("eli")),
+    Deed.handed_over(id_of("jo"), id_of("pat")),
+    Deed.reassigned(id_of("pat")),
+  ]
+
   for (who, from, status, work, truth) in changes {
     for called in deeds {
       broken = broken_rule(who, from, db => {

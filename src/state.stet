@@ -62,7 +62,8 @@ pub RepairIndexes is store.Indexes<Int, Repair> {
 pub type Deed =
   | listed
   | edited
-  | reassigned(to: Text)
+  | handed_over(from: Text, to: Text)
+  | reassigned(to: Text)  // Earlier releases saved this in place of `handed_over`.
   | noted
   | marked_done
   | taken_back
