@@ -2,18 +2,33 @@
 import calls
 import server/backend { Tx }
 import ./access
+import ./handovers
 import ./listing { WorkOrder }
+import ./roles { Role }
 import ./state { Cause, State }
 
 // This is for damage that's found before or after its repair is marked done. Returns the
 // follow-up's number.
-export mutation record(edit db: State, edit tx: Tx, caused_by: Int, order: WorkOrder) -> Int {
+export mutation record(edit db: State, edit tx: Tx, caused_by: Int, order: WorkOrder, blamed_id: Text? = none) -> Int {
   claim if succeeds {
     (old db).repairs.row(result) is none
       and db.repairs.row(result) is some(added)
       and added.cause?.repair == caused_by
       and added.work.room_id == order.room_id
       and added.work.contractor_id == order.contractor_id
+  }
+
+  // Nobody pays for damage unless they owned up, were named, or are all who have had the repair.
+  claim if succeeds {
+    blamed = db.repairs.row(result)?.cause?.contractor_id
+    if (old tx).role < Role.manager.rank() {
+      blamed == (old tx).user_id
+    } else if blamed_id is none {
+      not handovers.has_changed_hands(old db, caused_by)
+        and blamed == (old db).repairs.row(caused_by)?.work.contractor_id
+    } else {
+      blamed == blamed_id
+    }
   }
 
   add(edit db, tx, caused_by, order)

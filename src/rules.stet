@@ -2,6 +2,7 @@
 // before a change with the one after it, and reads only the rows that differ.
 import server/saved_state { Tx }
 import ../share/wording { has_words }
+import ./handovers
 import ./roles { Role }
 import ./state { Deed, max_unsettled_follow_ups, Repair, State }
 
@@ -25,10 +26,12 @@ pub fn names_have_words(before: State, after: State) -> Bool {
 
 pub fn contractor_adds_only_follow_ups(before: State, after: State, tx: Tx) -> Bool {
   is_by_manager(tx) or all_added(before, after, added => {
-    added.cause is some(cause)
-      and before.repairs.get(cause.repair) is some(culprit)
-      and is_by_contractor_of(culprit, tx)
+    added.cause is some(cause) and handovers.has_had(before, cause.repair, tx.user_id)
   })
+}
+
+pub fn contractor_blames_only_self(before: State, after: State, tx: Tx) -> Bool {
+  is_by_manager(tx) or all_added(before, after, added => added.cause?.contractor_id == tx.user_id)
 }
 
 // Only a manager accepts or withdraws a follow-up, so no contractor can make room for more.
@@ -43,7 +46,9 @@ pub fn blame_follows_cause(before: State, after: State) -> Bool {
   all_added(before, after, added => {
     cause = added.cause else return true
     culprit = after.repairs.get(cause.repair) else return true
-    cause.contractor_id == culprit.work.contractor_id and culprit.status is not :withdrawn
+    has_had_it = cause.contractor_id == culprit.work.contractor_id
+      or handovers.has_had(before, cause.repair, cause.contractor_id)
+    has_had_it and culprit.status is not :withdrawn
   })
 }
 

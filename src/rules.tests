@@ -82,7 +82,10 @@ fn broken_rule(
   whose: Str = "eli",
   make_edit: fn(edit State),
 ) -> Text? {
-  before = site(status, whose)
+  broken_rule_on(site(status, whose), who, make_edit)
+}
+
+fn broken_rule_on(before: State, who: Str, make_edit: fn(edit State)) -> Text? {
   role = if who == "mia" { Role.manager } else { Role.contractor }
   var after = copy before, tx = saved_state.fake_tx(id_of(who), Moment.epoch(), role.rank())
   tx.members = accounts()
@@ -126,8 +129,8 @@ test "a new name or title has something to read" {
   expect broken_rule("mia", db => db.profiles.put("jo", Profile { name, trade: "" })) == rule
 }
 
-test "a contractor adds only follow-ups to their own repairs" {
-  rule = "a contractor adds only follow-ups to their own repairs"
+test "a contractor adds only follow-ups to repairs that they've had" {
+  rule = "a contractor adds only follow-ups to repairs that they've had"
   defect = Repair { work: work_for("pat"), cause: none }
   follow_up = Repair { ..defect, cause: caused_by(1, origin: 1) }
   expect broken_by_adding("mia", defect) is none and broken_by_adding("eli", defect) == rule
@@ -152,7 +155,7 @@ test "a contractor can't flood the list" {
   }
 }
 
-test "damage is counted against whoever has its cause, which isn't withdrawn" {
+test "damage is counted against someone who has had its cause, which isn't withdrawn" {
   (who, blamed) = (each("mia", "eli"), each("mia", "eli", "pat"))
   cause = Cause { repair: 1, contractor_id: id_of(blamed), origin: 1 }
   follow_up = Repair { work: work_for("pat"), cause }
@@ -161,9 +164,36 @@ test "damage is counted against whoever has its cause, which isn't withdrawn" {
     if blamed == "eli" and status is not :withdrawn {
       expect broken is none
     } else {
-      expect broken == "damage is counted against whoever has its cause, which isn't withdrawn"
+      expect broken
+        == "damage is counted against someone who has had its cause, which isn't withdrawn"
     }
   }
+}
+
+test "of all the ways to blame damage from a repair that went from Eli to Pat, just these are allowed" {
+  var before = site(:open, "eli"), allowed = List<Text>()
+  force(edit before, "mia", 1, Repair { ..first(before), work: work_for("pat") })
+  everyone: List<Text> = ["mia", "eli", "pat", "jo"]
+  for who in everyone {
+    for blamed in everyone {
+      cause = Cause { repair: 1, contractor_id: id_of(blamed), origin: 1 }
+      follow_up = Repair { work: work_for("pat"), cause }
+      if broken_rule_on(before, who, db => force(edit db, who, 2, follow_up)) is none {
+        allowed.push("{who} blames {blamed}")
+      }
+    }
+  }
+
+  expect allowed == ["mia blames eli", "mia blames pat", "eli blames eli", "pat blames pat"]
+}
+
+test "whom damage is counted against never changes" {
+  var before = site(:open, "eli")
+  force(edit before, "mia", 2, Repair { work: work_for("pat"), cause: caused_by(1, origin: 1) })
+  force(edit before, "mia", 1, Repair { ..first(before), work: work_for("pat") })
+  cause = Cause { repair: 1, contractor_id: id_of("pat"), origin: 1 }
+  shifted = Repair { work: work_for("pat"), cause, revision: 1 }
+  expect broken_rule_on(before, "mia", db => force(edit db, "mia", 2, shifted)) == tracing_rule
 }
 
 test "a repair starts out open" {

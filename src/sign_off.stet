@@ -45,7 +45,7 @@ export mutation mark_done(edit db: State, edit tx: Tx, seen: Seen<Version>, repo
     is_current(old db, seen, :open) and has_status(db, seen, :done)
   }
 
-  claim if succeeds { adds_each(old db, db, seen.value.number, report.follow_ups) }
+  claim if succeeds { adds_each(old db, db, old tx, seen.value.number, report.follow_ups) }
 
   (number, repair) = repairs.as_seen(db, tx, seen, :mark_done)
   done = Repair { ..repair, status: :done }
@@ -55,20 +55,22 @@ export mutation mark_done(edit db: State, edit tx: Tx, seen: Seen<Version>, repo
   for added, damage in report.follow_ups {
     invariant identical(db.notes, marked.notes) and only_adds_follow_ups(marked, db, number)
     invariant only_lists_new_repairs(marked, db, tx)
-    invariant adds_each(marked, db, number, report.follow_ups[..added])
+    invariant adds_each(marked, db, tx, number, report.follow_ups[..added])
 
     _ = follow_ups.add(edit db, tx, number, damage.order)
   }
 }
 
 // Each piece of damage is then open in the room that it's in, so that room can't look ready.
-spec fn adds_each(before: State, after: State, caused_by: Int, reported: [Damage]) -> Bool {
+// It's counted against whoever reported it.
+spec fn adds_each(before: State, after: State, tx: Tx, caused_by: Int, reported: [Damage]) -> Bool {
   after.repairs.size() == before.repairs.size() + reported.size and every number: Int {
     i = number - before.repairs.size() - 1
     if 0 <= i < reported.size {
       after.repairs.row(number) is some(added)
         and added.status is :open
         and added.cause?.repair == caused_by
+        and added.cause?.contractor_id == tx.user_id
         and added.work.room_id == reported[i].order.room_id
         and added.work.contractor_id == reported[i].order.contractor_id
     }

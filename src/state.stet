@@ -133,7 +133,7 @@ pub State is saved_state.Stored {
     proved require wording
 
     listing = tx.keeps_rule(
-      "a contractor adds only follow-ups to their own repairs",
+      "a contractor adds only follow-ups to repairs that they've had",
       rules.contractor_adds_only_follow_ups(before, after, tx),
     )
     proved require listing
@@ -145,10 +145,16 @@ pub State is saved_state.Stored {
     proved require flooding
 
     blame = tx.keeps_rule(
-      "damage is counted against whoever has its cause, which isn't withdrawn",
+      "damage is counted against someone who has had its cause, which isn't withdrawn",
       rules.blame_follows_cause(before, after),
     )
     proved require blame
+
+    owning_up = tx.keeps_rule(
+      "no contractor puts damage down to another",
+      rules.contractor_blames_only_self(before, after, tx),
+    )
+    proved require owning_up
 
     starting = tx.keeps_rule("a repair starts out open", rules.repairs_start_open(before, after))
     proved require starting
