@@ -98,7 +98,8 @@ test "a reassigned repair is the new contractor's to finish, but earlier notes a
     crew = Crew()
     socket = crew.list_socket()
     crew.finish(crew.eli, socket)
-    crew.mia.send(Server.sign_off.send_back(crew.seen(socket), "Sloppy."))
+    crew.mia.send(Server.sign_off.send_back(crew.seen(socket), "Loose."))
+    crew.mia.send(Server.history.add_note(crew.seen(socket), "Sloppy."))
     tab = crew.mia.open_tab("/repairs/1")
     tab.click("More")
     tab.click("Edit or reassign")
@@ -108,7 +109,8 @@ test "a reassigned repair is the new contractor's to finish, but earlier notes a
     expect tab.texts(css("hgroup .facts > *")) == ["Open", "Hall", "Pat, Plasterer"]
     expect tab.is_visible("Site manager gave it to Pat")
 
-    expect not crew.pat.open_tab("/repairs/1").has_text(css("body"), "Sloppy")
+    pat = crew.pat.open_tab("/repairs/1")
+    expect pat.is_visible("Sent back: Loose.") and not pat.has_text(css("body"), "Sloppy")
     expect crew.finish(crew.eli, socket) fails e
       and e.message == "Only its own contractor can say if a repair is done."
     crew.finish(crew.pat, socket)
