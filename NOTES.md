@@ -1,7 +1,6 @@
 # Notes
 
 ## Open questions
-- **Who caused damage that's found after a repair has changed hands?** We put it down to the new contractor, who may not have started, and the earlier one can no longer record it. The manager could instead be asked whose it was.
 - **Are photos evidence?** We let a contractor remove their own at any time, even after the repair is accepted or reassigned, and the history doesn't show it. They could instead be fixed at acceptance.
 
 ## Rules that always hold
@@ -17,13 +16,14 @@ Who may do what:
 - A contractor can mark only their own repairs done. Nobody can do it for them, not even a manager.
 - Only a manager accepts a repair, and only once it's marked done. Nobody accepts their own.
 - A repair is never sent back, reopened or withdrawn without a reason, and only a manager does those.
-- A follow-up is recorded only by the contractor whose repair caused it, or by a manager.
+- A follow-up is recorded only by a manager, or by a contractor who has or once had the repair that caused it. Having once had a repair lets them change nothing else about it.
 - A note is added only by a manager or by its repair's contractor.
 
 What's always true of the list:
 - Every repair has a room and a responsible contractor, and starts out open. An open repair's contractor has an account.
 - A room is ready for inspection exactly when it has a repair awaiting acceptance and no open repairs or follow-ups.
 - Every follow-up traces back to one original defect, and what caused it never changes.
+- Damage is counted only against someone who has had the repair that caused it. That never changes, and no contractor can put it down to another.
 - No repair is ever deleted. Every change to one is in its history, under the name of whoever made it, and history is never rewritten.
 - Each event in a history says what really happened to its repair, and when.
 
@@ -33,7 +33,7 @@ What's always true of the list:
 - A repair may be accepted in a room that isn't ready, or with its follow-ups open.
 - A contractor can take back "done" until the manager has decided. The follow-ups that they recorded stay.
 - A follow-up can be recorded at any time, even after its cause is accepted, unless that cause was withdrawn. It can be for any room and any contractor, including the one who caused it.
-- A contractor can't record a follow-up while 2,000 that they caused are open or awaiting acceptance. A manager still can.
+- A contractor can't record a follow-up while 2,000 that are counted against them are open or awaiting acceptance. A manager still can.
 - If a follow-up that's sent with "done" is refused, nothing is saved, and the repair stays open.
 - Escape or Cancel discards what's typed in a dialog. If the "done" dialog is closed by a reload or by someone else's change, its text is quoted in a notice, and its follow-ups have to be entered again.
 - Only an open repair can be edited, reassigned or withdrawn. An accepted or withdrawn one can be reopened, unless its contractor's invitation has been withdrawn. The manager then lists it again.
@@ -45,7 +45,9 @@ What's always true of the list:
 - No two rooms share a name, even on different floors, whatever its case, spacing or invisible characters. Rooms stay in the order they were added, and one that has any repair on record can't be removed.
 - A new due date is refused once it has passed in every time zone. An open repair is overdue from the day after, by the reader's own calendar. A due date shows its year unless that's the current one.
 - A contractor's rooms are sorted by earliest due date, and then with those that wait only on them first.
-- Damage is counted against whoever had the causing repair when the follow-up was recorded.
+- A contractor's follow-up is counted against them, and one that's sent with "done" against whoever marked it done.
+- A manager who records a follow-up by itself has to name which of the repair's contractors caused it, unless it has only ever had one. They can name someone since disabled, promoted or withdrawn. A manager who once had the repair is asked too.
+- If an earlier release reassigned a repair, its first contractor counts as having had it only if they marked it done, or a note or a follow-up was saved while it was theirs. Otherwise they can't be named or record a follow-up on it. The manager is still asked, and the form says that someone may be missing.
 - A manager or a repair's contractor can add photos to it, up to 12 of 15 MB each. Whoever added a photo can remove it, and so can a manager. Photos aren't part of the history.
 - Work can be given to an invited contractor before they've signed in, but not to a manager or to someone who's disabled. Someone who is disabled or promoted keeps their repairs until those are reassigned.
 - A new invitation is refused if its address has an account or is already invited. "Invite again" mails a new link and ends the old one, and changes nothing else.

@@ -17,9 +17,10 @@ To check it, run `stet prove --thorough` and `stet test --scripts`. The tests ne
 **Of what's saved.** These are proved of every mutation, and checked again as each change is saved:
 - Only its own contractor marks a repair done. Only a manager accepts one, and only if it's done and isn't their own.
 - Only a manager sends back, reopens or withdraws a repair, and a reason is saved when they do. Its contractor needs none to take back their own "done".
-- Only a manager lists a defect, edits or reassigns a repair, or changes the rooms. A contractor can add a repair only as a follow-up to one of their own, and not if more than 2,000 that they caused would then be open or awaiting acceptance.
+- Only a manager lists a defect, edits or reassigns a repair, or changes the rooms. A contractor can add a repair only as a follow-up to one that they have or once had, and not if more than 2,000 that are counted against them would then be open or awaiting acceptance.
 - Every repair has a room and someone responsible, and starts out open. None is listed for, given to or reopened for someone who has no account.
-- Following a follow-up's causes always ends at the original defect that's saved with it. Its damage is put down to whoever had its cause then, and that cause wasn't withdrawn.
+- Following a follow-up's causes always ends at the original defect that's saved with it. Its cause wasn't withdrawn when it was recorded.
+- Damage is counted only against someone who has had its cause, that never changes, and no contractor puts it down to another. Those who have had a repair are its contractor and just those whom its reassignments name, plus any first contractor whom an earlier release didn't save. Finding that one is only tested.
 - No repair is deleted. Each change to one adds one event, in the caller's name, which says what happened and when. There's no event without such a change or a note, and no event or note is rewritten.
 - Only a manager or its contractor adds a note to a repair, and the note is saved for that contractor. A reason is a note, and so is what's said with "done".
 - A new title, or a room's or a person's new name, has a character that can be read. Which characters count is only tested.
@@ -31,6 +32,7 @@ Rows that an earlier release saved are checked only for a room, a person's name 
 - On a screen that's up to date, a contractor can always mark their own open repair done, a manager can always accept one that someone else has done, and a manager can always send a done one back. The new status is then saved. On an older screen each is refused.
 - When "done" comes with follow-ups and is taken, an open repair is added for each, and no other.
 - A follow-up is saved with the cause, room and contractor that were asked for, whether it comes with "done" or by itself. That a valid one is taken is only tested.
+- A follow-up is counted against the contractor who records it, whoever sends it with "done", or the one whom a manager names. If a manager names nobody, it's taken only if the repair has never changed hands, and is counted against its contractor.
 - The call that withdraws an invitation never does so while that person has an open repair. The compiler lets no other code call the library's functions for removing an account.
 
 **Of what people are sent.** These stop at the server's reply, and don't cover the page or the spreadsheet's cells:
@@ -56,7 +58,7 @@ It doesn't mail people about their repairs, and it doesn't work offline. Photos 
 
 ## Reading the code
 
-Start in src/ with state.stet (the data), rules.stet and lineage.stet (how it may change), access.stet (who may see and do what) and readiness.stet. The claims about a reply are on its query, apart from those in privacy.stet. The page is in site/src/, and what both sides need is in share/.
+Start in src/ with state.stet (the data), rules.stet and lineage.stet (how it may change), access.stet (who may see and do what), handovers.stet (who has had a repair) and readiness.stet. The claims about a reply are on its query, apart from those in privacy.stet. The page is in site/src/, and what both sides need is in share/.
 
 The page uses Stet's look, data_table, tree_view, zoomable, uploads, icons, dialog, menus and toasts. It leaves out:
 - combobox, since a phone's own picker is easier to use on site for choosing a room or a contractor.

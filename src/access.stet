@@ -4,6 +4,7 @@ import calls
 import server/backend { Tx, User }
 import server/private_rows
 import ../share/status { Status }
+import ./handovers
 import ./roles { Role }
 import ./state { Event, max_unsettled_follow_ups, Photo, Repair, Room, State }
 
@@ -156,16 +157,22 @@ pub type Action =
 pub fn repair_for(db: State, tx: Tx, number: Int, action: Action) -> Repair {
   caller = actor(tx)
   found = repair(db, caller, number)
-  if refusal(caller, found, action) is some(reason) { fail calls.forbidden(reason) }
+  has_had = is_contractor_who_has_had(db, caller, number)
+  if refusal(caller, found, has_had, action) is some(reason) { fail calls.forbidden(reason) }
   found
 }
 
 // The page offers these, so it never has to test who is looking.
-pub fn allowed_actions(caller: Caller, saved: Repair) -> List<Action> {
-  Action.all.filter(action => refusal(caller, saved, action) is none)
+pub fn allowed_actions(db: State, caller: Caller, number: Int, saved: Repair) -> List<Action> {
+  has_had = is_contractor_who_has_had(db, caller, number)
+  Action.all.filter(action => refusal(caller, saved, has_had, action) is none)
 }
 
-fn refusal(caller: Caller, saved: Repair, action: Action) -> Str? {
+fn is_contractor_who_has_had(db: State, caller: Caller, number: Int) -> Bool {
+  not caller.is_manager and handovers.has_had(db, number, caller.id)
+}
+
+fn refusal(caller: Caller, saved: Repair, has_had: Bool, action: Action) -> Str? {
   // `State.rules` would hold if everything were refused, so these say exactly what's let through.
   spec is_own = saved.work.contractor_id == caller.id
   claim if action is :mark_done { (result is none) == (is_own and saved.status is :open) }
@@ -177,11 +184,17 @@ fn refusal(caller: Caller, saved: Repair, action: Action) -> Str? {
     (result is none) == (caller.is_manager and saved.status is :done)
   }
 
-  // Whatever actions are added, no contractor can touch another's repair.
-  claim if result is none { caller.is_manager or is_own }
+  claim if action is :record_follow_up {
+    (result is none)
+      == ((caller.is_manager or is_own or has_had) and saved.status is not :withdrawn)
+  }
 
-  for_person =
-    wrong_person(action, caller.is_manager, is_theirs: saved.work.contractor_id == caller.id)
+  // Whatever actions are added, no contractor can touch another's repair, except to own up to
+  // damage.
+  claim if result is none and action is not :record_follow_up { caller.is_manager or is_own }
+
+  is_theirs = saved.work.contractor_id == caller.id or (has_had and action is :record_follow_up)
+  for_person = wrong_person(action, caller.is_manager, is_theirs)
   if for_person is none { wrong_moment(action, saved.status) } else { for_person }
 }
 
@@ -207,6 +220,35 @@ table wrong_moment(action: Action, status: Status) -> Str? {
   _                                   | :done                       => "That repair is already marked done."
   _                                   | :accepted                   => "That repair has been accepted."
   _                                   | :withdrawn                  => "That repair has been withdrawn."
+}
+
+// ## Damage
+
+pub fn must_say_who_caused(db: State, caller: Caller, number: Int) -> Bool {
+  caller.is_manager and handovers.has_changed_hands(db, number)
+}
+
+// Returns whom a follow-up that's recorded by itself is counted against.
+pub fn whom_to_blame(db: State, tx: Tx, number: Int, named: Text?) -> Text {
+  caller = actor(tx)
+  culprit = repair_for(db, tx, number, :record_follow_up)
+  id = named else {
+    if must_say_who_caused(db, caller, number) {
+      fail calls.invalid("This repair has had more than one contractor. Say who caused the damage.")
+    }
+
+    return if caller.is_manager { culprit.work.contractor_id } else { caller.id }
+  }
+
+  if not caller.is_manager and id != caller.id {
+    fail calls.forbidden("Only the site manager can put damage down to someone else.")
+  }
+
+  if not handovers.has_had(db, number, id) {
+    fail calls.invalid("There's no record that they ever had this repair.")
+  }
+
+  id
 }
 
 pub fn has_too_many_follow_ups(db: State, caller: Caller) -> Bool {

@@ -1,15 +1,22 @@
 // The damage that one repair leaves for another trade.
 import calls
-import server/backend { Tx }
+import server/backend { Tx, User }
 import ./access
 import ./handovers
-import ./listing { WorkOrder }
+import ./listing { ContractorChoice, WorkOrder }
+import ./people
 import ./roles { Role }
 import ./state { Cause, State }
 
 // This is for damage that's found before or after its repair is marked done. Returns the
 // follow-up's number.
-export mutation record(edit db: State, edit tx: Tx, caused_by: Int, order: WorkOrder, blamed_id: Text? = none) -> Int {
+export mutation record(
+  edit db: State,
+  edit tx: Tx,
+  caused_by: Int,
+  order: WorkOrder,
+  blamed_id: Text? = none,
+) -> Int {
   claim if succeeds {
     (old db).repairs.row(result) is none
       and db.repairs.row(result) is some(added)
@@ -31,14 +38,14 @@ export mutation record(edit db: State, edit tx: Tx, caused_by: Int, order: WorkO
     }
   }
 
-  add(edit db, tx, caused_by, order)
+  add(edit db, tx, caused_by, order, access.whom_to_blame(db, tx, caused_by, blamed_id))
 }
 
-pub fn add(edit db: State, tx: Tx, caused_by: Int, order: WorkOrder) -> Int {
+pub fn add(edit db: State, tx: Tx, caused_by: Int, order: WorkOrder, blamed_id: Str) -> Int {
   culprit = access.repair_for(db, tx, caused_by, :record_follow_up)
   cause = Cause {
     repair: caused_by,
-    contractor_id: culprit.work.contractor_id,
+    contractor_id: blamed_id,
     origin: culprit.cause?.origin else caused_by,
   }
 
@@ -48,4 +55,16 @@ pub fn add(edit db: State, tx: Tx, caused_by: Int, order: WorkOrder) -> Int {
   }
 
   number
+}
+
+pub data Suspects { choices: List<ContractorChoice>, may_lack_first: Bool }
+
+// Returns none if the caller isn't asked who caused the damage.
+export query suspects(user: User, db: State, caused_by: Int) -> Suspects? {
+  if not access.must_say_who_caused(db, access.viewer(user), caused_by) { return none }
+  ids = handovers.contractors(db, caused_by)
+  Suspects {
+    choices: ids.map(id => ContractorChoice { id, tag: people.name_tag(db, id) }),
+    may_lack_first: handovers.has_gap(db, caused_by),
+  }
 }

@@ -171,6 +171,12 @@ test "at 2,000 waiting follow-ups a contractor adds no more, until the manager s
     expect crew.follow_up(crew.eli, own, "Hole", crew.hall, crew.pat_id) fails e
       and e.message.contains("too many follow-ups")
 
+    // That goes for a repair that they once had, too.
+    light = crew.list("Dead light", crew.hall, crew.eli_id)
+    crew.give(light, crew.pat_id)
+    expect crew.follow_up(crew.eli, light, "Hole", crew.hall, crew.pat_id) fails e
+      and e.message.contains("too many follow-ups")
+
     // Nobody else is held up.
     _ = crew.follow_up(crew.pat, own + 1, "Nicked cable", crew.hall, crew.eli_id)
     crew.withdraw(crew.follow_up(crew.mia, own, "Hole", crew.hall, crew.pat_id))

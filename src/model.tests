@@ -4,7 +4,9 @@ import server/scenarios { TestClient }
 import ../share/status { Status }
 import ./chains
 import ./crew { Crew, change_by }
+import ./follow_ups
 import ./history
+import ./listing { WorkOrder }
 import ./main { play }
 import ./people
 import ./readiness { Tally }
@@ -34,7 +36,7 @@ type Deed =
   | reopen
   | add_note
   | give(Contractor, Place)
-  | follow_up(Contractor, Place)
+  | follow_up(Contractor, Place, named: Contractor?)
 
 // `pick` counts round the repairs that there are. Everyone tries the deed, in turn.
 data Step { pick: u8, deed: Deed }
@@ -46,6 +48,7 @@ data Item {
   place: Place,
   status: Status = :open,
   blamed: Person? = none,
+  earlier: List<Person> = [],
   notes_for: List<Person> = [],
   reasons_for: List<Person> = [],
 }
@@ -61,11 +64,19 @@ fn may(who: Person, deed: Deed, item: Item) -> Bool {
     :withdraw | :give(_, _) => is_manager and item.status is :open
     :reopen => is_manager and item.status is :accepted | :withdrawn
     :add_note => is_manager or is_own
-    :follow_up(_, _) => (is_manager or is_own) and item.status is not :withdrawn
+    :follow_up(_, _, named) => item.status is not :withdrawn
+      and (is_manager or (has_had(who, item) and (named else who) == who))
   }
 }
 
-fn apply(edit model: List<Item>, at: Int, deed: Deed) {
+fn has_had(who: Person, item: Item) -> Bool { who == item.whose or item.earlier.has(who) }
+
+fn lacks_culprit(who: Person, deed: Deed, item: Item) -> Bool {
+  (:mia, :follow_up(_, _, named)) = (who, deed) else return false
+  if named is some(person) { not has_had(person, item) } else { not item.earlier.is_empty() }
+}
+
+fn apply(edit model: List<Item>, at: Int, who: Person, deed: Deed) {
   holder = model[at].whose
   if deed is :withdraw | :add_note { model[at].notes_for.push(holder) }
   if deed is :send_back | :reopen { model[at].reasons_for.push(holder) }
@@ -75,9 +86,21 @@ fn apply(edit model: List<Item>, at: Int, deed: Deed) {
     :withdraw => model[at].status = :withdrawn
     :take_back | :send_back | :reopen => model[at].status = :open
     :add_note => {}
-    :give(whose, place) => model[at] = Item { ..model[at], whose, place }
-    :follow_up(whose, place) =>
-      model.push(Item { number: model.size + 1, whose, place, blamed: holder })
+    :give(whose, place) => {
+      if whose != holder { model[at].earlier.push(holder) }
+      model[at] = Item { ..model[at], whose, place }
+    }
+    :follow_up(whose, place, named) => {
+      blamed: Person = if who is not :mia {
+        who
+      } else if named is some(person) {
+        person
+      } else {
+        holder
+      }
+
+      model.push(Item { number: model.size + 1, whose, place, blamed })
+    }
   }
 }
 
@@ -106,8 +129,16 @@ fn attempt(crew: Crew, who: Person, deed: Deed, number: Int) {
     :give(whose, place) => change_by(person, number, order => {
       (order.contractor_id, order.room_id) = (account_id(crew, whose), room_id(crew, place))
     })
-    :follow_up(whose, place) => {
-      _ = crew.follow_up(person, number, "Hole", room_id(crew, place), account_id(crew, whose))
+    :follow_up(whose, place, named) => {
+      order = WorkOrder {
+        title: "Hole",
+        room_id: room_id(crew, place),
+        contractor_id: account_id(crew, whose),
+      }
+
+      _ = person.send(
+        Server.follow_ups.record(number, order, named.map(it => account_id(crew, it)))
+      )
     }
   }
 }
@@ -190,11 +221,13 @@ fn compare_after_each(steps: [Step]) {
     for step in steps {
       at = Int(step.pick) % model.size
       for who in Person.all.reversed() {
-        if may(who, step.deed, model[at]) {
-          attempt(crew, who, step.deed, at + 1)
-          apply(edit model, at, step.deed)
-        } else {
+        if not may(who, step.deed, model[at]) {
           expect attempt(crew, who, step.deed, at + 1) fails e and e.kind is :forbidden
+        } else if lacks_culprit(who, step.deed, model[at]) {
+          expect attempt(crew, who, step.deed, at + 1) fails e and e.kind is :invalid
+        } else {
+          attempt(crew, who, step.deed, at + 1)
+          apply(edit model, at, who, step.deed)
         }
       }
 
@@ -222,9 +255,14 @@ test "it also agrees when a repair changes hands and comes back, whatever came b
     [:finish, :send_back],
     [:finish, :accept, :reopen],
     [:withdraw, :reopen],
+    [
+      :follow_up(:pat, :hall, none), :follow_up(:pat, :hall, some(:eli)),
+      :follow_up(:pat, :hall, some(:pat)),
+    ],
+    [:withdraw, :follow_up(:pat, :hall, some(:eli)), :reopen],
   ]
 
-  story = stories[each(0..5)]
+  story = stories[each(0..7)]
   deeds = [Person.pat, :eli].flat_map(next => story + [Deed.give(next, :kitchen)])
   compare_after_each(deeds.map(deed => Step { pick: 0, deed }))
 }

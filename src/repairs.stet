@@ -94,7 +94,7 @@ pub fn summarize(db: State, caller: Caller, number: Int, repair: Repair) -> Repa
     setback: if repair.status is :open { history.setback(db, caller, number) } else { none },
     ancestry: repair.cause.map(cause => ancestry(db, caller, cause)),
     caused: caused_by(db, caller, number),
-    allowed: access.allowed_actions(caller, repair),
+    allowed: access.allowed_actions(db, caller, number, repair),
   }
 }
 

@@ -45,7 +45,9 @@ export mutation mark_done(edit db: State, edit tx: Tx, seen: Seen<Version>, repo
     is_current(old db, seen, :open) and has_status(db, seen, :done)
   }
 
-  claim if succeeds { adds_each(old db, db, old tx, seen.value.number, report.follow_ups) }
+  claim if succeeds {
+    adds_each(old db, db, old tx, seen.value.number, report.follow_ups)
+  }
 
   (number, repair) = repairs.as_seen(db, tx, seen, :mark_done)
   done = Repair { ..repair, status: :done }
@@ -53,11 +55,11 @@ export mutation mark_done(edit db: State, edit tx: Tx, seen: Seen<Version>, repo
 
   spec marked = db
   for added, damage in report.follow_ups {
-    invariant identical(db.notes, marked.notes) and only_adds_follow_ups(marked, db, number)
+    invariant identical(db.notes, marked.notes) and only_adds_follow_ups(marked, db, tx, number)
     invariant only_lists_new_repairs(marked, db, tx)
     invariant adds_each(marked, db, tx, number, report.follow_ups[..added])
 
-    _ = follow_ups.add(edit db, tx, number, damage.order)
+    _ = follow_ups.add(edit db, tx, number, damage.order, blamed_id: tx.user_id)
   }
 }
 
@@ -77,10 +79,13 @@ spec fn adds_each(before: State, after: State, tx: Tx, caused_by: Int, reported:
   }
 }
 
-spec fn only_adds_follow_ups(before: State, after: State, caused_by: Int) -> Bool {
+spec fn only_adds_follow_ups(before: State, after: State, tx: Tx, caused_by: Int) -> Bool {
   every number: Int {
     (was, now) = (before.repairs.row(number), after.repairs.row(number))
-    now == was or (was is none and now?.cause?.repair == caused_by)
+    now == was
+      or (was is none
+        and now?.cause?.repair == caused_by
+        and now?.cause?.contractor_id == tx.user_id)
   }
 }
 

@@ -1,7 +1,7 @@
 // The forms that say what work is needed.
 import editing { Draft }
 import widgets/toasts
-import ../../src/follow_ups
+import ../../src/follow_ups { Suspects }
 import ../../src/listing { Choices, WorkOrder }
 import ../../src/repairs { RepairSummary }
 import ./forms { Field, FormButtons, FormDialog }
@@ -47,6 +47,7 @@ view NewDefectForm(choices: Choices, first_room_id: Text, on.close) {
 
 pub view FollowUpDialog(cause: RepairSummary, on.close) {
   live choices = Server.listing.choices()
+  live suspects = Server.follow_ups.suspects(cause.number)
   var draft = Draft<WorkOrder>.blank().preset((edit new) => new.room_id.set(cause.room_id))
 
   <FormDialog title="Follow-up to #{cause.number} {cause.title}" on.close={on.close()}>
@@ -59,9 +60,31 @@ pub view FollowUpDialog(cause: RepairSummary, on.close) {
       }
     >
       if @choices is some(choices) { <WorkFields order={edit @draft} choices={choices}/> }
+      if @suspects is some(some(suspects)) {
+        <WhoCausedIt suspects={suspects}/>
+      }
       <FormButtons label="Add to the list" on.cancel={on.close()}/>
     </form>
   </FormDialog>
+}
+
+view WhoCausedIt(suspects: Suspects) {
+  <div>
+    <label>
+      "Who caused it?"
+      <select name="blamed_id" required>
+        <option value="">"Choose whom it's counted against"</option>
+        for contractor in suspects.choices {
+          <option value={contractor.id}>{with_trade(contractor.tag)}</option>
+        }
+      </select>
+      if suspects.may_lack_first {
+        <small>
+          "Its first contractor may be missing, since it changed hands before that was recorded."
+        </small>
+      }
+    </label>
+  </div>
 }
 
 pub view EditRepairDialog(number: Int, order: WorkOrder, on.close) {
