@@ -29,6 +29,7 @@ test "each route keeps users apart" with scenarios {
     :shared("/_calls/photos/of_repair"),
     :shared("/photos/*"),
     :shared("/_calls/follow_ups/suspects"),
+    :shared("/_calls/follow_ups/counted_against"),
     // A follow-up can be in any room, and is usually for another trade.
     :shared_input("POST /_calls/follow_ups/record", "room_id"),
     :shared_input("POST /_calls/follow_ups/record", "contractor_id"),

@@ -4,7 +4,7 @@ import server/backend { Tx, User }
 import ./access
 import ./handovers
 import ./listing { ContractorChoice, WorkOrder }
-import ./people
+import ./people { NameTag }
 import ./roles { Role }
 import ./state { Cause, State }
 
@@ -67,4 +67,10 @@ export query suspects(user: User, db: State, caused_by: Int) -> Suspects? {
     choices: ids.map(id => ContractorChoice { id, tag: people.name_tag(db, id) }),
     may_lack_first: handovers.has_gap(db, caused_by),
   }
+}
+
+// Returns none for an original defect.
+export query counted_against(user: User, db: State, number: Int) -> NameTag? {
+  cause = try access.repair(db, access.viewer(user), number).cause
+  people.name_tag(db, cause.contractor_id)
 }

@@ -233,3 +233,16 @@ test "follow-ups that race with a reassignment are never counted against the new
     })
   })
 }
+
+test "a follow-up's page says whom it's counted against, whichever repairs change hands later"
+    with test_tabs {
+  play(() => {
+    crew = Crew()
+    (bo, bo_id) = invited("Bo")
+    _ = crew.mia.send(Server.follow_ups.record(crew.list_socket(), hole(crew)))
+    for number in [1, 2] { crew.give(number, bo_id) }
+    expect bo.open_tab("/repairs/1").texts(css("hgroup .facts > *")) == ["Open", "Kitchen", "Bo"]
+    expect bo.open_tab("/repairs/2").texts(css("hgroup .facts > *"))
+      == ["Open", "Kitchen", "Bo", "Counted against Eli, Electrician"]
+  })
+}

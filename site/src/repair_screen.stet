@@ -4,8 +4,10 @@ import icons { Icon }
 import widgets/menus { Menu, MenuItem }
 import ../../src/access { Action }
 import ../../src/chains { Chain }
+import ../../src/follow_ups
 import ../../src/history
 import ../../src/listing { WorkOrder }
+import ../../src/people { NameTag }
 import ../../src/photos
 import ../../src/repairs { RepairSummary }
 import ../../src/sign_off
@@ -22,6 +24,7 @@ view RepairScreen(number: Int) at "/repairs/{number}" in Shell {
   live repair = await Server.repairs.summary(number)
   live order = await Server.listing.order_of(number)
   live chain = await Server.chains.containing(number)
+  live blamed = await Server.follow_ups.counted_against(number)
   live pictures = await Server.photos.of_repair(number)
   live entries = await Server.history.of_repair(number)
 
@@ -29,7 +32,7 @@ view RepairScreen(number: Int) at "/repairs/{number}" in Shell {
   <header>
     <hgroup>
       <h1><span class="repair-number">"#{number}"</span>" {@repair.title}"</h1>
-      <Facts repair={@repair}/>
+      <Facts repair={@repair} blamed={@blamed}/>
     </hgroup>
     <div class="row">
       <RepairButtons repair={@repair}/>
@@ -51,12 +54,13 @@ view RepairScreen(number: Int) at "/repairs/{number}" in Shell {
   </div>
 }
 
-view Facts(repair: RepairSummary) {
+view Facts(repair: RepairSummary, blamed: NameTag?) {
   <p class="facts">
     <StatusBadge status={repair.status}/>
     <a href="/rooms/{repair.room_id}">{repair.room}</a>
     <span>{with_trade(repair.contractor)}</span>
     if repair.status is :open and repair.due is some(day) { <Due day={day}/> }
+    if blamed is some(tag) { <span>"Counted against {with_trade(tag)}"</span> }
   </p>
 }
 
