@@ -1,8 +1,9 @@
 import codec
 import test_tabs { css }
 import server/scenarios { anonymous, becomes_true, kill, start }
-import ./crew { Crew }
+import ./crew { Crew, change_by }
 import ./main { play }
+import ./sign_off
 
 with scenarios
 
@@ -93,5 +94,63 @@ test "a photo may be as large as the limit" {
     large.bytes.grow_by(15_000_000 - large.bytes.size, 0)
     crew.eli.send(Server.photos.add(crew.list_socket(), large))
     expect crew.summary(1).photo_count == 1
+  })
+}
+
+// ## Evidence
+
+// Eli adds a photo to the first repair, and this returns its id.
+fn add_one(crew: Crew) -> Text {
+  crew.eli.send(Server.photos.add(1, picture()))
+  crew.eli.send(Server.photos.of_repair(1)).last()?.id else panic("it was just added")
+}
+
+// Returns whether Eli could remove it, which has to be just when he's offered that.
+fn try_removing(crew: Crew, id: Str) -> Bool {
+  is_offered = crew.eli.send(Server.photos.of_repair(1)).any(it => it.id == id and it.may_remove)
+  status = crew.eli.post_call(Server.photos.remove(id)).status()
+  expect (status, crew.pat.get("/photos/{id}").status())
+    == (if is_offered { (200, 404) } else { (403, 200) })
+  is_offered
+}
+
+test "only a manager removes a photo that a repair had when it was accepted, even once it's reopened"
+    with test_tabs {
+  play(() => {
+    crew = Crew()
+    socket = crew.list_socket()
+    (kept, blurred) = (add_one(crew), add_one(crew))
+    crew.finish(crew.eli, socket)
+    expect try_removing(crew, blurred)
+    crew.accept(socket)
+    expect not try_removing(crew, kept)
+    tab = crew.eli.open_tab("/repairs/1")
+    tab.click("Open photo 1")
+    expect tab.is_visible("Close") and not tab.is_visible("Remove")
+
+    crew.mia.send(Server.sign_off.reopen(crew.seen(socket), "It's back."))
+    expect try_removing(crew, add_one(crew)) and not try_removing(crew, kept)
+    crew.mia.send(Server.photos.remove(kept))
+    expect crew.summary(socket).photo_count == 0
+  })
+}
+
+test "reassigning or sending back a repair keeps its photos too, and correcting it doesn't" {
+  play(() => {
+    crew = Crew()
+    socket = crew.list_socket()
+    first = add_one(crew)
+    for id in [crew.pat_id, crew.eli_id] {
+      crew.give(socket, id)
+      expect not try_removing(crew, first)
+    }
+
+    second = add_one(crew)
+    crew.finish(crew.eli, socket)
+    crew.mia.send(Server.sign_off.send_back(crew.seen(socket), "Loose."))
+    expect not try_removing(crew, second)
+    third = add_one(crew)
+    change_by(crew.mia, socket, order => { order.title = "Loose socket" })
+    expect try_removing(crew, third)
   })
 }
