@@ -43,7 +43,8 @@ NewPhoto is backend_uploads.Change {
       fail calls.invalid("A repair can have {max_photos_per_repair} photos. Remove one first.")
     }
 
-    db.photos.insert(tx.new_id(), Photo { repair: @number, file, by: tx.user_id, at: tx.now })
+    added = Photo { repair: @number, file, by: tx.user_id, at: tx.now, is_evidence: false }
+    db.photos.insert(tx.new_id(), added)
   }
 }
 

@@ -2,9 +2,10 @@
 // before a change with the one after it, and reads only the rows that differ.
 import server/saved_state { Tx }
 import ../share/wording { has_words }
+import ./evidence
 import ./handovers
 import ./roles { Role }
-import ./state { Deed, max_unsettled_follow_ups, Repair, State }
+import ./state { Deed, max_unsettled_follow_ups, Photo, Repair, State }
 
 fn is_by_manager(tx: Tx) -> Bool { tx.role >= Role.manager.rank() }
 fn is_by_contractor_of(repair: Repair, tx: Tx) -> Bool { repair.work.contractor_id == tx.user_id }
@@ -164,14 +165,31 @@ pub fn notes_stay_with_their_repair(before: State, after: State, tx: Tx) -> Bool
   })
 }
 
+// The only edit to a photo is to make it evidence, so that's never undone.
 pub fn photos_are_ones_own(before: State, after: State, tx: Tx) -> Bool {
   after.photos.all_changes(before.photos, (_, old_row, new_row) => match (old_row, new_row) {
     (none, some(added)) => added.by == tx.user_id
       and after.repairs.get(added.repair) is some(repair)
       and (is_by_manager(tx) or is_by_contractor_of(repair, tx))
     (some(removed), none) => is_by_manager(tx) or removed.by == tx.user_id
-    else => false
+    (some(was), some(now)) => is_by_manager(tx) and now == Photo { ..was, is_evidence: true }
+    (none, none) => false
   })
+}
+
+pub fn photos_become_evidence(before: State, after: State) -> Bool {
+  after.history.all_changes(before.history, (key, _, added) => {
+    if added?.deed is not some(:accepted | :sent_back | :handed_over(_, _)) { return true }
+    after.photos
+      .all_with_key(it => it.repair, key.0)
+      .to_list()
+      .all(row => row.1.is_evidence == true)
+  })
+}
+
+pub fn manager_removes_evidence(before: State, after: State, tx: Tx) -> Bool {
+  is_by_manager(tx)
+    or after.photos.all_old_rows(before.photos, was => not evidence.includes(before, was))
 }
 
 // ## References

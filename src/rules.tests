@@ -46,7 +46,7 @@ fn caused_by(repair: Int, origin: Int) -> Cause {
   Cause { repair, contractor_id: id_of("eli"), origin }
 }
 
-// Saves a repair with its event and any note, and without any of the mutations' checks.
+// Saves a repair with its event, any note and any evidence, and without the mutations' checks.
 fn force(edit db: State, by: Str, number: Int, repair: Repair, called: Deed? = none) {
   revision = repair.revision + 1
   old_row = db.repairs.get(number)
@@ -55,6 +55,10 @@ fn force(edit db: State, by: Str, number: Int, repair: Repair, called: Deed? = n
   db.history.put((number, revision), Event { at: Moment.epoch(), by: id_of(by), deed })
   if old_row is some(was) and (was.status != repair.status or was.work == repair.work) {
     db.notes.put((number, revision), Private(repair.work.contractor_id, "Because."))
+  }
+
+  if deed is :accepted | :sent_back | :handed_over(_, _) {
+    _ = db.photos.update("before", photo => { photo.is_evidence = true })
   }
 }
 
@@ -435,4 +439,30 @@ test "a contractor adds and removes only their own photos" {
   expect broken_rule("mia", db => db.photos.remove("before")) is none
   expect broken_rule("eli", db => db.photos.remove("before")) == rule
   expect broken_rule("eli", db => db.photos.put("before", photo_by("eli"))) == rule
+}
+
+test "accepting, sending back or reassigning a repair makes its photos evidence" {
+  changes: List<(Status, Status, Text)> = [
+    (:done, :accepted, "eli"), (:done, :open, "eli"), (:open, :open, "pat"),
+  ]
+  for (from, status, whose) in changes {
+    broken = broken_rule("mia", from, db => {
+      force(edit db, "mia", 1, Repair { ..first(db), status, work: work_for(whose) })
+      db.photos.put("before", photo_by("mia"))
+    })
+
+    expect broken == "accepting, sending back or reassigning a repair makes its photos evidence"
+  }
+}
+
+test "only a manager removes evidence, and nobody unmarks it" {
+  var before = site(:open, "eli")
+  before.photos.put("judged", Photo { ..photo_by("eli"), is_evidence: true })
+  before.photos.put("since", Photo { ..photo_by("eli"), is_evidence: false })
+  expect broken_rule_on(before, "eli", db => db.photos.remove("since")) is none
+  expect broken_rule_on(before, "mia", db => db.photos.remove("judged")) is none
+  expect broken_rule_on(before, "eli", db => db.photos.remove("judged"))
+    == "only a manager removes evidence"
+  expect broken_rule_on(before, each("mia", "eli"), db => db.photos.put("judged", photo_by("eli")))
+    == "a contractor adds and removes only their own photos"
 }

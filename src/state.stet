@@ -74,7 +74,8 @@ pub type Deed =
 
 pub data Event { at: Moment, by: Text, deed: Deed }
 
-pub data Photo { repair: Int, file: SavedFile, by: Text, at: Moment }
+// Earlier releases didn't save `is_evidence`, so ask evidence.stet.
+pub data Photo { repair: Int, file: SavedFile, by: Text, at: Moment, is_evidence: Bool? = none }
 pub data PhotoIndexes { repair: store.Index<Int> }
 
 pub PhotoIndexes is store.Indexes<Text, Photo> {
@@ -224,6 +225,18 @@ pub State is saved_state.Stored {
       rules.photos_are_ones_own(before, after, tx),
     )
     proved require photos
+
+    marking = tx.keeps_rule(
+      "accepting, sending back or reassigning a repair makes its photos evidence",
+      rules.photos_become_evidence(before, after),
+    )
+    proved require marking
+
+    keeping = tx.keeps_rule(
+      "only a manager removes evidence",
+      rules.manager_removes_evidence(before, after, tx),
+    )
+    proved require keeping
   }
 
   // These also run on all of the rows when a new release starts.
