@@ -1,8 +1,5 @@
 # Notes
 
-## Open questions
-- **Are photos evidence?** We let a contractor remove their own at any time, even after the repair is accepted or reassigned, and the history doesn't show it. They could instead be fixed at acceptance.
-
 ## Rules that always hold
 Who may see what:
 - Only people whom a manager has invited can sign in, and nobody else sees anything.
@@ -18,6 +15,7 @@ Who may do what:
 - A repair is never sent back, reopened or withdrawn without a reason, and only a manager does those.
 - A follow-up is recorded only by a manager, or by a contractor who has or once had the repair that caused it. Having once had a repair lets them change nothing else about it.
 - A note is added only by a manager or by its repair's contractor.
+- No contractor can remove a photo that was on a repair when it was accepted, sent back or reassigned, even if it's later reopened or given back.
 
 What's always true of the list:
 - Every repair has a room and a responsible contractor, and starts out open. An open repair's contractor has an account.
@@ -48,7 +46,7 @@ What's always true of the list:
 - A contractor's follow-up is counted against them, and one that's sent with "done" against whoever marked it done.
 - A manager who records a follow-up by itself has to name which of the repair's contractors caused it, unless it has only ever had one. They can name someone since disabled, promoted or withdrawn. A manager who once had the repair is asked too.
 - If an earlier release reassigned a repair, its first contractor counts as having had it only if they marked it done, or a note or a follow-up was saved while it was theirs. Otherwise they can't be named or record a follow-up on it. The manager is still asked, and the form says that someone may be missing.
-- A manager or a repair's contractor can add photos to it, up to 12 of 15 MB each. Whoever added a photo can remove it, and so can a manager. Photos aren't part of the history.
+- A manager or a repair's contractor can add photos to it, up to 12 of 15 MB each. Those that only a manager can remove count toward the 12. A contractor can remove any other that they added, and a manager can remove any. Photos aren't part of the history.
 - Work can be given to an invited contractor before they've signed in, but not to a manager or to someone who's disabled. Someone who is disabled or promoted keeps their repairs until those are reassigned.
 - A new invitation is refused if its address has an account or is already invited. "Invite again" mails a new link and ends the old one, and changes nothing else.
 - An invitation can't be withdrawn while that person has open repairs.

@@ -25,6 +25,7 @@ To check it, run `stet prove --thorough` and `stet test --scripts`. The tests ne
 - Only a manager or its contractor adds a note to a repair, and the note is saved for that contractor. A reason is a note, and so is what's said with "done".
 - A new title, or a room's or a person's new name, has a character that can be read. Which characters count is only tested.
 - A contractor adds photos only to their own repairs, and removes only their own photos.
+- Accepting, sending back or reassigning a repair marks all of its photos as evidence. That's never undone, and only a manager removes such a photo. Finding the photos of a repair that an earlier release accepted, sent back or reassigned is only tested, and goes by the times that were saved.
 
 Rows that an earlier release saved are checked only for a room, a person's name and a true trail, as the server starts.
 

@@ -4,6 +4,7 @@ import calls
 import server/backend { Tx, User }
 import server/private_rows
 import ../share/status { Status }
+import ./evidence
 import ./handovers
 import ./roles { Role }
 import ./state { Event, max_unsettled_follow_ups, Photo, Repair, Room, State }
@@ -266,6 +267,13 @@ pub fn photo(db: State, _: Caller, id: Str) -> Photo {
   db.photos.get(id) else fail calls.not_found("That photo has been removed.")
 }
 
-pub fn may_remove(caller: Caller, saved: Photo) -> Bool {
-  caller.is_manager or saved.by == caller.id
+// Returns why the caller may not remove the photo, or none if they may.
+pub fn refusal_to_remove(db: State, caller: Caller, saved: Photo) -> Str? {
+  if caller.is_manager { return none }
+  if saved.by != caller.id {
+    return "Only the site manager can remove someone else's photo."
+  }
+
+  if not evidence.includes(db, saved) { return none }
+  "Only the site manager can remove it, since the repair has been accepted, sent back or reassigned."
 }

@@ -2,6 +2,25 @@
 // manager can remove those.
 import ./state { Photo, State }
 
+pub fn keep_photos_of(edit db: State, number: Int) {
+  claim every id: Text {
+    was = (old db).photos.row(id)
+    db.photos.row(id) == (if was?.repair == number { marked(was) } else { was })
+  }
+
+  rows = db.photos.all_with_key(it => it.repair, number).to_list()
+  for done, (id, photo) in rows {
+    invariant every key: Text {
+      was = (old db).photos.row(key)
+      db.photos.row(key) == (if any i in 0..done { rows[i].0 == key } { marked(was) } else { was })
+    }
+
+    db.photos.put(id, Photo { ..photo, is_evidence: true })
+  }
+}
+
+spec fn marked(photo: Photo?) -> Photo? { Photo { ..(try photo), is_evidence: true } }
+
 pub fn includes(db: State, photo: Photo) -> Bool {
   // The rules share this function with the code, so they rest on this.
   claim if photo.is_evidence is some(is_marked) { result == is_marked }

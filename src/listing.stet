@@ -5,6 +5,7 @@ import server/backend { Tx, User }
 import server/members { Member }
 import ../share/wording { Description, Title }
 import ./access
+import ./evidence
 import ./history
 import ./people { NameTag }
 import ./roles
@@ -62,6 +63,7 @@ export mutation change(
   if order.due != saved.due { check_due(order.due, tx.now) }
   deed: Deed = if is_reassigned { :handed_over(from, to) } else { :edited }
   history.record(edit db, tx, number, Repair { ..repair, work: order.as_work() }, deed)
+  if is_reassigned { evidence.keep_photos_of(edit db, number) }
   order
 }
 

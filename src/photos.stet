@@ -16,7 +16,7 @@ export query of_repair(user: User, db: State, number: Int) -> List<ListedPhoto> 
     id,
     by: people.name_tag(db, photo.by).name,
     at: photo.at,
-    may_remove: access.may_remove(caller, photo),
+    may_remove: access.refusal_to_remove(db, caller, photo) is none,
   })
 }
 
@@ -50,10 +50,8 @@ NewPhoto is backend_uploads.Change {
 
 export mutation remove(edit db: State, edit tx: Tx, id: Text) {
   caller = access.actor(tx)
-  if not access.may_remove(caller, access.photo(db, caller, id)) {
-    fail calls.forbidden("Only the site manager can remove someone else's photo.")
-  }
-
+  photo = access.photo(db, caller, id)
+  if access.refusal_to_remove(db, caller, photo) is some(reason) { fail calls.forbidden(reason) }
   db.photos.remove(id)
 }
 

@@ -1,6 +1,7 @@
 import codec
+import tasks
 import test_tabs { css }
-import server/scenarios { anonymous, becomes_true, kill, start }
+import server/scenarios { anonymous, becomes_true, kill, move_clock, start }
 import ./crew { Crew, change_by }
 import ./main { play }
 import ./sign_off
@@ -152,5 +153,43 @@ test "reassigning or sending back a repair keeps its photos too, and correcting 
     third = add_one(crew)
     change_by(crew.mia, socket, order => { order.title = "Loose socket" })
     expect try_removing(crew, third)
+  })
+}
+
+test "which photos are evidence doesn't depend on the clock, and lasts through a restart" {
+  play(() => {
+    crew = Crew()
+    (socket, other) = (crew.list_socket(), crew.list_socket())
+    earlier = [add_one(crew), add_one(crew)]
+    crew.finish(crew.eli, socket)
+    move_clock(-10m)
+    crew.accept(socket)
+    move_clock(-10m)
+    later = add_one(crew)
+    crew.give(other, crew.pat_id)
+    kill()
+    start([])
+    for id in earlier { expect not try_removing(crew, id) }
+    expect try_removing(crew, later)
+  })
+}
+
+test "a removal that races with an acceptance comes first, or is refused" {
+  play(() => {
+    crew = Crew()
+    crew.finish(crew.eli, crew.list_socket())
+    (id, seen) = (add_one(crew), crew.seen(1))
+    simulate(only: [], () => {
+      is_kept = tasks.map_index(2, i => {
+        if i == 0 {
+          return crew.eli.post_call(Server.photos.remove(id)).status() == 403
+        }
+
+        crew.mia.send(Server.sign_off.accept(seen))
+        crew.summary(1).photo_count == 1
+      })
+
+      expect is_kept[0] == is_kept[1]
+    })
   })
 }

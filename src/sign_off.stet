@@ -4,6 +4,7 @@ import calls { Seen }
 import server/backend { Tx }
 import ../share/status { Status }
 import ../share/wording { Description, Note }
+import ./evidence
 import ./follow_ups
 import ./history
 import ./listing { WorkOrder }
@@ -111,6 +112,7 @@ export mutation accept(edit db: State, edit tx: Tx, seen: Seen<Version>) {
 
   (number, repair) = repairs.as_seen(db, tx, seen, :accept)
   history.record(edit db, tx, number, Repair { ..repair, status: :accepted }, :accepted)
+  evidence.keep_photos_of(edit db, number)
 }
 
 export mutation send_back(edit db: State, edit tx: Tx, seen: Seen<Version>, reason: Note) {
@@ -119,6 +121,7 @@ export mutation send_back(edit db: State, edit tx: Tx, seen: Seen<Version>, reas
 
   (number, repair) = repairs.as_seen(db, tx, seen, :send_back)
   history.record(edit db, tx, number, Repair { ..repair, status: :open }, :sent_back, reason)
+  evidence.keep_photos_of(edit db, number)
 }
 
 export mutation withdraw(edit db: State, edit tx: Tx, seen: Seen<Version>, reason: Note) {
