@@ -126,8 +126,9 @@ def check_chains(mia, model):
     assert sorted(traced) == [(number, origin(number)) for number in model if model[number]["cause"]]
 
 
-def check_flood(mia, contractor_id, contractor, room_id):
+def check_flood(mia, crew, room_id):
     """One contractor adds all the follow-ups that they may, at their longest. Every list loads."""
+    (contractor_id, contractor), (successor_id, _), (_, bystander) = crew.items()
     order = dict(title="🧱" * 120, description="🧱" * 2000, room_id=room_id, contractor_id=contractor_id)
     defect = mia.call("listing/add_defect", order=order)
     for _ in range(MOST_FOLLOW_UPS):
@@ -136,6 +137,14 @@ def check_flood(mia, contractor_id, contractor, room_id):
     assert len(mia.call("chains/all")[0]["follow_ups"]) == MOST_FOLLOW_UPS
     assert len(mia.call("repairs/in_room", room_id=room_id)) == 1 + MOST_FOLLOW_UPS
     assert len(contractor.call("workload/mine")["visits"][0]["repairs"]) == 1 + MOST_FOLLOW_UPS
+
+    # They're still that contractor's once the defect has changed hands.
+    given = order | dict(contractor_id=successor_id)
+    mia.call("listing/change", number=defect, changes=dict(was=order, now=given))
+    contractor.call("follow_ups/record", status=400, caused_by=defect, order=order)
+    mia.call("follow_ups/record", caused_by=defect, order=order, blamed_id=contractor_id)
+    assert [it["total"] for it in mia.call("chains/knock_ons")] == [MOST_FOLLOW_UPS + 1]
+    assert len(bystander.call("chains/all")[0]["follow_ups"]) == MOST_FOLLOW_UPS + 1
 
 
 def main():
@@ -151,7 +160,7 @@ def main():
     with tempfile.TemporaryDirectory() as folder, server(folder) as port:
         mia = Client(port).sign_in("mia@example.com")
         room_id = mia.call("rooms/add", details=dict(name="Hall", floor=""))
-        check_flood(mia, *hire(mia, folder).popitem(), room_id)
+        check_flood(mia, hire(mia, folder), room_id)
 
 
 if __name__ == "__main__":
