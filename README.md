@@ -25,7 +25,7 @@ To check it, run `stet prove --thorough` and `stet test --scripts`. The tests ne
 - Only a manager or its contractor adds a note to a repair, and the note is saved for that contractor. A reason is a note, and so is what's said with "done".
 - A new title, or a room's or a person's new name, has a character that can be read. Which characters count is only tested.
 - A contractor adds photos only to their own repairs, and removes only their own photos.
-- Accepting, sending back or reassigning a repair marks all of its photos as evidence. That's never undone, and only a manager removes such a photo. Finding the photos of a repair that an earlier release accepted, sent back or reassigned is only tested, and goes by the times that were saved.
+- Accepting, sending back or reassigning a repair marks all of its photos as evidence. That's never undone, and only a manager removes such a photo. Finding the photos of a repair that an earlier release accepted, sent back or reassigned goes by the times that were saved, and is only tested. That a contractor can remove any other photo of their own is only tested too.
 
 Rows that an earlier release saved are checked only for a room, a person's name and a true trail, as the server starts.
 
@@ -41,7 +41,7 @@ Rows that an earlier release saved are checked only for a room, a person's name 
 - A room's list has just the repairs in that room, and the table has one line for every repair. "My work" has just the caller's open repairs to do, and just their done ones awaiting acceptance.
 - A repair is sent with its true status, its cause and the defect where its trail ends, whether by itself, in a room, in a tree, in "My work" or in the table. Outside the table, it also names just the follow-ups that it caused and that aren't withdrawn.
 - A tree has an original defect and each follow-up that traces to it, once, and no other. Every follow-up is in one of the Follow-ups screen's trees, and a repair's own tree has that repair.
-- One function can read a saved note, and it gives it to just the managers and the contractor it was saved for, and if it's a reason for sending back or reopening, to whoever has the repair now. That contractor's copy of its history has every such reason. For anyone else, a repair's history and its own summary are the same whatever the note says, and so is a refusal of them. That other replies are too is only tested.
+- One function can read a saved note, and it gives it to just the managers and the contractor it was saved for, and if it's a reason for sending back or reopening, to whoever has the repair now. Whoever has a repair is sent every such reason in its history. For anyone else, a repair's history and its own summary are the same whatever the note says, and so is a refusal of them. That other replies are too is only tested.
 
 ## What's only tested
 
@@ -72,6 +72,6 @@ Stet's pages are experimental, and `stet doc KNOWN.pages` lists their known bugs
 For a hosting service, run `stet release --verify --target x86_64-linux-gnu` and then `stet deploy docker`, which adds a Dockerfile and out/backup. Ship everything in out/, and give it these settings. `stet doc DEPLOY BACKUPS` has the rest.
 - HOST=0.0.0.0 serves other machines, and PORT is 8080 by default. HOSTS lists the names that people call it by, separated by commas, such as notes.example.com or a router's nas.lan or nas.fritz.box. The server refuses any other, apart from an address or a local name such as localhost.
 - STET_BEHIND_PROXY=https says that a proxy in front of it handles TLS. With no proxy, as on a local network, set it to `none`. Passwords and cookies then travel unencrypted.
-- DATA is the folder that it saves in, which has to be on a disk that lasts. After the first start, set DATA_THERE=1, so that it won't start empty if that disk is missing. Back it up with `out/backup --from FOLDER --to NEW_FOLDER`, and never with cp.
+- DATA is the folder that it saves in, which has to be on a disk that lasts. After the first start, set DATA_THERE=1, so that it won't start empty if that disk is missing. Back it up with `out/backup --from FOLDER --to NEW_FOLDER`, and never with cp. Do that before an upgrade, since an earlier release may refuse what a later one has saved.
 - ADMIN_EMAIL and ADMIN_PASSWORD add the first manager. Use an address that's yours, since its mail can reset the password. If no manager can sign in, a new address adds another.
 - SMTP is the mail relay's HOST:PORT, and SMTP_LOGIN is user:password@HOST if it needs a login. MAIL_FROM is the sender's address, and SITE_URL is where a mail's links lead.
