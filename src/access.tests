@@ -136,5 +136,8 @@ pub fn work_through_a_repair(
   report = Report { note: "Filled by {name}.", follow_ups: [Damage { id: 1, order }] }
   contractor.send(Server.sign_off.mark_done(seen_by(contractor, number), report))
   mia.send(Server.sign_off.accept(seen_by(mia, number)))
-  _ = mia.send(Server.listing.add_defect(order))
+
+  // The first photo is evidence by now, so this leaves one that its contractor can remove.
+  another = mia.send(Server.listing.add_defect(order))
+  contractor.send(Server.photos.add(another, photos.picture()))
 }
