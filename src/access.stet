@@ -108,6 +108,16 @@ pub fn descendants_of(db: State, _: Caller, origin: Int) -> List<(Int, Repair)> 
   db.repairs.all_with_key(it => it.origin, origin).to_list()
 }
 
+// Returns the repairs that this one directly waits for, by number.
+pub fn waited_for(db: State, _: Caller, saved: Repair) -> List<(Int, Repair)> {
+  db.repairs.get_all(saved.waits_for)
+}
+
+// Returns the repairs that directly wait for this one, by number.
+pub fn waiting_for(db: State, _: Caller, number: Int) -> List<(Int, Repair)> {
+  db.repairs.all_with_key(it => it.waits_for, number).to_list()
+}
+
 pub fn repair(db: State, _: Caller, number: Int) -> Repair {
   db.repairs.get(number) else fail calls.not_found("There's no repair with that number.")
 }

@@ -30,6 +30,7 @@ test "each route keeps users apart" with scenarios {
     :shared("/photos/*"),
     :shared("/_calls/follow_ups/suspects"),
     :shared("/_calls/follow_ups/counted_against"),
+    :shared("/_calls/waits/of_repair"),
     // A follow-up can be in any room, and is usually for another trade.
     :shared_input("POST /_calls/follow_ups/record", "room_id"),
     :shared_input("POST /_calls/follow_ups/record", "contractor_id"),
@@ -37,6 +38,9 @@ test "each route keeps users apart" with scenarios {
     :shared("/_calls/listing/order_of"),
     :shared_input("POST /_calls/sign_off/mark_done", "room_id"),
     :shared_input("POST /_calls/sign_off/mark_done", "contractor_id"),
+    // It can wait for any contractor's repair.
+    :shared_input("POST /_calls/follow_ups/record", "waits_for"),
+    :shared_input("POST /_calls/sign_off/mark_done", "waits_for"),
   ])
 }
 

@@ -8,6 +8,7 @@ import ./people { invited }
 import ./repairs { RepairSummary, Version }
 import ./rooms { RoomDetails }
 import ./sign_off { Report }
+import ./waits
 
 // Mia manages the site, Eli is its electrician, and Pat its plasterer. The rest are ids.
 pub data Crew {
@@ -28,8 +29,14 @@ pub fn Crew.new() -> Crew {
   Crew { mia, eli, pat, eli_id, pat_id, kitchen, hall }
 }
 
-pub fn Crew.list(self, title: Str, room_id: Str, contractor_id: Str) -> Int {
-  @mia.send(Server.listing.add_defect(WorkOrder { title, room_id, contractor_id }))
+pub fn Crew.list(
+  self,
+  title: Str,
+  room_id: Str,
+  contractor_id: Str,
+  waits_for: List<Int> = [],
+) -> Int {
+  @mia.send(Server.listing.add_defect(WorkOrder { title, room_id, contractor_id }, waits_for))
 }
 
 // Lists a defect for Eli, in the kitchen.
@@ -64,6 +71,10 @@ pub fn Crew.summary(self, number: Int) -> RepairSummary {
   @mia.send(Server.repairs.summary(number))
 }
 
+pub fn Crew.waits_of(self, number: Int) -> List<Int> {
+  @mia.send(Server.waits.of_repair(number)).waits_for.map(it => it.number)
+}
+
 pub fn Crew.seen(self, number: Int) -> Seen<Version> { seen_by(@mia, number) }
 
 // A repair as a screen that's up to date has it.
@@ -76,4 +87,17 @@ pub fn change_by(person: TestClient, number: Int, make_edit: fn(edit WorkOrder))
   var order = copy saved
   make_edit(edit order)
   _ = person.send(Server.listing.change(number, Edit.of(saved, order)))
+}
+
+// Dee is a decorator. Eli's #1, Pat's #2 and Dee's #3 are open in the kitchen.
+pub data ThreeTrades { crew: Crew, dee: TestClient, dee_id: Text, bathroom: Text }
+
+pub fn ThreeTrades.new() -> ThreeTrades {
+  crew = Crew()
+  (dee, dee_id) = invited("Dee", "Decorator")
+  bathroom = crew.mia.send(Server.rooms.add(RoomDetails { name: "Bathroom", floor: "" }))
+  _ = crew.list_socket()
+  _ = crew.list("Crack", crew.kitchen, crew.pat_id)
+  _ = crew.list("Stain", crew.kitchen, dee_id)
+  ThreeTrades { crew, dee, dee_id, bathroom }
 }

@@ -16,6 +16,7 @@ export mutation record(
   caused_by: Int,
   order: WorkOrder,
   blamed_id: Text? = none,
+  waits_for: List<Int> = [],
 ) -> Int {
   claim if succeeds {
     (old db).repairs.row(result) is none
@@ -38,10 +39,17 @@ export mutation record(
     }
   }
 
-  add(edit db, tx, caused_by, order, access.whom_to_blame(db, tx, caused_by, blamed_id))
+  add(edit db, tx, caused_by, order, access.whom_to_blame(db, tx, caused_by, blamed_id), waits_for)
 }
 
-pub fn add(edit db: State, tx: Tx, caused_by: Int, order: WorkOrder, blamed_id: Str) -> Int {
+pub fn add(
+  edit db: State,
+  tx: Tx,
+  caused_by: Int,
+  order: WorkOrder,
+  blamed_id: Str,
+  waits_for: [Int],
+) -> Int {
   culprit = access.repair_for(db, tx, caused_by, :record_follow_up)
   cause = Cause {
     repair: caused_by,
@@ -49,7 +57,7 @@ pub fn add(edit db: State, tx: Tx, caused_by: Int, order: WorkOrder, blamed_id: 
     origin: culprit.cause?.origin else caused_by,
   }
 
-  number = listing.add_repair(edit db, tx, order, cause)
+  number = listing.add_repair(edit db, tx, order, cause, waits_for)
   if access.has_too_many_follow_ups(db, access.actor(tx)) {
     fail calls.invalid("You've left too many follow-ups waiting. Ask the manager to record more.")
   }

@@ -11,6 +11,7 @@ import ./people { NameTag }
 import ./roles
 import ./saved_text
 import ./state { Cause, database, Deed, Repair, State, Work }
+import ./waits
 
 // Work as a form has it, before its room, its contractor and its date have been checked.
 pub data WorkOrder {
@@ -22,12 +23,23 @@ pub data WorkOrder {
 }
 
 // Returns the new repair's number.
-export mutation add_defect(edit db: State, edit tx: Tx, order: WorkOrder) -> Int {
+export mutation add_defect(
+  edit db: State,
+  edit tx: Tx,
+  order: WorkOrder,
+  waits_for: List<Int> = [],
+) -> Int {
   _ = access.manager(tx, "list a defect")
-  add_repair(edit db, tx, order, cause: none)
+  add_repair(edit db, tx, order, cause: none, waits_for)
 }
 
-pub fn add_repair(edit db: State, tx: Tx, order: WorkOrder, cause: Cause?) -> Int {
+pub fn add_repair(
+  edit db: State,
+  tx: Tx,
+  order: WorkOrder,
+  cause: Cause?,
+  waits_for: [Int],
+) -> Int {
   check_room(db, order.room_id)
   check_contractor(db, tx, order.contractor_id)
   check_due(order.due, tx.now)
@@ -36,7 +48,8 @@ pub fn add_repair(edit db: State, tx: Tx, order: WorkOrder, cause: Cause?) -> In
     panic("repairs are numbered from 1, and none is ever deleted")
   }
 
-  history.record(edit db, tx, number, Repair { work: order.as_work(), cause }, :listed)
+  repair = Repair { work: order.as_work(), cause, waits_for: waits.checked(db, waits_for) }
+  history.record(edit db, tx, number, repair, :listed)
   number
 }
 

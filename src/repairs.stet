@@ -24,6 +24,9 @@ pub fn as_seen(db: State, tx: Tx, seen: Seen<Version>, action: Action) -> (Int, 
 // Enough of another repair to link to it.
 pub data Mention { key number: Int, title: Text }
 
+// Enough of another repair to tell where it stands, and whom to ask about it.
+pub data Related { key number: Int, title: Text, status: Status, room: Text, contractor: Text }
+
 pub data Ancestry { cause: Mention, origin: Mention }
 
 pub data RepairSummary {
@@ -114,6 +117,16 @@ fn caused_by(db: State, caller: Caller, number: Int) -> List<Mention> {
 
 fn Mention.new(number: Int, repair: Repair) -> Mention {
   Mention { number, title: repair.work.title }
+}
+
+pub fn related(db: State, caller: Caller, rows: [(Int, Repair)]) -> List<Related> {
+  rows.map(((number, repair)) => Related {
+    number,
+    title: repair.work.title,
+    status: repair.status,
+    room: access.room_of(db, caller, repair).name,
+    contractor: people.name_tag(db, repair.work.contractor_id).name,
+  })
 }
 
 pub fn summarize_all(db: State, caller: Caller, rows: [(Int, Repair)]) -> List<RepairSummary> {

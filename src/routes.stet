@@ -17,6 +17,7 @@ import ./reset
 import ./rooms
 import ./sign_off
 import ./state { database }
+import ./waits
 import ./workload
 
 // To keep one user from filling the server, add `calls_per_tenant` (`stet doc OVERLOAD`).
@@ -41,6 +42,7 @@ pub fn add(edit router: backend.Router) {
   reset.add_routes(edit router)
   rooms.add_routes(edit router)
   sign_off.add_routes(edit router)
+  waits.add_routes(edit router)
   workload.add_routes(edit router)
   router.read("GET /punch-list.csv", register.download)
   router.stream("GET /photos/:id", photos.send)

@@ -1,6 +1,7 @@
 // What each of the rules in `State.rules` and `State.invariants` means. Each compares the State
 // before a change with the one after it, and reads only the rows that differ.
 import server/saved_state { Tx }
+import ../share/wait_lists { max_waits }
 import ../share/wording { has_words }
 import ./evidence
 import ./handovers
@@ -72,6 +73,28 @@ pub fn work_goes_to_accounts(before: State, after: State, tx: Tx) -> Bool {
       and was.work.contractor_id == now.work.contractor_id
       and (was.status is :open | :done or was.status == now.status)
     was_theirs or tx.members.get(now.work.contractor_id) is not none
+  })
+}
+
+// ## Waits
+
+pub fn waits_are_few_and_in_order(before: State, after: State) -> Bool {
+  after.repairs.all_new_values(
+    before.repairs,
+    it => it.waits_for,
+    numbers => {
+      numbers.size <= max_waits and every i in 1..numbers.size { numbers[i - 1] < numbers[i] }
+    },
+  )
+}
+
+pub fn new_waits_are_for_standing_repairs(before: State, after: State) -> Bool {
+  after.repairs.all_changes(before.repairs, (_, old_row, new_row) => {
+    now = new_row else return true
+    now.waits_for.all(other => {
+      (old_row is some(was) and was.waits_for.has(other))
+        or after.repairs.get(other)?.status is some(:open | :done | :accepted)
+    })
   })
 }
 

@@ -227,6 +227,37 @@ test "work is only given to someone who has an account" {
   expect broken_by_giving("mia", "pat", whose: "jo") is none
 }
 
+// Eli's repairs 1 to `count`. The first has the given status, and the rest are open.
+fn site_of(count: Int, status: Status = :open) -> State {
+  var db = site(status, "eli")
+  for number in 2..=count { force(edit db, "mia", number, waiting_for([])) }
+  db
+}
+
+fn waiting_for(numbers: List<Int>) -> Repair {
+  Repair { work: work_for("eli"), cause: none, waits_for: numbers }
+}
+
+test "a repair waits for up to 10 others, which are saved in rising order" {
+  before = site_of(11)
+  (ten, eleven) = (List.filled_by(10, i => i + 1), List.filled_by(11, i => i + 1))
+  expect broken_rule_on(before, "mia", db => force(edit db, "mia", 12, waiting_for(ten))) is none
+  wrong: List<List<Int>> = [eleven, [2, 1], [1, 1]]
+  for numbers in wrong {
+    expect broken_rule_on(before, "mia", db => force(edit db, "mia", 12, waiting_for(numbers)))
+      == "a repair waits for up to 10 others, which are saved in rising order"
+  }
+}
+
+test "a new wait names a repair that isn't withdrawn" {
+  rule = "a new wait names a repair that isn't withdrawn"
+  expect broken_by_adding("mia", waiting_for([1, 9])) == rule
+  for status in Status.all {
+    broken = broken_rule("mia", status, db => force(edit db, "mia", 2, waiting_for([1])))
+    if status is :withdrawn { expect broken == rule } else { expect broken is none }
+  }
+}
+
 test "of every change of status by everyone, just these are allowed for Eli's repair" {
   var allowed = List<Text>()
   for who in ["mia", "eli", "pat", ""] {

@@ -14,7 +14,12 @@ import ./roles { Role }
 import ./state { Event, Repair, State }
 
 // The id only tells the rows of a form apart.
-pub data Damage { key id: Int, order: WorkOrder }
+pub data Damage {
+  key id: Int,
+  order: WorkOrder,
+  waits_for: List<Int> = [],       // the numbers of repairs that are already listed
+  waits_for_rows: List<Int> = [],  // the ids of earlier rows of the same form
+}
 
 // What a contractor says as they finish.
 pub data Report { note: Description = "", follow_ups: List<Damage> = [] }
@@ -55,13 +60,24 @@ export mutation mark_done(edit db: State, edit tx: Tx, seen: Seen<Version>, repo
   history.record(edit db, tx, number, done, :marked_done, Note.of(report.note))
 
   spec marked = db
+  var numbers_by_id = Map<Int, Int>()
   for added, damage in report.follow_ups {
     invariant identical(db.notes, marked.notes) and only_adds_follow_ups(marked, db, tx, number)
     invariant only_lists_new_repairs(marked, db, tx)
     invariant adds_each(marked, db, tx, number, report.follow_ups[..added])
 
-    _ = follow_ups.add(edit db, tx, number, damage.order, blamed_id: tx.user_id)
+    waits_for = damage.waits_for + rows_waited_for(damage, numbers_by_id)
+    numbers_by_id[damage.id] =
+      follow_ups.add(edit db, tx, number, damage.order, blamed_id: tx.user_id, waits_for)
   }
+}
+
+fn rows_waited_for(damage: Damage, numbers_by_id: Map<Int, Int>) -> List<Int> {
+  damage.waits_for_rows.map(
+    id => numbers_by_id.get(id) else fail calls.invalid(
+      "“{damage.order.title}” can only wait for follow-ups that are above it."
+    )
+  )
 }
 
 // Each piece of damage is then open in the room that it's in, so that room can't look ready.

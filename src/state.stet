@@ -33,7 +33,13 @@ pub data Cause {
 
 // A repair is a follow-up if it has a cause, and otherwise an original defect. Its `revision` is
 // the number of events in its history.
-pub data Repair { work: Work, cause: Cause?, status: Status = :open, revision: Int = 0 }
+pub data Repair {
+  work: Work,
+  cause: Cause?,
+  status: Status = :open,
+  revision: Int = 0,
+  waits_for: List<Int> = [],  // the numbers of other repairs, in rising order
+}
 
 pub data RepairIndexes {
   room: store.Index<Text>,
@@ -41,6 +47,7 @@ pub data RepairIndexes {
   cause: store.Index<Int>,
   origin: store.Index<Int>,
   unsettled: store.Index<Text>,  // follow-ups that are open or done, by who caused them
+  waits_for: store.Index<Int>,
 }
 
 // No repair is deleted, so without a limit one contractor could make the lists too long to load,
@@ -56,6 +63,8 @@ pub RepairIndexes is store.Indexes<Int, Repair> {
       @origin.add(cause.origin)
       if repair.status is :open | :done { @unsettled.add(cause.contractor_id) }
     }
+
+    for other in repair.waits_for { @waits_for.add(other) }
   }
 }
 
@@ -171,6 +180,18 @@ pub State is saved_state.Stored {
       rules.work_goes_to_accounts(before, after, tx),
     )
     proved require assigning
+
+    wait_limit = tx.keeps_rule(
+      "a repair waits for up to 10 others, which are saved in rising order",
+      rules.waits_are_few_and_in_order(before, after),
+    )
+    proved require wait_limit
+
+    new_waits = tx.keeps_rule(
+      "a new wait names a repair that isn't withdrawn",
+      rules.new_waits_are_for_standing_repairs(before, after),
+    )
+    proved require new_waits
 
     marking_done = tx.keeps_rule(
       "only its own contractor marks a repair done",
