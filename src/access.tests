@@ -12,6 +12,7 @@ import ./repairs
 import ./history
 import ./photos
 import ./follow_ups
+import ./waits
 
 // This fails if a user can see or change what's another's, or use what's only for staff. It finds
 // each export by itself, so keep it when you replace the example. If the app is meant to share
@@ -105,6 +106,7 @@ const only_for_managers: List<Text> = [
   "/_calls/sign_off/send_back",
   "/_calls/sign_off/withdraw",
   "/_calls/sign_off/reopen",
+  "/_calls/waits/change",
 ]
 
 // Shows the tests a call of each kind that works, since they can't guess a repair's version.
@@ -144,4 +146,5 @@ pub fn work_through_a_repair(
   // The first photo is evidence by now, so this leaves one that its contractor can remove.
   another = mia.send(Server.listing.add_defect(order))
   contractor.send(Server.photos.add(another, photos.picture()))
+  _ = mia.send(Server.waits.change(another, calls.Edit.of([], [number])))
 }

@@ -71,6 +71,14 @@ pub fn Crew.summary(self, number: Int) -> RepairSummary {
   @mia.send(Server.repairs.summary(number))
 }
 
+pub fn Crew.set_waits(self, number: Int, waits_for: List<Int>) {
+  @set_waits_as(@mia, number, waits_for)
+}
+
+pub fn Crew.set_waits_as(self, person: TestClient, number: Int, waits_for: List<Int>) {
+  _ = person.send(Server.waits.change(number, Edit.of(@waits_of(number), waits_for)))
+}
+
 pub fn Crew.waits_of(self, number: Int) -> List<Int> {
   @mia.send(Server.waits.of_repair(number)).waits_for.map(it => it.number)
 }
@@ -100,4 +108,12 @@ pub fn ThreeTrades.new() -> ThreeTrades {
   _ = crew.list("Crack", crew.kitchen, crew.pat_id)
   _ = crew.list("Stain", crew.kitchen, dee_id)
   ThreeTrades { crew, dee, dee_id, bathroom }
+}
+
+// #2 waits for #1, and #3 for #2.
+pub fn ThreeTrades.in_order() -> ThreeTrades {
+  site = ThreeTrades()
+  site.crew.set_waits(2, [1])
+  site.crew.set_waits(3, [2])
+  site
 }

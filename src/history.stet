@@ -62,6 +62,7 @@ fn describe(db: State, deed: Deed) -> Text {
     :listed => "listed it"
     :edited => "edited it"
     :handed_over(_, to) | :reassigned(to) => "gave it to {people.name_tag(db, to).name}"
+    :waits_changed(added, removed) => describe_waits(added, removed)
     :noted => "left a note"
     :marked_done => "marked it done"
     :taken_back => "said it isn't done yet"
@@ -71,6 +72,15 @@ fn describe(db: State, deed: Deed) -> Text {
     :reopened => "reopened it"
   }
 }
+
+fn describe_waits(added: [Int], removed: [Int]) -> Text {
+  var parts = List<Text>()
+  if not added.is_empty() { parts.push("made it wait for {in_words(added)}") }
+  if not removed.is_empty() { parts.push("stopped it waiting for {in_words(removed)}") }
+  parts.join(", and ")
+}
+
+fn in_words(numbers: [Int]) -> Text { numbers.map(number => "#{number}").join(", ") }
 
 // The reason is none for a caller who may not read it.
 pub data Setback { reason: Text? }

@@ -78,6 +78,12 @@ pub fn work_goes_to_accounts(before: State, after: State, tx: Tx) -> Bool {
 
 // ## Waits
 
+pub fn manager_changes_waits(before: State, after: State, tx: Tx) -> Bool {
+  all_edited(before, after, (was, now) => {
+    now.waits_for == was.waits_for or (is_by_manager(tx) and was.status is :open)
+  })
+}
+
 pub fn waits_are_few_and_in_order(before: State, after: State) -> Bool {
   after.repairs.all_new_values(
     before.repairs,
@@ -156,6 +162,14 @@ pub fn events_are_true(before: State, after: State, tx: Tx) -> Bool {
 }
 
 fn describes(deed: Deed, was: Repair, now: Repair, tx: Tx, has_note: Bool) -> Bool {
+  if now.waits_for != was.waits_for {
+    added = now.waits_for.filter(other => not was.waits_for.has(other))
+    removed = was.waits_for.filter(other => not now.waits_for.has(other))
+    return deed == :waits_changed(added, removed)
+      and now.work == was.work
+      and now.status == was.status
+  }
+
   if now.work != was.work {
     (from, to) = (was.work.contractor_id, now.work.contractor_id)
     expected: Deed = if to != from { :handed_over(from, to) } else { :edited }
@@ -164,7 +178,7 @@ fn describes(deed: Deed, was: Repair, now: Repair, tx: Tx, has_note: Bool) -> Bo
 
   move = (was.status, now.status)
   match deed {
-    :listed | :edited | :handed_over(_, _) | :reassigned(_) => false
+    :listed | :edited | :handed_over(_, _) | :reassigned(_) | :waits_changed(_, _) => false
     :noted => now.status == was.status and has_note
     :marked_done => move is (:open, :done)
     :taken_back => move is (:done, :open) and is_by_contractor_of(was, tx)

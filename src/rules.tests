@@ -67,6 +67,11 @@ fn fitting_deed(by: Str, old_row: Repair?, now: Repair) -> Deed {
   (from, to) = (was.work.contractor_id, now.work.contractor_id)
   if to != from { return :handed_over(from, to) }
   if now.work != was.work { return :edited }
+  if now.waits_for != was.waits_for {
+    added = now.waits_for.filter(it => not was.waits_for.has(it))
+    return :waits_changed(added, was.waits_for.filter(it => not now.waits_for.has(it)))
+  }
+
   if now.status == was.status { return :noted }
   match (was.status, now.status) {
     (_, :done) => :marked_done
@@ -258,6 +263,67 @@ test "a new wait names a repair that isn't withdrawn" {
   }
 }
 
+fn force_waits(edit db: State, by: Str, number: Int, waits_for: List<Int>, called: Deed? = none) {
+  repair = db.repairs.get(number) else panic("the site has it")
+  force(edit db, by, number, Repair { ..repair, waits_for }, called)
+}
+
+test "only a manager changes what a repair waits for, and only while it's open" {
+  (who, waits_for) = (each("mia", "eli", "pat"), each(List<Int>(), [2, 3]))
+  for status in Status.all {
+    var before = site_of(3, status)
+    force_waits(edit before, "mia", 1, [2])
+    broken = broken_rule_on(before, who, db => force_waits(edit db, who, 1, waits_for))
+    if who == "mia" and status is :open {
+      expect broken is none
+    } else {
+      expect broken == "only a manager changes what a repair waits for, and only while it's open"
+    }
+  }
+}
+
+test "a change of waits has an event of its own, which says just what was added and removed" {
+  var before = site_of(4)
+  force_waits(edit before, "mia", 1, [2, 3])
+  truth = Deed.waits_changed([4], [2])
+  for called in [
+    truth,
+    :waits_changed([2], [4]),
+    :waits_changed([3, 4], [2]),
+    :waits_changed([4], []),
+    :edited,
+  ] {
+    broken = broken_rule_on(before, "mia", db => force_waits(edit db, "mia", 1, [3, 4], called))
+    if called == truth { expect broken is none } else { expect broken == events_rule }
+  }
+
+  changed = Repair { ..first(before), waits_for: [3, 4] }
+  for (repair, deed) in [
+    (Repair { ..changed, status: :withdrawn }, Deed.withdrawn),
+    (Repair { ..changed, work: work_for("eli", "porch") }, Deed.edited),
+  ] {
+    for called in [deed, truth] {
+      expect broken_rule_on(before, "mia", db => force(edit db, "mia", 1, repair, called))
+        == events_rule
+    }
+  }
+}
+
+test "no repair waits for itself" {
+  var before = site_of(4)
+  force_waits(edit before, "mia", 3, [1])
+  force(edit before, "mia", 2, Repair {
+    ..waiting_for([3]),
+    status: each(:open, :done, :accepted),
+    revision: 1,
+  })
+
+  for other in 1..=4 {
+    broken = broken_rule_on(before, "mia", db => force_waits(edit db, "mia", 1, [other]))
+    if other == 4 { expect broken is none } else { expect broken == "no repair waits for itself" }
+  }
+}
+
 test "of every change of status by everyone, just these are allowed for Eli's repair" {
   var allowed = List<Text>()
   for who in ["mia", "eli", "pat", ""] {
@@ -349,6 +415,7 @@ test "of all that an event could call a change, only the truth is allowed" {
     Deed.handed_over(id_of("eli"), id_of("eli")),
     Deed.handed_over(id_of("jo"), id_of("pat")),
     Deed.reassigned(id_of("pat")),
+    Deed.waits_changed([], []),
   ]
 
   for (who, from, status, work, truth) in changes {

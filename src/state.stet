@@ -8,6 +8,7 @@ import server/saved_state
 import server/store
 import ../share/status { Status }
 import ../share/wording { Description, Floor, Trade }
+import ./circles
 import ./lineage
 import ./roles { Role }
 import ./rules
@@ -73,6 +74,7 @@ pub type Deed =
   | edited
   | handed_over(from: Text, to: Text)
   | reassigned(to: Text)  // Earlier releases saved this in place of `handed_over`.
+  | waits_changed(added: List<Int>, removed: List<Int>)
   | noted
   | marked_done
   | taken_back
@@ -181,6 +183,12 @@ pub State is saved_state.Stored {
     )
     proved require assigning
 
+    waiting = tx.keeps_rule(
+      "only a manager changes what a repair waits for, and only while it's open",
+      rules.manager_changes_waits(before, after, tx),
+    )
+    proved require waiting
+
     wait_limit = tx.keeps_rule(
       "a repair waits for up to 10 others, which are saved in rising order",
       rules.waits_are_few_and_in_order(before, after),
@@ -275,6 +283,11 @@ pub State is saved_state.Stored {
     checks.guard_rule("every follow-up traces back to its original defect", is_traced)
     proved require if lineage.is_traceable(before) and checks.have_passed() {
       lineage.is_traceable(after)
+    }
+
+    checks.guard_rule("no repair waits for itself", circles.is_kept(before, after))
+    proved require if circles.is_untangled(before) and checks.have_passed() {
+      circles.is_untangled(after)
     }
   }
 }

@@ -1,19 +1,47 @@
 // Saying which repairs have to be done before another.
-import calls
-import server/backend { User }
+import calls { Edit }
+import graph
+import server/backend { Tx, User }
 import ../share/wait_lists { max_waits }
 import ./access
+import ./history
 import ./repairs { Related }
-import ./state { State }
+import ./state { Repair, State }
 
-// Returns the numbers as they're saved, or refuses the first that can't be waited for.
-pub fn checked(db: State, chosen: [Int]) -> List<Int> {
+export mutation change(
+  edit db: State,
+  edit tx: Tx,
+  number: Int,
+  changes: Edit<List<Int>>,
+) -> List<Int> {
+  repair = access.repair_for(db, tx, number, :change)
+  saved = repair.waits_for
+  waits_for = checked(db, changes.over(saved), saved)
+  if waits_for == saved { return waits_for }
+
+  added = waits_for.filter(other => not saved.has(other))
+  removed = saved.filter(other => not waits_for.has(other))
+  check_no_circle(db, number, added)
+  history.record(
+    edit db,
+    tx,
+    number,
+    Repair { ..repair, waits_for },
+    :waits_changed(added, removed),
+  )
+  waits_for
+}
+
+// Returns the numbers as they're to be saved, or refuses the first new one that can't be waited
+// for.
+pub fn checked(db: State, chosen: [Int], saved: [Int] = []) -> List<Int> {
   numbers = Set.of(chosen).keys().sorted()
   if numbers.size > max_waits {
     fail calls.invalid("A repair can wait for up to {max_waits} others, and that's {numbers.size}.")
   }
 
   for number in numbers {
+    if saved.has(number) { continue }
     other =
       db.repairs.get(number) else fail calls.invalid("There's no repair #{number} to wait for.")
     if other.status is :withdrawn {
@@ -24,6 +52,16 @@ pub fn checked(db: State, chosen: [Int]) -> List<Int> {
   }
 
   numbers
+}
+
+// Nothing waits for a repair that's only now being listed, so that one needs no such check.
+fn check_no_circle(db: State, number: Int, added: [Int]) {
+  if added.has(number) { fail calls.invalid("#{number} can't wait for itself.") }
+  behind = graph.reachable([number], it => db.repairs.all_with_key(by => by.waits_for, it).keys())
+  other = added.first_where(it => behind.has(it)) else return
+  fail calls.invalid(
+    "#{number} can't wait for #{other}, which already waits for it, directly or through others."
+  )
 }
 
 pub data Waits { waits_for: List<Related>, waited_for_by: List<Related> }

@@ -1,9 +1,11 @@
-import server/scenarios
-import ./crew { Crew, ThreeTrades }
+import tasks
+import server/scenarios { kill, start }
+import ./crew { Crew, ThreeTrades, change_by }
 import ./follow_ups
 import ./history
 import ./listing { WorkOrder }
 import ./main { play }
+import ./people { invited }
 import ./register
 import ./sign_off { Damage, Report }
 
@@ -107,5 +109,120 @@ test "earlier rows count toward a follow-up's ten waits" {
     ten = Report { follow_ups: holes + [damage(crew, 8, "Paint", [2, 3, 3], rows)] }
     crew.eli.send(Server.sign_off.mark_done(crew.seen(1), ten))
     expect crew.waits_of(12) == [2, 3, 4, 5, 6, 7, 8, 9, 10, 11]
+  })
+}
+
+// ## Changing them
+
+test "each change to a repair's waits is one event, which says what was added or removed" {
+  play(() => {
+    ThreeTrades { crew, .. } = ThreeTrades()
+    socket = crew.list_socket()
+    changes: List<List<Int>> = [[2, 1], [1, 2, 1], [2, 3], []]
+    for waits_for in changes { crew.set_waits(socket, waits_for) }
+    expect history_of(crew, socket) == [
+      "listed it",
+      "made it wait for #1, #2",
+      "made it wait for #3, and stopped it waiting for #1",
+      "stopped it waiting for #2, #3",
+    ]
+
+    expect history_of(crew, 2) == ["listed it"]
+  })
+}
+
+test "only a manager changes them, and only while the repair is open" {
+  play(() => {
+    ThreeTrades { crew, dee, .. } = ThreeTrades.in_order()
+    for person in [crew.eli, crew.pat, dee] {
+      expect crew.set_waits_as(person, 2, []) fails e and e.kind is :forbidden
+    }
+
+    crew.finish(crew.eli, 1)
+    crew.finish(crew.pat, 2)
+    expect crew.set_waits(2, []) fails e and e.message == "That repair is already marked done."
+    crew.accept(2)
+    expect crew.set_waits(2, []) fails e and e.message == "That repair has been accepted."
+    crew.withdraw(3)
+    expect crew.set_waits(3, []) fails e and e.message == "That repair has been withdrawn."
+    expect crew.waits_of(2) == [1] and crew.waits_of(3) == [2]
+  })
+}
+
+const no_circle = "#1 can't wait for #3, which already waits for it, directly or through others."
+
+test "a circle is refused, even through a withdrawn repair, and the refusal names the wrong choice" {
+  play(() => {
+    ThreeTrades { crew, .. } = ThreeTrades.in_order()
+    harmless = crew.list_socket()
+    expect crew.set_waits(1, [harmless, 1]) fails e and e.message == "#1 can't wait for itself."
+    expect crew.set_waits(1, [harmless, 3]) fails e and e.message == no_circle
+    expect crew.set_waits(1, [harmless, 99]) fails e
+      and e.message == "There's no repair #99 to wait for."
+    crew.withdraw(2)
+    expect crew.set_waits(1, [3]) fails e and e.message == no_circle
+    expect crew.set_waits(1, [2]) fails e and e.message.starts_with("#2 Crack has been withdrawn")
+    expect crew.waits_of(1) == [] and history_of(crew, 1) == ["listed it"]
+  })
+}
+
+test "waits last through every change of status, room and contractor, and through a restart" {
+  play(() => {
+    ThreeTrades { crew, .. } = ThreeTrades.in_order()
+    crew.withdraw(2)
+    crew.set_waits(3, [1, 2])  // The wait for #2 isn't new, so it can stay.
+    change_by(crew.mia, 3, order => {
+      (order.room_id, order.contractor_id) = (crew.hall, crew.eli_id)
+    })
+
+    crew.finish(crew.eli, 1)
+    crew.finish(crew.eli, 3)
+    crew.accept(3)
+    for number in [2, 3] {
+      crew.mia.send(Server.sign_off.reopen(crew.seen(number), "It's back."))
+    }
+
+    kill()
+    start([])
+    expect crew.waits_of(2) == [1] and crew.waits_of(3) == [1, 2]
+  })
+}
+
+test "a form that's out of date doesn't undo another manager's change" {
+  play(() => {
+    ThreeTrades { crew, .. } = ThreeTrades()
+    crew.set_waits(3, [1])
+    expect crew.mia.send(Server.waits.change(3, Edit.of([], [2]))) fails e
+      and e.code == "changed_elsewhere"
+    expect crew.waits_of(3) == [1]
+  })
+}
+
+test "of two managers who close a circle at the same moment, exactly one is taken" {
+  play(() => {
+    ThreeTrades { crew, .. } = ThreeTrades()
+    rivals = [
+      (crew.mia, Server.waits.change(1, Edit.of([], [2]))),
+      (invited("Ann", role: :manager).0, Server.waits.change(2, Edit.of([], [1]))),
+    ]
+
+    simulate(only: [], () => {
+      statuses = tasks.map_index(rivals.size, i => rivals[i].0.post_call(rivals[i].1).status())
+      expect statuses.sorted() == [200, 400]
+      expect [1, 2].map(it => crew.waits_of(it).size)
+        == statuses.map(it => if it == 200 { 1 } else { 0 })
+    })
+  })
+}
+
+test "a repair can wait for ten others, and not for eleven" {
+  play(() => {
+    ThreeTrades { crew, .. } = ThreeTrades()
+    for _ in 4..=12 { _ = crew.list_socket() }
+    ten: List<Int> = [1, 2, 4, 5, 6, 7, 8, 9, 10, 11]
+    crew.set_waits(3, ten)
+    expect crew.set_waits(3, ten + [12]) fails e
+      and e.message == "A repair can wait for up to 10 others, and that's 11."
+    expect crew.waits_of(3) == ten
   })
 }
