@@ -10,12 +10,13 @@
 
 /* ## Tones
    Each status has one color everywhere: orange for work to do, blue for work to check, and green
-   for work that's accepted. A room takes the color of what it's waiting for. */
+   for work that's accepted. Open work that's held is violet. A room takes the color of what it's waiting for. */
 
 .open, .in_progress { --tone: light-dark(#b4480a, #fba15f) }
 .done, .ready { --tone: light-dark(#1f5fae, #8bbcf7) }
 .accepted, .signed_off { --tone: light-dark(#1c7343, #6fd39a) }
 .withdrawn, .no_defects { --tone: var(--muted-foreground) }
+.held { --tone: light-dark(#6b4aa8, #c2a9f2) }
 
 .toned { color: var(--tone); background: color-mix(in srgb, var(--tone) 11%, transparent) }
 .keyed::before { content: ""; display: inline-block; width: .6em; height: .6em; margin-inline-end: .45em; border-radius: 2px; background: var(--tone) }
@@ -78,9 +79,12 @@ main { overflow-wrap: break-word }
 
 .facts { display: flex; flex-wrap: wrap; align-items: center; gap: .2rem 1rem; color: var(--muted-foreground); font-size: .875rem }
 .lineage { color: var(--muted-foreground); font-size: .875rem }
-.lineage svg { display: inline; width: 1em; height: 1em; margin-inline-end: .35em; vertical-align: -.12em }
+:is(.lineage, .open-wait) svg { display: inline; width: 1em; height: 1em; margin-inline-end: .35em; vertical-align: -.12em }
 .lineage a, .lineage .repair-number { color: var(--primary-text); text-decoration: none }
 .lineage a:hover { text-decoration: underline }
+.open-waits { display: grid; gap: .25rem; justify-items: start }
+.open-wait { max-width: none; margin: 0; padding: .25rem .6rem; border-radius: 6px; font-size: .875rem }
+.open-wait a, .open-wait .repair-number { color: inherit; font-weight: 600 }
 .overdue { color: var(--destructive); font-weight: 600 }
 .setback { padding: .35rem .6rem; border-radius: 6px; background: color-mix(in srgb, var(--destructive) 9%, transparent); white-space: pre-line }
 .setback strong { color: var(--destructive) }

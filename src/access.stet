@@ -6,6 +6,7 @@ import server/private_rows
 import ../share/status { Status }
 import ./evidence
 import ./handovers
+import ./people
 import ./roles { Role }
 import ./state { Event, max_unsettled_follow_ups, Photo, Repair, Room, State }
 
@@ -113,6 +114,15 @@ pub fn waited_for(db: State, _: Caller, saved: Repair) -> List<(Int, Repair)> {
   db.repairs.get_all(saved.waits_for)
 }
 
+// If this repair is open too, these are what's holding it up.
+pub fn open_waits(db: State, caller: Caller, saved: Repair) -> List<(Int, Repair)> {
+  waited_for(db, caller, saved).filter(row => row.1.status is :open)
+}
+
+pub fn is_held(db: State, caller: Caller, saved: Repair) -> Bool {
+  saved.status is :open and not open_waits(db, caller, saved).is_empty()
+}
+
 // Returns the repairs that directly wait for this one, by number.
 pub fn waiting_for(db: State, _: Caller, number: Int) -> List<(Int, Repair)> {
   db.repairs.all_with_key(it => it.waits_for, number).to_list()
@@ -170,13 +180,29 @@ pub fn repair_for(db: State, tx: Tx, number: Int, action: Action) -> Repair {
   found = repair(db, caller, number)
   has_had = is_contractor_who_has_had(db, caller, number)
   if refusal(caller, found, has_had, action) is some(reason) { fail calls.forbidden(reason) }
+  if has_to_wait(db, caller, found, action) {
+    holders = open_waits(db, caller, found).map(row => whereabouts(db, caller, row.0, row.1))
+    fail calls.forbidden("#{number} can't be marked done yet. It's held up by {holders.join(" and ")}.")
+  }
+
   found
+}
+
+fn has_to_wait(db: State, caller: Caller, saved: Repair, action: Action) -> Bool {
+  action is :mark_done and is_held(db, caller, saved)
+}
+
+fn whereabouts(db: State, caller: Caller, number: Int, saved: Repair) -> Text {
+  contractor = people.name_tag(db, saved.work.contractor_id).name
+  "#{number} {saved.work.title} ({room_of(db, caller, saved).name}, {contractor})"
 }
 
 // The page offers these, so it never has to test who is looking.
 pub fn allowed_actions(db: State, caller: Caller, number: Int, saved: Repair) -> List<Action> {
   has_had = is_contractor_who_has_had(db, caller, number)
-  Action.all.filter(action => refusal(caller, saved, has_had, action) is none)
+  Action.all.filter(action => {
+    refusal(caller, saved, has_had, action) is none and not has_to_wait(db, caller, saved, action)
+  })
 }
 
 fn is_contractor_who_has_had(db: State, caller: Caller, number: Int) -> Bool {

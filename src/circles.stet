@@ -2,7 +2,7 @@
 import graph
 import ./state { State }
 
-spec fn waits(db: State, number: Int, other: Int) -> Bool {
+pub spec fn waits(db: State, number: Int, other: Int) -> Bool {
   db.repairs.row(number) is some(repair) and repair.waits_for.has(other)
 }
 

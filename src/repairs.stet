@@ -44,6 +44,9 @@ pub data RepairSummary {
   setback: Setback?,
   ancestry: Ancestry?,  // none for an original defect
   caused: List<Mention>,
+  is_held: Bool,
+  open_waits: List<Related>,  // what's holding it up, or if it's done, what would be
+  holding_up: List<Mention>,
   allowed: List<Action>,
 }
 
@@ -97,6 +100,9 @@ pub fn summarize(db: State, caller: Caller, number: Int, repair: Repair) -> Repa
     setback: if repair.status is :open { history.setback(db, caller, number) } else { none },
     ancestry: repair.cause.map(cause => ancestry(db, caller, cause)),
     caused: caused_by(db, caller, number),
+    is_held: access.is_held(db, caller, repair),
+    open_waits: open_waits(db, caller, repair),
+    holding_up: held_up_by(db, caller, number, repair),
     allowed: access.allowed_actions(db, caller, number, repair),
   }
 }
@@ -113,6 +119,17 @@ fn caused_by(db: State, caller: Caller, number: Int) -> List<Mention> {
 
   standing = access.follow_ups_to(db, caller, number).filter(row => row.1.status is not :withdrawn)
   standing.map(row => Mention(row.0, row.1))
+}
+
+fn open_waits(db: State, caller: Caller, repair: Repair) -> List<Related> {
+  if repair.status is :accepted | :withdrawn { return [] }
+  related(db, caller, access.open_waits(db, caller, repair))
+}
+
+fn held_up_by(db: State, caller: Caller, number: Int, repair: Repair) -> List<Mention> {
+  if repair.status is not :open { return [] }
+  held = access.waiting_for(db, caller, number).filter(row => row.1.status is :open)
+  held.map(row => Mention(row.0, row.1))
 }
 
 fn Mention.new(number: Int, repair: Repair) -> Mention {

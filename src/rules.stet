@@ -112,6 +112,13 @@ pub fn own_contractor_marks_done(before: State, after: State, tx: Tx) -> Bool {
   })
 }
 
+pub fn held_repairs_wait(before: State, after: State) -> Bool {
+  all_moved(before, after, (was, now) => {
+    now.status is not :done
+      or was.waits_for.all(other => before.repairs.get(other)?.status != :open)
+  })
+}
+
 pub fn manager_accepts(before: State, after: State, tx: Tx) -> Bool {
   all_moved(before, after, (was, now) => {
     now.status is not :accepted

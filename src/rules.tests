@@ -352,6 +352,20 @@ test "nobody marks a repair done for its contractor" {
     == "only its own contractor marks a repair done"
 }
 
+test "no held repair is marked done" {
+  done = Repair { ..waiting_for([1]), status: :done, revision: 1 }
+  for status in Status.all {
+    var before = site(status, "pat")
+    force(edit before, "mia", 2, waiting_for([1]))
+    broken = broken_rule_on(before, "eli", db => force(edit db, "eli", 2, done))
+    if status is :open {
+      expect broken == "no held repair is marked done"
+    } else {
+      expect broken is none
+    }
+  }
+}
+
 test "a manager can't accept a repair that's their own" {
   expect broken_by_moving("mia", :done, :accepted, whose: "mia")
     == "only a manager accepts, and only what someone else has done"

@@ -7,6 +7,7 @@ import ../share/wording { Description, Note }
 import ./evidence
 import ./follow_ups
 import ./history
+import ./holds
 import ./listing { WorkOrder }
 import ./people
 import ./repairs { Version }
@@ -44,7 +45,10 @@ spec fn is_manager(tx: Tx) -> Bool { tx.role >= Role.manager.rank() }
 // The follow-ups are saved in the same change, or their room would look ready until they were.
 export mutation mark_done(edit db: State, edit tx: Tx, seen: Seen<Version>, report: Report) {
   claim if report.follow_ups.is_empty() {
-    succeeds == (is_own(old db, old tx, seen) and is_current(old db, seen, :open))
+    succeeds
+      == (is_own(old db, old tx, seen)
+        and is_current(old db, seen, :open)
+        and not holds.is_held(old db, seen.value.number))
   }
 
   claim if succeeds {

@@ -207,6 +207,9 @@ pub State is saved_state.Stored {
     )
     proved require marking_done
 
+    holding = tx.keeps_rule("no held repair is marked done", rules.held_repairs_wait(before, after))
+    proved require holding
+
     accepting = tx.keeps_rule(
       "only a manager accepts, and only what someone else has done",
       rules.manager_accepts(before, after, tx),

@@ -4,7 +4,7 @@ import time
 import ../../share/status { Status }
 import ../../src/history { Setback }
 import ../../src/people { NameTag }
-import ../../src/repairs { Ancestry, RepairSummary }
+import ../../src/repairs { Ancestry, Mention, RepairSummary }
 import ./repair_buttons { RepairButtons }
 import ./today
 
@@ -23,7 +23,7 @@ pub view RepairSection(heading: Str, repairs: List<RepairSummary>) {
 }
 
 pub view RepairRow(repair: RepairSummary, caption: Str = "") {
-  <li class="repair {repair.status.name}" tabindex="-1">
+  <li class="repair {repair.status.name}" class.held={repair.is_held} tabindex="-1">
     <div class="about">
       <h3><RepairLink number={repair.number} title={repair.title}/></h3>
       <p class="facts">
@@ -35,6 +35,8 @@ pub view RepairRow(repair: RepairSummary, caption: Str = "") {
       </p>
       if not repair.description.is_blank() { <p class="typed">{repair.description}</p> }
       <Lineage repair={repair}/>
+      <HoldingUp held={repair.holding_up}/>
+      <OpenWaits repair={repair}/>
       if repair.setback is some(setback) { <SetbackNotice setback={setback}/> }
       if repair.last_word is some(note) { <p class="note typed">{note}</p> }
     </div>
@@ -56,6 +58,35 @@ view Lineage(repair: RepairSummary) {
     <p class="lineage">
       <Icon name={icons.git_branch}/>
       "Caused " <RepairLink number={follow_up.number} title={follow_up.title}/>
+    </p>
+  }
+}
+
+view HoldingUp(held: List<Mention>) {
+  if not held.is_empty() {
+    <p class="lineage holding-up">
+      <Icon name={icons.users}/>
+      "Holding up "
+      for i, other in held {
+        if i > 0 { ", " }
+        <RepairLink number={other.number} title={other.title}/>
+      }
+    </p>
+  }
+}
+
+// Says what's holding an open repair up, or warns whoever is about to accept a done one.
+pub view OpenWaits(repair: RepairSummary) {
+  for other in repair.open_waits {
+    <p class="open-wait toned" class.held={repair.is_held} class.open={not repair.is_held}>
+      if repair.is_held {
+        <Icon name={icons.hourglass}/>"Held up by "
+      } else {
+        <Icon name={icons.triangle_alert}/>"It waited for "
+      }
+      <RepairLink number={other.number} title={other.title}/>
+      " ({other.room}, {other.contractor})"
+      if not repair.is_held { ", which is open" }
     </p>
   }
 }

@@ -16,7 +16,7 @@ import ./forms { ReasonDialog, who_reads_reason }
 import ./layout { Shell }
 import ./photo_strip { PhotoStrip }
 import ./repair_buttons { RepairButtons }
-import ./repair_row { Due, SetbackNotice, StatusBadge, with_trade }
+import ./repair_row { Due, OpenWaits, SetbackNotice, StatusBadge, with_trade }
 import ./timeline { NoteForm, Timeline }
 import ./work_forms { EditRepairDialog, FollowUpDialog }
 
@@ -39,6 +39,7 @@ view RepairScreen(number: Int) at "/repairs/{number}" in Shell {
       <MoreActions repair={@repair} order={@order}/>
     </div>
   </header>
+  if not @repair.open_waits.is_empty() { <div class="open-waits"><OpenWaits repair={@repair}/></div> }
   if @repair.setback is some(setback) { <SetbackNotice setback={setback}/> }
   if not @order.description.is_blank() { <p class="typed">{@order.description}</p> }
   <div class="repair-panels">
