@@ -111,7 +111,7 @@ test "a done form is refused if its repair is held again meanwhile, and keeps it
   play(() => {
     ThreeTrades { crew, dee_id, .. } = ThreeTrades.in_order()
     crew.finish(crew.eli, 1)
-    tab = crew.pat.open_tab(each("/rooms/{crew.kitchen}", "/repairs/2"))
+    tab = crew.pat.open_tab(each("/", "/rooms/{crew.kitchen}", "/repairs/2"))
     tab.click("Mark done #2")
     tab.click("Add a follow-up")
     tab.type("What needs fixing now?", "Splashes")

@@ -1,7 +1,8 @@
 import test_tabs { css }
-import server/scenarios
-import ./crew { Crew, change_by }
+import server/scenarios { becomes_true, wait }
+import ./crew { Crew, ThreeTrades, change_by }
 import ./main { play }
+import ./sign_off
 
 with scenarios, test_tabs
 
@@ -51,5 +52,63 @@ test "the room with the earliest deadline comes first" {
 test "a contractor with no work is told so" {
   play(() => {
     expect Crew().pat.open_tab("/").is_visible("You have nothing to repair")
+  })
+}
+
+// ## Held repairs
+
+test "of three trades in order, the first has one to do, and the others are told whom they wait for" {
+  play(() => {
+    ThreeTrades { crew, dee, .. } = ThreeTrades.in_order()
+    (eli, pat, tab) = (crew.eli.open_tab("/"), crew.pat.open_tab("/"), dee.open_tab("/"))
+    expect eli.texts(css("hgroup .keyed")) == ["1 to do", "0 awaiting acceptance", "0 accepted"]
+    expect eli.texts(css(".holding-up")) == ["Holding up #2 Crack"]
+    for later in [pat, tab] {
+      expect later.texts(css("hgroup .keyed"))
+        == ["0 to do", "1 held", "0 awaiting acceptance", "0 accepted"]
+      expect later.count(css(".repair button")) == 0
+    }
+
+    expect tab.texts(css("h2, h3, .open-wait"))
+      == ["Held", "#3 Stain", "Held up by #2 Crack (Kitchen, Pat)"]
+    crew.finish(crew.eli, 1)
+    expect becomes_true(15s, () => pat.is_visible("Mark done #2"))
+    expect pat.texts(css("h2")) == ["Kitchen"] and tab.texts(css("h2")) == ["Held"]
+  })
+}
+
+test "held repairs are by number, and only other trades' keep a room from waiting only on you" {
+  play(() => {
+    crew = Crew()
+    crack = crew.list("Crack", crew.kitchen, crew.pat_id)
+    _ = crew.list("Bell", crew.hall, crew.eli_id, [crack])
+    _ = crew.list("Fan", crew.kitchen, crew.eli_id, [crack])
+    _ = crew.list("Lamp", crew.hall, crew.eli_id)
+    tab = crew.eli.open_tab("/")
+    expect tab.texts(css("section h2, section .badge, section h3"))
+      == ["Hall", "Waiting only on you", "#4 Lamp", "Held", "#2 Bell", "#3 Fan"]
+    expect tab.texts(css(".repair.held .facts")) == ["Hall", "Kitchen"]
+    expect crew.pat.open_tab("/").texts(css("section h2, section .badge")) == ["Kitchen"]
+  })
+}
+
+test "a repair that became held under its done form moves once that's closed" {
+  play(() => {
+    ThreeTrades { crew, .. } = ThreeTrades.in_order()
+    crew.finish(crew.eli, 1)
+    tab = crew.pat.open_tab("/")
+    tab.click("Mark done #2")
+    crew.mia.send(Server.sign_off.send_back(crew.seen(1), "Loose."))
+    wait(20s)
+    if each(true, false) {
+      tab.click("Cancel")
+    } else {
+      // Someone else's change closes it, and the repair then comes back.
+      crew.give(2, crew.eli_id)
+      wait(20s)
+      crew.give(2, crew.pat_id)
+    }
+
+    expect becomes_true(15s, () => tab.texts(css("h2, h3")) == ["Held", "#2 Crack"])
   })
 }

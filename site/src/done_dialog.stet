@@ -7,9 +7,18 @@ import ../../src/sign_off { Report }
 import ./forms { Field, FormButtons, FormDialog }
 import ./work_forms { WhereAndWho }
 
+// The number of the repair whose dialog is open.
+pub var open_for: Int? = none
+
 pub view DoneDialog(repair: RepairSummary, on.report: Report, on.close) {
   live choices = Server.listing.choices()
   var draft = Draft<Report>.blank()
+
+  task announce {
+    @open_for = repair.number
+    on_exit(() => { @open_for = none })
+    loop { await sleep(24h) }
+  }
 
   fn add_follow_up() {
     edit row = @draft.follow_ups.add()

@@ -1,9 +1,20 @@
 // What a contractor has left to do, room by room.
+import calls
 import icons { Icon }
 import ../../src/workload { Visit, Workload }
+import ./done_dialog
 import ./repair_row { RepairRow }
 
+// Moving a repair to the held section would close its "done" dialog, and lose the follow-ups that
+// are in it. So the list stays as it was until that's closed, and the server says what's wrong.
 pub view MyWork(work: Workload) {
+  live would_close_dialog = work.held.any(it => it.number == done_dialog.open_for)
+  live shown = calls.keep_previous(if @would_close_dialog { none } else { some(work) })
+
+  <Sections work={@shown.value else work}/>
+}
+
+view Sections(work: Workload) {
   live to_do = work.visits.sum(visit => visit.repairs.size)
 
   <title>"My work"</title>
@@ -11,11 +22,12 @@ pub view MyWork(work: Workload) {
     <h1>"My work"</h1>
     <p class="facts">
       <span class="keyed open">"{@to_do} to do"</span>
+      if not work.held.is_empty() { <span class="keyed held">"{work.held.size} held"</span> }
       <span class="keyed done">"{work.awaiting.size} awaiting acceptance"</span>
       <span class="keyed accepted">"{work.accepted} accepted"</span>
     </p>
   </hgroup>
-  if work.visits.is_empty() {
+  if work.visits.is_empty() and work.held.is_empty() {
     <div class="empty">
       <Icon name={icons.circle_check}/>
       <h2>"You have nothing to repair"</h2>
@@ -23,6 +35,17 @@ pub view MyWork(work: Workload) {
     </div>
   }
   for visit in work.visits { <RoomVisit visit={visit}/> }
+  if not work.held.is_empty() {
+    <section>
+      <hgroup>
+        <h2>"Held"</h2>
+        <p>"Don't come for these yet. Each is waiting for another repair."</p>
+      </hgroup>
+      <ul class="repairs">
+        for repair in work.held { <RepairRow repair={repair} caption={repair.room}/> }
+      </ul>
+    </section>
+  }
   if not work.awaiting.is_empty() {
     <section>
       <h2>"Awaiting acceptance"</h2>
