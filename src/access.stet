@@ -109,14 +109,13 @@ pub fn descendants_of(db: State, _: Caller, origin: Int) -> List<(Int, Repair)> 
   db.repairs.all_with_key(it => it.origin, origin).to_list()
 }
 
-// Returns the repairs that this one directly waits for, by number.
-pub fn waited_for(db: State, _: Caller, saved: Repair) -> List<(Int, Repair)> {
-  db.repairs.get_all(saved.waits_for)
+pub fn repairs_numbered(db: State, _: Caller, numbers: [Int]) -> List<(Int, Repair)> {
+  db.repairs.get_all(numbers)
 }
 
 // If this repair is open too, these are what's holding it up.
 pub fn open_waits(db: State, caller: Caller, saved: Repair) -> List<(Int, Repair)> {
-  waited_for(db, caller, saved).filter(row => row.1.status is :open)
+  repairs_numbered(db, caller, saved.waits_for).filter(row => row.1.status is :open)
 }
 
 pub fn is_held(db: State, caller: Caller, saved: Repair) -> Bool {
@@ -126,6 +125,11 @@ pub fn is_held(db: State, caller: Caller, saved: Repair) -> Bool {
 // Returns the repairs that directly wait for this one, by number.
 pub fn waiting_for(db: State, _: Caller, number: Int) -> List<(Int, Repair)> {
   db.repairs.all_with_key(it => it.waits_for, number).to_list()
+}
+
+// If this repair is open too, it's holding these up.
+pub fn open_waiters(db: State, caller: Caller, number: Int) -> List<(Int, Repair)> {
+  waiting_for(db, caller, number).filter(row => row.1.status is :open)
 }
 
 pub fn repair(db: State, _: Caller, number: Int) -> Repair {

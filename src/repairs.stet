@@ -128,8 +128,7 @@ fn open_waits(db: State, caller: Caller, repair: Repair) -> List<Related> {
 
 fn held_up_by(db: State, caller: Caller, number: Int, repair: Repair) -> List<Mention> {
   if repair.status is not :open { return [] }
-  held = access.waiting_for(db, caller, number).filter(row => row.1.status is :open)
-  held.map(row => Mention(row.0, row.1))
+  access.open_waiters(db, caller, number).map(row => Mention(row.0, row.1))
 }
 
 fn Mention.new(number: Int, repair: Repair) -> Mention {

@@ -70,7 +70,7 @@ export query of_repair(user: User, db: State, number: Int) -> Waits {
   caller = access.viewer(user)
   repair = access.repair(db, caller, number)
   Waits {
-    waits_for: repairs.related(db, caller, access.waited_for(db, caller, repair)),
+    waits_for: repairs.related(db, caller, access.repairs_numbered(db, caller, repair.waits_for)),
     waited_for_by: repairs.related(db, caller, access.waiting_for(db, caller, number)),
   }
 }

@@ -3,6 +3,7 @@ import time
 import server/backend { User }
 import ../share/status { Status }
 import ./access { Caller }
+import ./deadlines
 import ./holds
 import ./lineage
 import ./repairs { RepairSummary }
@@ -117,12 +118,16 @@ fn visits_for(db: State, caller: Caller, to_do: [RepairSummary]) -> List<Visit> 
     })
   }
 
-  visits.sorted_by(urgency)
+  due = deadlines.passed_up_to(db, caller, to_do.map(it => it.number))
+  visits.sorted_by(visit => urgency(visit, due))
 }
 
 const no_deadline = time.Date.of(9999, 12, 31) else panic("that's a date")
 
 // Deadlines come first, and then the rooms that are waiting for nobody else.
-fn urgency(visit: Visit) -> (time.Date, Bool) {
-  (visit.repairs.filter_map(it => it.due).min() else no_deadline, not visit.is_last_trade)
+fn urgency(visit: Visit, due: Map<Int, time.Date>) -> (time.Date, Bool) {
+  (
+    visit.repairs.filter_map(it => due.get(it.number)).min() else no_deadline,
+    not visit.is_last_trade,
+  )
 }
