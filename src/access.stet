@@ -118,8 +118,8 @@ pub fn open_waits(db: State, caller: Caller, saved: Repair) -> List<(Int, Repair
   repairs_numbered(db, caller, saved.waits_for).filter(row => row.1.status is :open)
 }
 
-pub fn is_held(db: State, caller: Caller, saved: Repair) -> Bool {
-  saved.status is :open and not open_waits(db, caller, saved).is_empty()
+pub fn is_held(db: State, _: Caller, saved: Repair) -> Bool {
+  saved.status is :open and saved.waits_for.any(other => db.repairs.get(other)?.status == :open)
 }
 
 // Returns the repairs that directly wait for this one, by number.

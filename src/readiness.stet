@@ -42,7 +42,8 @@ pub data RoomSummary {
   standing: Standing,
   tally: Tally,
   open_follow_ups: Int,
-  waiting_on: List<Text>,  // the names of the contractors who have open work here
+  held: Int,
+  waiting_on: List<Text>,  // the names of the contractors who have work here that isn't held
   to_check: List<Text>,    // the titles of the repairs that await acceptance
 }
 
@@ -82,6 +83,7 @@ fn summarize(db: State, caller: Caller, id: Str, room: Room) -> RoomSummary {
   open = with_status(db, caller, id, :open)
   done = with_status(db, caller, id, :done)
   accepted = with_status(db, caller, id, :accepted)
+  to_do = open.filter(it => not access.is_held(db, caller, it))
   tally = Tally { open: open.size, done: done.size, accepted: accepted.size }
   RoomSummary {
     id,
@@ -89,7 +91,8 @@ fn summarize(db: State, caller: Caller, id: Str, room: Room) -> RoomSummary {
     standing: standing(tally.open > 0, tally.done > 0, tally.accepted > 0),
     tally,
     open_follow_ups: open.count(it => it.cause is not none),
-    waiting_on: contractor_names(db, open),
+    held: open.size - to_do.size,
+    waiting_on: contractor_names(db, to_do),
     to_check: done.map(it => Text(it.work.title)),
   }
 }

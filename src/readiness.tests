@@ -1,6 +1,6 @@
 import test_tabs { css }
 import server/scenarios { becomes_true }
-import ./crew { Crew }
+import ./crew { Crew, ThreeTrades }
 import ./main { play }
 
 with scenarios, test_tabs
@@ -159,5 +159,38 @@ test "a room's screen has its repairs of every status, and counts only open foll
 
     tab.click(css("h3 a", text: "#3 B"))
     expect tab.address() == "/repairs/3"
+  })
+}
+
+test "a room waits only on those whose repairs aren't held, and counts the rest" {
+  play(() => {
+    ThreeTrades { crew, .. } = ThreeTrades.in_order()
+    tab = crew.mia.open_tab("/rooms/{crew.kitchen}")
+    expect tab.texts(css(".verdict p")) == ["Not ready", "Waiting on Eli, with 2 repairs held"]
+    crew.finish(crew.eli, 1)
+    _ = crew.follow_up(crew.eli, 1, "Hole", crew.kitchen, crew.pat_id)
+    tab.visit("/")
+    expect tab.texts(css(".room p")).first()
+      == "Waiting on Pat, with 1 follow-up open and 1 repair held"
+    expect tab.texts(css(".stats dd")).first() == "3"
+  })
+}
+
+test "a room whose open repairs are all held is waiting on work in another" {
+  play(() => {
+    ThreeTrades { crew, dee_id, .. } = ThreeTrades()
+    scuff = crew.list("Scuff", crew.hall, dee_id, [2, 1])
+    crew.finish(crew.eli, crew.list("Bell", crew.hall, crew.eli_id))
+    tab = crew.mia.open_tab("/rooms/{crew.hall}")
+    elsewhere: List<Text> = ["Not ready", "Waiting on work in another room, with 1 repair held"]
+    expect tab.texts(css(".verdict p")) == elsewhere
+
+    crew.give(scuff, crew.pat_id)
+    crew.finish(crew.eli, 1)
+    tab.reload()
+    expect tab.texts(css(".verdict p")) == elsewhere
+    expect tab.texts(css(".open-wait")) == ["Held up by #2 Crack (Kitchen, Pat)"]
+    crew.finish(crew.pat, 2)
+    expect becomes_true(15s, () => tab.texts(css(".verdict p")) == ["Not ready", "Waiting on Pat"])
   })
 }

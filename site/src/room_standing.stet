@@ -12,13 +12,23 @@ pub table headline(standing: Standing) -> Str {
 pub fn explanation(room: RoomSummary) -> Text {
   match room.standing {
     :ready => "{room.tally.done.with_noun("repair", "repairs")} to check"
-    :in_progress => "Waiting on {locale.list(room.waiting_on)}{follow_up_remark(room)}"
+    :in_progress => "Waiting on {whom_or_what(room)}{remarks(room)}"
     :signed_off => "{room.tally.accepted.with_noun("repair", "repairs")} accepted"
     :no_defects => "Nothing to repair here"
   }
 }
 
-fn follow_up_remark(room: RoomSummary) -> Text {
-  if room.open_follow_ups == 0 { return "" }
-  ", with {room.open_follow_ups.with_noun("follow-up", "follow-ups")} open"
+// No repair waits for itself, so if all of a room's open ones are held, the cause is elsewhere.
+fn whom_or_what(room: RoomSummary) -> Text {
+  if room.waiting_on.is_empty() { "work in another room" } else { locale.list(room.waiting_on) }
+}
+
+fn remarks(room: RoomSummary) -> Text {
+  var parts = List<Text>()
+  if room.open_follow_ups > 0 {
+    parts.push("{room.open_follow_ups.with_noun("follow-up", "follow-ups")} open")
+  }
+
+  if room.held > 0 { parts.push("{room.held.with_noun("repair", "repairs")} held") }
+  if parts.is_empty() { "" } else { ", with {locale.list(parts)}" }
 }
