@@ -6,6 +6,7 @@ import server/backend { Request, User }
 import server/http
 import server/sheets
 import ../share/status { Status }
+import ../share/wait_lists
 import ./access { Caller }
 import ./lineage
 import ./people
@@ -21,11 +22,13 @@ pub data Line {
   due: time.Date?,
   cause: Int?,
   origin: Int?,
+  waits_for: List<Int>,
 }
 
 pub Line is fields.Fields
 
-// There's one line for each repair, which has its status and says truly what it came from.
+// There's one line for each repair, which has its status and its waits, and says truly what it
+// came from.
 spec fn is_whole_list(db: State, listed: [Line]) -> Bool {
   listed.size == db.repairs.size()
     and (every number: Int {
@@ -35,6 +38,7 @@ spec fn is_whole_list(db: State, listed: [Line]) -> Bool {
     })
     and (every line in listed {
       db.repairs.row(line.number)?.status == line.status
+        and db.repairs.row(line.number)?.waits_for == line.waits_for
         and lineage.is_descent_of(db, line.number, line.cause, line.origin)
     })
 }
@@ -52,6 +56,7 @@ fn lines_for(db: State, caller: Caller) -> List<Line> {
     due: repair.work.due,
     cause: repair.cause?.repair,
     origin: repair.cause?.origin,
+    waits_for: repair.waits_for,
   })
 }
 
@@ -65,6 +70,7 @@ pub fn download(user: User, request: Request) -> http.Response {
   var sheet = csv.Writer.for_people(',', [:general, :words, :words, :words])
   sheet.write_row([
     "No.", "Repair", "Room", "Contractor", "Status", "Due", "Caused by", "Original defect",
+    "Waits for",
   ])
   for line in database.read(request, db => lines_for(db, access.viewer(user))) {
     sheet.write_row(cells(line))
@@ -83,5 +89,6 @@ fn cells(line: Line) -> List<Text> {
     line.due.map(day => "{day}") else "",
     line.cause.map(number => "{number}") else "",
     line.origin.map(number => "{number}") else "",
+    wait_lists.as_cell(line.waits_for),
   ]
 }

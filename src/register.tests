@@ -1,6 +1,6 @@
 import test_tabs { BrowserTab, css }
 import server/scenarios { anonymous, becomes_true, wait }
-import ./crew { Crew, change_by }
+import ./crew { Crew, ThreeTrades, change_by }
 import ./main { play }
 
 with scenarios
@@ -14,6 +14,7 @@ fn three_in_a_chain() -> Crew {
     change_by(crew.mia, number, order => { order.due = time.Date.of(2027, 2, 28) })
   }
 
+  crew.set_waits(3, [hole, socket])
   crew.finish(crew.eli, socket)
   crew
 }
@@ -22,11 +23,11 @@ test "the table has every repair, and can be searched" with test_tabs {
   play(() => {
     tab = three_in_a_chain().pat.open_tab("/repairs")
     expect tab.texts(css("thead th"))
-      == ["Repair", "Room", "Contractor", "Status", "Due", "Goes back to"]
-    expect tab.texts(css("tbody td")).chunks(6).map(row => row.join("|")) == [
-      "#1 Dead socket|Kitchen|Eli|Awaiting acceptance|Feb 28|",
-      "#2 Hole, deep|Hall|Pat|Open|Feb 28, overdue|#1",
-      "#3 =1+1|Hall|Eli|Open||#1",
+      == ["Repair", "Room", "Contractor", "Status", "Due", "Goes back to", "Waits for"]
+    expect tab.texts(css("tbody td")).chunks(7).map(row => row.join("|")) == [
+      "#1 Dead socket|Kitchen|Eli|Awaiting acceptance|Feb 28||",
+      "#2 Hole, deep|Hall|Pat|Open|Feb 28, overdue|#1|",
+      "#3 =1+1|Hall|Eli|Open||#1|1 2",
     ]
 
     tab.type(css("input[type=search]"), "deep")
@@ -38,10 +39,10 @@ test "the table has every repair, and can be searched" with test_tabs {
 test "the spreadsheet has every repair, runs no formula, and isn't sent to a stranger" {
   play(() => {
     expect three_in_a_chain().eli.get("/punch-list.csv").body.lines() == [
-      "No.,Repair,Room,Contractor,Status,Due,Caused by,Original defect",
-      "1,Dead socket,Kitchen,Eli,Awaiting acceptance,2027-02-28,,",
-      `2,"Hole, deep",Hall,Pat,Open,2027-02-28,1,1`,
-      `"3","'=1+1","Hall","Eli","Open","","2","1"`,
+      "No.,Repair,Room,Contractor,Status,Due,Caused by,Original defect,Waits for",
+      "1,Dead socket,Kitchen,Eli,Awaiting acceptance,2027-02-28,,,",
+      `2,"Hole, deep",Hall,Pat,Open,2027-02-28,1,1,`,
+      `"3","'=1+1","Hall","Eli","Open","","2","1","1 2"`,
     ]
 
     expect anonymous().get("/punch-list.csv").status() == 401
@@ -64,12 +65,32 @@ test "each repair is found by whatever its row shows" with test_tabs {
   play(() => {
     tab = three_in_a_chain().pat.open_tab("/repairs")
     var missed = List<Text>()
-    for row in tab.texts(css("tbody td")).chunks(6) {
+    for row in tab.texts(css("tbody td")).chunks(7) {
       for cell in row {
         if not found_by(tab, cell).has(row[0]) { missed.push(cell) }
       }
     }
 
     expect missed == []
+  })
+}
+
+test "the spreadsheet has a repair's waits in rising order, whether or not they're holding it up" {
+  play(() => {
+    ThreeTrades { crew, dee_id, .. } = ThreeTrades()
+    _ = crew.list("Scuff", crew.hall, dee_id, [2, 1])
+    expect crew.eli.get("/punch-list.csv").body.lines()[1..] == [
+      "1,Dead socket,Kitchen,Eli,Open,,,,",
+      "2,Crack,Kitchen,Pat,Open,,,,",
+      "3,Stain,Kitchen,Dee,Open,,,,",
+      "4,Scuff,Hall,Dee,Open,,,,1 2",
+    ]
+
+    crew.finish(crew.eli, 1)
+    crew.finish(crew.pat, 2)
+    for _ in 5..=10 { _ = crew.list_socket() }
+    crew.set_waits(3, [10, 9])
+    expect crew.eli.get("/punch-list.csv").body.lines()[3..5]
+      == ["3,Stain,Kitchen,Dee,Open,,,,9 10", "4,Scuff,Hall,Dee,Open,,,,1 2"]
   })
 }

@@ -4,6 +4,7 @@ import icons { Icon }
 import time
 import extra/data_table { DataTable, FilterOption, Query }
 import ../../share/status { Status }
+import ../../share/wait_lists
 import ../../src/register { Line }
 import ./layout { Shell }
 import ./repair_row { StatusBadge }
@@ -22,6 +23,7 @@ data Row {
   is_overdue: Bool,
   origin: Int?,
   origin_text: Text,
+  waits_for: Text,
 }
 
 Row is fields.Fields
@@ -42,6 +44,7 @@ fn Row.new(line: Line) -> Row {
     is_overdue,
     origin,
     origin_text: origin.map(it => "#{it}") else "",
+    waits_for: wait_lists.as_cell(line.waits_for),
   }
 }
 
@@ -54,6 +57,7 @@ fn columns() -> List<data_table.Column> {
     data_table.column("status", "Status", options: statuses),
     data_table.column("due", "Due", also_shows: ["due_text"]),
     data_table.column("origin", "Goes back to", also_shows: ["origin_text"]),
+    data_table.column("waits_for", "Waits for", cell_class: "wrap"),
   ]
 }
 
