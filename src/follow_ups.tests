@@ -39,7 +39,7 @@ test "a contractor records the damage as they finish, once, whatever the network
     expect tab.texts(css("section h2, .repair h3"))
       == ["Awaiting acceptance 1", "#1 Dead socket", "Open 1", "#2 Hole by the socket"]
     expect tab.texts(css(".lineage"))
-      == ["Caused #2 Hole by the socket", "Follow-up to #1 Dead socket"]
+      == ["Caused #2 Hole by the socket Open", "Follow-up to #1 Dead socket"]
     expect tab.texts(css(".verdict p")) == ["Not ready", "Waiting on Pat, with 1 follow-up open"]
   })
 }
@@ -113,6 +113,23 @@ test "a follow-up of a follow-up names its cause and the original defect" with t
     crew.withdraw(socket)
     expect crew.pat.open_tab("/rooms/{crew.hall}").texts(css(".lineage"))
       == ["Follow-up to #4 Nicked cable, which goes back to #2 Dead socket"]
+  })
+}
+
+test "beside Accept, each follow-up has its status, and its room if that differs" with test_tabs {
+  play(() => {
+    crew = Crew()
+    report = report_of_holes(crew, [crew.hall, crew.kitchen, crew.hall])
+    crew.eli.send(Server.sign_off.mark_done(crew.seen(crew.list_socket()), report))
+    for number in [3, 4] { crew.finish(crew.pat, number) }
+    crew.accept(4)
+    tab = crew.mia.open_tab("/rooms/{crew.kitchen}")
+    expect tab.is_visible("Accept #1")
+      and tab.texts(css(".repair:first-child .lineage")) == [
+        "Caused #2 Hole Open in Hall",
+        "Caused #3 Hole Awaiting acceptance",
+        "Caused #4 Hole Accepted in Hall",
+      ]
   })
 }
 

@@ -27,6 +27,9 @@ pub data Mention { key number: Int, title: Text }
 // Enough of another repair to tell where it stands, and whom to ask about it.
 pub data Related { key number: Int, title: Text, status: Status, room: Text, contractor: Text }
 
+// A follow-up, as its cause names it. `other_room` is none if they're in the same one.
+pub data Caused { key number: Int, title: Text, status: Status, other_room: Text? }
+
 pub data Ancestry { cause: Mention, origin: Mention }
 
 pub data RepairSummary {
@@ -43,7 +46,7 @@ pub data RepairSummary {
   last_word: Text?,
   setback: Setback?,
   ancestry: Ancestry?,  // none for an original defect
-  caused: List<Mention>,
+  caused: List<Caused>,
   is_held: Bool,
   open_waits: List<Related>,  // what's holding it up, or if it's done, what would be
   holding_up: List<Mention>,
@@ -64,7 +67,7 @@ pub spec fn is_truthful(db: State, shown: RepairSummary) -> Bool {
 }
 
 // These are just the ones that the repair caused itself, apart from any that were withdrawn.
-spec fn are_follow_ups_of(db: State, number: Int, mentions: [Mention]) -> Bool {
+spec fn are_follow_ups_of(db: State, number: Int, mentions: [Caused]) -> Bool {
   every other: Int {
     (any mention in mentions { mention.number == other })
       == (db.repairs.row(other) is some(repair)
@@ -99,7 +102,7 @@ pub fn summarize(db: State, caller: Caller, number: Int, repair: Repair) -> Repa
     last_word: history.last_word(db, caller, number, repair.revision),
     setback: if repair.status is :open { history.setback(db, caller, number) } else { none },
     ancestry: repair.cause.map(cause => ancestry(db, caller, cause)),
-    caused: caused_by(db, caller, number),
+    caused: caused_by(db, caller, number, work.room_id),
     is_held: access.is_held(db, caller, repair),
     open_waits: open_waits(db, caller, repair),
     holding_up: held_up_by(db, caller, number, repair),
@@ -114,11 +117,16 @@ fn ancestry(db: State, caller: Caller, cause: Cause) -> Ancestry {
   }
 }
 
-fn caused_by(db: State, caller: Caller, number: Int) -> List<Mention> {
+fn caused_by(db: State, caller: Caller, number: Int, room_id: Str) -> List<Caused> {
   claim are_follow_ups_of(db, number, result)
 
   standing = access.follow_ups_to(db, caller, number).filter(row => row.1.status is not :withdrawn)
-  standing.map(row => Mention(row.0, row.1))
+  standing.map(((other, repair)) => Caused {
+    number: other,
+    title: repair.work.title,
+    status: repair.status,
+    other_room: if repair.work.room_id == room_id { none } else { access.room_of(db, caller, repair).name },
+  })
 }
 
 fn open_waits(db: State, caller: Caller, repair: Repair) -> List<Related> {

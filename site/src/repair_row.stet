@@ -58,6 +58,8 @@ view Lineage(repair: RepairSummary) {
     <p class="lineage">
       <Icon name={icons.git_branch}/>
       "Caused " <RepairLink number={follow_up.number} title={follow_up.title}/>
+      " " <StatusBadge status={follow_up.status}/>
+      if follow_up.other_room is some(room) { " in {room}" }
     </p>
   }
 }
