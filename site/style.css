@@ -136,6 +136,16 @@ main { overflow-wrap: break-word }
 .chain-link .about { display: grid; flex: 1 1 14rem }
 .chain-link.follow-up::before { content: ""; position: absolute; top: .1rem; left: -1rem; width: .6rem; height: 1rem; border: solid var(--input); border-width: 0 0 2px 2px; border-radius: 0 0 0 6px }
 
+/* ## Waits */
+
+.related a { color: inherit; font-weight: 600; text-decoration: none; overflow-wrap: anywhere }
+.related a:hover { text-decoration: underline }
+.wait-picker { display: grid; grid-template-columns: minmax(0, 1fr); gap: .35rem }
+.wait-picker button { min-width: 2rem; min-height: 2rem }
+[role=listbox]:has(.candidate) { width: min(30rem, 100vw - 2rem) }
+.candidate { display: flex; flex: 1; align-items: center; gap: .75rem; min-height: 2.75rem; white-space: normal }
+.candidate .about { display: grid; flex: 1; overflow-wrap: anywhere }
+
 /* ## Forms */
 
 .form-dialog { width: 34rem }

@@ -186,7 +186,9 @@ pub fn repair_for(db: State, tx: Tx, number: Int, action: Action) -> Repair {
   if refusal(caller, found, has_had, action) is some(reason) { fail calls.forbidden(reason) }
   if has_to_wait(db, caller, found, action) {
     holders = open_waits(db, caller, found).map(row => whereabouts(db, caller, row.0, row.1))
-    fail calls.forbidden("#{number} can't be marked done yet. It's held up by {holders.join(" and ")}.")
+    fail calls.forbidden(
+      "#{number} can't be marked done yet. It's held up by {holders.join(" and ")}."
+    )
   }
 
   found

@@ -32,6 +32,7 @@ test "each route keeps users apart" with scenarios {
     :shared("/_calls/follow_ups/suspects"),
     :shared("/_calls/follow_ups/counted_against"),
     :shared("/_calls/waits/of_repair"),
+    :shared("/_calls/waits/offer"),
     // A follow-up can be in any room, and is usually for another trade.
     :shared_input("POST /_calls/follow_ups/record", "room_id"),
     :shared_input("POST /_calls/follow_ups/record", "contractor_id"),

@@ -125,7 +125,11 @@ fn caused_by(db: State, caller: Caller, number: Int, room_id: Str) -> List<Cause
     number: other,
     title: repair.work.title,
     status: repair.status,
-    other_room: if repair.work.room_id == room_id { none } else { access.room_of(db, caller, repair).name },
+    other_room: if repair.work.room_id == room_id {
+      none
+    } else {
+      access.room_of(db, caller, repair).name
+    },
   })
 }
 
@@ -144,13 +148,17 @@ fn Mention.new(number: Int, repair: Repair) -> Mention {
 }
 
 pub fn related(db: State, caller: Caller, rows: [(Int, Repair)]) -> List<Related> {
-  rows.map(((number, repair)) => Related {
+  rows.map(row => Related(db, caller, row.0, row.1))
+}
+
+pub fn Related.new(db: State, caller: Caller, number: Int, repair: Repair) -> Related {
+  Related {
     number,
     title: repair.work.title,
     status: repair.status,
     room: access.room_of(db, caller, repair).name,
     contractor: people.name_tag(db, repair.work.contractor_id).name,
-  })
+  }
 }
 
 pub fn summarize_all(db: State, caller: Caller, rows: [(Int, Repair)]) -> List<RepairSummary> {

@@ -1,6 +1,7 @@
 // Saying which repairs have to be done before another.
 import calls { Edit }
 import graph
+import text_search
 import server/backend { Tx, User }
 import ../share/wait_lists { max_waits }
 import ./access
@@ -73,4 +74,43 @@ export query of_repair(user: User, db: State, number: Int) -> Waits {
     waits_for: repairs.related(db, caller, access.repairs_numbered(db, caller, repair.waits_for)),
     waited_for_by: repairs.related(db, caller, access.waiting_for(db, caller, number)),
   }
+}
+
+// ## What a form can choose from
+
+// A phone shows only a few at once, and searching finds the rest.
+const most_offered = 30
+
+pub data Offer { chosen: List<Related>, others: List<Related> }
+
+// `waiter` is the repair that's to wait, if it has been listed, and `room_id` is where it is.
+export query offer(
+  user: User,
+  db: State,
+  waiter: Int?,
+  room_id: Text,
+  chosen: List<Int>,
+  search: Text,
+) -> Offer {
+  caller = access.viewer(user)
+  (taken, words) = (Set.of(chosen), search.words().list())
+  named = (search.trim().strip_prefix("#") else search.trim()).to_int()
+  rows = access.all_repairs(db, caller)
+  candidates = rows
+    .filter(
+      ((number, it)) => it.status is not :withdrawn and number != waiter and not taken.has(number)
+    )
+    .sorted_by(
+      ((number, it)) => (number != named, it.status is not :open, it.work.room_id != room_id)
+    )
+
+  var others = List<Related>()
+  for (number, repair) in candidates {
+    other = Related(db, caller, number, repair)
+    shown = "#{number} {other.title} {other.room} {other.contractor}"
+    if words.all(word => text_search.contains(shown, word)) { others.push(other) }
+    if others.size == most_offered { break }
+  }
+
+  Offer { chosen: repairs.related(db, caller, rows.filter(row => taken.has(row.0))), others }
 }

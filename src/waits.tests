@@ -1,5 +1,6 @@
 import tasks
-import server/scenarios { kill, start }
+import test_tabs { BrowserTab, css }
+import server/scenarios { kill, start, wait }
 import ./crew { Crew, ThreeTrades, change_by }
 import ./follow_ups
 import ./history
@@ -224,5 +225,100 @@ test "a repair can wait for ten others, and not for eleven" {
     expect crew.set_waits(3, ten + [12]) fails e
       and e.message == "A repair can wait for up to 10 others, and that's 11."
     expect crew.waits_of(3) == ten
+  })
+}
+
+// ## What's offered
+
+fn offered(
+  crew: Crew,
+  room_id: Str,
+  search: Str = "",
+  waiter: Int? = none,
+  chosen: List<Int> = [],
+) -> List<Int> {
+  crew.pat.send(Server.waits.offer(waiter, room_id, chosen, search)).others.map(it => it.number)
+}
+
+test "the room's open repairs are offered first, and none that's withdrawn, chosen or the one itself" {
+  play(() => {
+    ThreeTrades { crew, dee_id, .. } = ThreeTrades()
+    for title in ["Scuff", "Drip", "Smear"] { _ = crew.list(title, crew.hall, dee_id) }
+    crew.finish(crew.eli, 1)
+    crew.withdraw(5)
+    expect offered(crew, crew.hall) == [4, 6, 2, 3, 1]
+    expect offered(crew, crew.kitchen) == [2, 3, 4, 6, 1]
+    expect offered(crew, crew.kitchen, waiter: 2, chosen: [4]) == [3, 6, 1]
+    expect offered(crew, crew.kitchen, "dee s") == [3, 4, 6]
+    expect offered(crew, crew.kitchen, " SMEAR hall") == [6]
+  })
+}
+
+test "on a long list, a repair that isn't among the first 30 is found by its number" {
+  play(() => {
+    crew = Crew()
+    crew.finish(crew.pat, crew.list("Crack", crew.hall, crew.pat_id))
+    for _ in 0..35 { _ = crew.list("Socket #1", crew.kitchen, crew.eli_id) }
+    expect offered(crew, crew.kitchen) == List.filled_by(30, i => i + 2)
+    expect offered(crew, crew.kitchen, each("1", "#1")).first() == 1
+  })
+}
+
+// ## Through the page
+
+const first_field = "What has to be done first?"
+
+fn choose(tab: BrowserTab, field: Str, repair: Str) {
+  tab.click(field)
+  tab.click(css("[role=option] strong", text: repair))
+}
+
+fn listed_under(tab: BrowserTab, heading: Str) -> List<Text> {
+  tab.texts(css("[aria-label='{heading}'] li :is(a, small, .badge)"))
+}
+
+test "a repair's page lists what it waits for and what waits for it, for everyone" with test_tabs {
+  play(() => {
+    ThreeTrades { crew, dee_id, .. } = ThreeTrades.in_order()
+    crew.set_waits(2, [1, crew.list("Bell", crew.hall, crew.eli_id)])
+    crew.withdraw(crew.list("Scuff", crew.hall, dee_id, [2]))
+    crew.finish(crew.eli, 1)
+    tab = each(crew.eli, crew.pat).open_tab("/repairs/2")
+    expect listed_under(tab, "Waits for")
+      == ["#1 Dead socket", "Kitchen · Eli", "Awaiting acceptance", "#4 Bell", "Hall · Eli", "Open"]
+    expect listed_under(tab, "Waited for by")
+      == ["#3 Stain", "Kitchen · Dee", "Open", "#5 Scuff", "Hall · Dee", "Withdrawn"]
+    expect not tab.is_visible("Change what it waits for")
+  })
+}
+
+test "a manager changes a repair's waits, and is told of a wrong choice" with test_tabs {
+  play(() => {
+    ThreeTrades { crew, .. } = ThreeTrades.in_order()
+    _ = crew.list("Bell", crew.hall, crew.eli_id)
+    tab = crew.mia.open_tab("/repairs/2")
+    tab.click("Change what it waits for")
+    tab.click("Remove: #1 Dead socket")
+    for repair in ["#4 Bell", "#3 Stain"] { choose(tab, first_field, repair) }
+    tab.click("Save")
+    expect tab.has_text(css("dialog"), "#2 can't wait for #3") and crew.waits_of(2) == [1]
+    tab.click("Remove: #3 Stain")
+    tab.click("Save")
+    expect listed_under(tab, "Waits for") == ["#4 Bell", "Hall · Eli", "Open"]
+    expect tab.texts(css(".timeline p")).last()
+      == "Site manager made it wait for #4, and stopped it waiting for #1"
+  })
+}
+
+test "a manager whose form has been open doesn't drop another's wait unasked" with test_tabs {
+  play(() => {
+    ThreeTrades { crew, .. } = ThreeTrades()
+    tab = crew.mia.open_tab("/repairs/3")
+    tab.click("Change what it waits for")
+    choose(tab, first_field, "#1 Dead socket")
+    crew.set_waits(3, [2])
+    wait(each(0s, 20s))
+    tab.click("Save")
+    expect crew.waits_of(3) == [2] and tab.is_visible(first_field)
   })
 }

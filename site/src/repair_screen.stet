@@ -11,6 +11,7 @@ import ../../src/people { NameTag }
 import ../../src/photos
 import ../../src/repairs { RepairSummary }
 import ../../src/sign_off
+import ../../src/waits
 import ./chain_tree { ChainTree }
 import ./forms { ReasonDialog, who_reads_reason }
 import ./layout { Shell }
@@ -18,6 +19,7 @@ import ./photo_strip { PhotoStrip }
 import ./repair_buttons { RepairButtons }
 import ./repair_row { Due, OpenWaits, SetbackNotice, StatusBadge, with_trade }
 import ./timeline { NoteForm, Timeline }
+import ./wait_panel { WaitPanel }
 import ./work_forms { EditRepairDialog, FollowUpDialog }
 
 view RepairScreen(number: Int) at "/repairs/{number}" in Shell {
@@ -25,6 +27,7 @@ view RepairScreen(number: Int) at "/repairs/{number}" in Shell {
   live order = await Server.listing.order_of(number)
   live chain = await Server.chains.containing(number)
   live blamed = await Server.follow_ups.counted_against(number)
+  live all_waits = await Server.waits.of_repair(number)
   live pictures = await Server.photos.of_repair(number)
   live entries = await Server.history.of_repair(number)
 
@@ -39,12 +42,15 @@ view RepairScreen(number: Int) at "/repairs/{number}" in Shell {
       <MoreActions repair={@repair} order={@order}/>
     </div>
   </header>
-  if not @repair.open_waits.is_empty() { <div class="open-waits"><OpenWaits repair={@repair}/></div> }
+  if not @repair.open_waits.is_empty() {
+    <div class="open-waits"><OpenWaits repair={@repair}/></div>
+  }
   if @repair.setback is some(setback) { <SetbackNotice setback={setback}/> }
   if not @order.description.is_blank() { <p class="typed">{@order.description}</p> }
   <div class="repair-panels">
     <div class="stack">
       <PhotoStrip number={number} listed={@pictures} may_add={@repair.allowed.has(:add_to)}/>
+      <WaitPanel repair={@repair} waits={@all_waits}/>
       <FollowUps repair={@repair} chain={@chain}/>
     </div>
     <section>

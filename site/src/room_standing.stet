@@ -29,6 +29,9 @@ fn remarks(room: RoomSummary) -> Text {
     parts.push("{room.open_follow_ups.with_noun("follow-up", "follow-ups")} open")
   }
 
-  if room.held > 0 { parts.push("{room.held.with_noun("repair", "repairs")} held") }
+  if room.held > 0 {
+    parts.push("{room.held.with_noun("repair", "repairs")} held")
+  }
+
   if parts.is_empty() { "" } else { ", with {locale.list(parts)}" }
 }

@@ -1,0 +1,62 @@
+// The field for choosing what a repair waits for.
+import calls
+import widgets/combobox { Option }
+import ../../share/wait_lists { max_waits }
+import ../../src/repairs { Related }
+import ../../src/waits
+import ./repair_row { StatusBadge }
+
+// `waiter` is the repair that's to wait, if it has been listed.
+pub view WaitPicker(
+  id: HtmlName = "waits-for",
+  label: Str = "Waits for (optional)",
+  waiter: Int? = none,
+  room_id: Str,
+  chosen: List<Int>,
+  on.change: List<Int>,
+) {
+  var search = ""
+  live latest = Server.waits.offer(waiter, room_id, chosen, @search)
+  live offer = calls.keep_previous(@latest)
+  live known = Map.of(
+    if @offer.value is some(it) { it.chosen + it.others } else { [] },
+    it => ("{it.number}", it),
+  )
+
+  <div class="wait-picker">
+    <label for={id}>{label}</label>
+    <combobox.MultiSelect
+      id={id}
+      name="waits_for"
+      placeholder="Add a repair"
+      chosen={chosen.map(number => option(number, @known))}
+      options={@latest.map(it => it.others.map(other => option(other.number, @known)))}
+      no_options="No repair matches."
+      on.search={@search = value}
+      on.change={on.change(value.map(number_of))}
+    >
+      view row(offered) {
+        if @known.get(offered.value) is some(other) { <Candidate repair={other}/> }
+      }
+    </combobox.MultiSelect>
+    <small class="muted">
+      "Choose up to {max_waits}. It can't be marked done while one is open."
+    </small>
+  </div>
+}
+
+fn option(number: Int, known: Map<Text, Related>) -> Option {
+  Option { value: "{number}", label: "#{number} {known.get("{number}")?.title else ""}" }
+}
+
+fn number_of(choice: Option) -> Int { choice.value.to_int() else panic("each option is a number") }
+
+view Candidate(repair: Related) {
+  <span class="candidate">
+    <span class="about">
+      <strong><span class="repair-number">"#{repair.number}"</span>" {repair.title}"</strong>
+      <small class="muted">"{repair.room} · {repair.contractor}"</small>
+    </span>
+    if repair.status is not :open { <StatusBadge status={repair.status}/> }
+  </span>
+}
