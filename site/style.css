@@ -152,6 +152,7 @@ main { overflow-wrap: break-word }
 .field-pair { display: grid; grid-template-columns: repeat(auto-fit, minmax(12rem, 1fr)); gap: .75rem }
 .damage { position: relative; display: grid; gap: .75rem; padding: .9rem; border: 1px solid var(--border); border-radius: var(--radius); background: var(--muted) }
 .damage > button { position: absolute; top: .3rem; inset-inline-end: .3rem }
+.damage .earlier { min-height: 2rem; overflow-wrap: anywhere }
 .password-form { max-width: 26rem }
 
 .sign-in { width: 100%; max-width: 24rem; margin: 8vh auto 0 }

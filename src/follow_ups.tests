@@ -28,7 +28,7 @@ test "a contractor records the damage as they finish, once, whatever the network
     tab.click("Mark done #1")
     for title in ["Oops", "Hole by the socket"] {
       tab.click("Add a follow-up")
-      tab.type(css(".damage:last-of-type input"), title)
+      tab.type(css(".damage:last-of-type input[required]"), title)
       tab.type(css(".damage:last-of-type .field-pair > :last-child select"), crew.pat_id)
     }
 

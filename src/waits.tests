@@ -2,6 +2,7 @@ import tasks
 import test_tabs { BrowserTab, css }
 import server/scenarios { kill, start, wait }
 import ./crew { Crew, ThreeTrades, change_by }
+import ./chains
 import ./follow_ups
 import ./history
 import ./listing { WorkOrder }
@@ -320,5 +321,106 @@ test "a manager whose form has been open doesn't drop another's wait unasked" wi
     wait(each(0s, 20s))
     tab.click("Save")
     expect crew.waits_of(3) == [2] and tab.is_visible(first_field)
+  })
+}
+
+const waits_field = "Waits for (optional)"
+
+test "a manager says what a new defect waits for, and the next one starts with none"
+    with test_tabs {
+  play(() => {
+    ThreeTrades { crew, dee_id, .. } = ThreeTrades()
+    tab = crew.mia.open_tab("/rooms/{crew.hall}")
+    tab.click("List defects")
+    tab.type("What's wrong?", "Scuff")
+    tab.type("Contractor", dee_id)
+    for repair in ["#2 Crack", "#1 Dead socket"] { choose(tab, waits_field, repair) }
+    tab.click("Add to the list")
+    tab.type("What's wrong?", "Drip")
+    tab.type("Contractor", dee_id)
+    tab.click("Add to the list")
+    expect crew.waits_of(4) == [1, 2] and crew.waits_of(5) == []
+
+    tab.click(waits_field)
+    expect tab.texts(css("[role=option] .repair-number")) == ["#4", "#5", "#1", "#2", "#3"]
+    tab.type("Room", crew.kitchen)
+    tab.click(waits_field)
+    expect tab.texts(css("[role=option] .repair-number")) == ["#1", "#2", "#3", "#4", "#5"]
+  })
+}
+
+test "a contractor who records a follow-up finds what it waits for by typing" with test_tabs {
+  play(() => {
+    ThreeTrades { crew, dee_id, .. } = ThreeTrades()
+    tab = crew.eli.open_tab("/repairs/1")
+    tab.click("Record a follow-up")
+    tab.type("What's wrong?", "Scuff")
+    tab.type("Contractor", dee_id)
+    tab.type(waits_field, "crack")
+    tab.press("enter")
+    tab.click("Add to the list")
+    expect crew.waits_of(4) == [2]
+  })
+}
+
+const last_row = ".damage:last-of-type"
+
+fn add_row(tab: BrowserTab, title: Str, room_id: Str, contractor_id: Str, after: Str? = none) {
+  tab.click("Add a follow-up")
+  tab.type(css("{last_row} input[required]"), title)
+  tab.type(css("{last_row} .field-pair > :first-child select"), room_id)
+  tab.type(css("{last_row} .field-pair > :last-child select"), contractor_id)
+  if after is some(earlier) {
+    tab.click(css("{last_row} label", text: "Waits for “{earlier}”"))
+  }
+}
+
+test "a contractor puts three follow-ups in order as they finish, and only a manager undoes that"
+    with test_tabs {
+  play(() => {
+    ThreeTrades { crew, dee, dee_id, .. } = ThreeTrades()
+    tab = crew.eli.open_tab("/")
+    tab.click("Mark done #1")
+    add_row(tab, "Plaster", crew.hall, crew.pat_id)
+    add_row(tab, "Paint", crew.hall, dee_id, after: "Plaster")
+    add_row(tab, "Refit the switch", crew.hall, crew.eli_id, after: "Paint")
+    tab.click("It's done")
+
+    added = crew.mia.send(Server.chains.containing(1)).follow_ups
+    expect added.map(it => (it.number, it.is_held)) == [(4, false), (5, true), (6, true)]
+    expect crew.waits_of(5) == [4] and crew.waits_of(6) == [5]
+    for follow_up in added {
+      expect follow_up.ancestry?.origin.number == 1
+        and history_of(crew, follow_up.number) == ["listed it"]
+      expect crew.mia.send(Server.follow_ups.counted_against(follow_up.number))?.name == "Eli"
+    }
+
+    expect crew.mia.open_tab("/rooms/{crew.kitchen}").texts(css(".repair.done .lineage")) == [
+      "Caused #4 Plaster Open in Hall",
+      "Caused #5 Paint Open in Hall",
+      "Caused #6 Refit the switch Open in Hall",
+    ]
+
+    for person in [dee, crew.eli] {
+      expect crew.set_waits_as(person, 5, []) fails e and e.kind is :forbidden
+    }
+
+    crew.set_waits(5, [])
+    expect not crew.summary(5).is_held and crew.summary(6).is_held
+  })
+}
+
+test "removing a row of the done form removes the waits for it, and no others" with test_tabs {
+  play(() => {
+    ThreeTrades { crew, dee_id, .. } = ThreeTrades()
+    tab = crew.eli.open_tab("/")
+    tab.click("Mark done #1")
+    add_row(tab, "Oops", crew.hall, crew.pat_id)
+    add_row(tab, "Plaster", crew.hall, crew.pat_id, after: "Oops")
+    add_row(tab, "Paint", crew.hall, dee_id, after: "Plaster")
+    choose(tab, css("{last_row} [role=combobox]"), "#3 Stain")
+    tab.click("Remove follow-up 1")
+    tab.click("It's done")
+    expect crew.waits_of(4) == [] and crew.waits_of(5) == [3, 4]
   })
 }

@@ -1,10 +1,11 @@
 // What a contractor is asked as they finish a repair.
 import editing { Draft }
 import icons { Icon }
-import ../../src/listing { Choices, WorkOrder }
+import ../../src/listing { Choices }
 import ../../src/repairs { RepairSummary }
-import ../../src/sign_off { Report }
+import ../../src/sign_off { Damage, Report }
 import ./forms { Field, FormButtons, FormDialog }
+import ./wait_picker { WaitPicker }
 import ./work_forms { WhereAndWho }
 
 // The number of the repair whose dialog is open.
@@ -26,6 +27,11 @@ pub view DoneDialog(repair: RepairSummary, on.report: Report, on.close) {
     row.order.room_id.set(repair.room_id)
   }
 
+  fn remove_follow_up(at: Int) {
+    id = @draft.follow_ups.remove(at).id.value()
+    for edit row in @draft.follow_ups { row.waits_for_rows.retain(it => it.value() != id) }
+  }
+
   <FormDialog title="#{repair.number} {repair.title}" on.close={on.close()}>
     <form
       edits={edit @draft}
@@ -45,9 +51,10 @@ pub view DoneDialog(repair: RepairSummary, on.report: Report, on.close) {
         for i, row in @draft.follow_ups {
           <DamageFields
             position={i + 1}
-            order={edit @draft.follow_ups[i].order}
+            damage={edit @draft.follow_ups[i]}
+            earlier={@draft.follow_ups[..i].filter_map(as_earlier)}
             choices={choices}
-            on.remove={_ = @draft.follow_ups.remove(i)}
+            on.remove={remove_follow_up(i)}
           />
         }
       }
@@ -64,10 +71,39 @@ pub view DoneDialog(repair: RepairSummary, on.report: Report, on.close) {
   </FormDialog>
 }
 
-view DamageFields(position: Int, edit order: Draft<WorkOrder>, choices: Choices, on.remove) {
+// A follow-up that's higher up the form, and so has no number yet.
+data Earlier { key id: Int, title: Text }
+
+fn as_earlier(row: Draft<Damage>) -> Earlier? {
+  Earlier { id: try row.id.value(), title: row.order.title.text() }
+}
+
+view DamageFields(
+  position: Int,
+  edit damage: Draft<Damage>,
+  earlier: List<Earlier>,
+  choices: Choices,
+  on.remove,
+) {
   <fieldset class="damage" aria-label="Follow-up {position}">
-    <Field label="What needs fixing now?" value={edit @order.title} required autofocus/>
-    <WhereAndWho order={edit @order} choices={choices}/>
+    <Field label="What needs fixing now?" value={edit @damage.order.title} required autofocus/>
+    <WhereAndWho order={edit @damage.order} choices={choices}/>
+    <WaitPicker
+      id="waits-for-{position}"
+      room_id={@damage.order.room_id.text()}
+      chosen={@damage.waits_for.value() else panic("it only ever holds whole numbers")}
+      on.change={@damage.waits_for.set(value)}
+    />
+    for i, other in earlier {
+      <label class="earlier">
+        <input type="checkbox" value={other.id} checked={edit @damage.waits_for_rows}/>
+        if other.title.is_blank() {
+          "Waits for follow-up {i + 1}"
+        } else {
+          "Waits for “{other.title}”"
+        }
+      </label>
+    }
     <button
       type="button"
       class="ghost icon small"

@@ -27,7 +27,6 @@ pub view WaitPicker(
     <label for={id}>{label}</label>
     <combobox.MultiSelect
       id={id}
-      name="waits_for"
       placeholder="Add a repair"
       chosen={chosen.map(number => option(number, @known))}
       options={@latest.map(it => it.others.map(other => option(other.number, @known)))}

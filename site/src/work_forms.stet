@@ -6,6 +6,7 @@ import ../../src/listing { Choices, WorkOrder }
 import ../../src/repairs { RepairSummary }
 import ./forms { Field, FormButtons, FormDialog }
 import ./repair_row { with_trade }
+import ./wait_picker { WaitPicker }
 
 pub view NewDefectDialog(room_id: Str = "", on.close) {
   live choices = Server.listing.choices()
@@ -21,10 +22,11 @@ pub view NewDefectDialog(room_id: Str = "", on.close) {
 view NewDefectForm(choices: Choices, first_room_id: Text, on.close) {
   var room_id = copy first_room_id
   var draft = Draft<WorkOrder>.blank().preset((edit new) => new.room_id.set(@room_id))
+  var waits_for = List<Int>()
 
   fn add(order: WorkOrder) {
-    number = await Server.listing.add_defect(order)
-    @room_id = order.room_id
+    number = await Server.listing.add_defect(order, @waits_for)
+    (@room_id, @waits_for) = (order.room_id, [])
     toasts.show("Listed #{number} {order.title}", kind: :success)
   }
 
@@ -38,6 +40,7 @@ view NewDefectForm(choices: Choices, first_room_id: Text, on.close) {
     }
   >
     <WorkFields order={edit @draft} choices={choices}/>
+    <WaitPicker room_id={@draft.room_id.text()} chosen={@waits_for} on.change={@waits_for = value}/>
     <footer>
       <button type="button" on.click={on.close()}>"Close"</button>
       <button class="primary">"Add to the list"</button>
@@ -49,17 +52,27 @@ pub view FollowUpDialog(cause: RepairSummary, on.close) {
   live choices = Server.listing.choices()
   live suspects = Server.follow_ups.suspects(cause.number)
   var draft = Draft<WorkOrder>.blank().preset((edit new) => new.room_id.set(cause.room_id))
+  var waits_for = List<Int>()
+
+  fn record(order: WorkOrder, blamed_id: Text?) {
+    _ = await Server.follow_ups.record(cause.number, order, blamed_id, @waits_for)
+  }
 
   <FormDialog title="Follow-up to #{cause.number} {cause.title}" on.close={on.close()}>
     <form
       edits={edit @draft}
       key={cause.number}
       on.submit={
-        _ = await Server.follow_ups.record(cause.number, form)
+        await record(form)
         await on.close()
       }
     >
       if @choices is some(choices) { <WorkFields order={edit @draft} choices={choices}/> }
+      <WaitPicker
+        room_id={@draft.room_id.text()}
+        chosen={@waits_for}
+        on.change={@waits_for = value}
+      />
       if @suspects is some(some(suspects)) {
         <WhoCausedIt suspects={suspects}/>
       }
