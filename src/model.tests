@@ -1,5 +1,6 @@
 // Takes generated steps on the server and on a plain model, which is written from NOTES.md. After
 // each, it compares the totals and the lists that no claim covers.
+import time
 import server/scenarios { TestClient }
 import ../share/status { Status }
 import ./chains
@@ -37,6 +38,10 @@ type Deed =
   | add_note
   | give(Contractor, Place)
   | follow_up(Contractor, Place, named: Contractor?)
+  | toggle_wait(for_pick: u8)  // adds the wait, or removes it if it's there
+  | set_due(day_of_march: Day)
+
+type Day = Int where 2 <= it <= 9
 
 // `pick` counts round the repairs that there are. Everyone tries the deed, in turn.
 data Step { pick: u8, deed: Deed }
@@ -51,17 +56,53 @@ data Item {
   earlier: List<Person> = [],
   notes_for: List<Person> = [],
   reasons_for: List<Person> = [],
+  waits_for: List<Int> = [],
+  due: Day? = none,
 }
 
 // ## The model
 
-fn may(who: Person, deed: Deed, item: Item) -> Bool {
+fn holds_up(holder: Item, item: Item) -> Bool {
+  holder.status is :open and item.status is :open and item.waits_for.has(holder.number)
+}
+
+fn is_held(model: [Item], item: Item) -> Bool { model.any(other => holds_up(other, item)) }
+
+fn is_to_do(model: [Item], item: Item) -> Bool { item.status is :open and not is_held(model, item) }
+
+fn leads_to(model: [Item], from: Item, goal: Int) -> Bool {
+  from.number == goal or from.waits_for.any(next => leads_to(model, model[next - 1], goal))
+}
+
+const no_day = 99
+
+fn counts_as_due(model: [Item], item: Item) -> Int {
+  passed_up = model.filter(it => holds_up(item, it)).map(it => counts_as_due(model, it))
+  min(passed_up.min() else no_day, if item.due is some(day) { Int(day) } else { no_day })
+}
+
+fn picked(model: [Item], pick: u8) -> Item { model[Int(pick) % model.size] }
+
+fn is_wrong_wait(model: [Item], deed: Deed, item: Item) -> Bool {
+  :toggle_wait(pick) = deed else return false
+  other = picked(model, pick)
+  not item.waits_for.has(other.number)
+    and (item.waits_for.size == 10
+      or other.status is :withdrawn
+      or leads_to(model, other, item.number))
+}
+
+fn toggled(numbers: [Int], number: Int) -> List<Int> {
+  if numbers.has(number) { numbers.filter(it => it != number) } else { numbers + [number] }
+}
+
+fn may(model: [Item], who: Person, deed: Deed, item: Item) -> Bool {
   (is_manager, is_own) = (who is :mia, who == item.whose)
   match deed {
-    :finish => is_own and item.status is :open
+    :finish => is_own and is_to_do(model, item)
     :take_back => is_own and item.status is :done
     :accept | :send_back => is_manager and item.status is :done
-    :withdraw | :give(_, _) => is_manager and item.status is :open
+    :withdraw | :give(_, _) | :toggle_wait(_) | :set_due(_) => is_manager and item.status is :open
     :reopen => is_manager and item.status is :accepted | :withdrawn
     :add_note => is_manager or is_own
     :follow_up(_, _, named) => item.status is not :withdrawn
@@ -86,6 +127,9 @@ fn apply(edit model: List<Item>, at: Int, who: Person, deed: Deed) {
     :withdraw => model[at].status = :withdrawn
     :take_back | :send_back | :reopen => model[at].status = :open
     :add_note => {}
+    :toggle_wait(pick) =>
+      model[at].waits_for = toggled(model[at].waits_for, picked(model, pick).number)
+    :set_due(day) => model[at].due = day
     :give(whose, place) => {
       if whose != holder { model[at].earlier.push(holder) }
       model[at] = Item { ..model[at], whose, place }
@@ -116,7 +160,7 @@ fn room_id(crew: Crew, place: Place) -> Text {
   if place is :hall { crew.hall } else { crew.kitchen }
 }
 
-fn attempt(crew: Crew, who: Person, deed: Deed, number: Int) {
+fn attempt(crew: Crew, model: [Item], who: Person, deed: Deed, number: Int) {
   (person, seen) = (client(crew, who), crew.seen(number))
   match deed {
     :finish => crew.finish(person, number)
@@ -126,6 +170,10 @@ fn attempt(crew: Crew, who: Person, deed: Deed, number: Int) {
     :withdraw => person.send(Server.sign_off.withdraw(seen, "Listed twice."))
     :reopen => person.send(Server.sign_off.reopen(seen, "It's back."))
     :add_note => person.send(Server.history.add_note(seen, "Which wall?"))
+    :toggle_wait(pick) => {
+      crew.set_waits_as(person, number, toggled(crew.waits_of(number), picked(model, pick).number))
+    }
+    :set_due(day) => change_by(person, number, order => { order.due = time.Date.of(2027, 3, day) })
     :give(whose, place) => change_by(person, number, order => {
       (order.contractor_id, order.room_id) = (account_id(crew, whose), room_id(crew, place))
     })
@@ -155,7 +203,8 @@ fn check_rooms(crew: Crew, model: [Item]) {
       == Tally { open: open.size, done, accepted: here.count(it => it.status is :accepted) }
     expect room.to_check.size == done
     expect room.open_follow_ups == open.count(it => it.blamed is not none)
-    waited_on = Person.all.filter(who => open.any(it => it.whose == who))
+    expect room.held == open.count(it => is_held(model, it))
+    waited_on = Person.all.filter(who => open.any(it => it.whose == who and is_to_do(model, it)))
     expect room.waiting_on.sorted() == waited_on.map(who => Text(who.called))
   }
 }
@@ -164,13 +213,38 @@ fn check_table(crew: Crew, model: [Item]) {
   lines = crew.pat.send(Server.register.lines())
   expect lines.map(it => "{it.room} {it.contractor} {it.status.name}")
     == model.map(it => "{it.place.called} {it.whose.called} {it.status.name}")
+  expect lines.map(it => it.waits_for) == model.map(it => it.waits_for.sorted())
+}
+
+fn rooms_to_visit(model: [Item], who: Person) -> List<Place> {
+  to_do = model.filter(it => it.whose == who and is_to_do(model, it))
+  Place.all
+    .filter(place => to_do.any(it => it.place == place))
+    .sorted_by(
+      place => (
+        to_do.filter(it => it.place == place).map(it => counts_as_due(model, it)).min() else no_day,
+        model.any(it => it.place == place and it.status is :open and it.whose != who),
+      )
+    )
 }
 
 fn check_contractor(crew: Crew, model: [Item], who: Person) {
   own = model.filter(it => it.whose == who)
   open = own.filter(it => it.status is :open).map(it => it.number)
   work = client(crew, who).send(Server.workload.mine())
-  expect work.visits.flat_map(visit => visit.repairs.map(it => it.number)).sorted() == open
+  expect work.visits.flat_map(visit => visit.repairs.map(it => it.number)).sorted()
+    == own.filter(it => is_to_do(model, it)).map(it => it.number)
+  expect work.held.map(it => it.number) == own.filter(it => is_held(model, it)).map(it => it.number)
+  expect work.visits.map(it => it.room) == rooms_to_visit(model, who).map(it => Text(it.called))
+  for shown in work.visits.flat_map(it => it.repairs) + work.held + work.awaiting {
+    item = model[shown.number - 1]
+    open_waits = model.filter(it => it.status is :open and item.waits_for.has(it.number))
+    expect shown.open_waits.map(it => it.number) == open_waits.map(it => it.number)
+    expect shown.holding_up.map(it => it.number)
+      == model.filter(it => holds_up(item, it)).map(it => it.number)
+    expect shown.allowed.has(:mark_done) == is_to_do(model, item)
+  }
+
   expect work.awaiting.map(it => it.number)
     == own.filter(it => it.status is :done).map(it => it.number)
   expect work.accepted == own.count(it => it.status is :accepted)
@@ -221,12 +295,13 @@ fn compare_after_each(steps: [Step]) {
     for step in steps {
       at = Int(step.pick) % model.size
       for who in Person.all.reversed() {
-        if not may(who, step.deed, model[at]) {
-          expect attempt(crew, who, step.deed, at + 1) fails e and e.kind is :forbidden
-        } else if lacks_culprit(who, step.deed, model[at]) {
-          expect attempt(crew, who, step.deed, at + 1) fails e and e.kind is :invalid
+        if not may(model, who, step.deed, model[at]) {
+          expect attempt(crew, model, who, step.deed, at + 1) fails e and e.kind is :forbidden
+        } else if lacks_culprit(who, step.deed, model[at])
+            or is_wrong_wait(model, step.deed, model[at]) {
+          expect attempt(crew, model, who, step.deed, at + 1) fails e and e.kind is :invalid
         } else {
-          attempt(crew, who, step.deed, at + 1)
+          attempt(crew, model, who, step.deed, at + 1)
           apply(edit model, at, who, step.deed)
         }
       }
@@ -265,4 +340,26 @@ test "it also agrees when a repair changes hands and comes back, whatever came b
   story = stories[each(0..7)]
   deeds = [Person.pat, :eli].flat_map(next => story + [Deed.give(next, :kitchen)])
   compare_after_each(deeds.map(deed => Step { pick: 0, deed }))
+}
+
+// Generated steps seldom tie many repairs together either, so this begins with a web of them.
+data Link { waiter: u8, waits_for: u8, due: Day? }
+type Web = List<Link> where it.size <= 12
+
+test "it also agrees when many repairs wait for one another" (web: Web, steps: Steps)
+    with scenarios {
+  set_time_limit(5m)
+  var deeds = List<Step>()
+  for whose in [Person.eli, :pat] {
+    for place in Place.all {
+      deeds.push(Step { pick: 0, deed: :follow_up(whose, place, none) })
+    }
+  }
+
+  for link in web {
+    deeds.push(Step { pick: link.waiter, deed: :toggle_wait(link.waits_for) })
+    if link.due is some(day) { deeds.push(Step { pick: link.waiter, deed: :set_due(day) }) }
+  }
+
+  compare_after_each(deeds + steps)
 }
