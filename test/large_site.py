@@ -83,6 +83,10 @@ def hire(mia, folder):
     return {it["id"]: clients[it["email"]] for it in mia.call("people/list") if it["email"] in clients}
 
 
+def add_rooms(mia):
+    return [mia.call("rooms/add", details=dict(name=f"Room {i}", floor="")) for i in range(ROOMS)]
+
+
 def work(mia, crew, rooms):
     """Lists repairs, and takes each some of the way. Returns the model of them, by number."""
     dice, model = random.Random(1), {}
@@ -147,12 +151,56 @@ def check_flood(mia, crew, room_id):
     assert len(bystander.call("chains/all")[0]["follow_ups"]) == MOST_FOLLOW_UPS + 1
 
 
+def within_a_second(client, name, **arguments):
+    """Takes the best of three, since other tests may be keeping the machine busy."""
+    times = []
+    for _ in range(3):
+        start = time.monotonic()
+        reply = client.call(name, **arguments)
+        times.append(time.monotonic() - start)
+    assert min(times) < 1, (name, times)
+    return reply
+
+
+def ten_before(number):
+    return list(range(max(1, number - 10), number))
+
+
+def list_long_line(mia, contractor_ids, rooms):
+    """Every repair waits for the ten before it. The first three are in the first room."""
+    for number in range(1, REPAIRS + 1):
+        order = dict(title="Crack", room_id=rooms[number % ROOMS if number > 3 else 0],
+                     contractor_id=contractor_ids[(number - 1) % CONTRACTORS], due=f"{9999 - number}-01-01")
+        mia.call("listing/add_defect", order=order, waits_for=ten_before(number))
+
+
+def check_long_line(mia, contractors):
+    refusal = within_a_second(
+        mia, "waits/change", status=400, number=1, changes=dict(was=[], now=[REPAIRS]))
+    assert f"can't wait for #{REPAIRS}" in str(refusal), refusal
+
+    rooms = within_a_second(mia, "readiness/all_rooms")
+    assert [it["waiting_on"] for it in rooms] == [["Trade 0"]] + [[]] * (ROOMS - 1)
+    assert sum(it["held"] for it in rooms) == REPAIRS - 1
+
+    workloads = [within_a_second(it, "workload/mine") for it in contractors]
+    (first,) = [it for work in workloads for visit in work["visits"] for it in visit["repairs"]]
+    assert first["number"] == 1 and [it["number"] for it in first["holding_up"]] == list(range(2, 12))
+    held = {it["number"]: [other["number"] for other in it["open_waits"]]
+            for work in workloads for it in work["held"]}
+    assert held == {number: ten_before(number) for number in range(2, REPAIRS + 1)}
+
+    lines = within_a_second(mia, "register/lines")
+    assert [it["waits_for"] for it in lines] == [ten_before(it) for it in range(1, REPAIRS + 1)]
+    offer = within_a_second(mia, "waits/offer", room_id="", chosen=[], search=f"#{REPAIRS}")
+    assert [it["number"] for it in offer["others"]] == [REPAIRS]
+
+
 def main():
     with tempfile.TemporaryDirectory() as folder:
         with server(folder) as port:
             mia = Client(port).sign_in("mia@example.com")
-            rooms = [mia.call("rooms/add", details=dict(name=f"Room {i}", floor="")) for i in range(ROOMS)]
-            model = work(mia, hire(mia, folder), rooms)
+            model = work(mia, hire(mia, folder), add_rooms(mia))
         with server(folder) as port:
             mia = Client(port).sign_in("mia@example.com")
             check_readiness(mia, model)
@@ -161,6 +209,11 @@ def main():
         mia = Client(port).sign_in("mia@example.com")
         room_id = mia.call("rooms/add", details=dict(name="Hall", floor=""))
         check_flood(mia, hire(mia, folder), room_id)
+    with tempfile.TemporaryDirectory() as folder, server(folder) as port:
+        mia = Client(port).sign_in("mia@example.com")
+        crew = hire(mia, folder)
+        list_long_line(mia, list(crew), add_rooms(mia))
+        check_long_line(mia, crew.values())
 
 
 if __name__ == "__main__":
