@@ -1,7 +1,7 @@
 // What a contractor is asked as they finish a repair.
 import editing { Draft }
 import icons { Icon }
-import ../../src/listing { Choices }
+import ../../src/listing { Choices, WorkOrder }
 import ../../src/repairs { RepairSummary }
 import ../../src/sign_off { Damage, Report }
 import ./forms { Field, FormButtons, FormDialog }
@@ -32,6 +32,12 @@ pub view DoneDialog(repair: RepairSummary, on.report: Report, on.close) {
     for edit row in @draft.follow_ups { row.waits_for_rows.retain(it => it.value() != id) }
   }
 
+  fn set_waits(id: Int?, numbers: List<Int>) {
+    for edit row in @draft.follow_ups {
+      if row.id.value() == id { row.waits_for.set(numbers) }
+    }
+  }
+
   <FormDialog title="#{repair.number} {repair.title}" on.close={on.close()}>
     <form
       edits={edit @draft}
@@ -51,11 +57,21 @@ pub view DoneDialog(repair: RepairSummary, on.report: Report, on.close) {
         for i, row in @draft.follow_ups {
           <DamageFields
             position={i + 1}
-            damage={edit @draft.follow_ups[i]}
-            earlier={@draft.follow_ups[..i].filter_map(as_earlier)}
+            order={edit @draft.follow_ups[i].order}
             choices={choices}
             on.remove={remove_follow_up(i)}
-          />
+          >
+            <WaitPicker
+              id="waits-for-{i}"
+              room_id={row.order.room_id.text()}
+              chosen={row.waits_for.value() else panic("it only ever holds whole numbers")}
+              on.change={set_waits(row.id.value(), value)}
+            />
+            <EarlierRows
+              rows={@draft.follow_ups[..i]}
+              ticked={edit @draft.follow_ups[i].waits_for_rows}
+            />
+          </DamageFields>
         }
       }
       <button type="button" disabled={@choices is none} on.click={add_follow_up()}>
@@ -71,39 +87,17 @@ pub view DoneDialog(repair: RepairSummary, on.report: Report, on.close) {
   </FormDialog>
 }
 
-// A follow-up that's higher up the form, and so has no number yet.
-data Earlier { key id: Int, title: Text }
-
-fn as_earlier(row: Draft<Damage>) -> Earlier? {
-  Earlier { id: try row.id.value(), title: row.order.title.text() }
-}
-
 view DamageFields(
   position: Int,
-  edit damage: Draft<Damage>,
-  earlier: List<Earlier>,
+  edit order: Draft<WorkOrder>,
   choices: Choices,
   on.remove,
+  children: view(),
 ) {
   <fieldset class="damage" aria-label="Follow-up {position}">
-    <Field label="What needs fixing now?" value={edit @damage.order.title} required autofocus/>
-    <WhereAndWho order={edit @damage.order} choices={choices}/>
-    <WaitPicker
-      id="waits-for-{position}"
-      room_id={@damage.order.room_id.text()}
-      chosen={@damage.waits_for.value() else panic("it only ever holds whole numbers")}
-      on.change={@damage.waits_for.set(value)}
-    />
-    for i, other in earlier {
-      <label class="earlier">
-        <input type="checkbox" value={other.id} checked={edit @damage.waits_for_rows}/>
-        if other.title.is_blank() {
-          "Waits for follow-up {i + 1}"
-        } else {
-          "Waits for “{other.title}”"
-        }
-      </label>
-    }
+    <Field label="What needs fixing now?" value={edit @order.title} required autofocus/>
+    <WhereAndWho order={edit @order} choices={choices}/>
+    children()
     <button
       type="button"
       class="ghost icon small"
@@ -113,4 +107,16 @@ view DamageFields(
       <Icon name={icons.x}/>
     </button>
   </fieldset>
+}
+
+// The follow-ups that are higher up the form have no numbers yet, so they're ticked by their ids.
+view EarlierRows(rows: [Draft<Damage>], edit ticked: Draft<List<Int>>) {
+  for i, row in rows {
+    id = row.id.value() else continue
+    title = row.order.title.text()
+    <label class="earlier">
+      <input type="checkbox" value={id} checked={edit @ticked}/>
+      if title.is_blank() { "Waits for follow-up {i + 1}" } else { "Waits for “{title}”" }
+    </label>
+  }
 }
