@@ -110,6 +110,13 @@ pub fn descendants_of(db: State, _: Caller, origin: Int) -> List<(Int, Repair)> 
 }
 
 pub fn repairs_numbered(db: State, _: Caller, numbers: [Int]) -> List<(Int, Repair)> {
+  claim every row in result { db.repairs.row(row.0) == row.1 and numbers.has(row.0) }
+  claim every number in numbers {
+    if db.repairs.row(number) is not none {
+      any row in result { row.0 == number }
+    }
+  }
+
   db.repairs.get_all(numbers)
 }
 
@@ -124,6 +131,16 @@ pub fn is_held(db: State, _: Caller, saved: Repair) -> Bool {
 
 // Returns the repairs that directly wait for this one, by number.
 pub fn waiting_for(db: State, _: Caller, number: Int) -> List<(Int, Repair)> {
+  claim every row in result {
+    db.repairs.row(row.0) == row.1 and row.1.waits_for.has(number)
+  }
+
+  claim every other: Int {
+    if db.repairs.row(other) is some(waiter) and waiter.waits_for.has(number) {
+      any row in result { row.0 == other }
+    }
+  }
+
   db.repairs.all_with_key(it => it.waits_for, number).to_list()
 }
 
@@ -184,7 +201,7 @@ pub fn repair_for(db: State, tx: Tx, number: Int, action: Action) -> Repair {
   found = repair(db, caller, number)
   has_had = is_contractor_who_has_had(db, caller, number)
   if refusal(caller, found, has_had, action) is some(reason) { fail calls.forbidden(reason) }
-  if has_to_wait(db, caller, found, action) {
+  if action is :mark_done and is_held(db, caller, found) {
     holders = open_waits(db, caller, found).map(row => whereabouts(db, caller, row.0, row.1))
     fail calls.forbidden(
       "#{number} can't be marked done yet. It's held up by {holders.join(" and ")}."
@@ -192,10 +209,6 @@ pub fn repair_for(db: State, tx: Tx, number: Int, action: Action) -> Repair {
   }
 
   found
-}
-
-fn has_to_wait(db: State, caller: Caller, saved: Repair, action: Action) -> Bool {
-  action is :mark_done and is_held(db, caller, saved)
 }
 
 fn whereabouts(db: State, caller: Caller, number: Int, saved: Repair) -> Text {
@@ -206,8 +219,9 @@ fn whereabouts(db: State, caller: Caller, number: Int, saved: Repair) -> Text {
 // The page offers these, so it never has to test who is looking.
 pub fn allowed_actions(db: State, caller: Caller, number: Int, saved: Repair) -> List<Action> {
   has_had = is_contractor_who_has_had(db, caller, number)
+  has_to_wait = is_held(db, caller, saved)
   Action.all.filter(action => {
-    refusal(caller, saved, has_had, action) is none and not has_to_wait(db, caller, saved, action)
+    refusal(caller, saved, has_had, action) is none and not (action is :mark_done and has_to_wait)
   })
 }
 

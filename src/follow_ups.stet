@@ -7,6 +7,7 @@ import ./listing { ContractorChoice, WorkOrder }
 import ./people { NameTag }
 import ./roles { Role }
 import ./state { Cause, State }
+import ./waits
 
 // This is for damage that's found before or after its repair is marked done. Returns the
 // follow-up's number.
@@ -25,6 +26,8 @@ export mutation record(
       and added.work.room_id == order.room_id
       and added.work.contractor_id == order.contractor_id
   }
+
+  claim if succeeds { waits.are_saved(db, result, waits_for) }
 
   // Nobody pays for damage unless they owned up, were named, or are all who have had the repair.
   claim if succeeds {

@@ -14,7 +14,10 @@ pub spec fn is_held(db: State, number: Int) -> Bool {
 }
 
 // The site never comes to a stop with everyone waiting for someone else.
-pub proof fn something_can_be_done(db: State, number: Int) {
-  require circles.is_untangled(db) and is_open(db, number)
-  claim any other: Int { is_open(db, other) and not is_held(db, other) }
+pub proof fn something_can_be_done(db: State, all_open: List<Int>) {
+  require circles.is_untangled(db) and all_open.size > 0
+  require every number: Int { all_open.has(number) == is_open(db, number) }
+  claim any number in all_open { not is_held(db, number) }
+
+  prove not circles.is_knot(db, all_open)
 }

@@ -5,6 +5,7 @@ import server/backend { Tx, User }
 import server/members { Member }
 import ../share/wording { Description, Title }
 import ./access
+import ./circles
 import ./evidence
 import ./history
 import ./people { NameTag }
@@ -29,6 +30,8 @@ export mutation add_defect(
   order: WorkOrder,
   waits_for: List<Int> = [],
 ) -> Int {
+  claim if succeeds { waits.are_saved(db, result, waits_for) }
+
   _ = access.manager(tx, "list a defect")
   add_repair(edit db, tx, order, cause: none, waits_for)
 }
@@ -40,6 +43,8 @@ pub fn add_repair(
   cause: Cause?,
   waits_for: [Int],
 ) -> Int {
+  claim if succeeds and circles.is_untangled(old db) { circles.is_untangled(db) }
+
   check_room(db, order.room_id)
   check_contractor(db, tx, order.contractor_id)
   check_due(order.due, tx.now)
@@ -50,6 +55,7 @@ pub fn add_repair(
 
   repair = Repair { work: order.as_work(), cause, waits_for: waits.checked(db, waits_for) }
   history.record(edit db, tx, number, repair, :listed)
+  proof circles.looking_ahead_is_safe(old db, db, number, behind: [number])
   number
 }
 

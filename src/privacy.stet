@@ -56,5 +56,21 @@ pub fn summary_hides_notes(
   before = outcome(() => repairs.summary(user, db, number))
   reword_if_hidden(edit db, user, other)
   after = outcome(() => repairs.summary(user, db, number))
+
+  // The proof is much quicker one part at a time.
+  prove (before is :replied(_)) == (after is :replied(_))
+  prove if before is :replied(_) { identical(before, after) } by {
+    if (before, after) is (:replied(a), :replied(b)) {
+      prove a.last_word == b.last_word
+      prove a.setback == b.setback
+      prove a.ancestry == b.ancestry
+      prove a.caused == b.caused
+      prove a.is_held == b.is_held
+      prove a.open_waits == b.open_waits
+      prove a.holding_up == b.holding_up
+      prove a.allowed == b.allowed
+    }
+  }
+
   proof_only(identical(before, after))
 }

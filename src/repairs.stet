@@ -5,6 +5,8 @@ import server/backend { Tx, User }
 import ../share/status { Status }
 import ./access { Action, Caller }
 import ./history { Setback }
+import ./circles
+import ./holds
 import ./lineage
 import ./people { NameTag }
 import ./state { Cause, Repair, State }
@@ -53,12 +55,15 @@ pub data RepairSummary {
   allowed: List<Action>,
 }
 
-// A summary has its repair's real status, room, cause and original defect.
+// A summary has its repair's real status, room, cause and original defect, and is right about
+// what's held.
 pub spec fn is_truthful(db: State, shown: RepairSummary) -> Bool {
   (number, named) = (shown.number, shown.ancestry)
   db.repairs.row(number)?.status == shown.status
     and db.repairs.row(number)?.work.room_id == shown.room_id
     and db.rooms.row(shown.room_id) is not none
+    and shown.is_held == holds.is_held(db, number)
+    and tells_of_waits(db, shown)
     and lineage.is_descent_of(db, number, named?.cause.number, named?.origin.number)
     and are_follow_ups_of(db, number, shown.caused)
     and if named is some(Ancestry { cause, origin }) {
@@ -78,6 +83,18 @@ spec fn are_follow_ups_of(db: State, number: Int, mentions: [Caused]) -> Bool {
 
 spec fn has_title(db: State, mention: Mention) -> Bool {
   db.repairs.row(mention.number)?.work.title == mention.title
+}
+
+// Nobody is offered "done" for a held repair, or left to guess what's holding up what. And no
+// repair is up for acceptance without a warning of each open one that it waited for.
+spec fn tells_of_waits(db: State, shown: RepairSummary) -> Bool {
+  not (shown.is_held and shown.allowed.has(:mark_done)) and every other: Int {
+    is_awaited = holds.is_open(db, other) and circles.waits(db, shown.number, other)
+    (any it in shown.open_waits { it.number == other })
+        == (is_awaited and shown.status is :open | :done)
+      and (any it in shown.holding_up { it.number == other })
+        == holds.holds_up(db, shown.number, other)
+  }
 }
 
 pub fn summarize(db: State, caller: Caller, number: Int, repair: Repair) -> RepairSummary {
@@ -134,11 +151,23 @@ fn caused_by(db: State, caller: Caller, number: Int, room_id: Str) -> List<Cause
 }
 
 fn open_waits(db: State, caller: Caller, repair: Repair) -> List<Related> {
+  claim every other: Int {
+    (any it in result { it.number == other })
+      == (repair.status is :open | :done
+        and repair.waits_for.has(other)
+        and holds.is_open(db, other))
+  }
+
   if repair.status is :accepted | :withdrawn { return [] }
   related(db, caller, access.open_waits(db, caller, repair))
 }
 
 fn held_up_by(db: State, caller: Caller, number: Int, repair: Repair) -> List<Mention> {
+  claim every other: Int {
+    (any it in result { it.number == other })
+      == (repair.status is :open and circles.waits(db, other, number) and holds.is_open(db, other))
+  }
+
   if repair.status is not :open { return [] }
   access.open_waiters(db, caller, number).map(row => Mention(row.0, row.1))
 }

@@ -4,6 +4,7 @@ import calls { Seen }
 import server/backend { Tx }
 import ../share/status { Status }
 import ../share/wording { Description, Note }
+import ./circles
 import ./evidence
 import ./follow_ups
 import ./history
@@ -13,6 +14,7 @@ import ./people
 import ./repairs { Version }
 import ./roles { Role }
 import ./state { Event, Repair, State }
+import ./waits
 
 // The id only tells the rows of a form apart.
 pub data Damage {
@@ -63,11 +65,13 @@ export mutation mark_done(edit db: State, edit tx: Tx, seen: Seen<Version>, repo
   done = Repair { ..repair, status: :done }
   history.record(edit db, tx, number, done, :marked_done, Note.of(report.note))
 
+  proof circles.only_new_waits_tie_knots(old db, db)
   spec marked = db
   var numbers_by_id = Map<Int, Int>()
   for added, damage in report.follow_ups {
     invariant identical(db.notes, marked.notes) and only_adds_follow_ups(marked, db, tx, number)
-    invariant only_lists_new_repairs(marked, db, tx)
+    invariant only_lists_new_repairs(marked, db, tx) and only_adds_fair_waits(marked, db)
+    invariant if circles.is_untangled(old db) { circles.is_untangled(db) }
     invariant adds_each(marked, db, tx, number, report.follow_ups[..added])
 
     waits_for = damage.waits_for + rows_waited_for(damage, numbers_by_id)
@@ -107,6 +111,14 @@ spec fn only_adds_follow_ups(before: State, after: State, tx: Tx, caused_by: Int
       or (was is none
         and now?.cause?.repair == caused_by
         and now?.cause?.contractor_id == tx.user_id)
+  }
+}
+
+spec fn only_adds_fair_waits(before: State, after: State) -> Bool {
+  every number: Int {
+    if before.repairs.row(number) is none and after.repairs.row(number) is some(added) {
+      waits.are_few_and_in_order(added.waits_for)
+    }
   }
 }
 

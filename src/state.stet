@@ -65,7 +65,20 @@ pub RepairIndexes is store.Indexes<Int, Repair> {
       if repair.status is :open | :done { @unsettled.add(cause.contractor_id) }
     }
 
-    for other in repair.waits_for { @waits_for.add(other) }
+    add_each(edit @waits_for, repair.waits_for)
+  }
+}
+
+// A proof can follow an index only if its loop has a claim, which is simpler here by itself.
+fn add_each(edit index: store.Index<Int>, keys: [Int]) {
+  claim every key: Int { index.has(key) == ((old index).has(key) or keys.has(key)) }
+
+  for at, added in keys {
+    invariant every key: Int {
+      index.has(key) == ((old index).has(key) or keys[..at].has(key))
+    }
+
+    index.add(added)
   }
 }
 

@@ -1,10 +1,10 @@
 // Saying which repairs have to be done before another.
 import calls { Edit }
-import graph
 import text_search
 import server/backend { Tx, User }
 import ../share/wait_lists { max_waits }
-import ./access
+import ./access { Caller }
+import ./circles
 import ./history
 import ./repairs { Related }
 import ./state { Repair, State }
@@ -15,6 +15,12 @@ export mutation change(
   number: Int,
   changes: Edit<List<Int>>,
 ) -> List<Int> {
+  claim if succeeds {
+    (old db).repairs.row(number) is some(was) and are_saved(db, number, changes.over(was.waits_for))
+  }
+
+  claim if succeeds and circles.is_untangled(old db) { circles.is_untangled(db) }
+
   repair = access.repair_for(db, tx, number, :change)
   saved = repair.waits_for
   waits_for = checked(db, changes.over(saved), saved)
@@ -22,7 +28,14 @@ export mutation change(
 
   added = waits_for.filter(other => not saved.has(other))
   removed = saved.filter(other => not waits_for.has(other))
-  check_no_circle(db, number, added)
+  if added.has(number) { fail calls.invalid("#{number} can't wait for itself.") }
+  behind = all_behind(db, access.actor(tx), number)
+  if added.first_where(other => behind.has(other)) is some(other) {
+    fail calls.invalid(
+      "#{number} can't wait for #{other}, which already waits for it, directly or through others."
+    )
+  }
+
   history.record(
     edit db,
     tx,
@@ -30,12 +43,25 @@ export mutation change(
     Repair { ..repair, waits_for },
     :waits_changed(added, removed),
   )
+  proof circles.looking_ahead_is_safe(old db, db, number, behind)
   waits_for
 }
 
 // Returns the numbers as they're to be saved, or refuses the first new one that can't be waited
 // for.
 pub fn checked(db: State, chosen: [Int], saved: [Int] = []) -> List<Int> {
+  claim if succeeds {
+    every number: Int { result.has(number) == chosen.has(number) }
+  }
+
+  claim if succeeds { are_few_and_in_order(result) }
+
+  claim if succeeds {
+    every number in result {
+      saved.has(number) or db.repairs.row(number)?.status is some(:open | :done | :accepted)
+    }
+  }
+
   numbers = Set.of(chosen).keys().sorted()
   if numbers.size > max_waits {
     fail calls.invalid("A repair can wait for up to {max_waits} others, and that's {numbers.size}.")
@@ -55,14 +81,48 @@ pub fn checked(db: State, chosen: [Int], saved: [Int] = []) -> List<Int> {
   numbers
 }
 
-// Nothing waits for a repair that's only now being listed, so that one needs no such check.
-fn check_no_circle(db: State, number: Int, added: [Int]) {
-  if added.has(number) { fail calls.invalid("#{number} can't wait for itself.") }
-  behind = graph.reachable([number], it => db.repairs.all_with_key(by => by.waits_for, it).keys())
-  other = added.first_where(it => behind.has(it)) else return
-  fail calls.invalid(
-    "#{number} can't wait for #{other}, which already waits for it, directly or through others."
-  )
+pub spec fn are_saved(db: State, number: Int, chosen: [Int]) -> Bool {
+  every other: Int { circles.waits(db, number, other) == chosen.has(other) }
+}
+
+pub spec fn are_few_and_in_order(numbers: [Int]) -> Bool {
+  numbers.size <= max_waits and every i in 1..numbers.size { numbers[i - 1] < numbers[i] }
+}
+
+// Returns this repair and all that wait for it, directly or through others of any status.
+fn all_behind(db: State, caller: Caller, number: Int) -> List<Int> {
+  claim result.has(number) and every waiter: Int {
+    every other in result {
+      if circles.waits(db, waiter, other) { result.has(waiter) }
+    }
+  }
+
+  var found = Set.of([number]), at = 0
+  while at < found.size {
+    invariant 0 <= at <= found.size
+      and found.has(number)
+      and has_waiters_of(db, found, found.keys()[..at])
+
+    rows = access.waiting_for(db, caller, found.key_at(at))
+    spec earlier = found.keys()
+    for done, (waiter, _) in rows {
+      invariant earlier.is_prefix_of(found.keys()) and every i in 0..done { found.has(rows[i].0) }
+
+      found.add(waiter)
+    }
+
+    at += 1
+  }
+
+  found.keys()
+}
+
+spec fn has_waiters_of(db: State, found: Set<Int>, numbers: [Int]) -> Bool {
+  every waiter: Int {
+    every other in numbers {
+      if circles.waits(db, waiter, other) { found.has(waiter) }
+    }
+  }
 }
 
 pub data Waits { waits_for: List<Related>, waited_for_by: List<Related> }
