@@ -132,7 +132,9 @@ pub fn work_through_a_repair(
   number = mia.send(Server.listing.add_defect(order))
   change_by(mia, number, it => { it.title = "Long crack" })
   contractor.send(Server.photos.add(number, photos.picture()))
-  _ = contractor.send(Server.follow_ups.record(number, order))
+  follow_up =
+    contractor.send(Server.follow_ups.record(number, order, Text(contractor_id), [number]))
+  _ = mia.send(Server.waits.change(follow_up, calls.Edit.of([number], [])))
   contractor.send(Server.history.add_note(seen_by(contractor, number), "Which wall?"))
   mia.send(Server.sign_off.withdraw(seen_by(mia, number), "Listed twice."))
   mia.send(Server.sign_off.reopen(seen_by(mia, number), "No, it wasn't."))
@@ -147,5 +149,4 @@ pub fn work_through_a_repair(
   // The first photo is evidence by now, so this leaves one that its contractor can remove.
   another = mia.send(Server.listing.add_defect(order))
   contractor.send(Server.photos.add(another, photos.picture()))
-  _ = mia.send(Server.waits.change(another, calls.Edit.of([], [number])))
 }

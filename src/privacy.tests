@@ -7,6 +7,7 @@ import ./crew { Crew, change_by }
 import ./main { play }
 import ./sign_off { Report }
 import ./chains
+import ./waits
 import ./workload
 
 with scenarios
@@ -70,6 +71,11 @@ fn pry(crew: Crew, number: Int) {
   _ = pat.send(Server.history.of_repair(number))
   _ = pat.send(Server.chains.containing(number))
   _ = pat.send(Server.workload.mine())
+  _ = pat.send(Server.waits.of_repair(number))
+  for search in ["", "Sloppy"] {
+    _ = pat.send(Server.waits.offer(none, crew.kitchen, [number], search))
+  }
+
   _ = pat.post_call(Server.sign_off.accept(seen))
   _ = pat.post_call(Server.sign_off.take_back(seen))
   _ = pat.post_call(Server.sign_off.send_back(seen, "Sloppy."))
