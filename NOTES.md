@@ -60,7 +60,7 @@ What's always true of the list:
 ## Waits
 - A repair can wait for up to 10 others, in any room and of any contractor. One that's named twice counts once.
 - Whoever lists a defect or records a follow-up can say what it waits for. One that's sent with "done" can also wait for earlier ones in that form, which count toward the 10.
-- A new wait is refused if it names an unknown or withdrawn repair, or would close a circle. The refusal names the first wrong choice, and nothing is saved. A wait for a repair that was withdrawn later can stay.
+- A new wait is refused if it names an unknown or withdrawn repair, or would close a circle. The refusal names a choice that's wrong, and nothing is saved. A wait for a repair that was withdrawn later can stay.
 - Each change to a listed repair's waits is one event, which says what was added and removed. Being held or freed is none.
 - A form offers the open repairs of the room that's chosen, then other open ones, and then finished ones. It shows the first 30, and the rest are found by number, title, room or contractor.
 - Refusing "done" names what's holding the repair up. A held repair is open in every other way: it keeps its room from being ready, and can be overdue.
