@@ -1,7 +1,7 @@
 # Notes
 
 ## Open questions
-- Should "Waiting only on you" ignore other trades' held repairs? The ticket keeps the order of "My work" as it was, and counts a held repair as open, so for now it doesn't. A room can then be "Waiting on Eli, with 2 repairs held" while Eli has no such badge, since finishing his work won't make it ready.
+- What should happen if a follow-up is itself said to wait for the painter, directly or through others? The ticket has the painter wait for it, but no repair may ever wait for itself. For now the follow-up is recorded with the waits that were chosen, and just the wait that would close the circle is left out, with no message. The other choice is to refuse the whole form.
 
 ## Rules that always hold
 Who may see what:
@@ -15,7 +15,9 @@ Who may do what:
 - Only a manager adds, renames or removes a room, lists a defect, or changes what a repair is, where it is, when it's due or whose it is.
 - A contractor can mark only their own repairs done. Nobody can do it for them, not even a manager.
 - No held repair is marked done, and any other open one can be. An open repair is held exactly while one that it directly waits for is open.
-- Only a manager changes what a listed repair waits for, and only while it's open. Its waits last through every other change.
+- A listed repair's waits change only while it's open, and only when a manager changes them or a follow-up is recorded. Only a manager removes one.
+- Recording a follow-up changes another repair's waits only by adding that follow-up, and only for an open repair in its room that directly waits for its cause.
+- A follow-up, its waits, the waits for it and the "done" that it came with are saved together or not at all, so nobody is freed in between.
 - Only a manager accepts a repair, and only once it's marked done. Nobody accepts their own.
 - A repair is never sent back, reopened or withdrawn without a reason, and only a manager does those.
 - A follow-up is recorded only by a manager, or by a contractor who has or once had the repair that caused it. Having once had a repair lets them change nothing else about it.
@@ -48,7 +50,7 @@ What's always true of the list:
 - A name, a title, a note or a reason needs a letter, a digit, a punctuation mark or a symbol. Spaces and invisible characters don't count. One that was saved without any is kept, and its form shows "(blank)".
 - No two rooms share a name, even on different floors, whatever its case, spacing or invisible characters. Rooms stay in the order they were added, and one that has any repair on record can't be removed.
 - A new due date is refused once it has passed in every time zone. An open repair is overdue from the day after, by the reader's own calendar. A due date shows its year unless that's the current one.
-- A contractor's rooms with work to do are sorted by earliest due date, and then with those first where nobody else has an open repair, held or not. For that, a repair to do counts as due on the earliest date among itself, those it's holding up, those they're holding up, and so on. The date shown, and being overdue, stay its own.
+- A contractor's rooms with work to do are sorted by earliest due date, and then with those first where nobody else has an open repair, held or not. Those say "Waiting only on you", which promises that finishing their work there makes the room ready. For the sorting, a repair to do counts as due on the earliest date among itself, those it's holding up, those they're holding up, and so on. The date shown, and being overdue, stay its own.
 - A contractor's follow-up is counted against them, and one that's sent with "done" against whoever marked it done.
 - A manager who records a follow-up by itself has to name which of the repair's contractors caused it, unless it has only ever had one. They can name someone since disabled, promoted or withdrawn. A manager who once had the repair is asked too.
 - If an earlier release reassigned a repair, its first contractor counts as having had it only if they marked it done, or a note or a follow-up was saved while it was theirs. Otherwise they can't be named or record a follow-up on it. The manager is still asked, and the form says that someone may be missing.
@@ -60,8 +62,11 @@ What's always true of the list:
 ## Waits
 - A repair can wait for up to 10 others, in any room and of any contractor. One that's named twice counts once.
 - Whoever lists a defect or records a follow-up can say what it waits for. One that's sent with "done" can also wait for earlier ones in that form, which count toward the 10.
-- A new wait is refused if it names an unknown or withdrawn repair, or would close a circle. The refusal names a choice that's wrong, and nothing is saved. A wait for a repair that was withdrawn later can stay.
-- Each change to a listed repair's waits is one event, which says what was added and removed. Being held or freed is none.
+- When anyone records a follow-up, with "done" or by itself, each open repair that's already listed in its room, and directly waits for its cause, waits for it too. That's an ordinary wait from then on. Other follow-ups in the same form get just the waits that were chosen for them.
+- A form's follow-ups are added in its order, until a repair waits for 10. One that by then waits for that repair, directly or through others of any status, is passed over and takes none of the 10. All of them are still recorded.
+- Such a wait is added only at the moment of recording. Moving, reopening or sending back a repair adds none, and nor does a new wait for the cause.
+- A wait that someone chooses is refused if it names an unknown or withdrawn repair, or would close a circle. The refusal names a choice that's wrong, and nothing is saved. A wait for a repair that was withdrawn later can stay.
+- Each change to a listed repair's waits is one event, which says what was added and removed. All that it gains from one form's follow-ups are one event, in the name of whoever recorded them. Being held or freed is none.
 - A form offers the open repairs of the room that's chosen, then other open ones, and then finished ones. It shows the first 30, and the rest are found by number, title, room or contractor.
 - Refusing "done" names what's holding the repair up. A held repair is open in every other way: it keeps its room from being ready, and can be overdue.
 - When a repair is open again, so that those waiting for it are held again, done and accepted ones keep their status. A done one warns of it, and can still be accepted.
