@@ -142,7 +142,9 @@ main { overflow-wrap: break-word }
 .related a:hover { text-decoration: underline }
 .wait-picker { display: grid; grid-template-columns: minmax(0, 1fr); gap: .35rem }
 .wait-picker button { min-width: 2rem; min-height: 2rem }
-[role=listbox]:has(.candidate) { width: min(30rem, 100vw - 2rem) }
+/* The list hangs from the field that's typed in, so that has a line of its own below the chips. */
+.wait-picker [role=combobox] { flex-basis: 100% }
+.wait-picker [role=listbox] { width: var(--anchor-width) }
 .candidate { display: flex; flex: 1; align-items: center; gap: .75rem; min-height: 2.75rem; white-space: normal }
 .candidate .about { display: grid; flex: 1; overflow-wrap: anywhere }
 

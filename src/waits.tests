@@ -1,6 +1,6 @@
 import tasks
 import test_tabs { BrowserTab, css }
-import server/scenarios { kill, start, wait }
+import server/scenarios { TestClient, kill, start, wait }
 import ./crew { Crew, ThreeTrades, change_by }
 import ./chains
 import ./follow_ups
@@ -422,5 +422,36 @@ test "removing a row of the done form removes the waits for it, and no others" w
     tab.click("Remove follow-up 1")
     tab.click("It's done")
     expect crew.waits_of(4) == [] and crew.waits_of(5) == [3, 4]
+  })
+}
+
+fn expect_list_inside_dialog(tab: BrowserTab) {
+  wait(1s)
+  (dialog, list) = (tab.bounding_box(css("dialog[open]")), tab.bounding_box(css("[role=listbox]")))
+  expect dialog.x <= list.x and list.x + list.width <= dialog.x + dialog.width
+  expect list.width >= 0.6 * dialog.width and not tab.overflows_horizontally(css("[role=listbox]"))
+}
+
+test "in each form, the list of repairs to wait for is between its dialog's edges" with test_tabs {
+  set_time_limit(120s)
+  play(() => {
+    ThreeTrades { crew, .. } = ThreeTrades()
+    _ = crew.list("Fill the long crack over the door, and sand it smooth", crew.hall, crew.pat_id)
+    forms: List<(TestClient, Text, List<Text>, Text)> = [
+      (crew.mia, "/repairs/1", ["Change what it waits for"], first_field),
+      (crew.mia, "/rooms/{crew.hall}", ["List defects"], waits_field),
+      (crew.eli, "/repairs/1", ["Record a follow-up"], waits_field),
+      (crew.eli, "/", ["Mark done #1", "Add a follow-up"], waits_field),
+    ]
+
+    (person, address, buttons, field) = forms[each(0..4)]
+    tab = person.open_tab(address)
+    tab.resize(each(320, 390, 1280), 800)
+    for button in buttons { tab.click(button) }
+    for repair in ["#2 Crack", "#3 Stain"] {
+      tab.click(field)
+      expect_list_inside_dialog(tab)
+      tab.click(css("[role=option] strong", text: repair))
+    }
   })
 }
