@@ -78,10 +78,32 @@ pub fn work_goes_to_accounts(before: State, after: State, tx: Tx) -> Bool {
 
 // ## Waits
 
-pub fn manager_changes_waits(before: State, after: State, tx: Tx) -> Bool {
+// The next rule says what a change that lists a repair may do.
+pub fn manager_or_follow_up_changes_waits(before: State, after: State, tx: Tx) -> Bool {
+  may_change = is_by_manager(tx) or lists_a_repair(before, after)
   all_edited(before, after, (was, now) => {
-    now.waits_for == was.waits_for or (is_by_manager(tx) and was.status is :open)
+    now.waits_for == was.waits_for or (may_change and was.status is :open)
   })
+}
+
+pub fn follow_ups_add_only_themselves(before: State, after: State) -> Bool {
+  not lists_a_repair(before, after) or all_edited(before, after, (was, now) => {
+    was.waits_for.all(other => now.waits_for.has(other)) and now.waits_for.all(other => {
+      was.waits_for.has(other)
+        or (not before.repairs.has(other) and is_in_way_of(after, other, was))
+    })
+  })
+}
+
+fn lists_a_repair(before: State, after: State) -> Bool {
+  after.repairs.size() > before.repairs.size()
+}
+
+fn is_in_way_of(db: State, number: Int, waiter: Repair) -> Bool {
+  db.repairs.get(number) is some(follow_up)
+    and follow_up.work.room_id == waiter.work.room_id
+    and follow_up.cause is some(cause)
+    and waiter.waits_for.has(cause.repair)
 }
 
 pub fn waits_are_few_and_in_order(before: State, after: State) -> Bool {

@@ -268,7 +268,10 @@ fn force_waits(edit db: State, by: Str, number: Int, waits_for: List<Int>, calle
   force(edit db, by, number, Repair { ..repair, waits_for }, called)
 }
 
-test "only a manager changes what a repair waits for, and only while it's open" {
+const waits_rule =
+  "only a manager or a follow-up changes a repair's waits, and only while it's open"
+
+test "with no follow-up, only a manager changes what a repair waits for, and only while it's open" {
   (who, waits_for) = (each("mia", "eli", "pat"), each(List<Int>(), [2, 3]))
   for status in Status.all {
     var before = site_of(3, status)
@@ -277,9 +280,63 @@ test "only a manager changes what a repair waits for, and only while it's open" 
     if who == "mia" and status is :open {
       expect broken is none
     } else {
-      expect broken == "only a manager changes what a repair waits for, and only while it's open"
+      expect broken == waits_rule
     }
   }
+}
+
+// Eli's #1 waits for #2, which waits for #3. Those three are in the hall, with #4, which #2 caused.
+fn site_with_waiter(status: Status = :open) -> State {
+  var db = site_of(3, status)
+  force_waits(edit db, "mia", 1, [2])
+  force_waits(edit db, "mia", 2, [3])
+  force(edit db, "mia", 4, hole_left_by(2))
+  db
+}
+
+fn hole_left_by(cause: Int, room_id: Str = "hall") -> Repair {
+  Repair { work: work_for("pat", room_id), cause: caused_by(cause, origin: cause) }
+}
+
+fn broken_by_recording(
+  before: State,
+  who: Str,
+  added: Repair,
+  first_waits_for: List<Int>,
+) -> Text? {
+  broken_rule_on(before, who, db => {
+    force(edit db, who, 5, added)
+    force_waits(edit db, who, 1, first_waits_for)
+  })
+}
+
+test "a follow-up can be added to the waits of an open repair, and of no other" {
+  for status in Status.all {
+    broken =
+      broken_by_recording(site_with_waiter(status), each("mia", "eli"), hole_left_by(2), [2, 5])
+    if status is :open { expect broken is none } else { expect broken == waits_rule }
+  }
+}
+
+test "a follow-up adds only itself, to the waits of those in its room that wait for its cause" {
+  rule = "a follow-up adds only itself, to the waits of those in its room that wait for its cause"
+  (before, who) = (site_with_waiter(), each("mia", "eli"))
+  wrong: List<(Repair, List<Int>)> = [
+    (hole_left_by(2, "porch"), [2, 5]),
+    (hole_left_by(3), [2, 5]),  // #1 waits for #3 only through #2.
+    (hole_left_by(3), [2, 3, 5]),
+    (hole_left_by(2), [2, 3, 5]),
+    (hole_left_by(2), [2, 4, 5]),  // #4 was saved earlier.
+    (hole_left_by(2), [5]),
+    (hole_left_by(2), []),
+  ]
+
+  for (added, waits_for) in wrong {
+    expect broken_by_recording(before, who, added, waits_for) == rule
+  }
+
+  expect broken_by_recording(before, "mia", waiting_for([]), [2, 5]) == rule
+  expect broken_rule_on(before, "eli", db => force_waits(edit db, "eli", 1, [2, 4])) == waits_rule
 }
 
 test "a change of waits has an event of its own, which says just what was added and removed" {

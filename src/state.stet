@@ -197,10 +197,16 @@ pub State is saved_state.Stored {
     proved require assigning
 
     waiting = tx.keeps_rule(
-      "only a manager changes what a repair waits for, and only while it's open",
-      rules.manager_changes_waits(before, after, tx),
+      "only a manager or a follow-up changes a repair's waits, and only while it's open",
+      rules.manager_or_follow_up_changes_waits(before, after, tx),
     )
     proved require waiting
+
+    extending = tx.keeps_rule(
+      "a follow-up adds only itself, to the waits of those in its room that wait for its cause",
+      rules.follow_ups_add_only_themselves(before, after),
+    )
+    proved require extending
 
     wait_limit = tx.keeps_rule(
       "a repair waits for up to 10 others, which are saved in rising order",
