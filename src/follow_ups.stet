@@ -2,6 +2,7 @@
 import calls
 import server/backend { Tx, User }
 import ./access
+import ./follow_up_waits
 import ./handovers
 import ./listing { ContractorChoice, WorkOrder }
 import ./people { NameTag }
@@ -42,9 +43,13 @@ export mutation record(
     }
   }
 
-  add(edit db, tx, caused_by, order, access.whom_to_blame(db, tx, caused_by, blamed_id), waits_for)
+  culprit_id = access.whom_to_blame(db, tx, caused_by, blamed_id)
+  number = add(edit db, tx, caused_by, order, culprit_id, waits_for)
+  follow_up_waits.add(edit db, tx, caused_by, last_listed: number - 1)
+  number
 }
 
+// Call `follow_up_waits.add` after the last of these in a change.
 pub fn add(
   edit db: State,
   tx: Tx,

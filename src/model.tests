@@ -143,7 +143,12 @@ fn apply(edit model: List<Item>, at: Int, who: Person, deed: Deed) {
         holder
       }
 
-      model.push(Item { number: model.size + 1, whose, place, blamed })
+      number = model.size + 1
+      model.push(Item { number, whose, place, blamed })
+      for edit item in model {
+        is_in_the_way = item.status is :open and item.place == place and item.waits_for.has(at + 1)
+        if is_in_the_way and item.waits_for.size < 10 { item.waits_for.push(number) }
+      }
     }
   }
 }

@@ -6,6 +6,7 @@ import ../share/status { Status }
 import ../share/wording { Description, Note }
 import ./circles
 import ./evidence
+import ./follow_up_waits
 import ./follow_ups
 import ./history
 import ./holds
@@ -44,7 +45,8 @@ spec fn is_own(db: State, tx: Tx, seen: Seen<Version>) -> Bool {
 
 spec fn is_manager(tx: Tx) -> Bool { tx.role >= Role.manager.rank() }
 
-// The follow-ups are saved in the same change, or their room would look ready until they were.
+// The follow-ups are saved in the same change, or until they were, their room would look ready and
+// those who have to wait for them would be free.
 export mutation mark_done(edit db: State, edit tx: Tx, seen: Seen<Version>, report: Report) {
   claim if report.follow_ups.is_empty() {
     succeeds
@@ -67,6 +69,7 @@ export mutation mark_done(edit db: State, edit tx: Tx, seen: Seen<Version>, repo
 
   proof circles.only_new_waits_tie_knots(old db, db)
   spec marked = db
+  last_listed = db.repairs.size()
   var numbers_by_id = Map<Int, Int>()
   for added, damage in report.follow_ups {
     invariant identical(db.notes, marked.notes) and only_adds_follow_ups(marked, db, tx, number)
@@ -78,6 +81,8 @@ export mutation mark_done(edit db: State, edit tx: Tx, seen: Seen<Version>, repo
     numbers_by_id[damage.id] =
       follow_ups.add(edit db, tx, number, damage.order, blamed_id: tx.user_id, waits_for)
   }
+
+  follow_up_waits.add(edit db, tx, number, last_listed)
 }
 
 fn rows_waited_for(damage: Damage, numbers_by_id: Map<Int, Int>) -> List<Int> {

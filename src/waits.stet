@@ -27,7 +27,6 @@ export mutation change(
   if waits_for == saved { return waits_for }
 
   added = waits_for.filter(other => not saved.has(other))
-  removed = saved.filter(other => not waits_for.has(other))
   if added.has(number) { fail calls.invalid("#{number} can't wait for itself.") }
   behind = all_behind(db, access.actor(tx), number)
   if added.first_where(other => behind.has(other)) is some(other) {
@@ -36,15 +35,16 @@ export mutation change(
     )
   }
 
-  history.record(
-    edit db,
-    tx,
-    number,
-    Repair { ..repair, waits_for },
-    :waits_changed(added, removed),
-  )
+  save(edit db, tx, number, repair, waits_for)
   proof circles.looking_ahead_is_safe(old db, db, number, behind)
   waits_for
+}
+
+pub fn save(edit db: State, tx: Tx, number: Int, repair: Repair, waits_for: List<Int>) {
+  added = waits_for.filter(other => not repair.waits_for.has(other))
+  removed = repair.waits_for.filter(other => not waits_for.has(other))
+  changed = Repair { ..repair, waits_for }
+  history.record(edit db, tx, number, changed, :waits_changed(added, removed))
 }
 
 // Returns the numbers as they're to be saved, or refuses the first new one that can't be waited
