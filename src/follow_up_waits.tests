@@ -1,4 +1,7 @@
-import server/scenarios { TestClient, kill, start }
+import calls { Edit }
+import tasks
+import test_tabs { css }
+import server/scenarios { TestClient, becomes_true, kill, start, wait }
 import ./crew { Crew, change_by }
 import ./follow_ups
 import ./history
@@ -8,6 +11,7 @@ import ./people { invited }
 import ./readiness
 import ./register
 import ./sign_off { Damage, Report }
+import ./waits
 import ./repairs
 
 with scenarios
@@ -229,5 +233,124 @@ test "a follow-up that's passed over takes none of the ten" {
     holes = List.filled_by(10, i => hole(crew, 4 + i, crew.kitchen))
     finish_socket(crew, [hole(crew, 3, crew.kitchen, [2])] + holes)
     expect crew.waits_of(2) == [1, 4, 5, 6, 7, 8, 9, 10, 11, 12]
+  })
+}
+
+// ## All at once
+
+test "the painter isn't free even for a moment between a repair and its follow-up" {
+  play(() => {
+    Site { crew, dee, .. } = Site()
+    report = Report { follow_ups: [hole(crew, 3, crew.kitchen)] }
+    finishing = Server.sign_off.mark_done(crew.seen(1), report)
+    painting = Server.sign_off.mark_done(crew.seen(2), Report {})
+    simulate(only: [], () => {
+      _ = tasks.map_index(4, i => {
+        if i == 0 { crew.eli.send(finishing) }
+        expect dee.post_call(painting).status() == 403 and crew.summary(2).is_held
+      })
+    })
+  })
+}
+
+test "a follow-up and a manager's change at the same moment neither lose a wait nor close a circle" {
+  play(() => {
+    Site { crew, .. } = Site()
+    _ = crew.list("Crack", crew.hall, crew.pat_id)
+    order = hole(crew, 4, crew.kitchen).order
+    recording = Server.follow_ups.record(1, order, none, [3])
+    changing = Server.waits.change(3, Edit.of([], [2]))
+    simulate(only: [], () => {
+      statuses = tasks.map_index(2, i => {
+        if i == 0 {
+          crew.eli.post_call(recording).status()
+        } else {
+          crew.mia.post_call(changing).status()
+        }
+      })
+
+      expect (statuses, crew.waits_of(2), crew.waits_of(3)) is ([200, 200], [1], [2])
+        | ([200, 400], [1, 4], [])
+    })
+  })
+}
+
+test "done, its follow-up and the wait are saved together, even if the server or its disk fails" {
+  set_time_limit(5m)
+  play(() => {
+    Site { crew, .. } = Site()
+    report = Report { follow_ups: [hole(crew, 3, crew.kitchen)] }
+    finishing = Server.sign_off.mark_done(crew.seen(1), report)
+    same_call = crew.eli.with_header("idempotency-key", "socket")
+    _ = simulate(() => same_call.post_call(finishing))
+    expect (crew.summary(1).status, all_waits(crew)) is (:open, [[], [1]])
+      | (:done, [[], [1, 3], []])
+    same_call.send(finishing)
+    expect holders(crew, 2) == [3] and history_of(crew, 2) == [listed, "Eli made it wait for #3"]
+  })
+}
+
+// ## Through the page
+
+test "the painter's screen follows, and says who made him wait" with test_tabs {
+  play(() => {
+    Site { crew, dee, .. } = Site()
+    (painter, electrician) = (dee.open_tab("/"), crew.eli.open_tab("/"))
+    electrician.click("Mark done #1")
+    electrician.click("Add a follow-up")
+    electrician.type("What needs fixing now?", "Plaster the hole")
+    electrician.type("Contractor", crew.pat_id)
+    electrician.click("It's done")
+    held = "Held up by #3 Plaster the hole (Kitchen, Pat)"
+    expect becomes_true(15s, () => painter.texts(css(".open-wait")) == [held])
+    expect not painter.is_visible("Mark done #2")
+    painter.visit("/repairs/2")
+    expect painter.texts(css(".timeline p")) == [listed, "Eli made it wait for #3"]
+  })
+}
+
+test "a done form that's open as its repair gains a wait is refused, and keeps what's in it"
+    with test_tabs {
+  play(() => {
+    Site { crew, dee, .. } = Site()
+    crew.finish(crew.eli, 1)
+    (address, delay) = (each("/", "/rooms/{crew.kitchen}", "/repairs/2"), each(0s, 20s))
+    tab = dee.open_tab(address)
+    tab.click("Mark done #2")
+    tab.click("Add a follow-up")
+    tab.type("What needs fixing now?", "Splashes")
+    tab.type("Contractor", crew.pat_id)
+    _ = crew.follow_up(crew.eli, 1, "Hole", crew.kitchen, crew.pat_id)
+    wait(delay)
+    tab.click("It's done")
+
+    // A new wait is a change, so a screen that has drawn it stops the first press by itself.
+    if address != "/" and delay > 0s {
+      expect tab.has_text(css("dialog"), "this has changed since you opened it")
+      tab.click("It's done")
+    }
+
+    expect tab.is_visible("#2 can't be marked done yet. It's held up by #3 Hole (Kitchen, Pat).")
+    expect tab.value("What needs fixing now?") == "Splashes" and all_waits(crew).size == 3
+  })
+}
+
+test "on a phone, a manager adds eight waits from a list that stays inside its dialog"
+    with test_tabs {
+  set_time_limit(120s)
+  play(() => {
+    Site { crew, .. } = Site()
+    in_hall = List.filled_by(8, _ => crew.list("Crack", crew.hall, crew.pat_id))
+    tab = crew.mia.open_tab("/repairs/2")
+    tab.resize(390, 800)
+    tab.click("Change what it waits for")
+    for number in in_hall {
+      tab.click("What has to be done first?")
+      waits.expect_list_inside_dialog(tab)
+      tab.click(css("[role=option] strong", text: "#{number} Crack"))
+    }
+
+    tab.click("Save")
+    expect crew.waits_of(2) == [1] + in_hall
   })
 }

@@ -425,7 +425,7 @@ test "removing a row of the done form removes the waits for it, and no others" w
   })
 }
 
-fn expect_list_inside_dialog(tab: BrowserTab) {
+pub fn expect_list_inside_dialog(tab: BrowserTab) {
   wait(1s)
   (dialog, list) = (tab.bounding_box(css("dialog[open]")), tab.bounding_box(css("[role=listbox]")))
   expect dialog.x <= list.x and list.x + list.width <= dialog.x + dialog.width
