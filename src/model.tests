@@ -12,7 +12,7 @@ import ./main { play }
 import ./people
 import ./readiness { Tally }
 import ./register
-import ./sign_off
+import ./sign_off { Damage, Report }
 import ./workload
 
 table Person | called: Str {
@@ -30,6 +30,7 @@ table Place | called: Str {
 
 type Deed =
   | finish
+  | finish_with(Form)
   | take_back
   | accept
   | send_back
@@ -40,6 +41,11 @@ type Deed =
   | follow_up(Contractor, Place, named: Contractor?)
   | toggle_wait(for_pick: u8)  // adds the wait, or removes it if it's there
   | set_due(day_of_march: Day)
+
+// A follow-up on a "done" form. Its picks count round the repairs and the rows above it.
+data Row { place: Place, waits_for: Picks }
+type Picks = List<u8> where it.size <= 2
+type Form = List<Row> where it.size <= 3
 
 type Day = Int where 2 <= it <= 9
 
@@ -83,7 +89,17 @@ fn counts_as_due(model: [Item], item: Item) -> Int {
 
 fn picked(model: [Item], pick: u8) -> Item { model[Int(pick) % model.size] }
 
+fn chosen_for(row: Row, repairs_before: Int) -> List<Int> {
+  Set.of(row.waits_for.map(pick => Int(pick) % repairs_before + 1)).keys()
+}
+
 fn is_wrong_wait(model: [Item], deed: Deed, item: Item) -> Bool {
+  if deed is :finish_with(form) {
+    return any i in 0..form.size {
+      chosen_for(form[i], model.size + i).any(number => model.get(number - 1)?.status == :withdrawn)
+    }
+  }
+
   :toggle_wait(pick) = deed else return false
   other = picked(model, pick)
   not item.waits_for.has(other.number)
@@ -99,7 +115,7 @@ fn toggled(numbers: [Int], number: Int) -> List<Int> {
 fn may(model: [Item], who: Person, deed: Deed, item: Item) -> Bool {
   (is_manager, is_own) = (who is :mia, who == item.whose)
   match deed {
-    :finish => is_own and is_to_do(model, item)
+    :finish | :finish_with(_) => is_own and is_to_do(model, item)
     :take_back => is_own and item.status is :done
     :accept | :send_back => is_manager and item.status is :done
     :withdraw | :give(_, _) | :toggle_wait(_) | :set_due(_) => is_manager and item.status is :open
@@ -117,12 +133,35 @@ fn lacks_culprit(who: Person, deed: Deed, item: Item) -> Bool {
   if named is some(person) { not has_had(person, item) } else { not item.earlier.is_empty() }
 }
 
+// The first `listed` repairs were there before this follow-up's form was sent.
+fn record(edit model: List<Item>, follow_up: Item, cause: Int, listed: Int) {
+  model.push(follow_up)
+  for i in 0..listed {
+    item = model[i]
+    if item.status is :open
+        and item.place == follow_up.place
+        and item.waits_for.has(cause)
+        and item.waits_for.size < 10
+        and not leads_to(model, follow_up, item.number) {
+      model[i].waits_for.push(follow_up.number)
+    }
+  }
+}
+
 fn apply(edit model: List<Item>, at: Int, who: Person, deed: Deed) {
-  holder = model[at].whose
+  (holder, listed) = (model[at].whose, model.size)
   if deed is :withdraw | :add_note { model[at].notes_for.push(holder) }
   if deed is :send_back | :reopen { model[at].reasons_for.push(holder) }
   match deed {
     :finish => model[at].status = :done
+    :finish_with(form) => {
+      model[at].status = :done
+      for row in form {
+        (number, waits_for) = (model.size + 1, chosen_for(row, model.size))
+        hole = Item { number, whose: :pat, place: row.place, blamed: who, waits_for }
+        record(edit model, hole, cause: at + 1, listed)
+      }
+    }
     :accept => model[at].status = :accepted
     :withdraw => model[at].status = :withdrawn
     :take_back | :send_back | :reopen => model[at].status = :open
@@ -143,12 +182,7 @@ fn apply(edit model: List<Item>, at: Int, who: Person, deed: Deed) {
         holder
       }
 
-      number = model.size + 1
-      model.push(Item { number, whose, place, blamed })
-      for edit item in model {
-        is_in_the_way = item.status is :open and item.place == place and item.waits_for.has(at + 1)
-        if is_in_the_way and item.waits_for.size < 10 { item.waits_for.push(number) }
-      }
+      record(edit model, Item { number: listed + 1, whose, place, blamed }, cause: at + 1, listed)
     }
   }
 }
@@ -165,10 +199,31 @@ fn room_id(crew: Crew, place: Place) -> Text {
   if place is :hall { crew.hall } else { crew.kitchen }
 }
 
+// Each row's id is the number that it's to get.
+fn report_of(crew: Crew, form: [Row], listed: Int) -> Report {
+  follow_ups = List.filled_by(form.size, i => {
+    chosen = chosen_for(form[i], listed + i)
+    Damage {
+      id: listed + i + 1,
+      order: WorkOrder {
+        title: "Hole",
+        room_id: room_id(crew, form[i].place),
+        contractor_id: crew.pat_id,
+      },
+      waits_for: chosen.filter(number => number <= listed),
+      waits_for_rows: chosen.filter(number => number > listed),
+    }
+  })
+
+  Report { follow_ups }
+}
+
 fn attempt(crew: Crew, model: [Item], who: Person, deed: Deed, number: Int) {
   (person, seen) = (client(crew, who), crew.seen(number))
   match deed {
     :finish => crew.finish(person, number)
+    :finish_with(form) =>
+      person.send(Server.sign_off.mark_done(seen, report_of(crew, form, model.size)))
     :take_back => person.send(Server.sign_off.take_back(seen))
     :accept => person.send(Server.sign_off.accept(seen))
     :send_back => person.send(Server.sign_off.send_back(seen, "Loose."))
@@ -367,4 +422,29 @@ test "it also agrees when many repairs wait for one another" (web: Web, steps: S
   }
 
   compare_after_each(deeds + steps)
+}
+
+// Nor do they often leave a follow-up where others are waiting for its cause. Here #3 to #6 wait
+// for
+// #1, and some for each other, while it's marked done again and again.
+type Forms = List<Form> where it.size <= 6
+
+test "it also agrees when follow-ups are left in the way of others" (web: Web, forms: Forms)
+    with scenarios {
+  set_time_limit(5m)
+  var steps = List<Step>()
+  for place in [Place.kitchen, :kitchen, :kitchen, :hall] {
+    steps.push(Step { pick: 1, deed: :take_back })
+    steps.push(Step { pick: 1, deed: :finish_with([Row { place, waits_for: [0] }]) })
+  }
+
+  for link in web {
+    steps.push(Step { pick: link.waiter, deed: :toggle_wait(link.waits_for) })
+  }
+
+  for form in forms {
+    steps.extend([Step { pick: 0, deed: :finish_with(form) }, Step { pick: 0, deed: :take_back }])
+  }
+
+  compare_after_each(steps)
 }
