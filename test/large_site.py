@@ -196,6 +196,30 @@ def check_long_line(mia, contractors):
     assert [it["number"] for it in offer["others"]] == [REPAIRS]
 
 
+def check_crowded_room(mia, crew, room_id):
+    """All but #1 wait for it and for the eight before them, so each can gain one wait. Then #1 is
+    marked done with the longest form. Every follow-up but the last waits for the end of that line,
+    so each of those is passed over by all of the repairs."""
+    contractor_id, contractor = next(iter(crew.items()))
+    order = dict(title="Crack", room_id=room_id, contractor_id=contractor_id)
+    chosen = [[]] + [sorted({1, *ten_before(number)[-8:]}) for number in range(2, REPAIRS + 1)]
+    for waits_for in chosen:
+        mia.call("listing/add_defect", order=order, waits_for=waits_for)
+
+    rows = [[REPAIRS]] * (MOST_FOLLOW_UPS - 1) + [[]]
+    follow_ups = [dict(id=i, order=order, waits_for=it) for i, it in enumerate(rows)]
+    start = time.monotonic()
+    contractor.call(
+        "sign_off/mark_done", seen=dict(number=1, revision=1), report=dict(follow_ups=follow_ups))
+    assert time.monotonic() - start < 10, "this takes about half a second on an idle machine"
+
+    last = REPAIRS + MOST_FOLLOW_UPS
+    lines = mia.call("register/lines")
+    assert [it["waits_for"] for it in lines] == [[]] + [it + [last] for it in chosen[1:]] + rows
+    assert [it["what"] for it in mia.call("history/of_repair", number=REPAIRS)] == [
+        "listed it", f"made it wait for #{last}"]
+
+
 def main():
     with tempfile.TemporaryDirectory() as folder:
         with server(folder) as port:
@@ -214,6 +238,10 @@ def main():
         crew = hire(mia, folder)
         list_long_line(mia, list(crew), add_rooms(mia))
         check_long_line(mia, crew.values())
+    with tempfile.TemporaryDirectory() as folder, server(folder) as port:
+        mia = Client(port).sign_in("mia@example.com")
+        room_id = mia.call("rooms/add", details=dict(name="Hall", floor=""))
+        check_crowded_room(mia, hire(mia, folder), room_id)
 
 
 if __name__ == "__main__":
