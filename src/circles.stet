@@ -13,6 +13,22 @@ pub spec fn is_knot(db: State, members: [Int]) -> Bool {
   }
 }
 
+// Nothing in the group waits for anything outside it.
+pub spec fn is_closed(db: State, group: [Int]) -> Bool {
+  every member in group {
+    every other: Int {
+      if waits(db, member, other) { group.has(other) }
+    }
+  }
+}
+
+// `from` is `to`, or waits for it, directly or through others of any status.
+pub spec fn leads_to(db: State, from: Int, to: Int) -> Bool {
+  every group: List<Int> {
+    if group.has(from) and is_closed(db, group) { group.has(to) }
+  }
+}
+
 // Every change keeps this true, and `State.invariants` checks it.
 pub spec fn is_untangled(db: State) -> Bool {
   waits_only_for_listed(db) and every members: List<Int> { not is_knot(db, members) }

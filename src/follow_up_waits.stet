@@ -1,53 +1,331 @@
 // Keeping a repair waiting for the damage that's left in its room by one that it waits for.
 import server/backend { Tx }
 import ../share/wait_lists { max_waits }
-import ./access
+import ./access { Caller }
+import ./circles
+import ./rules
 import ./state { Repair, State }
+import ./wait_plan { Plan }
 import ./waits
 
-// What each repair is to wait for, by number. It's worked out in full before any of it is saved,
-// so that a repair has one event however many waits it gains.
-type Plan = Map<Int, List<Int>>
-
 // The repairs after `last_listed` are the follow-ups of `caused_by` that have just been recorded.
-pub fn add(edit db: State, tx: Tx, caused_by: Int, last_listed: Int) {
-  if db.repairs.size() == last_listed { return }
-  caller = access.actor(tx)
-  waiters = access.open_waiters(db, caller, caused_by).filter(row => row.0 <= last_listed)
-  if waiters.is_empty() { return }
+pub data Batch { caused_by: Int, last_listed: Int }
 
-  var plan = Map.of(access.all_repairs(db, caller), ((number, it)) => (number, it.waits_for))
-  for follow_up in last_listed + 1..=db.repairs.size() {
-    room_id = access.repair(db, caller, follow_up).work.room_id
-    add_to_plan(edit plan, follow_up, room_id, waiters)
+pub fn add(edit db: State, tx: Tx, batch: Batch) {
+  claim if succeeds {
+    changes_only_waits(old db, db, tx) and only_adds_waits(old db, db, batch)
   }
 
-  for (number, repair) in waiters {
-    waits_for = waits.checked(db, plan[number], repair.waits_for)
+  claim identical(db.notes, (old db).notes)
+  claim if succeeds and circles.is_untangled(old db) { circles.is_untangled(db) }
+  claim if succeeds { leaves_nobody_out(old db, db, batch) }
+
+  caller = access.actor(tx)
+  waiters = waiters_on(db, caller, batch)
+  if waiters.is_empty() { return }
+
+  plan = plan_for(db, caller, batch, waiters)
+  save(edit db, tx, plan, waiters)
+  proof saving_plan_is_right(old db, db, tx, batch, plan, waiters)
+}
+
+fn waiters_on(db: State, caller: Caller, batch: Batch) -> List<(Int, Repair)> {
+  claim are_waiters(db, batch, result)
+  claim every i in 0..result.size {
+    every j in 0..i { result[j].0 < result[i].0 }
+  }
+
+  access.open_waiters(db, caller, batch.caused_by).filter(row => row.0 <= batch.last_listed)
+}
+
+fn plan_for(db: State, caller: Caller, batch: Batch, waiters: [(Int, Repair)]) -> Plan {
+  proved require are_waiters(db, batch, waiters)
+  claim if succeeds { is_planned(db, result, batch, db.repairs.size() + 1) }
+  claim if succeeds and circles.is_untangled(db) { wait_plan.is_untangled(result) }
+
+  var plan = saved_waits(db, caller)
+  proof same_waits_tie_same_knots(db, plan)
+  for follow_up in batch.last_listed + 1..db.repairs.size() + 1 {
+    invariant is_planned(db, plan, batch, follow_up)
+    invariant if circles.is_untangled(db) { wait_plan.is_untangled(plan) }
+
+    room_id = access.repair(db, caller, follow_up).work.room_id
+    in_room =
+      waiters.filter_map(((number, it)) => if it.work.room_id == room_id { number } else { none })
+    prove every number: Int {
+      in_room.has(number) == is_in_way(db, batch, number, follow_up)
+    }
+
+    spec earlier = plan
+    wait_plan.offer(edit plan, follow_up, in_room)
+    proof offering_extends_plan(db, earlier, plan, batch, follow_up, in_room)
+  }
+
+  plan
+}
+
+fn saved_waits(db: State, caller: Caller) -> Plan {
+  claim every number: Int { follows(db, result, number) }
+
+  var plan = Plan()
+  rows = access.all_repairs(db, caller)
+  for done, (number, repair) in rows {
+    invariant every other, _ in plan { follows(db, plan, other) }
+    invariant every i in 0..done { plan.has(rows[i].0) }
+
+    plan[number] = Set.of(repair.waits_for)
+  }
+
+  plan
+}
+
+fn save(edit db: State, tx: Tx, plan: Plan, rows: [(Int, Repair)]) {
+  proved require every row in rows { db.repairs.row(row.0) == row.1 }
+  proved require every i in 0..rows.size {
+    every j in 0..i { rows[j].0 < rows[i].0 }
+  }
+
+  claim if succeeds {
+    changes_only_waits(old db, db, tx) and has_saved(old db, db, plan, rows)
+  }
+
+  claim identical(db.notes, (old db).notes)
+
+  for done, (number, repair) in rows {
+    invariant changes_only_waits(old db, db, tx)
+    invariant has_saved(old db, db, plan, rows[..done])
+    invariant identical(db.notes, (old db).notes)
+
+    prove db.repairs.row(number) == repair and (old db).repairs.row(number) == repair
+    waits_for = waits.checked(db, plan[number].keys(), repair.waits_for)
     if waits_for != repair.waits_for { waits.save(edit db, tx, number, repair, waits_for) }
   }
 }
 
-fn add_to_plan(edit plan: Plan, follow_up: Int, room_id: Str, waiters: [(Int, Repair)]) {
-  takers = waiters.filter_map(((number, it)) => {
-    if it.work.room_id == room_id and plan[number].size < max_waits { number } else { none }
-  })
+// ## What its claims mean
 
-  if takers.is_empty() { return }
-  ahead = all_ahead(plan, follow_up)
-  for number in takers {
-    // If the follow-up waits for this repair, a wait for it would close a circle.
-    if not ahead.has(number) { plan[number].push(follow_up) }
+// Nobody is freed to work round a hole. Each repair that a follow-up is in the way of now waits for
+// it, unless that would be a circle, or it had ten waits by that follow-up's turn.
+pub spec fn leaves_nobody_out(before: State, after: State, batch: Batch) -> Bool {
+  opaque
+
+  every follow_up in batch.last_listed + 1..=after.repairs.size() {
+    every number: Int {
+      if is_waiter(before, batch, number) and share_room(after, number, follow_up) {
+        circles.waits(after, number, follow_up)
+          or circles.leads_to(after, follow_up, number)
+          or has_ten_earlier(before, after, number, follow_up)
+      }
+    }
   }
 }
 
-// Returns this repair and all that it waits for, directly or through others of any status.
-fn all_ahead(plan: Plan, number: Int) -> Set<Int> {
-  var found = Set.of([number]), at = 0
-  while at < found.size {
-    for other in plan[found.key_at(at)] { found.add(other) }
-    at += 1
+spec fn is_waiter(db: State, batch: Batch, number: Int) -> Bool {
+  number <= batch.last_listed
+    and db.repairs.row(number)?.status == :open
+    and circles.waits(db, number, batch.caused_by)
+}
+
+spec fn share_room(db: State, number: Int, other: Int) -> Bool {
+  db.repairs.row(number) is some(repair)
+    and db.repairs.row(other)?.work.room_id == repair.work.room_id
+}
+
+spec fn has_ten_earlier(before: State, after: State, number: Int, follow_up: Int) -> Bool {
+  any ten: Set<Int> { are_ten_earlier(before, after, number, follow_up, ten) }
+}
+
+spec fn are_ten_earlier(
+  before: State,
+  after: State,
+  number: Int,
+  follow_up: Int,
+  ten: Set<Int>,
+) -> Bool {
+  ten.size >= max_waits and every other in ten {
+    circles.waits(after, number, other)
+      and (circles.waits(before, number, other) or other < follow_up)
+  }
+}
+
+spec fn is_in_way(db: State, batch: Batch, number: Int, follow_up: Int) -> Bool {
+  batch.last_listed < follow_up
+    and is_waiter(db, batch, number)
+    and share_room(db, number, follow_up)
+}
+
+spec fn are_waiters(db: State, batch: Batch, rows: [(Int, Repair)]) -> Bool {
+  (every row in rows { db.repairs.row(row.0) == row.1 }) and every number: Int {
+    (any row in rows { row.0 == number }) == is_waiter(db, batch, number)
+  }
+}
+
+// The plan has all that's saved, and has dealt with just the follow-ups before `next`.
+spec fn is_planned(db: State, plan: Plan, batch: Batch, next: Int) -> Bool {
+  every number: Int {
+    every other: Int {
+      is_in_plan = wait_plan.waits(plan, number, other)
+      if circles.waits(db, number, other) {
+        is_in_plan
+      } else if other < next and is_in_way(db, batch, number, other) {
+        is_in_plan or wait_plan.leads_to(plan, other, number) or was_full(db, plan, number, other)
+      } else {
+        not is_in_plan
+      }
+    }
+  }
+}
+
+spec fn was_full(db: State, plan: Plan, number: Int, follow_up: Int) -> Bool {
+  wait_plan.is_full(plan, number) and every other: Int {
+    if wait_plan.waits(plan, number, other) {
+      circles.waits(db, number, other) or other < follow_up
+    }
+  }
+}
+
+spec fn follows(db: State, plan: Plan, number: Int) -> Bool {
+  every other: Int {
+    circles.waits(db, number, other) == wait_plan.waits(plan, number, other)
+  }
+}
+
+spec fn has_saved(before: State, after: State, plan: Plan, rows: [(Int, Repair)]) -> Bool {
+  (every row in rows { follows(after, plan, row.0) }) and every number: Int {
+    identical(after.repairs.row(number), before.repairs.row(number))
+      or any row in rows { row.0 == number }
+  }
+}
+
+spec fn only_adds_waits(before: State, after: State, batch: Batch) -> Bool {
+  every number: Int {
+    identical(after.repairs.row(number), before.repairs.row(number))
+      or has_gained_follow_ups(before, after, batch, number)
+  }
+}
+
+spec fn has_gained_follow_ups(before: State, after: State, batch: Batch, number: Int) -> Bool {
+  is_waiter(before, batch, number) and every other: Int {
+    if circles.waits(before, number, other) {
+      circles.waits(after, number, other)
+    } else if circles.waits(after, number, other) {
+      batch.last_listed < other <= after.repairs.size() and share_room(after, number, other)
+    }
+  }
+}
+
+spec fn changes_only_waits(before: State, after: State, tx: Tx) -> Bool {
+  after.repairs.size() == before.repairs.size()
+    and (every number: Int {
+      identical(after.repairs.row(number), before.repairs.row(number))
+        or has_only_new_waits(before, after, number)
+    })
+    and every key: (Int, Int) {
+      identical(after.history.row(key), before.history.row(key))
+        or is_new_wait_event(before, after, tx, key)
+    }
+}
+
+pub spec fn has_only_new_waits(before: State, after: State, number: Int) -> Bool {
+  before.repairs.row(number) is some(was)
+    and after.repairs.row(number) is some(now)
+    and identical(now, Repair { ..was, revision: now.revision, waits_for: now.waits_for })
+    and now.revision == was.revision + 1
+    and now.waits_for != was.waits_for
+    and rules.are_few_and_in_order(now.waits_for)
+    and before.history.row((number, now.revision)) is none
+    and after.history.row((number, now.revision)) is not none
+}
+
+pub spec fn is_new_wait_event(before: State, after: State, tx: Tx, key: (Int, Int)) -> Bool {
+  before.history.row(key) is none
+    and before.repairs.row(key.0) is some(was)
+    and after.repairs.row(key.0) is some(now)
+    and now.revision == key.1
+    and now.revision != was.revision
+    and after.history.row(key) is some(event)
+    and event.at == tx.now
+    and event.by == tx.user_id
+    and event.deed is :waits_changed(added, removed)
+    and added == now.waits_for.filter(other => not was.waits_for.has(other))
+    and removed == was.waits_for.filter(other => not now.waits_for.has(other))
+}
+
+// ## Why they hold
+
+proof fn offering_extends_plan(
+  db: State,
+  before: Plan,
+  after: Plan,
+  batch: Batch,
+  follow_up: Int,
+  in_room: [Int],
+) {
+  require is_planned(db, before, batch, follow_up)
+  require every number: Int {
+    in_room.has(number) == is_in_way(db, batch, number, follow_up)
   }
 
-  found
+  require wait_plan.was_offered(before, after, follow_up, in_room)
+  claim is_planned(db, after, batch, follow_up + 1)
+
+  prove every group: List<Int> {
+    if wait_plan.is_closed(after, group) { wait_plan.is_closed(before, group) }
+  }
+
+  prove every from: Int {
+    every to: Int {
+      if wait_plan.leads_to(before, from, to) { wait_plan.leads_to(after, from, to) }
+    }
+  }
+
+  prove every number: Int {
+    every other: Int {
+      if was_full(db, before, number, other) { was_full(db, after, number, other) }
+    }
+  }
+}
+
+proof fn saving_plan_is_right(
+  before: State,
+  after: State,
+  tx: Tx,
+  batch: Batch,
+  plan: Plan,
+  waiters: [(Int, Repair)],
+) {
+  require are_waiters(before, batch, waiters)
+    and is_planned(before, plan, batch, before.repairs.size() + 1)
+  require changes_only_waits(before, after, tx) and has_saved(before, after, plan, waiters)
+  claim only_adds_waits(before, after, batch)
+  claim leaves_nobody_out(before, after, batch)
+  claim if circles.is_untangled(before) and wait_plan.is_untangled(plan) {
+    circles.is_untangled(after)
+  }
+
+  prove every number: Int { follows(after, plan, number) }
+
+  same_waits_tie_same_knots(after, plan)
+  prove every from: Int {
+    every to: Int {
+      if wait_plan.leads_to(plan, from, to) { circles.leads_to(after, from, to) }
+    }
+  }
+
+  prove every number: Int {
+    every other: Int {
+      if was_full(before, plan, number, other) {
+        are_ten_earlier(before, after, number, other, plan[number])
+          and has_ten_earlier(before, after, number, other)
+      }
+    }
+  }
+}
+
+proof fn same_waits_tie_same_knots(db: State, plan: Plan) {
+  require every number: Int { follows(db, plan, number) }
+  claim every group: List<Int> {
+    circles.is_knot(db, group) == wait_plan.is_knot(plan, group)
+      and circles.is_closed(db, group) == wait_plan.is_closed(plan, group)
+  }
 }

@@ -1,13 +1,18 @@
 // The damage that one repair leaves for another trade.
 import calls
 import server/backend { Tx, User }
+import ../share/wording { has_words }
 import ./access
-import ./follow_up_waits
+import ./circles
+import ./follow_up_waits { Batch }
 import ./handovers
+import ./lineage
 import ./listing { ContractorChoice, WorkOrder }
 import ./people { NameTag }
 import ./roles { Role }
-import ./state { Cause, State }
+import ./rules
+import ./sign_off { Damage }
+import ./state { Cause, Event, Repair, State }
 import ./waits
 
 // This is for damage that's found before or after its repair is marked done. Returns the
@@ -29,6 +34,13 @@ export mutation record(
   }
 
   claim if succeeds { waits.are_saved(db, result, waits_for) }
+  claim if succeeds { adds_only_fair_waits(old db, db) }
+  claim if succeeds {
+    follow_up_waits.leaves_nobody_out(old db, db, Batch {
+      caused_by,
+      last_listed: (old db).repairs.size(),
+    })
+  }
 
   // Nobody pays for damage unless they owned up, were named, or are all who have had the repair.
   claim if succeeds {
@@ -44,13 +56,71 @@ export mutation record(
   }
 
   culprit_id = access.whom_to_blame(db, tx, caused_by, blamed_id)
-  number = add(edit db, tx, caused_by, order, culprit_id, waits_for)
-  follow_up_waits.add(edit db, tx, caused_by, last_listed: number - 1)
-  number
+  add_all(edit db, tx, caused_by, culprit_id, [Damage { id: 0, order, waits_for }])
+  db.repairs.size()
 }
 
-// Call `follow_up_waits.add` after the last of these in a change.
-pub fn add(
+// Lists the follow-ups of one form, and then has those that they're in the way of wait for them.
+pub fn add_all(edit db: State, tx: Tx, caused_by: Int, blamed_id: Str, reported: [Damage]) {
+  proved require db.repairs.row(caused_by) is not none
+  spec batch = Batch { caused_by, last_listed: (old db).repairs.size() }
+  claim if reported.is_empty() { succeeds and identical(db, old db) }
+  claim if succeeds { adds_each(old db, db, caused_by, blamed_id, reported) }
+  claim if succeeds { follow_up_waits.leaves_nobody_out(old db, db, batch) }
+
+  // The rest are for the proofs of `State.rules` and `State.invariants`, which don't look inside.
+  claim if succeeds and circles.is_untangled(old db) { circles.is_untangled(db) }
+  claim if succeeds and not reported.is_empty() {
+    not access.has_too_many_follow_ups(db, access.actor(tx))
+  }
+
+  claim if succeeds and lineage.is_traceable(old db) { lineage.is_traceable(db) }
+  claim if succeeds { adds_only_fair_waits(old db, db) }
+  claim if succeeds { identical(db.notes, (old db).notes) }
+  claim if succeeds {
+    every number: Int {
+      identical(db.repairs.row(number), (old db).repairs.row(number))
+        or is_new_follow_up(old db, db, tx, number, caused_by, blamed_id)
+        or (follow_up_waits.has_only_new_waits(old db, db, number)
+          and (old db).repairs.row(number)?.status == :open)
+    }
+  }
+
+  claim if succeeds {
+    every key: (Int, Int) {
+      identical(db.history.row(key), (old db).history.row(key))
+        or is_new_listing(old db, db, tx, key)
+        or follow_up_waits.is_new_wait_event(old db, db, tx, key)
+    }
+  }
+
+  if reported.is_empty() { return }
+  last_listed = db.repairs.size()
+  var numbers_by_id = Map<Int, Int>()
+  for added, damage in reported {
+    invariant identical(db.notes, (old db).notes)
+    invariant only_lists_follow_ups(old db, db, tx, caused_by, blamed_id)
+    invariant if circles.is_untangled(old db) { circles.is_untangled(db) }
+    invariant adds_each(old db, db, caused_by, blamed_id, reported[..added])
+
+    waits_for = damage.waits_for + rows_waited_for(damage, numbers_by_id)
+    numbers_by_id[damage.id] = add(edit db, tx, caused_by, damage.order, blamed_id, waits_for)
+    check_limit(db, tx)
+  }
+
+  follow_up_waits.add(edit db, tx, Batch { caused_by, last_listed })
+  check_limit(db, tx)  // Waits don't change the count, but a proof can't follow it through a loop.
+}
+
+fn rows_waited_for(damage: Damage, numbers_by_id: Map<Int, Int>) -> List<Int> {
+  damage.waits_for_rows.map(
+    id => numbers_by_id.get(id) else fail calls.invalid(
+      "“{damage.order.title}” can only wait for follow-ups that are above it."
+    )
+  )
+}
+
+fn add(
   edit db: State,
   tx: Tx,
   caused_by: Int,
@@ -58,6 +128,21 @@ pub fn add(
   blamed_id: Str,
   waits_for: [Int],
 ) -> Int {
+  claim if succeeds {
+    result == (old db).repairs.size() + 1
+      and db.repairs.size() == result
+      and db.repairs.differs_only_at((old db).repairs, result)
+      and db.history.differs_only_at((old db).history, (result, 1))
+      and identical(db.notes, (old db).notes)
+      and is_new_follow_up(old db, db, tx, result, caused_by, blamed_id)
+      and is_new_listing(old db, db, tx, (result, 1))
+      and db.repairs.row(result)?.work.room_id == order.room_id
+      and db.repairs.row(result)?.work.contractor_id == order.contractor_id
+      and waits.are_saved(db, result, waits_for)
+  }
+
+  claim if succeeds and circles.is_untangled(old db) { circles.is_untangled(db) }
+
   culprit = access.repair_for(db, tx, caused_by, :record_follow_up)
   cause = Cause {
     repair: caused_by,
@@ -65,12 +150,115 @@ pub fn add(
     origin: culprit.cause?.origin else caused_by,
   }
 
-  number = listing.add_repair(edit db, tx, order, cause, waits_for)
+  listing.add_repair(edit db, tx, order, cause, waits_for)
+}
+
+fn check_limit(db: State, tx: Tx) {
   if access.has_too_many_follow_ups(db, access.actor(tx)) {
     fail calls.invalid("You've left too many follow-ups waiting. Ask the manager to record more.")
   }
+}
 
-  number
+// Each piece of damage is then open in the room that it's in, so that room can't look ready.
+pub spec fn adds_each(
+  before: State,
+  after: State,
+  caused_by: Int,
+  blamed_id: Str,
+  reported: [Damage],
+) -> Bool {
+  after.repairs.size() == before.repairs.size() + reported.size and every number: Int {
+    i = number - before.repairs.size() - 1
+    if 0 <= i < reported.size {
+      before.repairs.row(number) is none
+        and after.repairs.row(number) is some(added)
+        and added.status is :open
+        and added.cause?.repair == caused_by
+        and added.cause?.contractor_id == blamed_id
+        and added.work.room_id == reported[i].order.room_id
+        and added.work.contractor_id == reported[i].order.contractor_id
+        and if reported[i].waits_for_rows.is_empty() {
+          waits.are_saved(after, number, reported[i].waits_for)
+        }
+    }
+  }
+}
+
+// A repair that was listed loses no wait, and gains only new follow-ups that are in its way.
+pub spec fn adds_only_fair_waits(before: State, after: State) -> Bool {
+  every number: Int {
+    match (before.repairs.row(number), after.repairs.row(number)) {
+      (_, none) => true
+      (none, some(added)) => rules.are_few_and_in_order(added.waits_for)
+        and every other in added.waits_for {
+          after.repairs.row(other)?.status is some(:open | :done | :accepted)
+        }
+      (some(was), some(now)) => identical(now.waits_for, was.waits_for)
+        or (rules.are_few_and_in_order(now.waits_for)
+          and (every other in was.waits_for { now.waits_for.has(other) })
+          and every other in now.waits_for {
+            was.waits_for.has(other)
+              or (before.repairs.row(other) is none
+                and after.repairs.row(other)
+                  is some(Repair { work, cause: some(cause), status: :open, .. })
+                and work.room_id == was.work.room_id
+                and was.waits_for.has(cause.repair))
+          })
+    }
+  }
+}
+
+// The next three say what the rules need to know of the rows that are added.
+spec fn only_lists_follow_ups(
+  before: State,
+  after: State,
+  tx: Tx,
+  caused_by: Int,
+  blamed_id: Str,
+) -> Bool {
+  (every number: Int {
+    identical(after.repairs.row(number), before.repairs.row(number))
+      or is_new_follow_up(before, after, tx, number, caused_by, blamed_id)
+  })
+    and every key: (Int, Int) {
+      identical(after.history.row(key), before.history.row(key))
+        or is_new_listing(before, after, tx, key)
+    }
+}
+
+spec fn is_new_follow_up(
+  before: State,
+  after: State,
+  tx: Tx,
+  number: Int,
+  caused_by: Int,
+  blamed_id: Str,
+) -> Bool {
+  before.repairs.row(number) is none
+    and before.repairs.size() < number <= after.repairs.size()
+    and after.repairs.row(number)
+      is some(Repair { work, cause: some(cause), status: :open, revision: 1, waits_for })
+    and has_words(work.title)
+    and after.rooms.row(work.room_id) is not none
+    and after.profiles.row(work.contractor_id) is not none
+    and tx.members.get(work.contractor_id) is not none
+    and cause.repair == caused_by
+    and cause.contractor_id == blamed_id
+    and cause.origin == (before.repairs.row(caused_by)?.cause?.origin else caused_by)
+    and rules.are_few_and_in_order(waits_for)
+    and (every other in waits_for {
+      after.repairs.row(other)?.status is some(:open | :done | :accepted)
+    })
+    and before.history.row((number, 1)) is none
+    and after.history.row((number, 1)) is not none
+}
+
+spec fn is_new_listing(before: State, after: State, tx: Tx, key: (Int, Int)) -> Bool {
+  before.history.row(key) is none
+    and after.history.row(key) == Event { at: tx.now, by: tx.user_id, deed: :listed }
+    and key.1 == 1
+    and before.repairs.row(key.0) is none
+    and after.repairs.row(key.0)?.revision == 1
 }
 
 pub data Suspects { choices: List<ContractorChoice>, may_lack_first: Bool }

@@ -110,10 +110,12 @@ pub fn waits_are_few_and_in_order(before: State, after: State) -> Bool {
   after.repairs.all_new_values(
     before.repairs,
     it => it.waits_for,
-    numbers => {
-      numbers.size <= max_waits and every i in 1..numbers.size { numbers[i - 1] < numbers[i] }
-    },
+    numbers => are_few_and_in_order(numbers),
   )
+}
+
+pub fn are_few_and_in_order(numbers: [Int]) -> Bool {
+  numbers.size <= max_waits and every i in 1..numbers.size { numbers[i - 1] < numbers[i] }
 }
 
 pub fn new_waits_are_for_standing_repairs(before: State, after: State) -> Bool {

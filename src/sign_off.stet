@@ -6,16 +6,16 @@ import ../share/status { Status }
 import ../share/wording { Description, Note }
 import ./circles
 import ./evidence
-import ./follow_up_waits
+import ./follow_up_waits { Batch }
 import ./follow_ups
 import ./history
 import ./holds
+import ./lineage
 import ./listing { WorkOrder }
 import ./people
 import ./repairs { Version }
 import ./roles { Role }
-import ./state { Event, Repair, State }
-import ./waits
+import ./state { Repair, State }
 
 // The id only tells the rows of a form apart.
 pub data Damage {
@@ -60,81 +60,24 @@ export mutation mark_done(edit db: State, edit tx: Tx, seen: Seen<Version>, repo
   }
 
   claim if succeeds {
-    adds_each(old db, db, old tx, seen.value.number, report.follow_ups)
+    follow_ups.adds_each(old db, db, seen.value.number, (old tx).user_id, report.follow_ups)
   }
+
+  claim if succeeds and circles.is_untangled(old db) {
+    batch = Batch { caused_by: seen.value.number, last_listed: (old db).repairs.size() }
+    follow_up_waits.leaves_nobody_out(old db, db, batch)
+  }
+
+  claim if succeeds { follow_ups.adds_only_fair_waits(old db, db) }
+  claim if succeeds and circles.is_untangled(old db) { circles.is_untangled(db) }
+  claim if succeeds and lineage.is_traceable(old db) { lineage.is_traceable(db) }
 
   (number, repair) = repairs.as_seen(db, tx, seen, :mark_done)
   done = Repair { ..repair, status: :done }
   history.record(edit db, tx, number, done, :marked_done, Note.of(report.note))
 
   proof circles.only_new_waits_tie_knots(old db, db)
-  spec marked = db
-  last_listed = db.repairs.size()
-  var numbers_by_id = Map<Int, Int>()
-  for added, damage in report.follow_ups {
-    invariant identical(db.notes, marked.notes) and only_adds_follow_ups(marked, db, tx, number)
-    invariant only_lists_new_repairs(marked, db, tx) and only_adds_fair_waits(marked, db)
-    invariant if circles.is_untangled(old db) { circles.is_untangled(db) }
-    invariant adds_each(marked, db, tx, number, report.follow_ups[..added])
-
-    waits_for = damage.waits_for + rows_waited_for(damage, numbers_by_id)
-    numbers_by_id[damage.id] =
-      follow_ups.add(edit db, tx, number, damage.order, blamed_id: tx.user_id, waits_for)
-  }
-
-  follow_up_waits.add(edit db, tx, number, last_listed)
-}
-
-fn rows_waited_for(damage: Damage, numbers_by_id: Map<Int, Int>) -> List<Int> {
-  damage.waits_for_rows.map(
-    id => numbers_by_id.get(id) else fail calls.invalid(
-      "“{damage.order.title}” can only wait for follow-ups that are above it."
-    )
-  )
-}
-
-// Each piece of damage is then open in the room that it's in, so that room can't look ready.
-// It's counted against whoever reported it.
-spec fn adds_each(before: State, after: State, tx: Tx, caused_by: Int, reported: [Damage]) -> Bool {
-  after.repairs.size() == before.repairs.size() + reported.size and every number: Int {
-    i = number - before.repairs.size() - 1
-    if 0 <= i < reported.size {
-      after.repairs.row(number) is some(added)
-        and added.status is :open
-        and added.cause?.repair == caused_by
-        and added.cause?.contractor_id == tx.user_id
-        and added.work.room_id == reported[i].order.room_id
-        and added.work.contractor_id == reported[i].order.contractor_id
-    }
-  }
-}
-
-spec fn only_adds_follow_ups(before: State, after: State, tx: Tx, caused_by: Int) -> Bool {
-  every number: Int {
-    (was, now) = (before.repairs.row(number), after.repairs.row(number))
-    now == was
-      or (was is none
-        and now?.cause?.repair == caused_by
-        and now?.cause?.contractor_id == tx.user_id)
-  }
-}
-
-spec fn only_adds_fair_waits(before: State, after: State) -> Bool {
-  every number: Int {
-    if before.repairs.row(number) is none and after.repairs.row(number) is some(added) {
-      waits.are_few_and_in_order(added.waits_for)
-    }
-  }
-}
-
-spec fn only_lists_new_repairs(before: State, after: State, tx: Tx) -> Bool {
-  every key: (Int, Int) {
-    after.history.row(key) == before.history.row(key)
-      or (after.history.row(key) == Event { at: tx.now, by: tx.user_id, deed: :listed }
-        and key.1 == 1
-        and before.repairs.row(key.0) is none
-        and after.repairs.row(key.0)?.revision == 1)
-  }
+  follow_ups.add_all(edit db, tx, number, blamed_id: tx.user_id, report.follow_ups)
 }
 
 export mutation take_back(edit db: State, edit tx: Tx, seen: Seen<Version>) {

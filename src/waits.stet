@@ -7,6 +7,7 @@ import ./access { Caller }
 import ./circles
 import ./history
 import ./repairs { Related }
+import ./rules
 import ./state { Repair, State }
 
 export mutation change(
@@ -54,7 +55,7 @@ pub fn checked(db: State, chosen: [Int], saved: [Int] = []) -> List<Int> {
     every number: Int { result.has(number) == chosen.has(number) }
   }
 
-  claim if succeeds { are_few_and_in_order(result) }
+  claim if succeeds { rules.are_few_and_in_order(result) }
 
   claim if succeeds {
     every number in result {
@@ -83,10 +84,6 @@ pub fn checked(db: State, chosen: [Int], saved: [Int] = []) -> List<Int> {
 
 pub spec fn are_saved(db: State, number: Int, chosen: [Int]) -> Bool {
   every other: Int { circles.waits(db, number, other) == chosen.has(other) }
-}
-
-pub spec fn are_few_and_in_order(numbers: [Int]) -> Bool {
-  numbers.size <= max_waits and every i in 1..numbers.size { numbers[i - 1] < numbers[i] }
 }
 
 // Returns this repair and all that wait for it, directly or through others of any status.
