@@ -44,17 +44,15 @@ fn plan_for(db: State, caller: Caller, batch: Batch, waiters: [(Int, Repair)]) -
   claim if succeeds and circles.is_untangled(db) { wait_plan.is_untangled(result) }
 
   var plan = saved_waits(db, caller)
-  proof same_waits_tie_same_knots(db, plan)
   for follow_up in batch.last_listed + 1..db.repairs.size() + 1 {
     invariant is_planned(db, plan, batch, follow_up)
+
+    // Each offer sees the waits that earlier ones added, so no two close a circle between them.
     invariant if circles.is_untangled(db) { wait_plan.is_untangled(plan) }
 
     room_id = access.repair(db, caller, follow_up).work.room_id
     in_room =
       waiters.filter_map(((number, it)) => if it.work.room_id == room_id { number } else { none })
-    prove every number: Int {
-      in_room.has(number) == is_in_way(db, batch, number, follow_up)
-    }
 
     spec earlier = plan
     wait_plan.offer(edit plan, follow_up, in_room)
@@ -269,10 +267,6 @@ proof fn offering_extends_plan(
   require wait_plan.was_offered(before, after, follow_up, in_room)
   claim is_planned(db, after, batch, follow_up + 1)
 
-  prove every group: List<Int> {
-    if wait_plan.is_closed(after, group) { wait_plan.is_closed(before, group) }
-  }
-
   prove every from: Int {
     every to: Int {
       if wait_plan.leads_to(before, from, to) { wait_plan.leads_to(after, from, to) }
@@ -303,14 +297,7 @@ proof fn saving_plan_is_right(
     circles.is_untangled(after)
   }
 
-  prove every number: Int { follows(after, plan, number) }
-
   same_waits_tie_same_knots(after, plan)
-  prove every from: Int {
-    every to: Int {
-      if wait_plan.leads_to(plan, from, to) { circles.leads_to(after, from, to) }
-    }
-  }
 
   prove every number: Int {
     every other: Int {
