@@ -67,7 +67,7 @@ What's always true of the list:
 - Such a wait is added only at the moment of recording. Moving, reopening or sending back a repair adds none, and nor does a new wait for the cause.
 - A wait that someone chooses is refused if it names an unknown or withdrawn repair, or would close a circle. The refusal names a choice that's wrong, and nothing is saved. A wait for a repair that was withdrawn later can stay.
 - Each change to a listed repair's waits is one event, which says what was added and removed. All that it gains from one form's follow-ups are one event, in the name of whoever recorded them. Being held or freed is none.
-- A form offers the open repairs of the room that's chosen, then other open ones, and then finished ones. It shows the first 30, and the rest are found by number, title, room or contractor.
+- A form offers the open repairs of the room that's chosen, then other open ones, and then finished ones. It shows the first 30, and the rest are found by number, title, room or contractor. The list stays between its dialog's left and right edges, and a long one can hang below it.
 - Refusing "done" names what's holding the repair up. A held repair is open in every other way: it keeps its room from being ready, and can be overdue.
 - When a repair is open again, so that those waiting for it are held again, done and accepted ones keep their status. A done one warns of it, and can still be accepted.
 - "My work" has held repairs in their own section, by number, and counts them apart if there are any. There and in a room's list, a held repair names what's holding it up, with its room and contractor, and any repair names those that it's holding up.

@@ -1,6 +1,6 @@
 # Room by Room Punch List
 
-The last repairs of a renovation, shared between a site manager and their contractors. The manager lists defects. Contractors mark their repairs done, and record any damage that they've left for another trade. A repair can wait for others, so that trades come in the right order. The app says which rooms are worth inspecting, and traces every follow-up to the defect that began it. It works on a phone, and everyone's screen follows the others' changes.
+The last repairs of a renovation, shared between a site manager and their contractors. The manager lists defects. Contractors mark their repairs done, and record any damage that they've left for another trade. A repair can wait for others, so that trades come in the right order, and it then waits for the damage that they leave in its room too. The app says which rooms are worth inspecting, and traces every follow-up to the defect that began it. It works on a phone, and everyone's screen follows the others' changes.
 
 ## Starting it
 
@@ -22,7 +22,8 @@ To check it, run `stet prove --thorough` and `stet test --scripts`. The tests ne
 - Following a follow-up's causes always ends at the original defect that's saved with it. Its cause wasn't withdrawn when it was recorded.
 - No held repair is marked done.
 - No repair waits for itself, directly or through others of any status. So while anything is open, some open repair isn't held.
-- Only a manager changes what a listed repair waits for, and only while it's open. That's an event of its own, which saves just what was added and removed, so no other change touches its waits. It has at most 10, and a new one is for a repair that exists and isn't withdrawn.
+- What a listed repair waits for changes only while it's open, and only by a manager or as a follow-up is recorded. That's an event of its own, which saves just what was added and removed. It has at most 10 waits, and a new one is for a repair that exists and isn't withdrawn.
+- Whoever records follow-ups, another repair loses no wait by it. It gains only waits for those follow-ups, and only if it's in their room and directly waited for their cause.
 - Damage is counted only against someone who has had its cause, that never changes, and no contractor puts it down to another. Those who have had a repair are its contractor and just those whom its reassignments name, plus any first contractor whom an earlier release didn't save. Finding that one is only tested.
 - No repair is deleted. Each change to one adds one event, in the caller's name, which says what happened and when. There's no event without such a change or a note, and no event or note is rewritten.
 - Only a manager or its contractor adds a note to a repair, and the note is saved for that contractor. A reason is a note, and so is what's said with "done".
@@ -37,7 +38,8 @@ Rows that an earlier release saved are checked only for a room, a person's name,
 - When "done" comes with follow-ups and is taken, an open repair is added for each, and no other.
 - A follow-up is saved with the cause, room and contractor that were asked for, whether it comes with "done" or by itself. That a valid one is taken is only tested.
 - A follow-up is counted against the contractor who records it, whoever sends it with "done", or the one whom a manager names. If a manager names nobody, it's taken only if the repair has never changed hands, and is counted against its contractor.
-- A defect, a follow-up that's recorded by itself, and a manager's change are saved with just the waits that were asked for. That valid waits are taken is only tested, and so is what a follow-up that's sent with "done" waits for.
+- A defect, a follow-up that's recorded by itself, and a manager's change are saved with just the waits that were asked for. So is a follow-up that's sent with "done" and waits for no other in its form. What the rest wait for is only tested, and so is that valid waits are taken.
+- When a follow-up is taken, with "done" or by itself, each open repair that was listed in its room and directly waited for its cause waits for it too, as part of the same change. The only exceptions are a repair that the follow-up waits for, directly or through others, and one that had 10 waits by that follow-up's turn in the form. That neither gets the form refused is only tested, and so is which of two waits is added if together they'd close a circle.
 - The call that withdraws an invitation never does so while that person has an open repair. The compiler lets no other code call the library's functions for removing an account.
 
 **Of what people are sent.** These stop at the server's reply, and don't cover the page or the spreadsheet's cells:
@@ -56,7 +58,7 @@ Everything else, including all that the page draws, the totals, the names and ti
 - src/rules.tests breaks each rule about saved data on purpose, and names the rule that has to refuse it.
 - src/privacy.tests writes every kind of note in two worlds, also on repairs that change hands, and compares all that another contractor is sent. src/access.tests does that for email addresses.
 - src/model.tests compares the totals, the lists, the order of "My work" and the refusals with a plain model, on generated steps.
-- test/large_site.py runs the built server with 400 rooms and 2,000 repairs, and compares it with another. It also loads the lists with all the follow-ups that one contractor may add, and times them with 2,000 repairs that each wait for the ten before.
+- test/large_site.py runs the built server with 400 rooms and 2,000 repairs, and compares it with another. It also loads the lists with all the follow-ups that one contractor may add, and times them with 2,000 repairs that each wait for the ten before. And it sends a "done" with 2,000 follow-ups to a room where as many repairs are waiting.
 
 ## What it doesn't do
 
@@ -64,7 +66,7 @@ It doesn't mail people about their repairs, and it doesn't work offline. Photos 
 
 ## Reading the code
 
-Start in src/ with state.stet (the data), rules.stet and lineage.stet (how it may change), access.stet (who may see and do what), handovers.stet (who has had a repair), holds.stet and circles.stet (what waiting means) and readiness.stet. The claims about a reply are on its query, apart from those in privacy.stet. The page is in site/src/, and what both sides need is in share/.
+Start in src/ with state.stet (the data), rules.stet and lineage.stet (how it may change), access.stet (who may see and do what), handovers.stet (who has had a repair), holds.stet and circles.stet (what waiting means), follow_up_waits.stet (who waits for a new follow-up) and readiness.stet. The claims about a reply are on its query, apart from those in privacy.stet. The page is in site/src/, and what both sides need is in share/.
 
 The page uses Stet's look, data_table, tree_view, zoomable, uploads, icons, dialog, menus, toasts, and combobox for choosing waits. It leaves out:
 - combobox for choosing a room or a contractor, since a phone's own picker is easier to use on site.
