@@ -171,6 +171,10 @@ test "a room waits only on those whose repairs aren't held, and counts the rest"
     _ = crew.follow_up(crew.eli, 1, "Hole", crew.kitchen, crew.pat_id)
     tab.visit("/")
     expect tab.texts(css(".room p")).first()
+      == "Waiting on Pat, with 1 follow-up open and 2 repairs held"
+    crew.set_waits(2, [1])  // It had gained a wait for the hole.
+    tab.reload()
+    expect tab.texts(css(".room p")).first()
       == "Waiting on Pat, with 1 follow-up open and 1 repair held"
     expect tab.texts(css(".stats dd")).first() == "3"
   })
