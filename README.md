@@ -12,43 +12,57 @@ To check it, run `stet prove --thorough` and `stet test --scripts`. The tests ne
 
 ## What's proved
 
-[NOTES.md](NOTES.md) has the rules. The proofs take Stet's store and its sign-in on trust, and say nothing of a call that panics.
+[NOTES.md](NOTES.md) has the rules. A repair is *open* until its contractor marks it *done*, and then awaits acceptance. An open repair is *held* while one that it directly waits for is open. A *note* is any note on a repair, a reason, or what's said with "done".
 
-**Of what's saved.** These are proved of every mutation, and checked again as each change is saved:
-- Only its own contractor marks a repair done. Only a manager accepts one, and only if it's done and isn't their own.
+The proofs share these gaps:
+- They cover only the server. That a form sends what was entered, and that the page and the spreadsheet show what the server sent, is only tested.
+- They take Stet's store and its sign-in on trust, and say nothing of a call that panics. Who can make someone a manager is only tested.
+- That titles, notes and due dates are saved and sent as they were typed is only tested.
+- Rows that an earlier release saved are checked only for a room, a contractor, a true original defect and no circle of waits, as the server starts. Where that release didn't save a repair's first contractor, or which photos are evidence, working that out is only tested.
+
+**What can be saved.** These are proved of every change, and checked again as it's saved:
+- Only its own contractor marks a repair done, and never while it's held.
+- Only a manager accepts a repair, and only if it's done and isn't their own.
 - Only a manager sends back, reopens or withdraws a repair, and a reason is saved when they do. Its contractor needs none to take back their own "done".
-- Only a manager lists a defect, edits or reassigns a repair, or changes the rooms. A contractor can add a repair only as a follow-up to one that they have or once had, and not if more than 2,000 that are counted against them would then be open or awaiting acceptance.
+- Only a manager lists a defect, edits or reassigns a repair, or changes the rooms.
+- A contractor can add a repair only as a follow-up to one that they have or once had. They can't if more than 2,000 follow-ups that are counted against them would then be open or done.
 - Every repair has a room and someone responsible, and starts out open. None is listed for, given to or reopened for someone who has no account.
-- Following a follow-up's causes always ends at the original defect that's saved with it. Its cause wasn't withdrawn when it was recorded.
-- No held repair is marked done.
-- No repair waits for itself, directly or through others of any status. So while anything is open, some open repair isn't held.
-- What a listed repair waits for changes only while it's open, and only by a manager or as a follow-up is recorded. That's an event of its own, which saves just what was added and removed. It has at most 10 waits, and a new one is for a repair that exists and isn't withdrawn.
-- Whoever records follow-ups, another repair loses no wait by it. It gains only waits for those follow-ups, and only if it's in their room and directly waited for their cause.
-- Damage is counted only against someone who has had its cause, that never changes, and no contractor puts it down to another. Those who have had a repair are its contractor and just those whom its reassignments name, plus any first contractor whom an earlier release didn't save. Finding that one is only tested.
-- No repair is deleted. Each change to one adds one event, in the caller's name, which says what happened and when. There's no event without such a change or a note, and no event or note is rewritten.
-- Only a manager or its contractor adds a note to a repair, and the note is saved for that contractor. A reason is a note, and so is what's said with "done".
+- No follow-up is recorded for a repair that's withdrawn.
+- A new follow-up is counted against someone who has or once had the repair that caused it. No contractor can put it down to another.
+- A repair waits for at most 10 others. A new wait is for a repair that exists and isn't withdrawn.
+- Once a repair is listed, its waits change only while it's open, and only by a manager or as a follow-up is recorded. Its history says just which were added and removed.
+- Recording a follow-up takes no wait from another repair. It adds only a wait for that follow-up, and only to a repair in the same room that directly waited for its cause.
+- No repair is deleted. Each change to one, and each note, adds one event to its history, which says who did what and when. Nothing else adds an event, and no event or note is rewritten.
+- Only a manager or its contractor adds a note to a repair.
 - A new title, or a room's or a person's new name, has a character that can be read. Which characters count is only tested.
 - A contractor adds photos only to their own repairs, and removes only their own photos.
-- Accepting, sending back or reassigning a repair marks all of its photos as evidence. That's never undone, and only a manager removes such a photo. Finding the photos of a repair that an earlier release accepted, sent back or reassigned goes by the times that were saved, and is only tested. That a contractor can remove any other photo of their own is only tested too.
+- Accepting, sending back or reassigning a repair makes its photos evidence for good, and only a manager removes those. That a contractor can remove any other photo of their own is only tested.
 
-Rows that an earlier release saved are checked only for a room, a person's name, a true trail and no circle of waits, as the server starts.
+Two more are checked on every change, which isn't saved if it breaks one. It's proved that the checks are enough:
+- Following a follow-up's causes always ends at its original defect. Its cause never changes, and nor does whom it's counted against.
+- No repair waits for itself, directly or through others of any status. So while anything is open, some open repair isn't held. It's also proved that listing a repair, recording follow-ups and changing waits never close such a circle.
 
-**Of what a call does:**
-- On a screen that's up to date, a contractor can always mark their own open repair done unless it's held, a manager can always accept one that someone else has done, and a manager can always send a done one back. The new status is then saved. On an older screen each is refused.
-- When "done" comes with follow-ups and is taken, an open repair is added for each, and no other.
-- A follow-up is saved with the cause, room and contractor that were asked for, whether it comes with "done" or by itself. That a valid one is taken is only tested.
-- A follow-up is counted against the contractor who records it, whoever sends it with "done", or the one whom a manager names. If a manager names nobody, it's taken only if the repair has never changed hands, and is counted against its contractor.
-- A defect, a follow-up that's recorded by itself, and a manager's change are saved with just the waits that were asked for. So is a follow-up that's sent with "done" and waits for no other in its form. What the rest wait for is only tested, and so is that valid waits are taken.
-- When a follow-up is taken, with "done" or by itself, each open repair that was listed in its room and directly waited for its cause waits for it too, as part of the same change. The only exceptions are a repair that the follow-up waits for, directly or through others, and one that had 10 waits by that follow-up's turn in the form. That neither gets the form refused is only tested, and so is which of two waits is added if together they'd close a circle.
-- The call that withdraws an invitation never does so while that person has an open repair. The compiler lets no other code call the library's functions for removing an account.
+**What an action does:**
+- A contractor can always mark their own open repair done, with no follow-ups, unless it's held. A manager can always send a done repair back, or accept it if it's someone else's. The new status is then saved.
+- The exception is that each of those is refused if the repair has had a new event since the person saw it, and so is a "done" with follow-ups. A repair gets no event from a photo, from a follow-up of its own, or from being held or freed. So a manager can accept one without having seen its latest follow-up.
+- When a "done" with follow-ups is saved, one open repair is added for each, and no other. Every follow-up has the cause, room and contractor that were asked for.
+- A follow-up is counted against the contractor who records it, whoever sends it with "done", or the one whom a manager names. A manager can name nobody only if the repair has never changed hands, and it's then counted against its contractor.
+- A new defect or follow-up, and a manager's change to a repair's waits, are saved with just the waits that the server was sent. For a follow-up that waits for another in the same "done" form, that's only tested.
+- When a follow-up is saved, each open repair that was already listed in its room and directly waited for its cause waits for it too, in the same change. There are just two exceptions. One is a repair that has 10 waits by that follow-up's turn in the form, counting finished ones. The other is a repair that the follow-up waits for, directly or through others. If two new waits would close a circle together, which is left out is only tested.
+- An invitation is never withdrawn while that person has an open repair, and no other code removes an account.
 
-**Of what people are sent.** These stop at the server's reply, and don't cover the page or the spreadsheet's cells:
+That a valid defect, follow-up or wait is never refused is only tested. That includes a "done" with follow-ups, and a follow-up that meets one of the two exceptions.
+
+**What people are sent:**
 - The list of rooms has every room. A room is called ready exactly when it has a repair awaiting acceptance and nothing open, and not ready exactly when it has an open one. With neither, it's signed off if it has an accepted repair, and otherwise has no defects.
-- A room's list has just the repairs in that room, and the table has one line for every repair. "My work" has just the caller's open repairs that aren't held to do, just their held ones as held, and just their done ones awaiting acceptance.
-- A repair is sent with its true status, its cause and the defect where its trail ends, whether by itself, in a room, in a tree, in "My work" or in the table. Outside the table, it also names just the follow-ups that it caused and that aren't withdrawn.
-- Outside the table, a repair is called held exactly when it's open and directly waits for an open one, and is then never offered "done". An open or done one names just the open repairs that it waits for, and each names just those that it's holding up. The table has each repair's saved waits.
-- A tree has an original defect and each follow-up that traces to it, once, and no other. Every follow-up is in one of the Follow-ups screen's trees, and a repair's own tree has that repair.
-- One function can read a saved note, and it gives it to just the managers and the contractor it was saved for, and if it's a reason for sending back or reopening, to whoever has the repair now. Whoever has a repair is sent every such reason in its history. For anyone else, a repair's history and its own summary are the same whatever the note says, and so is a refusal of them. That other replies are too is only tested.
+- A room's list has just the repairs in that room. The "All repairs" table has one line for every repair, with its waits.
+- "My work" has just the person's own open and done repairs, each in the right section: to do, held or awaiting acceptance.
+- A tree of follow-ups has an original defect and each follow-up that traces to it, once, and no other. Every follow-up is in a tree on the Follow-ups screen, and every repair is in the tree on its own page.
+- In all of those, and on its own page, a repair has its true status, cause and original defect.
+- Outside the table, a repair also names just the follow-ups that it caused, apart from withdrawn ones, and just the repairs that it's holding up. If it's open or done, it names just the open ones that it waits for.
+- Outside the table, a repair is called held exactly when it is, and is then never offered "done". Which buttons are offered otherwise is only tested.
+- A note can be read by just the managers and the contractor who had the repair when it was written. A reason for sending back or reopening also goes to whoever has the repair now, and is always in the history that they're sent.
+- For anyone else, a repair's history and its own summary are the same whatever the note says. That the lists and other replies give nothing away is only tested.
 
 ## What's only tested
 
