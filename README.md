@@ -46,7 +46,7 @@ Two more are checked on every change, which isn't saved if it breaks one. It's p
 - A contractor can always mark their own open repair done, with no follow-ups, unless it's held. A manager can always send a done repair back, or accept it if it's someone else's. The new status is then saved.
 - The exception is that each of those is refused if the repair has had a new event since the person saw it, and so is a "done" with follow-ups. A repair gets no event from a photo, from a follow-up of its own, or from being held or freed. So a manager can accept one without having seen its latest follow-up.
 - When a "done" with follow-ups is saved, one open repair is added for each, and no other. Every follow-up has the cause, room and contractor that were asked for.
-- A follow-up is counted against the contractor who records it, whoever sends it with "done", or the one whom a manager names. A manager can name nobody only if the repair has never changed hands, and it's then counted against its contractor.
+- A follow-up is counted against the contractor who records it, whoever sends it with "done", or the one whom a manager names. A manager has to name someone unless the repair has never changed hands. If they don't, it's counted against that repair's contractor.
 - A new defect or follow-up, and a manager's change to a repair's waits, are saved with just the waits that the server was sent. For a follow-up that waits for another in the same "done" form, that's only tested.
 - When a follow-up is saved, each open repair that was already listed in its room and directly waited for its cause waits for it too, in the same change. There are just two exceptions. One is a repair that has 10 waits by that follow-up's turn in the form, counting finished ones. The other is a repair that the follow-up waits for, directly or through others. If two new waits would close a circle together, which is left out is only tested.
 - An invitation is never withdrawn while that person has an open repair, and no other code removes an account.
