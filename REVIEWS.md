@@ -28,3 +28,45 @@ I saw each of these. All but the first are named in README.md or NOTES.md.
 - **The page,** in Chromium against that server: a lost reply, a restart during "It's done", a slow network, "My work" being sorted again behind an open form, removing a follow-up that a later one waits for, and several defects in a row. At 390 pixels the list of waits stays inside all four dialogs, even with a long title chosen.
 - **Odd text:** commas, quotes, line breaks and formulas in titles and rooms, through the table's search and filters and the spreadsheet.
 - **Size:** 1,200 people, and 2,000 follow-ups with the longest text and 10 waits each, whose lists took about 0.1 s. With a chain 2,000 deep, each screen that lists it drew within 3 s. Scrolling a tree of 301 shows every row.
+
+## 2027-01-08, a second review, of e84038c
+Four bugs, worst first. I looked where the review above didn't, on the built server and in Chromium. The code is the same, so its bug is still open.
+
+### 1. A press on Accept can accept another repair, which has just moved under it
+- **Input:** E's #1, "Move the socket", and D's #2, "Paint the wall", await acceptance in the Kitchen. The manager has that room open on a phone, where a reply takes 1 s. They tap Accept on #1, which shows a spinner, and tap the same spot again 1.1 s after the first tap.
+- **Right answer:** only #1 is accepted. The second tap came about 30 ms after #2 moved into its place, so nobody could have meant it for #2. The page already stops some such presses, with "That changed just as you pressed it, so nothing was done."
+- **What it did:** it accepted both, with a toast for each, and the Kitchen was "Signed off" with the wall never inspected. That happened 3 times of 3, and also with a mouse, and with replies of 0.5 s and 2 s. To undo it the manager has to reopen #2, so D sees "Sent back" and has to mark it done again.
+- **One click can do it too, on a fast network.** Only #2 awaits acceptance, and the manager's mouse is on its way to that Accept, from 100 or 300 pixels off. E marks #1 done about 0.1 to 0.3 s before the click, which then accepts #1. With a finger, or a mouse that's at rest there, that press is stopped. So is a quick double click.
+
+### 2. An edit that's saved with a reassignment is missing from the history
+- **Input:** E's #1, "Move the socket", is open in the Kitchen, where #2 is done. In "Edit or reassign", the manager changes its title to "Rewire the hall", its details, its room to the Hall and its contractor to P, and saves once.
+- **Right answer:** the history says that it was edited as well as given to P. NOTES.md says that every change to a repair is in its history, and that each event says what really happened. An edit by itself shows as "edited it".
+- **What it did:** the history has only "listed it" and "gave it to Pat". So it reads as if E had been asked to rewire the hall, and nothing shows the move that made the Kitchen ready.
+
+### 3. A printed table has no column headings, and doesn't show its filter
+- **Input:** the ticket's case 1, once E has recorded the hole. Print "All repairs", and then "Follow-ups". I printed to PDF.
+- **Right answer:** each column has its heading, as on the screen, and a list that's filtered says so. The app has a style for printing, and a punch list is often handed over on paper.
+- **What it did:** every heading is blank. The painter's row ends in "1 3" and the hole's in "#1", with nothing to say that one is "Waits for" and the other "Goes back to". "Who left work for whom" reads just "Eli Pat 1 1". Filtered by contractor to Eli, the sheet says "All repairs" and "1–1 of 1", with no sign of a filter, so it looks as if nothing on the site is open.
+
+### 4. On a phone, a long word makes a held repair's page wider than the screen
+- **Input:** #2 waits for #1, "Fix per https://example.com/drawings/kitchen_layout_rev_C.pdf". Open #2's page on a screen 390 pixels wide.
+- **Right answer:** the title wraps in "Held up by", as it does under "Waits for" on that page.
+- **What it did:** the page is 410 pixels wide. With a word of 85 characters it's 696, and the room and contractor in that notice are off the edge too. This one is only cosmetic.
+
+### For the owner to decide
+I saw each of these. The first three follow from rules in README.md or NOTES.md.
+1. **The photo that's kept as evidence may be one that the manager never saw.** E marks #1 done with a photo. The manager looks at it, and goes back to the room. E removes it and adds another, and the row still says "1 photo". Accept is taken, the first photo is gone, and the history has no trace. Should photos stay from "done" onward?
+2. **Accept is taken from a screen that hasn't had the latest follow-up.** E recorded a hole in the Hall after the manager's last look at #1, and nothing stopped the Accept. The hole stays open.
+3. **A room goes on "Waiting on Eli" after Eli is disabled.** Neither the room's card nor the repair's page says that nobody can finish it. A contractor who's promoted keeps his repairs, but loses "My work".
+4. **The ticket's new wait takes the manager's note off the painter's list.** "Use the green, not the white" shows under #2 in D's "My work" until E records the hole. When D is freed, it's only in #2's history. Should it stay until D has answered or finished?
+5. **An invitation that the mail relay refuses looks as if it was sent.** The call succeeds and the person is listed as invited. Only the server's log says that the mail was given up.
+6. **Two contractors can have the same name and trade,** and the forms then offer two choices that look alike.
+
+### What I tried, and found right
+- **Accounts:** addresses with capitals, accents and punctuation, and the links of someone who is disabled, promoted or withdrawn before accepting. A new password ends other sessions. In 60 races of two managers demoting each other, one was always left. A restart doesn't bring back a disabled first manager.
+- **Mail:** with the relay down and the server killed, the good invitations went out after the restart, and the refused ones held up none.
+- **Photos:** 14 chosen at once, removing one from the viewer, and uploads that took up to 167 s on a slow link.
+- **Screens:** they catch up after signing in again, after 45 s without the server and after a change of role, and with nine tabs open. "It's done" while offline is saved once. A note that's begun for one repair or contractor doesn't go to another. Back after signing out shows nothing. Plain HTTP under a local name works, from the invitation to "done".
+- **Dates and size:** a date that's half typed or has a five-digit year, three time zones and languages, 600 trees on one screen, and printing a tree of 301.
+- **Storage:** a second server on the same folder is refused, and a folder behind a link works. A log that's cut short loses its end with a warning, and a photo that's cut short isn't sent.
+- **Not tried:** out/backup, since this machine's Stet lacks the tool that `stet deploy` needs.
