@@ -117,3 +117,14 @@ pub fn ThreeTrades.in_order() -> ThreeTrades {
   site.crew.set_waits(3, [2])
   site
 }
+
+// Eli's #1 and Dee's #2 are open in the kitchen, and Pat has nothing yet.
+pub data SocketAndWall { crew: Crew, dee: TestClient, dee_id: Text }
+
+pub fn SocketAndWall.new() -> SocketAndWall {
+  crew = Crew()
+  (dee, dee_id) = invited("Dee", "Decorator")
+  _ = crew.list("Move the socket", crew.kitchen, crew.eli_id)
+  _ = crew.list("Paint the wall", crew.kitchen, dee_id)
+  SocketAndWall { crew, dee, dee_id }
+}
