@@ -3,9 +3,12 @@
 import test_tabs { BrowserTab, css }
 import server/scenarios { becomes_true, wait }
 import ../share/status { Status }
-import ./crew { Crew, SocketAndWall }
+import ./crew { Crew, SocketAndWall, change_by }
 import ./main { play }
 import ./register
+import ./sign_off
+import ./history
+import ./photos
 
 with scenarios, test_tabs
 
@@ -67,5 +70,164 @@ test "a second press in My work doesn't take back another repair" {
     wait(300ms)
     tab.click("Not done yet #3")
     expect statuses(crew) == [:open, :done, :done] and says_nothing_was_done(tab)
+  })
+}
+
+// ## Every list, change and way of pressing
+
+type Screen = managers_room | contractors_room | my_work
+type Hand = mouse | finger | key
+
+// Each is to another repair than #3, which is the one that's pressed.
+type Change =
+  | done
+  | taken_back
+  | accepted
+  | sent_back
+  | listed
+  | retitled
+  | moved_away
+  | noted
+  | photographed
+  | followed_up
+  | own_press
+  | own_double_click
+
+// Eli's #1 is open, and his #2 and #3 are done.
+fn kitchen_to_inspect() -> Crew {
+  crew = Crew()
+  _ = crew.list_socket()
+  for _ in 2..=3 { crew.finish(crew.eli, crew.list_socket()) }
+  crew
+}
+
+fn open(crew: Crew, screen: Screen) -> BrowserTab {
+  person = if screen is :managers_room { crew.mia } else { crew.eli }
+  person.open_tab(if screen is :my_work { "/" } else { "/rooms/{crew.kitchen}" })
+}
+
+fn button(screen: Screen, number: Int) -> Text {
+  if screen is :managers_room { "Accept #{number}" } else { "Not done yet #{number}" }
+}
+
+fn press(tab: BrowserTab, hand: Hand, target: Str) {
+  match hand {
+    :mouse => tab.click(target)
+    :finger => tab.tap(target)
+    :key => tab.press_in(target, "enter")
+  }
+}
+
+// Returns once the change is on the screen.
+fn make(crew: Crew, tab: BrowserTab, screen: Screen, change: Change) {
+  shown = tab.texts(css("main section"))
+  match change {
+    :done => crew.finish(crew.eli, 1)
+    :taken_back => crew.eli.send(Server.sign_off.take_back(crew.seen(2)))
+    :accepted => crew.accept(2)
+    :sent_back => crew.mia.send(Server.sign_off.send_back(crew.seen(2), "Loose."))
+    :listed => _ = crew.list_socket()
+    :retitled => change_by(crew.mia, 1, order => { order.title = "Loose socket" })
+    :moved_away => change_by(crew.mia, 1, order => { order.room_id = crew.hall })
+    :noted => crew.eli.send(Server.history.add_note(crew.seen(2), "Mind the paint."))
+    :photographed => crew.eli.send(Server.photos.add(2, photos.picture()))
+    :followed_up => _ = crew.follow_up(crew.eli, 2, "Hole", crew.hall, crew.pat_id)
+    :own_press => tab.click(button(screen, 2))
+    :own_double_click => tab.double_click(button(screen, 2))
+  }
+
+  expect becomes_true(5s, () => tab.texts(css("main section")) != shown)
+}
+
+type Tenths = Int where 0 <= it < 15
+
+test "a press is taken unless its list has changed in the last second, and otherwise the page says so" (
+  screen: Screen,
+  change: Change,
+  hand: Hand,
+  tenths: Tenths,
+) {
+  set_time_limit(5m)
+  play(() => {
+    crew = kitchen_to_inspect()
+    tab = open(crew, screen)
+    make(crew, tab, screen, change)
+    wait(100ms * tenths + 50ms)
+    press(tab, hand, button(screen, 3))
+    if tenths < 10 {
+      expect crew.summary(3).status is :done and says_nothing_was_done(tab)
+    } else {
+      expect crew.summary(3).status is not :done
+    }
+  })
+}
+
+test "each change starts the second again, and a press that's stopped doesn't" {
+  play(() => {
+    (crew, screen) = (kitchen_to_inspect(), each(Screen.managers_room, Screen.my_work))
+    tab = open(crew, screen)
+    for change in [Change.listed, :retitled, :noted] {
+      make(crew, tab, screen, change)
+      wait(800ms)
+      tab.click(button(screen, 3))
+      expect crew.summary(3).status is :done
+    }
+
+    wait(250ms)
+    tab.click(button(screen, 3))
+    expect crew.summary(3).status is not :done
+  })
+}
+
+test "a list that Back has brought up changes like any other when it catches up" {
+  play(() => {
+    (crew, screen) = (kitchen_to_inspect(), each(Screen.managers_room, Screen.my_work))
+    tab = open(crew, screen)
+    tab.click("All repairs")
+    crew.finish(crew.eli, 1)
+    wait(2s)
+    tab.set_network(:late_request(1s), only: if screen is :my_work { "/mine" } else { "/in_room" })
+    tab.back()
+    expect tab.is_visible(button(screen, 2)) and not tab.is_visible(button(screen, 1))
+    expect becomes_true(5s, () => tab.is_visible(button(screen, 1)))
+    wait(800ms)
+    tab.click(button(screen, 1))
+    expect crew.summary(1).status is :done and says_nothing_was_done(tab)
+  })
+}
+
+test "opening a screen isn't a change, even just after one" {
+  play(() => {
+    crew = kitchen_to_inspect()
+    tab = open(crew, :my_work)
+    make(crew, tab, :my_work, :listed)
+    match each(0..5) {
+      0 => tab.reload()
+      1 => tab.click("Kitchen")
+      2 => tab.click(css("h3 a", text: "#3 Dead socket"))
+      3 => {
+        tab.click("All repairs")
+        crew.finish(crew.eli, 1)
+        tab.click("My work")
+      }
+      else => {
+        tab.click("Kitchen")
+        tab.back()
+      }
+    }
+
+    tab.click("Not done yet #3")
+    expect crew.summary(3).status is :open and not says_nothing_was_done(tab)
+  })
+}
+
+test "a change that isn't in the list stops no press" {
+  play(() => {
+    (crew, screen) = (kitchen_to_inspect(), each(Screen.managers_room, Screen.my_work))
+    tab = open(crew, screen)
+    _ = crew.list("Dent", crew.hall, crew.pat_id)
+    wait(300ms)
+    tab.click(button(screen, 3))
+    expect crew.summary(3).status is not :done and not says_nothing_was_done(tab)
   })
 }
