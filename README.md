@@ -69,10 +69,15 @@ That a valid defect, follow-up or wait is never refused is only tested. That inc
 Everything else, including all that the page draws, the totals, the names and titles in a reply, how "My work" is grouped and sorted, deadlines passing up the line, whom a room is waiting on, the lists of waits on a repair's page, what a form offers to wait for, a follow-up's status and room where its cause names it, the wording of the history, due dates, that rooms' names differ, the spreadsheet, accounts, and keeping strangers out. That a note has something to read is checked by its type as each call arrives.
 
 - The tests open the page as several people at once, with stale screens, races, lost replies and crashes.
+- src/presses.tests changes each list in many ways, and presses at generated times afterward. It's proved only that the page asks whether a list has just changed before it sends Accept or "Not done yet".
 - src/rules.tests breaks each rule about saved data on purpose, and names the rule that has to refuse it.
 - src/privacy.tests writes every kind of note in two worlds, also on repairs that change hands, and compares all that another contractor is sent. src/access.tests does that for email addresses.
 - src/model.tests compares the totals, the lists, the order of "My work" and the refusals with a plain model, on generated steps.
 - test/large_site.py runs the built server with 400 rooms and 2,000 repairs, and compares it with another. It also loads the lists with all the follow-ups that one contractor may add, and times them with 2,000 repairs that each wait for the ten before. And it sends a "done" with 2,000 follow-ups to a room where as many repairs are waiting.
+
+## Limits
+
+- For one second after anything in a list of repairs changes on screen, a press on Accept or "Not done yet" in that list does nothing, and says so. Opening a screen isn't a change. After that second, a press goes to whichever repair is there, since the page can't know which was meant.
 
 ## What it doesn't do
 

@@ -157,6 +157,7 @@ test "finishing a repair a second time doesn't record its follow-up again" with 
     tab.type("What needs fixing now?", "Hole")
     tab.type("Contractor", crew.pat_id)
     tab.click("It's done")
+    wait(2s)
     tab.click("Not done yet #1")
     tab.click("Mark done #1")
     tab.click("It's done")

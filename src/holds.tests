@@ -140,6 +140,7 @@ test "a done repair warns that what it waited for is open, and can still be acce
     warning = "It waited for #1 Dead socket (Kitchen, Eli), which is open"
     expect becomes_true(15s, () => tab.texts(css(".open-wait")) == [warning])
     expect crew.summary(2).status is :done and held(crew) == []
+    wait(2s)
     tab.click("Accept #2")
     expect crew.summary(2).status is :accepted and tab.count(css(".open-wait")) == 0
   })

@@ -1,7 +1,7 @@
 // Accept and "Not done yet" ask nothing first, and a change to a list can put another repair's
 // button where someone is about to press.
 import test_tabs { BrowserTab, css }
-import server/scenarios { becomes_true, wait }
+import server/scenarios { wait }
 import ../share/status { Status }
 import ./crew { Crew, SocketAndWall, change_by }
 import ./main { play }
@@ -18,6 +18,15 @@ fn statuses(crew: Crew) -> List<Status> {
 
 fn says_nothing_was_done(tab: BrowserTab) -> Bool { tab.has_text(css("body"), "nothing was done") }
 
+// `becomes_true` looks too seldom to time a press by.
+fn wait_until(condition: fn() -> Bool) {
+  deadline = Clock.now() + 5s
+  while not condition() {
+    expect Clock.now() < deadline
+    wait(10ms)
+  }
+}
+
 test "a second tap doesn't accept the repair that has just moved up" {
   play(() => {
     SocketAndWall { crew, dee, .. } = SocketAndWall()
@@ -28,7 +37,7 @@ test "a second tap doesn't accept the repair that has just moved up" {
     spot = tab.bounding_box("Accept #1")
     tab.set_network(:late_reply(1s))
     tab.tap("Accept #1")
-    expect becomes_true(5s, () => not tab.is_visible("Accept #1"))
+    wait_until(() => not tab.is_visible("Accept #1"))
     expect tab.bounding_box("Accept #2").overlaps(spot)
     wait(300ms)
     tab.tap("Accept #2")
@@ -50,7 +59,7 @@ test "a click doesn't accept the repair that someone's done has put in its way" 
     spot = tab.bounding_box("Accept #2")
     tab.hover(css("h1"))
     crew.finish(crew.eli, 1)
-    expect becomes_true(5s, () => tab.is_visible("Accept #1"))
+    wait_until(() => tab.is_visible("Accept #1"))
     expect tab.bounding_box("Accept #1").overlaps(spot)
     wait(300ms)
     tab.click("Accept #1")
@@ -136,29 +145,51 @@ fn make(crew: Crew, tab: BrowserTab, screen: Screen, change: Change) {
     :own_double_click => tab.double_click(button(screen, 2))
   }
 
-  expect becomes_true(5s, () => tab.texts(css("main section")) != shown)
+  wait_until(() => tab.texts(css("main section")) != shown)
 }
 
 type Tenths = Int where 0 <= it < 15
 
-test "a press is taken unless its list has changed in the last second, and otherwise the page says so" (
-  screen: Screen,
-  change: Change,
-  hand: Hand,
-  tenths: Tenths,
-) {
-  set_time_limit(5m)
+fn check_press_after(screen: Screen, change: Change, hand: Hand, tenths: Tenths) {
   play(() => {
     crew = kitchen_to_inspect()
     tab = open(crew, screen)
     make(crew, tab, screen, change)
-    wait(100ms * tenths + 50ms)
+    wait(100ms * tenths + 40ms)  // `make` can take another 50 ms to return.
     press(tab, hand, button(screen, 3))
     if tenths < 10 {
       expect crew.summary(3).status is :done and says_nothing_was_done(tab)
     } else {
       expect crew.summary(3).status is not :done
     }
+  })
+}
+
+test "a press is taken unless its list has changed in the last second, and otherwise the page says so" (
+  screen: Screen,
+  change: Change,
+  is_by_key: Bool,
+  tenths: Tenths,
+) {
+  set_time_limit(5m)
+  check_press_after(screen, change, if is_by_key { :key } else { :mouse }, tenths)
+}
+
+// A finger needs Chromium, which is too slow to draw many cases in.
+test "the same goes for a finger" {
+  set_time_limit(5m)
+  screen = each(Screen.managers_room, Screen.my_work)
+  check_press_after(screen, each(Change.done, Change.own_press), :finger, each(9, 10))
+}
+
+test "even the quickest second press is told that nothing was done" {
+  set_time_limit(120s)
+  play(() => {
+    (crew, screen) = (kitchen_to_inspect(), each(Screen.managers_room, Screen.my_work))
+    (tab, hand) = (open(crew, screen), each(Hand.mouse, Hand.finger, Hand.key))
+    for number in [2, 3] { press(tab, hand, button(screen, number)) }
+    expect statuses(crew)[1] is not :done and statuses(crew)[2] is :done
+    expect says_nothing_was_done(tab)
   })
 }
 
@@ -189,7 +220,7 @@ test "a list that Back has brought up changes like any other when it catches up"
     tab.set_network(:late_request(1s), only: if screen is :my_work { "/mine" } else { "/in_room" })
     tab.back()
     expect tab.is_visible(button(screen, 2)) and not tab.is_visible(button(screen, 1))
-    expect becomes_true(5s, () => tab.is_visible(button(screen, 1)))
+    wait_until(() => tab.is_visible(button(screen, 1)))
     wait(800ms)
     tab.click(button(screen, 1))
     expect crew.summary(1).status is :done and says_nothing_was_done(tab)
@@ -197,6 +228,7 @@ test "a list that Back has brought up changes like any other when it catches up"
 }
 
 test "opening a screen isn't a change, even just after one" {
+  set_time_limit(120s)
   play(() => {
     crew = kitchen_to_inspect()
     tab = open(crew, :my_work)

@@ -1,5 +1,5 @@
 import test_tabs { css }
-import server/scenarios { becomes_true }
+import server/scenarios { becomes_true, wait }
 import ./crew { Crew, ThreeTrades }
 import ./main { play }
 
@@ -21,6 +21,7 @@ test "a room is ready from when its last open repair is done until the last is a
     expect tab.texts(css(".verdict p")) == ["Ready for inspection", "2 repairs to check"]
     tab.click("Accept #1")
     expect tab.texts(css(".verdict p")) == ["Ready for inspection", "1 repair to check"]
+    wait(2s)
     tab.click("Accept #2")
     expect tab.texts(css(".verdict p")) == ["Signed off", "2 repairs accepted"]
   })

@@ -1,6 +1,6 @@
 import tasks
 import test_tabs { css }
-import server/scenarios { TestClient, anonymous, becomes_true }
+import server/scenarios { TestClient, anonymous, becomes_true, wait }
 import ../share/status { Status }
 import ./access { Action }
 import ./crew { Crew, change_by }
@@ -164,6 +164,7 @@ test "a repair is done, sent back with a reason, done again and accepted" with t
     eli.click("Mark done #1")
     eli.click("It's done")
     expect becomes_true(15s, () => mia.is_visible("Accept #1"))
+    wait(2s)
     mia.click("Accept #1")
     expect mia.texts(css("section h2")) == ["Accepted 1"]
   })

@@ -3,6 +3,7 @@ import calls
 import icons { Icon }
 import ../../src/workload { Visit, Workload }
 import ./done_dialog
+import ./list_changes { WatchList }
 import ./repair_row { RepairRow }
 
 // Moving a repair to the held section would close its "done" dialog, and lose the follow-ups that
@@ -18,6 +19,7 @@ view Sections(work: Workload) {
   live to_do = work.visits.sum(visit => visit.repairs.size)
 
   <title>"My work"</title>
+  <WatchList list={:work(work)}/>
   <hgroup>
     <h1>"My work"</h1>
     <p class="facts">

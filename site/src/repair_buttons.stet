@@ -6,14 +6,23 @@ import ../../src/repairs { RepairSummary }
 import ../../src/sign_off
 import ./done_dialog { DoneDialog }
 import ./forms { ReasonDialog, who_reads_reason }
+import ./list_changes
 
-pub view RepairButtons(repair: RepairSummary) {
+pub view RepairButtons(repair: RepairSummary, is_in_list: Bool = false) {
   live decision = calls.deciding_on(repair.version)
   live name = "#{repair.number}"
   var is_finishing = false
   var is_sending_back = false
 
+  // Stet would drop a quick second press with no message. In a list, `allows_press` says why.
+  live double_press: Text? = if is_in_list { "" } else { none }
+
+  fn take_back() {
+    if list_changes.allows_press() { await Server.sign_off.take_back(@decision.seen) }
+  }
+
   fn accept() {
+    if not list_changes.allows_press() { return }
     message = "Accepted {@name} {repair.title}"
     await Server.sign_off.accept(@decision.seen)
     toasts.show(message, kind: :success)
@@ -27,7 +36,8 @@ pub view RepairButtons(repair: RepairSummary) {
   if repair.allowed.has(:take_back) {
     <button
       aria-label="Not done yet {@name}"
-      on.click={await Server.sign_off.take_back(@decision.seen)}
+      data-allow-double-press={@double_press}
+      on.click={await take_back()}
     >
       <Icon name={icons.undo_2}/>"Not done yet"
     </button>
@@ -38,7 +48,12 @@ pub view RepairButtons(repair: RepairSummary) {
     </button>
   }
   if repair.allowed.has(:accept) {
-    <button class="accept" aria-label="Accept {@name}" on.click={await accept()}>
+    <button
+      class="accept"
+      aria-label="Accept {@name}"
+      data-allow-double-press={@double_press}
+      on.click={await accept()}
+    >
       <Icon name={icons.check}/>"Accept"
     </button>
   }

@@ -40,7 +40,7 @@ pub view RepairRow(repair: RepairSummary, caption: Str = "") {
       if repair.setback is some(setback) { <SetbackNotice setback={setback}/> }
       if repair.last_word is some(note) { <p class="note typed">{note}</p> }
     </div>
-    <div class="row buttons"><RepairButtons repair={repair}/></div>
+    <div class="row buttons"><RepairButtons repair={repair} is_in_list={true}/></div>
   </li>
 }
 

@@ -5,6 +5,7 @@ import ../../src/account
 import ../../src/readiness { RoomSummary }
 import ../../src/repairs
 import ./layout { Shell }
+import ./list_changes { WatchList }
 import ./repair_row { RepairSection }
 import ./room_forms { RoomMenu }
 import ./room_standing
@@ -33,6 +34,7 @@ view RoomScreen(id: Text) at "/rooms/{id}" in Shell {
     }
   </header>
   <Verdict room={@room} next={if @me.is_manager { next_to_inspect(@all_rooms, id) } else { none }}/>
+  <WatchList list={:room(@all_repairs)}/>
   for status in section_order key status {
     <RepairSection heading={status.label} repairs={@all_repairs.filter(it => it.status == status)}/>
   }

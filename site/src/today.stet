@@ -2,7 +2,7 @@
 import locale
 import time
 
-var date = locale.local_date(Clock.now())
+pub var date = locale.local_date(Clock.now())
 
 pub fn has_passed(day: time.Date) -> Bool { @date is some(date) and day < date }
 
