@@ -52,6 +52,7 @@ test "a new defect isn't listed with unpicked text, but is with only a space" {
     tab.type(waits_field, " ")
     if each(true, false) { tab.press("enter") } else { tab.click("Add to the list") }
     expect crew.summary(3).title == "Scuff" and crew.waits_of(3) == []
+    expect tab.value(waits_field) == ""
   })
 }
 
@@ -88,5 +89,94 @@ test "a repair isn't marked done while one of its follow-ups has unpicked text" 
     tab.click("It's done")
     expect crew.summary(1).status is :open and repair_count(crew) == 3
     expect messages(tab, row(1)) == [] and messages(tab, row(2)) == [message]
+  })
+}
+
+test "unpicked text stays with its follow-up when another is removed, and goes with its own" {
+  play(() => {
+    crew = SocketAndWall().crew
+    tab = crew.eli.open_tab("/")
+    tab.click("Mark done #1")
+    for position in 1..=3 { add_row(tab, position, crew.pat_id) }
+    tab.type(css("{row(2)} [role=combobox]"), "#2")
+    tab.click("Remove follow-up 1")
+    tab.click("It's done")
+    expect messages(tab, row(1)) == [message] and messages(tab, row(2)) == []
+    tab.click("Remove follow-up 1")
+    tab.click("It's done")
+    expect crew.summary(1).status is :done and repair_count(crew) == 3
+  })
+}
+
+// ## Every form, however its field was filled in
+
+type Form = change | new_defect | follow_up | done
+
+// Fills in all but the waits, which are for #3.
+fn begin(crew: Crew, form: Form) -> BrowserTab {
+  tab = match form {
+    :change => crew.mia.open_tab("/repairs/{crew.list("Scuff", crew.hall, crew.pat_id)}")
+    :new_defect => crew.mia.open_tab("/rooms/{crew.kitchen}")
+    :follow_up | :done => crew.eli.open_tab("/repairs/1")
+  }
+
+  tab.click(opener(form))
+  if form is :done { add_row(tab, 1, crew.pat_id) }
+  if form is :new_defect | :follow_up {
+    tab.type("What's wrong?", "Scuff")
+    tab.type("Contractor", crew.pat_id)
+  }
+
+  tab
+}
+
+table opener(form: Form) -> Str {
+  :change     => "Change what it waits for"
+  :new_defect => "List defects"
+  :follow_up  => "Record a follow-up"
+  :done       => "Mark done #1"
+}
+
+type Entry = typed(Text) | picked(Text) | key(Text)
+
+fn enter(tab: BrowserTab, entry: Entry) {
+  field = css("[role=combobox]")
+  match entry {
+    :typed(text) => tab.type(field, text)
+    :key(key) => tab.press_in(field, key)
+    :picked(repair) => {
+      tab.click(field)
+      tab.click(css("[role=option] .repair-number", text: repair))
+    }
+  }
+}
+
+// Each has what's entered, and the waits that have to be saved, or none if nothing may be.
+const stories: List<(List<Entry>, List<Int>?)> = [
+  ([:typed("wall")], none),
+  ([:typed("no such repair"), :key("tab")], none),
+  ([:typed("#1"), :key("escape")], none),
+  ([:picked("#2"), :typed(" 1 ")], none),
+  ([:typed("wall"), :picked("#2")], some([2])),
+  ([:typed("#1"), :key("enter"), :typed("#2"), :key("enter")], some([1, 2])),
+  ([:picked("#1"), :typed("#2"), :typed("")], some([1])),
+  ([:picked("#1"), :typed(" \u{a0}\u{3000}")], some([1])),
+]
+
+test "a form saves every wait that's entered in it, or else saves nothing and says why" {
+  set_time_limit(10m)
+  play(() => {
+    crew = SocketAndWall().crew
+    tab = begin(crew, each(Form.change, Form.new_defect, Form.follow_up, Form.done))
+    (entries, waits) = stories[each(0..8)]
+    for entry in entries { enter(tab, entry) }
+    (before, text) = (crew.mia.send(Server.register.lines()), tab.value(css("[role=combobox]")))
+    tab.press_in(css("dialog .primary"), "enter")
+    if waits is some(numbers) {
+      expect crew.waits_of(3) == numbers
+    } else {
+      expect crew.mia.send(Server.register.lines()) == before
+      expect messages(tab) == [message] and tab.value(css("[role=combobox]")) == text
+    }
   })
 }
