@@ -17,6 +17,7 @@ Who may do what:
 - No held repair is marked done, and any other open one can be. An open repair is held exactly while one that it directly waits for is open.
 - A listed repair's waits change only while it's open, and only when a manager changes them or a follow-up is recorded. Only a manager removes one.
 - Recording a follow-up changes another repair's waits only by adding that follow-up, and only for an open repair in its room that directly waits for its cause.
+- A form that saves has saved every wait that was entered in it.
 - A follow-up, its waits, the waits for it and the "done" that it came with are saved together or not at all, so nobody is freed in between.
 - Only a manager accepts a repair, and only once it's marked done. Nobody accepts their own.
 - A repair is never sent back, reopened or withdrawn without a reason, and only a manager does those.
@@ -69,6 +70,7 @@ What's always true of the list:
 - A wait that someone chooses is refused if it names an unknown or withdrawn repair, or would close a circle. The refusal names a choice that's wrong, and nothing is saved. A wait for a repair that was withdrawn later can stay.
 - Each change to a listed repair's waits is one event, which says what was added and removed. All that it gains from one form's follow-ups are one event, in the name of whoever recorded them. Being held or freed is none.
 - A form offers the open repairs of the room that's chosen, then other open ones, and then finished ones. It shows the first 30, and the rest are found by number, title, room or contractor. The list stays between its dialog's left and right edges, and a long one can hang below it.
+- While a field for waits has text that hasn't been picked, other than spaces, its form saves nothing and stays open, and says beside that field to pick a repair or clear the text. Enter picks the repair that's highlighted in the list. Spaces alone bring up no list.
 - Refusing "done" names what's holding the repair up. A held repair is open in every other way: it keeps its room from being ready, and can be overdue.
 - When a repair is open again, so that those waiting for it are held again, done and accepted ones keep their status. A done one warns of it, and can still be accepted.
 - "My work" has held repairs in their own section, by number, and counts them apart if there are any. There and in a room's list, a held repair names what's holding it up, with its room and contractor, and any repair names those that it's holding up.

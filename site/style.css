@@ -145,6 +145,7 @@ main { overflow-wrap: break-word }
 /* The list hangs from the field that's typed in, so that has a line of its own below the chips. */
 .wait-picker [role=combobox] { flex-basis: 100% }
 .wait-picker [role=listbox] { width: var(--anchor-width) }
+.wait-picker .field-error { padding-inline: .5rem }
 .candidate { display: flex; flex: 1; align-items: center; gap: .75rem; min-height: 2.75rem; white-space: normal }
 .candidate .about { display: grid; flex: 1; overflow-wrap: anywhere }
 

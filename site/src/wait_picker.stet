@@ -1,5 +1,7 @@
 // The field for choosing what a repair waits for.
+import browser
 import calls
+import unicode
 import widgets/combobox { Option }
 import ../../share/wait_lists { max_waits }
 import ../../src/repairs { Related }
@@ -16,12 +18,28 @@ pub view WaitPicker(
   on.change: List<Int>,
 ) {
   var search = ""
+  live has_text = not unicode.trim(@search).is_empty()
+
+  // Spaces ask for no repair. If they brought up the list, Enter would pick the first in it.
+  live is_only_spaces = not @has_text and not @search.is_empty()
   live latest = Server.waits.offer(waiter, room_id, chosen, @search)
   live offer = calls.keep_previous(@latest)
   live known = Map.of(
     if @offer.value is some(it) { it.chosen + it.others } else { [] },
     it => ("{it.number}", it),
   )
+  live options = @latest.map(it => it.others.map(other => option(other.number, @known)))
+
+  // Only picks are saved, so any other text stops whichever form this is in.
+  task stop_form {
+    restart on @has_text
+
+    await next_draw()
+    field = document.get_element_by_id(id)?.as<HTMLInputElement>() else panic("it's drawn below")
+    field.set_custom_validity(
+      if @has_text { "Pick a repair from the list, or clear this text." } else { "" }
+    )
+  }
 
   <div class="wait-picker">
     <label for={id}>{label}</label>
@@ -29,8 +47,8 @@ pub view WaitPicker(
       id={id}
       placeholder="Add a repair"
       chosen={chosen.map(number => option(number, @known))}
-      options={@latest.map(it => it.others.map(other => option(other.number, @known)))}
-      no_options="No repair matches."
+      options={if @is_only_spaces { [] } else { @options }}
+      no_options={if @is_only_spaces { "" } else { "No repair matches." }}
       on.search={@search = value}
       on.change={on.change(value.map(number_of))}
     >

@@ -23,10 +23,11 @@ view NewDefectForm(choices: Choices, first_room_id: Text, on.close) {
   var room_id = copy first_room_id
   var draft = Draft<WorkOrder>.blank().preset((edit new) => new.room_id.set(@room_id))
   var waits_for = List<Int>()
+  var last_listed: Int? = none  // A reset doesn't empty the picker's field, but a new key does.
 
   fn add(order: WorkOrder) {
     number = await Server.listing.add_defect(order, @waits_for)
-    (@room_id, @waits_for) = (order.room_id, [])
+    (@room_id, @waits_for, @last_listed) = (order.room_id, [], number)
     toasts.show("Listed #{number} {order.title}", kind: :success)
   }
 
@@ -40,7 +41,12 @@ view NewDefectForm(choices: Choices, first_room_id: Text, on.close) {
     }
   >
     <WorkFields order={edit @draft} choices={choices}/>
-    <WaitPicker room_id={@draft.room_id.text()} chosen={@waits_for} on.change={@waits_for = value}/>
+    <WaitPicker
+      key={@last_listed}
+      room_id={@draft.room_id.text()}
+      chosen={@waits_for}
+      on.change={@waits_for = value}
+    />
     <footer>
       <button type="button" on.click={on.close()}>"Close"</button>
       <button class="primary">"Add to the list"</button>
