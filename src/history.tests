@@ -1,6 +1,7 @@
 import test_tabs { css }
+import time
 import server/scenarios { TestClient, kill, start }
-import ./crew { Crew, change_by }
+import ./crew { Crew, SocketAndWall, change_by }
 import ./main { play }
 import ./sign_off { Report }
 import ./photos
@@ -207,5 +208,47 @@ test "the forms for sending back and reopening say who can read the reason" {
     reopening.click("More")
     reopening.click("Reopen")
     expect reopening.is_visible(readers)
+  })
+}
+
+// ## Edits
+
+fn deeds_of(crew: Crew, number: Int) -> List<Text> {
+  crew.pat.send(Server.history.of_repair(number)).map(it => it.what)
+}
+
+test "an edit that's saved with a reassignment is in the history, and it's still a reassignment" {
+  play(() => {
+    crew = SocketAndWall().crew
+    crew.eli.send(Server.photos.add(1, photos.picture()))
+    editing = crew.mia.open_tab("/repairs/1")
+    editing.click("More")
+    editing.click("Edit or reassign")
+    editing.type("What's wrong?", "Rewire the hall")
+    editing.type("Room", crew.hall)
+    editing.type("Contractor", crew.pat_id)
+    editing.click("Save")
+    kill()
+    start([])
+
+    tab = crew.mia.open_tab("/repairs/1")
+    expect tab.texts(css(".timeline p"))
+      == ["Site manager listed it", "Site manager edited it and gave it to Pat"]
+    photo = crew.eli.send(Server.photos.of_repair(1))[0]
+    expect crew.eli.send(Server.photos.remove(photo.id)) fails e and e.kind is :forbidden
+    expect crew.follow_up(crew.eli, 1, "Hole", crew.kitchen, crew.pat_id) == 3
+    tab.click("Record a follow-up")
+    expect tab.texts(css("[name=blamed_id] option"))[1..] == ["Eli, Electrician", "Pat, Plasterer"]
+  })
+}
+
+test "a reassignment, an edit, and both at once each read as what they are" {
+  play(() => {
+    SocketAndWall { crew, dee_id, .. } = SocketAndWall()
+    crew.give(2, crew.pat_id)
+    change_by(crew.mia, 2, order => { order.due = time.Date.of(2027, 3, 9) })
+    change_by(crew.mia, 2, order => { (order.due, order.contractor_id) = (none, dee_id) })
+    expect deeds_of(crew, 2)
+      == ["listed it", "gave it to Pat", "edited it", "edited it and gave it to Dee"]
   })
 }
