@@ -252,3 +252,30 @@ test "a reassignment, an edit, and both at once each read as what they are" {
       == ["listed it", "gave it to Pat", "edited it", "edited it and gave it to Dee"]
   })
 }
+
+data Changes { title: Bool, details: Bool, room: Bool, due: Bool, contractor: Bool }
+
+test "whatever one save changes, its one event says if it was edited and if it changed hands" (
+  changes: Changes,
+) {
+  play(() => {
+    crew = Crew()
+    Changes { title, details, room, due, contractor } = changes
+    change_by(crew.mia, crew.list_socket(), order => {
+      if title { order.title = "Loose socket" }
+      if details { order.description = "By the hob." }
+      if room { order.room_id = crew.hall }
+      if due { order.due = time.Date.of(2027, 3, 9) }
+      if contractor { order.contractor_id = crew.pat_id }
+    })
+
+    expected: List<Text> = match (title or details or room or due, contractor) {
+      (false, false) => []
+      (true, false) => ["edited it"]
+      (false, true) => ["gave it to Pat"]
+      (true, true) => ["edited it and gave it to Pat"]
+    }
+
+    expect deeds_of(crew, 1)[1..] == expected
+  })
+}

@@ -6,7 +6,7 @@ import ../share/wording { has_words }
 import ./evidence
 import ./handovers
 import ./roles { Role }
-import ./state { Deed, max_unsettled_follow_ups, Photo, Repair, State }
+import ./state { Deed, max_unsettled_follow_ups, Photo, Repair, State, Work }
 
 fn is_by_manager(tx: Tx) -> Bool { tx.role >= Role.manager.rank() }
 fn is_by_contractor_of(repair: Repair, tx: Tx) -> Bool { repair.work.contractor_id == tx.user_id }
@@ -203,8 +203,12 @@ fn describes(deed: Deed, was: Repair, now: Repair, tx: Tx, has_note: Bool) -> Bo
 
   if now.work != was.work {
     (from, to) = (was.work.contractor_id, now.work.contractor_id)
-    expected: Deed = if to != from { :handed_over(from, to) } else { :edited }
-    return deed == expected and now.status == was.status
+    is_edited = Work { ..now.work, contractor_id: from } != was.work
+    return now.status == was.status and match deed {
+      :edited => to == from
+      :handed_over(_, _) => to != from and deed == :handed_over(from, to) and not is_edited
+      else => false
+    }
   }
 
   move = (was.status, now.status)
