@@ -33,6 +33,7 @@ What's always true of the list:
 - Damage is counted only against someone who has had the repair that caused it. That never changes, and no contractor can put it down to another.
 - No repair is ever deleted. Every change to one is in its history, under the name of whoever made it, and history is never rewritten.
 - Each event in a history says what really happened to its repair, and when.
+- A repair's history says that it was edited whenever its title, details, room or due date changes.
 
 ## Other rules that people will notice
 - A server holds one renovation. It may have several managers, who all have the same powers.
@@ -44,6 +45,7 @@ What's always true of the list:
 - If a follow-up that's sent with "done" is refused, nothing is saved, and the repair stays open.
 - Escape or Cancel discards what's typed in a dialog. If the "done" dialog is closed by a reload or by someone else's change, its text is quoted in a notice, and its follow-ups have to be entered again. It stays open if its repair becomes held, and "done" is then refused.
 - Only an open repair can be edited, reassigned or withdrawn. An accepted or withdrawn one can be reopened, unless its contractor's invitation has been withdrawn. The manager then lists it again.
+- A save that both edits and reassigns a repair is one event, which says both, and is a reassignment in every other way. One that an earlier release saved says only who was given the repair.
 - A withdrawn repair counts toward no total and holds up no room. Its follow-ups stand, and still trace back to it.
 - A decision or a note is refused if the repair has changed since the person saw it. A new note or a change to its waits counts as a change, but a new photo, a follow-up, or being held or freed doesn't.
 - For one second after a list of repairs changes on screen, a press on Accept or "Not done yet" in it does nothing, and says so, even from the keyboard. A room's repairs are one list, and so is "My work". Any change to a repair in it counts, even one that its row doesn't show. Opening a screen doesn't, but its catching up after Back does. A repair's own page has no such wait.

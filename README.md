@@ -33,6 +33,7 @@ The proofs share these gaps:
 - Once a repair is listed, its waits change only while it's open, and only by a manager or as a follow-up is recorded. Its history says just which were added and removed.
 - Recording a follow-up takes no wait from another repair. It adds only a wait for that follow-up, and only to a repair in the same room that directly waited for its cause.
 - No repair is deleted. Each change to one, and each note, adds one event to its history, which says who did what and when. Nothing else adds an event, and no event or note is rewritten.
+- That event is saved as an edit exactly when the repair's title, details, room or due date has changed, even if it's also a reassignment.
 - Only a manager or its contractor adds a note to a repair.
 - A new title, or a room's or a person's new name, has a character that can be read. Which characters count is only tested.
 - A contractor adds photos only to their own repairs, and removes only their own photos.

@@ -8,10 +8,18 @@ import ./people
 import ./repairs { Version }
 import ./state { Deed, Event, Repair, State }
 
-pub fn record(edit db: State, tx: Tx, number: Int, repair: Repair, deed: Deed, note: Note? = none) {
+pub fn record(
+  edit db: State,
+  tx: Tx,
+  number: Int,
+  repair: Repair,
+  deed: Deed,
+  note: Note? = none,
+  is_also_edited: Bool = false,
+) {
   revision = repair.revision + 1
   db.repairs.put(number, Repair { ..repair, revision })
-  db.history.insert((number, revision), Event { at: tx.now, by: tx.user_id, deed })
+  db.history.insert((number, revision), Event { at: tx.now, by: tx.user_id, deed, is_also_edited })
   if note is some(text) {
     db.notes.insert((number, revision), Private(repair.work.contractor_id, text))
   }
@@ -47,7 +55,9 @@ fn entry(db: State, caller: Caller, key: (Int, Int), event: Event) -> Entry? {
   note = access.note(db, caller, key)
   if event.deed is :noted and note is none { return none }
   who = people.name_tag(db, event.by).name
-  Entry { revision: key.1, at: event.at, who, what: describe(db, event.deed), note }
+  deed = describe(db, event.deed)
+  what = if event.is_also_edited { "edited it and {deed}" } else { deed }
+  Entry { revision: key.1, at: event.at, who, what, note }
 }
 
 // Returns a note that nothing has followed yet, which a list shows so that it isn't missed.

@@ -81,7 +81,16 @@ export mutation change(
   if is_reassigned { check_contractor(db, tx, order.contractor_id) }
   if order.due != saved.due { check_due(order.due, tx.now) }
   deed: Deed = if is_reassigned { :handed_over(from, to) } else { :edited }
-  history.record(edit db, tx, number, Repair { ..repair, work: order.as_work() }, deed)
+  work = order.as_work()
+  is_also_edited = is_reassigned and work != Work { ..repair.work, contractor_id: to }
+  history.record(
+    edit db,
+    tx,
+    number,
+    Repair { ..repair, work },
+    deed,
+    is_also_edited: is_also_edited,
+  )
   if is_reassigned { evidence.keep_photos_of(edit db, number) }
   order
 }

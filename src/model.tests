@@ -64,6 +64,7 @@ data Item {
   reasons_for: List<Person> = [],
   waits_for: List<Int> = [],
   due: Day? = none,
+  edits: Int = 0,
 }
 
 // ## The model
@@ -168,9 +169,13 @@ fn apply(edit model: List<Item>, at: Int, who: Person, deed: Deed) {
     :add_note => {}
     :toggle_wait(pick) =>
       model[at].waits_for = toggled(model[at].waits_for, picked(model, pick).number)
-    :set_due(day) => model[at].due = day
+    :set_due(day) => {
+      if model[at].due != day { model[at].edits += 1 }
+      model[at].due = day
+    }
     :give(whose, place) => {
       if whose != holder { model[at].earlier.push(holder) }
+      if place != model[at].place { model[at].edits += 1 }
       model[at] = Item { ..model[at], whose, place }
     }
     :follow_up(whose, place, named) => {
@@ -333,9 +338,11 @@ fn check_knock_ons(crew: Crew, model: [Item]) {
   expect sent.map(it => "{it.caused_by} {it.left_for} {it.total} {it.open}").sorted() == expected
 }
 
-fn check_notes(crew: Crew, item: Item) {
+fn check_history(crew: Crew, item: Item) {
   for who in Person.all {
     entries = client(crew, who).send(Server.history.of_repair(item.number))
+    expect entries.count(it => it.what.contains("edited it")) == item.edits
+    expect entries.count(it => it.what.contains("gave it to")) == item.earlier.size
     expect entries.count(it => it.note is not none)
       == item.notes_for.count(owner => who is :mia or owner == who)
         + item.reasons_for.count(owner => who is :mia or owner == who or item.whose == who)
@@ -370,7 +377,7 @@ fn compare_after_each(steps: [Step]) {
       check_table(crew, model)
       for who in [Person.eli, :pat] { check_contractor(crew, model, who) }
       check_knock_ons(crew, model)
-      check_notes(crew, model[at])
+      check_history(crew, model[at])
     }
   })
 }

@@ -186,10 +186,19 @@ pub fn events_are_true(before: State, after: State, tx: Tx) -> Bool {
     (number, revision) = key
     (some(event), some(now)) = (added, after.repairs.get(number)) else return false
     if event.at != tx.now or revision != now.revision { return false }
-    was = before.repairs.get(number) else return revision == 1 and event.deed is :listed
+    was = before.repairs.get(number)
+      else return revision == 1 and event.deed is :listed and not event.is_also_edited
+
     was.revision.checked_add(1) == revision
       and describes(event.deed, was, now, tx, has_note: after.notes.has(key))
+      and (event.deed is :edited or event.is_also_edited) == is_edited(was.work, now.work)
+      and (event.deed is :handed_over(_, _) or not event.is_also_edited)
   })
+}
+
+// Whether anything differs but whose it is.
+fn is_edited(was: Work, now: Work) -> Bool {
+  Work { ..now, contractor_id: was.contractor_id } != was
 }
 
 fn describes(deed: Deed, was: Repair, now: Repair, tx: Tx, has_note: Bool) -> Bool {
@@ -203,12 +212,8 @@ fn describes(deed: Deed, was: Repair, now: Repair, tx: Tx, has_note: Bool) -> Bo
 
   if now.work != was.work {
     (from, to) = (was.work.contractor_id, now.work.contractor_id)
-    is_edited = Work { ..now.work, contractor_id: from } != was.work
-    return now.status == was.status and match deed {
-      :edited => to == from
-      :handed_over(_, _) => to != from and deed == :handed_over(from, to) and not is_edited
-      else => false
-    }
+    expected: Deed = if to != from { :handed_over(from, to) } else { :edited }
+    return deed == expected and now.status == was.status
   }
 
   move = (was.status, now.status)

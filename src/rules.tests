@@ -1,6 +1,7 @@
 // These tests break each rule on purpose. The mutations never do, so nothing else would notice if
 // one were weakened. Each names the rule that it expects, so that another can't stand in for it.
 import clock { FakeRandom }
+import time
 import server/attachments
 import server/backend_uploads { SavedFile }
 import server/members { Members }
@@ -496,6 +497,29 @@ test "of all that an event could call a change, only the truth is allowed" {
       })
 
       if called == truth { expect broken is none } else { expect broken == events_rule }
+    }
+  }
+}
+
+test "an event says that there was also an edit just if a handover came with one" {
+  changes: List<(Work, Bool)> = [
+    (work_for("pat", "porch"), true),
+    (Work { ..work_for("pat"), title: "Loose socket" }, true),
+    (Work { ..work_for("pat"), description: "By the hob." }, true),
+    (Work { ..work_for("pat"), due: time.Date.of(2027, 3, 9) }, true),
+    (work_for("pat"), false),
+    (work_for("eli", "porch"), false),
+    (work_for("eli"), false),
+  ]
+
+  for (work, truth) in changes {
+    for said in [true, false] {
+      broken = broken_rule("mia", db => {
+        force(edit db, "mia", 1, Repair { ..first(db), work })
+        _ = db.history.update((1, 2), event => { event.is_also_edited = said })
+      })
+
+      if said == truth { expect broken is none } else { expect broken == events_rule }
     }
   }
 }

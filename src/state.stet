@@ -96,7 +96,8 @@ pub type Deed =
   | withdrawn
   | reopened
 
-pub data Event { at: Moment, by: Text, deed: Deed }
+// `is_also_edited` says that a handover was saved with an edit. Earlier releases didn't save that.
+pub data Event { at: Moment, by: Text, deed: Deed, is_also_edited: Bool = false }
 
 // Earlier releases didn't save `is_evidence`, so ask evidence.stet.
 pub data Photo { repair: Int, file: SavedFile, by: Text, at: Moment, is_evidence: Bool? = none }
