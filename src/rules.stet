@@ -3,6 +3,7 @@
 import server/saved_state { Tx }
 import ../share/wait_lists { max_waits }
 import ../share/wording { has_words }
+import ./event_limit
 import ./evidence
 import ./handovers
 import ./roles { Role }
@@ -240,6 +241,19 @@ pub fn notes_stay_with_their_repair(before: State, after: State, tx: Tx) -> Bool
       and after.history.has(key)
       and not before.history.has(key)
   })
+}
+
+// The events that are let through can't pile up. A repair is listed once, has at most 10 waits, and
+// past the limit is marked done again only if a manager has opened it.
+pub fn contractor_stays_within_event_limit(before: State, after: State, tx: Tx) -> Bool {
+  if is_by_manager(tx) { return true }
+  after.notes.all_changes(before.notes, (key, _, _) => {
+    not event_limit.is_reached(before, key.0, tx.user_id)
+  })
+    and after.history.all_changes(before.history, (key, _, added) => {
+      added?.deed is some(:listed | :waits_changed(_, _) | :marked_done)
+        or not event_limit.is_reached(before, key.0, tx.user_id)
+    })
 }
 
 // The only edit to a photo is to make it evidence, so that's never undone.

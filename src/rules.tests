@@ -580,6 +580,41 @@ test "a note isn't saved without its event, or as a repair changes hands" {
   expect while_giving == notes_rule
 }
 
+// Has `who` make `count` events on repair 1, which is Eli's.
+fn site_with_events(who: Str, count: Int, status: Status) -> State {
+  var db = site(status, "eli")
+  event = Event { at: Moment.epoch(), by: id_of(who), deed: :noted }
+  for revision in 2..=count + 1 { db.history.put((1, revision), event) }
+  db.repairs.put(1, Repair { ..first(db), revision: count + 1 })
+  db
+}
+
+test "a contractor who has made 500 of a repair's events can only mark it done, with no note" {
+  (author, count) = (each("mia", "eli", "pat"), each(499, 500))
+  changes: List<(Text, Status, Status, Bool, Bool)> = [
+    // Who, from, to, with a note, and whether it's limited
+    ("eli", :open, :open, true, true),
+    ("eli", :open, :done, true, true),
+    ("eli", :done, :open, false, true),
+    ("eli", :open, :done, false, false),
+    ("mia", :open, :open, true, false),
+    ("mia", :done, :open, true, false),
+  ]
+
+  for (who, from, status, has_note, is_limited) in changes {
+    broken = broken_rule_on(site_with_events(author, count, from), who, db => {
+      force(edit db, who, 1, Repair { ..first(db), status })
+      if not has_note { db.notes.remove((1, count + 2)) }
+    })
+
+    if is_limited and author == "eli" and count == 500 {
+      expect broken == "a contractor can't flood a repair's history"
+    } else {
+      expect broken is none
+    }
+  }
+}
+
 test "every repair has a room" {
   rule = "every repair has a room"
   expect broken_by_adding("mia", Repair { work: work_for("pat", "moon"), cause: none }) == rule

@@ -272,6 +272,12 @@ pub State is saved_state.Stored {
     )
     proved require notes
 
+    piling_up = tx.keeps_rule(
+      "a contractor can't flood a repair's history",
+      rules.contractor_stays_within_event_limit(before, after, tx),
+    )
+    proved require piling_up
+
     photos = tx.keeps_rule(
       "a contractor adds and removes only their own photos",
       rules.photos_are_ones_own(before, after, tx),

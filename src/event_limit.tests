@@ -1,4 +1,3 @@
-// No note or event is ever removed, so there's a limit on what one contractor can add to a repair.
 import calls { CallError, Seen }
 import test_tabs { css }
 import server/scenarios { TestClient }
