@@ -244,6 +244,7 @@ pub spec fn is_new_wait_event(before: State, after: State, tx: Tx, key: (Int, In
     and after.history.row(key) is some(event)
     and event.at == tx.now
     and event.by == tx.user_id
+    and not event.is_also_edited
     and event.deed is :waits_changed(added, removed)
     and added == now.waits_for.filter(other => not was.waits_for.has(other))
     and removed == was.waits_for.filter(other => not now.waits_for.has(other))
