@@ -14,7 +14,7 @@ Who may see what:
 Who may do what:
 - Only a manager adds, renames or removes a room, lists a defect, or changes what a repair is, where it is, when it's due or whose it is.
 - A contractor can mark only their own repairs done. Nobody can do it for them, not even a manager.
-- No held repair is marked done, and any other open one can be. An open repair is held exactly while one that it directly waits for is open.
+- No held repair is marked done. A contractor can always mark any other open repair of theirs done, though perhaps without a note. An open repair is held exactly while one that it directly waits for is open.
 - A listed repair's waits change only while it's open, and only when a manager changes them or a follow-up is recorded. Only a manager removes one.
 - Recording a follow-up changes another repair's waits only by adding that follow-up, and only for an open repair in its room that directly waits for its cause.
 - A form that saves has saved every wait that was entered in it.
@@ -39,9 +39,10 @@ What's always true of the list:
 - A server holds one renovation. It may have several managers, who all have the same powers.
 - A follow-up holds up only the room where its work is.
 - A repair may be accepted in a room that isn't ready, or with its follow-ups open.
-- A contractor can take back "done" until the manager has decided. The follow-ups that they recorded stay.
+- A contractor can take back "done" until the manager has decided, unless they've reached the limit of 500 events. The follow-ups that they recorded stay.
 - A follow-up can be recorded at any time, even after its cause is accepted, unless that cause was withdrawn. It can be for any room and any contractor, including the one who caused it.
 - A contractor can't record a follow-up while 2,000 that are counted against them are open or awaiting acceptance. A manager still can.
+- A contractor's 500 events on a repair are all those in their name, whenever they were made. That includes listing it as a follow-up, and the waits that their follow-ups added to it. Past the limit they're still offered a note and "Not done yet", and are told why those are refused. They can still add photos.
 - If a follow-up that's sent with "done" is refused, nothing is saved, and the repair stays open.
 - Escape or Cancel discards what's typed in a dialog. If the "done" dialog is closed by a reload or by someone else's change, its text is quoted in a notice, and its follow-ups have to be entered again. It stays open if its repair becomes held, and "done" is then refused.
 - Only an open repair can be edited, reassigned or withdrawn. An accepted or withdrawn one can be reopened, unless its contractor's invitation has been withdrawn. The manager then lists it again.

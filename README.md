@@ -35,6 +35,7 @@ The proofs share these gaps:
 - No repair is deleted. Each change to one, and each note, adds one event to its history, which says who did what and when. Nothing else adds an event, and no event or note is rewritten.
 - That event is saved as an edit exactly when the repair's title, details, room or due date has changed, even if it's also a reassignment.
 - Only a manager or its contractor adds a note to a repair.
+- A contractor who has made 500 of a repair's events adds no note to it, and doesn't take back "done". Counting those events is only tested.
 - A new title, or a room's or a person's new name, has a character that can be read. Which characters count is only tested.
 - A contractor adds photos only to their own repairs, and removes only their own photos.
 - Accepting, sending back or reassigning a repair makes its photos evidence for good, and only a manager removes those. That a contractor can remove any other photo of their own is only tested.
@@ -44,7 +45,7 @@ Two more are checked on every change, which isn't saved if it breaks one. It's p
 - No repair waits for itself, directly or through others of any status. So while anything is open, some open repair isn't held. It's also proved that listing a repair, recording follow-ups and changing waits never close such a circle.
 
 **What an action does:**
-- A contractor can always mark their own open repair done, with no follow-ups, unless it's held. A manager can always send a done repair back, or accept it if it's someone else's. The new status is then saved.
+- A contractor can always mark their own open repair done, with no follow-ups, unless it's held. Until they reach the limit of 500 events, they can send a note with that, and take it back. A manager can always send a done repair back, or accept it if it's someone else's. The new status is then saved.
 - The exception is that each of those is refused if the repair has had a new event since the person saw it, and so is a "done" with follow-ups. A repair gets no event from a photo, from a follow-up of its own, or from being held or freed. So a manager can accept one without having seen its latest follow-up.
 - When a "done" with follow-ups is saved, one open repair is added for each, and no other. Every follow-up has the cause, room and contractor that were asked for.
 - A follow-up is counted against the contractor who records it, whoever sends it with "done", or the one whom a manager names. A manager has to name someone unless the repair has never changed hands. If they don't, it's counted against that repair's contractor.
@@ -52,7 +53,7 @@ Two more are checked on every change, which isn't saved if it breaks one. It's p
 - When a follow-up is saved, each open repair that was already listed in its room and directly waited for its cause waits for it too, in the same change. There are just two exceptions. One is a repair that has 10 waits by that follow-up's turn in the form, counting finished ones. The other is a repair that the follow-up waits for, directly or through others. If two new waits would close a circle together, which is left out is only tested.
 - An invitation is never withdrawn while that person has an open repair, and no other code removes an account.
 
-That a valid defect, follow-up or wait is never refused is only tested. That includes a "done" with follow-ups, and a follow-up that meets one of the two exceptions.
+That a valid defect, follow-up, wait or note is never refused is only tested. That includes a "done" with follow-ups, and a follow-up that meets one of the two exceptions.
 
 **What people are sent:**
 - The list of rooms has every room. A room is called ready exactly when it has a repair awaiting acceptance and nothing open, and not ready exactly when it has an open one. With neither, it's signed off if it has an accepted repair, and otherwise has no defects.
@@ -75,15 +76,16 @@ Everything else, including all that the page draws, the totals, the names and ti
 - src/rules.tests breaks each rule about saved data on purpose, and names the rule that has to refuse it.
 - src/privacy.tests writes every kind of note in two worlds, also on repairs that change hands, and compares all that another contractor is sent. src/access.tests does that for email addresses.
 - src/model.tests compares the totals, the lists, the order of "My work" and the refusals with a plain model, on generated steps.
-- test/large_site.py runs the built server with 400 rooms and 2,000 repairs, and compares it with another. It also loads the lists with all the follow-ups that one contractor may add, and times them with 2,000 repairs that each wait for the ten before. And it sends a "done" with 2,000 follow-ups to a room where as many repairs are waiting.
+- test/large_site.py runs the built server with 400 rooms and 2,000 repairs, and compares it with another. It also loads the lists with all the follow-ups that one contractor may add, and times them with 2,000 repairs that each wait for the ten before. And it sends a "done" with 2,000 follow-ups to a room where as many repairs are waiting, and loads a history to which three contractors have each added 500 of the longest notes.
 
 ## Limits
 
 - For one second after anything in a list of repairs changes on screen, a press on Accept or "Not done yet" in that list does nothing, and says so. Opening a screen isn't a change. After that second, a press goes to whichever repair is there, since the page can't know which was meant.
+- Once a contractor has made 500 of one repair's events, their further notes on it are refused, including one that's sent with "done", and so is their "Not done yet". They can still mark it done without a note, and record follow-ups. Managers have no limit, and another contractor has their own 500.
 
 ## What it doesn't do
 
-It doesn't mail people about their repairs, and it doesn't work offline. Photos are kept as they were sent, at full size and with any location that the camera put in them. Notes and photos have no total, for a person or for the site, so one account could fill the server.
+It doesn't mail people about their repairs, and it doesn't work offline. Photos are kept as they were sent, at full size and with any location that the camera put in them. Notes and photos are limited only for each repair, and not for a person or for the site, so one account could fill the server.
 
 ## Reading the code
 

@@ -4,6 +4,7 @@ import calls
 import server/backend { Tx, User }
 import server/private_rows
 import ../share/status { Status }
+import ./event_limit { max_events }
 import ./evidence
 import ./handovers
 import ./people
@@ -277,6 +278,16 @@ table wrong_moment(action: Action, status: Status) -> Str? {
   _                                   | :done                       => "That repair is already marked done."
   _                                   | :accepted                   => "That repair has been accepted."
   _                                   | :withdrawn                  => "That repair has been withdrawn."
+}
+
+// This goes before a note, or taking back "done".
+pub fn check_event_limit(db: State, tx: Tx, number: Int) {
+  caller = actor(tx)
+  if not caller.is_manager and event_limit.is_reached(db, number, caller.id) {
+    fail calls.invalid(
+      "You've made {max_events} entries in #{number}'s history, so you can't add a note or take back “done”. You can still mark it done without a note."
+    )
+  }
 }
 
 // ## Damage

@@ -1,6 +1,7 @@
 import calls { CallError, Seen }
+import tasks
 import test_tabs { css }
-import server/scenarios { TestClient }
+import server/scenarios { TestClient, kill, start, wait }
 import ./crew { Crew, SocketAndWall }
 import ./history
 import ./listing { WorkOrder }
@@ -8,6 +9,8 @@ import ./main { play }
 import ./register
 import ./repairs { Version }
 import ./sign_off { Damage, Report }
+import ./photos
+import ./people
 
 with scenarios
 
@@ -15,10 +18,10 @@ const refusal = "You've made 500 entries in #1's history, so you can't add a not
 
 fn is_at_limit(error: CallError) -> Bool { error.kind is :invalid and error.message == refusal }
 
-fn add_notes(crew: Crew, person: TestClient, count: Int, note: Str = "Which wall?") {
+fn add_notes(crew: Crew, person: TestClient, count: Int) {
   first = crew.summary(1).version.revision
   for revision in first..first + count {
-    person.send(Server.history.add_note(Seen.of(Version { number: 1, revision }), note))
+    person.send(Server.history.add_note(Seen.of(Version { number: 1, revision }), "Which wall?"))
   }
 }
 
@@ -31,12 +34,14 @@ fn hole(crew: Crew) -> Damage {
   }
 }
 
+// A scene's measure of CPU time is too strict for a page of the longest notes, so
+// test/large_site.py sends those.
 test "a contractor can't fill a repair's page with notes, and can still finish it" with test_tabs {
   set_time_limit(5m)
   play(() => {
-    (crew, longest) = (SocketAndWall().crew, "🧱".repeat(2_000))
-    add_notes(crew, crew.eli, 499, longest)
-    crew.eli.send(Server.sign_off.mark_done(crew.seen(1), Report { note: longest }))
+    crew = SocketAndWall().crew
+    add_notes(crew, crew.eli, 499)
+    crew.eli.send(Server.sign_off.mark_done(crew.seen(1), Report { note: "Rewired." }))
     expect add_notes(crew, crew.eli, 1) fails e and is_at_limit(e)
     expect crew.eli.send(Server.sign_off.take_back(crew.seen(1))) fails e and is_at_limit(e)
 
@@ -60,5 +65,71 @@ test "a contractor can't fill a repair's page with notes, and can still finish i
     crew.give(1, crew.pat_id)
     add_notes(crew, crew.pat, 1)
     expect crew.summary(1).last_word == "Pat: Which wall?"
+  })
+}
+
+test "each form says why it's refused, and keeps what was entered" with test_tabs {
+  set_time_limit(5m)
+  play(() => {
+    crew = SocketAndWall().crew
+    add_notes(crew, crew.eli, 500)
+    tab = crew.eli.open_tab("/repairs/1")
+    tab.type("Note", "One more.")
+    tab.click("Add note")
+    expect tab.texts(css(".form-error")) == [refusal] and tab.value("Note") == "One more."
+
+    tab.visit("/")
+    tab.click("Mark done #1")
+    tab.type("Note for the manager (optional)", "Rewired.")
+    tab.click("It's done")
+    expect tab.texts(css("dialog .form-error")) == [refusal]
+    tab.type("Note for the manager (optional)", " ")
+    tab.click("It's done")
+
+    wait(2s)
+    tab.click("Not done yet #1")
+    expect tab.has_text(css("#notices"), refusal)
+    expect crew.summary(1).status is :done and crew.summary(1).version.revision == 502
+  })
+}
+
+test "each contractor has 500 events of any kind on each repair, and a manager has no limit" {
+  set_time_limit(5m)
+  play(() => {
+    crew = SocketAndWall().crew
+    add_notes(crew, crew.mia, 501)
+    add_notes(crew, crew.eli, 495)
+    for _ in 0..2 {
+      crew.finish(crew.eli, 1)
+      crew.eli.send(Server.sign_off.take_back(crew.seen(1)))
+    }
+
+    add_notes(crew, crew.eli, 1)
+    crew.give(1, crew.pat_id)
+    add_notes(crew, crew.pat, 1)
+    crew.give(1, crew.eli_id)
+    kill()
+    start([])
+    expect add_notes(crew, crew.eli, 1) fails e and is_at_limit(e)
+
+    crew.eli.send(Server.history.add_note(crew.seen(crew.list_socket()), "Which wall?"))
+    crew.eli.send(Server.photos.add(1, photos.picture()))
+    expect crew.follow_up(crew.eli, 1, "Hole", crew.hall, crew.pat_id) == 4
+    crew.mia.send(Server.people.set_role(crew.eli_id, :manager))
+    add_notes(crew, crew.eli, 1)
+  })
+}
+
+test "notes that are sent at the same moment don't get past the limit" {
+  set_time_limit(5m)
+  play(() => {
+    crew = SocketAndWall().crew
+    add_notes(crew, crew.eli, 499)
+    rivals = [500, 500, 501, 502].map(
+      revision => Server.history.add_note(Seen.of(Version { number: 1, revision }), "Which wall?")
+    )
+
+    statuses = tasks.map_index(rivals.size, i => crew.eli.post_call(rivals[i]).status())
+    expect statuses.count(it => it == 200) == 1 and crew.summary(1).version.revision == 501
   })
 }

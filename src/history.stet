@@ -28,6 +28,7 @@ pub fn record(
 // This takes a Seen, so that a note isn't shown to someone who has just been given the repair.
 export mutation add_note(edit db: State, edit tx: Tx, seen: Seen<Version>, note: Note) {
   (number, repair) = repairs.as_seen(db, tx, seen, :add_to)
+  access.check_event_limit(db, tx, number)
   record(edit db, tx, number, repair, :noted, note)
 }
 

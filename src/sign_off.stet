@@ -3,8 +3,10 @@
 import calls { Seen }
 import server/backend { Tx }
 import ../share/status { Status }
-import ../share/wording { Description, Note }
+import ../share/wording { Description, has_words, Note }
+import ./access
 import ./circles
+import ./event_limit
 import ./evidence
 import ./follow_up_waits { Batch }
 import ./follow_ups
@@ -45,6 +47,10 @@ spec fn is_own(db: State, tx: Tx, seen: Seen<Version>) -> Bool {
 
 spec fn is_manager(tx: Tx) -> Bool { tx.role >= Role.manager.rank() }
 
+spec fn is_within_limit(db: State, tx: Tx, seen: Seen<Version>) -> Bool {
+  is_manager(tx) or not event_limit.is_reached(db, seen.value.number, tx.user_id)
+}
+
 // The follow-ups are saved in the same change, or until they were, their room would look ready and
 // those who have to wait for them would be free.
 export mutation mark_done(edit db: State, edit tx: Tx, seen: Seen<Version>, report: Report) {
@@ -52,7 +58,8 @@ export mutation mark_done(edit db: State, edit tx: Tx, seen: Seen<Version>, repo
     succeeds
       == (is_own(old db, old tx, seen)
         and is_current(old db, seen, :open)
-        and not holds.is_held(old db, seen.value.number))
+        and not holds.is_held(old db, seen.value.number)
+        and (not has_words(report.note) or is_within_limit(old db, old tx, seen)))
   }
 
   claim if succeeds {
@@ -73,15 +80,23 @@ export mutation mark_done(edit db: State, edit tx: Tx, seen: Seen<Version>, repo
   claim if succeeds and lineage.is_traceable(old db) { lineage.is_traceable(db) }
 
   (number, repair) = repairs.as_seen(db, tx, seen, :mark_done)
-  done = Repair { ..repair, status: :done }
-  history.record(edit db, tx, number, done, :marked_done, Note.of(report.note))
+  note = Note.of(report.note)
+  if note is not none { access.check_event_limit(db, tx, number) }
+  history.record(edit db, tx, number, Repair { ..repair, status: :done }, :marked_done, note)
 
   proof circles.only_new_waits_tie_knots(old db, db)
   follow_ups.add_all(edit db, tx, number, blamed_id: tx.user_id, report.follow_ups)
 }
 
 export mutation take_back(edit db: State, edit tx: Tx, seen: Seen<Version>) {
+  claim succeeds
+    == (is_own(old db, old tx, seen)
+      and is_current(old db, seen, :done)
+      and is_within_limit(old db, old tx, seen))
+  claim if succeeds { has_status(db, seen, :open) }
+
   (number, repair) = repairs.as_seen(db, tx, seen, :take_back)
+  access.check_event_limit(db, tx, number)
   history.record(edit db, tx, number, Repair { ..repair, status: :open }, :taken_back)
 }
 

@@ -13,7 +13,7 @@ import tempfile
 import time
 
 ROOMS, REPAIRS, CONTRACTORS = 400, 2000, 3
-MOST_FOLLOW_UPS = 2000
+MOST_FOLLOW_UPS, MOST_EVENTS = 2000, 500
 PASSWORD = "a-long-password"
 
 
@@ -220,6 +220,29 @@ def check_crowded_room(mia, crew, room_id):
         "listed it", f"made it wait for #{last}"]
 
 
+def check_long_history(mia, crew, room_id):
+    """Each contractor in turn adds all the notes that they may, at their longest, the last with
+    "done". The manager can still read the history, and send the repair back."""
+    order = dict(title="Crack", room_id=room_id, contractor_id=next(iter(crew)))
+    number, longest = mia.call("listing/add_defect", order=order), "🧱" * 2000
+
+    def seen():
+        return mia.call("repairs/summary", number=number)["version"]
+
+    for contractor_id, contractor in crew.items():
+        given = order | dict(contractor_id=contractor_id)
+        order = mia.call("listing/change", number=number, changes=dict(was=order, now=given))
+        for _ in range(MOST_EVENTS - 1):
+            contractor.call("history/add_note", seen=seen(), note=longest)
+        contractor.call("sign_off/mark_done", seen=seen(), report=dict(note=longest))
+        contractor.call("history/add_note", status=400, seen=seen(), note=longest)
+        contractor.call("sign_off/take_back", status=400, seen=seen())
+        mia.call("sign_off/send_back", seen=seen(), reason="Loose.")
+
+    history = within_a_second(mia, "history/of_repair", number=number)
+    assert sum(it.get("note") == longest for it in history) == CONTRACTORS * MOST_EVENTS
+
+
 def main():
     with tempfile.TemporaryDirectory() as folder:
         with server(folder) as port:
@@ -242,6 +265,10 @@ def main():
         mia = Client(port).sign_in("mia@example.com")
         room_id = mia.call("rooms/add", details=dict(name="Hall", floor=""))
         check_crowded_room(mia, hire(mia, folder), room_id)
+    with tempfile.TemporaryDirectory() as folder, server(folder) as port:
+        mia = Client(port).sign_in("mia@example.com")
+        room_id = mia.call("rooms/add", details=dict(name="Hall", floor=""))
+        check_long_history(mia, hire(mia, folder), room_id)
 
 
 if __name__ == "__main__":
