@@ -1,0 +1,59 @@
+// A punch list is often handed over on paper, where nobody can look at the controls.
+import test_tabs { BrowserTab, css }
+import server/scenarios { wait }
+import ./crew { Crew, SocketAndWall }
+import ./listing { WorkOrder }
+import ./main { play }
+import ./sign_off { Damage, Report }
+
+with scenarios, test_tabs
+
+// Eli has marked #1 done, and left Pat #3. Dee's #2 waits for both, and all are in the kitchen.
+fn site_with_hole() -> Crew {
+  crew = SocketAndWall().crew
+  crew.set_waits(2, [1])
+  order = WorkOrder { title: "Hole", room_id: crew.kitchen, contractor_id: crew.pat_id }
+  report = Report { follow_ups: [Damage { id: 0, order }] }
+  crew.eli.send(Server.sign_off.mark_done(crew.seen(1), report))
+  crew
+}
+
+fn printed(tab: BrowserTab, selector: Str) -> List<Text> {
+  tab.set_printing(true)
+  texts = tab.texts(css(selector))
+  tab.set_printing(false)
+  texts
+}
+
+test "a printed table has its headings" {
+  play(() => {
+    tab = site_with_hole().mia.open_tab("/repairs")
+    expect printed(tab, "thead th")
+      == ["Repair", "Room", "Contractor", "Status", "Due", "Goes back to", "Waits for"]
+    tab.click("Follow-ups")
+    expect printed(tab, "thead th") == ["Caused by", "Left for", "Follow-ups", "Still open"]
+  })
+}
+
+fn filter_by(tab: BrowserTab, column: Str, choice: Str) {
+  tab.click("Filter by {column}")
+  tab.click(choice)
+  tab.press("escape")
+}
+
+test "a printed table names its filters and its search, and a whole one names none" {
+  play(() => {
+    tab = site_with_hole().mia.open_tab("/repairs")
+    expect printed(tab, ".narrowed") == []
+    filter_by(tab, "Contractor", "Eli")
+    filter_by(tab, "Room", "Kitchen")
+    expect printed(tab, ".narrowed li") == ["Room: Kitchen", "Contractor: Eli"]
+    expect printed(tab, ".row-link") == ["#1 Move the socket"] and tab.texts(css(".narrowed")) == []
+
+    tab.visit("/repairs")
+    tab.type(css("input[type=search]"), "wall")
+    wait(2s)
+    expect printed(tab, ".narrowed li") == ["Search: “wall”"]
+    expect printed(tab, ".row-link") == ["#2 Paint the wall"]
+  })
+}
