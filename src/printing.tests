@@ -1,10 +1,11 @@
 // A punch list is often handed over on paper, where nobody can look at the controls.
-import test_tabs { BrowserTab, css }
+import test_tabs { BrowserTab, css, role }
 import server/scenarios { wait }
 import ./crew { Crew, SocketAndWall }
 import ./listing { WorkOrder }
 import ./main { play }
 import ./sign_off { Damage, Report }
+import ./photos
 
 with scenarios, test_tabs
 
@@ -55,5 +56,60 @@ test "a printed table names its filters and its search, and a whole one names no
     wait(2s)
     expect printed(tab, ".narrowed li") == ["Search: “wall”"]
     expect printed(tab, ".row-link") == ["#2 Paint the wall"]
+  })
+}
+
+// ## Every screen, and every way to narrow a table
+
+const contents =
+  "main :is(h1, h2, h3, th, td, dt, dd, .repair .about, .timeline p, .chain-link, .photos small)"
+
+test "all that a screen says is on its sheet, and none of its commands" {
+  set_time_limit(5m)
+  play(() => {
+    crew = site_with_hole()
+    crew.eli.send(Server.photos.add(1, photos.picture()))
+    tab = each(crew.mia, crew.eli).open_tab("/")
+    for address in [
+      "/",
+      "/rooms",
+      "/rooms/{crew.kitchen}",
+      "/repairs",
+      "/repairs/1",
+      "/follow-ups",
+    ] {
+      tab.visit(address)
+      shown = tab.texts(css(contents))
+      expect not shown.is_empty() and printed(tab, contents) == shown
+      expect printed(tab, "main :is(button, .button):not(th *, .photos *)") == []
+    }
+  })
+}
+
+// Each has a way to narrow the table, and what the sheet should then say.
+const narrowings: List<(List<Text>, Text)> = [
+  (["room:Kitchen"], "Room: Kitchen"),
+  (["contractor:Eli", "contractor:Pat"], "Contractor: Eli or Pat"),
+  (["status:done"], "Status: Awaiting acceptance"),
+]
+
+test "a sheet names just what narrows its table, even if that column is hidden or no row is left" {
+  set_time_limit(5m)
+  play(() => {
+    tab = site_with_hole().mia.open_tab("/")
+    search = each("", "+", "hole")
+    for bits in 0..8 {
+      chosen = [0, 1, 2].filter(i => (bits >> i) & 1 == 1).map(i => narrowings[i])
+      tab.visit("/repairs?search={search}&filter={chosen.flat_map(it => it.0).join(",")}")
+      var expected = chosen.map(it => it.1)
+      if search == "hole" { expected.push("Search: “hole”") }
+      expect printed(tab, ".narrowed li") == expected
+    }
+
+    tab.visit("/repairs?filter=room:Kitchen")
+    tab.click("Columns")
+    tab.click(role(:checkbox, "Room"))
+    expect not printed(tab, "thead th").has("Room")
+    expect printed(tab, ".narrowed li") == ["Room: Kitchen"]
   })
 }
