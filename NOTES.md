@@ -61,6 +61,7 @@ What's always true of the list:
 - If an earlier release reassigned a repair, its first contractor counts as having had it only if they marked it done, or a note or a follow-up was saved while it was theirs. Otherwise they can't be named or record a follow-up on it. The manager is still asked, and the form says that someone may be missing.
 - A manager or a repair's contractor can add photos to it, up to 12 of 15 MB each. Those that only a manager can remove count toward the 12. A contractor can remove any other that they added, and a manager can remove any. Photos aren't part of the history.
 - Work can be given to an invited contractor before they've signed in, but not to a manager or to someone who's disabled. Someone who is disabled or promoted keeps their repairs until those are reassigned.
+- On paper, each column has its heading, and a table that's narrowed names each filter and any search. Buttons aren't printed, but a repair's photos are.
 - A new invitation is refused if its address has an account or is already invited. "Invite again" mails a new link and ends the old one, and changes nothing else.
 - An invitation can't be withdrawn while that person has open repairs.
 

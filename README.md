@@ -73,6 +73,7 @@ Everything else, including all that the page draws, the totals, the names and ti
 - The tests open the page as several people at once, with stale screens, races, lost replies and crashes.
 - src/presses.tests changes each list in many ways, and presses at generated times afterward. It's proved only that the page asks whether a list has just changed before it sends Accept or "Not done yet".
 - src/unpicked_waits.tests types and picks waits in each form, which has to save them all or nothing.
+- src/printing.tests compares the lists and a repair's page with their printouts.
 - src/rules.tests breaks each rule about saved data on purpose, and names the rule that has to refuse it.
 - src/privacy.tests writes every kind of note in two worlds, also on repairs that change hands, and compares all that another contractor is sent. src/access.tests does that for email addresses.
 - src/model.tests compares the totals, the lists, the order of "My work" and the refusals with a plain model, on generated steps.

@@ -167,7 +167,16 @@ main { overflow-wrap: break-word }
 .sign-in-again > .sign-in { margin-top: 0 }
 .sign-in-again::backdrop { background: var(--background) }
 
+/* ## Paper */
+
+@media screen {
+  .narrowed { display: none }
+}
+
 @media print {
-  main button, main .button { display: none }
+  /* A column's heading and a photo are each inside a button. */
+  main button:not(th *, .photos *), main .button { display: none }
+  main th svg, main input[type=search] { display: none }
+  .narrowed ul { margin: 0 }
   .repair, .tile { break-inside: avoid }
 }

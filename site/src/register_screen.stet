@@ -94,6 +94,7 @@ view RegisterScreen(
       <Icon name={icons.download}/>"Spreadsheet"
     </a>
   </header>
+  <Narrowing table={@table}/>
   <DataTable table={@table} label="Repairs" empty="No defects have been listed yet.">
     view cell(row, field) {
       match field {
@@ -109,4 +110,30 @@ view RegisterScreen(
       }
     }
   </DataTable>
+}
+
+// This is for paper, which doesn't show the table's controls.
+view Narrowing(table: data_table.table<Row>) {
+  live query = table.shown_query
+  live filtered =
+    table.all_columns.filter(column => not @query.filter_values(column.field).is_empty())
+  live is_searched = not @query.search_words().is_empty()
+
+  if @is_searched or not @filtered.is_empty() {
+    <div class="narrowed">
+      <strong>"Showing only the repairs that match:"</strong>
+      <ul>
+        for column in @filtered key column.field {
+          <li>"{column.label}: {chosen_in(column, @query).join(" or ")}"</li>
+        }
+        if @is_searched { <li>"Search: “{@query.search.trim()}”"</li> }
+      </ul>
+    </div>
+  }
+}
+
+// A column with no options of its own is filtered by the words in its cells.
+fn chosen_in(column: data_table.Column, query: Query) -> List<Text> {
+  query.filter_values(column.field)
+    .map(value => column.options.first_where(it => it.value == value)?.label else value)
 }
