@@ -1,7 +1,7 @@
 # Notes
 
 ## Open questions
-- What should happen if a follow-up is itself said to wait for the painter, directly or through others? The ticket has the painter wait for it, but no repair may ever wait for itself. For now the follow-up is recorded with the waits that were chosen, and just the wait that would close the circle is left out, with no message. The other choice is to refuse the whole form.
+- What should happen to a repair whose history was already too long to load before the limit of 500 events? For now its contractor can add no more notes, but none is removed, so its page still doesn't open. Sending a history a part at a time would open it.
 
 ## Rules that always hold
 Who may see what:
@@ -69,7 +69,7 @@ What's always true of the list:
 - A repair can wait for up to 10 others, in any room and of any contractor. One that's named twice counts once.
 - Whoever lists a defect or records a follow-up can say what it waits for. One that's sent with "done" can also wait for earlier ones in that form, which count toward the 10.
 - When anyone records a follow-up, with "done" or by itself, each open repair that's already listed in its room, and directly waits for its cause, waits for it too. That's an ordinary wait from then on. Other follow-ups in the same form get just the waits that were chosen for them.
-- A form's follow-ups are added in its order, until a repair waits for 10. One that by then waits for that repair, directly or through others of any status, is passed over and takes none of the 10. All of them are still recorded.
+- A form's follow-ups are added in its order, until a repair waits for 10. One that by then waits for that repair, directly or through others of any status, is passed over with no message, and takes none of the 10. All of them are still recorded, with the waits that were chosen.
 - Such a wait is added only at the moment of recording. Moving, reopening or sending back a repair adds none, and nor does a new wait for the cause.
 - A wait that someone chooses is refused if it names an unknown or withdrawn repair, or would close a circle. The refusal names a choice that's wrong, and nothing is saved. A wait for a repair that was withdrawn later can stay.
 - Each change to a listed repair's waits is one event, which says what was added and removed. All that it gains from one form's follow-ups are one event, in the name of whoever recorded them. Being held or freed is none.
