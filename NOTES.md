@@ -49,7 +49,7 @@ What's always true of the list:
 - A save that both edits and reassigns a repair is one event, which says both, and is a reassignment in every other way. One that an earlier release saved says only who was given the repair.
 - A withdrawn repair counts toward no total and holds up no room. Its follow-ups stand, and still trace back to it.
 - A decision or a note is refused if the repair has changed since the person saw it. A new note or a change to its waits counts as a change, but a new photo, a follow-up, or being held or freed doesn't.
-- For one second after a list of repairs changes on screen, a press on Accept or "Not done yet" in it does nothing, and says so, even from the keyboard. A room's repairs are one list, and so is "My work". Any change to a repair in it counts, even one that its row doesn't show. Opening a screen doesn't, but its catching up after Back does. A repair's own page has no such wait.
+- For one second after a list of repairs changes on screen, a press on Accept or "Not done yet" in it does nothing, and says so, even from the keyboard. A room's repairs are one list, and so is "My work". Any change to a repair in it counts, even one that its row doesn't show, and so does a new day. Opening a screen doesn't, but its catching up after Back does. A repair's own page has no such wait.
 - Other trades can tell that a repair was sent back or has changed, but not why.
 - A room is "signed off" when it has an accepted repair and none that's open or awaiting acceptance. Rooms with no defects are left out of that count.
 - A name, a title, a note or a reason needs a letter, a digit, a punctuation mark or a symbol. Spaces and invisible characters don't count. One that was saved without any is kept, and its form shows "(blank)".

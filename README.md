@@ -33,9 +33,9 @@ The proofs share these gaps:
 - Once a repair is listed, its waits change only while it's open, and only by a manager or as a follow-up is recorded. Its history says just which were added and removed.
 - Recording a follow-up takes no wait from another repair. It adds only a wait for that follow-up, and only to a repair in the same room that directly waited for its cause.
 - No repair is deleted. Each change to one, and each note, adds one event to its history, which says who did what and when. Nothing else adds an event, and no event or note is rewritten.
-- That event is saved as an edit exactly when the repair's title, details, room or due date has changed, even if it's also a reassignment.
+- A listed repair's event is saved as an edit exactly when its title, details, room or due date has changed, even if it's also a reassignment.
 - Only a manager or its contractor adds a note to a repair.
-- A contractor who has made 500 of a repair's events adds no note to it, and doesn't take back "done". Counting those events is only tested.
+- A contractor who has made 500 of a repair's events adds no note to it, and doesn't take back "done". The counting, and that the limit is 500, are only tested.
 - A new title, or a room's or a person's new name, has a character that can be read. Which characters count is only tested.
 - A contractor adds photos only to their own repairs, and removes only their own photos.
 - Accepting, sending back or reassigning a repair makes its photos evidence for good, and only a manager removes those. That a contractor can remove any other photo of their own is only tested.
@@ -45,7 +45,7 @@ Two more are checked on every change, which isn't saved if it breaks one. It's p
 - No repair waits for itself, directly or through others of any status. So while anything is open, some open repair isn't held. It's also proved that listing a repair, recording follow-ups and changing waits never close such a circle.
 
 **What an action does:**
-- A contractor can always mark their own open repair done, with no follow-ups, unless it's held. Until they reach the limit of 500 events, they can send a note with that, and take it back. A manager can always send a done repair back, or accept it if it's someone else's. The new status is then saved.
+- A contractor can always mark their own open repair done, with no follow-ups, unless it's held. Until they reach the limit of 500 events, they can also send a note with "done", and take "done" back. A manager can always send a done repair back, or accept it if it's someone else's. The new status is then saved.
 - The exception is that each of those is refused if the repair has had a new event since the person saw it, and so is a "done" with follow-ups. A repair gets no event from a photo, from a follow-up of its own, or from being held or freed. So a manager can accept one without having seen its latest follow-up.
 - When a "done" with follow-ups is saved, one open repair is added for each, and no other. Every follow-up has the cause, room and contractor that were asked for.
 - A follow-up is counted against the contractor who records it, whoever sends it with "done", or the one whom a manager names. A manager has to name someone unless the repair has never changed hands. If they don't, it's counted against that repair's contractor.

@@ -1,6 +1,7 @@
 // Accept and "Not done yet" ask nothing first, and a change to a list can put another repair's
 // button where someone is about to press.
 import test_tabs { BrowserTab, css }
+import time
 import server/scenarios { wait }
 import ../share/status { Status }
 import ./crew { Crew, SocketAndWall, change_by }
@@ -224,6 +225,22 @@ test "a list that Back has brought up changes like any other when it catches up"
     wait(800ms)
     tab.click(button(screen, 1))
     expect crew.summary(1).status is :done and says_nothing_was_done(tab)
+  })
+}
+
+test "a repair that becomes overdue on the screen is a change" {
+  play(() => {
+    crew = kitchen_to_inspect()
+    change_by(crew.mia, 1, order => { order.due = time.Date.of(2027, 3, 1) })
+    wait(15h - 30s)
+    tab = open(crew, :my_work)
+    expect tab.count(css(".overdue")) == 0
+    for _ in 0..240 {
+      if tab.count(css(".overdue")) == 0 { wait(500ms) }
+    }
+
+    tab.click("Not done yet #3")
+    expect crew.summary(3).status is :done and says_nothing_was_done(tab)
   })
 }
 
