@@ -107,7 +107,7 @@ test "a reassigned repair is the new contractor's to finish, but earlier notes a
     tab.type("Room", crew.hall)
     tab.click("Save")
     expect tab.texts(css("hgroup .facts > *")) == ["Open", "Hall", "Pat, Plasterer"]
-    expect tab.is_visible("Site manager gave it to Pat")
+    expect tab.is_visible("Site manager edited it and gave it to Pat")
 
     pat = crew.pat.open_tab("/repairs/1")
     expect pat.is_visible("Sent back: Loose.") and not pat.has_text(css("body"), "Sloppy")
