@@ -83,6 +83,7 @@ Everything else, including all that the page draws, the totals, the names and ti
 
 - For one second after anything in a list of repairs changes on screen, a press on Accept or "Not done yet" in that list does nothing, and says so. Opening a screen isn't a change. After that second, a press goes to whichever repair is there, since the page can't know which was meant.
 - Once a contractor has made 500 of one repair's events, their further notes on it are refused, including one that's sent with "done", and so is their "Not done yet". They can still mark it done without a note, and record follow-ups. Managers have no limit, and another contractor has their own 500.
+- A history that was already too long to load before that limit stays as it is, so that repair's page doesn't open.
 
 ## What it doesn't do
 
