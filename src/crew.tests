@@ -3,11 +3,13 @@ import calls { Edit, Seen }
 import server/scenarios { TestClient }
 import ./account { signed_in }
 import ./follow_ups
+import ./history
 import ./listing { WorkOrder }
 import ./people { invited }
+import ./register
 import ./repairs { RepairSummary, Version }
 import ./rooms { RoomDetails }
-import ./sign_off { Report }
+import ./sign_off { Damage, Report }
 import ./waits
 
 // Mia manages the site, Eli is its electrician, and Pat its plasterer. The rest are ids.
@@ -53,8 +55,21 @@ pub fn Crew.follow_up(
   by.send(Server.follow_ups.record(caused_by, WorkOrder { title, room_id, contractor_id }))
 }
 
-pub fn Crew.finish(self, contractor: TestClient, number: Int) {
-  contractor.send(Server.sign_off.mark_done(@seen(number), Report {}))
+// A row of a "done" form, for Pat. `rows` has the ids of the earlier ones that it waits for.
+pub fn Crew.hole(
+  self,
+  room_id: Str,
+  id: Int = 0,
+  waits_for: List<Int> = [],
+  rows: List<Int> = [],
+  title: Str = "Hole",
+) -> Damage {
+  order = WorkOrder { title, room_id, contractor_id: @pat_id }
+  Damage { id, order, waits_for, waits_for_rows: rows }
+}
+
+pub fn Crew.finish(self, contractor: TestClient, number: Int, follow_ups: List<Damage> = []) {
+  contractor.send(Server.sign_off.mark_done(@seen(number), Report { follow_ups }))
 }
 
 pub fn Crew.accept(self, number: Int) { @mia.send(Server.sign_off.accept(@seen(number))) }
@@ -69,6 +84,12 @@ pub fn Crew.give(self, number: Int, contractor_id: Str) {
 
 pub fn Crew.summary(self, number: Int) -> RepairSummary {
   @mia.send(Server.repairs.summary(number))
+}
+
+pub fn Crew.repair_count(self) -> Int { @mia.send(Server.register.lines()).size }
+
+pub fn Crew.holders(self, number: Int) -> List<Int> {
+  @summary(number).open_waits.map(it => it.number)
 }
 
 pub fn Crew.set_waits(self, number: Int, waits_for: List<Int>) {
@@ -89,6 +110,13 @@ pub fn Crew.seen(self, number: Int) -> Seen<Version> { seen_by(@mia, number) }
 pub fn seen_by(person: TestClient, number: Int) -> Seen<Version> {
   Seen.of(person.send(Server.repairs.summary(number)).version)
 }
+
+// Who did what to a repair, as this person is told it.
+pub fn history_read_by(person: TestClient, number: Int) -> List<Text> {
+  person.send(Server.history.of_repair(number)).map(it => "{it.who} {it.what}")
+}
+
+pub const listed = "Site manager listed it"
 
 pub fn change_by(person: TestClient, number: Int, make_edit: fn(edit WorkOrder)) {
   saved = person.send(Server.listing.order_of(number))
@@ -121,10 +149,13 @@ pub fn ThreeTrades.in_order() -> ThreeTrades {
 // Eli's #1 and Dee's #2 are open in the kitchen, and Pat has nothing yet.
 pub data SocketAndWall { crew: Crew, dee: TestClient, dee_id: Text }
 
-pub fn SocketAndWall.new() -> SocketAndWall {
+pub fn SocketAndWall.new(wall_waits_for: List<Int> = []) -> SocketAndWall {
   crew = Crew()
   (dee, dee_id) = invited("Dee", "Decorator")
   _ = crew.list("Move the socket", crew.kitchen, crew.eli_id)
-  _ = crew.list("Paint the wall", crew.kitchen, dee_id)
+  _ = crew.list("Paint the wall", crew.kitchen, dee_id, wall_waits_for)
   SocketAndWall { crew, dee, dee_id }
 }
+
+// #2 was listed waiting for #1.
+pub fn SocketAndWall.in_order() -> SocketAndWall { SocketAndWall(wall_waits_for: [1]) }

@@ -4,11 +4,9 @@ import test_tabs { css }
 import server/scenarios { TestClient, kill, start, wait }
 import ./crew { Crew, SocketAndWall }
 import ./history
-import ./listing { WorkOrder }
 import ./main { play }
-import ./register
 import ./repairs { Version }
-import ./sign_off { Damage, Report }
+import ./sign_off { Report }
 import ./photos
 import ./people
 
@@ -22,15 +20,6 @@ fn add_notes(crew: Crew, person: TestClient, count: Int) {
   first = crew.summary(1).version.revision
   for revision in first..first + count {
     person.send(Server.history.add_note(Seen.of(Version { number: 1, revision }), "Which wall?"))
-  }
-}
-
-fn repair_count(crew: Crew) -> Int { crew.mia.send(Server.register.lines()).size }
-
-fn hole(crew: Crew) -> Damage {
-  Damage {
-    id: 0,
-    order: WorkOrder { title: "Hole", room_id: crew.hall, contractor_id: crew.pat_id },
   }
 }
 
@@ -54,10 +43,10 @@ test "a contractor can't fill a repair's page with notes, and can still finish i
     expect tab.count(css(".timeline li")) == 503
     tab.close()
 
-    with_note = Report { note: "Tightened.", follow_ups: [hole(crew)] }
+    with_note = Report { note: "Tightened.", follow_ups: [crew.hole(crew.hall)] }
     expect crew.eli.send(Server.sign_off.mark_done(crew.seen(1), with_note)) fails e
       and is_at_limit(e)
-    expect crew.summary(1).status is :open and repair_count(crew) == 2
+    expect crew.summary(1).status is :open and crew.repair_count() == 2
     crew.eli.send(Server.sign_off.mark_done(crew.seen(1), Report { ..with_note, note: "" }))
     expect crew.summary(1).status is :done and crew.summary(3).title == "Hole"
 

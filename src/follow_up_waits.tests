@@ -1,13 +1,12 @@
+// In these scenes, a row's id is the number that its follow-up is to get.
 import calls { Edit }
 import tasks
 import test_tabs { css }
 import server/scenarios { TestClient, becomes_true, kill, start, wait }
-import ./crew { Crew, change_by }
+import ./crew { Crew, SocketAndWall, change_by, history_read_by, listed }
 import ./follow_ups
-import ./history
 import ./listing { WorkOrder }
 import ./main { play }
-import ./people { invited }
 import ./readiness
 import ./register
 import ./sign_off { Damage, Report }
@@ -16,62 +15,25 @@ import ./repairs
 
 with scenarios
 
-// Eli's #1 is open in the kitchen, and so is Dee's #2, which was listed waiting for it.
-data Site { crew: Crew, dee: TestClient, dee_id: Text }
-
-fn Site.new() -> Site {
-  crew = Crew()
-  (dee, dee_id) = invited("Dee", "Decorator")
-  _ = crew.list("Move the socket", crew.kitchen, crew.eli_id)
-  _ = crew.list("Paint the wall", crew.kitchen, dee_id, waits_for: [1])
-  Site { crew, dee, dee_id }
-}
-
-// A row of a "done" form, for Pat. Its id is the number that it's to get.
-fn hole(
-  crew: Crew,
-  id: Int,
-  room_id: Str,
-  waits_for: List<Int> = [],
-  rows: List<Int> = [],
-) -> Damage {
-  order = WorkOrder { title: "Plaster the hole", room_id, contractor_id: crew.pat_id }
-  Damage { id, order, waits_for, waits_for_rows: rows }
-}
-
-fn finish_socket(crew: Crew, follow_ups: List<Damage>) {
-  crew.eli.send(Server.sign_off.mark_done(crew.seen(1), Report { follow_ups }))
-}
-
 fn all_waits(crew: Crew) -> List<List<Int>> {
   crew.mia.send(Server.register.lines()).map(it => it.waits_for)
-}
-
-fn holders(crew: Crew, number: Int) -> List<Int> {
-  crew.summary(number).open_waits.map(it => it.number)
 }
 
 fn is_to_do(person: TestClient, number: Int) -> Bool {
   person.send(Server.repairs.summary(number)).allowed.has(:mark_done)
 }
 
-fn history_of(crew: Crew, number: Int) -> List<Text> {
-  crew.mia.send(Server.history.of_repair(number)).map(it => "{it.who} {it.what}")
-}
-
-const listed = "Site manager listed it"
-
 test "the painter waits until the hole is plastered" {
   play(() => {
-    Site { crew, dee, .. } = Site()
-    finish_socket(crew, [hole(crew, 3, crew.kitchen)])
-    expect holders(crew, 2) == [3]
+    SocketAndWall { crew, dee, .. } = SocketAndWall.in_order()
+    crew.finish(crew.eli, 1, [crew.hole(crew.kitchen, 3, title: "Plaster the hole")])
+    expect crew.holders(2) == [3]
     expect crew.finish(dee, 2) fails e
       and e.message
         == "#2 can't be marked done yet. It's held up by #3 Plaster the hole (Kitchen, Pat)."
     kitchen = crew.mia.send(Server.readiness.one_room(crew.kitchen))
     expect kitchen.waiting_on == ["Pat"] and kitchen.held == 1
-    expect history_of(crew, 2) == [listed, "Eli made it wait for #3"]
+    expect history_read_by(crew.mia, 2) == [listed, "Eli made it wait for #3"]
 
     kill()
     start([])
@@ -83,34 +45,34 @@ test "the painter waits until the hole is plastered" {
 
 test "one form's follow-ups in the room make one event, and get just the waits that were chosen" {
   play(() => {
-    Site { crew, .. } = Site()
-    finish_socket(crew, [
-      hole(crew, 3, crew.kitchen, [1]),
-      hole(crew, 4, crew.hall),
-      hole(crew, 5, crew.kitchen),
+    SocketAndWall { crew, .. } = SocketAndWall.in_order()
+    crew.finish(crew.eli, 1, [
+      crew.hole(crew.kitchen, 3, [1]),
+      crew.hole(crew.hall, 4),
+      crew.hole(crew.kitchen, 5),
     ])
     expect all_waits(crew) == [[], [1, 3, 5], [1], [], []]
-    expect history_of(crew, 2) == [listed, "Eli made it wait for #3, #5"]
-    expect history_of(crew, each(3, 4, 5)) == ["Eli listed it"]
+    expect history_read_by(crew.mia, 2) == [listed, "Eli made it wait for #3, #5"]
+    expect history_read_by(crew.mia, each(3, 4, 5)) == ["Eli listed it"]
   })
 }
 
 test "a repair gains nothing if it's in another room, or doesn't directly wait for the cause" {
   play(() => {
-    Site { crew, dee, dee_id } = Site()
+    SocketAndWall { crew, dee, dee_id } = SocketAndWall.in_order()
     _ = crew.list("Scuff", crew.hall, dee_id, [1])
     _ = crew.list("Drip", crew.kitchen, dee_id)
     _ = crew.list("Second coat", crew.kitchen, dee_id, [2])
-    finish_socket(crew, [hole(crew, 6, crew.kitchen)])
+    crew.finish(crew.eli, 1, [crew.hole(crew.kitchen, 6)])
     expect all_waits(crew) == [[], [1, 6], [1], [], [2], []]
-    for number in 3..=5 { expect history_of(crew, number) == [listed] }
-    expect is_to_do(dee, 3) and is_to_do(dee, 4) and holders(crew, 5) == [2]
+    for number in 3..=5 { expect history_read_by(crew.mia, number) == [listed] }
+    expect is_to_do(dee, 3) and is_to_do(dee, 4) and crew.holders(5) == [2]
   })
 }
 
 test "a later follow-up is waited for too, as is its own, and only a manager removes such a wait" {
   play(() => {
-    Site { crew, dee, .. } = Site()
+    SocketAndWall { crew, dee, .. } = SocketAndWall.in_order()
     crew.finish(crew.eli, 1)
     crew.accept(1)
     expect is_to_do(dee, 2)
@@ -118,10 +80,9 @@ test "a later follow-up is waited for too, as is its own, and only a manager rem
     expect crew.summary(2).is_held
 
     order = WorkOrder { title: "Nicked cable", room_id: crew.kitchen, contractor_id: crew.eli_id }
-    report = Report { follow_ups: [Damage { id: 4, order }] }
-    crew.pat.send(Server.sign_off.mark_done(crew.seen(3), report))
+    crew.finish(crew.pat, 3, [Damage { id: 4, order }])
     expect crew.waits_of(2) == [1, 3, 4]
-    expect history_of(crew, 2)
+    expect history_read_by(crew.mia, 2)
       == [listed, "Site manager made it wait for #3", "Pat made it wait for #4"]
     for person in [crew.eli, crew.pat, dee] {
       expect crew.set_waits_as(person, 2, [1, 3]) fails e and e.kind is :forbidden
@@ -134,12 +95,12 @@ test "a later follow-up is waited for too, as is its own, and only a manager rem
 
 test "a repair that's done gains no wait, even once it's sent back" {
   play(() => {
-    Site { crew, dee, .. } = Site()
+    SocketAndWall { crew, dee, .. } = SocketAndWall.in_order()
     crew.finish(crew.eli, 1)
     crew.finish(dee, 2)
     _ = crew.follow_up(crew.eli, 1, "Plaster the hole", crew.kitchen, crew.pat_id)
     expect crew.summary(2).status is :done and crew.waits_of(2) == [1]
-    expect history_of(crew, 2) == [listed, "Dee marked it done"]
+    expect history_read_by(crew.mia, 2) == [listed, "Dee marked it done"]
     crew.mia.send(Server.sign_off.send_back(crew.seen(2), "Patchy."))
     expect is_to_do(dee, 2) and crew.waits_of(2) == [1]
   })
@@ -147,8 +108,8 @@ test "a repair that's done gains no wait, even once it's sent back" {
 
 test "a follow-up that's already saved adds no wait as it's moved, or as others are listed" {
   play(() => {
-    Site { crew, dee, dee_id } = Site()
-    finish_socket(crew, [hole(crew, 3, crew.hall)])
+    SocketAndWall { crew, dee, dee_id } = SocketAndWall.in_order()
+    crew.finish(crew.eli, 1, [crew.hole(crew.hall, 3)])
     expect is_to_do(dee, 2)
     change_by(crew.mia, 3, order => { order.room_id = crew.kitchen })
     _ = crew.list("Second coat", crew.kitchen, dee_id, [1])
@@ -161,25 +122,25 @@ test "a follow-up that's already saved adds no wait as it's moved, or as others 
 
 test "follow-ups are added in the form's order until there are ten, and the rest are still recorded" {
   play(() => {
-    Site { crew, .. } = Site()
+    SocketAndWall { crew, .. } = SocketAndWall.in_order()
     in_hall = List.filled_by(8, _ => crew.list("Crack", crew.hall, crew.pat_id))
     crew.set_waits(2, [1] + in_hall)
-    finish_socket(crew, [hole(crew, 11, crew.kitchen), hole(crew, 12, crew.kitchen)])
+    crew.finish(crew.eli, 1, [crew.hole(crew.kitchen, 11), crew.hole(crew.kitchen, 12)])
     expect crew.follow_up(crew.eli, 1, "Another hole", crew.kitchen, crew.pat_id) == 13
     expect crew.waits_of(2) == [1, 3, 4, 5, 6, 7, 8, 9, 10, 11]
-    expect history_of(crew, 2)[2..] == ["Eli made it wait for #11"]
+    expect history_read_by(crew.mia, 2)[2..] == ["Eli made it wait for #11"]
   })
 }
 
 test "a form that's refused adds no wait" {
   play(() => {
-    Site { crew, .. } = Site()
-    expect finish_socket(crew, [
-      hole(crew, 3, crew.kitchen),
-      hole(crew, 4, crew.kitchen, [99]),
+    SocketAndWall { crew, .. } = SocketAndWall.in_order()
+    expect crew.finish(crew.eli, 1, [
+      crew.hole(crew.kitchen, 3),
+      crew.hole(crew.kitchen, 4, [99]),
     ]) fails e and e.message == "There's no repair #99 to wait for."
     expect crew.summary(1).status is :open and all_waits(crew) == [[], [1]]
-    expect history_of(crew, 2) == [listed]
+    expect history_read_by(crew.mia, 2) == [listed]
   })
 }
 
@@ -187,7 +148,7 @@ test "a form that's refused adds no wait" {
 
 test "a follow-up that waits for the painter is recorded, and the painter doesn't wait for it" {
   play(() => {
-    Site { crew, dee, dee_id } = Site()
+    SocketAndWall { crew, dee, dee_id } = SocketAndWall.in_order()
     _ = crew.list("Second coat", crew.kitchen, dee_id, [1])
     order = WorkOrder {
       title: "Refit the plate",
@@ -198,20 +159,20 @@ test "a follow-up that waits for the painter is recorded, and the painter doesn'
     _ = each(crew.eli, crew.mia).send(Server.follow_ups.record(1, order, none, [2]))
     crew.finish(crew.eli, 1)
     expect all_waits(crew) == [[], [1], [1, 4], [2]]
-    expect is_to_do(dee, 2) and history_of(crew, 2) == [listed]
+    expect is_to_do(dee, 2) and history_read_by(crew.mia, 2) == [listed]
   })
 }
 
 test "nor for one that waits for him through a withdrawn repair or an earlier row" {
   play(() => {
-    Site { crew, dee_id, .. } = Site()
+    SocketAndWall { crew, dee_id, .. } = SocketAndWall.in_order()
     _ = crew.list("Scuff", crew.hall, dee_id, [2])
     _ = crew.list("Drip", crew.hall, dee_id, [3])
     crew.withdraw(3)
-    finish_socket(crew, [
-      hole(crew, 5, crew.kitchen, [4]),
-      hole(crew, 6, crew.kitchen, rows: [5]),
-      hole(crew, 7, crew.kitchen),
+    crew.finish(crew.eli, 1, [
+      crew.hole(crew.kitchen, 5, [4]),
+      crew.hole(crew.kitchen, 6, rows: [5]),
+      crew.hole(crew.kitchen, 7),
     ])
 
     expect all_waits(crew) == [[], [1, 7], [2], [3], [4], [5], []]
@@ -220,18 +181,18 @@ test "nor for one that waits for him through a withdrawn repair or an earlier ro
 
 test "if two new waits would close a circle together, the one for the earlier follow-up is added" {
   play(() => {
-    Site { crew, dee_id, .. } = Site()
+    SocketAndWall { crew, dee_id, .. } = SocketAndWall.in_order()
     _ = crew.list("Second coat", crew.kitchen, dee_id, [1])
-    finish_socket(crew, [hole(crew, 4, crew.kitchen, [2]), hole(crew, 5, crew.kitchen, [3])])
+    crew.finish(crew.eli, 1, [crew.hole(crew.kitchen, 4, [2]), crew.hole(crew.kitchen, 5, [3])])
     expect all_waits(crew) == [[], [1], [1, 4], [2], [3]]
   })
 }
 
 test "a follow-up that's passed over takes none of the ten" {
   play(() => {
-    Site { crew, .. } = Site()
-    holes = List.filled_by(10, i => hole(crew, 4 + i, crew.kitchen))
-    finish_socket(crew, [hole(crew, 3, crew.kitchen, [2])] + holes)
+    SocketAndWall { crew, .. } = SocketAndWall.in_order()
+    holes = List.filled_by(10, i => crew.hole(crew.kitchen, 4 + i))
+    crew.finish(crew.eli, 1, [crew.hole(crew.kitchen, 3, [2])] + holes)
     expect crew.waits_of(2) == [1, 4, 5, 6, 7, 8, 9, 10, 11, 12]
   })
 }
@@ -240,8 +201,8 @@ test "a follow-up that's passed over takes none of the ten" {
 
 test "the painter isn't free even for a moment between a repair and its follow-up" {
   play(() => {
-    Site { crew, dee, .. } = Site()
-    report = Report { follow_ups: [hole(crew, 3, crew.kitchen)] }
+    SocketAndWall { crew, dee, .. } = SocketAndWall.in_order()
+    report = Report { follow_ups: [crew.hole(crew.kitchen, 3)] }
     finishing = Server.sign_off.mark_done(crew.seen(1), report)
     painting = Server.sign_off.mark_done(crew.seen(2), Report {})
     simulate(only: [], () => {
@@ -255,9 +216,9 @@ test "the painter isn't free even for a moment between a repair and its follow-u
 
 test "a follow-up and a manager's change at the same moment neither lose a wait nor close a circle" {
   play(() => {
-    Site { crew, .. } = Site()
+    SocketAndWall { crew, .. } = SocketAndWall.in_order()
     _ = crew.list("Crack", crew.hall, crew.pat_id)
-    order = hole(crew, 4, crew.kitchen).order
+    order = crew.hole(crew.kitchen).order
     recording = Server.follow_ups.record(1, order, none, [3])
     changing = Server.waits.change(3, Edit.of([], [2]))
     simulate(only: [], () => {
@@ -278,15 +239,16 @@ test "a follow-up and a manager's change at the same moment neither lose a wait 
 test "done, its follow-up and the wait are saved together, even if the server or its disk fails" {
   set_time_limit(5m)
   play(() => {
-    Site { crew, .. } = Site()
-    report = Report { follow_ups: [hole(crew, 3, crew.kitchen)] }
+    SocketAndWall { crew, .. } = SocketAndWall.in_order()
+    report = Report { follow_ups: [crew.hole(crew.kitchen, 3)] }
     finishing = Server.sign_off.mark_done(crew.seen(1), report)
     same_call = crew.eli.with_header("idempotency-key", "socket")
     _ = simulate(() => same_call.post_call(finishing))
     expect (crew.summary(1).status, all_waits(crew)) is (:open, [[], [1]])
       | (:done, [[], [1, 3], []])
     same_call.send(finishing)
-    expect holders(crew, 2) == [3] and history_of(crew, 2) == [listed, "Eli made it wait for #3"]
+    expect crew.holders(2) == [3]
+      and history_read_by(crew.mia, 2) == [listed, "Eli made it wait for #3"]
   })
 }
 
@@ -294,7 +256,7 @@ test "done, its follow-up and the wait are saved together, even if the server or
 
 test "the painter's screen follows, and says who made him wait" with test_tabs {
   play(() => {
-    Site { crew, dee, .. } = Site()
+    SocketAndWall { crew, dee, .. } = SocketAndWall.in_order()
     (painter, electrician) = (dee.open_tab("/"), crew.eli.open_tab("/"))
     electrician.click("Mark done #1")
     electrician.click("Add a follow-up")
@@ -312,7 +274,7 @@ test "the painter's screen follows, and says who made him wait" with test_tabs {
 test "a done form that's open as its repair gains a wait is refused, and keeps what's in it"
     with test_tabs {
   play(() => {
-    Site { crew, dee, .. } = Site()
+    SocketAndWall { crew, dee, .. } = SocketAndWall.in_order()
     crew.finish(crew.eli, 1)
     (address, delay) = (each("/", "/rooms/{crew.kitchen}", "/repairs/2"), each(0s, 20s))
     tab = dee.open_tab(address)
@@ -339,7 +301,7 @@ test "on a phone, a manager adds eight waits from a list that stays inside its d
     with test_tabs {
   set_time_limit(120s)
   play(() => {
-    Site { crew, .. } = Site()
+    SocketAndWall { crew, .. } = SocketAndWall.in_order()
     in_hall = List.filled_by(8, _ => crew.list("Crack", crew.hall, crew.pat_id))
     tab = crew.mia.open_tab("/repairs/2")
     tab.resize(390, 800)

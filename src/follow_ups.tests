@@ -5,7 +5,7 @@ import ./crew { Crew }
 import ./main { play }
 import ./readiness
 import ./repairs
-import ./sign_off { Damage, Report }
+import ./sign_off { Report }
 
 with scenarios
 
@@ -15,8 +15,7 @@ fn ready_rooms(crew: Crew) -> List<Text> {
 }
 
 fn report_of_holes(crew: Crew, room_ids: [Text]) -> Report {
-  orders = room_ids.map(room_id => WorkOrder { title: "Hole", room_id, contractor_id: crew.pat_id })
-  Report { follow_ups: List.filled_by(orders.size, id => Damage { id, order: orders[id] }) }
+  Report { follow_ups: List.filled_by(room_ids.size, id => crew.hole(room_ids[id], id)) }
 }
 
 test "a contractor records the damage as they finish, once, whatever the network does"

@@ -10,7 +10,6 @@ import ./history
 import ./main { play }
 import ./people { NameTag, invited }
 import ./photos
-import ./sign_off { Damage, Report }
 
 import server/private_rows { Private }
 import ./state { Cause, Deed, Event, Profile, Repair, Work }
@@ -113,10 +112,6 @@ test "a manager's follow-up isn't counted against a contractor who has only just
   })
 }
 
-fn hole(crew: Crew) -> WorkOrder {
-  WorkOrder { title: "Hole", room_id: crew.kitchen, contractor_id: crew.pat_id }
-}
-
 test "a manager is asked who caused the damage only once the repair has changed hands"
     with test_tabs {
   play(() => {
@@ -142,7 +137,7 @@ test "a manager is asked who caused the damage only once the repair has changed 
     expect tab.count(css(".field-error")) == 1
     refused: List<Text?> = [none, "", cy_id]
     for id in refused {
-      expect crew.mia.send(Server.follow_ups.record(1, hole(crew), id)) fails e
+      expect crew.mia.send(Server.follow_ups.record(1, crew.hole(crew.kitchen).order, id)) fails e
         and e.kind is :invalid
     }
 
@@ -189,15 +184,15 @@ test "someone who has since been promoted or withdrawn can still be named" {
     crew.mia.send(Server.people.set_role(crew.eli_id, :manager))
     offered = crew.mia.send(Server.follow_ups.suspects(1))?.choices else panic("Mia is asked")
     for choice in offered {
-      _ = crew.mia.send(Server.follow_ups.record(1, hole(crew), choice.id))
+      _ = crew.mia.send(Server.follow_ups.record(1, crew.hole(crew.kitchen).order, choice.id))
     }
 
     expect tallies(crew) == ["Eli to Pat: 1", "Jo to Pat: 1"]
 
     // Eli is now asked as any manager is, but not about what's sent with his own "done".
-    expect crew.eli.send(Server.follow_ups.record(1, hole(crew))) fails e and e.kind is :invalid
-    report = Report { follow_ups: [Damage { id: 1, order: hole(crew) }] }
-    crew.eli.send(Server.sign_off.mark_done(crew.seen(1), report))
+    expect crew.eli.send(Server.follow_ups.record(1, crew.hole(crew.kitchen).order)) fails e
+      and e.kind is :invalid
+    crew.finish(crew.eli, 1, [crew.hole(crew.kitchen)])
     expect tallies(crew) == ["Eli to Pat: 2", "Jo to Pat: 1"]
   })
 }
@@ -207,8 +202,9 @@ test "neither of a repair's contractors can put damage down to the other" {
     crew = Crew()
     crew.give(crew.list_socket(), crew.pat_id)
     for (person, other_id) in [(crew.eli, crew.pat_id), (crew.pat, crew.eli_id)] {
-      expect person.send(Server.follow_ups.record(1, hole(crew), other_id)) fails e
-        and e.kind is :forbidden
+      expect person.send(
+        Server.follow_ups.record(1, crew.hole(crew.kitchen).order, other_id)
+      ) fails e and e.kind is :forbidden
     }
 
     expect tallies(crew).is_empty()
@@ -221,9 +217,9 @@ test "follow-ups that race with a reassignment are never counted against the new
     order = crew.mia.send(Server.listing.order_of(crew.list_socket()))
     given = WorkOrder { ..order, contractor_id: crew.pat_id }
     rivals = [
-      crew.mia.new_call(Server.follow_ups.record(1, hole(crew))),
+      crew.mia.new_call(Server.follow_ups.record(1, crew.hole(crew.kitchen).order)),
       crew.mia.new_call(Server.listing.change(1, Edit.of(order, given))),
-      crew.eli.new_call(Server.follow_ups.record(1, hole(crew))),
+      crew.eli.new_call(Server.follow_ups.record(1, crew.hole(crew.kitchen).order)),
     ]
 
     simulate(only: [], () => {
@@ -239,7 +235,7 @@ test "a follow-up's page says whom it's counted against, whichever repairs chang
   play(() => {
     crew = Crew()
     (bo, bo_id) = invited("Bo")
-    _ = crew.mia.send(Server.follow_ups.record(crew.list_socket(), hole(crew)))
+    _ = crew.mia.send(Server.follow_ups.record(crew.list_socket(), crew.hole(crew.kitchen).order))
     for number in [1, 2] { crew.give(number, bo_id) }
     expect bo.open_tab("/repairs/1").texts(css("hgroup .facts > *")) == ["Open", "Kitchen", "Bo"]
     expect bo.open_tab("/repairs/2").texts(css("hgroup .facts > *"))

@@ -1,7 +1,7 @@
 import test_tabs { css }
 import time
 import server/scenarios { TestClient, kill, start }
-import ./crew { Crew, SocketAndWall, change_by }
+import ./crew { Crew, SocketAndWall, change_by, history_read_by, listed }
 import ./main { play }
 import ./sign_off { Report }
 import ./photos
@@ -213,10 +213,6 @@ test "the forms for sending back and reopening say who can read the reason" {
 
 // ## Edits
 
-fn deeds_of(crew: Crew, number: Int) -> List<Text> {
-  crew.pat.send(Server.history.of_repair(number)).map(it => it.what)
-}
-
 test "an edit that's saved with a reassignment is in the history, and it's still a reassignment" {
   play(() => {
     crew = SocketAndWall().crew
@@ -248,8 +244,12 @@ test "a reassignment, an edit, and both at once each read as what they are" {
     crew.give(2, crew.pat_id)
     change_by(crew.mia, 2, order => { order.due = time.Date.of(2027, 3, 9) })
     change_by(crew.mia, 2, order => { (order.due, order.contractor_id) = (none, dee_id) })
-    expect deeds_of(crew, 2)
-      == ["listed it", "gave it to Pat", "edited it", "edited it and gave it to Dee"]
+    expect history_read_by(crew.pat, 2) == [
+      listed,
+      "Site manager gave it to Pat",
+      "Site manager edited it",
+      "Site manager edited it and gave it to Dee",
+    ]
   })
 }
 
@@ -276,6 +276,6 @@ test "whatever one save changes, its one event says if it was edited and if it c
       (true, true) => ["edited it and gave it to Pat"]
     }
 
-    expect deeds_of(crew, 1)[1..] == expected
+    expect history_read_by(crew.pat, 1) == [listed] + expected.map(it => "Site manager {it}")
   })
 }

@@ -2,8 +2,7 @@ import tasks
 import test_tabs { css }
 import time
 import server/scenarios { becomes_true, kill, start, wait }
-import ./crew { Crew, ThreeTrades, change_by }
-import ./history
+import ./crew { Crew, ThreeTrades, change_by, history_read_by, listed }
 import ./main { play }
 import ./readiness
 import ./register
@@ -14,10 +13,6 @@ with scenarios
 fn held(crew: Crew) -> List<Int> {
   numbers = crew.mia.send(Server.register.lines()).map(it => it.number)
   numbers.filter(number => crew.summary(number).is_held)
-}
-
-fn holders(crew: Crew, number: Int) -> List<Int> {
-  crew.summary(number).open_waits.map(it => it.number)
 }
 
 const held_by_socket = "#2 can't be marked done yet. It's held up by #1 Dead socket (Kitchen, Eli)."
@@ -33,8 +28,8 @@ test "each trade is freed as the one before it finishes, which adds nothing to a
     crew.finish(crew.pat, 2)
     crew.finish(dee, 3)
     expect crew.mia.send(Server.readiness.one_room(crew.kitchen)).standing is :ready
-    expect dee.send(Server.history.of_repair(3)).map(it => it.what)
-      == ["listed it", "made it wait for #2", "marked it done"]
+    expect history_read_by(dee, 3)
+      == [listed, "Site manager made it wait for #2", "Dee marked it done"]
   })
 }
 
@@ -48,7 +43,7 @@ test "a withdrawn repair holds up nothing, until it's reopened" {
     crew.set_waits(3, [1, 2])
     kill()
     start([])
-    expect holders(crew, 3) == [1, 2]
+    expect crew.holders(3) == [1, 2]
     expect crew.summary(1).holding_up.map(it => it.number) == [2, 3]
   })
 }
@@ -119,7 +114,7 @@ test "a done form is refused if its repair is held again meanwhile, and keeps it
     crew.mia.send(Server.sign_off.send_back(crew.seen(1), "Loose."))
     wait(each(0s, 20s))
     tab.click("It's done")
-    expect tab.is_visible(held_by_socket) and crew.mia.send(Server.register.lines()).size == 3
+    expect tab.is_visible(held_by_socket) and crew.repair_count() == 3
 
     crew.finish(crew.eli, 1)
     wait(20s)

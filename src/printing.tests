@@ -2,9 +2,7 @@
 import test_tabs { BrowserTab, css, role }
 import server/scenarios { wait }
 import ./crew { Crew, SocketAndWall }
-import ./listing { WorkOrder }
 import ./main { play }
-import ./sign_off { Damage, Report }
 import ./photos
 
 with scenarios, test_tabs
@@ -13,9 +11,7 @@ with scenarios, test_tabs
 fn site_with_hole() -> Crew {
   crew = SocketAndWall().crew
   crew.set_waits(2, [1])
-  order = WorkOrder { title: "Hole", room_id: crew.kitchen, contractor_id: crew.pat_id }
-  report = Report { follow_ups: [Damage { id: 0, order }] }
-  crew.eli.send(Server.sign_off.mark_done(crew.seen(1), report))
+  crew.finish(crew.eli, 1, [crew.hole(crew.kitchen)])
   crew
 }
 

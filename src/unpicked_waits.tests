@@ -1,8 +1,7 @@
 // Text that's typed in a field for waits isn't a wait until a repair is picked for it.
 import test_tabs { BrowserTab, css }
 import server/scenarios { wait }
-import ./crew { Crew, SocketAndWall }
-import ./history
+import ./crew { Crew, SocketAndWall, history_read_by, listed }
 import ./main { play }
 import ./register
 
@@ -11,8 +10,6 @@ with scenarios, test_tabs
 const first_field = "What has to be done first?"
 const waits_field = "Waits for (optional)"
 const message = "Pick a repair from the list, or clear this text."
-
-fn repair_count(crew: Crew) -> Int { crew.mia.send(Server.register.lines()).size }
 
 fn messages(tab: BrowserTab, within: Str = "") -> List<Text> {
   tab.texts(css("{within} .wait-picker .field-error"))
@@ -27,7 +24,7 @@ test "a change of waits isn't saved while a repair is typed but not picked" {
     tab.press("tab")
     tab.click("Save")
     expect tab.is_visible(first_field) and messages(tab) == [message]
-    expect crew.waits_of(2) == [] and crew.mia.send(Server.history.of_repair(2)).size == 1
+    expect crew.waits_of(2) == [] and history_read_by(crew.mia, 2) == [listed]
 
     tab.click(first_field)
     tab.click(css("[role=option] strong", text: "#1 Move the socket"))
@@ -45,7 +42,7 @@ test "a new defect isn't listed with unpicked text, but is with only a space" {
     tab.type("Contractor", dee_id)
     tab.type(waits_field, "1 2")
     tab.press("enter")
-    expect repair_count(crew) == 2 and messages(tab) == [message]
+    expect crew.repair_count() == 2 and messages(tab) == [message]
     expect ["What's wrong?", "Room", "Contractor", waits_field].map(it => tab.value(it))
       == ["Scuff", crew.kitchen, dee_id, "1 2"]
 
@@ -65,7 +62,7 @@ test "a follow-up isn't recorded with unpicked text" {
     tab.type("Contractor", crew.pat_id)
     tab.type(waits_field, "#2, #4")
     tab.press("enter")
-    expect repair_count(crew) == 2 and messages(tab) == [message]
+    expect crew.repair_count() == 2 and messages(tab) == [message]
     expect tab.value("What's wrong?") == "Hole" and tab.value(waits_field) == "#2, #4"
   })
 }
@@ -87,7 +84,7 @@ test "a repair isn't marked done while one of its follow-ups has unpicked text" 
     for position in 1..=2 { add_row(tab, position, crew.pat_id) }
     tab.type(css("{row(2)} [role=combobox]"), "#2")
     tab.click("It's done")
-    expect crew.summary(1).status is :open and repair_count(crew) == 3
+    expect crew.summary(1).status is :open and crew.repair_count() == 3
     expect messages(tab, row(1)) == [] and messages(tab, row(2)) == [message]
   })
 }
@@ -104,7 +101,7 @@ test "unpicked text stays with its follow-up when another is removed, and goes w
     expect messages(tab, row(1)) == [message] and messages(tab, row(2)) == []
     tab.click("Remove follow-up 1")
     tab.click("It's done")
-    expect crew.summary(1).status is :done and repair_count(crew) == 3
+    expect crew.summary(1).status is :done and crew.repair_count() == 3
   })
 }
 

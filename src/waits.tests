@@ -1,34 +1,15 @@
 import tasks
 import test_tabs { BrowserTab, css }
 import server/scenarios { TestClient, kill, start, wait }
-import ./crew { Crew, ThreeTrades, change_by }
+import ./crew { Crew, ThreeTrades, change_by, history_read_by, listed }
 import ./chains
 import ./follow_ups
-import ./history
 import ./listing { WorkOrder }
 import ./main { play }
 import ./people { invited }
-import ./register
-import ./sign_off { Damage, Report }
+import ./sign_off
 
 with scenarios
-
-fn repair_count(crew: Crew) -> Int { crew.mia.send(Server.register.lines()).size }
-
-fn history_of(crew: Crew, number: Int) -> List<Text> {
-  crew.pat.send(Server.history.of_repair(number)).map(it => it.what)
-}
-
-fn damage(
-  crew: Crew,
-  id: Int,
-  title: Str,
-  waits_for: List<Int> = [],
-  rows: List<Int> = [],
-) -> Damage {
-  order = WorkOrder { title, room_id: crew.hall, contractor_id: crew.pat_id }
-  Damage { id, order, waits_for, waits_for_rows: rows }
-}
 
 // ## As a repair is listed
 
@@ -42,7 +23,8 @@ test "a defect or a follow-up can wait for any repairs that aren't withdrawn, an
     order = WorkOrder { title: "Drip", room_id: crew.hall, contractor_id: crew.pat_id }
     follow_up = dee.send(Server.follow_ups.record(3, order, none, [defect, 3]))
     expect crew.waits_of(defect) == [1, 2, 3] and crew.waits_of(follow_up) == [3, 4]
-    expect history_of(crew, each(defect, follow_up)) == ["listed it"]
+    expect history_read_by(crew.pat, defect) == [listed]
+    expect history_read_by(crew.pat, follow_up) == ["Dee listed it"]
     expect crew.eli.send(Server.waits.of_repair(3)).waited_for_by.map(it => it.number) == [4, 5]
   })
 }
@@ -51,21 +33,20 @@ test "a wait for an unknown or withdrawn repair is refused by name, and nothing 
   play(() => {
     ThreeTrades { crew, .. } = ThreeTrades()
     crew.withdraw(2)
-    order = WorkOrder { title: "Hole", room_id: crew.hall, contractor_id: crew.pat_id }
+    order = crew.hole(crew.hall).order
     for (wrong, message) in [
       (2, "#2 Crack has been withdrawn, so it can't be waited for."),
       (4, "There's no repair #4 to wait for."),  // That would be its own number.
       (0, "There's no repair #0 to wait for."),
     ] {
-      report = Report { follow_ups: [damage(crew, 1, "Hole", [3, wrong])] }
+      hole = crew.hole(crew.hall, waits_for: [3, wrong])
       expect crew.list("Hole", crew.hall, crew.pat_id, [3, wrong]) fails e and e.message == message
       expect crew.eli.send(Server.follow_ups.record(1, order, none, [3, wrong])) fails e
         and e.message == message
-      expect crew.eli.send(Server.sign_off.mark_done(crew.seen(1), report)) fails e
-        and e.message == message
+      expect crew.finish(crew.eli, 1, [hole]) fails e and e.message == message
     }
 
-    expect repair_count(crew) == 3 and crew.summary(1).status is :open
+    expect crew.repair_count() == 3 and crew.summary(1).status is :open
   })
 }
 
@@ -73,12 +54,12 @@ test "a follow-up that's sent with done can wait for listed repairs, and for ear
   play(() => {
     ThreeTrades { crew, .. } = ThreeTrades()
     follow_ups = [
-      damage(crew, 70, "Plaster", [1]),
-      damage(crew, 2, "Sand"),
-      damage(crew, 1, "Paint", [3], rows: [2, 70]),
+      crew.hole(crew.hall, 70, [1], title: "Plaster"),
+      crew.hole(crew.hall, 2, title: "Sand"),
+      crew.hole(crew.hall, 1, [3], rows: [2, 70], title: "Paint"),
     ]
 
-    crew.eli.send(Server.sign_off.mark_done(crew.seen(1), Report { follow_ups }))
+    crew.finish(crew.eli, 1, follow_ups)
     expect crew.waits_of(4) == [1] and crew.waits_of(5) == [] and crew.waits_of(6) == [3, 4, 5]
   })
 }
@@ -88,15 +69,15 @@ test "it can't wait for itself, a later row or one that isn't there" {
     ThreeTrades { crew, .. } = ThreeTrades()
     for row in [2, 3, 9] {
       follow_ups = [
-        damage(crew, 1, "Plaster"),
-        damage(crew, 2, "Sand", rows: [1, row]),
-        damage(crew, 3, "Paint"),
+        crew.hole(crew.hall, 1, title: "Plaster"),
+        crew.hole(crew.hall, 2, rows: [1, row], title: "Sand"),
+        crew.hole(crew.hall, 3, title: "Paint"),
       ]
-      expect crew.eli.send(Server.sign_off.mark_done(crew.seen(1), Report { follow_ups })) fails e
+      expect crew.finish(crew.eli, 1, follow_ups) fails e
         and e.message == "“Sand” can only wait for follow-ups that are above it."
     }
 
-    expect repair_count(crew) == 3 and crew.summary(1).status is :open
+    expect crew.repair_count() == 3 and crew.summary(1).status is :open
   })
 }
 
@@ -104,12 +85,12 @@ test "earlier rows count toward a follow-up's ten waits" {
   play(() => {
     ThreeTrades { crew, .. } = ThreeTrades()
     rows = List.filled_by(8, id => id)
-    holes = rows.map(id => damage(crew, id, "Hole"))
-    too_many = Report { follow_ups: holes + [damage(crew, 8, "Paint", [1, 2, 3], rows)] }
-    expect crew.eli.send(Server.sign_off.mark_done(crew.seen(1), too_many)) fails e
+    holes = rows.map(id => crew.hole(crew.hall, id))
+    too_many = holes + [crew.hole(crew.hall, 8, [1, 2, 3], rows, title: "Paint")]
+    expect crew.finish(crew.eli, 1, too_many) fails e
       and e.message == "A repair can wait for up to 10 others, and that's 11."
-    ten = Report { follow_ups: holes + [damage(crew, 8, "Paint", [2, 3, 3], rows)] }
-    crew.eli.send(Server.sign_off.mark_done(crew.seen(1), ten))
+    ten = holes + [crew.hole(crew.hall, 8, [2, 3, 3], rows, title: "Paint")]
+    crew.finish(crew.eli, 1, ten)
     expect crew.waits_of(12) == [2, 3, 4, 5, 6, 7, 8, 9, 10, 11]
   })
 }
@@ -122,14 +103,14 @@ test "each change to a repair's waits is one event, which says what was added or
     socket = crew.list_socket()
     changes: List<List<Int>> = [[2, 1], [1, 2, 1], [2, 3], []]
     for waits_for in changes { crew.set_waits(socket, waits_for) }
-    expect history_of(crew, socket) == [
-      "listed it",
-      "made it wait for #1, #2",
-      "made it wait for #3, and stopped it waiting for #1",
-      "stopped it waiting for #2, #3",
+    expect history_read_by(crew.pat, socket) == [
+      listed,
+      "Site manager made it wait for #1, #2",
+      "Site manager made it wait for #3, and stopped it waiting for #1",
+      "Site manager stopped it waiting for #2, #3",
     ]
 
-    expect history_of(crew, 2) == ["listed it"]
+    expect history_read_by(crew.pat, 2) == [listed]
   })
 }
 
@@ -164,7 +145,7 @@ test "a circle is refused, even through a withdrawn repair, and the refusal name
     crew.withdraw(2)
     expect crew.set_waits(1, [3]) fails e and e.message == no_circle
     expect crew.set_waits(1, [2]) fails e and e.message.starts_with("#2 Crack has been withdrawn")
-    expect crew.waits_of(1) == [] and history_of(crew, 1) == ["listed it"]
+    expect crew.waits_of(1) == [] and history_read_by(crew.pat, 1) == [listed]
   })
 }
 
@@ -391,7 +372,7 @@ test "a contractor puts three follow-ups in order as they finish, and only a man
     expect crew.waits_of(5) == [4] and crew.waits_of(6) == [5]
     for follow_up in added {
       expect follow_up.ancestry?.origin.number == 1
-        and history_of(crew, follow_up.number) == ["listed it"]
+        and history_read_by(crew.pat, follow_up.number) == ["Eli listed it"]
       expect crew.mia.send(Server.follow_ups.counted_against(follow_up.number))?.name == "Eli"
     }
 
