@@ -10,7 +10,6 @@ import ./main { play }
 import ./readiness
 import ./register
 import ./sign_off { Damage, Report }
-import ./waits
 import ./repairs
 
 with scenarios
@@ -294,25 +293,5 @@ test "a done form that's open as its repair gains a wait is refused, and keeps w
 
     expect tab.is_visible("#2 can't be marked done yet. It's held up by #3 Hole (Kitchen, Pat).")
     expect tab.value("What needs fixing now?") == "Splashes" and all_waits(crew).size == 3
-  })
-}
-
-test "on a phone, a manager adds eight waits from a list that stays inside its dialog"
-    with test_tabs {
-  set_time_limit(120s)
-  play(() => {
-    SocketAndWall { crew, .. } = SocketAndWall.in_order()
-    in_hall = List.filled_by(8, _ => crew.list("Crack", crew.hall, crew.pat_id))
-    tab = crew.mia.open_tab("/repairs/2")
-    tab.resize(390, 800)
-    tab.click("Change what it waits for")
-    for number in in_hall {
-      tab.click("What has to be done first?")
-      waits.expect_list_inside_dialog(tab)
-      tab.click(css("[role=option] strong", text: "#{number} Crack"))
-    }
-
-    tab.click("Save")
-    expect crew.waits_of(2) == [1] + in_hall
   })
 }

@@ -2,6 +2,7 @@ import tasks
 import test_tabs { css }
 import server/scenarios { wait }
 import ./crew { Crew }
+import ./form_steps { add_row }
 import ./main { play }
 import ./readiness
 import ./repairs
@@ -25,12 +26,7 @@ test "a contractor records the damage as they finish, once, whatever the network
     _ = crew.list_socket()
     tab = crew.eli.open_tab("/rooms/{crew.kitchen}")
     tab.click("Mark done #1")
-    for title in ["Oops", "Hole by the socket"] {
-      tab.click("Add a follow-up")
-      tab.type(css(".damage:last-of-type input[required]"), title)
-      tab.type(css(".damage:last-of-type .field-pair > :last-child select"), crew.pat_id)
-    }
-
+    for title in ["Oops", "Hole by the socket"] { add_row(tab, title, crew.pat_id) }
     tab.click("Remove follow-up 1")
     tab.set_network(each(:ok, :lost_request(1), :lost_reply(1), :repeat(5s)))
     tab.click("It's done")

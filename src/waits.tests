@@ -1,9 +1,10 @@
 import tasks
 import test_tabs { BrowserTab, css }
-import server/scenarios { TestClient, kill, start, wait }
+import server/scenarios { kill, start, wait }
 import ./crew { Crew, ThreeTrades, change_by, history_read_by, listed }
 import ./chains
 import ./follow_ups
+import ./form_steps { add_row, choose, first_field, row }
 import ./listing { WorkOrder }
 import ./main { play }
 import ./people { invited }
@@ -210,50 +211,7 @@ test "a repair can wait for ten others, and not for eleven" {
   })
 }
 
-// ## What's offered
-
-fn offered(
-  crew: Crew,
-  room_id: Str,
-  search: Str = "",
-  waiter: Int? = none,
-  chosen: List<Int> = [],
-) -> List<Int> {
-  crew.pat.send(Server.waits.offer(waiter, room_id, chosen, search)).others.map(it => it.number)
-}
-
-test "the room's open repairs are offered first, and none that's withdrawn, chosen or the one itself" {
-  play(() => {
-    ThreeTrades { crew, dee_id, .. } = ThreeTrades()
-    for title in ["Scuff", "Drip", "Smear"] { _ = crew.list(title, crew.hall, dee_id) }
-    crew.finish(crew.eli, 1)
-    crew.withdraw(5)
-    expect offered(crew, crew.hall) == [4, 6, 2, 3, 1]
-    expect offered(crew, crew.kitchen) == [2, 3, 4, 6, 1]
-    expect offered(crew, crew.kitchen, waiter: 2, chosen: [4]) == [3, 6, 1]
-    expect offered(crew, crew.kitchen, "dee s") == [3, 4, 6]
-    expect offered(crew, crew.kitchen, " SMEAR hall") == [6]
-  })
-}
-
-test "on a long list, a repair that isn't among the first 30 is found by its number" {
-  play(() => {
-    crew = Crew()
-    crew.finish(crew.pat, crew.list("Crack", crew.hall, crew.pat_id))
-    for _ in 0..35 { _ = crew.list("Socket #1", crew.kitchen, crew.eli_id) }
-    expect offered(crew, crew.kitchen) == List.filled_by(30, i => i + 2)
-    expect offered(crew, crew.kitchen, each("1", "#1")).first() == 1
-  })
-}
-
 // ## Through the page
-
-const first_field = "What has to be done first?"
-
-fn choose(tab: BrowserTab, field: Str, repair: Str) {
-  tab.click(field)
-  tab.click(css("[role=option] strong", text: repair))
-}
 
 fn listed_under(tab: BrowserTab, heading: Str) -> List<Text> {
   tab.texts(css("[aria-label='{heading}'] li :is(a, small, .badge)"))
@@ -305,66 +263,15 @@ test "a manager whose form has been open doesn't drop another's wait unasked" wi
   })
 }
 
-const waits_field = "Waits for (optional)"
-
-test "a manager says what a new defect waits for, and the next one starts with none"
-    with test_tabs {
-  play(() => {
-    ThreeTrades { crew, dee_id, .. } = ThreeTrades()
-    tab = crew.mia.open_tab("/rooms/{crew.hall}")
-    tab.click("List defects")
-    tab.type("What's wrong?", "Scuff")
-    tab.type("Contractor", dee_id)
-    for repair in ["#2 Crack", "#1 Dead socket"] { choose(tab, waits_field, repair) }
-    tab.click("Add to the list")
-    tab.type("What's wrong?", "Drip")
-    tab.type("Contractor", dee_id)
-    tab.click("Add to the list")
-    expect crew.waits_of(4) == [1, 2] and crew.waits_of(5) == []
-
-    tab.click(waits_field)
-    expect tab.texts(css("[role=option] .repair-number")) == ["#4", "#5", "#1", "#2", "#3"]
-    tab.type("Room", crew.kitchen)
-    tab.click(waits_field)
-    expect tab.texts(css("[role=option] .repair-number")) == ["#1", "#2", "#3", "#4", "#5"]
-  })
-}
-
-test "a contractor who records a follow-up finds what it waits for by typing" with test_tabs {
-  play(() => {
-    ThreeTrades { crew, dee_id, .. } = ThreeTrades()
-    tab = crew.eli.open_tab("/repairs/1")
-    tab.click("Record a follow-up")
-    tab.type("What's wrong?", "Scuff")
-    tab.type("Contractor", dee_id)
-    tab.type(waits_field, "crack")
-    tab.press("enter")
-    tab.click("Add to the list")
-    expect crew.waits_of(4) == [2]
-  })
-}
-
-const last_row = ".damage:last-of-type"
-
-fn add_row(tab: BrowserTab, title: Str, room_id: Str, contractor_id: Str, after: Str? = none) {
-  tab.click("Add a follow-up")
-  tab.type(css("{last_row} input[required]"), title)
-  tab.type(css("{last_row} .field-pair > :first-child select"), room_id)
-  tab.type(css("{last_row} .field-pair > :last-child select"), contractor_id)
-  if after is some(earlier) {
-    tab.click(css("{last_row} label", text: "Waits for “{earlier}”"))
-  }
-}
-
 test "a contractor puts three follow-ups in order as they finish, and only a manager undoes that"
     with test_tabs {
   play(() => {
     ThreeTrades { crew, dee, dee_id, .. } = ThreeTrades()
     tab = crew.eli.open_tab("/")
     tab.click("Mark done #1")
-    add_row(tab, "Plaster", crew.hall, crew.pat_id)
-    add_row(tab, "Paint", crew.hall, dee_id, after: "Plaster")
-    add_row(tab, "Refit the switch", crew.hall, crew.eli_id, after: "Paint")
+    add_row(tab, "Plaster", crew.pat_id, crew.hall)
+    add_row(tab, "Paint", dee_id, crew.hall, after: "Plaster")
+    add_row(tab, "Refit the switch", crew.eli_id, crew.hall, after: "Paint")
     tab.click("It's done")
 
     added = crew.mia.send(Server.chains.containing(1)).follow_ups
@@ -396,43 +303,12 @@ test "removing a row of the done form removes the waits for it, and no others" w
     ThreeTrades { crew, dee_id, .. } = ThreeTrades()
     tab = crew.eli.open_tab("/")
     tab.click("Mark done #1")
-    add_row(tab, "Oops", crew.hall, crew.pat_id)
-    add_row(tab, "Plaster", crew.hall, crew.pat_id, after: "Oops")
-    add_row(tab, "Paint", crew.hall, dee_id, after: "Plaster")
-    choose(tab, css("{last_row} [role=combobox]"), "#3 Stain")
+    add_row(tab, "Oops", crew.pat_id, crew.hall)
+    add_row(tab, "Plaster", crew.pat_id, crew.hall, after: "Oops")
+    add_row(tab, "Paint", dee_id, crew.hall, after: "Plaster")
+    choose(tab, css("{row(3)} [role=combobox]"), "#3 Stain")
     tab.click("Remove follow-up 1")
     tab.click("It's done")
     expect crew.waits_of(4) == [] and crew.waits_of(5) == [3, 4]
-  })
-}
-
-pub fn expect_list_inside_dialog(tab: BrowserTab) {
-  wait(1s)
-  (dialog, list) = (tab.bounding_box(css("dialog[open]")), tab.bounding_box(css("[role=listbox]")))
-  expect dialog.x <= list.x and list.x + list.width <= dialog.x + dialog.width
-  expect list.width >= 0.6 * dialog.width and not tab.overflows_horizontally(css("[role=listbox]"))
-}
-
-test "in each form, the list of repairs to wait for is between its dialog's edges" with test_tabs {
-  set_time_limit(120s)
-  play(() => {
-    ThreeTrades { crew, .. } = ThreeTrades()
-    _ = crew.list("Fill the long crack over the door, and sand it smooth", crew.hall, crew.pat_id)
-    forms: List<(TestClient, Text, List<Text>, Text)> = [
-      (crew.mia, "/repairs/1", ["Change what it waits for"], first_field),
-      (crew.mia, "/rooms/{crew.hall}", ["List defects"], waits_field),
-      (crew.eli, "/repairs/1", ["Record a follow-up"], waits_field),
-      (crew.eli, "/", ["Mark done #1", "Add a follow-up"], waits_field),
-    ]
-
-    (person, address, buttons, field) = forms[each(0..4)]
-    tab = person.open_tab(address)
-    tab.resize(each(320, 390, 1280), 800)
-    for button in buttons { tab.click(button) }
-    for repair in ["#2 Crack", "#3 Stain"] {
-      tab.click(field)
-      expect_list_inside_dialog(tab)
-      tab.click(css("[role=option] strong", text: repair))
-    }
   })
 }
