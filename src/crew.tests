@@ -1,5 +1,6 @@
 // The site that most scenes start from, and shorthand for what its people do.
 import calls { Edit, Seen }
+import time
 import server/scenarios { TestClient }
 import ./account { signed_in }
 import ./follow_ups
@@ -80,6 +81,10 @@ pub fn Crew.withdraw(self, number: Int) {
 
 pub fn Crew.give(self, number: Int, contractor_id: Str) {
   change_by(@mia, number, order => { order.contractor_id = contractor_id })
+}
+
+pub fn Crew.set_due(self, number: Int, day_of_march: Int) {
+  change_by(@mia, number, order => { order.due = time.Date.of(2027, 3, day_of_march) })
 }
 
 pub fn Crew.summary(self, number: Int) -> RepairSummary {

@@ -2,7 +2,7 @@ import calls { CallError, Seen }
 import tasks
 import test_tabs { css }
 import server/scenarios { TestClient, kill, start, wait }
-import ./crew { Crew, SocketAndWall }
+import ./crew { Crew, SocketAndWall, history_read_by }
 import ./history
 import ./main { play }
 import ./repairs { Version }
@@ -12,14 +12,18 @@ import ./people
 
 with scenarios
 
-const refusal = "You've made 500 entries in #1's history, so you can't add a note or take back “done”. You can still mark it done without a note."
+fn refusal(number: Int = 1) -> Text {
+  "You've made 500 entries in #{number}'s history, so you can't add a note or take back “done”. You can still mark it done without a note."
+}
 
-fn is_at_limit(error: CallError) -> Bool { error.kind is :invalid and error.message == refusal }
+fn is_at_limit(error: CallError, number: Int = 1) -> Bool {
+  error.kind is :invalid and error.message == refusal(number)
+}
 
-fn add_notes(crew: Crew, person: TestClient, count: Int) {
-  first = crew.summary(1).version.revision
+fn add_notes(crew: Crew, person: TestClient, count: Int, number: Int = 1) {
+  first = crew.summary(number).version.revision
   for revision in first..first + count {
-    person.send(Server.history.add_note(Seen.of(Version { number: 1, revision }), "Which wall?"))
+    person.send(Server.history.add_note(Seen.of(Version { number, revision }), "Which wall?"))
   }
 }
 
@@ -65,19 +69,19 @@ test "each form says why it's refused, and keeps what was entered" with test_tab
     tab = crew.eli.open_tab("/repairs/1")
     tab.type("Note", "One more.")
     tab.click("Add note")
-    expect tab.texts(css(".form-error")) == [refusal] and tab.value("Note") == "One more."
+    expect tab.texts(css(".form-error")) == [refusal()] and tab.value("Note") == "One more."
 
     tab.visit("/")
     tab.click("Mark done #1")
     tab.type("Note for the manager (optional)", "Rewired.")
     tab.click("It's done")
-    expect tab.texts(css("dialog .form-error")) == [refusal]
+    expect tab.texts(css("dialog .form-error")) == [refusal()]
     tab.type("Note for the manager (optional)", " ")
     tab.click("It's done")
 
     wait(2s)
     tab.click("Not done yet #1")
-    expect tab.has_text(css("#notices"), refusal)
+    expect tab.has_text(css("#notices"), refusal())
     expect crew.summary(1).status is :done and crew.summary(1).version.revision == 502
   })
 }
@@ -106,6 +110,32 @@ test "each contractor has 500 events of any kind on each repair, and a manager h
     expect crew.follow_up(crew.eli, 1, "Hole", crew.hall, crew.pat_id) == 4
     crew.mia.send(Server.people.set_role(crew.eli_id, :manager))
     add_notes(crew, crew.eli, 1)
+  })
+}
+
+test "listing a follow-up is one of a contractor's events on it, and not on its cause" {
+  set_time_limit(5m)
+  play(() => {
+    crew = SocketAndWall.in_order().crew
+    expect crew.follow_up(crew.eli, 1, "Loose box", crew.hall, crew.eli_id) == 3
+    add_notes(crew, crew.eli, 499, number: 3)
+    expect add_notes(crew, crew.eli, 1, number: 3) fails e and is_at_limit(e, number: 3)
+    add_notes(crew, crew.eli, 1)
+    crew.finish(crew.eli, 3)
+    expect crew.summary(3).status is :done
+  })
+}
+
+test "a follow-up still adds its wait to a repair on which its contractor has reached the limit" {
+  set_time_limit(5m)
+  play(() => {
+    crew = SocketAndWall.in_order().crew
+    crew.give(2, crew.eli_id)
+    add_notes(crew, crew.eli, 500, number: 2)
+    expect add_notes(crew, crew.eli, 1, number: 2) fails e and is_at_limit(e, number: 2)
+    crew.finish(crew.eli, 1, [crew.hole(crew.kitchen)])
+    expect crew.waits_of(2) == [1, 3]
+    expect history_read_by(crew.mia, 2).last() == "Eli made it wait for #3"
   })
 }
 

@@ -1,11 +1,12 @@
 import tasks
-import test_tabs { css }
-import server/scenarios { TestClient, anonymous, checkpoint, wait }
-import ./account { mailed_code, signed_in }
-import ./crew { Crew, change_by }
+import test_tabs { BrowserTab, css, open_tab }
+import server/scenarios { TestClient, anonymous, becomes_true, checkpoint, wait }
+import ./account { mailed_code, sign_in_by_form, signed_in }
+import ./crew { Crew, SocketAndWall, change_by }
 import ./main { play }
 import ./readiness
 import ./reset
+import ./rooms { RoomDetails }
 import ./sign_off
 
 // Returns someone whom Mia has invited, and their account's id.
@@ -88,6 +89,107 @@ test "a manager can disable another, even the first, but not themselves" with sc
     ann.send(Server.people.set_disabled(id_of(ann, "mia"), true))
     expect first.send(Server.people.list()) fails e and e.kind is :signed_out
     expect ann.send(Server.people.set_disabled(ann_id, true)) fails e and e.kind is :forbidden
+  })
+}
+
+// Returns the contractors that the form for a new defect offers.
+fn offered_contractors(crew: Crew) -> List<Text> {
+  tab = crew.mia.open_tab("/")
+  tab.click("List defects")
+  names = tab.texts(css(".field-pair > :last-child option:not([value=''])"))
+  tab.close()
+  names
+}
+
+fn choose_for_eli(office: BrowserTab, option: Str) {
+  office.click("Options for Eli")
+  office.click(option)
+}
+
+test "a disabled contractor can't sign in or be given work, until they're enabled again"
+    with scenarios, test_tabs {
+  play(() => {
+    crew = SocketAndWall.in_order().crew
+    (office, phone) = (crew.mia.open_tab("/people"), open_tab("/", browser: "phone"))
+    choose_for_eli(office, "Disable")
+    sign_in_by_form(phone, "eli", "a-password")
+    expect phone.is_visible("That account has been disabled.")
+    expect offered_contractors(crew) == ["Pat, Plasterer", "Dee, Decorator"]
+
+    choose_for_eli(office, "Enable")
+    sign_in_by_form(phone, "eli", "a-password")
+    expect offered_contractors(crew) == ["Eli, Electrician", "Pat, Plasterer", "Dee, Decorator"]
+    expect phone.texts(css("h1, .repair h3")) == ["My work", "#1 Move the socket"]
+    phone.click("Mark done #1")
+    phone.click("It's done")
+    expect crew.summary(1).status is :done
+  })
+}
+
+test "being disabled hides a contractor's screen, which has their note once they're signed in again"
+    with scenarios, test_tabs {
+  play(() => {
+    crew = SocketAndWall.in_order().crew
+    tab = crew.eli.open_tab("/repairs/1")
+    tab.type("Note", "Which wall?")
+    crew.mia.send(Server.people.set_disabled(crew.eli_id, true))
+    expect becomes_true(1m, () => tab.is_visible("Your session has ended."))
+    expect not tab.screen().contains("Move the socket")
+
+    crew.mia.send(Server.people.set_disabled(crew.eli_id, false))
+    sign_in_by_form(tab, "eli", "a-password")
+    expect tab.is_visible("#1 Move the socket") and tab.value("Note") == "Which wall?"
+    tab.click("Add note")
+    expect crew.summary(1).last_word == "Eli: Which wall?"
+  })
+}
+
+test "a contractor is promoted only after a question, and then finishes their repair but can't accept it"
+    with scenarios, test_tabs {
+  play(() => {
+    crew = SocketAndWall.in_order().crew
+    office = crew.mia.open_tab("/people")
+    choose_for_eli(office, "Make a manager")
+    expect office.is_visible("Make Eli a manager?")
+    office.click("Cancel")
+    expect not crew.eli.send(Server.account.me()).is_manager
+
+    choose_for_eli(office, "Make a manager")
+    office.click("Make them a manager")
+    expect crew.eli.send(Server.account.me()).is_manager
+    expect offered_contractors(crew) == ["Pat, Plasterer", "Dee, Decorator"]
+    tab = crew.eli.open_tab("/repairs/1")
+    tab.click("Mark done #1")
+    tab.click("It's done")
+    expect tab.texts(css("main > header button")) == ["Not done yet", "Send back"]
+  })
+}
+
+test "a person's and a room's new names show everywhere, add no event, and free the room's old one"
+    with scenarios, test_tabs {
+  play(() => {
+    crew = SocketAndWall.in_order().crew
+    crew.finish(crew.eli, 1, [crew.hole(crew.kitchen, title: "Plaster the hole")])
+    versions = [1, 2, 3].map(it => crew.summary(it).version)
+    tab = crew.mia.open_tab("/people")
+    choose_for_eli(tab, "Edit name and trade")
+    tab.type("Name", "Elias")
+    tab.click("Save")
+    tab.visit("/rooms/{crew.kitchen}")
+    tab.click("More")
+    tab.click("Rename room")
+    tab.type("Room name", "Galley")
+    tab.click("Save")
+
+    tab.visit("/repairs/2")
+    expect tab.texts(css(".open-wait")) == ["Held up by #3 Plaster the hole (Galley, Pat)"]
+    expect tab.texts(css(".timeline p")).last() == "Elias made it wait for #3"
+    tab.visit("/repairs/3")
+    expect tab.is_visible("Counted against Elias, Electrician")
+    expect crew.mia.get("/punch-list.csv").body.lines()[1]
+      == "1,Move the socket,Galley,Elias,Awaiting acceptance,,,,"
+    expect [1, 2, 3].map(it => crew.summary(it).version) == versions
+    _ = crew.mia.send(Server.rooms.add(RoomDetails { name: "Kitchen", floor: "" }))
   })
 }
 

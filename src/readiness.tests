@@ -1,7 +1,8 @@
 import test_tabs { css }
 import server/scenarios { becomes_true, wait }
-import ./crew { Crew, ThreeTrades }
+import ./crew { Crew, SocketAndWall, ThreeTrades, change_by }
 import ./main { play }
+import ./sign_off
 
 with scenarios, test_tabs
 
@@ -197,5 +198,24 @@ test "a room whose open repairs are all held is waiting on work in another" {
     expect tab.texts(css(".open-wait")) == ["Held up by #2 Crack (Kitchen, Pat)"]
     crew.finish(crew.pat, 2)
     expect becomes_true(15s, () => tab.texts(css(".verdict p")) == ["Not ready", "Waiting on Pat"])
+  })
+}
+
+test "moving a repair out makes a room ready, and sending back what it waits for holds it there" {
+  play(() => {
+    crew = SocketAndWall.in_order().crew
+    crew.finish(crew.eli, 1)
+    tab = crew.mia.open_tab("/")
+    expect tab.texts(css(".room .badge")) == ["Not ready", "No defects"]
+
+    change_by(crew.mia, 2, order => { order.room_id = crew.hall })
+    tab.reload()
+    expect tab.texts(css(".room .badge")) == ["Ready for inspection", "Not ready"]
+    expect tab.texts(css(".room p")) == ["1 repair to check", "Waiting on Dee"]
+
+    crew.mia.send(Server.sign_off.send_back(crew.seen(1), "Loose."))
+    tab.reload()
+    expect tab.texts(css(".room p"))
+      == ["Waiting on Eli", "Waiting on work in another room, with 1 repair held"]
   })
 }

@@ -1,6 +1,6 @@
 import test_tabs { BrowserTab, css }
 import server/scenarios { anonymous, becomes_true, wait }
-import ./crew { Crew, ThreeTrades, change_by }
+import ./crew { Crew, SocketAndWall, ThreeTrades, change_by }
 import ./main { play }
 
 with scenarios
@@ -72,6 +72,24 @@ test "each repair is found by whatever its row shows" with test_tabs {
     }
 
     expect missed == []
+  })
+}
+
+test "the table keeps its order and its page through a reload" with test_tabs {
+  play(() => {
+    SocketAndWall { crew, dee, .. } = SocketAndWall.in_order()
+    for _ in 3..=12 { _ = crew.list("Crack", crew.hall, crew.pat_id) }
+    for number in 1..=12 { crew.set_due(number, day_of_march: 20 - number) }
+    tab = dee.open_tab("/repairs")
+    tab.click(css("th button", text: "Due"))
+    tab.type("Rows per page", "10")
+    reloads = each(false, true)
+    if reloads { tab.reload() }
+    expect tab.texts(css(".repair-number")) == List.filled_by(10, i => "#{12 - i}")
+
+    tab.click("Next page")
+    if reloads { tab.reload() }
+    expect tab.texts(css(".repair-number")) == ["#2", "#1"] and tab.is_visible("11–12 of 12")
   })
 }
 

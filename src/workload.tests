@@ -115,17 +115,13 @@ test "a repair that became held under its done form moves once that's closed" {
 
 // ## Deadlines
 
-fn set_due(crew: Crew, number: Int, day_of_march: Int) {
-  change_by(crew.mia, number, order => { order.due = time.Date.of(2027, 3, day_of_march) })
-}
-
 fn rooms_of_eli(crew: Crew) -> List<Text> { crew.eli.open_tab("/").texts(css(".visit h2")) }
 
 test "a deadline passes up the line, as far as a repair that isn't open, and isn't shown there" {
   play(() => {
     ThreeTrades { crew, bathroom, .. } = ThreeTrades()
-    set_due(crew, 3, 3)
-    set_due(crew, crew.list("Bell", crew.hall, crew.eli_id), 6)
+    crew.set_due(3, 3)
+    crew.set_due(crew.list("Bell", crew.hall, crew.eli_id), 6)
     _ = crew.list("Fan", bathroom, crew.eli_id)
     expect rooms_of_eli(crew) == ["Hall", "Bathroom", "Kitchen"]
     crew.set_waits(2, [1])
@@ -143,7 +139,7 @@ test "the earliest date counts, wherever it is in the line" {
     ThreeTrades { crew, .. } = ThreeTrades.in_order()
     bell = crew.list("Bell", crew.hall, crew.eli_id)
     for (number, day) in [(1, first), (2, second), (3, third), (bell, 6)] {
-      set_due(crew, number, day)
+      crew.set_due(number, day)
     }
 
     expect rooms_of_eli(crew) == ["Kitchen", "Hall"]
@@ -153,9 +149,9 @@ test "the earliest date counts, wherever it is in the line" {
 test "a held repair's date hurries the room that's holding it up, and not its own" {
   play(() => {
     ThreeTrades { crew, bathroom, .. } = ThreeTrades()
-    set_due(crew, crew.list("Bell", crew.hall, crew.eli_id), 6)
+    crew.set_due(crew.list("Bell", crew.hall, crew.eli_id), 6)
     fan = crew.list("Fan", bathroom, crew.eli_id)
-    set_due(crew, crew.list("Lamp", crew.kitchen, crew.eli_id, [fan]), 3)
+    crew.set_due(crew.list("Lamp", crew.kitchen, crew.eli_id, [fan]), 3)
     expect rooms_of_eli(crew) == ["Bathroom", "Hall", "Kitchen"]
   })
 }
