@@ -6,20 +6,12 @@ import ../share/wording { Note }
 import ./access { Caller }
 import ./people
 import ./repairs { Version }
-import ./state { Deed, Event, Repair, State }
+import ./state { Event, Repair, State }
 
-pub fn record(
-  edit db: State,
-  tx: Tx,
-  number: Int,
-  repair: Repair,
-  deed: Deed,
-  note: Note? = none,
-  is_also_edited: Bool = false,
-) {
+pub fn record(edit db: State, number: Int, repair: Repair, event: Event, note: Note? = none) {
   revision = repair.revision + 1
   db.repairs.put(number, Repair { ..repair, revision })
-  db.history.insert((number, revision), Event { at: tx.now, by: tx.user_id, deed, is_also_edited })
+  db.history.insert((number, revision), event)
   if note is some(text) {
     db.notes.insert((number, revision), Private(repair.work.contractor_id, text))
   }
@@ -29,7 +21,7 @@ pub fn record(
 export mutation add_note(edit db: State, edit tx: Tx, seen: Seen<Version>, note: Note) {
   (number, repair) = repairs.as_seen(db, tx, seen, :add_to)
   access.check_event_limit(db, tx, number)
-  record(edit db, tx, number, repair, :noted, note)
+  record(edit db, number, repair, Event(tx, :noted), note)
 }
 
 pub data Entry { key revision: Int, at: Moment, who: Text, what: Text, note: Text? }
@@ -56,9 +48,7 @@ fn entry(db: State, caller: Caller, key: (Int, Int), event: Event) -> Entry? {
   note = access.note(db, caller, key)
   if event.deed is :noted and note is none { return none }
   who = people.name_tag(db, event.by).name
-  deed = describe(db, event.deed)
-  what = if event.is_also_edited { "edited it and {deed}" } else { deed }
-  Entry { revision: key.1, at: event.at, who, what, note }
+  Entry { revision: key.1, at: event.at, who, what: describe(db, event), note }
 }
 
 // Returns a note that nothing has followed yet, which a list shows so that it isn't missed.
@@ -68,10 +58,12 @@ pub fn last_word(db: State, caller: Caller, number: Int, revision: Int) -> Text?
   "{people.name_tag(db, event.by).name}: {try access.note(db, caller, (number, revision))}"
 }
 
-fn describe(db: State, deed: Deed) -> Text {
-  match deed {
+fn describe(db: State, event: Event) -> Text {
+  match event.deed {
     :listed => "listed it"
     :edited => "edited it"
+    :handed_over(_, to) if event.is_also_edited =>
+      "edited it and gave it to {people.name_tag(db, to).name}"
     :handed_over(_, to) | :reassigned(to) => "gave it to {people.name_tag(db, to).name}"
     :waits_changed(added, removed) => describe_waits(added, removed)
     :noted => "left a note"

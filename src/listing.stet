@@ -11,7 +11,7 @@ import ./history
 import ./people { NameTag }
 import ./roles
 import ./saved_text
-import ./state { Cause, database, Deed, Repair, State, Work }
+import ./state { Cause, database, Event, Repair, State, Work }
 import ./waits
 
 // Work as a form has it, before its room, its contractor and its date have been checked.
@@ -54,7 +54,7 @@ pub fn add_repair(
   }
 
   repair = Repair { work: order.as_work(), cause, waits_for: waits.checked(db, waits_for) }
-  history.record(edit db, tx, number, repair, :listed)
+  history.record(edit db, number, repair, Event(tx, :listed))
   proof circles.looking_ahead_is_safe(old db, db, number, behind: [number])
   number
 }
@@ -75,24 +75,22 @@ export mutation change(
   order = changes.over(saved)
   if order == saved { return order }
 
-  (from, to) = (saved.contractor_id, order.contractor_id)
-  is_reassigned = to != from
+  is_reassigned = order.contractor_id != saved.contractor_id
   check_room(db, order.room_id)
   if is_reassigned { check_contractor(db, tx, order.contractor_id) }
   if order.due != saved.due { check_due(order.due, tx.now) }
-  deed: Deed = if is_reassigned { :handed_over(from, to) } else { :edited }
   work = order.as_work()
-  is_also_edited = is_reassigned and work != Work { ..repair.work, contractor_id: to }
-  history.record(
-    edit db,
-    tx,
-    number,
-    Repair { ..repair, work },
-    deed,
-    is_also_edited: is_also_edited,
-  )
+  history.record(edit db, number, Repair { ..repair, work }, event_for(tx, repair.work, work))
   if is_reassigned { evidence.keep_photos_of(edit db, number) }
   order
+}
+
+// One save is one event, even if it both edits a repair and gives it to someone else.
+fn event_for(tx: Tx, was: Work, now: Work) -> Event {
+  (from, to) = (was.contractor_id, now.contractor_id)
+  if to == from { return Event(tx, :edited) }
+  is_also_edited = now != Work { ..was, contractor_id: to }
+  Event { ..Event(tx, :handed_over(from, to)), is_also_edited }
 }
 
 fn WorkOrder.new(work: Work) -> WorkOrder {

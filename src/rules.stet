@@ -7,7 +7,7 @@ import ./event_limit
 import ./evidence
 import ./handovers
 import ./roles { Role }
-import ./state { Deed, max_unsettled_follow_ups, Photo, Repair, State, Work }
+import ./state { Deed, Event, max_unsettled_follow_ups, Photo, Repair, State, Work }
 
 fn is_by_manager(tx: Tx) -> Bool { tx.role >= Role.manager.rank() }
 fn is_by_contractor_of(repair: Repair, tx: Tx) -> Bool { repair.work.contractor_id == tx.user_id }
@@ -186,23 +186,22 @@ pub fn events_are_true(before: State, after: State, tx: Tx) -> Bool {
   after.history.all_changes(before.history, (key, _, added) => {
     (number, revision) = key
     (some(event), some(now)) = (added, after.repairs.get(number)) else return false
-    if event.at != tx.now or revision != now.revision { return false }
     was = before.repairs.get(number)
-      else return revision == 1 and event.deed is :listed and not event.is_also_edited
-
-    was.revision.checked_add(1) == revision
-      and describes(event.deed, was, now, tx, has_note: after.notes.has(key))
-      and (event.deed is :edited or event.is_also_edited) == is_edited(was.work, now.work)
-      and (event.deed is :handed_over(_, _) or not event.is_also_edited)
+    revision == now.revision
+      and (was?.revision else 0).checked_add(1) == revision
+      and describes(event, was, now, tx, has_note: after.notes.has(key))
   })
 }
 
-// Whether anything differs but whose it is.
-fn is_edited(was: Work, now: Work) -> Bool {
-  Work { ..now, contractor_id: was.contractor_id } != was
-}
+fn describes(event: Event, old_row: Repair?, now: Repair, tx: Tx, has_note: Bool) -> Bool {
+  Event { at, deed, is_also_edited, .. } = event
+  if at != tx.now { return false }
+  was = old_row else return deed is :listed and not is_also_edited
 
-fn describes(deed: Deed, was: Repair, now: Repair, tx: Tx, has_note: Bool) -> Bool {
+  (from, to) = (was.work.contractor_id, now.work.contractor_id)
+  is_edited = Work { ..now.work, contractor_id: from } != was.work
+  if is_also_edited != (is_edited and to != from) { return false }
+
   if now.waits_for != was.waits_for {
     added = now.waits_for.filter(other => not was.waits_for.has(other))
     removed = was.waits_for.filter(other => not now.waits_for.has(other))
@@ -212,7 +211,6 @@ fn describes(deed: Deed, was: Repair, now: Repair, tx: Tx, has_note: Bool) -> Bo
   }
 
   if now.work != was.work {
-    (from, to) = (was.work.contractor_id, now.work.contractor_id)
     expected: Deed = if to != from { :handed_over(from, to) } else { :edited }
     return deed == expected and now.status == was.status
   }

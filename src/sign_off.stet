@@ -17,7 +17,7 @@ import ./listing { WorkOrder }
 import ./people
 import ./repairs { Version }
 import ./roles { Role }
-import ./state { Repair, State }
+import ./state { Event, Repair, State }
 
 // The id only tells the rows of a form apart.
 pub data Damage {
@@ -82,7 +82,7 @@ export mutation mark_done(edit db: State, edit tx: Tx, seen: Seen<Version>, repo
   (number, repair) = repairs.as_seen(db, tx, seen, :mark_done)
   note = Note.of(report.note)
   if note is not none { access.check_event_limit(db, tx, number) }
-  history.record(edit db, tx, number, Repair { ..repair, status: :done }, :marked_done, note)
+  history.record(edit db, number, Repair { ..repair, status: :done }, Event(tx, :marked_done), note)
 
   proof circles.only_new_waits_tie_knots(old db, db)
   follow_ups.add_all(edit db, tx, number, blamed_id: tx.user_id, report.follow_ups)
@@ -97,7 +97,7 @@ export mutation take_back(edit db: State, edit tx: Tx, seen: Seen<Version>) {
 
   (number, repair) = repairs.as_seen(db, tx, seen, :take_back)
   access.check_event_limit(db, tx, number)
-  history.record(edit db, tx, number, Repair { ..repair, status: :open }, :taken_back)
+  history.record(edit db, number, Repair { ..repair, status: :open }, Event(tx, :taken_back))
 }
 
 export mutation accept(edit db: State, edit tx: Tx, seen: Seen<Version>) {
@@ -106,7 +106,7 @@ export mutation accept(edit db: State, edit tx: Tx, seen: Seen<Version>) {
   claim if succeeds { has_status(db, seen, :accepted) }
 
   (number, repair) = repairs.as_seen(db, tx, seen, :accept)
-  history.record(edit db, tx, number, Repair { ..repair, status: :accepted }, :accepted)
+  history.record(edit db, number, Repair { ..repair, status: :accepted }, Event(tx, :accepted))
   evidence.keep_photos_of(edit db, number)
 }
 
@@ -115,13 +115,13 @@ export mutation send_back(edit db: State, edit tx: Tx, seen: Seen<Version>, reas
   claim if succeeds { has_status(db, seen, :open) }
 
   (number, repair) = repairs.as_seen(db, tx, seen, :send_back)
-  history.record(edit db, tx, number, Repair { ..repair, status: :open }, :sent_back, reason)
+  history.record(edit db, number, Repair { ..repair, status: :open }, Event(tx, :sent_back), reason)
   evidence.keep_photos_of(edit db, number)
 }
 
 export mutation withdraw(edit db: State, edit tx: Tx, seen: Seen<Version>, reason: Note) {
   (number, repair) = repairs.as_seen(db, tx, seen, :withdraw)
-  history.record(edit db, tx, number, Repair { ..repair, status: :withdrawn }, :withdrawn, reason)
+  history.record(edit db, number, Repair { ..repair, status: :withdrawn }, Event(tx, :withdrawn), reason)
 }
 
 export mutation reopen(edit db: State, edit tx: Tx, seen: Seen<Version>, reason: Note) {
@@ -133,5 +133,5 @@ export mutation reopen(edit db: State, edit tx: Tx, seen: Seen<Version>, reason:
     )
   }
 
-  history.record(edit db, tx, number, Repair { ..repair, status: :open }, :reopened, reason)
+  history.record(edit db, number, Repair { ..repair, status: :open }, Event(tx, :reopened), reason)
 }

@@ -99,6 +99,10 @@ pub type Deed =
 // `is_also_edited` says that a handover was saved with an edit. Earlier releases didn't save that.
 pub data Event { at: Moment, by: Text, deed: Deed, is_also_edited: Bool = false }
 
+pub fn Event.new(tx: saved_state.Tx, deed: Deed) -> Event {
+  Event { at: tx.now, by: tx.user_id, deed }
+}
+
 // Earlier releases didn't save `is_evidence`, so ask evidence.stet.
 pub data Photo { repair: Int, file: SavedFile, by: Text, at: Moment, is_evidence: Bool? = none }
 pub data PhotoIndexes { repair: store.Index<Int> }
