@@ -139,6 +139,28 @@ test "a follow-up still adds its wait to a repair on which its contractor has re
   })
 }
 
+test "the limit is the last reason given, after the person, the status, being held and a stale screen" {
+  set_time_limit(5m)
+  play(() => {
+    crew = SocketAndWall().crew
+    older = crew.seen(1)
+    add_notes(crew, crew.eli, 500)
+    with_note = Report { note: "Rewired." }
+    expect crew.eli.send(Server.sign_off.mark_done(older, with_note)) fails e
+      and e.code == "changed_elsewhere"
+    expect crew.eli.send(Server.history.add_note(older, "Which wall?")) fails e
+      and e.code == "changed_elsewhere"
+
+    crew.set_waits(1, [2])
+    expect crew.eli.send(Server.sign_off.mark_done(older, with_note)) fails e
+      and e.message.starts_with("#1 can't be marked done yet.")
+    expect crew.pat.send(Server.sign_off.mark_done(older, with_note)) fails e
+      and e.message == "Only its own contractor can say if a repair is done."
+    expect crew.eli.send(Server.sign_off.take_back(older)) fails e
+      and e.message == "That repair is open at the moment."
+  })
+}
+
 test "notes that are sent at the same moment don't get past the limit" {
   set_time_limit(5m)
   play(() => {

@@ -3,6 +3,7 @@ import test_tabs { BrowserTab, css, open_tab }
 import server/scenarios { TestClient, anonymous, becomes_true, checkpoint, wait }
 import ./account { mailed_code, sign_in_by_form, signed_in }
 import ./crew { Crew, SocketAndWall, change_by }
+import ./history
 import ./main { play }
 import ./readiness
 import ./reset
@@ -232,6 +233,18 @@ test "a repair isn't reopened for someone whose invitation was withdrawn"
     tab.click("Reopen it")
     expect crew.mia.send(Server.readiness.one_room(crew.hall)).waiting_on.is_empty()
     expect tab.is_visible("Jo's invitation was withdrawn. List this repair again for someone else.")
+  })
+}
+
+test "a stale screen is told so before it's told of the withdrawn invitation" with scenarios {
+  play(() => {
+    crew = Crew()
+    (door, jo_id) = withdrawn_from_jo(crew)
+    older = crew.seen(door)
+    crew.mia.send(Server.history.add_note(older, "Jo isn't coming."))
+    crew.mia.send(Server.people.withdraw(jo_id))
+    expect crew.mia.send(Server.sign_off.reopen(older, "It still sticks.")) fails e
+      and e.code == "changed_elsewhere"
   })
 }
 
