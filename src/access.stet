@@ -9,7 +9,7 @@ import ./evidence
 import ./handovers
 import ./people
 import ./roles { Role }
-import ./state { Event, max_unsettled_follow_ups, Photo, Repair, Room, State }
+import ./state { Deed, Event, max_unsettled_follow_ups, Photo, Repair, Room, State }
 
 // Someone who is signed in. Only this module can make one, so no code can ask as someone else.
 pub check Caller { pub readonly id: Text, pub readonly is_manager: Bool }
@@ -195,45 +195,51 @@ pub type Action =
   | add_to
   | change
 
+// A call is refused for the first of these that applies:
+// 1. A `Refusal`, which also keeps the page from offering the action.
+// 2. A screen that's out of date, which `repairs.as_seen` finds.
+// 3. One of the two in `check_event`, for which the action is still offered.
+type Refusal = said(Str) | held
+
 // Returns the repair if the caller may do `action` to it. Otherwise the page shows why they may
 // not.
 pub fn repair_for(db: State, tx: Tx, number: Int, action: Action) -> Repair {
   caller = actor(tx)
   found = repair(db, caller, number)
   has_had = is_contractor_who_has_had(db, caller, number)
-  if refusal(caller, found, has_had, action) is some(reason) { fail calls.forbidden(reason) }
-  if action is :mark_done and is_held(db, caller, found) {
-    holders = open_waits(db, caller, found).map(row => whereabouts(db, caller, row.0, row.1))
-    fail calls.forbidden(
-      "#{number} can't be marked done yet. It's held up by {holders.join(" and ")}."
-    )
-  }
-
-  found
+  why = refusal(db, caller, found, has_had, action) else return found
+  fail calls.forbidden(match why {
+    :said(reason) => Text(reason)
+    :held => "#{number} can't be marked done yet. It's held up by {holders(db, caller, found)}."
+  })
 }
 
-fn whereabouts(db: State, caller: Caller, number: Int, saved: Repair) -> Text {
-  contractor = people.name_tag(db, saved.work.contractor_id).name
-  "#{number} {saved.work.title} ({room_of(db, caller, saved).name}, {contractor})"
+fn holders(db: State, caller: Caller, saved: Repair) -> Text {
+  named = open_waits(db, caller, saved).map(((number, holder)) => {
+    contractor = people.name_tag(db, holder.work.contractor_id).name
+    "#{number} {holder.work.title} ({room_of(db, caller, holder).name}, {contractor})"
+  })
+
+  named.join(" and ")
 }
 
 // The page offers these, so it never has to test who is looking.
 pub fn allowed_actions(db: State, caller: Caller, number: Int, saved: Repair) -> List<Action> {
   has_had = is_contractor_who_has_had(db, caller, number)
-  has_to_wait = is_held(db, caller, saved)
-  Action.all.filter(action => {
-    refusal(caller, saved, has_had, action) is none and not (action is :mark_done and has_to_wait)
-  })
+  Action.all.filter(action => refusal(db, caller, saved, has_had, action) is none)
 }
 
 fn is_contractor_who_has_had(db: State, caller: Caller, number: Int) -> Bool {
   not caller.is_manager and handovers.has_had(db, number, caller.id)
 }
 
-fn refusal(caller: Caller, saved: Repair, has_had: Bool, action: Action) -> Str? {
+fn refusal(db: State, caller: Caller, saved: Repair, has_had: Bool, action: Action) -> Refusal? {
   // `State.rules` would hold if everything were refused, so these say exactly what's let through.
   spec is_own = saved.work.contractor_id == caller.id
-  claim if action is :mark_done { (result is none) == (is_own and saved.status is :open) }
+  claim if action is :mark_done {
+    (result is none) == (is_own and saved.status is :open and not is_held(db, caller, saved))
+  }
+
   claim if action is :accept {
     (result is none) == (caller.is_manager and not is_own and saved.status is :done)
   }
@@ -252,8 +258,9 @@ fn refusal(caller: Caller, saved: Repair, has_had: Bool, action: Action) -> Str?
   claim if result is none and action is not :record_follow_up { caller.is_manager or is_own }
 
   is_theirs = saved.work.contractor_id == caller.id or (has_had and action is :record_follow_up)
-  for_person = wrong_person(action, caller.is_manager, is_theirs)
-  if for_person is none { wrong_moment(action, saved.status) } else { for_person }
+  if wrong_person(action, caller.is_manager, is_theirs) is some(reason) { return :said(reason) }
+  if wrong_moment(action, saved.status) is some(reason) { return :said(reason) }
+  if action is :mark_done and is_held(db, caller, saved) { :held } else { none }
 }
 
 // In both tables, the first row that matches wins.
@@ -280,12 +287,21 @@ table wrong_moment(action: Action, status: Status) -> Str? {
   _                                   | :withdrawn                  => "That repair has been withdrawn."
 }
 
-// This goes before a note, or taking back "done".
-pub fn check_event_limit(db: State, tx: Tx, number: Int) {
+// `history.record` asks this before it saves any event. These two are refused but still offered,
+// so that whoever tries is told why, and what to do instead.
+pub fn check_event(db: State, tx: Tx, number: Int, saved: Repair, deed: Deed, has_note: Bool) {
   caller = actor(tx)
-  if not caller.is_manager and event_limit.is_reached(db, number, caller.id) {
+  is_limited = (has_note or deed is :taken_back) and not caller.is_manager
+  if is_limited and event_limit.is_reached(db, number, caller.id) {
     fail calls.invalid(
       "You've made {max_events} entries in #{number}'s history, so you can't add a note or take back “done”. You can still mark it done without a note."
+    )
+  }
+
+  if deed is :reopened and tx.members.get(saved.work.contractor_id) is none {
+    name = people.name_tag(db, saved.work.contractor_id).name
+    fail calls.invalid(
+      "{name}'s invitation was withdrawn. List this repair again for someone else."
     )
   }
 }

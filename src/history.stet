@@ -8,7 +8,8 @@ import ./people
 import ./repairs { Version }
 import ./state { Event, Repair, State }
 
-pub fn record(edit db: State, number: Int, repair: Repair, event: Event, note: Note? = none) {
+pub fn record(edit db: State, tx: Tx, number: Int, repair: Repair, event: Event, note: Note? = none) {
+  access.check_event(db, tx, number, repair, event.deed, has_note: note is not none)
   revision = repair.revision + 1
   db.repairs.put(number, Repair { ..repair, revision })
   db.history.insert((number, revision), event)
@@ -20,8 +21,7 @@ pub fn record(edit db: State, number: Int, repair: Repair, event: Event, note: N
 // This takes a Seen, so that a note isn't shown to someone who has just been given the repair.
 export mutation add_note(edit db: State, edit tx: Tx, seen: Seen<Version>, note: Note) {
   (number, repair) = repairs.as_seen(db, tx, seen, :add_to)
-  access.check_event_limit(db, tx, number)
-  record(edit db, number, repair, Event(tx, :noted), note)
+  record(edit db, tx, number, repair, Event(tx, :noted), note)
 }
 
 pub data Entry { key revision: Int, at: Moment, who: Text, what: Text, note: Text? }

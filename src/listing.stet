@@ -54,7 +54,7 @@ pub fn add_repair(
   }
 
   repair = Repair { work: order.as_work(), cause, waits_for: waits.checked(db, waits_for) }
-  history.record(edit db, number, repair, Event(tx, :listed))
+  history.record(edit db, tx, number, repair, Event(tx, :listed))
   proof circles.looking_ahead_is_safe(old db, db, number, behind: [number])
   number
 }
@@ -80,7 +80,7 @@ export mutation change(
   if is_reassigned { check_contractor(db, tx, order.contractor_id) }
   if order.due != saved.due { check_due(order.due, tx.now) }
   work = order.as_work()
-  history.record(edit db, number, Repair { ..repair, work }, event_for(tx, repair.work, work))
+  history.record(edit db, tx, number, Repair { ..repair, work }, event_for(tx, repair.work, work))
   if is_reassigned { evidence.keep_photos_of(edit db, number) }
   order
 }

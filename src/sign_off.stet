@@ -4,7 +4,6 @@ import calls { Seen }
 import server/backend { Tx }
 import ../share/status { Status }
 import ../share/wording { Description, has_words, Note }
-import ./access
 import ./circles
 import ./event_limit
 import ./evidence
@@ -14,7 +13,6 @@ import ./history
 import ./holds
 import ./lineage
 import ./listing { WorkOrder }
-import ./people
 import ./repairs { Version }
 import ./roles { Role }
 import ./state { Event, Repair, State }
@@ -80,9 +78,8 @@ export mutation mark_done(edit db: State, edit tx: Tx, seen: Seen<Version>, repo
   claim if succeeds and lineage.is_traceable(old db) { lineage.is_traceable(db) }
 
   (number, repair) = repairs.as_seen(db, tx, seen, :mark_done)
-  note = Note.of(report.note)
-  if note is not none { access.check_event_limit(db, tx, number) }
-  history.record(edit db, number, Repair { ..repair, status: :done }, Event(tx, :marked_done), note)
+  done = Repair { ..repair, status: :done }
+  history.record(edit db, tx, number, done, Event(tx, :marked_done), Note.of(report.note))
 
   proof circles.only_new_waits_tie_knots(old db, db)
   follow_ups.add_all(edit db, tx, number, blamed_id: tx.user_id, report.follow_ups)
@@ -96,8 +93,8 @@ export mutation take_back(edit db: State, edit tx: Tx, seen: Seen<Version>) {
   claim if succeeds { has_status(db, seen, :open) }
 
   (number, repair) = repairs.as_seen(db, tx, seen, :take_back)
-  access.check_event_limit(db, tx, number)
-  history.record(edit db, number, Repair { ..repair, status: :open }, Event(tx, :taken_back))
+  open = Repair { ..repair, status: :open }
+  history.record(edit db, tx, number, open, Event(tx, :taken_back))
 }
 
 export mutation accept(edit db: State, edit tx: Tx, seen: Seen<Version>) {
@@ -106,7 +103,8 @@ export mutation accept(edit db: State, edit tx: Tx, seen: Seen<Version>) {
   claim if succeeds { has_status(db, seen, :accepted) }
 
   (number, repair) = repairs.as_seen(db, tx, seen, :accept)
-  history.record(edit db, number, Repair { ..repair, status: :accepted }, Event(tx, :accepted))
+  accepted = Repair { ..repair, status: :accepted }
+  history.record(edit db, tx, number, accepted, Event(tx, :accepted))
   evidence.keep_photos_of(edit db, number)
 }
 
@@ -115,23 +113,19 @@ export mutation send_back(edit db: State, edit tx: Tx, seen: Seen<Version>, reas
   claim if succeeds { has_status(db, seen, :open) }
 
   (number, repair) = repairs.as_seen(db, tx, seen, :send_back)
-  history.record(edit db, number, Repair { ..repair, status: :open }, Event(tx, :sent_back), reason)
+  open = Repair { ..repair, status: :open }
+  history.record(edit db, tx, number, open, Event(tx, :sent_back), reason)
   evidence.keep_photos_of(edit db, number)
 }
 
 export mutation withdraw(edit db: State, edit tx: Tx, seen: Seen<Version>, reason: Note) {
   (number, repair) = repairs.as_seen(db, tx, seen, :withdraw)
-  history.record(edit db, number, Repair { ..repair, status: :withdrawn }, Event(tx, :withdrawn), reason)
+  withdrawn = Repair { ..repair, status: :withdrawn }
+  history.record(edit db, tx, number, withdrawn, Event(tx, :withdrawn), reason)
 }
 
 export mutation reopen(edit db: State, edit tx: Tx, seen: Seen<Version>, reason: Note) {
   (number, repair) = repairs.as_seen(db, tx, seen, :reopen)
-  if tx.members.get(repair.work.contractor_id) is none {
-    name = people.name_tag(db, repair.work.contractor_id).name
-    fail calls.invalid(
-      "{name}'s invitation was withdrawn. List this repair again for someone else."
-    )
-  }
-
-  history.record(edit db, number, Repair { ..repair, status: :open }, Event(tx, :reopened), reason)
+  open = Repair { ..repair, status: :open }
+  history.record(edit db, tx, number, open, Event(tx, :reopened), reason)
 }

@@ -45,7 +45,7 @@ pub fn save(edit db: State, tx: Tx, number: Int, repair: Repair, waits_for: List
   added = waits_for.filter(other => not repair.waits_for.has(other))
   removed = repair.waits_for.filter(other => not waits_for.has(other))
   changed = Repair { ..repair, waits_for }
-  history.record(edit db, number, changed, Event(tx, :waits_changed(added, removed)))
+  history.record(edit db, tx, number, changed, Event(tx, :waits_changed(added, removed)))
 }
 
 // Returns the numbers as they're to be saved, or refuses the first new one that can't be waited
