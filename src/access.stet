@@ -6,10 +6,11 @@ import server/private_rows
 import ../share/status { Status }
 import ./event_limit { max_events }
 import ./evidence
+import ./follow_up_limit
 import ./handovers
 import ./people
 import ./roles { Role }
-import ./state { Deed, Event, max_unsettled_follow_ups, Photo, Repair, Room, State }
+import ./state { Deed, Event, Photo, Repair, Room, State }
 
 // Someone who is signed in. Only this module can make one, so no code can ask as someone else.
 pub check Caller { pub readonly id: Text, pub readonly is_manager: Bool }
@@ -335,9 +336,12 @@ pub fn whom_to_blame(db: State, tx: Tx, number: Int, named: Text?) -> Text {
   id
 }
 
-pub fn has_too_many_follow_ups(db: State, caller: Caller) -> Bool {
-  not caller.is_manager
-    and db.repairs.count_by(it => it.unsettled, caller.id) > max_unsettled_follow_ups
+// This goes after a follow-up is listed, so that it's counted.
+pub fn check_follow_up_limit(db: State, tx: Tx) {
+  caller = actor(tx)
+  if not caller.is_manager and follow_up_limit.is_exceeded(db, caller.id) {
+    fail calls.invalid("You've left too many follow-ups waiting. Ask the manager to record more.")
+  }
 }
 
 // ## Photos

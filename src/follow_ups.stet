@@ -4,6 +4,7 @@ import server/backend { Tx, User }
 import ../share/wording { has_words }
 import ./access
 import ./circles
+import ./follow_up_limit
 import ./follow_up_waits { Batch }
 import ./handovers
 import ./lineage
@@ -71,7 +72,7 @@ pub fn add_all(edit db: State, tx: Tx, caused_by: Int, blamed_id: Str, reported:
   // The rest are for the proofs of `State.rules` and `State.invariants`, which don't look inside.
   claim if succeeds and circles.is_untangled(old db) { circles.is_untangled(db) }
   claim if succeeds and not reported.is_empty() {
-    not access.has_too_many_follow_ups(db, access.actor(tx))
+    tx.role >= Role.manager.rank() or not follow_up_limit.is_exceeded(db, tx.user_id)
   }
 
   claim if succeeds and lineage.is_traceable(old db) { lineage.is_traceable(db) }
@@ -105,11 +106,13 @@ pub fn add_all(edit db: State, tx: Tx, caused_by: Int, blamed_id: Str, reported:
 
     waits_for = damage.waits_for + rows_waited_for(damage, numbers_by_id)
     numbers_by_id[damage.id] = add(edit db, tx, caused_by, damage.order, blamed_id, waits_for)
-    check_limit(db, tx)
+    access.check_follow_up_limit(db, tx)
   }
 
   follow_up_waits.add(edit db, tx, Batch { caused_by, last_listed })
-  check_limit(db, tx)  // Waits don't change the count, but a proof can't follow it through a loop.
+
+  // Waits don't change the count, but a proof can't follow it through a loop.
+  access.check_follow_up_limit(db, tx)
 }
 
 fn rows_waited_for(damage: Damage, numbers_by_id: Map<Int, Int>) -> List<Int> {
@@ -151,12 +154,6 @@ fn add(
   }
 
   listing.add_repair(edit db, tx, order, cause, waits_for)
-}
-
-fn check_limit(db: State, tx: Tx) {
-  if access.has_too_many_follow_ups(db, access.actor(tx)) {
-    fail calls.invalid("You've left too many follow-ups waiting. Ask the manager to record more.")
-  }
 }
 
 // Each piece of damage is then open in the room that it's in, so that room can't look ready.

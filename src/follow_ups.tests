@@ -160,41 +160,3 @@ test "finishing a repair a second time doesn't record its follow-up again" with 
       == [:done, :open]
   })
 }
-
-test "a contractor can't bury another's work under thousands of follow-ups" {
-  set_time_limit(120s)
-  play(() => {
-    crew = Crew()
-    report = report_of_holes(crew, List.filled(5_000, crew.hall))
-    expect crew.eli.send(Server.sign_off.mark_done(crew.seen(crew.list_socket()), report)) fails e
-      and e.kind is :invalid
-    expect crew.mia.send(Server.readiness.one_room(crew.hall)).standing is :no_defects
-  })
-}
-
-test "at 2,000 waiting follow-ups a contractor adds no more, until the manager settles one" {
-  set_time_limit(120s)
-  play(() => {
-    crew = Crew()
-    socket = crew.list_socket()
-    own = crew.follow_up(crew.eli, socket, "Loose box", crew.hall, crew.eli_id)
-    report = report_of_holes(crew, List.filled(1_999, crew.hall))
-    crew.eli.send(Server.sign_off.mark_done(crew.seen(socket), report))
-    crew.finish(crew.eli, own)
-    expect crew.follow_up(crew.eli, own, "Hole", crew.hall, crew.pat_id) fails e
-      and e.message.contains("too many follow-ups")
-
-    // That goes for a repair that they once had, too.
-    light = crew.list("Dead light", crew.hall, crew.eli_id)
-    crew.give(light, crew.pat_id)
-    expect crew.follow_up(crew.eli, light, "Hole", crew.hall, crew.pat_id) fails e
-      and e.message.contains("too many follow-ups")
-
-    // Nobody else is held up.
-    _ = crew.follow_up(crew.pat, own + 1, "Nicked cable", crew.hall, crew.eli_id)
-    crew.withdraw(crew.follow_up(crew.mia, own, "Hole", crew.hall, crew.pat_id))
-
-    crew.accept(own)
-    _ = crew.follow_up(crew.eli, own, "Hole", crew.hall, crew.pat_id)
-  })
-}

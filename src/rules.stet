@@ -5,9 +5,10 @@ import ../share/wait_lists { max_waits }
 import ../share/wording { has_words }
 import ./event_limit
 import ./evidence
+import ./follow_up_limit { max_unsettled_follow_ups }
 import ./handovers
 import ./roles { Role }
-import ./state { Deed, Event, max_unsettled_follow_ups, Photo, Repair, State, Work }
+import ./state { Deed, Event, Photo, Repair, State, Work }
 
 fn is_by_manager(tx: Tx) -> Bool { tx.role >= Role.manager.rank() }
 fn is_by_contractor_of(repair: Repair, tx: Tx) -> Bool { repair.work.contractor_id == tx.user_id }
@@ -38,7 +39,7 @@ pub fn contractor_blames_only_self(before: State, after: State, tx: Tx) -> Bool 
 }
 
 // Only a manager accepts or withdraws a follow-up, so no contractor can make room for more.
-pub fn contractor_stays_within_limit(before: State, after: State, tx: Tx) -> Bool {
+pub fn contractor_stays_within_follow_up_limit(before: State, after: State, tx: Tx) -> Bool {
   is_by_manager(tx)
     or after.repairs.size() <= before.repairs.size()
     or after.repairs.count_by(it => it.unsettled, tx.user_id) <= max_unsettled_follow_ups

@@ -45,7 +45,7 @@ spec fn is_own(db: State, tx: Tx, seen: Seen<Version>) -> Bool {
 
 spec fn is_manager(tx: Tx) -> Bool { tx.role >= Role.manager.rank() }
 
-spec fn is_within_limit(db: State, tx: Tx, seen: Seen<Version>) -> Bool {
+spec fn is_within_event_limit(db: State, tx: Tx, seen: Seen<Version>) -> Bool {
   is_manager(tx) or not event_limit.is_reached(db, seen.value.number, tx.user_id)
 }
 
@@ -57,7 +57,7 @@ export mutation mark_done(edit db: State, edit tx: Tx, seen: Seen<Version>, repo
       == (is_own(old db, old tx, seen)
         and is_current(old db, seen, :open)
         and not holds.is_held(old db, seen.value.number)
-        and (not has_words(report.note) or is_within_limit(old db, old tx, seen)))
+        and (not has_words(report.note) or is_within_event_limit(old db, old tx, seen)))
   }
 
   claim if succeeds {
@@ -89,7 +89,7 @@ export mutation take_back(edit db: State, edit tx: Tx, seen: Seen<Version>) {
   claim succeeds
     == (is_own(old db, old tx, seen)
       and is_current(old db, seen, :done)
-      and is_within_limit(old db, old tx, seen))
+      and is_within_event_limit(old db, old tx, seen))
   claim if succeeds { has_status(db, seen, :open) }
 
   (number, repair) = repairs.as_seen(db, tx, seen, :take_back)

@@ -51,10 +51,6 @@ pub data RepairIndexes {
   waits_for: store.Index<Int>,
 }
 
-// No repair is deleted, so without a limit one contractor could make the lists too long to load,
-// for good. This allows five in each room of a 400-room hotel.
-pub const max_unsettled_follow_ups = 2_000
-
 pub RepairIndexes is store.Indexes<Int, Repair> {
   fn add_keys(edit self, _number: Int, repair: Repair) {
     @room.add(repair.work.room_id)
@@ -170,7 +166,7 @@ pub State is saved_state.Stored {
 
     flooding = tx.keeps_rule(
       "a contractor can't flood the list",
-      rules.contractor_stays_within_limit(before, after, tx),
+      rules.contractor_stays_within_follow_up_limit(before, after, tx),
     )
     proved require flooding
 
