@@ -8,7 +8,14 @@ import ./people
 import ./repairs { Version }
 import ./state { Event, Repair, State }
 
-pub fn record(edit db: State, tx: Tx, number: Int, repair: Repair, event: Event, note: Note? = none) {
+pub fn record(
+  edit db: State,
+  tx: Tx,
+  number: Int,
+  repair: Repair,
+  event: Event,
+  note: Note? = none,
+) {
   access.check_event(db, tx, number, repair, event.deed, has_note: note is not none)
   revision = repair.revision + 1
   db.repairs.put(number, Repair { ..repair, revision })

@@ -4,7 +4,8 @@ import extra/tree_view
 import extra/viewers/trees
 import ../../src/chains { Chain }
 import ../../src/repairs { RepairSummary }
-import ./repair_row { StatusBadge, with_trade }
+import ./names { RepairName, with_trade }
+import ./repair_status { StatusBadge }
 
 pub view ChainTree(chain: Chain, current: Int? = none) {
   live repairs = [chain.defect] + chain.follow_ups
@@ -49,7 +50,7 @@ fn id_of(number: Int) -> Text { "{number}" }
 view ChainLink(repair: RepairSummary) {
   <span class="chain-link" class.follow-up={repair.ancestry is not none}>
     <span class="about">
-      <strong><span class="repair-number">"#{repair.number}"</span>" {repair.title}"</strong>
+      <strong><RepairName number={repair.number} title={repair.title}/></strong>
       <small class="muted">
         "{repair.room} · {with_trade(repair.contractor)} · "
         if repair.ancestry is some(ancestry) {

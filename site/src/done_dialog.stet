@@ -5,6 +5,7 @@ import ../../src/listing { Choices, WorkOrder }
 import ../../src/repairs { RepairSummary }
 import ../../src/sign_off { Damage, Report }
 import ./forms { Field, FormButtons, FormDialog }
+import ./names { repair_name }
 import ./wait_picker { WaitPicker }
 import ./work_forms { WhereAndWho }
 
@@ -38,7 +39,7 @@ pub view DoneDialog(repair: RepairSummary, on.report: Report, on.close) {
     }
   }
 
-  <FormDialog title="#{repair.number} {repair.title}" on.close={on.close()}>
+  <FormDialog title={repair_name(repair.number, repair.title)} on.close={on.close()}>
     <form
       edits={edit @draft}
       key={repair.number}

@@ -7,7 +7,8 @@ import ../../share/status { Status }
 import ../../share/wait_lists
 import ../../src/register { Line }
 import ./layout { Shell }
-import ./repair_row { StatusBadge }
+import ./names { RepairName }
+import ./repair_status { StatusBadge }
 import ./today
 
 // The search reads only a row's fields, so these include each cell's words as they're drawn.
@@ -99,7 +100,7 @@ view RegisterScreen(
     view cell(row, field) {
       match field {
         "title" => <a class="row-link" href="/repairs/{row.number}">
-          <span class="repair-number">{row.number_text}</span>" {row.title}"
+          <RepairName number={row.number} title={row.title}/>
         </a>
         "status" => <StatusBadge status={row.status}/>
         "due" => if row.due is not none {

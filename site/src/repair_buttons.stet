@@ -7,6 +7,7 @@ import ../../src/sign_off
 import ./done_dialog { DoneDialog }
 import ./forms { ReasonDialog, who_reads_reason }
 import ./list_changes
+import ./names { repair_name }
 
 pub view RepairButtons(repair: RepairSummary, is_in_list: Bool = false) {
   live decision = calls.deciding_on(repair.version)
@@ -23,7 +24,7 @@ pub view RepairButtons(repair: RepairSummary, is_in_list: Bool = false) {
 
   fn accept() {
     if not list_changes.allows_press() { return }
-    message = "Accepted {@name} {repair.title}"
+    message = "Accepted {repair_name(repair.number, repair.title)}"
     await Server.sign_off.accept(@decision.seen)
     toasts.show(message, kind: :success)
   }
@@ -67,7 +68,7 @@ pub view RepairButtons(repair: RepairSummary, is_in_list: Bool = false) {
   }
   if @is_sending_back {
     <ReasonDialog
-      title="{@name} {repair.title}"
+      title={repair_name(repair.number, repair.title)}
       question="What does {repair.contractor.name} still have to do?"
       hint={who_reads_reason(repair.contractor.name)}
       button="Send it back"

@@ -1,12 +1,9 @@
-// One repair in a list, and the small parts that describe a repair anywhere.
+// One repair in a list.
 import icons { Icon }
-import time
-import ../../share/status { Status }
-import ../../src/history { Setback }
-import ../../src/people { NameTag }
 import ../../src/repairs { Ancestry, Mention, RepairSummary }
+import ./names { RepairLink, with_trade }
 import ./repair_buttons { RepairButtons }
-import ./today
+import ./repair_status { Due, OpenWaits, SetbackNotice, StatusBadge }
 
 // Draws nothing if there are no repairs.
 pub view RepairSection(heading: Str, repairs: List<RepairSummary>) {
@@ -75,47 +72,4 @@ view HoldingUp(held: List<Mention>) {
       }
     </p>
   }
-}
-
-// Says what's holding an open repair up, or warns whoever is about to accept a done one.
-pub view OpenWaits(repair: RepairSummary) {
-  for other in repair.open_waits {
-    <p class="open-wait toned" class.held={repair.is_held} class.open={not repair.is_held}>
-      if repair.is_held {
-        <Icon name={icons.hourglass}/>"Held up by "
-      } else {
-        <Icon name={icons.triangle_alert}/>"It waited for "
-      }
-      <RepairLink number={other.number} title={other.title}/>
-      " ({other.room}, {other.contractor})"
-      if not repair.is_held { ", which is open" }
-    </p>
-  }
-}
-
-pub view SetbackNotice(setback: Setback) {
-  <p class="setback">
-    <strong>"Sent back"</strong>
-    if setback.reason is some(reason) { ": {reason}" }
-  </p>
-}
-
-pub view RepairLink(number: Int, title: Str) {
-  <a href="/repairs/{number}"><span class="repair-number">"#{number}"</span>" {title}"</a>
-}
-
-pub view StatusBadge(status: Status) {
-  <span class="badge toned {status.name}">{status.label}</span>
-}
-
-pub view Due(day: time.Date) {
-  if today.has_passed(day) {
-    <span class="overdue">"Overdue since {today.in_words(day)}"</span>
-  } else {
-    <span>"Due {today.in_words(day)}"</span>
-  }
-}
-
-pub fn with_trade(tag: NameTag) -> Text {
-  if tag.trade.is_blank() { copy tag.name } else { "{tag.name}, {tag.trade}" }
 }

@@ -15,9 +15,10 @@ import ../../src/waits
 import ./chain_tree { ChainTree }
 import ./forms { ReasonDialog, who_reads_reason }
 import ./layout { Shell }
+import ./names { RepairName, repair_name, with_trade }
 import ./photo_strip { PhotoStrip }
 import ./repair_buttons { RepairButtons }
-import ./repair_row { Due, OpenWaits, SetbackNotice, StatusBadge, with_trade }
+import ./repair_status { Due, OpenWaits, SetbackNotice, StatusBadge }
 import ./timeline { NoteForm, Timeline }
 import ./wait_panel { WaitPanel }
 import ./work_forms { EditRepairDialog, FollowUpDialog }
@@ -31,10 +32,10 @@ view RepairScreen(number: Int) at "/repairs/{number}" in Shell {
   live pictures = await Server.photos.of_repair(number)
   live entries = await Server.history.of_repair(number)
 
-  <title>"#{number} {@repair.title}"</title>
+  <title>{repair_name(number, @repair.title)}</title>
   <header>
     <hgroup>
-      <h1><span class="repair-number">"#{number}"</span>" {@repair.title}"</h1>
+      <h1><RepairName number={number} title={@repair.title}/></h1>
       <Facts repair={@repair} blamed={@blamed}/>
     </hgroup>
     <div class="row">
@@ -97,7 +98,7 @@ view FollowUps(repair: RepairSummary, chain: Chain) {
 // These are a manager's corrections, which are too rare to need buttons of their own.
 view MoreActions(repair: RepairSummary, order: WorkOrder) {
   live decision = calls.deciding_on(repair.version)
-  live title = "#{repair.number} {repair.title}"
+  live title = repair_name(repair.number, repair.title)
   var chosen: Action? = none
 
   if repair.allowed.any(it => it is :change | :withdraw | :reopen) {

@@ -4,7 +4,8 @@ import icons { Icon }
 import ../../src/repairs { Related, RepairSummary }
 import ../../src/waits { Waits }
 import ./forms { FormButtons, FormDialog }
-import ./repair_row { RepairLink, StatusBadge }
+import ./names { RepairLink, repair_name }
+import ./repair_status { StatusBadge }
 import ./wait_picker { WaitPicker }
 
 pub view WaitPanel(repair: RepairSummary, waits: Waits) {
@@ -64,7 +65,7 @@ view RelatedList(repairs: List<Related>) {
 view WaitsDialog(repair: RepairSummary, saved: List<Int>, on.close) {
   var draft = Draft.of(saved)
 
-  <FormDialog title="#{repair.number} {repair.title}" on.close={on.close()}>
+  <FormDialog title={repair_name(repair.number, repair.title)} on.close={on.close()}>
     <form
       edits={edit @draft}
       key={repair.number}

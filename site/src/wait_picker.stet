@@ -6,7 +6,8 @@ import widgets/combobox { Option }
 import ../../share/wait_lists { max_waits }
 import ../../src/repairs { Related }
 import ../../src/waits
-import ./repair_row { StatusBadge }
+import ./names { RepairName, repair_name }
+import ./repair_status { StatusBadge }
 
 // `waiter` is the repair that's to wait, if it has been listed.
 pub view WaitPicker(
@@ -63,7 +64,7 @@ pub view WaitPicker(
 }
 
 fn option(number: Int, known: Map<Text, Related>) -> Option {
-  Option { value: "{number}", label: "#{number} {known.get("{number}")?.title else ""}" }
+  Option { value: "{number}", label: repair_name(number, known.get("{number}")?.title else "") }
 }
 
 fn number_of(choice: Option) -> Int { choice.value.to_int() else panic("each option is a number") }
@@ -71,7 +72,7 @@ fn number_of(choice: Option) -> Int { choice.value.to_int() else panic("each opt
 view Candidate(repair: Related) {
   <span class="candidate">
     <span class="about">
-      <strong><span class="repair-number">"#{repair.number}"</span>" {repair.title}"</strong>
+      <strong><RepairName number={repair.number} title={repair.title}/></strong>
       <small class="muted">"{repair.room} · {repair.contractor}"</small>
     </span>
     if repair.status is not :open { <StatusBadge status={repair.status}/> }

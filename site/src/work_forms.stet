@@ -5,7 +5,7 @@ import ../../src/follow_ups { Suspects }
 import ../../src/listing { Choices, WorkOrder }
 import ../../src/repairs { RepairSummary }
 import ./forms { Field, FormButtons, FormDialog }
-import ./repair_row { with_trade }
+import ./names { repair_name, with_trade }
 import ./wait_picker { WaitPicker }
 
 pub view NewDefectDialog(room_id: Str = "", on.close) {
@@ -28,7 +28,7 @@ view NewDefectForm(choices: Choices, first_room_id: Text, on.close) {
   fn add(order: WorkOrder) {
     number = await Server.listing.add_defect(order, @waits_for)
     (@room_id, @waits_for, @last_listed) = (order.room_id, [], number)
-    toasts.show("Listed #{number} {order.title}", kind: :success)
+    toasts.show("Listed {repair_name(number, order.title)}", kind: :success)
   }
 
   <form
@@ -64,7 +64,7 @@ pub view FollowUpDialog(cause: RepairSummary, on.close) {
     _ = await Server.follow_ups.record(cause.number, order, blamed_id, @waits_for)
   }
 
-  <FormDialog title="Follow-up to #{cause.number} {cause.title}" on.close={on.close()}>
+  <FormDialog title="Follow-up to {repair_name(cause.number, cause.title)}" on.close={on.close()}>
     <form
       edits={edit @draft}
       key={cause.number}
