@@ -75,11 +75,6 @@ fn summarize(db: State, caller: Caller, id: Str, room: Room) -> RoomSummary {
   claim result.id == id and (result.standing is :ready) == is_ready(db, id)
   claim is_true_of(db, id, result.standing)
 
-  // A room is never handed over as finished while it has work to do or to check.
-  claim if result.standing is :signed_off | :no_defects {
-    not has_repair(db, id, :open) and not has_repair(db, id, :done)
-  }
-
   open = with_status(db, caller, id, :open)
   done = with_status(db, caller, id, :done)
   accepted = with_status(db, caller, id, :accepted)

@@ -1,5 +1,6 @@
 // What each of the rules in `State.rules` and `State.invariants` means. Each compares the State
-// before a change with the one after it, and reads only the rows that differ.
+// before a change with the one after it. It starts from the rows that differ, but may read others,
+// such as all of a changed repair's history.
 import server/saved_state { Tx }
 import ../share/wait_lists { max_waits }
 import ../share/wording { has_words }

@@ -28,7 +28,7 @@ pub data Work {
 
 pub data Cause {
   repair: Int,          // the number of the repair that did the damage
-  contractor_id: Text,  // whose that was at the time
+  contractor_id: Text,  // whom the damage is counted against
   origin: Int,          // the number of the defect that began the chain, which may be the same
 }
 

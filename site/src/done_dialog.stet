@@ -9,19 +9,23 @@ import ./names { repair_name }
 import ./wait_picker { WaitPicker }
 import ./work_forms { WhereAndWho }
 
-// The number of the repair whose dialog is open.
+// The number of the repair whose dialog is open, so that "My work" can keep its row in place.
 pub var open_for: Int? = none
 
 pub view DoneDialog(repair: RepairSummary, on.report: Report, on.close) {
   live choices = Server.listing.choices()
   var draft = Draft<Report>.blank()
 
+  // `on_exit` runs as soon as this task ends, so it idles until closing the dialog stops it. How
+  // long each sleep is makes no difference.
   task announce {
     @open_for = repair.number
     on_exit(() => { @open_for = none })
     loop { await sleep(24h) }
   }
 
+  // Later rows name this one by its id, so that mustn't be its position, which can change, or one
+  // that a removed row had. A random id needs no counter, and among so many two won't be the same.
   fn add_follow_up() {
     edit row = @draft.follow_ups.add()
     row.id.set(Random.below(1 << 50))
