@@ -2,42 +2,51 @@
 import graph
 import ./state { State }
 
-pub spec fn waits(db: State, number: Int, other: Int) -> Bool {
-  db.repairs.row(number) is some(repair) and repair.waits_for.has(other)
+// Whatever says which repairs wait for which. That's the saved list, or a plan for changing it.
+pub trait WaitGraph {
+  spec waits(self, number: Int, other: Int) -> Bool
 }
 
-// None of these could go first, since each waits for one of them. Any circle is a knot.
-pub spec fn is_knot(db: State, members: [Int]) -> Bool {
-  members.size > 0 and every member in members {
-    any other in members { waits(db, member, other) }
+State is WaitGraph {
+  spec fn waits(self, number: Int, other: Int) -> Bool {
+    @repairs.row(number) is some(repair) and repair.waits_for.has(other)
   }
 }
 
+// None of these could go first, since each waits for one of them. Any circle is a knot.
+pub spec fn is_knot(list: any WaitGraph, members: [Int]) -> Bool {
+  members.size > 0 and every member in members {
+    any other in members { list.waits(member, other) }
+  }
+}
+
+pub spec fn has_no_knot(list: any WaitGraph) -> Bool {
+  every members: List<Int> { not is_knot(list, members) }
+}
+
 // Nothing in the group waits for anything outside it.
-pub spec fn is_closed(db: State, group: [Int]) -> Bool {
+pub spec fn is_closed(list: any WaitGraph, group: [Int]) -> Bool {
   every member in group {
     every other: Int {
-      if waits(db, member, other) { group.has(other) }
+      if list.waits(member, other) { group.has(other) }
     }
   }
 }
 
 // `from` is `to`, or waits for it, directly or through others of any status.
-pub spec fn leads_to(db: State, from: Int, to: Int) -> Bool {
+pub spec fn leads_to(list: any WaitGraph, from: Int, to: Int) -> Bool {
   every group: List<Int> {
-    if group.has(from) and is_closed(db, group) { group.has(to) }
+    if group.has(from) and is_closed(list, group) { group.has(to) }
   }
 }
 
 // Every change keeps this true, and `State.invariants` checks it.
-pub spec fn is_untangled(db: State) -> Bool {
-  waits_only_for_listed(db) and every members: List<Int> { not is_knot(db, members) }
-}
+pub spec fn is_untangled(db: State) -> Bool { waits_only_for_listed(db) and has_no_knot(db) }
 
 spec fn waits_only_for_listed(db: State) -> Bool {
   every number: Int {
     every other: Int {
-      if waits(db, number, other) { db.repairs.row(other) is not none }
+      if db.waits(number, other) { db.repairs.row(other) is not none }
     }
   }
 }
@@ -47,58 +56,111 @@ pub proof fn new_site_is_untangled() { claim is_untangled(State {}) }
 // A trail in which each repair waits for the next never comes back to where it began.
 pub proof fn nothing_waits_for_itself(db: State, trail: List<Int>) {
   require is_untangled(db) and trail.size > 0
-  require every i in 1..trail.size { waits(db, trail[i - 1], trail[i]) }
-  claim not waits(db, trail[trail.size - 1], trail[0])
+  require every i in 1..trail.size { db.waits(trail[i - 1], trail[i]) }
+  claim not db.waits(trail[trail.size - 1], trail[0])
 
   prove not is_knot(db, trail)
 }
 
-// ## Why a change keeps it true
+// ## Following waits
 
-// Only `number` has new waits, and none of them is for a repair that's `behind` it.
-pub spec fn looks_only_ahead(before: State, after: State, number: Int, behind: [Int]) -> Bool {
-  behind.has(number)
-    and (every other: Int {
-      if before.repairs.row(other) is not none { after.repairs.row(other) is not none }
-    })
-    and every waiter: Int {
+// `waits_of` returns just the repairs that `waits` is true of.
+pub trait Walkable: WaitGraph { waits_of(self, number: Int) -> List<Int> }
+
+// Returns this repair and all that it waits for, directly or through others of any status. It isn't
+// `graph.reachable`, whose claims are no use to a proof if finding the next repairs might panic.
+pub fn all_ahead(list: any Walkable, number: Int) -> Set<Int> {
+  claim result.has(number) and every waiter: Int {
+    every other: Int {
+      if result.has(waiter) and list.waits(waiter, other) { result.has(other) }
+    }
+  }
+
+  claim every other in result { leads_to(list, number, other) }
+
+  var found = Set.of([number]), at = 0
+  while at < found.size {
+    invariant 0 <= at <= found.size and found.has(number)
+    invariant every waiter in found.keys()[..at] {
       every other: Int {
-        if waits(before, waiter, other) {
-          not behind.has(other) or behind.has(waiter)
-        } else if waits(after, waiter, other) {
-          waiter == number and not behind.has(other) and after.repairs.row(other) is not none
-        }
+        if list.waits(waiter, other) { found.has(other) }
       }
     }
+
+    invariant every other in found { leads_to(list, number, other) }
+
+    others = list.waits_of(found.key_at(at))
+    spec earlier = found.keys()
+    for done, other in others {
+      invariant earlier.is_prefix_of(found.keys())
+      invariant every i in 0..done { found.has(others[i]) }
+      invariant every it in found { leads_to(list, number, it) }
+
+      found.add(other)
+    }
+
+    at += 1
+  }
+
+  found
 }
 
-// A knot would have been one already: either its part that isn't behind, or else all of it.
-pub proof fn looking_ahead_is_safe(before: State, after: State, number: Int, behind: [Int]) {
-  spec is_safe = is_untangled(before) and looks_only_ahead(before, after, number, behind)
-  claim if is_safe { is_untangled(after) }
+// ## Why a change keeps it true
+
+// The repairs fall into two sides, such that no old wait is for one behind from one ahead, and
+// every new wait is for one ahead from one behind.
+spec fn looks_only_ahead<G: WaitGraph>(before: G, after: G, is_ahead: fn(Int) -> Bool) -> Bool {
+  every number: Int {
+    every other: Int {
+      if before.waits(number, other) {
+        is_ahead(other) or not is_ahead(number)
+      } else if after.waits(number, other) {
+        is_ahead(other) and not is_ahead(number)
+      }
+    }
+  }
+}
+
+// A knot would have been one already: either its part that's ahead, or else all of it.
+pub proof fn looking_ahead_is_safe<G: WaitGraph>(before: G, after: G, is_ahead: fn(Int) -> Bool) {
+  spec is_safe = has_no_knot(before) and looks_only_ahead(before, after, is_ahead)
+  claim if is_safe { has_no_knot(after) }
 
   if is_safe {
     prove every members: List<Int> { not is_knot(after, members) } by {
-      ahead = members.filter(member => not behind.has(member))
+      ahead = members.filter(member => is_ahead(member))
       prove not is_knot(before, ahead) and not is_knot(before, members)
     }
   }
 }
 
-pub proof fn only_new_waits_tie_knots(before: State, after: State) {
+pub proof fn only_new_waits_tie_knots(before: any WaitGraph, after: any WaitGraph) {
   spec adds_no_wait = every number: Int {
     every other: Int {
-      if waits(after, number, other) { waits(before, number, other) }
+      if after.waits(number, other) { before.waits(number, other) }
     }
   }
 
-  claim if adds_no_wait and is_untangled(before) {
-    every members: List<Int> { not is_knot(after, members) }
-  }
+  claim if adds_no_wait and has_no_knot(before) { has_no_knot(after) }
 
   prove if adds_no_wait {
     every members: List<Int> {
       if is_knot(after, members) { is_knot(before, members) }
+    }
+  }
+}
+
+// What one repair leads to, it still leads to once there are more waits.
+pub proof fn more_waits_lead_as_far(before: any WaitGraph, after: any WaitGraph) {
+  require every number: Int {
+    every other: Int {
+      if before.waits(number, other) { after.waits(number, other) }
+    }
+  }
+
+  claim every from: Int {
+    every to: Int {
+      if leads_to(before, from, to) { leads_to(after, from, to) }
     }
   }
 }
@@ -143,18 +205,16 @@ fn is_before(places: Map<Int, Int>, first: Int, second: Int) -> Bool {
 proof fn order_rules_out_knots(db: State, places: Map<Int, Int>) {
   spec agrees = every number: Int {
     every other: Int {
-      if waits(db, number, other) { is_before(places, other, number) }
+      if db.waits(number, other) { is_before(places, other, number) }
     }
   }
 
-  claim if agrees {
-    every members: List<Int> { not is_knot(db, members) }
-  }
+  claim if agrees { has_no_knot(db) }
 
   if agrees {
     prove every members: List<Int> { not is_knot(db, members) } by {
       if members.min_by(member => places.get(member) else 0) is some(first) {
-        prove every other in members { not waits(db, first, other) }
+        prove every other in members { not db.waits(first, other) }
       }
     }
   }

@@ -2,7 +2,7 @@
 import server/backend { Tx }
 import ../share/wait_lists { max_waits }
 import ./access { Caller }
-import ./circles
+import ./circles { WaitGraph }
 import ./rules
 import ./state { Repair, State }
 import ./wait_plan { Plan }
@@ -41,22 +41,22 @@ fn waiters_on(db: State, caller: Caller, batch: Batch) -> List<(Int, Repair)> {
 fn plan_for(db: State, caller: Caller, batch: Batch, waiters: [(Int, Repair)]) -> Plan {
   proved require are_waiters(db, batch, waiters)
   claim if succeeds { is_planned(db, result, batch, db.repairs.size() + 1) }
-  claim if succeeds and circles.is_untangled(db) { wait_plan.is_untangled(result) }
+  claim if succeeds and circles.is_untangled(db) { circles.has_no_knot(result) }
 
   var plan = saved_waits(db, caller)
   for follow_up in batch.last_listed + 1..db.repairs.size() + 1 {
     invariant is_planned(db, plan, batch, follow_up)
 
-    // Each offer sees the waits that earlier ones added, so no two close a circle between them.
-    invariant if circles.is_untangled(db) { wait_plan.is_untangled(plan) }
+    // Each follow-up sees the waits that earlier ones added, so no two close a circle between them.
+    invariant if circles.is_untangled(db) { circles.has_no_knot(plan) }
 
     room_id = access.repair(db, caller, follow_up).work.room_id
     in_room =
       waiters.filter_map(((number, it)) => if it.work.room_id == room_id { number } else { none })
 
     spec earlier = plan
-    wait_plan.offer(edit plan, follow_up, in_room)
-    proof offering_extends_plan(db, earlier, plan, batch, follow_up, in_room)
+    wait_plan.add_waits(edit plan, follow_up, in_room)
+    proof adding_waits_extends_plan(db, earlier, plan, batch, follow_up, in_room)
   }
 
   plan
@@ -65,13 +65,13 @@ fn plan_for(db: State, caller: Caller, batch: Batch, waiters: [(Int, Repair)]) -
 fn saved_waits(db: State, caller: Caller) -> Plan {
   claim every number: Int { follows(db, result, number) }
 
-  var plan = Plan()
+  var plan = Plan {}
   rows = access.all_repairs(db, caller)
   for done, (number, repair) in rows {
-    invariant every other, _ in plan { follows(db, plan, other) }
-    invariant every i in 0..done { plan.has(rows[i].0) }
+    invariant every other, _ in plan.waits_for { follows(db, plan, other) }
+    invariant every i in 0..done { plan.waits_for.has(rows[i].0) }
 
-    plan[number] = Set.of(repair.waits_for)
+    plan.waits_for[number] = Set.of(repair.waits_for)
   }
 
   plan
@@ -95,7 +95,7 @@ fn save(edit db: State, tx: Tx, plan: Plan, rows: [(Int, Repair)]) {
     invariant identical(db.notes, (old db).notes)
 
     prove db.repairs.row(number) == repair and (old db).repairs.row(number) == repair
-    waits_for = waits.checked(db, plan[number].keys(), repair.waits_for)
+    waits_for = waits.checked(db, plan.waits_for[number].keys(), repair.waits_for)
     if waits_for != repair.waits_for { waits.save(edit db, tx, number, repair, waits_for) }
   }
 }
@@ -110,7 +110,7 @@ pub spec fn leaves_nobody_out(before: State, after: State, batch: Batch) -> Bool
   every follow_up in batch.last_listed + 1..=after.repairs.size() {
     every number: Int {
       if is_waiter(before, batch, number) and share_room(after, number, follow_up) {
-        circles.waits(after, number, follow_up)
+        after.waits(number, follow_up)
           or circles.leads_to(after, follow_up, number)
           or has_ten_earlier(before, after, number, follow_up)
       }
@@ -121,7 +121,7 @@ pub spec fn leaves_nobody_out(before: State, after: State, batch: Batch) -> Bool
 spec fn is_waiter(db: State, batch: Batch, number: Int) -> Bool {
   number <= batch.last_listed
     and db.repairs.row(number)?.status == :open
-    and circles.waits(db, number, batch.caused_by)
+    and db.waits(number, batch.caused_by)
 }
 
 spec fn share_room(db: State, number: Int, other: Int) -> Bool {
@@ -141,8 +141,7 @@ spec fn are_ten_earlier(
   ten: Set<Int>,
 ) -> Bool {
   ten.size >= max_waits and every other in ten {
-    circles.waits(after, number, other)
-      and (circles.waits(before, number, other) or other < follow_up)
+    after.waits(number, other) and (before.waits(number, other) or other < follow_up)
   }
 }
 
@@ -162,11 +161,11 @@ spec fn are_waiters(db: State, batch: Batch, rows: [(Int, Repair)]) -> Bool {
 spec fn is_planned(db: State, plan: Plan, batch: Batch, next: Int) -> Bool {
   every number: Int {
     every other: Int {
-      is_in_plan = wait_plan.waits(plan, number, other)
-      if circles.waits(db, number, other) {
+      is_in_plan = plan.waits(number, other)
+      if db.waits(number, other) {
         is_in_plan
       } else if other < next and is_in_way(db, batch, number, other) {
-        is_in_plan or wait_plan.leads_to(plan, other, number) or was_full(db, plan, number, other)
+        is_in_plan or circles.leads_to(plan, other, number) or was_full(db, plan, number, other)
       } else {
         not is_in_plan
       }
@@ -176,16 +175,12 @@ spec fn is_planned(db: State, plan: Plan, batch: Batch, next: Int) -> Bool {
 
 spec fn was_full(db: State, plan: Plan, number: Int, follow_up: Int) -> Bool {
   wait_plan.is_full(plan, number) and every other: Int {
-    if wait_plan.waits(plan, number, other) {
-      circles.waits(db, number, other) or other < follow_up
-    }
+    if plan.waits(number, other) { db.waits(number, other) or other < follow_up }
   }
 }
 
 spec fn follows(db: State, plan: Plan, number: Int) -> Bool {
-  every other: Int {
-    circles.waits(db, number, other) == wait_plan.waits(plan, number, other)
-  }
+  every other: Int { db.waits(number, other) == plan.waits(number, other) }
 }
 
 spec fn has_saved(before: State, after: State, plan: Plan, rows: [(Int, Repair)]) -> Bool {
@@ -204,9 +199,9 @@ spec fn only_adds_waits(before: State, after: State, batch: Batch) -> Bool {
 
 spec fn has_gained_follow_ups(before: State, after: State, batch: Batch, number: Int) -> Bool {
   is_waiter(before, batch, number) and every other: Int {
-    if circles.waits(before, number, other) {
-      circles.waits(after, number, other)
-    } else if circles.waits(after, number, other) {
+    if before.waits(number, other) {
+      after.waits(number, other)
+    } else if after.waits(number, other) {
       batch.last_listed < other <= after.repairs.size() and share_room(after, number, other)
     }
   }
@@ -252,7 +247,7 @@ pub spec fn is_new_wait_event(before: State, after: State, tx: Tx, key: (Int, In
 
 // ## Why they hold
 
-proof fn offering_extends_plan(
+proof fn adding_waits_extends_plan(
   db: State,
   before: Plan,
   after: Plan,
@@ -265,14 +260,10 @@ proof fn offering_extends_plan(
     in_room.has(number) == is_in_way(db, batch, number, follow_up)
   }
 
-  require wait_plan.was_offered(before, after, follow_up, in_room)
+  require wait_plan.adds_all_it_can(before, after, follow_up, in_room)
   claim is_planned(db, after, batch, follow_up + 1)
 
-  prove every from: Int {
-    every to: Int {
-      if wait_plan.leads_to(before, from, to) { wait_plan.leads_to(after, from, to) }
-    }
-  }
+  circles.more_waits_lead_as_far(before, after)
 
   prove every number: Int {
     every other: Int {
@@ -294,26 +285,19 @@ proof fn saving_plan_is_right(
   require changes_only_waits(before, after, tx) and has_saved(before, after, plan, waiters)
   claim only_adds_waits(before, after, batch)
   claim leaves_nobody_out(before, after, batch)
-  claim if circles.is_untangled(before) and wait_plan.is_untangled(plan) {
+  claim if circles.is_untangled(before) and circles.has_no_knot(plan) {
     circles.is_untangled(after)
   }
 
-  same_waits_tie_same_knots(after, plan)
+  circles.only_new_waits_tie_knots(plan, after)
+  circles.more_waits_lead_as_far(plan, after)
 
   prove every number: Int {
     every other: Int {
       if was_full(before, plan, number, other) {
-        are_ten_earlier(before, after, number, other, plan[number])
+        are_ten_earlier(before, after, number, other, plan.waits_for[number])
           and has_ten_earlier(before, after, number, other)
       }
     }
-  }
-}
-
-proof fn same_waits_tie_same_knots(db: State, plan: Plan) {
-  require every number: Int { follows(db, plan, number) }
-  claim every group: List<Int> {
-    circles.is_knot(db, group) == wait_plan.is_knot(plan, group)
-      and circles.is_closed(db, group) == wait_plan.is_closed(plan, group)
   }
 }

@@ -1,12 +1,12 @@
 // What it means for a repair to be held. That's never saved, but is read from the statuses of what
 // it waits for. Only claims use this file.
-import ./circles { waits }
+import ./circles { WaitGraph }
 import ./state { State }
 
 pub spec fn is_open(db: State, number: Int) -> Bool { db.repairs.row(number)?.status == :open }
 
 pub spec fn holds_up(db: State, holder: Int, number: Int) -> Bool {
-  is_open(db, holder) and is_open(db, number) and waits(db, number, holder)
+  is_open(db, holder) and is_open(db, number) and db.waits(number, holder)
 }
 
 pub spec fn is_held(db: State, number: Int) -> Bool {

@@ -55,7 +55,7 @@ pub fn add_repair(
 
   repair = Repair { work: order.as_work(), cause, waits_for: waits.checked(db, waits_for) }
   history.record(edit db, tx, number, repair, Event(tx, :listed))
-  proof circles.looking_ahead_is_safe(old db, db, number, behind: [number])
+  proof circles.looking_ahead_is_safe(old db, db, other => other != number)
   number
 }
 

@@ -5,7 +5,7 @@ import server/backend { Tx, User }
 import ../share/status { Status }
 import ./access { Action, Caller }
 import ./history { Setback }
-import ./circles
+import ./circles { WaitGraph }
 import ./holds
 import ./lineage
 import ./people { NameTag }
@@ -89,7 +89,7 @@ spec fn has_title(db: State, mention: Mention) -> Bool {
 // repair is up for acceptance without a warning of each open one that it waited for.
 spec fn tells_of_waits(db: State, shown: RepairSummary) -> Bool {
   not (shown.is_held and shown.allowed.has(:mark_done)) and every other: Int {
-    is_awaited = holds.is_open(db, other) and circles.waits(db, shown.number, other)
+    is_awaited = holds.is_open(db, other) and db.waits(shown.number, other)
     (any it in shown.open_waits { it.number == other })
         == (is_awaited and shown.status is :open | :done)
       and (any it in shown.holding_up { it.number == other })
@@ -165,7 +165,7 @@ fn open_waits(db: State, caller: Caller, repair: Repair) -> List<Related> {
 fn held_up_by(db: State, caller: Caller, number: Int, repair: Repair) -> List<Mention> {
   claim every other: Int {
     (any it in result { it.number == other })
-      == (repair.status is :open and circles.waits(db, other, number) and holds.is_open(db, other))
+      == (repair.status is :open and db.waits(other, number) and holds.is_open(db, other))
   }
 
   if repair.status is not :open { return [] }

@@ -4,7 +4,7 @@ import text_search
 import server/backend { Tx, User }
 import ../share/wait_lists { max_waits }
 import ./access { Caller }
-import ./circles
+import ./circles { WaitGraph, Walkable }
 import ./history
 import ./repairs { Related }
 import ./rules
@@ -29,7 +29,7 @@ export mutation change(
 
   added = waits_for.filter(other => not saved.has(other))
   if added.has(number) { fail calls.invalid("#{number} can't wait for itself.") }
-  behind = all_behind(db, access.actor(tx), number)
+  behind = circles.all_ahead(Backward { db, caller: access.actor(tx) }, number)
   if added.first_where(other => behind.has(other)) is some(other) {
     fail calls.invalid(
       "#{number} can't wait for #{other}, which already waits for it, directly or through others."
@@ -37,8 +37,20 @@ export mutation change(
   }
 
   save(edit db, tx, number, repair, waits_for)
-  proof circles.looking_ahead_is_safe(old db, db, number, behind)
+  proof circles.looking_ahead_is_safe(old db, db, other => not behind.has(other))
   waits_for
+}
+
+// The saved waits turned round, so that what's ahead of a repair is all that waits for it. Going
+// this way takes one walk, however many waits that repair is to gain.
+data Backward { db: read State, caller: Caller }
+
+Backward is WaitGraph, Walkable {
+  spec fn waits(self, number: Int, other: Int) -> Bool { @db.waits(other, number) }
+
+  fn waits_of(self, number: Int) -> List<Int> {
+    access.waiting_for(@db, @caller, number).map(row => row.0)
+  }
 }
 
 pub fn save(edit db: State, tx: Tx, number: Int, repair: Repair, waits_for: List<Int>) {
@@ -83,43 +95,7 @@ pub fn checked(db: State, chosen: [Int], saved: [Int] = []) -> List<Int> {
 }
 
 pub spec fn are_saved(db: State, number: Int, chosen: [Int]) -> Bool {
-  every other: Int { circles.waits(db, number, other) == chosen.has(other) }
-}
-
-// Returns this repair and all that wait for it, directly or through others of any status.
-fn all_behind(db: State, caller: Caller, number: Int) -> List<Int> {
-  claim result.has(number) and every waiter: Int {
-    every other in result {
-      if circles.waits(db, waiter, other) { result.has(waiter) }
-    }
-  }
-
-  var found = Set.of([number]), at = 0
-  while at < found.size {
-    invariant 0 <= at <= found.size
-      and found.has(number)
-      and has_waiters_of(db, found, found.keys()[..at])
-
-    rows = access.waiting_for(db, caller, found.key_at(at))
-    spec earlier = found.keys()
-    for done, (waiter, _) in rows {
-      invariant earlier.is_prefix_of(found.keys()) and every i in 0..done { found.has(rows[i].0) }
-
-      found.add(waiter)
-    }
-
-    at += 1
-  }
-
-  found.keys()
-}
-
-spec fn has_waiters_of(db: State, found: Set<Int>, numbers: [Int]) -> Bool {
-  every waiter: Int {
-    every other in numbers {
-      if circles.waits(db, waiter, other) { found.has(waiter) }
-    }
-  }
+  every other: Int { db.waits(number, other) == chosen.has(other) }
 }
 
 pub data Waits { waits_for: List<Related>, waited_for_by: List<Related> }
