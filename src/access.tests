@@ -3,11 +3,12 @@ import server/scenarios { TestClient, anonymous }
 import server/two_worlds
 import ./account { signed_in }
 import ./crew { Crew, change_by, seen_by }
+import ./damage { Damage }
 import ./listing { WorkOrder }
 import ./main { play }
 import ./people { NameTag, invited }
 import ./rooms { RoomDetails }
-import ./sign_off { Damage, Report }
+import ./sign_off { Report }
 import ./repairs
 import ./history
 import ./photos

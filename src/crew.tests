@@ -3,6 +3,7 @@ import calls { Edit, Seen }
 import time
 import server/scenarios { TestClient }
 import ./account { signed_in }
+import ./damage { Damage }
 import ./follow_ups
 import ./history
 import ./listing { WorkOrder }
@@ -10,7 +11,7 @@ import ./people { invited }
 import ./register
 import ./repairs { RepairSummary, Version }
 import ./rooms { RoomDetails }
-import ./sign_off { Damage, Report }
+import ./sign_off { Report }
 import ./waits
 
 // Mia manages the site, Eli is its electrician, and Pat its plasterer. The rest are ids.

@@ -1,8 +1,8 @@
 import server/scenarios
 import ./crew { Crew }
+import ./damage { Damage }
 import ./main { play }
 import ./readiness
-import ./sign_off { Damage }
 
 with scenarios
 

@@ -1,15 +1,13 @@
 // Keeping a repair waiting for the damage that's left in its room by one that it waits for.
 import server/backend { Tx }
-import ../share/wait_lists { max_waits }
 import ./access { Caller }
 import ./circles { WaitGraph }
+import ./damage { Batch }
+import ./follow_up_promises
 import ./rules
 import ./state { Repair, State }
 import ./wait_plan { Plan }
 import ./waits
-
-// The repairs after `last_listed` are the follow-ups of `caused_by` that have just been recorded.
-pub data Batch { caused_by: Int, last_listed: Int }
 
 pub fn add(edit db: State, tx: Tx, batch: Batch) {
   claim if succeeds {
@@ -18,7 +16,7 @@ pub fn add(edit db: State, tx: Tx, batch: Batch) {
 
   claim identical(db.notes, (old db).notes)
   claim if succeeds and circles.is_untangled(old db) { circles.is_untangled(db) }
-  claim if succeeds { leaves_nobody_out(old db, db, batch) }
+  claim if succeeds { follow_up_promises.leaves_nobody_out(old db, db, batch) }
 
   caller = access.actor(tx)
   waiters = waiters_on(db, caller, batch)
@@ -102,58 +100,15 @@ fn save(edit db: State, tx: Tx, plan: Plan, rows: [(Int, Repair)]) {
 
 // ## What its claims mean
 
-// Nobody is freed to work round a hole. Each repair that a follow-up is in the way of now waits for
-// it, unless that would be a circle, or it had ten waits by that follow-up's turn.
-pub spec fn leaves_nobody_out(before: State, after: State, batch: Batch) -> Bool {
-  opaque
-
-  every follow_up in batch.last_listed + 1..=after.repairs.size() {
-    every number: Int {
-      if is_waiter(before, batch, number) and share_room(after, number, follow_up) {
-        after.waits(number, follow_up)
-          or circles.leads_to(after, follow_up, number)
-          or has_ten_earlier(before, after, number, follow_up)
-      }
-    }
-  }
-}
-
-spec fn is_waiter(db: State, batch: Batch, number: Int) -> Bool {
-  number <= batch.last_listed
-    and db.repairs.row(number)?.status == :open
-    and db.waits(number, batch.caused_by)
-}
-
-spec fn share_room(db: State, number: Int, other: Int) -> Bool {
-  db.repairs.row(number) is some(repair)
-    and db.repairs.row(other)?.work.room_id == repair.work.room_id
-}
-
-spec fn has_ten_earlier(before: State, after: State, number: Int, follow_up: Int) -> Bool {
-  any ten: Set<Int> { are_ten_earlier(before, after, number, follow_up, ten) }
-}
-
-spec fn are_ten_earlier(
-  before: State,
-  after: State,
-  number: Int,
-  follow_up: Int,
-  ten: Set<Int>,
-) -> Bool {
-  ten.size >= max_waits and every other in ten {
-    after.waits(number, other) and (before.waits(number, other) or other < follow_up)
-  }
-}
-
 spec fn is_in_way(db: State, batch: Batch, number: Int, follow_up: Int) -> Bool {
   batch.last_listed < follow_up
-    and is_waiter(db, batch, number)
-    and share_room(db, number, follow_up)
+    and follow_up_promises.is_waiter(db, batch, number)
+    and follow_up_promises.share_room(db, number, follow_up)
 }
 
 spec fn are_waiters(db: State, batch: Batch, rows: [(Int, Repair)]) -> Bool {
   (every row in rows { db.repairs.row(row.0) == row.1 }) and every number: Int {
-    (any row in rows { row.0 == number }) == is_waiter(db, batch, number)
+    (any row in rows { row.0 == number }) == follow_up_promises.is_waiter(db, batch, number)
   }
 }
 
@@ -198,11 +153,12 @@ spec fn only_adds_waits(before: State, after: State, batch: Batch) -> Bool {
 }
 
 spec fn has_gained_follow_ups(before: State, after: State, batch: Batch, number: Int) -> Bool {
-  is_waiter(before, batch, number) and every other: Int {
+  follow_up_promises.is_waiter(before, batch, number) and every other: Int {
     if before.waits(number, other) {
       after.waits(number, other)
     } else if after.waits(number, other) {
-      batch.last_listed < other <= after.repairs.size() and share_room(after, number, other)
+      batch.last_listed < other <= after.repairs.size()
+        and follow_up_promises.share_room(after, number, other)
     }
   }
 }
@@ -284,7 +240,7 @@ proof fn saving_plan_is_right(
     and is_planned(before, plan, batch, before.repairs.size() + 1)
   require changes_only_waits(before, after, tx) and has_saved(before, after, plan, waiters)
   claim only_adds_waits(before, after, batch)
-  claim leaves_nobody_out(before, after, batch)
+  claim follow_up_promises.leaves_nobody_out(before, after, batch)
   claim if circles.is_untangled(before) and circles.has_no_knot(plan) {
     circles.is_untangled(after)
   }
@@ -295,8 +251,8 @@ proof fn saving_plan_is_right(
   prove every number: Int {
     every other: Int {
       if was_full(before, plan, number, other) {
-        are_ten_earlier(before, after, number, other, plan.waits_for[number])
-          and has_ten_earlier(before, after, number, other)
+        follow_up_promises.are_ten_earlier(before, after, number, other, plan.waits_for[number])
+          and follow_up_promises.has_ten_earlier(before, after, number, other)
       }
     }
   }

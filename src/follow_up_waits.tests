@@ -4,12 +4,13 @@ import tasks
 import test_tabs { css }
 import server/scenarios { TestClient, becomes_true, kill, start, wait }
 import ./crew { Crew, SocketAndWall, change_by, history_read_by, listed }
+import ./damage { Damage }
 import ./follow_ups
 import ./listing { WorkOrder }
 import ./main { play }
 import ./readiness
 import ./register
-import ./sign_off { Damage, Report }
+import ./sign_off { Report }
 import ./repairs
 
 with scenarios

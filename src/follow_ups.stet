@@ -4,15 +4,16 @@ import server/backend { Tx, User }
 import ../share/wording { has_words }
 import ./access
 import ./circles
+import ./damage { Batch, Damage }
 import ./follow_up_limit
-import ./follow_up_waits { Batch }
+import ./follow_up_promises
+import ./follow_up_waits
 import ./handovers
 import ./lineage
 import ./listing { ContractorChoice, WorkOrder }
 import ./people { NameTag }
 import ./roles { Role }
 import ./rules
-import ./sign_off { Damage }
 import ./state { Cause, Event, Repair, State }
 import ./waits
 
@@ -35,9 +36,9 @@ export mutation record(
   }
 
   claim if succeeds { waits.are_saved(db, result, waits_for) }
-  claim if succeeds { adds_only_fair_waits(old db, db) }
+  claim if succeeds { follow_up_promises.delays_nobody_else(old db, db) }
   claim if succeeds {
-    follow_up_waits.leaves_nobody_out(old db, db, Batch {
+    follow_up_promises.leaves_nobody_out(old db, db, Batch {
       caused_by,
       last_listed: (old db).repairs.size(),
     })
@@ -66,8 +67,11 @@ pub fn add_all(edit db: State, tx: Tx, caused_by: Int, blamed_id: Str, reported:
   proved require db.repairs.row(caused_by) is not none
   spec batch = Batch { caused_by, last_listed: (old db).repairs.size() }
   claim if reported.is_empty() { succeeds and identical(db, old db) }
-  claim if succeeds { adds_each(old db, db, caused_by, blamed_id, reported) }
-  claim if succeeds { follow_up_waits.leaves_nobody_out(old db, db, batch) }
+  claim if succeeds {
+    follow_up_promises.adds_each(old db, db, caused_by, blamed_id, reported)
+  }
+
+  claim if succeeds { follow_up_promises.leaves_nobody_out(old db, db, batch) }
 
   // The rest are for the proofs of `State.rules` and `State.invariants`, which don't look inside.
   claim if succeeds and circles.is_untangled(old db) { circles.is_untangled(db) }
@@ -76,7 +80,7 @@ pub fn add_all(edit db: State, tx: Tx, caused_by: Int, blamed_id: Str, reported:
   }
 
   claim if succeeds and lineage.is_traceable(old db) { lineage.is_traceable(db) }
-  claim if succeeds { adds_only_fair_waits(old db, db) }
+  claim if succeeds { follow_up_promises.delays_nobody_else(old db, db) }
   claim if succeeds { identical(db.notes, (old db).notes) }
   claim if succeeds {
     every number: Int {
@@ -98,14 +102,14 @@ pub fn add_all(edit db: State, tx: Tx, caused_by: Int, blamed_id: Str, reported:
   if reported.is_empty() { return }
   last_listed = db.repairs.size()
   var numbers_by_id = Map<Int, Int>()
-  for added, damage in reported {
+  for added, row in reported {
     invariant identical(db.notes, (old db).notes)
     invariant only_lists_follow_ups(old db, db, tx, caused_by, blamed_id)
     invariant if circles.is_untangled(old db) { circles.is_untangled(db) }
-    invariant adds_each(old db, db, caused_by, blamed_id, reported[..added])
+    invariant follow_up_promises.adds_each(old db, db, caused_by, blamed_id, reported[..added])
 
-    waits_for = damage.waits_for + rows_waited_for(damage, numbers_by_id)
-    numbers_by_id[damage.id] = add(edit db, tx, caused_by, damage.order, blamed_id, waits_for)
+    waits_for = row.waits_for + rows_waited_for(row, numbers_by_id)
+    numbers_by_id[row.id] = add(edit db, tx, caused_by, row.order, blamed_id, waits_for)
     access.check_follow_up_limit(db, tx)
   }
 
@@ -115,11 +119,10 @@ pub fn add_all(edit db: State, tx: Tx, caused_by: Int, blamed_id: Str, reported:
   access.check_follow_up_limit(db, tx)
 }
 
-fn rows_waited_for(damage: Damage, numbers_by_id: Map<Int, Int>) -> List<Int> {
-  damage.waits_for_rows.map(
-    id => numbers_by_id.get(id) else fail calls.invalid(
-      "“{damage.order.title}” can only wait for follow-ups that are above it."
-    )
+fn rows_waited_for(row: Damage, numbers_by_id: Map<Int, Int>) -> List<Int> {
+  row.waits_for_rows.map(
+    id => numbers_by_id.get(id)
+      else fail calls.invalid("“{row.order.title}” can only wait for follow-ups that are above it.")
   )
 }
 
@@ -154,55 +157,6 @@ fn add(
   }
 
   listing.add_repair(edit db, tx, order, cause, waits_for)
-}
-
-// Each piece of damage is then open in the room that it's in, so that room can't look ready.
-pub spec fn adds_each(
-  before: State,
-  after: State,
-  caused_by: Int,
-  blamed_id: Str,
-  reported: [Damage],
-) -> Bool {
-  after.repairs.size() == before.repairs.size() + reported.size and every number: Int {
-    i = number - before.repairs.size() - 1
-    if 0 <= i < reported.size {
-      before.repairs.row(number) is none
-        and after.repairs.row(number) is some(added)
-        and added.status is :open
-        and added.cause?.repair == caused_by
-        and added.cause?.contractor_id == blamed_id
-        and added.work.room_id == reported[i].order.room_id
-        and added.work.contractor_id == reported[i].order.contractor_id
-        and if reported[i].waits_for_rows.is_empty() {
-          waits.are_saved(after, number, reported[i].waits_for)
-        }
-    }
-  }
-}
-
-// A repair that was listed loses no wait, and gains only new follow-ups that are in its way.
-pub spec fn adds_only_fair_waits(before: State, after: State) -> Bool {
-  every number: Int {
-    match (before.repairs.row(number), after.repairs.row(number)) {
-      (_, none) => true
-      (none, some(added)) => rules.are_few_and_in_order(added.waits_for)
-        and every other in added.waits_for {
-          after.repairs.row(other)?.status is some(:open | :done | :accepted)
-        }
-      (some(was), some(now)) => identical(now.waits_for, was.waits_for)
-        or (rules.are_few_and_in_order(now.waits_for)
-          and (every other in was.waits_for { now.waits_for.has(other) })
-          and every other in now.waits_for {
-            was.waits_for.has(other)
-              or (before.repairs.row(other) is none
-                and after.repairs.row(other)
-                  is some(Repair { work, cause: some(cause), status: :open, .. })
-                and work.room_id == was.work.room_id
-                and was.waits_for.has(cause.repair))
-          })
-    }
-  }
 }
 
 // The next three say what the rules need to know of the rows that are added.

@@ -5,6 +5,7 @@ import server/scenarios { TestClient }
 import ../share/status { Status }
 import ./chains
 import ./crew { Crew, change_by }
+import ./damage { Damage }
 import ./follow_ups
 import ./history
 import ./listing { WorkOrder }
@@ -12,7 +13,7 @@ import ./main { play }
 import ./people
 import ./readiness { Tally }
 import ./register
-import ./sign_off { Damage, Report }
+import ./sign_off { Report }
 import ./workload
 
 table Person | called: Str {

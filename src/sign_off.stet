@@ -5,25 +5,17 @@ import server/backend { Tx }
 import ../share/status { Status }
 import ../share/wording { Description, has_words, Note }
 import ./circles
+import ./damage { Batch, Damage }
 import ./event_limit
 import ./evidence
-import ./follow_up_waits { Batch }
+import ./follow_up_promises
 import ./follow_ups
 import ./history
 import ./holds
 import ./lineage
-import ./listing { WorkOrder }
 import ./repairs { Version }
 import ./roles { Role }
 import ./state { Event, Repair, State }
-
-// The id only tells the rows of a form apart.
-pub data Damage {
-  key id: Int,
-  order: WorkOrder,
-  waits_for: List<Int> = [],       // the numbers of repairs that are already listed
-  waits_for_rows: List<Int> = [],  // the ids of earlier rows of the same form
-}
 
 // What a contractor says as they finish.
 pub data Report { note: Description = "", follow_ups: List<Damage> = [] }
@@ -65,15 +57,15 @@ export mutation mark_done(edit db: State, edit tx: Tx, seen: Seen<Version>, repo
   }
 
   claim if succeeds {
-    follow_ups.adds_each(old db, db, seen.value.number, (old tx).user_id, report.follow_ups)
+    follow_up_promises.adds_each(old db, db, seen.value.number, (old tx).user_id, report.follow_ups)
   }
 
   claim if succeeds and circles.is_untangled(old db) {
     batch = Batch { caused_by: seen.value.number, last_listed: (old db).repairs.size() }
-    follow_up_waits.leaves_nobody_out(old db, db, batch)
+    follow_up_promises.leaves_nobody_out(old db, db, batch)
   }
 
-  claim if succeeds { follow_ups.adds_only_fair_waits(old db, db) }
+  claim if succeeds { follow_up_promises.delays_nobody_else(old db, db) }
   claim if succeeds and circles.is_untangled(old db) { circles.is_untangled(db) }
   claim if succeeds and lineage.is_traceable(old db) { lineage.is_traceable(db) }
 

@@ -1,9 +1,10 @@
 // What a contractor is asked as they finish a repair.
 import editing { Draft }
 import icons { Icon }
+import ../../src/damage { Damage }
 import ../../src/listing { Choices, WorkOrder }
 import ../../src/repairs { RepairSummary }
-import ../../src/sign_off { Damage, Report }
+import ../../src/sign_off { Report }
 import ./forms { Field, FormButtons, FormDialog }
 import ./names { repair_name }
 import ./wait_picker { WaitPicker }
