@@ -8,7 +8,7 @@ import ./circles
 import ./damage { Batch, Damage }
 import ./event_limit
 import ./evidence
-import ./follow_up_promises
+import ./follow_up_promises { adds_each, delays_nobody_else, leaves_nobody_out }
 import ./follow_ups
 import ./history
 import ./holds
@@ -57,15 +57,17 @@ export mutation mark_done(edit db: State, edit tx: Tx, seen: Seen<Version>, repo
   }
 
   claim if succeeds {
-    follow_up_promises.adds_each(old db, db, seen.value.number, (old tx).user_id, report.follow_ups)
+    adds_each(old db, db, seen.value.number, (old tx).user_id, report.follow_ups)
   }
 
   claim if succeeds and circles.is_untangled(old db) {
     batch = Batch { caused_by: seen.value.number, last_listed: (old db).repairs.size() }
-    follow_up_promises.leaves_nobody_out(old db, db, batch)
+    leaves_nobody_out(old db, db, batch)
   }
 
-  claim if succeeds { follow_up_promises.delays_nobody_else(old db, db) }
+  claim if succeeds { delays_nobody_else(old db, db) }
+
+  // These two are for the proofs of `State.invariants`.
   claim if succeeds and circles.is_untangled(old db) { circles.is_untangled(db) }
   claim if succeeds and lineage.is_traceable(old db) { lineage.is_traceable(db) }
 
