@@ -67,7 +67,7 @@ What's always true of the list:
 ### Screens
 - "My work" sorts the rooms with work to do by earliest due date, and then puts those first where nobody else has an open repair, held or not. Those say "Waiting only on you", which promises that finishing there makes the room ready. For the sorting, a repair to do counts as due on the earliest date among itself, those it's holding up, those they're holding up, and so on. The date shown, and being overdue, stay its own.
 - "My work" has held repairs in their own section, by number, and counts them apart if there are any.
-- In a list, a held repair names what's holding it up, with its room and contractor, and any repair names those that it's holding up. "Caused #4" gives that follow-up's status, and its room if that differs.
+- In a list, a held repair names what's holding it up, with its room and contractor, and any repair names those that it's holding up. "Caused #4" gives that follow-up's status, and its room if that differs, and isn't shown if it's withdrawn.
 - A repair's page lists all that it waits for and all that wait for it, with their statuses. The last column of the table and of the spreadsheet has the numbers that it waits for, in rising order.
 - For the second's pause after a list changes, a room's repairs are one list, and so is "My work". Any change to a repair in it counts, even one that its row doesn't show, and so do a new day and catching up after Back. The pause applies to the keyboard too, and not on a repair's own page.
 - A field for waits offers the open repairs of the room that's chosen, then other open ones, and then finished ones. It shows the first 30, and the rest are found by number, title, room or contractor. Enter picks the one that's highlighted, and spaces alone bring up no list. The list stays between its dialog's left and right edges, and a long one can hang below it.
