@@ -59,6 +59,7 @@ pub proof fn nothing_waits_for_itself(db: State, trail: List<Int>) {
   require every i in 1..trail.size { db.waits(trail[i - 1], trail[i]) }
   claim not db.waits(trail[trail.size - 1], trail[0])
 
+  // If it did, it would be a knot.
   prove not is_knot(db, trail)
 }
 
@@ -142,12 +143,6 @@ pub proof fn only_new_waits_tie_knots(before: any WaitGraph, after: any WaitGrap
   }
 
   claim if adds_no_wait and has_no_knot(before) { has_no_knot(after) }
-
-  prove if adds_no_wait {
-    every members: List<Int> {
-      if is_knot(after, members) { is_knot(before, members) }
-    }
-  }
 }
 
 // What one repair leads to, it still leads to once there are more waits.

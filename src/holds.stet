@@ -19,5 +19,6 @@ pub proof fn something_can_be_done(db: State, all_open: List<Int>) {
   require every number: Int { all_open.has(number) == is_open(db, number) }
   claim any number in all_open { not is_held(db, number) }
 
+  // If all of them were held, they'd be a knot.
   prove not circles.is_knot(db, all_open)
 }

@@ -70,6 +70,7 @@ fn add_each(edit index: store.Index<Int>, keys: [Int]) {
   claim every key: Int { index.has(key) == ((old index).has(key) or keys.has(key)) }
 
   for at, added in keys {
+    // The proof doesn't need this, but pruning it changes the loop, and so the saved index's code.
     invariant every key: Int {
       index.has(key) == ((old index).has(key) or keys[..at].has(key))
     }
