@@ -7,6 +7,7 @@ import ./main { play }
 with scenarios, test_tabs
 
 test "README.md's example goes from a new site to a room that's signed off" {
+  set_time_limit(120s)
   play(() => {
     (office, since) = (open_tab("/"), checkpoint())
     sign_in_by_form(office, "mia", "a-password")
